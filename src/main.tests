@@ -1,0 +1,6 @@
+// These tests run the real main on a simulated machine.
+import server/scenarios { run_command }
+
+test "it prints the plan" with scenarios {
+  scenarios.run(main, autostart: false, () => { expect run_command("").stdout.contains(" NORTH ") })
+}
