@@ -62,6 +62,8 @@ pub fn Spot.squared_distance(self, other: Spot) -> Int {
   (other.x - @x) * (other.x - @x) + (other.y - @y) * (other.y - @y)
 }
 
+pub fn Offset.squared_length(self) -> Int { @ahead * @ahead + @right * @right }
+
 pub fn Pose.offset_of(self, spot: Spot) -> Offset {
   claim @spot_at(result) == spot
 
