@@ -64,6 +64,17 @@ pub fn Spot.squared_distance(self, other: Spot) -> Int {
 
 pub fn Offset.squared_length(self) -> Int { @ahead * @ahead + @right * @right }
 
+// The side that this lies straight out to, unless it's on a slant or underfoot.
+pub fn Offset.straight_side(self) -> Side? {
+  match (@ahead.sign(), @right.sign()) {
+    (1, 0) => :ahead
+    (-1, 0) => :behind
+    (0, 1) => :right
+    (0, -1) => :left
+    else => none
+  }
+}
+
 pub fn Pose.offset_of(self, spot: Spot) -> Offset {
   claim @spot_at(result) == spot
 
