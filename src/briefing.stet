@@ -1,0 +1,16 @@
+// The fixed text that the player reads: the opening and the help.
+
+pub const opening = """
+  It has rained since noon, and Inspector Imrie is somewhere in the storm
+  cistern. She has a lamp, a stick of chalk and no idea which way she's facing.
+  You have the plan and a telephone. Find her, and talk her to the stairs (SS)
+  before the water closes the way. Type "help" for what you can say.
+  """
+
+pub const help = """
+  WALKING   turn left / go right 3 paces / ahead two pillars
+            go left (to the next crossing) / go ahead as far as you can
+  GOING     retrace your steps (her last walk; repeat it to go further back)
+    BACK    retrace 4 steps / retrace all your steps
+  THE DESK  look / plan / wait / help / quit        Join directions with "then".
+  """

@@ -1,0 +1,20 @@
+// Small, known cisterns to play in.
+import ./cistern { Cistern, Tile }
+import ./game { Game }
+import ./geometry { Heading, Pose, Spot }
+import ./layout { Layout }
+
+pub fn pose(x: Int, y: Int, facing: Heading) -> Pose { Pose { spot: Spot { x, y }, facing } }
+
+// The stairs are in the south-east corner, and the rest is bare but for the features.
+pub fn game_at(start: Pose, features: [(Int, Int, Tile)] = []) -> Game {
+  var place = Cistern {}
+  place.features[Spot { x: 22, y: 14 }] = :stairs
+  for (x, y, tile) in features { place.features[Spot { x, y }] = tile }
+  Game.new(Layout { cistern: place, start })
+}
+
+// The whole reply, on one line.
+pub fn tell(edit call: Game, line: Str) -> Text {
+  call.respond(line).flat_map(each => each.rows()).join(" ").words().list().join(" ")
+}

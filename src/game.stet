@@ -1,0 +1,229 @@
+// One telephone call: it takes the player's lines, and gives back what's said in reply.
+import ./briefing
+import ./cistern { Cistern, Level, Tile, is_crossing }
+import ./geometry { Heading, Spot }
+import ./layout { Layout }
+import ./lines { Line }
+import ./orders { Distance, Extent, Order }
+import ./plan
+import ./route
+import ./sight
+import ./speech
+import ./walker { Gait, Walker }
+
+// In centimetres of water.
+const cost_of_waiting = 5
+
+pub type Ending = rescued | cut_off | hung_up
+
+pub type Game {
+  pub readonly cistern: Cistern,
+  pub readonly walker: Walker,
+  pub readonly ending: Ending? = none,
+  agenda: List<Order> = [],  // What's left of the player's line, last first.
+  reply: List<Line> = [],
+  owes_report: Bool = false,
+}
+
+pub fn Game.new(take layout: Layout) -> Game {
+  Game { walker: Walker.new(layout.start), cistern: layout.cistern }
+}
+
+pub fn Game.open(edit self) -> List<Line> {
+  @reply.push(:verbatim("{briefing.opening}\n"))
+  @show_plan()
+  @reply.push(:verbatim(""))
+  @say("Hello? Control? Thank goodness. These pillars all look alike, and my boots are wet.")
+  @report()
+  replace(edit @reply, [])
+}
+
+pub fn Game.respond(edit self, line: Str) -> List<Line> {
+  require @ending is none
+
+  @hear(line)
+  while @ending is none and @agenda.pop() is some(order) { @obey(order) }
+
+  if @ending is some(ending) { @sign_off(ending) } else if @owes_report { @report() }
+
+  replace(edit @reply, [])
+}
+
+fn Game.tile(self, spot: Spot) -> Tile { @cistern.tile(spot, @walker.gauge) }
+
+fn Game.say(edit self, take text: Text) { @reply.push(:said(text)) }
+
+// The rest of a line assumed that its beginning would go as planned, so it's dropped if not.
+fn Game.balk(edit self, take reason: Text) {
+  @say(if @agenda.is_empty() { reason } else { "{reason} I'll leave the rest of what you said." })
+  @agenda.clear()
+}
+
+fn Game.hear(edit self, line: Str) {
+  heard = orders.parse(line) catch problem {
+    return @say(match problem {
+      :unknown_word(spelling) => "Sorry, what do you mean by \"{spelling}\"? I'm staying put."
+      :muddled => "I heard the words, but I can't make a direction of them. I'm staying put."
+    })
+  }
+
+  @agenda = heard.reversed()
+}
+
+fn Game.obey(edit self, order: Order) {
+  facing = @walker.pose.facing
+  match order {
+    :turn(side) => @turn(facing.turned(side))
+    :march(side, distance) => @walk(@straight_route(facing.turned(side), distance), :groping)
+    :retrace(extent) => @retrace(extent)
+    :wait => @wait()
+    :look => @owes_report = true
+    :plan => @show_plan()
+    :help => @reply.push(:verbatim(briefing.help))
+    :quit => @ending = :hung_up
+  }
+}
+
+fn Game.turn(edit self, heading: Heading) {
+  @say(match @walker.pose.facing.side_of(heading) {
+    :ahead => "I'm facing that way already."
+    :behind => "I've turned round."
+    side => "I've turned to my {side.name}."
+  })
+
+  @walker.face(heading)
+  @owes_report = true
+}
+
+// The paces that cover a distance. If an obstacle cuts it short, the last pace runs into that.
+fn Game.straight_route(self, heading: Heading, distance: Distance) -> List<Heading> {
+  var paces = List<Heading>(), crossings = 0
+  loop {
+    paces.push(heading)
+    spot = @walker.pose.spot.moved(heading, paces.size)
+    if is_crossing(spot) { crossings += 1 }
+    is_far_enough = match distance {
+      :paces(count) => paces.size == count
+      :crossings(count) => crossings == count
+      :all_the_way => not @tile(spot.moved(heading)).is_walkable()
+    }
+
+    if is_far_enough or not @tile(spot).is_walkable() { return paces }
+  }
+}
+
+fn Game.walk(edit self, paces: [Heading], gait: Gait) {
+  (facing, footprints) = (@walker.pose.facing, @walker.trail.size)
+  blocked = @walker.walk(@cistern, paces, gait)
+  taken = @walker.trail.size - footprints
+  if taken > 0 {
+    @say(speech.walked(facing, paces[..taken]))
+    @owes_report = true
+  }
+
+  if blocked is some(heading) and @walker.underfoot(@cistern) != :stairs {
+    obstacle = speech.thing(@tile(@walker.pose.spot.moved(heading)))
+    @balk(
+      "I can't go on: there's {obstacle} {speech.toward(@walker.pose.facing.side_of(heading))}."
+    )
+  }
+
+  @mind_the_water()
+}
+
+fn Game.retrace(edit self, extent: Extent) {
+  footprints = @walker.trail.size
+  if footprints == 0 {
+    return @balk("I'm where I was when I rang you. There's nothing to retrace.")
+  }
+
+  paces = match extent {
+    :last_walk => @walker.last_walk_length()
+    :paces(count) => count
+    :all_the_way => footprints
+  }
+
+  flooded = @walker.retrace(@cistern, min(paces, footprints))
+  taken = footprints - @walker.trail.size
+  if taken > 0 {
+    @say("I retraced {speech.paces(taken)}, and I'm facing the way I was then.")
+    @owes_report = true
+  }
+
+  if flooded is some(spot) {
+    @balk(
+      "Deep water now blocks the way I came, {speech.whereabouts(@walker.pose.offset_of(spot))}."
+    )
+  } else if taken < paces {
+    @balk("That's all of them. I'm where I was when I rang you.")
+  }
+
+  @mind_the_water()
+}
+
+fn Game.wait(edit self) {
+  @say("Waiting. The water isn't.")
+  @walker.wait(cost_of_waiting)
+  @owes_report = true
+  @mind_the_water()
+}
+
+// Has to follow every rise of the gauge, so that she's never left standing in deep water.
+fn Game.mind_the_water(edit self) {
+  if @walker.underfoot(@cistern) == :water and @walker.gauge < Level.high.closes_at { @scramble() }
+
+  way_out = route.to_nearest(
+    @walker.pose,
+    spot => @tile(spot) == :stairs,
+    spot => @tile(spot).is_walkable(),
+  )
+  match @walker.underfoot(@cistern) {
+    :stairs => @ending = :rescued
+    :floor(_) if way_out is not none => {}
+    else => @ending = :cut_off
+  }
+}
+
+fn Game.scramble(edit self) {
+  pose = @walker.pose
+  escape = route.to_nearest(
+    pose,
+    spot => @tile(spot).is_walkable(),
+    spot => not @tile(spot).is_solid(),
+  ) else panic("she came from high floor, which is still dry")
+  _ = @walker.walk(@cistern, escape.paces, :scrambling)
+  @balk(
+    "The water came over my waders, and I had to get out! {speech.walked(pose.facing, escape.paces)}"
+  )
+  @owes_report = true
+}
+
+fn Game.report(edit self) {
+  @reply.append(speech.report(sight.survey(@cistern, @walker.gauge, @walker.pose)))
+  @reply.push(:note(plan.gauge_reading(@walker.gauge)))
+  @owes_report = false
+}
+
+fn Game.show_plan(edit self, track: [Spot] = []) {
+  for row in plan.draw(@cistern, @walker.gauge, track) { @reply.push(:verbatim(row)) }
+}
+
+fn Game.sign_off(edit self, ending: Ending) {
+  gauge = @walker.gauge
+  (farewell, verdict) = match ending {
+    :rescued => (
+      "The stairs! I'm climbing. Put the kettle on, Control. It's on your left.",
+      "You got her out, with the gauge at {gauge} cm.",
+    )
+    :cut_off => (
+      "You've gone very quiet, Control. I'll be inflating my life jacket, shall I?",
+      "At {gauge} cm the water has cut her off. It's a long, cold wait for the boat.",
+    )
+    :hung_up => ("Control? Hello?", "You hung up, with the gauge at {gauge} cm.")
+  }
+
+  @say(farewell)
+  @reply.push(:verbatim("\nShe began at A, walked along the stars, and ended at @."))
+  @show_plan(@walker.track)
+  @reply.push(:note(verdict))
+}

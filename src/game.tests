@@ -1,0 +1,68 @@
+import ./fixtures { game_at, pose, tell }
+
+test "each direction starts from where the last one left her" {
+  var call = game_at(pose(4, 5, :north))
+  expect tell(edit call, "go two pillars, turn right then go right 3")
+    .contains("I went 3 paces straight on. Imrie: I've turned to my right.")
+  expect (call.walker.pose, call.walker.gauge) == (pose(4, 5, :south), 18)
+}
+
+test "an obstacle stops her, and she drops the rest of the line" {
+  var call = game_at(pose(4, 4, :north), [(4, 1, :rubble)])
+  expect tell(edit call, "go 9223372036854775807 then turn round")
+    .contains("there's a heap of rubble ahead. I'll leave the rest")
+  expect call.walker.pose == pose(4, 2, :north)
+}
+
+test "going as far as she can is meant to end at an obstacle, so she carries on with the line" {
+  var call = game_at(pose(4, 4, :north))
+  _ = tell(edit call, "go as far as you can then turn round")
+  expect call.walker.pose == pose(4, 0, :south)
+}
+
+test "she does none of a line unless she understands all of it" {
+  var call = game_at(pose(4, 4, :north))
+  expect tell(edit call, "go 2 then pirouette").contains("\"pirouette\"")
+  expect call.walker.pose == pose(4, 4, :north)
+}
+
+test "she retraces a walk, some paces, or everything" {
+  (line, expected) = each(
+    ("retrace your steps", pose(4, 2, :north)),
+    ("go back then go back", pose(4, 4, :north)),
+    ("retrace 1 step", pose(6, 2, :east)),
+    ("retrace 99 steps", pose(4, 4, :north)),
+    ("retrace all your steps", pose(4, 4, :north)),
+  )
+  var call = game_at(pose(4, 4, :north))
+  _ = tell(edit call, "go 2, go right 3, turn round")
+  _ = tell(edit call, line)
+  expect call.walker.pose == expected
+}
+
+test "she says so when water blocks the way that she came" {
+  var call = game_at(pose(4, 10, :north), [(4, 8, :floor(:sunken))])
+  _ = tell(edit call, "go 8")
+  expect tell(edit call, "retrace")
+    .contains("Deep water now blocks the way I came, 1 pace behind me.")
+  expect call.walker.pose == pose(4, 7, :north)
+}
+
+test "caught in an aisle as it closes, she scrambles to the nearest dry floor" {
+  var call = game_at(pose(4, 5, :north), [(4, 4, :floor(:sunken)), (4, 5, :floor(:sunken))])
+  expect tell(edit call, "wait, ".repeat(6)).contains("over my waders")
+  expect (call.walker.pose, call.walker.gauge) == (pose(4, 6, :south), 25)
+}
+
+test "reaching the stairs wins, even if she was told to walk on" {
+  var call = game_at(pose(20, 14, :east))
+  expect tell(edit call, "go 5 then go back").contains("You got her out, with the gauge at 6 cm.")
+  expect call.ending == :rescued
+}
+
+test "the game is lost as soon as no way to the stairs is left" {
+  (level, gauge) = each((Level.low, 50), (Level.high, 100))
+  var call = game_at(pose(4, 4, :east), [(21, 14, :floor(level)), (22, 13, :rubble)])
+  _ = tell(edit call, "wait, ".repeat(30))
+  expect call.ending == :cut_off and call.walker.gauge == gauge
+}
