@@ -11,6 +11,9 @@ pub table Heading | east_by: Int | south_by: Int {
 // A direction from a person's body. Like the headings, these go clockwise.
 pub type Side = ahead | right | behind | left
 
+// Whose left is meant: hers, or that of the player, who looks at the plan from its south edge.
+pub type View = hers | plan
+
 // A square of the plan, in paces east and south of the north-west corner.
 pub data Spot { x: Int, y: Int }
 

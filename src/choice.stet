@@ -1,0 +1,72 @@
+// How she chooses among the readings of a direction, or finds that she has to ask.
+import ./geometry { Heading, View }
+import ./orders { Distance }
+
+// "The second pillar on your left" may be counted along the aisle, or straight out to the side.
+pub type Counting = along | outward
+
+// The conventions that a reading depends on, or that she has come to expect of the player.
+pub data Conventions { view: View? = none, counting: Counting? = none }
+
+pub type Meaning =
+  | turn(Heading)
+  | march(Heading, Distance)
+  | needs_facing  // It depends on how the plan lies, and she hasn't been told.
+
+pub data Reading { meaning: Meaning, assumes: Conventions }
+
+// How many of her expectations a reading goes against. The fewer, the better it fits.
+pub fn Reading.misfit(self, habit: Conventions) -> Int {
+  // Until something is agreed, every reading fits as well as any other.
+  claim if habit.view is none and habit.counting is none { result == 0 }
+
+  clash(@assumes.view, habit.view) + clash(@assumes.counting, habit.counting)
+}
+
+fn clash<T: Equal>(assumed: T?, expected: T?) -> Int {
+  if assumed is not none and expected is not none and assumed != expected { 1 } else { 0 }
+}
+
+pub spec fn fits_best(reading: Reading, readings: [Reading], habit: Conventions) -> Bool {
+  every other in readings { reading.misfit(habit) <= other.misfit(habit) }
+}
+
+pub fn best_readings(readings: [Reading], habit: Conventions) -> List<Reading> {
+  claim every reading in readings {
+    if fits_best(reading, readings, habit) { result.has(reading) }
+  }
+
+  claim every reading in result {
+    readings.has(reading) and fits_best(reading, readings, habit)
+  }
+
+  best = readings.min_by(reading => reading.misfit(habit)) else return []
+  readings.filter(reading => reading.misfit(habit) == best.misfit(habit))
+}
+
+// What the readings come to, with each meaning once. If there are several, she has to ask.
+pub fn meanings(readings: [Reading]) -> List<Meaning> {
+  claim every reading in readings { result.has(reading.meaning) }
+  claim every meaning in result { readings.any(reading => reading.meaning == meaning) }
+  claim every i in 0..result.size {
+    every j in 0..i { result[i] != result[j] }
+  }
+
+  var distinct = List<Meaning>()
+  for reading in readings { distinct.push_unique(reading.meaning) }
+  distinct
+}
+
+// The value that all of these have, if they agree.
+pub fn unanimous<T: Equal + Copy>(values: [T?]) -> T? {
+  first = try values.first()
+  if values.all(value => value == first) { first } else { none }
+}
+
+// The conventions that every one of the readings depends on.
+pub fn shared_conventions(readings: [Reading]) -> Conventions {
+  Conventions {
+    view: unanimous(readings.map(reading => reading.assumes.view)),
+    counting: unanimous(readings.map(reading => reading.assumes.counting)),
+  }
+}
