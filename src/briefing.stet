@@ -10,6 +10,10 @@ pub const opening = """
 pub const help = """
   WALKING   turn left / go right 3 paces / ahead two pillars
             go left (to the next crossing) / go ahead as far as you can
+  WHOSE     "your left" is hers, and "my left" is the plan's: west. For "my" or
+    LEFT?   a compass point, first tell her "you are facing south". She believes
+            you, right or wrong. Answer her questions with a number, "yours",
+            "mine" or "the nearer one". She'll assume the same next time.
   GOING     retrace your steps (her last walk; repeat it to go further back)
     BACK    retrace 4 steps / retrace all your steps
   THE DESK  look / plan / wait / help / quit        Join directions with "then".

@@ -70,3 +70,10 @@ pub fn shared_conventions(readings: [Reading]) -> Conventions {
     counting: unanimous(readings.map(reading => reading.assumes.counting)),
   }
 }
+
+// What she'd be taking for granted by acting on these readings, if she'd act and it matters.
+pub fn assumption(readings: [Reading], habit: Conventions) -> Conventions? {
+  [chosen] = meanings(best_readings(readings, habit)) else return none
+  assumed = shared_conventions(readings.filter(reading => reading.meaning == chosen))
+  if assumed == Conventions {} { none } else { assumed }
+}

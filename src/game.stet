@@ -1,11 +1,14 @@
 // One telephone call: it takes the player's lines, and gives back what's said in reply.
 import ./briefing
+import ./choice { Conventions, Reading }
 import ./cistern { Cistern, Level, Tile, is_crossing }
-import ./geometry { Heading, Spot }
+import ./geometry { Heading, Spot, View }
+import ./interpret { Scene }
 import ./layout { Layout }
 import ./lines { Line }
-import ./orders { Distance, Extent, Order }
+import ./orders { Answer, Direction, Distance, Extent, Order }
 import ./plan
+import ./question
 import ./route
 import ./sight
 import ./speech
@@ -13,6 +16,7 @@ import ./walker { Gait, Walker }
 
 // In centimetres of water.
 const cost_of_waiting = 5
+const cost_of_a_question = 2
 
 pub type Ending = rescued | cut_off | hung_up
 
@@ -20,6 +24,9 @@ pub type Game {
   pub readonly cistern: Cistern,
   pub readonly walker: Walker,
   pub readonly ending: Ending? = none,
+  pub readonly undecided: List<Reading> = [],  // What she's asking the player to choose among.
+  north: Heading? = none,
+  habit: Conventions = Conventions {},
   agenda: List<Order> = [],  // What's left of the player's line, last first.
   reply: List<Line> = [],
   owes_report: Bool = false,
@@ -42,9 +49,14 @@ pub fn Game.respond(edit self, line: Str) -> List<Line> {
   require @ending is none
 
   @hear(line)
-  while @ending is none and @agenda.pop() is some(order) { @obey(order) }
+  while @ending is none and @undecided.is_empty() and @agenda.pop() is some(order) { @obey(order) }
 
-  if @ending is some(ending) { @sign_off(ending) } else if @owes_report { @report() }
+  if @ending is some(ending) {
+    @sign_off(ending)
+  } else {
+    if @owes_report { @report() }
+    if not @undecided.is_empty() { @reply.append(question.ask(@walker.pose, @undecided)) }
+  }
 
   replace(edit @reply, [])
 }
@@ -60,21 +72,37 @@ fn Game.balk(edit self, take reason: Text) {
 }
 
 fn Game.hear(edit self, line: Str) {
-  heard = orders.parse(line) catch problem {
+  heard = orders.parse(line, is_asked: not @undecided.is_empty()) catch problem {
     return @say(match problem {
       :unknown_word(spelling) => "Sorry, what do you mean by \"{spelling}\"? I'm staying put."
       :muddled => "I heard the words, but I can't make a direction of them. I'm staying put."
     })
   }
 
-  @agenda = heard.reversed()
+  // Consulting the desk or her eyes leaves her question open. Anything else but an answer drops it.
+  if heard.all(order => order is :look | :plan | :help) {
+    for order in heard { @obey(order) }
+  } else if heard[0] is :answer(_) {
+    @agenda = heard[1..].reversed() + @agenda
+    @obey(heard[0])
+  } else {
+    @undecided.clear()
+    @agenda = heard.reversed()
+  }
 }
 
 fn Game.obey(edit self, order: Order) {
-  facing = @walker.pose.facing
   match order {
-    :turn(side) => @turn(facing.turned(side))
-    :march(side, distance) => @walk(@straight_route(facing.turned(side), distance), :groping)
+    :direct(direction, stated) => @direct(direction, stated)
+    :answer(answer) => @take_answer(answer)
+    :agree(view) => {
+      @habit.view = view
+      @say("Agreed: left, behind and next are {question.spell_out(Conventions { view })}.")
+    }
+    :orient(point) => {
+      @north = @walker.pose.facing.turned(point.side_of(:north))
+      @say("If you say so. I'll call this way {point.name}, and keep track as I turn.")
+    }
     :retrace(extent) => @retrace(extent)
     :wait => @wait()
     :look => @owes_report = true
@@ -82,6 +110,75 @@ fn Game.obey(edit self, order: Order) {
     :help => @reply.push(:verbatim(briefing.help))
     :quit => @ending = :hung_up
   }
+}
+
+fn Game.scene(self) -> Scene { Scene { pose: @walker.pose, north: @north } }
+
+fn Game.direct(edit self, direction: Direction, stated: View?) {
+  if stated is some(view) and @habit.view is some(expected) and view != expected {
+    @habit.view = none
+    @say("You've changed sides on me. I won't take it for granted next time.")
+  }
+
+  readings = interpret.readings(@scene(), direction, stated)
+  if choice.assumption(readings, @habit) is some(assumed) {
+    @say("I take it that's {question.spell_out(assumed)}.")
+  }
+
+  @weigh(readings)
+}
+
+// Acts if the best readings all come to the same thing, and otherwise asks.
+fn Game.weigh(edit self, readings: [Reading]) {
+  claim every one in readings {
+    every other in readings {
+      if one.meaning != other.meaning
+          and choice.fits_best(one, readings, old @habit)
+          and choice.fits_best(other, readings, old @habit) {
+        @undecided.has(one) and @undecided.has(other) and identical(@walker, old @walker)
+      }
+    }
+  }
+
+  best = choice.best_readings(readings, @habit)
+  match choice.meanings(best).size {
+    0 => @balk("I can't see anything that fits that.")
+    1 => @act(best)
+    else => @undecided = best
+  }
+}
+
+fn Game.act(edit self, agreeing: [Reading]) {
+  match agreeing[0].meaning {
+    :turn(heading) => @turn(heading)
+    :march(heading, distance) => @walk(@straight_route(heading, distance), :groping)
+    :needs_facing => @balk("I've no compass, and I can't see your plan. Which way am I facing?")
+  }
+}
+
+fn Game.take_answer(edit self, answer: Answer) {
+  kept = question.narrow(@scene(), @undecided, answer, @habit)
+  if kept.size == 0 or kept.size == @undecided.size {
+    return @say("That doesn't settle it. You could give me the number.")
+  }
+
+  settled = choice.shared_conventions(kept)
+  learned = Conventions {
+    view: settled.view else @habit.view,
+    counting: settled.counting else @habit.counting,
+  }
+
+  if learned != @habit {
+    @say("Understood: {question.spell_out(settled)}, from now on.")
+  }
+
+  @habit = learned
+  @undecided.clear()
+
+  asked_at = @walker.pose
+  @walker.wait(cost_of_a_question)
+  @mind_the_water()
+  if @ending is none and @walker.pose == asked_at { @weigh(kept) }
 }
 
 fn Game.turn(edit self, heading: Heading) {

@@ -2,7 +2,7 @@ import ./fixtures { game_at, pose, tell }
 
 test "each direction starts from where the last one left her" {
   var call = game_at(pose(4, 5, :north))
-  expect tell(edit call, "go two pillars, turn right then go right 3")
+  expect tell(edit call, "go two pillars, turn to your right then go 3 to your right")
     .contains("I went 3 paces straight on. Imrie: I've turned to my right.")
   expect (call.walker.pose, call.walker.gauge) == (pose(4, 5, :south), 18)
 }
@@ -35,7 +35,7 @@ test "she retraces a walk, some paces, or everything" {
     ("retrace all your steps", pose(4, 4, :north)),
   )
   var call = game_at(pose(4, 4, :north))
-  _ = tell(edit call, "go 2, go right 3, turn round")
+  _ = tell(edit call, "go 2, go 3 to your right, turn round")
   _ = tell(edit call, line)
   expect call.walker.pose == expected
 }

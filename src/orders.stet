@@ -1,13 +1,20 @@
 // The grammar of directions. It decides what was said, and leaves open what she'll take it to mean.
-import ./geometry { Side }
-import ./words { Word }
+import ./geometry { Heading, View }
+import ./words { Bearing, Word }
 
 pub type Distance = paces(Int) | crossings(Int) | all_the_way
 pub type Extent = last_walk | paces(Int) | all_the_way
 
+// An order that depends on a point of view, and so may have several readings.
+pub type Direction = turn(Bearing) | march(Bearing, Distance)
+
+pub type Answer = option(Int) | view(View) | bearing(Bearing) | along | outward | nearest | farthest
+
 pub type Order =
-  | turn(Side)
-  | march(Side, Distance)
+  | direct(Direction, stated: View?)
+  | answer(Answer)
+  | agree(View)
+  | orient(Heading)
   | retrace(Extent)
   | wait
   | look
@@ -18,10 +25,14 @@ pub type Order =
 pub type NotUnderstood = unknown_word(Text) | muddled
 
 // Fails unless all of the line makes sense, so that she never acts on half of a message.
-pub fn parse(line: Str) -> List<Order> {
+pub fn parse(line: Str, is_asked: Bool = false) -> List<Order> {
   var orders = List<Order>()
   for clause in clauses(words.read(line)) {
-    orders.push(parse_order(clause) else fail complaint(clause))
+    if is_asked and orders.is_empty() and parse_answer(clause) is some(answer) {
+      orders.push(:answer(answer))
+    } else {
+      orders.push(parse_order(clause) else fail complaint(clause))
+    }
   }
 
   orders
@@ -35,15 +46,45 @@ fn complaint(clause: [Word]) -> NotUnderstood {
   :muddled
 }
 
+// Whether a comma only pauses a direction, as in "go left, as you see it".
+fn is_pause(rest: [Word]) -> Bool { rest is [:whose(_) | :on, ..] }
+
 fn clauses(line: [Word]) -> List<List<Word>> {
   var found = List<List<Word>>(), clause = List<Word>()
-  for word in line {
+  for index, word in line {
+    if word == :comma and is_pause(line[index + 1..]) { continue }
     if word is :then | :comma { found.push(replace(edit clause, [])) } else { clause.push(word) }
   }
 
   found.push(clause)
   found.retain(each => not each.is_empty())
   found
+}
+
+fn parse_answer(clause: [Word]) -> Answer? {
+  if clause is [:number(number)] { return :option(number) }
+
+  // Beside other words, "one" is a pronoun, as in "the one on your left".
+  match clause.filter(word => word is not :number(1) | :on | :to) {
+    [:ordinal(number)] => :option(number)
+    [:whose(view)] => :view(view)
+    [:bearing(bearing)] => :bearing(bearing)
+    [:along] => :along
+    [:outward] => :outward
+    [:nearest] => :nearest
+    [:farthest] => :farthest
+    else => none
+  }
+}
+
+// The point of view that a clause spells out. One "your" or "my" covers the whole clause.
+fn stated_view(clause: [Word]) -> View? {
+  var views = List<View>()
+  for word in clause {
+    if word is :whose(view) | :bearing(:owned(view, _)) { views.push_unique(view) }
+  }
+
+  if views is [view] { view } else { none }
 }
 
 fn parse_order(clause: [Word]) -> Order? {
@@ -54,9 +95,23 @@ fn parse_order(clause: [Word]) -> Order? {
     [:verb(:help)] => :help
     [:verb(:quit)] => :quit
     [:verb(:retrace), ..] => :retrace(try parse_extent(clause[1..]))
+    [:back] | [:verb(:go), :back] => :retrace(:last_walk)
+    [:back, :all_the_way] | [:verb(:go), :back, :all_the_way] => :retrace(:all_the_way)
+    [:verb(:orient), :bearing(:compass(point))] => :orient(point)
+    [:whose(view)] => :agree(view)
+    else => :direct(
+      try parse_direction(clause.filter(word => word is not :whose(_))),
+      stated_view(clause),
+    )
+  }
+}
+
+fn parse_direction(clause: [Word]) -> Direction? {
+  match clause {
+    [] | [:number(_)] => none  // A number alone is a late answer, and not a walk.
     [:verb(:turn), ..] => parse_turn(clause[1..])
-    [:verb(:go), ..] => parse_going(clause[1..])
-    else => parse_going(clause)
+    [:verb(:go), ..] => parse_march(clause[1..])
+    else => parse_march(clause)
   }
 }
 
@@ -69,19 +124,11 @@ fn parse_extent(phrase: [Word]) -> Extent? {
   }
 }
 
-fn parse_turn(phrase: [Word]) -> Order? {
+fn parse_turn(phrase: [Word]) -> Direction? {
   match phrase {
-    [:around | :back] => :turn(:behind)
-    [:side(side)] | [:to, :side(side)] => :turn(side)
+    [:around | :back] => :turn(:bare(:behind))
+    [:bearing(bearing)] | [:to, :bearing(bearing)] => :turn(bearing)
     else => none
-  }
-}
-
-fn parse_going(phrase: [Word]) -> Order? {
-  match phrase {
-    [:back] => :retrace(:last_walk)
-    [:back, :all_the_way] => :retrace(:all_the_way)
-    else => parse_march(phrase)
   }
 }
 
@@ -93,15 +140,15 @@ fn set_once<T>(edit part: T?, take value: T) -> ()? {
 }
 
 // A way and a distance, in any order, as in "left 3" and "two pillars to the right".
-fn parse_march(phrase: [Word]) -> Order? {
-  var way: Side? = none, count: Int? = none, unit: Word? = none
+fn parse_march(phrase: [Word]) -> Direction? {
+  var way: Bearing? = none, count: Int? = none, unit: Word? = none
   for word in phrase {
     match word {
-      :side(side) => try set_once(edit way, side)
-      :back => try set_once(edit way, :behind)
+      :bearing(bearing) => try set_once(edit way, bearing)
+      :back => try set_once(edit way, :bare(:behind))
       :number(number) => try set_once(edit count, number)
       :paces | :crossing | :pillar | :all_the_way => try set_once(edit unit, word)
-      :to => {}
+      :to | :on | :along => {}
       else => return none
     }
   }
@@ -115,5 +162,5 @@ fn parse_march(phrase: [Word]) -> Order? {
     else => return none
   }
 
-  :march(way else :ahead, distance)
+  :march(way else :bare(:ahead), distance)
 }

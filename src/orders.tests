@@ -3,13 +3,18 @@ fn order(line: Str) -> Order {
   only
 }
 
+fn direction(line: Str) -> Direction {
+  :direct(said, _) = order(line) else panic("not a direction")
+  said
+}
+
 test "walking and turning" {
-  expect order("walk three paces to the left") == :march(:left, :paces(3))
-  expect order("step back") == :march(:behind, :paces(1))
-  expect order("right") == :march(:right, :crossings(1))
-  expect order("go straight on for 2 pillars") == :march(:ahead, :crossings(2))
-  expect order("keep going as far as you can") == :march(:ahead, :all_the_way)
-  expect order("turn round") == :turn(:behind)
+  expect direction("walk three paces to the left") == :march(:bare(:left), :paces(3))
+  expect direction("step back") == :march(:bare(:behind), :paces(1))
+  expect direction("right") == :march(:bare(:right), :crossings(1))
+  expect direction("go straight on for 2 pillars") == :march(:bare(:ahead), :crossings(2))
+  expect direction("keep going as far as you can") == :march(:bare(:ahead), :all_the_way)
+  expect direction("turn round") == :turn(:bare(:behind))
 }
 
 test "retracing" {
@@ -18,6 +23,14 @@ test "retracing" {
   expect order(each("retrace all your steps", "go all the way back")) == :retrace(:all_the_way)
 }
 
-expect parse("turn left, go 2 and then look") is [:turn(_), :march(_, _), :look]
+expect parse("turn left, go 2 and then look") is [:direct(_, _), :direct(_, _), :look]
 expect parse("go 2 then don't go left") fails :unknown_word("don't")
 expect parse("go left right") fails :muddled
+
+test "the player's \"your\" is her view, and \"my\" is the plan's" {
+  expect order("turn to your left") == :direct(:turn(:owned(:hers, :left)), :hers)
+  expect order("turn left, as I see it") == :direct(:turn(:bare(:left)), :plan)
+}
+
+expect parse("the second one, then look", is_asked: true) is [:answer(:option(2)), :look]
+expect parse("2") fails :muddled

@@ -1,14 +1,23 @@
 // Turns a typed line into the words that the inspector knows.
 import printf
 import unicode
-import ./geometry { Side }
+import ./geometry { Heading, Side, View }
 
-pub type Verb = go | turn | retrace | look | wait | plan | help | quit
+pub type Verb = go | turn | retrace | orient | look | wait | plan | help | quit
+
+// A word for a way to go or look: "left", "your left" or "west".
+pub type Bearing = bare(Side) | owned(View, Side) | compass(Heading)
 
 pub type Word =
   | verb(Verb)
-  | side(Side)
+  | bearing(Bearing)
+  | whose(View)
   | number(Int)
+  | ordinal(Int)
+  | nearest
+  | farthest
+  | along
+  | outward
   | back
   | around
   | paces
@@ -16,6 +25,7 @@ pub type Word =
   | pillar
   | all_the_way
   | to
+  | on
   | then
   | comma  // Or "and". Either may end a direction, or only be a pause in one.
   | filler
@@ -23,6 +33,17 @@ pub type Word =
 
 // Phrases that mean more than their words, each with what it's read as. They apply in order.
 const idioms: List<(Text, Text)> = [
+  ("which way are you facing", "look"),
+  ("you are facing", "orient"),
+  ("you're facing", "orient"),
+  ("as you see it", "yours"),
+  ("as i see it", "mine"),
+  ("point of view", ""),
+  ("on the plan", "mine"),
+  ("on my plan", "mine"),
+  ("straight out", "outward"),
+  ("in front of you", "ahead"),
+  ("ahead of you", "ahead"),
   ("as far as you can go", "all"),
   ("as far as you can", "all"),
   ("as far as possible", "all"),
@@ -42,6 +63,9 @@ const idioms: List<(Text, Text)> = [
   ("where are you", "look"),
   ("what do you see", "look"),
   ("what can you see", "look"),
+  ("up the aisle", "along"),
+  ("down the aisle", "along"),
+  ("i mean", ""),
   ("hang up", "quit"),
 ]
 
@@ -50,14 +74,27 @@ table vocabulary(spelling: Str) -> Word? {
   "turn" or "face"                         => :verb(:turn)
   "retrace" or "backtrack" or "undo"       => :verb(:retrace)
   "look" or "l" or "describe" or "report"  => :verb(:look)
+  "orient"                                 => :verb(:orient)
   "wait"                                   => :verb(:wait)
   "plan" or "map"                          => :verb(:plan)
   "help"                                   => :verb(:help)
   "quit" or "exit" or "q"                  => :verb(:quit)
-  "ahead" or "forward" or "forwards" or "straight" => :side(:ahead)
-  "behind" or "backward" or "backwards"    => :side(:behind)
-  "left" or "left-hand"                    => :side(:left)
-  "right" or "right-hand"                  => :side(:right)
+  "ahead" or "forward" or "forwards" or "straight" => :bearing(:bare(:ahead))
+  "behind" or "backward" or "backwards"    => :bearing(:bare(:behind))
+  "left" or "left-hand"                    => :bearing(:bare(:left))
+  "right" or "right-hand"                  => :bearing(:bare(:right))
+  "north" or "n" or "up"                   => :bearing(:compass(:north))
+  "east" or "e"                            => :bearing(:compass(:east))
+  "south" or "s" or "down"                 => :bearing(:compass(:south))
+  "west" or "w"                            => :bearing(:compass(:west))
+  "your" or "yours" or "her" or "hers"     => :whose(:hers)
+  "my" or "mine"                           => :whose(:plan)
+  "nearest" or "nearer" or "closest" or "closer" => :nearest
+  "far" or "farthest" or "farther"         => :farthest
+  "furthest" or "further"                  => :farthest
+  "along"                                  => :along
+  "out" or "outward" or "outwards"         => :outward
+  "on"                                     => :on
   "back"                                   => :back
   "around" or "round" or "about"           => :around
   "pace" or "paces" or "step" or "steps"   => :paces
@@ -67,7 +104,9 @@ table vocabulary(spelling: Str) -> Word? {
   "to" or "toward" or "towards" or "until" => :to
   "then" or ";"                            => :then
   "and" or ","                             => :comma
-  "the" or "a" or "an" or "please" or "now" or "just" or "for" or "ok" or "okay" or "you" => :filler
+  "the" or "a" or "an" or "for" or "from" or "you" => :filler
+  "please" or "now" or "just" or "ok" or "okay" => :filler
+  "side" or "hand" or "way" or "aisle" or "counting" => :filler
   else                                     => none
 }
 
@@ -75,9 +114,20 @@ const number_names: List<Text> = [
   "one", "two", "three", "four", "five", "six", "seven", "eight", "nine", "ten", "eleven", "twelve",
 ]
 
+const ordinal_names: List<Text> = [
+  "first", "second", "third", "fourth", "fifth", "sixth", "seventh", "eighth", "ninth", "tenth",
+  "eleventh", "twelfth",
+]
+
+const ordinal_figures: List<Text> = [
+  "1st", "2nd", "3rd", "4th", "5th", "6th", "7th", "8th", "9th", "10th", "11th", "12th",
+]
+
 fn recognize(spelling: Str) -> Word {
   if vocabulary(spelling) is some(word) { return word }
   if number_names.find(spelling) is some(index) { return :number(index + 1) }
+  if ordinal_names.find(spelling) is some(index) { return :ordinal(index + 1) }
+  if ordinal_figures.find(spelling) is some(index) { return :ordinal(index + 1) }
   if spelling.to_int() is some(number) and number > 0 { return :number(number) }
   :unknown(printf.replace_control_chars(spelling))
 }
@@ -96,15 +146,19 @@ fn normalize(line: Str) -> Text {
 pub fn read(line: Str) -> List<Word> {
   var words = List<Word>()
   for spelling in normalize(line).words() {
-    word = recognize(spelling)
-    if word != :filler { words.push(word) }
+    match (words.last(), recognize(spelling)) {
+      (_, :filler) => {}
+      (some(:whose(view)), :bearing(:bare(side))) =>
+        words[words.size - 1] = :bearing(:owned(view, side))
+      (_, word) => words.push(word)
+    }
   }
 
   words
 }
 
 expect read("Please, GO three paces.") is [:comma, :verb(:go), :number(3), :paces, :then]
-expect read("left  as far as you can") is [:side(:left), :all_the_way]
+expect read("left  as far as you can") is [:bearing(:bare(:left)), :all_the_way]
 
 test "only a whole number above zero is a number" {
   expect read(each("0", "-3", "1.5", "99999999999999999999")) is [:unknown(_)]

@@ -1,0 +1,133 @@
+// How she asks which of several equally good readings is meant, and what an answer leaves of them.
+import ./choice { Conventions, Counting, Meaning, Reading }
+import ./geometry { Pose, Spot, View }
+import ./interpret { Scene }
+import ./lines { Line }
+import ./orders { Answer }
+import ./speech
+import ./viewpoint { NeedsFacing }
+import ./words { Bearing }
+
+table view_phrase(view: View) -> Str {
+  :hers => "as I see it"
+  :plan => "as you see it on the plan"
+}
+
+table counting_phrase(counting: Counting) -> Str {
+  :along   => "counting along the aisle"
+  :outward => "counting outward"
+}
+
+pub fn spell_out(conventions: Conventions) -> Text {
+  var phrases = List<Text>()
+  if conventions.view is some(view) { phrases.push(view_phrase(view)) }
+  if conventions.counting is some(counting) { phrases.push(counting_phrase(counting)) }
+  phrases.join(", ")
+}
+
+fn turns_on_view(readings: [Reading]) -> Bool {
+  View.all.all(view => readings.any(reading => reading.assumes.view == view))
+}
+
+fn describe(pose: Pose, meaning: Meaning) -> Text {
+  match meaning {
+    :turn(heading) | :march(heading, _) => speech.toward(pose.facing.side_of(heading))
+    :needs_facing => "you'd have to tell me which way I'm facing"
+  }
+}
+
+// Throws the player's own word back, if it was "left" or "right".
+fn whose_view(pose: Pose, readings: [Reading]) -> Text {
+  for reading in readings {
+    if reading.assumes.view == :hers and reading.meaning is :turn(heading) | :march(heading, _) {
+      return "Your {pose.facing.side_of(heading).name} or mine?"
+    }
+  }
+
+  "From your side or mine?"
+}
+
+pub fn ask(pose: Pose, readings: [Reading]) -> List<Line> {
+  opening = if turns_on_view(readings) { whose_view(pose, readings) } else { "Which do you mean?" }
+  var asked: List<Line> = [:said(opening)]
+  for index, meaning in choice.meanings(readings) {
+    backers = readings.filter(reading => reading.meaning == meaning)
+    basis = spell_out(choice.shared_conventions(backers))
+    lead = if basis.is_empty() { "" } else { "{basis}: " }
+    asked.push(:item("{index + 1}. {lead}{describe(pose, meaning)}"))
+  }
+
+  asked
+}
+
+// A spot that stands for a meaning, when an answer compares them.
+fn where_it_points(pose: Pose, meaning: Meaning) -> Spot? {
+  match meaning {
+    :turn(heading) | :march(heading, _) => pose.spot.moved(heading)
+    :needs_facing => none
+  }
+}
+
+// The readings whose spots get the highest score. A spot with no score is out of the running.
+fn highest(pose: Pose, readings: [Reading], score: fn(Spot) -> Int?) -> List<Reading> {
+  scored = readings.filter_map(
+    reading => some((try score(try where_it_points(pose, reading.meaning)), reading))
+  )
+  top = scored.map(entry => entry.0).max()
+  scored.filter(entry => entry.0 == top).map(entry => entry.1)
+}
+
+// A comparison such as "the nearer one" only picks something out if another spot loses by it.
+fn compare(pose: Pose, readings: [Reading], score: fn(Spot) -> Int) -> List<Reading> {
+  winners = highest(pose, readings, spot => score(spot))
+  contenders = readings.count(reading => where_it_points(pose, reading.meaning) is not none)
+  if winners.size < contenders { winners } else { [] }
+}
+
+// An answer such as "the left one" is as open as any other left, so it may leave several.
+fn furthest_toward(
+  scene: Scene,
+  readings: [Reading],
+  bearing: Bearing,
+  habit: Conventions,
+) -> List<Reading> {
+  var kept = List<Reading>()
+  for view in View.all {
+    if habit.view is not none and habit.view != view { continue }
+    heading = scene.viewpoint(view).heading(bearing) catch NeedsFacing(_) {
+      kept.append(readings.filter(reading => reading.meaning == :needs_facing))
+      continue
+    }
+
+    kept.append(highest(scene.pose, readings, spot => {
+      paces = scene.pose.spot.paces_along(heading, spot)
+      if paces > 0 { paces } else { none }
+    }))
+  }
+
+  readings.filter(reading => kept.has(reading))
+}
+
+// The readings that agree with an answer.
+pub fn narrow(
+  scene: Scene,
+  readings: [Reading],
+  answer: Answer,
+  habit: Conventions,
+) -> List<Reading> {
+  here = scene.pose.spot
+  match answer {
+    :option(number) => {
+      chosen = choice.meanings(readings).get(number - 1) else return []
+      readings.filter(reading => reading.meaning == chosen)
+    }
+    :bearing(:owned(view, _)) if turns_on_view(readings) =>
+      narrow(scene, readings, :view(view), habit)
+    :bearing(bearing) => furthest_toward(scene, readings, bearing, habit)
+    :view(view) => readings.filter(reading => reading.assumes.view == view)
+    :along => readings.filter(reading => reading.assumes.counting == :along)
+    :outward => readings.filter(reading => reading.assumes.counting == :outward)
+    :nearest => compare(scene.pose, readings, spot => -here.squared_distance(spot))
+    :farthest => compare(scene.pose, readings, spot => here.squared_distance(spot))
+  }
+}

@@ -1,0 +1,65 @@
+import ./fixtures { game_at, pose, tell }
+
+test "facing south, she asks whose left is meant, and goes by the answer" {
+  (answer, x) =
+    each(("yours", 5), ("your left", 5), ("1", 5), ("mine", 3), ("my left", 3), ("west", 3))
+  var call = game_at(pose(4, 4, :south))
+  expect tell(edit call, "you're facing south, go left 1").ends_with(
+    "Your left or mine? 1. as I see it: to my left 2. as you see it on the plan: to my right"
+  )
+  expect call.walker.pose == pose(4, 4, :south)
+  _ = tell(edit call, answer)
+  expect (call.walker.pose.spot, call.walker.gauge) == (Spot { x, y: 4 }, 5)
+}
+
+test "facing north, both lefts are the same, so she just goes" {
+  var call = game_at(pose(4, 4, :north))
+  expect not tell(edit call, "you're facing north, go left 1").contains("I take it")
+  expect call.walker.pose == pose(3, 4, :west)
+}
+
+test "an answer becomes a habit, until the player changes sides" {
+  var call = game_at(pose(4, 4, :south))
+  _ = tell(edit call, "you're facing south, turn left")
+  _ = tell(edit call, "mine")
+  expect tell(edit call, "turn right").contains("I take it that's as you see it on the plan.")
+  expect call.walker.pose.facing == :east
+  expect tell(edit call, "turn to your right, turn right").contains("Your right or mine?")
+}
+
+test "she believes a wrong facing, and can be corrected" {
+  var call = game_at(pose(4, 4, :south))
+  _ = tell(edit call, "you are facing north, go north 2")
+  expect call.walker.pose == pose(4, 6, :south)
+  _ = tell(edit call, "you are facing south, go north 4")
+  expect call.walker.pose == pose(4, 2, :north)
+}
+
+test "the plan's directions mean nothing until she's told her facing" {
+  var call = game_at(pose(4, 4, :south))
+  expect tell(edit call, each("go west", "go to my left")).contains("Which way am I facing?")
+  expect call.walker.pose == pose(4, 4, :south)
+}
+
+test "her question stays open until it's settled, and then she finishes the line" {
+  var call = game_at(pose(4, 4, :south))
+  _ = tell(edit call, "{each("", "you're facing south,")} turn left then go 2")
+  expect tell(edit call, each("left", "3", "nearer", "plan", "look", "", "eh")).contains("or mine?")
+  expect (call.walker.pose, call.walker.gauge) == (pose(4, 4, :south), 0)
+  _ = tell(edit call, "yours, then turn round")
+  expect call.walker.pose == pose(6, 4, :west)
+}
+
+test "a new direction drops her question, and what was to follow it" {
+  var call = game_at(pose(4, 4, :south))
+  _ = tell(edit call, "turn left then go 2")
+  _ = tell(edit call, "turn round")
+  expect call.undecided.is_empty() and call.walker.pose == pose(4, 4, :north)
+}
+
+test "if the water moves her while they talk, she doesn't act on the old direction" {
+  var call = game_at(pose(4, 5, :north), [(4, 4, :floor(:sunken))])
+  _ = tell(edit call, "go 1, wait, wait, wait, wait, go left 2")
+  expect tell(edit call, "yours").contains("over my waders")
+  expect call.walker.pose == pose(4, 3, :north)
+}
