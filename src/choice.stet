@@ -1,9 +1,7 @@
 // How she chooses among the readings of a direction, or finds that she has to ask.
 import ./geometry { Heading, View }
 import ./orders { Distance }
-
-// "The second pillar on your left" may be counted along the aisle, or straight out to the side.
-pub type Counting = along | outward
+import ./phrases { Counting }
 
 // The conventions that a reading depends on, or that she has come to expect of the player.
 pub data Conventions { view: View? = none, counting: Counting? = none }

@@ -64,8 +64,8 @@ fn clauses(line: [Word]) -> List<List<Word>> {
 fn parse_answer(clause: [Word]) -> Answer? {
   if clause is [:number(number)] { return :option(number) }
 
-  // Beside other words, "one" is a pronoun, as in "the one on your left".
-  match clause.filter(word => word is not :number(1) | :on | :to) {
+  // Beside other words, "one" is a pronoun, as in "the nearer one".
+  match clause.filter(word => word is not :number(1) | :pillar | :on | :to) {
     [:ordinal(number)] => :option(number)
     [:whose(view)] => :view(view)
     [:bearing(bearing)] => :bearing(bearing)

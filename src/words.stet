@@ -1,6 +1,7 @@
 // Turns a typed line into the words that the inspector knows.
 import printf
 import unicode
+import ./cistern { Colour, Shape }
 import ./geometry { Heading, Side, View }
 
 pub type Verb = go | turn | retrace | orient | look | wait | plan | help | quit
@@ -8,12 +9,18 @@ pub type Verb = go | turn | retrace | orient | look | wait | plan | help | quit
 // A word for a way to go or look: "left", "your left" or "west".
 pub type Bearing = bare(Side) | owned(View, Side) | compass(Heading)
 
+pub type Kind = bare | ladder | paint | shape(Shape) | rubble | stairs | wall
+
 pub type Word =
   | verb(Verb)
   | bearing(Bearing)
   | whose(View)
   | number(Int)
   | ordinal(Int)
+  | kind(Kind)
+  | colour(Colour)
+  | pronoun
+  | next
   | nearest
   | farthest
   | along
@@ -26,6 +33,11 @@ pub type Word =
   | all_the_way
   | to
   | on
+  | of
+  | having
+  | front
+  | past
+  | between
   | then
   | comma  // Or "and". Either may end a direction, or only be a pause in one.
   | filler
@@ -65,49 +77,81 @@ const idioms: List<(Text, Text)> = [
   ("what can you see", "look"),
   ("up the aisle", "along"),
   ("down the aisle", "along"),
+  ("in front of", "front of"),
+  ("near side", "nearest"),
+  ("next to", "to"),
+  ("up to", "to"),
+  ("down to", "to"),
+  ("over to", "to"),
+  ("straight to", "to"),
+  ("return to", "go to"),
+  ("up the stairs", "stairs"),
+  ("heap of rubble", "rubble"),
+  ("next crossing", "crossing"),
+  ("next junction", "crossing"),
+  ("the one", "pillar"),
   ("i mean", ""),
   ("hang up", "quit"),
 ]
 
 table vocabulary(spelling: Str) -> Word? {
   "go" or "walk" or "move" or "head" or "take" or "continue" or "run" => :verb(:go)
-  "turn" or "face"                         => :verb(:turn)
-  "retrace" or "backtrack" or "undo"       => :verb(:retrace)
-  "look" or "l" or "describe" or "report"  => :verb(:look)
-  "orient"                                 => :verb(:orient)
-  "wait"                                   => :verb(:wait)
-  "plan" or "map"                          => :verb(:plan)
-  "help"                                   => :verb(:help)
-  "quit" or "exit" or "q"                  => :verb(:quit)
+  "stand" or "get" or "climb"                => :verb(:go)
+  "turn" or "face"                           => :verb(:turn)
+  "retrace" or "backtrack" or "undo"         => :verb(:retrace)
+  "look" or "l" or "describe" or "report"    => :verb(:look)
+  "orient"                                   => :verb(:orient)
+  "wait"                                     => :verb(:wait)
+  "plan" or "map"                            => :verb(:plan)
+  "help"                                     => :verb(:help)
+  "quit" or "exit" or "q"                    => :verb(:quit)
   "ahead" or "forward" or "forwards" or "straight" => :bearing(:bare(:ahead))
-  "behind" or "backward" or "backwards"    => :bearing(:bare(:behind))
-  "left" or "left-hand"                    => :bearing(:bare(:left))
-  "right" or "right-hand"                  => :bearing(:bare(:right))
-  "north" or "n" or "up"                   => :bearing(:compass(:north))
-  "east" or "e"                            => :bearing(:compass(:east))
-  "south" or "s" or "down"                 => :bearing(:compass(:south))
-  "west" or "w"                            => :bearing(:compass(:west))
-  "your" or "yours" or "her" or "hers"     => :whose(:hers)
-  "my" or "mine"                           => :whose(:plan)
+  "behind" or "backward" or "backwards"      => :bearing(:bare(:behind))
+  "left" or "left-hand"                      => :bearing(:bare(:left))
+  "right" or "right-hand"                    => :bearing(:bare(:right))
+  "north" or "n" or "up"                     => :bearing(:compass(:north))
+  "east" or "e"                              => :bearing(:compass(:east))
+  "south" or "s" or "down"                   => :bearing(:compass(:south))
+  "west" or "w"                              => :bearing(:compass(:west))
+  "your" or "yours" or "her" or "hers"       => :whose(:hers)
+  "my" or "mine"                             => :whose(:plan)
   "nearest" or "nearer" or "closest" or "closer" => :nearest
-  "far" or "farthest" or "farther"         => :farthest
-  "furthest" or "further"                  => :farthest
-  "along"                                  => :along
-  "out" or "outward" or "outwards"         => :outward
-  "on"                                     => :on
-  "back"                                   => :back
-  "around" or "round" or "about"           => :around
-  "pace" or "paces" or "step" or "steps"   => :paces
+  "far" or "farthest" or "farther"           => :farthest
+  "furthest" or "further"                    => :farthest
+  "along"                                    => :along
+  "out" or "outward" or "outwards"           => :outward
+  "on"                                       => :on
+  "of"                                       => :of
+  "with"                                     => :having
+  "front"                                    => :front
+  "past" or "beyond"                         => :past
+  "between"                                  => :between
+  "next"                                     => :next
+  "it" or "that" or "this"                   => :pronoun
+  "red"                                      => :colour(:red)
+  "blue"                                     => :colour(:blue)
+  "yellow"                                   => :colour(:yellow)
+  "ring" or "rings" or "circle" or "circles" => :kind(:shape(:ring))
+  "cross" or "crosses"                       => :kind(:shape(:cross))
+  "mark" or "marks" or "paint" or "painted"  => :kind(:paint)
+  "ladder" or "ladders"                      => :kind(:ladder)
+  "bare" or "plain" or "unmarked"            => :kind(:bare)
+  "rubble" or "heap"                         => :kind(:rubble)
+  "stairs" or "staircase"                    => :kind(:stairs)
+  "wall"                                     => :kind(:wall)
+  "back"                                     => :back
+  "around" or "round" or "about"             => :around
+  "pace" or "paces" or "step" or "steps"     => :paces
   "crossing" or "crossings" or "junction" or "junctions" => :crossing
   "pillar" or "pillars" or "column" or "columns" => :pillar
-  "all" or "everything"                    => :all_the_way
-  "to" or "toward" or "towards" or "until" => :to
-  "then" or ";"                            => :then
-  "and" or ","                             => :comma
+  "all" or "everything"                      => :all_the_way
+  "to" or "toward" or "towards" or "until" or "beside" or "by" or "near" => :to
+  "then" or ";"                              => :then
+  "and" or ","                               => :comma
   "the" or "a" or "an" or "for" or "from" or "you" => :filler
   "please" or "now" or "just" or "ok" or "okay" => :filler
   "side" or "hand" or "way" or "aisle" or "counting" => :filler
-  else                                     => none
+  else                                       => none
 }
 
 const number_names: List<Text> = [

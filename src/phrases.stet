@@ -1,0 +1,113 @@
+// The grammar of places, such as "behind the second pillar on your left".
+import ./cistern { Colour }
+import ./words { Bearing, Kind, Word }
+
+// "The second pillar on your left" may be counted along the aisle, or straight out to the side.
+pub type Counting = along | outward
+
+pub type Rank = nth(Int) | next | nearest | farthest
+
+// "On your left", or more exactly, "three paces to your left".
+pub data Clue { bearing: Bearing, paces: Int? = none }
+
+pub data Description {
+  kind: Kind? = none,  // If there's none, it's any pillar.
+  colour: Colour? = none,
+  rank: Rank? = none,
+  counting: Counting? = none,
+  clues: List<Clue> = [],
+}
+
+pub type Landmark = described(Description) | last_mentioned
+pub type Relation = beside | behind | in_front | past | side(Bearing)
+
+pub type Place =
+  | near(Relation, Landmark)
+  | between(Landmark, Landmark)
+  | turning(Int, Bearing)  // As in "take the second left".
+
+// Fills in a part of a phrase. Returns none if the phrase has given that part already.
+pub fn set_once<T>(edit part: T?, take value: T) -> ()? {
+  if part is not none { return none }
+  part = value
+  some(())
+}
+
+pub fn parse_place(phrase: [Word]) -> Place? {
+  rest = match phrase {
+    [:back, :to, ..] => phrase[2..]
+    [:to | :on, ..] => phrase[1..]
+    else => phrase
+  }
+
+  match rest {
+    [:ordinal(count), :bearing(bearing)] => :turning(count, bearing)
+    [:next, :bearing(bearing)] => :turning(1, bearing)
+    [:between, ..] => parse_pair(rest[1..])
+    [:back | :farthest, :of, ..] => :near(:behind, try parse_landmark(rest[2..]))
+    [:front | :nearest, :of, ..] => :near(:in_front, try parse_landmark(rest[2..]))
+    [:bearing(bearing), :of, ..] => :near(:side(bearing), try parse_landmark(rest[2..]))
+    [:bearing(_), :to, ..] => :near(:beside, try parse_landmark(rest))
+    [:bearing(:bare(:behind)), ..] => :near(:behind, try parse_landmark(rest[1..]))
+    [:past, ..] => :near(:past, try parse_landmark(rest[1..]))
+    else => :near(:beside, try parse_landmark(rest))
+  }
+}
+
+// "The ladder and the red ring", or "the two red rings".
+fn parse_pair(phrase: [Word]) -> Place? {
+  if phrase.find(:comma) is some(middle) {
+    return :between(try parse_landmark(phrase[..middle]), try parse_landmark(phrase[middle + 1..]))
+  }
+
+  both = try parse_landmark(if phrase is [:number(2), ..] { phrase[1..] } else { phrase })
+  :between(both, both)
+}
+
+pub fn parse_landmark(phrase: [Word]) -> Landmark? {
+  if phrase is [:pronoun] | [:pronoun, :pillar | :number(1)] { return :last_mentioned }
+  :described(try parse_description(phrase))
+}
+
+// Word order doesn't matter, so "the left red pillar" is "the pillar on the left with red paint".
+fn parse_description(phrase: [Word]) -> Description? {
+  var found = Description {}, paces: Int? = none, has_noun = false
+  has_distances = phrase.has(:paces) or phrase.count(word => word is :number(_)) > 1
+  for word in phrase {
+    match word {
+      :pillar => has_noun = true
+      :number(1) if not has_distances => has_noun = true  // As in "the second one".
+      :number(count) => try set_once(edit paces, count)
+      :bearing(bearing) => found.clues.push(Clue { bearing, paces: paces.take() })
+      :kind(kind) => try set_once(edit found.kind, kind)
+      :colour(colour) => try set_once(edit found.colour, colour)
+      :ordinal(count) => try set_once(edit found.rank, :nth(count))
+      :next => try set_once(edit found.rank, :next)
+      :nearest => try set_once(edit found.rank, :nearest)
+      :farthest => try set_once(edit found.rank, :farthest)
+      :along => try set_once(edit found.counting, :along)
+      :outward => try set_once(edit found.counting, :outward)
+      :paces | :to | :on | :having => {}
+      else => return none
+    }
+  }
+
+  is_complete = paces is none and (has_noun or found.kind is not none or found.colour is not none)
+  if is_complete and not relates_two_things(phrase) { found } else { none }
+}
+
+// "The pillar behind the ladder" mustn't be taken for "the pillar with the ladder, behind you".
+fn relates_two_things(phrase: [Word]) -> Bool {
+  var has_noun = false, is_relating = false
+  for word in phrase {
+    match word {
+      :pillar | :kind(_) | :colour(_) if is_relating => return true
+      :pillar | :kind(_) => has_noun = true
+      :bearing(_) | :to | :nearest | :farthest => is_relating = has_noun
+      :having => is_relating = false
+      else => {}
+    }
+  }
+
+  false
+}

@@ -1,0 +1,32 @@
+fn place(line: Str) -> Place? { parse_place(words.read(line)) }
+
+const red_ring = Landmark.described(Description { kind: :shape(:ring), colour: :red })
+
+test "a counted pillar" {
+  expected = Description { rank: :nth(2), clues: [Clue { bearing: :owned(:hers, :left) }] }
+  expect place(each("behind the second pillar on her left", "behind the 2nd one to your left"))
+    == :near(:behind, :described(expected))
+}
+
+test "ways to stand to a landmark" {
+  expect place(each("up to the red ring", "next to the pillar with the red circle"))
+    == :near(:beside, red_ring)
+  expect place(each("in front of the red ring", "on the near side of the red ring"))
+    == :near(:in_front, red_ring)
+  expect place("to the far side of the red ring") == :near(:behind, red_ring)
+  expect place("to the left of the red ring") == :near(:side(:bare(:left)), red_ring)
+  expect place("between it and the red ring") == :between(:last_mentioned, red_ring)
+  expect place("between the two red rings") == :between(red_ring, red_ring)
+}
+
+test "a phrase that she can't follow is refused, and not guessed at" {
+  expect place(
+    each(
+      "to the pillar behind the ladder",
+      "to the pillar next to the ladder",
+      "to the red blue ring",
+      "to the ladder 3",
+      "behind the",
+    )
+  ) is none
+}
