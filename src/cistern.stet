@@ -35,6 +35,10 @@ pub data Cistern { features: Map<Spot, Tile> = Map() }
 
 pub fn is_inside(spot: Spot) -> Bool { 0 <= spot.x < width and 0 <= spot.y < height }
 
+pub fn is_behind_the_wall(spot: Spot) -> Bool {
+  not (-1 <= spot.x <= width and -1 <= spot.y <= height)
+}
+
 // The pattern of pillars and crossings ignores the walls, as it does in the mind of someone who
 // hasn't seen them.
 pub fn is_pillar_site(spot: Spot) -> Bool { spot.x % 2 != 0 and spot.y % 2 != 0 }

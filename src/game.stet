@@ -3,13 +3,14 @@ import ./briefing
 import ./choice { Conventions, Reading }
 import ./cistern { Cistern, Level, Tile, is_crossing }
 import ./geometry { Heading, Spot, View }
-import ./interpret { Scene }
+import ./interpret
 import ./layout { Layout }
 import ./lines { Line }
 import ./orders { Answer, Direction, Distance, Extent, Order }
 import ./plan
 import ./question
 import ./route
+import ./scene { CommonGround, Scene }
 import ./sight
 import ./speech
 import ./walker { Gait, Walker }
@@ -25,7 +26,7 @@ pub type Game {
   pub readonly walker: Walker,
   pub readonly ending: Ending? = none,
   pub readonly undecided: List<Reading> = [],  // What she's asking the player to choose among.
-  north: Heading? = none,
+  ground: CommonGround = CommonGround {},
   habit: Conventions = Conventions {},
   agenda: List<Order> = [],  // What's left of the player's line, last first.
   reply: List<Line> = [],
@@ -100,7 +101,7 @@ fn Game.obey(edit self, order: Order) {
       @say("Agreed: left, behind and next are {question.spell_out(Conventions { view })}.")
     }
     :orient(point) => {
-      @north = @walker.pose.facing.turned(point.side_of(:north))
+      @ground.north = @walker.pose.facing.turned(point.side_of(:north))
       @say("If you say so. I'll call this way {point.name}, and keep track as I turn.")
     }
     :retrace(extent) => @retrace(extent)
@@ -112,7 +113,7 @@ fn Game.obey(edit self, order: Order) {
   }
 }
 
-fn Game.scene(self) -> Scene { Scene { pose: @walker.pose, north: @north } }
+fn Game.scene(self) -> Scene { Scene.new(@cistern, @walker, @ground) }
 
 fn Game.direct(edit self, direction: Direction, stated: View?) {
   if stated is some(view) and @habit.view is some(expected) and view != expected {

@@ -47,6 +47,8 @@ pub fn Heading.side_of(self, other: Heading) -> Side {
   if other == @turned(:left) { :left } else { :behind }
 }
 
+pub fn Heading.crosses(self, other: Heading) -> Bool { @side_of(other) is :left | :right }
+
 pub fn Spot.moved(self, heading: Heading, paces: Int = 1) -> Spot {
   Spot { x: @x + heading.east_by * paces, y: @y + heading.south_by * paces }
 }

@@ -1,15 +1,9 @@
 // Finds every reading that she could give a direction.
 import ./choice { Conventions, Meaning, Reading }
-import ./geometry { Heading, Pose, View }
+import ./geometry { View }
 import ./orders { Direction }
+import ./scene { Scene }
 import ./viewpoint { NeedsFacing, Viewpoint }
-
-// All that she has to go on.
-pub data Scene { pose: Pose, north: Heading? }
-
-pub fn Scene.viewpoint(self, view: View, is_stated: Bool = false) -> Viewpoint {
-  Viewpoint { view, is_stated, facing: @pose.facing, north: @north }
-}
 
 // `stated` is the point of view that the player spelled out. Without one, she tries both.
 pub fn readings(scene: Scene, direction: Direction, stated: View?) -> List<Reading> {

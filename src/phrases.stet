@@ -18,6 +18,8 @@ pub data Description {
   clues: List<Clue> = [],
 }
 
+pub fn Description.is_any_pillar(self) -> Bool { @kind is none and @colour is none }
+
 pub type Landmark = described(Description) | last_mentioned
 pub type Relation = beside | behind | in_front | past | side(Bearing)
 

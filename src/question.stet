@@ -1,10 +1,10 @@
 // How she asks which of several equally good readings is meant, and what an answer leaves of them.
 import ./choice { Conventions, Meaning, Reading }
 import ./geometry { Pose, Spot, View }
-import ./interpret { Scene }
 import ./lines { Line }
 import ./orders { Answer }
 import ./phrases { Counting }
+import ./scene { Scene }
 import ./speech
 import ./viewpoint { NeedsFacing }
 import ./words { Bearing }

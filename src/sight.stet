@@ -1,6 +1,6 @@
-// What the inspector's lamp shows her. The pillars are slim and the rubble is low, so nothing
-// within its reach is hidden.
-import ./cistern { Cistern, Tile }
+// What the inspector's lamp shows her. The pillars are slim and the rubble is low, so only the
+// outer wall stops its light.
+import ./cistern { Cistern, Tile, is_behind_the_wall }
 import ./geometry { Offset, Pose }
 
 pub data Sighting { tile: Tile, offset: Offset }
@@ -24,8 +24,9 @@ pub fn survey(cistern: Cistern, gauge: Int, pose: Pose) -> List<Sighting> {
 
   var sightings = List<Sighting>()
   for offset in nearby_offsets() {
-    if is_lit(offset) {
-      sightings.push(Sighting { tile: cistern.tile(pose.spot_at(offset), gauge), offset })
+    spot = pose.spot_at(offset)
+    if is_lit(offset) and not is_behind_the_wall(spot) {
+      sightings.push(Sighting { tile: cistern.tile(spot, gauge), offset })
     }
   }
 

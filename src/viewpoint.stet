@@ -26,6 +26,14 @@ pub fn Viewpoint.heading(self, bearing: Bearing) -> Heading {
   }
 }
 
+// Where "next" lies. She goes by her feet, and someone with a plan reads it from left to right.
+pub fn Viewpoint.onward(self) -> Heading {
+  match @view {
+    :hers => @facing
+    :plan => @gaze(:plan).turned(:right)
+  }
+}
+
 // If she's been told the truth, then west is west, and so is the player's left.
 pub proof fn the_truth_aligns_her_with_the_plan(viewpoint: Viewpoint, point: Heading) {
   require viewpoint.north == :north

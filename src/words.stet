@@ -9,6 +9,8 @@ pub type Verb = go | turn | retrace | orient | look | wait | plan | help | quit
 // A word for a way to go or look: "left", "your left" or "west".
 pub type Bearing = bare(Side) | owned(View, Side) | compass(Heading)
 
+pub fn Bearing.is_a_hand(self) -> Bool { self is :bare(:left | :right) | :owned(_, :left | :right) }
+
 pub type Kind = bare | ladder | paint | shape(Shape) | rubble | stairs | wall
 
 pub type Word =
