@@ -8,7 +8,10 @@ pub const opening = """
   """
 
 pub const help = """
-  WALKING   turn left / go right 3 paces / ahead two pillars
+  PLACES    go to the red ring / go behind the second pillar on your left
+            go left of the ladder / in front of it / past the nearest cross
+            go to the next pillar / between the two blue rings / face the wall
+  WALKING   turn left / go right 3 paces / ahead 2 pillars / take the next left
             go left (to the next crossing) / go ahead as far as you can
   WHOSE     "your left" is hers, and "my left" is the plan's: west. For "my" or
     LEFT?   a compass point, first tell her "you are facing south". She believes

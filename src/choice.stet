@@ -1,5 +1,5 @@
 // How she chooses among the readings of a direction, or finds that she has to ask.
-import ./geometry { Heading, View }
+import ./geometry { Heading, Spot, View }
 import ./orders { Distance }
 import ./phrases { Counting }
 
@@ -9,9 +9,11 @@ pub data Conventions { view: View? = none, counting: Counting? = none }
 pub type Meaning =
   | turn(Heading)
   | march(Heading, Distance)
+  | reach(Spot)
   | needs_facing  // It depends on how the plan lies, and she hasn't been told.
 
-pub data Reading { meaning: Meaning, assumes: Conventions }
+// `anchor` is the landmark that the reading takes the player to be speaking of.
+pub data Reading { meaning: Meaning, assumes: Conventions, anchor: Spot? = none }
 
 // How many of her expectations a reading goes against. The fewer, the better it fits.
 pub fn Reading.misfit(self, habit: Conventions) -> Int {

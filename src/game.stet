@@ -7,6 +7,7 @@ import ./interpret
 import ./layout { Layout }
 import ./lines { Line }
 import ./orders { Answer, Direction, Distance, Extent, Order }
+import ./places
 import ./plan
 import ./question
 import ./route
@@ -56,7 +57,7 @@ pub fn Game.respond(edit self, line: Str) -> List<Line> {
     @sign_off(ending)
   } else {
     if @owes_report { @report() }
-    if not @undecided.is_empty() { @reply.append(question.ask(@walker.pose, @undecided)) }
+    if not @undecided.is_empty() { @reply.append(question.ask(@scene(), @undecided)) }
   }
 
   replace(edit @reply, [])
@@ -150,9 +151,13 @@ fn Game.weigh(edit self, readings: [Reading]) {
 }
 
 fn Game.act(edit self, agreeing: [Reading]) {
+  anchors = agreeing.map(reading => reading.anchor)
+  if anchors.any(anchor => anchor is not none) { @ground.topic = choice.unanimous(anchors) }
+
   match agreeing[0].meaning {
     :turn(heading) => @turn(heading)
     :march(heading, distance) => @walk(@straight_route(heading, distance), :groping)
+    :reach(spot) => @make_for(spot, anchors.filter_map(anchor => anchor))
     :needs_facing => @balk("I've no compass, and I can't see your plan. Which way am I facing?")
   }
 }
@@ -208,6 +213,23 @@ fn Game.straight_route(self, heading: Heading, distance: Distance) -> List<Headi
 
     if is_far_enough or not @tile(spot).is_walkable() { return paces }
   }
+}
+
+fn Game.make_for(edit self, spot: Spot, anchors: [Spot]) {
+  if spot == @walker.pose.spot { return @say("I'm there already.") }
+
+  around = @scene()
+  way = places.find_way(around, spot) else {
+    if around.lit(spot) is some(tile) and not tile.is_walkable() {
+      whereabouts = speech.whereabouts(@walker.pose.offset_of(spot))
+      return @balk("I can't stand there: there's {speech.thing(tile)} {whereabouts}.")
+    }
+
+    return @balk("I don't know a way to get there.")
+  }
+
+  is_in_sight = anchors.any(anchor => around.lit(anchor) is not none)
+  @walk(way.paces, if is_in_sight { :steady } else { :groping })
 }
 
 fn Game.walk(edit self, paces: [Heading], gait: Gait) {

@@ -63,6 +63,12 @@ pub fn Spot.paces_along(self, heading: Heading, other: Spot) -> Int {
   }
 }
 
+// The heading that points most nearly at the other spot, or both if it's exactly on a diagonal.
+pub fn Spot.headings_to(self, other: Spot) -> List<Heading> {
+  furthest = Heading.all.map(heading => @paces_along(heading, other)).max()
+  Heading.all.filter(heading => furthest == @paces_along(heading, other))
+}
+
 pub fn Spot.squared_distance(self, other: Spot) -> Int {
   (other.x - @x) * (other.x - @x) + (other.y - @y) * (other.y - @y)
 }

@@ -1,37 +1,52 @@
 // Finds every reading that she could give a direction.
 import ./choice { Conventions, Meaning, Reading }
 import ./geometry { View }
+import ./landmarks
 import ./orders { Direction }
+import ./places
 import ./scene { Scene }
 import ./viewpoint { NeedsFacing, Viewpoint }
 
 // `stated` is the point of view that the player spelled out. Without one, she tries both.
 pub fn readings(scene: Scene, direction: Direction, stated: View?) -> List<Reading> {
-  var found = List<Reading>()
-  for view in View.all {
-    if stated is not none and stated != view { continue }
-
-    from_here = read_from(
-      scene.viewpoint(view, is_stated: stated is not none),
-      direction,
-    ) catch NeedsFacing(_) {
-      only(:needs_facing)
-    }
-
-    assumed: View? = if stated is none { view } else { none }
-    for reading in from_here {
-      found.push(Reading { ..reading, assumes: Conventions { ..reading.assumes, view: assumed } })
-    }
+  if stated is some(view) {
+    return attempt(scene, scene.viewpoint(view, is_stated: true), direction)
   }
 
-  found
+  hers = attempt(scene, scene.viewpoint(:hers), direction)
+  the_players = attempt(scene, scene.viewpoint(:plan), direction)
+
+  // That nothing fits from her side is more use to the player than a plea for a compass.
+  if hers == the_players or (hers.is_empty() and the_players == only(:needs_facing)) { return hers }
+  hers.map(reading => assuming(reading, :hers))
+    + the_players.map(reading => assuming(reading, :plan))
+}
+
+fn assuming(reading: Reading, view: View) -> Reading {
+  Reading { ..reading, assumes: Conventions { ..reading.assumes, view } }
+}
+
+fn attempt(scene: Scene, viewpoint: Viewpoint, direction: Direction) -> List<Reading> {
+  read_from(scene, viewpoint, direction) catch NeedsFacing(_) { only(:needs_facing) }
 }
 
 fn only(meaning: Meaning) -> List<Reading> { [Reading { meaning, assumes: Conventions {} }] }
 
-fn read_from(viewpoint: Viewpoint, direction: Direction) -> List<Reading> {
+fn read_from(scene: Scene, viewpoint: Viewpoint, direction: Direction) -> List<Reading> {
   match direction {
     :turn(bearing) => only(:turn(viewpoint.heading(bearing)))
     :march(bearing, distance) => only(:march(viewpoint.heading(bearing), distance))
+    :face(landmark) => landmarks.referents(scene, viewpoint, landmark).flat_map(thing => {
+      scene.pose.spot.headings_to(thing.spot).map(heading => Reading {
+        meaning: :turn(heading),
+        assumes: Conventions { counting: thing.counting },
+        anchor: thing.spot,
+      })
+    })
+    :go(place) => places.destinations(scene, viewpoint, place).map(end => Reading {
+      meaning: :reach(end.spot),
+      assumes: Conventions { counting: end.counting },
+      anchor: end.anchor,
+    })
   }
 }

@@ -1,12 +1,13 @@
 // The grammar of directions. It decides what was said, and leaves open what she'll take it to mean.
 import ./geometry { Heading, View }
+import ./phrases { Landmark, Place, set_once }
 import ./words { Bearing, Word }
 
 pub type Distance = paces(Int) | crossings(Int) | all_the_way
 pub type Extent = last_walk | paces(Int) | all_the_way
 
 // An order that depends on a point of view, and so may have several readings.
-pub type Direction = turn(Bearing) | march(Bearing, Distance)
+pub type Direction = turn(Bearing) | march(Bearing, Distance) | face(Landmark) | go(Place)
 
 pub type Answer = option(Int) | view(View) | bearing(Bearing) | along | outward | nearest | farthest
 
@@ -46,14 +47,29 @@ fn complaint(clause: [Word]) -> NotUnderstood {
   :muddled
 }
 
-// Whether a comma only pauses a direction, as in "go left, as you see it".
-fn is_pause(rest: [Word]) -> Bool { rest is [:whose(_) | :on, ..] }
+// Whether a comma only pauses a direction, as in "go left, as you see it" or "go to the ladder,
+// three paces ahead and one to your left".
+fn is_pause(clause: [Word], rest: [Word]) -> Bool {
+  match rest {
+    [:whose(_) | :on, ..] => true
+    [:number(_) | :bearing(_) | :to, ..] =>
+      parse_order(clause) is some(:direct(:go(_) | :face(_), _))
+    else => false
+  }
+}
 
 fn clauses(line: [Word]) -> List<List<Word>> {
   var found = List<List<Word>>(), clause = List<Word>()
   for index, word in line {
-    if word == :comma and is_pause(line[index + 1..]) { continue }
-    if word is :then | :comma { found.push(replace(edit clause, [])) } else { clause.push(word) }
+    match word {
+      :comma
+        if clause.has(:between)
+          and not clause.has(:comma)
+          and line.get(index + 1) is not none | some(:verb(_) | :then) => clause.push(word)
+      :comma if is_pause(clause, line[index + 1..]) => {}
+      :comma | :then => found.push(replace(edit clause, []))
+      else => clause.push(word)
+    }
   }
 
   found.push(clause)
@@ -110,9 +126,13 @@ fn parse_direction(clause: [Word]) -> Direction? {
   match clause {
     [] | [:number(_)] => none  // A number alone is a late answer, and not a walk.
     [:verb(:turn), ..] => parse_turn(clause[1..])
-    [:verb(:go), ..] => parse_march(clause[1..])
-    else => parse_march(clause)
+    [:verb(:go), ..] => parse_going(clause[1..])
+    else => parse_going(clause)
   }
+}
+
+fn parse_going(phrase: [Word]) -> Direction? {
+  parse_march(phrase) else :go(try phrases.parse_place(phrase))
 }
 
 fn parse_extent(phrase: [Word]) -> Extent? {
@@ -128,26 +148,23 @@ fn parse_turn(phrase: [Word]) -> Direction? {
   match phrase {
     [:around | :back] => :turn(:bare(:behind))
     [:bearing(bearing)] | [:to, :bearing(bearing)] => :turn(bearing)
-    else => none
+    [:to, ..] => :face(try phrases.parse_landmark(phrase[1..]))
+    else => :face(try phrases.parse_landmark(phrase))
   }
-}
-
-// Fills in a part of a phrase. Returns none if the phrase has given that part already.
-fn set_once<T>(edit part: T?, take value: T) -> ()? {
-  if part is not none { return none }
-  part = value
-  some(())
 }
 
 // A way and a distance, in any order, as in "left 3" and "two pillars to the right".
 fn parse_march(phrase: [Word]) -> Direction? {
   var way: Bearing? = none, count: Int? = none, unit: Word? = none
-  for word in phrase {
+  for index, word in phrase {
     match word {
       :bearing(bearing) => try set_once(edit way, bearing)
       :back => try set_once(edit way, :bare(:behind))
       :number(number) => try set_once(edit count, number)
-      :paces | :crossing | :pillar | :all_the_way => try set_once(edit unit, word)
+      :paces | :crossing | :all_the_way => try set_once(edit unit, word)
+      :pillar if phrase[..index].last() is some(:number(_)) => try set_once(edit unit, :crossing)
+      :kind(:wall) if way is not none => try set_once(edit unit, :all_the_way)
+      :past if phrase.get(index + 1) is some(:number(_)) => {}
       :to | :on | :along => {}
       else => return none
     }
@@ -155,7 +172,7 @@ fn parse_march(phrase: [Word]) -> Direction? {
 
   distance: Distance = match (count, unit) {
     (some(number), none | some(:paces)) => :paces(number)
-    (some(number), some(:crossing | :pillar)) => :crossings(number)
+    (some(number), some(:crossing)) => :crossings(number)
     (none, some(:paces)) => :paces(1)
     (none, none | some(:crossing)) => :crossings(1)
     (none, some(:all_the_way)) => :all_the_way

@@ -30,17 +30,29 @@ fn turns_on_view(readings: [Reading]) -> Bool {
   View.all.all(view => readings.any(reading => reading.assumes.view == view))
 }
 
-fn describe(pose: Pose, meaning: Meaning) -> Text {
-  match meaning {
+// She only says what a landmark looks like if she can see it.
+fn describe_anchor(scene: Scene, anchor: Spot) -> Text {
+  tile = scene.lit(anchor) else return "one that's beyond my lamp"
+  "{speech.thing(tile)} {speech.whereabouts(scene.pose.offset_of(anchor))}"
+}
+
+// Describes what some readings agree on.
+fn describe(scene: Scene, backers: [Reading]) -> Text {
+  pose = scene.pose
+  text: Text = match backers[0].meaning {
     :turn(heading) | :march(heading, _) => speech.toward(pose.facing.side_of(heading))
+    :reach(spot) => "the spot {speech.whereabouts(pose.offset_of(spot))}"
     :needs_facing => "you'd have to tell me which way I'm facing"
   }
+
+  anchor = choice.unanimous(backers.map(reading => reading.anchor)) else return text
+  "{text} (for {describe_anchor(scene, anchor)})"
 }
 
 // Throws the player's own word back, if it was "left" or "right".
 fn whose_view(pose: Pose, readings: [Reading]) -> Text {
-  for reading in readings {
-    if reading.assumes.view == :hers and reading.meaning is :turn(heading) | :march(heading, _) {
+  for reading in readings.filter(each => each.assumes.view == :hers and each.anchor is none) {
+    if reading.meaning is :turn(heading) | :march(heading, _) {
       return "Your {pose.facing.side_of(heading).name} or mine?"
     }
   }
@@ -48,14 +60,19 @@ fn whose_view(pose: Pose, readings: [Reading]) -> Text {
   "From your side or mine?"
 }
 
-pub fn ask(pose: Pose, readings: [Reading]) -> List<Line> {
-  opening = if turns_on_view(readings) { whose_view(pose, readings) } else { "Which do you mean?" }
+pub fn ask(scene: Scene, readings: [Reading]) -> List<Line> {
+  opening = if turns_on_view(readings) {
+    whose_view(scene.pose, readings)
+  } else {
+    "Which do you mean?"
+  }
+
   var asked: List<Line> = [:said(opening)]
   for index, meaning in choice.meanings(readings) {
     backers = readings.filter(reading => reading.meaning == meaning)
     basis = spell_out(choice.shared_conventions(backers))
     lead = if basis.is_empty() { "" } else { "{basis}: " }
-    asked.push(:item("{index + 1}. {lead}{describe(pose, meaning)}"))
+    asked.push(:item("{index + 1}. {lead}{describe(scene, backers)}"))
   }
 
   asked
@@ -65,6 +82,7 @@ pub fn ask(pose: Pose, readings: [Reading]) -> List<Line> {
 fn where_it_points(pose: Pose, meaning: Meaning) -> Spot? {
   match meaning {
     :turn(heading) | :march(heading, _) => pose.spot.moved(heading)
+    :reach(spot) => spot
     :needs_facing => none
   }
 }

@@ -1,5 +1,5 @@
 // What the words for directions mean from one point of view, hers or the player's.
-import ./geometry { Heading, View }
+import ./geometry { Heading, Spot, View }
 import ./words { Bearing }
 
 pub type NeedsFacing {}
@@ -31,6 +31,15 @@ pub fn Viewpoint.onward(self) -> Heading {
   match @view {
     :hers => @facing
     :plan => @gaze(:plan).turned(:right)
+  }
+}
+
+// Which way the viewer looks through a thing. "Behind" it is further on, and "in front" is short of
+// it.
+pub fn Viewpoint.lines_of_sight(self, here: Spot, thing: Spot) -> List<Heading> {
+  match @view {
+    :hers => here.headings_to(thing)
+    :plan => [@gaze(:plan)]
   }
 }
 

@@ -81,6 +81,7 @@ const idioms: List<(Text, Text)> = [
   ("down the aisle", "along"),
   ("in front of", "front of"),
   ("near side", "nearest"),
+  ("turn to face", "face"),
   ("next to", "to"),
   ("up to", "to"),
   ("down to", "to"),

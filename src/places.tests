@@ -1,0 +1,83 @@
+import ./cistern { Tile }
+import ./fixtures { game_at, pose, tell }
+
+const ladder = Tile.pillar(:ladder)
+const red_ring = Tile.pillar(:paint(:red, :ring))
+
+test "she goes behind the second pillar on her left, whichever way she faces" {
+  (facing, end) = each(
+    (Heading.north, pose(5, 2, :west)),
+    (Heading.east, pose(10, 5, :north)),
+    (Heading.south, pose(7, 10, :east)),
+    (Heading.west, pose(2, 7, :south)),
+  )
+  var call = game_at(pose(6, 6, facing))
+  _ = tell(edit call, "Go behind the second pillar on your left.")
+  expect (call.walker.pose, call.walker.gauge) == (end, 10)
+}
+
+test "each way of standing to a landmark, as she faces south" {
+  (line, x, y) = each(
+    ("go to the ladder", 6, 9),
+    ("go to the ladder, 3 paces ahead and one to your left", 6, 9),
+    ("go behind the ladder from your side", 7, 10),
+    ("go behind the ladder from my side", 7, 8),
+    ("stand in front of the ladder, as you see it", 7, 8),
+    ("go to your left of the ladder", 8, 9),
+    ("go to my left of the ladder", 6, 9),
+    ("go east of the ladder", 8, 9),
+    ("go past the ladder", 6, 10),
+    ("go past two pillars", 6, 10),
+    ("go between the ladder and the red ring, then look", 7, 8),
+    ("face the ladder, and go to the south side of it", 7, 10),
+    ("take the second left as you see it", 7, 10),
+    ("go west to the wall", 0, 6),
+  )
+  var call = game_at(pose(6, 6, :south), [(7, 9, ladder), (7, 7, red_ring)])
+  _ = tell(edit call, "you are facing south. {line}")
+  expect call.undecided.is_empty() and call.walker.pose.spot == Spot { x, y }
+}
+
+test "she asks, and stays put, when a direction fits two places" {
+  (line, answer, x, y) = each(
+    ("go to the red ring", "the nearer one", 6, 5),
+    ("go to the red ring", "the one on your right", 9, 6),
+    ("go behind the nearest red ring as you see it", "1", 5, 4),
+    ("go behind the nearest red ring as you see it", "2", 4, 5),
+    ("go between the ladder and the nearest red ring", "the further one", 5, 8),
+  )
+  var call = game_at(pose(6, 6, :north), [(5, 5, red_ring), (9, 7, red_ring), (5, 9, ladder)])
+  expect tell(edit call, line).contains("Which do you mean? 1. ")
+  expect call.walker.track.size == 1
+  _ = tell(edit call, answer)
+  expect call.walker.pose.spot == Spot { x, y }
+}
+
+test "two pillars that lead to the same spot aren't worth a question" {
+  var call = game_at(pose(6, 6, :north))
+  _ = tell(edit call, "go to the second pillar ahead")
+  expect call.walker.pose == pose(6, 3, :north)
+}
+
+test "she asks how to count, and then counts that way" {
+  var call = game_at(pose(10, 5, :north))
+  expect tell(edit call, "go to the second pillar on your left").contains("2. counting outward")
+  _ = tell(edit call, "along")
+  expect tell(edit call, "turn round, go to the second pillar on your left")
+    .contains("I take it that's counting along")
+  expect call.walker.pose == pose(10, 5, :south)
+}
+
+test "she gropes toward a pillar in the dark, and learns of an obstacle only when she meets it" {
+  var call = game_at(pose(6, 12, :north), [(6, 6, :rubble)])
+  expect tell(edit call, "go to the fifth pillar on your left").contains("I can't go on")
+  expect (call.walker.pose, call.walker.gauge) == (pose(6, 7, :north), 15)
+}
+
+test "she goes round what she can see, but won't stand in it" {
+  var call = game_at(pose(6, 6, :north), [(7, 3, ladder), (6, 5, :water), (8, 3, :water)])
+  expect tell(edit call, "go to your right of the ladder")
+    == "Imrie: I can't stand there: there's deep water 3 paces ahead and 2 to my right."
+  _ = tell(edit call, "go to the ladder")
+  expect call.walker.pose == pose(7, 4, :west)
+}
