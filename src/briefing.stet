@@ -2,7 +2,7 @@
 
 pub const opening = """
   It has rained since noon, and Inspector Imrie is somewhere in the storm
-  cistern. She has a lamp, a stick of chalk and no idea which way she's facing.
+  cistern. She has a lamp, a pair of waders and no idea which way she's facing.
   You have the plan and a telephone. Find her, and talk her to the stairs (SS)
   before the water closes the way. Type "help" for what you can say.
   """
@@ -17,7 +17,11 @@ pub const help = """
     LEFT?   a compass point, first tell her "you are facing south". She believes
             you, right or wrong. Answer her questions with a number, "yours",
             "mine" or "the nearer one". She'll assume the same next time.
+  NAMES     call the red ring Rose / call it Rose / go back to Rose
   GOING     retrace your steps (her last walk; repeat it to go further back)
     BACK    retrace 4 steps / retrace all your steps
   THE DESK  look / plan / wait / help / quit        Join directions with "then".
+  THE WATER rises 1 cm a pace when she's retracing or making for a name, 2 when
+            she's making for something that she can see, and 3 when she's just
+            pacing into the dark. Settling a question costs 2, and waiting 5.
   """

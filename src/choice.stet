@@ -10,6 +10,7 @@ pub type Meaning =
   | turn(Heading)
   | march(Heading, Distance)
   | reach(Spot)
+  | call(Spot, Text)
   | needs_facing  // It depends on how the plan lies, and she hasn't been told.
 
 // `anchor` is the landmark that the reading takes the player to be speaking of.

@@ -77,6 +77,8 @@ fn Game.hear(edit self, line: Str) {
   heard = orders.parse(line, is_asked: not @undecided.is_empty()) catch problem {
     return @say(match problem {
       :unknown_word(spelling) => "Sorry, what do you mean by \"{spelling}\"? I'm staying put."
+      :bad_name =>
+        "Call what, and what? Say \"call the ladder Jacob\", with a word that we don't already use."
       :muddled => "I heard the words, but I can't make a direction of them. I'm staying put."
     })
   }
@@ -117,6 +119,10 @@ fn Game.obey(edit self, order: Order) {
 fn Game.scene(self) -> Scene { Scene.new(@cistern, @walker, @ground) }
 
 fn Game.direct(edit self, direction: Direction, stated: View?) {
+  if direction.names_used().first_where(name => @ground.names.spot_of(name) is none) is some(name) {
+    return @balk("We haven't called anything \"{name}\".")
+  }
+
   if stated is some(view) and @habit.view is some(expected) and view != expected {
     @habit.view = none
     @say("You've changed sides on me. I won't take it for granted next time.")
@@ -158,6 +164,7 @@ fn Game.act(edit self, agreeing: [Reading]) {
     :turn(heading) => @turn(heading)
     :march(heading, distance) => @walk(@straight_route(heading, distance), :groping)
     :reach(spot) => @make_for(spot, anchors.filter_map(anchor => anchor))
+    :call(spot, name) => @christen(spot, name)
     :needs_facing => @balk("I've no compass, and I can't see your plan. Which way am I facing?")
   }
 }
@@ -228,8 +235,23 @@ fn Game.make_for(edit self, spot: Spot, anchors: [Spot]) {
     return @balk("I don't know a way to get there.")
   }
 
-  is_in_sight = anchors.any(anchor => around.lit(anchor) is not none)
-  @walk(way.paces, if is_in_sight { :steady } else { :groping })
+  @walk(way.paces, gait_toward(around, anchors))
+}
+
+fn gait_toward(around: Scene, anchors: [Spot]) -> Gait {
+  if anchors.any(anchor => around.ground.names.name_at(anchor) is not none) { return :brisk }
+  if anchors.any(anchor => around.lit(anchor) is not none) { :steady } else { :groping }
+}
+
+fn Game.christen(edit self, spot: Spot, name: Str) {
+  if not (@scene().lit(spot) is some(tile) and tile.is_landmark()) {
+    return @balk("I can only name something in sight that I'd know again, like a mark or a ladder.")
+  }
+
+  if not @ground.names.give(name, spot) { return @balk("We already have something called {name}.") }
+
+  whereabouts = speech.whereabouts(@walker.pose.offset_of(spot))
+  @say("{name} it is: {speech.thing(@tile(spot))}, {whereabouts}.")
 }
 
 fn Game.walk(edit self, paces: [Heading], gait: Gait) {
@@ -319,7 +341,9 @@ fn Game.scramble(edit self) {
 }
 
 fn Game.report(edit self) {
-  @reply.append(speech.report(sight.survey(@cistern, @walker.gauge, @walker.pose)))
+  sightings = sight.survey(@cistern, @walker.gauge, @walker.pose)
+  account = speech.report(sightings, offset => @ground.names.name_at(@walker.pose.spot_at(offset)))
+  @reply.append(account)
   @reply.push(:note(plan.gauge_reading(@walker.gauge)))
   @owes_report = false
 }

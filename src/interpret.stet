@@ -43,6 +43,11 @@ fn read_from(scene: Scene, viewpoint: Viewpoint, direction: Direction) -> List<R
         anchor: thing.spot,
       })
     })
+    :call(landmark, name) => landmarks.referents(scene, viewpoint, landmark).map(thing => Reading {
+      meaning: :call(thing.spot, name),
+      assumes: Conventions { counting: thing.counting },
+      anchor: thing.spot,
+    })
     :go(place) => places.destinations(scene, viewpoint, place).map(end => Reading {
       meaning: :reach(end.spot),
       assumes: Conventions { counting: end.counting },

@@ -12,6 +12,11 @@ pub data Referent { spot: Spot, counting: Counting? = none }
 pub fn referents(scene: Scene, viewpoint: Viewpoint, landmark: Landmark) -> List<Referent> {
   match landmark {
     :last_mentioned => if scene.ground.topic is some(spot) { [Referent { spot }] } else { [] }
+    :named(name) => if scene.ground.names.spot_of(name) is some(spot) {
+      [Referent { spot }]
+    } else {
+      []
+    }
     :described(description) => match pillars_to_count(description) {
       some(count) => counted(scene, viewpoint, description, count)
         .filter(found => may_be_pillar(scene, found.spot))

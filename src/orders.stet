@@ -7,7 +7,12 @@ pub type Distance = paces(Int) | crossings(Int) | all_the_way
 pub type Extent = last_walk | paces(Int) | all_the_way
 
 // An order that depends on a point of view, and so may have several readings.
-pub type Direction = turn(Bearing) | march(Bearing, Distance) | face(Landmark) | go(Place)
+pub type Direction =
+  | turn(Bearing)
+  | march(Bearing, Distance)
+  | face(Landmark)
+  | go(Place)
+  | call(Landmark, Text)
 
 pub type Answer = option(Int) | view(View) | bearing(Bearing) | along | outward | nearest | farthest
 
@@ -23,7 +28,7 @@ pub type Order =
   | help
   | quit
 
-pub type NotUnderstood = unknown_word(Text) | muddled
+pub type NotUnderstood = unknown_word(Text) | bad_name | muddled
 
 // Fails unless all of the line makes sense, so that she never acts on half of a message.
 pub fn parse(line: Str, is_asked: Bool = false) -> List<Order> {
@@ -40,6 +45,7 @@ pub fn parse(line: Str, is_asked: Bool = false) -> List<Order> {
 }
 
 fn complaint(clause: [Word]) -> NotUnderstood {
+  if clause is [:verb(:call), ..] { return :bad_name }
   for word in clause {
     if word is :unknown(spelling) { return :unknown_word(spelling) }
   }
@@ -125,10 +131,19 @@ fn parse_order(clause: [Word]) -> Order? {
 fn parse_direction(clause: [Word]) -> Direction? {
   match clause {
     [] | [:number(_)] => none  // A number alone is a late answer, and not a walk.
+    [:unknown(_), ..] => none  // A stray word isn't a name to walk to.
+    [:verb(:call), ..] => parse_naming(clause[1..])
     [:verb(:turn), ..] => parse_turn(clause[1..])
     [:verb(:go), ..] => parse_going(clause[1..])
     else => parse_going(clause)
   }
+}
+
+// The name is whatever follows "as", or else the last word that she knows.
+fn parse_naming(phrase: [Word]) -> Direction? {
+  last_known = try phrase.find_last_where(word => word is not :unknown(_))
+  end = if phrase[last_known] is :introduces_name | :to { last_known } else { last_known + 1 }
+  :call(try phrases.parse_landmark(phrase[..end]), try phrases.parse_name(phrase[last_known + 1..]))
 }
 
 fn parse_going(phrase: [Word]) -> Direction? {
@@ -180,4 +195,15 @@ fn parse_march(phrase: [Word]) -> Direction? {
   }
 
   :march(way else :bare(:ahead), distance)
+}
+
+// The names that a direction expects her to know.
+pub fn Direction.names_used(self) -> List<Text> {
+  mentioned: List<Landmark> = match self {
+    :face(landmark) | :call(landmark, _) | :go(:near(_, landmark)) => [landmark]
+    :go(:between(first, second)) => [first, second]
+    :turn(_) | :march(_, _) | :go(:turning(_, _)) => []
+  }
+
+  mentioned.filter_map(landmark => if landmark is :named(name) { some(name) } else { none })
 }

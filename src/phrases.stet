@@ -1,4 +1,5 @@
 // The grammar of places, such as "behind the second pillar on your left".
+import unicode
 import ./cistern { Colour }
 import ./words { Bearing, Kind, Word }
 
@@ -20,7 +21,7 @@ pub data Description {
 
 pub fn Description.is_any_pillar(self) -> Bool { @kind is none and @colour is none }
 
-pub type Landmark = described(Description) | last_mentioned
+pub type Landmark = described(Description) | named(Text) | last_mentioned
 pub type Relation = beside | behind | in_front | past | side(Bearing)
 
 pub type Place =
@@ -68,7 +69,22 @@ fn parse_pair(phrase: [Word]) -> Place? {
 
 pub fn parse_landmark(phrase: [Word]) -> Landmark? {
   if phrase is [:pronoun] | [:pronoun, :pillar | :number(1)] { return :last_mentioned }
+  if parse_name(phrase) is some(name) { return :named(name) }
   :described(try parse_description(phrase))
+}
+
+// A name is one or more words that mean nothing else. However it's typed, each gets a capital.
+pub fn parse_name(phrase: [Word]) -> Text? {
+  var name = ""
+  for word in phrase {
+    :unknown(spelling) = word else return none
+    if not name.is_empty() { name.push(' ') }
+    for index, letter in spelling.char_list() {
+      name.push_char(if index == 0 { unicode.title_char(letter) } else { letter })
+    }
+  }
+
+  if name.is_empty() { none } else { name }
 }
 
 // Word order doesn't matter, so "the left red pillar" is "the pillar on the left with red paint".

@@ -42,6 +42,7 @@ fn describe(scene: Scene, backers: [Reading]) -> Text {
   text: Text = match backers[0].meaning {
     :turn(heading) | :march(heading, _) => speech.toward(pose.facing.side_of(heading))
     :reach(spot) => "the spot {speech.whereabouts(pose.offset_of(spot))}"
+    :call(spot, _) => return describe_anchor(scene, spot)
     :needs_facing => "you'd have to tell me which way I'm facing"
   }
 
@@ -82,7 +83,7 @@ pub fn ask(scene: Scene, readings: [Reading]) -> List<Line> {
 fn where_it_points(pose: Pose, meaning: Meaning) -> Spot? {
   match meaning {
     :turn(heading) | :march(heading, _) => pose.spot.moved(heading)
-    :reach(spot) => spot
+    :reach(spot) | :call(spot, _) => spot
     :needs_facing => none
   }
 }

@@ -2,6 +2,7 @@
 // hasn't shown her.
 import ./cistern { Cistern, Tile }
 import ./geometry { Heading, Pose, Spot, View }
+import ./names { Names }
 import ./sight
 import ./viewpoint { Viewpoint }
 import ./walker { Walker }
@@ -9,6 +10,7 @@ import ./walker { Walker }
 // What she and the player have established so far.
 pub data CommonGround {
   north: Heading? = none,
+  names: Names = Names.new(),
   topic: Spot? = none,  // The landmark that they last spoke of.
 }
 

@@ -122,12 +122,13 @@ fn course(sightings: [Sighting], through: Sighting) -> Str {
 }
 
 // Her account of a whole survey.
-pub fn report(sightings: [Sighting]) -> List<Line> {
+pub fn report(sightings: [Sighting], name_at: fn(Offset) -> Text?) -> List<Line> {
   var items = List<Line>()
   for seen in sightings {
-    if seen.tile.is_landmark() {
-      items.push(:item("- {thing(seen.tile)}, {whereabouts(seen.offset)}"))
-    }
+    if not seen.tile.is_landmark() { continue }
+    looks = thing(seen.tile)
+    what = if name_at(seen.offset) is some(name) { "{name} ({looks})" } else { looks }
+    items.push(:item("- {what}, {whereabouts(seen.offset)}"))
   }
 
   for tile in [Tile.water, :floor(:sunken), :floor(:low), :wall] {

@@ -8,7 +8,7 @@ test "a report says how she stands, and then lists what's around her" {
   place.features[Spot { x: 5, y: 9 }] = :pillar(:ladder)  // This is too far away.
   for x in 0..9 { place.features[Spot { x, y: 4 }] = :floor(:low) }
   sightings = sight.survey(place, 0, Pose { spot: Spot { x: 2, y: 1 }, facing: :south })
-  expect report(sightings).flat_map(line => line.rows()).join("\n") == """
+  expect report(sightings, _ => none).flat_map(line => line.rows()).join("\n") == """
     Imrie: I'm between two pillars, to my left and to my right. It's open ahead,
            as far as my lamp goes. I can see:
              - a red ring, 2 paces ahead and 1 to my right
@@ -66,7 +66,7 @@ test "wherever she stands, each thing that she lists is there, and within reach 
   for spot in all_spots() {
     if not place.tile(spot, gauge).is_walkable() { continue }
     pose = Pose { spot, facing }
-    for line in report(sight.survey(place, gauge, pose)) {
+    for line in report(sight.survey(place, gauge, pose), _ => none) {
       :item(text) = line else continue
       (what, some(rest)) = text.trim_prefix("- ").cut_text(", ") else panic("no place in {text}")
       meant = read_back(rest.cut_text(" (").0, pose)

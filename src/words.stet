@@ -4,7 +4,7 @@ import unicode
 import ./cistern { Colour, Shape }
 import ./geometry { Heading, Side, View }
 
-pub type Verb = go | turn | retrace | orient | look | wait | plan | help | quit
+pub type Verb = go | turn | retrace | orient | call | look | wait | plan | help | quit
 
 // A word for a way to go or look: "left", "your left" or "west".
 pub type Bearing = bare(Side) | owned(View, Side) | compass(Heading)
@@ -37,6 +37,7 @@ pub type Word =
   | on
   | of
   | having
+  | introduces_name
   | front
   | past
   | between
@@ -103,6 +104,7 @@ table vocabulary(spelling: Str) -> Word? {
   "turn" or "face"                           => :verb(:turn)
   "retrace" or "backtrack" or "undo"         => :verb(:retrace)
   "look" or "l" or "describe" or "report"    => :verb(:look)
+  "call" or "name" or "rename"               => :verb(:call)
   "orient"                                   => :verb(:orient)
   "wait"                                     => :verb(:wait)
   "plan" or "map"                            => :verb(:plan)
@@ -125,6 +127,7 @@ table vocabulary(spelling: Str) -> Word? {
   "out" or "outward" or "outwards"           => :outward
   "on"                                       => :on
   "of"                                       => :of
+  "as"                                       => :introduces_name
   "with"                                     => :having
   "front"                                    => :front
   "past" or "beyond"                         => :past
@@ -152,6 +155,7 @@ table vocabulary(spelling: Str) -> Word? {
   "then" or ";"                              => :then
   "and" or ","                               => :comma
   "the" or "a" or "an" or "for" or "from" or "you" => :filler
+  "let's" or "we'll" or "good" or "yes"      => :filler
   "please" or "now" or "just" or "ok" or "okay" => :filler
   "side" or "hand" or "way" or "aisle" or "counting" => :filler
   else                                       => none

@@ -1,0 +1,48 @@
+import ./cistern { Tile }
+import ./fixtures { game_at, pose, tell }
+import ./game { Game }
+
+const red_ring = Tile.pillar(:paint(:red, :ring))
+
+fn between_twins() -> Game {
+  game_at(pose(6, 10, :north), [(5, 9, red_ring), (9, 11, red_ring)])
+}
+
+test "a name tells twins apart, in her reports and in the player's directions" {
+  var call = between_twins()
+  expect tell(edit call, "call the red ring \"old Éloïse\"").contains("Which do you mean?")
+  expect tell(edit call, "the further one, then look")
+    .contains("- Old Éloïse (a red ring), 1 pace behind me and 3 to my right")
+  _ = tell(edit call, "go behind OLD ÉLOÏSE as you see it")
+  expect (call.walker.pose.spot, call.walker.gauge) == (Spot { x: 10, y: 11 }, 2 + 5)
+}
+
+test "she finds her way back to a name that's out of sight, but doesn't report it" {
+  var call = between_twins()
+  reply = tell(edit call, "go to the nearest red ring, call it Rose, then go 8")
+  expect reply.contains("I can see: - the wall, 2 paces ahead [Water")
+  expect tell(edit call, "go to the red ring").contains("can't see")
+  _ = tell(edit call, "go back to Rose")
+  expect (call.walker.pose, call.walker.gauge) == (pose(6, 9, :south), 2 + 24 + 8)
+}
+
+test "a landmark can be renamed, but a name can't be shared" {
+  var call = between_twins()
+  expect tell(edit call, "call the nearest ring Rose, call the farthest ring Rose")
+    .contains("already have")
+  expect tell(edit call, "rename Rose as Ruby, go to Rose")
+    .contains("We haven't called anything \"Rose\"")
+  _ = tell(edit call, "go to Ruby")
+  expect call.walker.pose == pose(6, 9, :north)
+}
+
+test "she refuses names that would be no use" {
+  (line, refusal) = each(
+    ("call the pillar ahead on your right Bob", "know again"),
+    ("call the fifth pillar on your right Bob", "know again"),
+    ("call the nearest ring left", "a word that we don't already use"),
+    ("call the nearest ring Big Red", "a word that we don't already use"),
+  )
+  var call = between_twins()
+  expect tell(edit call, line).contains(refusal)
+}
