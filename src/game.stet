@@ -6,7 +6,7 @@ import ./geometry { Heading, Spot, View }
 import ./interpret
 import ./layout { Layout }
 import ./lines { Line }
-import ./orders { Answer, Direction, Distance, Extent, Order }
+import ./orders { Answer, Direction, Distance, Extent, NotUnderstood, Order }
 import ./places
 import ./plan
 import ./question
@@ -75,12 +75,7 @@ fn Game.balk(edit self, take reason: Text) {
 
 fn Game.hear(edit self, line: Str) {
   heard = orders.parse(line, is_asked: not @undecided.is_empty()) catch problem {
-    return @say(match problem {
-      :unknown_word(spelling) => "Sorry, what do you mean by \"{spelling}\"? I'm staying put."
-      :bad_name =>
-        "Call what, and what? Say \"call the ladder Jacob\", with a word that we don't already use."
-      :muddled => "I heard the words, but I can't make a direction of them. I'm staying put."
-    })
+    return @say(@puzzlement(problem))
   }
 
   // Consulting the desk or her eyes leaves her question open. Anything else but an answer drops it.
@@ -92,6 +87,15 @@ fn Game.hear(edit self, line: Str) {
   } else {
     @undecided.clear()
     @agenda = heard.reversed()
+  }
+}
+
+fn Game.puzzlement(self, problem: NotUnderstood) -> Text {
+  :muddled(strange) = problem
+    else return "Say it like \"call the ladder Jacob\", with a word that we don't already use."
+  match strange.first_where(words => @ground.names.spot_of(words) is none) {
+    some(words) => "\"{words}\"? You've lost me, and I was lost already. I'm staying put."
+    none => "I heard the words, but they don't make a direction. I'm staying put."
   }
 }
 

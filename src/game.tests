@@ -22,7 +22,7 @@ test "going as far as she can is meant to end at an obstacle, so she carries on 
 
 test "she does none of a line unless she understands all of it" {
   var call = game_at(pose(4, 4, :north))
-  expect tell(edit call, "go 2 then pirouette").contains("\"pirouette\"")
+  expect tell(edit call, "go 2 then pirouette").contains("\"Pirouette\"")
   expect call.walker.pose == pose(4, 4, :north)
 }
 

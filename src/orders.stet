@@ -28,7 +28,8 @@ pub type Order =
   | help
   | quit
 
-pub type NotUnderstood = unknown_word(Text) | bad_name | muddled
+// `strange` has each run of words that aren't in her vocabulary, spelled as a name would be.
+pub type NotUnderstood = bad_name | muddled(strange: List<Text>)
 
 // Fails unless all of the line makes sense, so that she never acts on half of a message.
 pub fn parse(line: Str, is_asked: Bool = false) -> List<Order> {
@@ -46,41 +47,47 @@ pub fn parse(line: Str, is_asked: Bool = false) -> List<Order> {
 
 fn complaint(clause: [Word]) -> NotUnderstood {
   if clause is [:verb(:call), ..] { return :bad_name }
-  for word in clause {
-    if word is :unknown(spelling) { return :unknown_word(spelling) }
-  }
 
-  :muddled
-}
-
-// Whether a comma only pauses a direction, as in "go left, as you see it" or "go to the ladder,
-// three paces ahead and one to your left".
-fn is_pause(clause: [Word], rest: [Word]) -> Bool {
-  match rest {
-    [:whose(_) | :on, ..] => true
-    [:number(_) | :bearing(_) | :to, ..] =>
-      parse_order(clause) is some(:direct(:go(_) | :face(_), _))
-    else => false
-  }
+  runs = clause.split_where(word => word is not :unknown(_))
+  :muddled(strange: runs.filter_map(run => phrases.parse_name(run)))
 }
 
 fn clauses(line: [Word]) -> List<List<Word>> {
-  var found = List<List<Word>>(), clause = List<Word>()
+  var found = List<List<Word>>(), rest = line
+  while not rest.is_empty() {
+    (clause, used) = first_clause(rest)
+    if not clause.is_empty() { found.push(clause) }
+    rest = rest[used..]
+  }
+
+  found
+}
+
+// Returns it with the number of words that it takes up. A comma ends it, unless it's only a pause,
+// as in "go left, as you see it" or "go to the ladder, three paces ahead and one to your left".
+fn first_clause(line: [Word]) -> (List<Word>, Int) {
+  var clause = List<Word>(), awaits_and = false, has_landmark = false
   for index, word in line {
-    match word {
-      :comma
-        if clause.has(:between)
-          and not clause.has(:comma)
-          and line.get(index + 1) is not none | some(:verb(_) | :then) => clause.push(word)
-      :comma if is_pause(clause, line[index + 1..]) => {}
-      :comma | :then => found.push(replace(edit clause, []))
-      else => clause.push(word)
+    match (word, line.get(index + 1)) {
+      (:then, _) | (:comma, none | some(:verb(_) | :then)) => return (clause, index + 1)
+      (:comma, _) if awaits_and => {
+        clause.push(word)
+        awaits_and = false
+      }
+      (:comma, some(:whose(_) | :on)) => {}
+      (:comma, some(:number(_) | :bearing(_) | :to)) => {
+        has_landmark = has_landmark or parse_order(clause) is some(:direct(:go(_) | :face(_), _))
+        if not has_landmark { return (clause, index + 1) }
+      }
+      (:comma, _) => return (clause, index + 1)
+      else => {
+        clause.push(word)
+        if word == :between { awaits_and = true }
+      }
     }
   }
 
-  found.push(clause)
-  found.retain(each => not each.is_empty())
-  found
+  (clause, line.size)
 }
 
 fn parse_answer(clause: [Word]) -> Answer? {
@@ -112,7 +119,7 @@ fn stated_view(clause: [Word]) -> View? {
 fn parse_order(clause: [Word]) -> Order? {
   match clause {
     [:verb(:wait)] => :wait
-    [:verb(:look)] => :look
+    [:verb(:look), ..] => :look
     [:verb(:plan)] => :plan
     [:verb(:help)] => :help
     [:verb(:quit)] => :quit
@@ -131,7 +138,7 @@ fn parse_order(clause: [Word]) -> Order? {
 fn parse_direction(clause: [Word]) -> Direction? {
   match clause {
     [] | [:number(_)] => none  // A number alone is a late answer, and not a walk.
-    [:unknown(_), ..] => none  // A stray word isn't a name to walk to.
+    [:unknown(_), ..] | [:to | :on | :along] => none  // A stray word doesn't set her walking.
     [:verb(:call), ..] => parse_naming(clause[1..])
     [:verb(:turn), ..] => parse_turn(clause[1..])
     [:verb(:go), ..] => parse_going(clause[1..])

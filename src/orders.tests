@@ -24,8 +24,8 @@ test "retracing" {
 }
 
 expect parse("turn left, go 2 and then look") is [:direct(_, _), :direct(_, _), :look]
-expect parse("go 2 then don't go left") fails :unknown_word("don't")
-expect parse("go left right") fails :muddled
+expect parse("go 2 then don't go left") fails :muddled(["Don't"])
+expect parse("go left right") fails :muddled([])
 
 test "the player's \"your\" is her view, and \"my\" is the plan's" {
   expect order("turn to your left") == :direct(:turn(:owned(:hers, :left)), :hers)
@@ -33,4 +33,16 @@ test "the player's \"your\" is her view, and \"my\" is the plan's" {
 }
 
 expect parse("the second one, then look", is_asked: true) is [:answer(:option(2)), :look]
-expect parse("2") fails :muddled
+expect parse(each("2", "to", "along")) fails :muddled([])
+
+test "other ways to say the same thing" {
+  (loose, plain) = each(
+    ("go to the pillar with the blue cross on it", "go to the blue cross"),
+    ("go to the other side of the ladder", "go behind the ladder"),
+    ("go to the left one", "go to the pillar to the left of you"),
+    ("walk forward until you reach the wall", "go to the end of the aisle"),
+    ("go back to where you started", "retrace all your steps exactly"),
+    ("Can you see a ladder?", "look"),
+  )
+  expect order(loose) == order(plain)
+}

@@ -58,7 +58,16 @@ const idioms: List<(Text, Text)> = [
   ("on my plan", "mine"),
   ("straight out", "outward"),
   ("in front of you", "ahead"),
-  ("ahead of you", "ahead"),
+  ("of you", ""),
+  ("on it", ""),
+  ("other side", "far"),
+  ("the left one", "left pillar"),
+  ("the right one", "right pillar"),
+  ("until you reach", "to"),
+  ("until you get to", "to"),
+  ("until you hit", "to"),
+  ("where you started", "the start"),
+  ("of the aisle", ""),
   ("as far as you can go", "all"),
   ("as far as you can", "all"),
   ("as far as possible", "all"),
@@ -78,6 +87,9 @@ const idioms: List<(Text, Text)> = [
   ("where are you", "look"),
   ("what do you see", "look"),
   ("what can you see", "look"),
+  ("can you see", "look"),
+  ("do you see", "look"),
+  ("where is", "look"),
   ("up the aisle", "along"),
   ("down the aisle", "along"),
   ("in front of", "front of"),
@@ -105,7 +117,7 @@ table vocabulary(spelling: Str) -> Word? {
   "retrace" or "backtrack" or "undo"         => :verb(:retrace)
   "look" or "l" or "describe" or "report"    => :verb(:look)
   "call" or "name" or "rename"               => :verb(:call)
-  "orient"                                   => :verb(:orient)
+  "orient" or "facing"                       => :verb(:orient)
   "wait"                                     => :verb(:wait)
   "plan" or "map"                            => :verb(:plan)
   "help"                                     => :verb(:help)
@@ -155,7 +167,7 @@ table vocabulary(spelling: Str) -> Word? {
   "then" or ";"                              => :then
   "and" or ","                               => :comma
   "the" or "a" or "an" or "for" or "from" or "you" => :filler
-  "let's" or "we'll" or "good" or "yes"      => :filler
+  "let's" or "we'll" or "good" or "yes" or "exactly" => :filler
   "please" or "now" or "just" or "ok" or "okay" => :filler
   "side" or "hand" or "way" or "aisle" or "counting" => :filler
   else                                       => none
