@@ -3,6 +3,7 @@ import ./cistern { Cistern, Tile }
 import ./game { Game }
 import ./geometry { Heading, Pose, Spot }
 import ./layout { Layout }
+import ./lines
 
 pub fn pose(x: Int, y: Int, facing: Heading) -> Pose { Pose { spot: Spot { x, y }, facing } }
 
@@ -16,5 +17,5 @@ pub fn game_at(start: Pose, features: [(Int, Int, Tile)] = []) -> Game {
 
 // The whole reply, on one line.
 pub fn tell(edit call: Game, line: Str) -> Text {
-  call.respond(line).flat_map(each => each.rows()).join(" ").words().list().join(" ")
+  lines.render(call.respond(line)).join(" ").words().list().join(" ")
 }

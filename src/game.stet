@@ -169,7 +169,9 @@ fn Game.act(edit self, agreeing: [Reading]) {
     :march(heading, distance) => @walk(@straight_route(heading, distance), :groping)
     :reach(spot) => @make_for(spot, anchors.filter_map(anchor => anchor))
     :call(spot, name) => @christen(spot, name)
-    :needs_facing => @balk("I've no compass, and I can't see your plan. Which way am I facing?")
+    :needs_facing => @balk(
+      "I've no compass, and I can't see your plan. Which way am I facing? Say it like \"you are facing south\"."
+    )
   }
 }
 
@@ -371,7 +373,7 @@ fn Game.sign_off(edit self, ending: Ending) {
   }
 
   @say(farewell)
-  @reply.push(:verbatim("\nShe began at A, walked along the stars, and ended at @."))
+  @reply.push(:verbatim("\nHere is where she was: A at first, * on the way, and @ at the end."))
   @show_plan(@walker.track)
   @reply.push(:note(verdict))
 }

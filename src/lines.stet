@@ -18,16 +18,24 @@ fn wrapped(text: Str, first: Str, rest: Str) -> List<Text> {
   rows
 }
 
-pub fn Line.rows(self) -> List<Text> {
-  match self {
-    :said(text) => wrapped(text, "Imrie: ", "       ")
-    :item(text) => wrapped(text, "         ", "           ")
-    :note(text) => wrapped(text, "", "")
-    :verbatim(text) => [text]
+// Her name heads each stretch of speech, and not every sentence of it.
+pub fn render(reply: [Line]) -> List<Text> {
+  var rows = List<Text>(), is_speaking = false
+  for line in reply {
+    rows.append(match line {
+      :said(text) => wrapped(text, if is_speaking { "       " } else { "Imrie: " }, "       ")
+      :item(text) => wrapped(text, "       ", "          ")
+      :note(text) => wrapped(text, "", "")
+      :verbatim(text) => [text]
+    })
+
+    is_speaking = line is :said(_)
   }
+
+  rows
 }
 
 test "a long speech is wrapped under her name" {
-  expect Line.said("water ".repeat(13)).rows().join("\n")
-    == "Imrie:{" water".repeat(12)}\n       water"
+  expect render([Line.said("water ".repeat(13)), :said("Help.")]).join("\n")
+    == "Imrie:{" water".repeat(12)}\n       water\n       Help."
 }

@@ -14,10 +14,7 @@ data Options {
 Options is cli.Cli { cistern as "-c --cistern" }
 
 fn print(reply: [Line]) {
-  for line in reply {
-    for row in line.rows() { Console.print(row) }
-  }
-
+  for row in lines.render(reply) { Console.print(row) }
   Console.print("")
 }
 

@@ -47,7 +47,7 @@ fn describe(scene: Scene, backers: [Reading]) -> Text {
   }
 
   anchor = choice.unanimous(backers.map(reading => reading.anchor)) else return text
-  "{text} (for {describe_anchor(scene, anchor)})"
+  "{text} (going by {describe_anchor(scene, anchor)})"
 }
 
 // Throws the player's own word back, if it was "left" or "right".

@@ -114,9 +114,9 @@ fn course(sightings: [Sighting], through: Sighting) -> Str {
   }
 
   match (runs_along, runs_across) {
-    (true, true) => " (running both ways)"
-    (true, false) => " (running front to back)"
-    (false, true) => " (running side to side)"
+    (true, true) => " (runs both ways)"
+    (true, false) => " (runs front to back)"
+    (false, true) => " (runs side to side)"
     (false, false) => ""
   }
 }

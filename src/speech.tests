@@ -8,13 +8,13 @@ test "a report says how she stands, and then lists what's around her" {
   place.features[Spot { x: 5, y: 9 }] = :pillar(:ladder)  // This is too far away.
   for x in 0..9 { place.features[Spot { x, y: 4 }] = :floor(:low) }
   sightings = sight.survey(place, 0, Pose { spot: Spot { x: 2, y: 1 }, facing: :south })
-  expect report(sightings, _ => none).flat_map(line => line.rows()).join("\n") == """
+  expect lines.render(report(sightings, _ => none)).join("\n") == """
     Imrie: I'm between two pillars, to my left and to my right. It's open ahead,
            as far as my lamp goes. I can see:
-             - a red ring, 2 paces ahead and 1 to my right
-             - a low aisle, 3 paces ahead (running side to side)
-             - the wall, 2 paces behind me
-             - the wall, 3 paces to my right
+           - a red ring, 2 paces ahead and 1 to my right
+           - a low aisle, 3 paces ahead (runs side to side)
+           - the wall, 2 paces behind me
+           - the wall, 3 paces to my right
     """
 }
 
