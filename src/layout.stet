@@ -20,6 +20,9 @@ const aisles_at_each_level = 5
 const shortest_dry_way = 35
 const longest_dry_way = 40
 
+// No shortcut through the low aisles is shorter than this, so taking one is a race.
+const shortest_shortcut = 22
+
 pub fn generate(number: u32) -> Layout {
   var rng = random.new(number)
   loop {
@@ -45,7 +48,10 @@ fn attempt(edit rng: Rng) -> Layout? {
     Pose { spot: stairs, facing: :north },
     spot => cistern.tile(spot, 0) == :floor(:high),
   )
-  starts = dry_ways.filter((_, way) => shortest_dry_way <= way.size <= longest_dry_way).keys()
+  starts = dry_ways
+    .filter((_, way) => shortest_dry_way <= way.size <= longest_dry_way)
+    .keys()
+    .filter(spot => (spot.x - stairs.x).abs() + (spot.y - stairs.y).abs() >= shortest_shortcut)
   start = Pose { spot: try rng.choice(starts), facing: Heading.all[rng.below(4)] }
   if is_recognizable(cistern, start) { Layout { cistern, start } } else { none }
 }
@@ -102,6 +108,13 @@ test "she starts on high floor, with a way to the stairs that outlasts the low a
     spot => place.tile(spot, 99).is_walkable(),
   )
   expect way is some(found) and 35 <= found.paces.size <= 40
+
+  shortcut = route.to_nearest(
+    layout.start,
+    spot => place.tile(spot, 0) == :stairs,
+    spot => place.tile(spot, 0).is_walkable(),
+  )
+  expect shortcut is some(quickest) and quickest.paces.size >= 22
 }
 
 test "one mark looks the same from four sides, but two fix her position" {
