@@ -14,7 +14,15 @@ pub type Direction =
   | go(Place)
   | call(Landmark, Text)
 
-pub type Answer = option(Int) | view(View) | bearing(Bearing) | along | outward | nearest | farthest
+pub type Answer =
+  | option(Int)
+  | view(View)
+  | bearing(Bearing)
+  | landmark(Landmark)
+  | along
+  | outward
+  | nearest
+  | farthest
 
 pub type Order =
   | direct(Direction, stated: View?)
@@ -102,6 +110,10 @@ fn parse_answer(clause: [Word]) -> Answer? {
     [:outward] => :outward
     [:nearest] => :nearest
     [:farthest] => :farthest
+
+    // A name or a look, such as "the red one", which can't raise a new question of viewpoint.
+    _ if not clause.any(word => word is :bearing(_) | :next) =>
+      :landmark(try phrases.parse_landmark(clause))
     else => none
   }
 }

@@ -1,6 +1,7 @@
 // How she asks which of several equally good readings is meant, and what an answer leaves of them.
 import ./choice { Conventions, Meaning, Reading }
 import ./geometry { Pose, Spot, View }
+import ./landmarks
 import ./lines { Line }
 import ./orders { Answer }
 import ./phrases { Counting }
@@ -145,6 +146,13 @@ pub fn narrow(
       narrow(scene, readings, :view(view), habit)
     :bearing(bearing) => furthest_toward(scene, readings, bearing, habit)
     :view(view) => readings.filter(reading => reading.assumes.view == view)
+    :landmark(landmark) => {
+      meant = landmarks.referents(scene, scene.viewpoint(:hers), landmark) catch NeedsFacing(_) {
+        panic("a landmark in an answer has no bearings")
+      }
+
+      readings.filter(reading => meant.any(thing => reading.anchor == thing.spot))
+    }
     :along => readings.filter(reading => reading.assumes.counting == :along)
     :outward => readings.filter(reading => reading.assumes.counting == :outward)
     :nearest => compare(scene.pose, readings, spot => -here.squared_distance(spot))

@@ -63,3 +63,13 @@ test "if the water moves her while they talk, she doesn't act on the old directi
   expect tell(edit call, "yours").contains("over my waders")
   expect call.walker.pose == pose(4, 3, :north)
 }
+
+test "she can be answered with a landmark's name or its look" {
+  var call = game_at(pose(6, 6, :north), [
+    (5, 3, :pillar(:paint(:red, :ring))),
+    (9, 7, :pillar(:paint(:blue, :ring))),
+  ])
+  expect tell(edit call, "call the red ring Rose, go behind the ring as you see it").contains("?")
+  _ = tell(edit call, each("the red one", "Rose"))
+  expect call.walker.pose == pose(5, 2, :west)
+}
