@@ -1,6 +1,39 @@
 #!/bin/sh
-# Runs the built program, $PROGRAM, in an empty folder.
+# Plays the built program, $PROGRAM, in an empty folder.
 set -e
 
-"$PROGRAM" < /dev/null > out
-grep -q NORTH out
+# A whole game, which takes the short cut before it floods.
+"$PROGRAM" --cistern 7 > out <<'CALL'
+you are facing west
+turn round, then go to the second pillar on your left
+go to the second pillar ahead, then go to the red ring
+call the blue cross Bertie and go behind Bertie
+yours
+go to the next pillar
+take the next left
+go east of the nearest yellow cross
+go to the stairs
+CALL
+grep -q 'From your side or mine?' out
+grep -q 'You got her out, with the gauge at 46 cm.' out
+
+# She answers each line as it comes, without waiting for the end of the input.
+mkfifo typed replies
+"$PROGRAM" --cistern 7 < typed > replies &
+exec 3> typed 4< replies
+echo 'turn left' >&3
+timeout 20 grep -q 'Your left or mine?' <&4
+exec 3>&-
+grep -q 'You hung up' <&4
+wait
+
+# Very long lines, and bytes that aren't text.
+repeat() { yes "$1" | head -n "$2" | tr -d '\n'; }
+{
+  repeat 'turn round, ' 20000; echo
+  printf 'go to the ladder'; repeat ', left' 100000; echo
+  repeat 'x' 1000000; echo
+  printf 'call the blue cross \033[2J\377\n'
+} | "$PROGRAM" --cistern 7 > out
+grep -q 'You hung up, with the gauge at 0 cm.' out
+if grep -q "$(printf '\033')" out; then echo 'a control character was echoed'; exit 1; fi
