@@ -12,3 +12,28 @@
 4. She never walks through anything solid, or from dry floor into water.
 5. The water only rises: an aisle that has closed stays closed.
 6. Every game can be won, and her first report is enough to find her on the plan.
+
+## Other rules that a player would notice
+- From her side, "behind" is a thing's far side and "next" is the way that she faces. From the
+  player's, left is west, behind is north and next is east. "Ahead" is hers unless the player says.
+- She believes what she's told of her facing, even if it's wrong, and takes the compass and the
+  player's side from that. She never reports by the compass.
+- One "your" or "my" covers the whole direction. An answer, or "yours" or "mine" alone, becomes her
+  habit, and she says when she leans on it. Spelling out the other side makes her drop the habit.
+- She counts pillars along the aisle from the first one ahead, even into the dark. If a row runs
+  straight out from her shoulder, counting outward fits as well. The answer becomes a habit too.
+- A blocked reading fits as well as an open one. Readings that end at the same spot are one place.
+- "Go to the ladder" is one place, and she takes the side of it that she comes to first.
+- "The pillar" is the nearest one, but "the red ring" is any that's in sight.
+- A question may offer a spot beyond her lamp, but doesn't say what's there.
+- She turns to face the way that she walks, and the next direction starts from there.
+- She does none of a line unless she can parse all of it, and drops the rest of it if she's stopped.
+  A new direction drops her open question. Looking, the plan and help don't.
+- "Retrace" and "go back" alone undo her last walk. "Go back 3" is a new walk, straight behind her.
+- Only a mark, a ladder, rubble or the stairs can be named, while in sight, and only with words
+  that don't already mean something. She can go to a name that's out of sight.
+- The water rises only as she walks, waits or has a question settled, by the amounts in `help`.
+  Sunken aisles close at 25 cm, low ones at 50, and the rest at 100.
+- If an aisle closes round her, she scrambles to the nearest dry floor at no cost, and says how.
+- The game is lost as soon as no way to the stairs is left. The end of the input hangs up. Every
+  ending shows her track, and exits with 0.
