@@ -1,9 +1,7 @@
 # Notes
 
 ## Open questions
-- The spec says that players "must" work out her position and facing, and establish names, before
-  they bring her to the stairs. Is that a lock on the stairs? It's taken here as how the game is
-  won: the stairs are always open, but the water punishes guessing, and names make her faster.
+None.
 
 ## Rules that must always hold
 1. Everything she reports is true from where she stands, and within reach of her lamp.
@@ -32,6 +30,7 @@
 - "Retrace" and "go back" alone undo her last walk. "Go back 3" is a new walk, straight behind her.
 - Only a mark, a ladder, rubble or the stairs can be named, while in sight, and only with words
   that don't already mean something. She can go to a name that's out of sight.
+- The stairs are always open, whether or not anything has been named.
 - The water rises only as she walks, waits or has a question settled, by the amounts in `help`.
   Sunken aisles close at 25 cm, low ones at 50, and the rest at 100.
 - If an aisle closes round her, she scrambles to the nearest dry floor at no cost, and says how.
