@@ -1,8 +1,9 @@
 // Walks that are measured in pillars, from the typed line to where she ends up.
-import ./fixtures { pose, tell }
+import ./cistern { Cistern, Tile, height, is_crossing, is_pillar_site, width }
+import ./fixtures { game_at, pose, tell }
 import ./game { Game }
-import ./geometry { Pose }
-import ./layout
+import ./geometry { Heading, Pose, Side, Spot }
+import ./layout { Layout }
 
 fn cistern_7_after(line: Str) -> Game {
   var call = Game.new(layout.generate(7))
@@ -46,4 +47,90 @@ test "the wall stops her if the pillars run out" {
   expect tell(edit call, "go past two pillars, then turn round")
     .contains("I went 3 paces straight on. I can't go on: there's the wall ahead. I'll leave")
   expect pose_and_gauge(call) == (pose(0, 6, :west), 12)
+}
+
+type Column = Int where 0 <= it < width
+type Row = Int where 0 <= it < height
+
+// Where she stands, and which way she's sent.
+data Errand { x: Column, y: Row, facing: Heading, way: Heading, is_by_compass: Bool }
+  where not is_pillar_site(Spot { x, y })
+
+fn Errand.start(self) -> Pose { pose(@x, @y, @facing) }
+
+fn Errand.go(self, distance: Str) -> Text {
+  if @is_by_compass {
+    return "you are facing {@facing.name}, go {@way.name} {distance}"
+  }
+
+  match @facing.side_of(@way) {
+    :ahead => "ahead {distance}"
+    :behind => "go back {distance}"
+    hand => "{distance} to your {hand.name}"
+  }
+}
+
+// The stairs would stop her, so they're in a corner that she isn't in line with.
+fn Errand.on_open_floor(self) -> Game {
+  var place = Cistern {}
+  corner = Spot { x: if @x == 0 { width - 1 } else { 0 }, y: if @y == 0 { height - 1 } else { 0 } }
+  place.features[corner] = :stairs
+  Game.new(Layout { cistern: place, start: @start() })
+}
+
+// Each spot down the aisle that has a pillar beside it, as a player would count them on the plan.
+fn level_with_pillars(call: Game, way: Heading) -> List<Spot> {
+  var found = List<Spot>(), spot = call.walker.pose.spot.moved(way)
+  while call.cistern.tile(spot, 0).is_walkable() {
+    sides = [Side.left, :right].map(hand => call.cistern.tile(spot.moved(way.turned(hand)), 0))
+    if sides.any(tile => tile is :pillar(_)) { found.push(spot) }
+    spot = spot.moved(way)
+  }
+
+  found
+}
+
+fn spot_after(take call: Game, line: Str) -> Spot {
+  _ = tell(edit call, line)
+  call.walker.pose.spot
+}
+
+test "from anywhere and any way, she reaches the last pillar counted, and not the next" (
+  errand: Errand,
+) {
+  call = errand.on_open_floor()
+  for index, level in level_with_pillars(call, errand.way) {
+    beyond = level.moved(errand.way)
+    expect spot_after(call, errand.go("past {index + 1} pillars")) == beyond
+    expect spot_after(call, errand.go("{index + 1} pillars"))
+      == if is_crossing(errand.start().spot) { beyond } else { level }
+  }
+}
+
+const ordinals: List<Text> = [
+  "1st", "2nd", "3rd", "4th", "5th", "6th", "7th", "8th", "9th", "10th", "11th",
+]
+
+test "on open floor, past N pillars is the same spot as past the Nth pillar" (errand: Errand) {
+  call = errand.on_open_floor()
+  for index in 0..level_with_pillars(call, errand.facing).size {
+    expect spot_after(call, "go past {index + 1} pillars")
+      == spot_after(call, "go past the {ordinals[index]} pillar")
+  }
+}
+
+fn reply_to(take call: Game, line: Str) -> Text { tell(edit call, "{line}, then turn round") }
+
+test "whatever is in her way, a walk of pillars goes just as one of that many paces does" {
+  tile = each(Tile.floor(:high), Tile.floor(:sunken), Tile.rubble, Tile.water, Tile.stairs)
+  (pillars, paces) = each(
+    ("4 pillars", 8),
+    ("past 4 pillars", 9),
+    ("5 pillars", 10),
+    ("past 5 pillars", 11),
+    ("4611686018427387904 pillars", Int.max_value()),
+    ("past 9223372036854775807 pillars", Int.max_value()),
+  )
+  call = game_at(pose(1, 4, :east), [(11, 4, tile)])
+  expect reply_to(call, "go {pillars}") == reply_to(call, "go {paces} paces")
 }
