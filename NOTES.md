@@ -10,6 +10,9 @@ None.
 4. She never walks through anything solid, or from dry floor into water.
 5. The water only rises: an aisle that has closed stays closed.
 6. Every game can be won, and her first report is enough to find her on the plan.
+7. Unless something stops her, she reaches the last pillar that she's told to count, and never the
+   one after it.
+8. On open floor, "go past N pillars" and "go past the Nth pillar" end at the same spot.
 
 ## Other rules that a player would notice
 - From her side, "behind" is a thing's far side and "next" is the way that she faces. From the
@@ -20,6 +23,10 @@ None.
   habit, and she says when she leans on it. Spelling out the other side makes her drop the habit.
 - She counts pillars along the aisle from the first one ahead, even into the dark. If a row runs
   straight out from her shoulder, counting outward fits as well. The answer becomes a habit too.
+- Whichever way she's sent, and along a wall too, a pillar that she starts level with isn't counted.
+  "Past N pillars" ends at the crossing just beyond the Nth. "N pillars" is 2N paces, so it ends
+  level with the Nth from beside a pillar, and just beyond it from a crossing. Either one costs,
+  is worded and is stopped like any walk of that many paces.
 - A blocked reading fits as well as an open one. Readings that end at the same spot are one place.
 - "Go to the ladder" is one place, and she takes the side of it that she comes to first.
 - "The pillar" is the nearest one, but "the red ring" is any that's in sight.

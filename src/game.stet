@@ -213,14 +213,18 @@ fn Game.turn(edit self, heading: Heading) {
 
 // The paces that cover a distance. If an obstacle cuts it short, the last pace runs into that.
 fn Game.straight_route(self, heading: Heading, distance: Distance) -> List<Heading> {
-  var paces = List<Heading>(), crossings = 0
+  var paces = List<Heading>(), crossings = 0, pillars = 0
   loop {
     paces.push(heading)
     spot = @walker.pose.spot.moved(heading, paces.size)
-    if is_crossing(spot) { crossings += 1 }
+
+    // Along an aisle, each pace brings her either to a crossing or level with a pillar.
+    if is_crossing(spot) { crossings += 1 } else { pillars += 1 }
     is_far_enough = match distance {
       :paces(count) => paces.size == count
       :crossings(count) => crossings == count
+      :pillars(count) => paces.size / 2 == count  // The count may be too large to double.
+      :past_pillars(count) => pillars == count and is_crossing(spot)
       :all_the_way => not @tile(spot.moved(heading)).is_walkable()
     }
 

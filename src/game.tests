@@ -3,8 +3,8 @@ import ./fixtures { game_at, pose, tell }
 test "each direction starts from where the last one left her" {
   var call = game_at(pose(4, 5, :north))
   expect tell(edit call, "go two pillars, turn to your right then go 3 to your right")
-    .contains("I went 3 paces straight on. I've turned to my right.")
-  expect (call.walker.pose, call.walker.gauge) == (pose(4, 5, :south), 18)
+    .contains("I went 4 paces straight on. I've turned to my right.")
+  expect (call.walker.pose, call.walker.gauge) == (pose(4, 4, :south), 21)
 }
 
 test "an obstacle stops her, and she drops the rest of the line" {

@@ -3,7 +3,7 @@ import ./geometry { Heading, View }
 import ./phrases { Landmark, Place, set_once }
 import ./words { Bearing, Word }
 
-pub type Distance = paces(Int) | crossings(Int) | all_the_way
+pub type Distance = paces(Int) | crossings(Int) | pillars(Int) | past_pillars(Int) | all_the_way
 pub type Extent = last_walk | paces(Int) | all_the_way
 
 // An order that depends on a point of view, and so may have several readings.
@@ -196,7 +196,7 @@ fn parse_march(phrase: [Word]) -> Direction? {
       :back => try set_once(edit way, :bare(:behind))
       :number(number) => try set_once(edit count, number)
       :paces | :crossing | :all_the_way => try set_once(edit unit, word)
-      :pillar if phrase[..index].last() is some(:number(_)) => try set_once(edit unit, :crossing)
+      :pillar if phrase[..index].last() is some(:number(_)) => try set_once(edit unit, word)
       :kind(:wall) if way is not none => try set_once(edit unit, :all_the_way)
       :past if phrase.get(index + 1) is some(:number(_)) => {}
       :to | :on | :along => {}
@@ -207,6 +207,8 @@ fn parse_march(phrase: [Word]) -> Direction? {
   distance: Distance = match (count, unit) {
     (some(number), none | some(:paces)) => :paces(number)
     (some(number), some(:crossing)) => :crossings(number)
+    (some(number), some(:pillar)) if phrase.has(:past) => :past_pillars(number)
+    (some(number), some(:pillar)) => :pillars(number)
     (none, some(:paces)) => :paces(1)
     (none, none | some(:crossing)) => :crossings(1)
     (none, some(:all_the_way)) => :all_the_way

@@ -12,7 +12,10 @@ test "walking and turning" {
   expect direction("walk three paces to the left") == :march(:bare(:left), :paces(3))
   expect direction("step back") == :march(:bare(:behind), :paces(1))
   expect direction("right") == :march(:bare(:right), :crossings(1))
-  expect direction("go straight on for 2 pillars") == :march(:bare(:ahead), :crossings(2))
+  expect direction("go straight on for 2 pillars") == :march(:bare(:ahead), :pillars(2))
+  expect direction("go left past two columns") == :march(:bare(:left), :past_pillars(2))
+  expect direction(each("go 2 crossings", "go past 2 crossings"))
+    == :march(:bare(:ahead), :crossings(2))
   expect direction("keep going as far as you can") == :march(:bare(:ahead), :all_the_way)
   expect direction("turn round") == :turn(:bare(:behind))
 }
