@@ -134,3 +134,10 @@ test "whatever is in her way, a walk of pillars goes just as one of that many pa
   call = game_at(pose(1, 4, :east), [(11, 4, tile)])
   expect reply_to(call, "go {pillars}") == reply_to(call, "go {paces} paces")
 }
+
+test "told to go one pillar, she drops her question and goes just that far" {
+  var call = cistern_7_after("turn round, go 1, go to the second pillar on your left")
+  expect not call.undecided.is_empty()
+  expect tell(edit call, "ahead 1 pillar").starts_with("Imrie: I went 2 paces straight on.")
+  expect call.undecided.is_empty() and pose_and_gauge(call) == (pose(5, 6, :east), 9)
+}
