@@ -49,3 +49,27 @@ test "other ways to say the same thing" {
   )
   expect order(loose) == order(plain)
 }
+
+test "a count of pillars is a walk, however it's put and whether or not she has asked something" {
+  (way, bearing) = each(
+    ("", Bearing.bare(:ahead)),
+    ("ahead", Bearing.bare(:ahead)),
+    ("along", Bearing.bare(:ahead)),
+    ("back", Bearing.bare(:behind)),
+    ("left", Bearing.bare(:left)),
+    ("to the left", Bearing.bare(:left)),
+    ("to the right", Bearing.bare(:right)),
+    ("to your right", Bearing.owned(:hers, :right)),
+    ("north", Bearing.compass(:north)),
+  )
+  (pillars, count) = each(("1 pillar", 1), ("one pillar", 1), ("one column", 1), ("two pillars", 2))
+  (past, distance) = each(("", Distance.pillars(count)), ("past", Distance.past_pillars(count)))
+  line = "{each("", "go")} {each("{way} {past} {pillars}", "{past} {pillars} {way}")}"
+  heard = parse(line, is_asked: each(false, true))
+  expect heard is [:direct(said, _)] and said == :march(bearing, distance)
+}
+
+test "\"one\" is still a pronoun when it counts nothing" {
+  line = each("the left one", "left one", "the one on the left", "the one pillar on the left")
+  expect parse(line, is_asked: true) is [:answer(:bearing(:bare(:left)))]
+}
