@@ -100,6 +100,7 @@ fn first_clause(line: [Word]) -> (List<Word>, Int) {
 
 fn parse_answer(clause: [Word]) -> Answer? {
   if clause is [:number(number)] { return :option(number) }
+  if parse_march(clause) is some(:march(_, :pillars(_))) { return none }  // "Ahead one pillar".
 
   // Beside other words, "one" is a pronoun, as in "the nearer one".
   match clause.filter(word => word is not :number(1) | :pillar | :on | :to) {

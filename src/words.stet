@@ -61,6 +61,9 @@ const idioms: List<(Text, Text)> = [
   ("of you", ""),
   ("on it", ""),
   ("other side", "far"),
+  ("the one", "pillar"),
+  ("one pillar", "1 pillar"),  // It's a count, even in "go to the left one pillar".
+  ("one column", "1 pillar"),
   ("the left one", "left pillar"),
   ("the right one", "right pillar"),
   ("until you reach", "to"),
@@ -105,7 +108,6 @@ const idioms: List<(Text, Text)> = [
   ("heap of rubble", "rubble"),
   ("next crossing", "crossing"),
   ("next junction", "crossing"),
-  ("the one", "pillar"),
   ("i mean", ""),
   ("hang up", "quit"),
 ]
