@@ -211,10 +211,38 @@ fn Game.turn(edit self, heading: Heading) {
   @owes_report = true
 }
 
+// Whether a route is this many paces straight on, or fewer only because it ends in an obstacle.
+spec fn Game.runs_straight(self, paces: [Heading], heading: Heading, length: Int) -> Bool {
+  paces.all(pace => pace == heading)
+    and 1 <= paces.size <= length
+    and (paces.size == length
+      or not @tile(@walker.pose.spot.moved(heading, paces.size)).is_walkable())
+}
+
 // The paces that cover a distance. If an obstacle cuts it short, the last pace runs into that.
 fn Game.straight_route(self, heading: Heading, distance: Distance) -> List<Heading> {
+  claim if distance is :pillars(count) and count > 0 { @runs_straight(result, heading, 2 * count) }
+  claim if distance is :past_pillars(count) and count > 0 and is_crossing(@walker.pose.spot) {
+    @runs_straight(result, heading, 2 * count)
+  }
+
+  // From beside a pillar, her first pace along the aisle only brings her to a crossing.
+  claim if distance is :past_pillars(count)
+      and count > 0
+      and is_crossing(@walker.pose.spot.moved(heading)) {
+    @runs_straight(result, heading, 2 * count + 1)
+  }
+
   var paces = List<Heading>(), crossings = 0, pillars = 0
   loop {
+    invariant paces.all(pace => pace == heading)
+    invariant if is_crossing(@walker.pose.spot) { pillars == (paces.size + 1) / 2 }
+    invariant if is_crossing(@walker.pose.spot.moved(heading)) { pillars == paces.size / 2 }
+    invariant if distance is :past_pillars(count) and count > 0 {
+      (if is_crossing(@walker.pose.spot) { paces.size < 2 * count })
+        and (if is_crossing(@walker.pose.spot.moved(heading)) { paces.size <= 2 * count })
+    }
+
     paces.push(heading)
     spot = @walker.pose.spot.moved(heading, paces.size)
 
