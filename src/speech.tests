@@ -1,6 +1,7 @@
 import ./cistern { Cistern, all_spots }
 import ./geometry { Pose, Spot }
 import ./layout
+import ./listener { Listener }
 
 test "a report says how she stands, and then lists what's around her" {
   var place = Cistern {}
@@ -21,57 +22,32 @@ test "a report says how she stands, and then lists what's around her" {
 expect walked(:north, [:north, :north, :west, :east])
   == "I went 2 paces straight on, then turned to my left and went 1 pace, then turned round and went 1 pace."
 
-// Reads "3 paces ahead and 1 to my left" as a player would, with none of the game's geometry.
-fn read_back(words: Str, pose: Pose) -> Spot {
-  compass = [(0, -1), (1, 0), (0, 1), (-1, 0)]
-  var x = pose.spot.x, y = pose.spot.y
-  if words == "where I'm standing" { return pose.spot }
-  for part in words.split_text(" and ") {
-    count = part.cut(' ').0.to_int() else panic("no distance in {part}")
-    turns = ["ahead", "right", "behind me", "left"].find_where(ending => part.ends_with(ending))
-      else panic("no direction in {part}")
-    (east, south) = compass[(Int(pose.facing) + turns) % 4]
-    x += east * count
-    y += south * count
-  }
-
-  Spot { x, y }
+test "an aisle stops being open once it has flooded" {
+  (gauge, open, aisle) = each(
+    (24, "every way", "a sunken aisle"),
+    (25, "behind me, to my left and to my right", "deep water"),
+  )
+  var place = Cistern {}
+  for y in 2..=4 { place.features[Spot { x: 10, y }] = :floor(:sunken) }
+  sightings = sight.survey(place, gauge, Pose { spot: Spot { x: 10, y: 6 }, facing: :north })
+  expect report(sightings, _ => none) == [
+    :said("I'm where two aisles meet. It's open {open}, as far as my lamp goes. I can see:"),
+    :item("- {aisle}, 2 paces ahead (runs front to back)"),
+  ]
 }
 
-table tile_called(words: Str) -> Tile? {
-  "a red ring"       => :pillar(:paint(:red, :ring))
-  "a red cross"      => :pillar(:paint(:red, :cross))
-  "a blue ring"      => :pillar(:paint(:blue, :ring))
-  "a blue cross"     => :pillar(:paint(:blue, :cross))
-  "a yellow ring"    => :pillar(:paint(:yellow, :ring))
-  "a yellow cross"   => :pillar(:paint(:yellow, :cross))
-  "a ladder"         => :pillar(:ladder)
-  "a heap of rubble" => :rubble
-  "the stairs"       => :stairs
-  "the wall"         => :wall
-  "deep water"       => :water
-  "a low aisle"      => :floor(:low)
-  "a sunken aisle"   => :floor(:sunken)
-  else               => none
-}
-
-test "wherever she stands, each thing that she lists is there, and within reach of her lamp" (
+test "wherever she stands and however high the water, her report is true and complete" (
   number: u32,
   facing: Heading,
-  is_later: Bool,
 ) {
   set_time_limit(120s)
   place = layout.generate(number).cistern
-  gauge = if is_later { 30 } else { 0 }
-  for spot in all_spots() {
-    if not place.tile(spot, gauge).is_walkable() { continue }
-    pose = Pose { spot, facing }
-    for line in report(sight.survey(place, gauge, pose), _ => none) {
-      :item(text) = line else continue
-      (what, some(rest)) = text.trim_prefix("- ").cut_text(", ") else panic("no place in {text}")
-      meant = read_back(rest.cut_text(" (").0, pose)
-      expect place.tile(meant, gauge) == tile_called(what)
-      expect F64((meant.x - spot.x).pow(2) + (meant.y - spot.y).pow(2)).sqrt() <= 4.5
+  for gauge in [0, 30, 50] {
+    for spot in all_spots() {
+      if not place.tile(spot, gauge).is_walkable() { continue }
+      pose = Pose { spot, facing }
+      account = report(sight.survey(place, gauge, pose), _ => none)
+      Listener { place, pose, gauge }.check_report(account)
     }
   }
 }
