@@ -14,6 +14,15 @@ test "an obstacle stops her, and she drops the rest of the line" {
   expect call.walker.pose == pose(4, 2, :north)
 }
 
+test "she places an obstacle by how she's facing once it has stopped her" {
+  (x, account) = each(
+    (7, "I turned to my right and went 2 paces. I can't go on: there's a heap of rubble ahead."),
+    (5, "I can't go on: there's a heap of rubble to my right."),
+  )
+  var call = game_at(pose(4, 4, :north), [(x, 4, :rubble)])
+  expect tell(edit call, "go 5 to your right").starts_with("Imrie: {account}")
+}
+
 test "going as far as she can is meant to end at an obstacle, so she carries on with the line" {
   var call = game_at(pose(4, 4, :north))
   _ = tell(edit call, "go as far as you can then turn round")

@@ -7,6 +7,12 @@ import ./lines { Line }
 
 pub data Listener { place: Cistern, pose: Pose, gauge: Int = 0, names: Map<Spot, Text> = Map() }
 
+// What an option in her question would have her do.
+pub type Outcome = head(Heading) | stand(Spot) | name(Spot) | ask_facing
+
+// `anchor` is the landmark that she says she's going by, if it's one that she can see.
+pub data Offer { outcome: Outcome, basis: Text, anchor: Spot? }
+
 pub fn Listener.tile(self, spot: Spot) -> Tile? { desk.on_plan(@place, spot, @gauge) }
 
 fn Listener.lit(self, spot: Spot) -> Tile? {
@@ -19,7 +25,7 @@ pub fn between(sentence: Str, beginning: Str, end: Str) -> Text? {
 }
 
 // Checks that something is at the spot, looks as she says, and is in her lamplight.
-fn Listener.check_thing(self, looks: Str, spot: Spot) -> Tile {
+pub fn Listener.check_thing(self, looks: Str, spot: Spot) -> Tile {
   tile = tile_called(looks) else panic("nothing looks like {looks}")
   expect @lit(spot) == tile
   tile
@@ -124,4 +130,49 @@ fn Listener.check_nothing_is_missing(self, listed: [Spot]) {
       }
     }
   }
+}
+
+// Reads "a red ring 2 paces ahead".
+pub fn Listener.check_thing_at(self, words: Str) -> Spot {
+  at = words.bytes.find_where(byte => byte.is_digit()) else panic("no place in {words}")
+  spot = spot_called(words[at..], @pose)
+  _ = @check_thing(words[..at].trim_chars(" ").trim_suffix(","), spot)
+  spot
+}
+
+pub fn Listener.check_options(self, options: [Line]) -> List<Offer> {
+  var offers = List<Offer>()
+  for index, line in options {
+    :item(text) = line else panic("the rest of a question is a list")
+    offer = @check_option(text.strip_prefix("{index + 1}. ") else panic("misnumbered: {text}"))
+    expect offers.all(earlier => earlier.outcome != offer.outcome)
+    offers.push(offer)
+  }
+
+  expect offers.size >= 2
+  offers
+}
+
+// Reads "as I see it: the spot 4 paces ahead (going by a ladder 3 paces ahead)".
+fn Listener.check_option(self, option: Str) -> Offer {
+  (basis, rest) = if option.cut_text(": ") is (lead, some(tail)) {
+    (lead, tail)
+  } else {
+    ("", option)
+  }
+
+  (what, going_by) = rest.trim_suffix(")").cut_text(" (going by ")
+  anchor: Spot? = match going_by {
+    none | some("one that's beyond my lamp") => none
+    some(words) => @check_thing_at(words)
+  }
+
+  outcome: Outcome = match what {
+    "you'd have to tell me which way I'm facing" => :ask_facing
+    "ahead" | "behind me" | "to my left" | "to my right" => :head(way_called(what, @pose.facing))
+    _ if what.strip_prefix("the spot ") is some(words) => :stand(spot_called(words, @pose))
+    else => :name(@check_thing_at(what))
+  }
+
+  Offer { outcome, basis, anchor }
 }

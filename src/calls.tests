@@ -1,0 +1,128 @@
+// Whole calls, drawn at random, with a tracker checking every reply.
+import random { Rng }
+import ./cistern { Level, all_spots }
+import ./game { Game }
+import ./geometry { Heading }
+import ./layout { Layout }
+import ./tracker { Tracker }
+
+// A generated cistern with most of its floor lowered, so that aisles often close round her and
+// behind her. Every third aisle stays high, as does one to the stairs, so that the game goes on.
+fn swamped(take plan: Layout, edit rng: Rng) -> Layout {
+  levels = List.filled_by(12, _ => if rng.below(2) == 0 { Level.sunken } else { Level.low })
+  stairs = all_spots().first_where(spot => plan.cistern.tile(spot, 0) == :stairs)
+    else panic("every cistern has stairs")
+  for spot in all_spots() {
+    if plan.cistern.tile(spot, 0) is not :floor(_) { continue }
+    is_causeway = spot.x % 6 == 0 or spot.y % 6 == 0 or spot.y == stairs.y
+    plan.cistern.features[spot] =
+      :floor(if is_causeway { :high } else { levels[spot.x / 6 + 4 * (spot.y / 6)] })
+  }
+
+  plan
+}
+
+const walks: List<Text> = [
+  "go 1",
+  "go 2",
+  "go 5",
+  "go back 2",
+  "go left",
+  "go right 3",
+  "go 2 to your left",
+  "go 1 to your right",
+  "go north",
+  "go east 3",
+  "ahead 1 pillar",
+  "go past 2 pillars",
+  "take the next right",
+  "turn left",
+  "turn round",
+  "turn to your right",
+  "face west",
+]
+
+const openings: List<Text> = [
+  "go to", "go behind", "go in front of", "go left of", "go past", "go between it and", "face",
+]
+
+const things: List<Text> = [
+  "the pillar",
+  "the second pillar on the left",
+  "the fourth pillar",
+  "the next pillar",
+  "the mark",
+  "the nearest mark",
+  "the farthest ring",
+  "the ladder",
+  "the rubble",
+  "the wall",
+  "the stairs",
+  "it",
+  "Rose",
+]
+
+const remarks: List<Text> = [
+  "wait",
+  "look",
+  "yours",
+  "mine",
+  "call the nearest mark Rose",
+  "call the mark Old Bertie",
+  "call it Bertie",
+]
+
+const answers: List<Text> = ["1", "2", "3", "yours", "mine", "the nearer one", "the left one"]
+
+fn one_of(edit rng: Rng, phrases: [Text]) -> Text { phrases[rng.below(phrases.size)] }
+
+fn take_a_turn(edit tracker: Tracker, edit call: Game, edit rng: Rng) -> Text {
+  is_asked = not tracker.offers.is_empty()
+  line: Text = match rng.below(10) {
+    _ if is_asked and rng.below(4) > 0 => one_of(edit rng, answers)
+    0 => "you are facing {Heading.all[rng.below(4)].name}"
+    1 | 2 => one_of(edit rng, remarks)
+    3..=5 => one_of(edit rng, walks)
+    else => "{one_of(edit rng, openings)} {one_of(edit rng, things)}"
+  }
+
+  tracker.tell(edit call, line, is_answer: is_asked and answers.has(line))
+}
+
+// Plays to the end, and returns all that she said.
+fn play(seed: u32, is_swamped: Bool) -> Text {
+  var rng = random.new(seed), transcript = ""
+  plan = layout.generate(seed)
+  var call = Game.new(if is_swamped { swamped(plan, edit rng) } else { plan })
+  var tracker = Tracker.new(call)
+  while call.ending is none {
+    transcript.add(take_a_turn(edit tracker, edit call, edit rng))
+    expect (call.ending == :rescued) == (tracker.her.tile(tracker.her.pose.spot) == :stairs)
+    expect (call.ending == :cut_off) == not tracker.has_way_out()
+  }
+
+  transcript
+}
+
+test "through a whole call, all that she says is true, and her words trace her track" (seed: u32) {
+  set_time_limit(120s)
+  for is_swamped in [false, true] { _ = play(seed, is_swamped) }
+}
+
+test "the drawn calls reach the rare things that she says" {
+  set_time_limit(120s)
+  said = List.filled_by(12, seed => play(u32(seed), is_swamped: true)).join(" ")
+  for words in [
+    "over my waders",
+    "I can't go on: there's deep water",
+    "I can't stand there",
+    "- Rose (a ",
+    "(going by a ",
+    "beyond my lamp)",
+    "Your left or mine?",
+    "(runs both ways)",
+    "cut her off",
+  ] {
+    expect said.contains(words)
+  }
+}
