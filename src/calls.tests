@@ -76,13 +76,25 @@ const answers: List<Text> = ["1", "2", "3", "yours", "mine", "the nearer one", "
 
 fn one_of(edit rng: Rng, phrases: [Text]) -> Text { phrases[rng.below(phrases.size)] }
 
+fn retrace(edit tracker: Tracker, edit call: Game, edit rng: Rng) -> Text {
+  count = rng.between(1, 6)
+  (line, paces): (Text, Int) = match rng.below(6) {
+    0 => ("retrace all your steps", tracker.walks.sum(walk => walk.size))
+    1 | 2 => ("retrace {count} steps", count)
+    else => (one_of(edit rng, ["retrace your steps", "go back"]), tracker.walks.last()?.size else 0)
+  }
+
+  tracker.tell_to_retrace(edit call, line, paces)
+}
+
 fn take_a_turn(edit tracker: Tracker, edit call: Game, edit rng: Rng) -> Text {
   is_asked = not tracker.offers.is_empty()
-  line: Text = match rng.below(10) {
+  line: Text = match rng.below(14) {
     _ if is_asked and rng.below(4) > 0 => one_of(edit rng, answers)
     0 => "you are facing {Heading.all[rng.below(4)].name}"
     1 | 2 => one_of(edit rng, remarks)
-    3..=5 => one_of(edit rng, walks)
+    3 | 4 => return retrace(edit tracker, edit call, edit rng)
+    5..=8 => one_of(edit rng, walks)
     else => "{one_of(edit rng, openings)} {one_of(edit rng, things)}"
   }
 
@@ -111,7 +123,7 @@ test "through a whole call, all that she says is true, and her words trace her t
 
 test "the drawn calls reach the rare things that she says" {
   set_time_limit(120s)
-  said = List.filled_by(12, seed => play(u32(seed), is_swamped: true)).join(" ")
+  said = List.filled_by(40, seed => play(u32(seed), is_swamped: true)).join(" ")
   for words in [
     "over my waders",
     "I can't go on: there's deep water",
@@ -122,6 +134,11 @@ test "the drawn calls reach the rare things that she says" {
     "Your left or mine?",
     "(runs both ways)",
     "cut her off",
+    "facing the way I was then. Deep water now blocks",
+    "Imrie: Deep water now blocks",
+    "facing the way I was then. The water came over",
+    "That's all of them.",
+    "nothing to retrace",
   ] {
     expect said.contains(words)
   }

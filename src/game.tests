@@ -52,8 +52,9 @@ test "she retraces a walk, some paces, or everything" {
 test "she says so when water blocks the way that she came" {
   var call = game_at(pose(4, 10, :north), [(4, 8, :floor(:sunken))])
   _ = tell(edit call, "go 8")
-  expect tell(edit call, "retrace")
-    .contains("Deep water now blocks the way I came, 1 pace behind me.")
+  expect tell(edit call, "retrace").contains(
+    "I retraced 5 paces, and I'm facing the way I was then. Deep water now blocks the way I came, 1 pace behind me."
+  )
   expect call.walker.pose == pose(4, 7, :north)
 }
 
@@ -61,6 +62,14 @@ test "caught in an aisle as it closes, she scrambles to the nearest dry floor" {
   var call = game_at(pose(4, 5, :north), [(4, 4, :floor(:sunken)), (4, 5, :floor(:sunken))])
   expect tell(edit call, "wait, ".repeat(6)).contains("over my waders")
   expect (call.walker.pose, call.walker.gauge) == (pose(4, 6, :south), 25)
+}
+
+test "a scramble is a walk of its own, so it's all that \"retrace\" then asks of her" {
+  var call = game_at(pose(4, 8, :north), [(4, 5, :floor(:sunken))])
+  expect tell(edit call, "go 3, wait, wait, wait, wait").contains("over my waders")
+  expect (call.walker.trail.size, call.walker.last_walk_length()) == (4, 1)
+  expect tell(edit call, "retrace")
+    == "Imrie: Deep water now blocks the way I came, 1 pace behind me."
 }
 
 test "reaching the stairs wins, even if she was told to walk on" {

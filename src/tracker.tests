@@ -2,14 +2,15 @@
 // listener check what she says from each place that they put her.
 import ./desk { leading_number, rotated, spot_called, stepped, way_called }
 import ./game { Game }
-import ./geometry { Heading, Spot }
+import ./geometry { Heading, Pose, Spot }
 import ./lines { Line }
 import ./listener { Listener, Offer, between }
 
 pub data Tracker {
   her: Listener,
   track: List<Spot>,
-  offers: List<Offer> = [],  // The options in her open question.
+  walks: List<List<Pose>> = [],  // For each walk, how she stood before each pace not yet retraced.
+  offers: List<Offer> = [],      // The options in her open question.
 }
 
 pub fn Tracker.new(call: Game) -> Tracker {
@@ -41,6 +42,7 @@ pub fn Tracker.tell(edit self, edit call: Game, line: Str, is_answer: Bool = fal
 
   expect (call.walker.pose, call.walker.gauge) == (@her.pose, @her.gauge)
   expect call.walker.track == @track
+  expect call.walker.last_walk_length() == (@walks.last()?.size else 0)
   text
 }
 
@@ -78,6 +80,12 @@ fn Tracker.follow(edit self, sentence: Str, rise: Int) {
   match sentence {
     "I'm facing that way already." => {}
     "Waiting. The water isn't." => @her.gauge += 5
+    _ if sentence.strip_prefix("I retraced ") is some(rest) => @retrace(leading_number(rest))
+    _ if sentence.contains("I'm where I was when I rang you.") => expect pose.spot == @track[0]
+    _ if between(sentence, "Deep water now blocks the way I came, ", ".") is some(words) => {
+      expect spot_called(words, pose) == @footprints()[0].spot
+      _ = @her.check_thing("deep water", spot_called(words, pose))
+    }
     _ if sentence.starts_with("The stairs! ") => expect @her.tile(pose.spot) == :stairs
     _ if between(sentence, "I've ", ".") is some(turn) =>
       @her.pose.facing = rotated(pose.facing, quarter_turns(turn) else panic("can't read {turn}"))
@@ -120,6 +128,7 @@ fn Tracker.is_dry(self, spot: Spot) -> Bool { @her.tile(spot) is some(:floor(_) 
 fn Tracker.can_wade(self, spot: Spot) -> Bool { @is_dry(spot) or @her.tile(spot) == :water }
 
 fn Tracker.pace(edit self, way: Heading) {
+  @walks[@walks.size - 1].push(@her.pose)
   @her.pose.spot = stepped(@her.pose.spot, way)
   @her.pose.facing = way
   @track.push(@her.pose.spot)
@@ -128,6 +137,7 @@ fn Tracker.pace(edit self, way: Heading) {
 fn Tracker.walk(edit self, route: [Heading], rise: Int) {
   rise_per_pace = rise / route.size
   expect 1 <= rise_per_pace <= 3
+  @walks.push([])
   for way in route {
     @pace(way)
     expect @is_dry(@her.pose.spot)
@@ -138,6 +148,7 @@ fn Tracker.walk(edit self, route: [Heading], rise: Int) {
 // She wades to dry floor, and there was none nearer.
 fn Tracker.scramble(edit self, route: [Heading]) {
   var nearer = Set.of([@her.pose.spot])
+  @walks.push([])
   for way in route {
     expect nearer.all(spot => @her.tile(spot) == :water)
     around = nearer.keys().flat_map(spot => Heading.all.map(side => stepped(spot, side)))
@@ -147,6 +158,40 @@ fn Tracker.scramble(edit self, route: [Heading]) {
   }
 
   expect @is_dry(@her.pose.spot)
+}
+
+// The latest comes first.
+fn Tracker.footprints(self) -> List<Pose> { @walks.flat_map(walk => walk).reversed() }
+
+fn Tracker.retrace(edit self, paces: Int) {
+  for _ in 0..paces {
+    @her.pose = @walks[@walks.size - 1].pop() else panic("no walk is empty")
+    @walks.retain(walk => not walk.is_empty())
+    @track.push(@her.pose.spot)
+    @her.gauge += 1
+  }
+}
+
+// Gives her a line that asks for this many paces back. She has to take all that the water allows,
+// and to say why if that's fewer.
+pub fn Tracker.tell_to_retrace(edit self, edit call: Game, line: Str, paces: Int) -> Text {
+  footprints = @footprints()
+  asked = footprints.first_items(paces)
+  var dry = 0
+  while dry < asked.size and desk.on_plan(@her.place, asked[dry].spot, @her.gauge + dry) != :water {
+    dry += 1
+  }
+
+  expected = @track + asked[..dry].map(pose => pose.spot)
+  reply = @tell(edit call, line)
+  has_scrambled = reply.contains("over my waders")
+  expect @track.first_items(expected.size) == expected
+  expect (@track.size > expected.size) == has_scrambled
+  expect reply.contains("I retraced {dry} pace") == (dry > 0)
+  expect reply.contains("Deep water now blocks") == (dry < asked.size)
+  expect reply.contains("when I rang you")
+    == (footprints.is_empty() or dry == footprints.size < paces)
+  reply
 }
 
 // Whether she could still walk to the stairs if the water stopped rising.
