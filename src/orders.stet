@@ -198,6 +198,8 @@ fn parse_march(phrase: [Word]) -> Direction? {
       :number(number) => try set_once(edit count, number)
       :paces | :crossing | :all_the_way => try set_once(edit unit, word)
       :pillar if phrase[..index].last() is some(:number(_)) => try set_once(edit unit, word)
+      // "Behind the wall" is a place, though "backward to the wall" is a walk.
+      :kind(:wall) if phrase[..index].last() == :bearing(:bare(:behind)) => return none
       :kind(:wall) if way is not none => try set_once(edit unit, :all_the_way)
       :past if phrase.get(index + 1) is some(:number(_)) => {}
       :to | :on | :along => {}

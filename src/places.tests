@@ -81,3 +81,11 @@ test "she goes round what she can see, but won't stand in it" {
   _ = tell(edit call, "go to the ladder")
   expect call.walker.pose == pose(7, 4, :west)
 }
+
+test "behind the wall is a place, which in a corner fits two, and not a walk backward" {
+  var call = game_at(pose(20, 2, :east))
+  expect tell(edit call, "go behind the wall, as you see it").contains("Which do you mean?")
+  expect call.walker.track.size == 1
+  _ = tell(edit call, each("go backward to the wall", "go behind you until you hit the wall"))
+  expect call.walker.pose == pose(0, 2, :west)
+}
