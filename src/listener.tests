@@ -7,8 +7,9 @@ import ./lines { Line }
 
 pub data Listener { place: Cistern, pose: Pose, gauge: Int = 0, names: Map<Spot, Text> = Map() }
 
-// What an option in her question would have her do.
-pub type Outcome = head(Heading) | stand(Spot) | name(Spot) | ask_facing
+// What an option in her question would have her do. She doesn't place a thing to be named unless
+// she can see it.
+pub type Outcome = head(Heading) | stand(Spot) | name(Spot?) | ask_facing
 
 // `anchor` is the landmark that she says she's going by, if it's one that she can see.
 pub data Offer { outcome: Outcome, basis: Text, anchor: Spot? }
@@ -145,7 +146,7 @@ pub fn Listener.check_options(self, options: [Line]) -> List<Offer> {
   for index, line in options {
     :item(text) = line else panic("the rest of a question is a list")
     offer = @check_option(text.strip_prefix("{index + 1}. ") else panic("misnumbered: {text}"))
-    expect offers.all(earlier => earlier.outcome != offer.outcome)
+    expect offer.outcome == :name(none) or offers.all(earlier => earlier.outcome != offer.outcome)
     offers.push(offer)
   }
 
@@ -171,7 +172,11 @@ fn Listener.check_option(self, option: Str) -> Offer {
     "you'd have to tell me which way I'm facing" => :ask_facing
     "ahead" | "behind me" | "to my left" | "to my right" => :head(way_called(what, @pose.facing))
     _ if what.strip_prefix("the spot ") is some(words) => :stand(spot_called(words, @pose))
-    else => :name(@check_thing_at(what))
+    "one that's beyond my lamp" => :name(none)
+    else => {
+      spot = @check_thing_at(what)
+      return Offer { outcome: :name(spot), basis, anchor: spot }
+    }
   }
 
   Offer { outcome, basis, anchor }

@@ -1,0 +1,220 @@
+// Types drawn directions from drawn places, and compares what she asks and does with the model.
+import random { Rng }
+import ./cistern { Cistern, Marking, all_spots, is_pillar_site }
+import ./desk { is_in_lamplight, rotated, stepped }
+import ./directions { Direction, Look, NeedsNorth, Rank, Relation, Sense, Thing, Viewer, Way }
+import ./game { Game }
+import ./geometry { Heading, Pose, Spot, View }
+import ./layout { Layout }
+import ./listener { Offer, Outcome }
+import ./tracker { Tracker }
+
+const ordinals: List<Text> = ["first", "second", "third", "fourth"]
+
+fn phrase(thing: Thing) -> Text {
+  match thing {
+    :described(rank, look, way) =>
+      "the {rank.name.replace("unranked", "")} {look.name.replace("_", " ")} {way?.phrase else ""}"
+    :counted(count, way) => "the {ordinals[count - 1]} pillar {way?.phrase else ""}"
+    :counted_in_row(count, :ahead, hand) => "the {ordinals[count - 1]} pillar ahead {hand.phrase}"
+    :counted_in_row(count, run, hand) =>
+      "the {ordinals[count - 1]} pillar {hand.phrase} {run.phrase}"
+    :rose => "Rose"
+    :it => "it"
+  }
+}
+
+fn sentence(direction: Direction, stated: View?) -> Text {
+  words: Text = match direction {
+    :go(:beside, thing) => "go to {phrase(thing)}"
+    :go(:behind, thing) => "go behind {phrase(thing)}"
+    :go(:in_front, thing) => "go in front of {phrase(thing)}"
+    :go(:past, thing) => "go past {phrase(thing)}"
+    :go(:side(way), thing) => "go {way.word} of {phrase(thing)}"
+    :between(first, second) => "go between {phrase(first)} and {phrase(second)}"
+    :face(thing) => "face {phrase(thing)}"
+    :call(thing) => "name {phrase(thing)} as Bertie"
+    :turning(count, way) => "take the {ordinals[count - 1]} {way.word}"
+    :turn(way) => "turn {way.word}"
+    :step(way) => "step {way.word}"
+  }
+
+  match stated {
+    none => words
+    some(:hers) => "{words}, as you see it"
+    some(:plan) => "{words}, as I see it"
+  }
+}
+
+fn pick<T: Copy>(edit rng: Rng, choices: [T]) -> T { choices[rng.below(choices.size)] }
+
+fn draw_thing(edit rng: Rng) -> Thing {
+  way: Way? = if rng.below(2) == 0 { none } else { pick(edit rng, Way.all) }
+  count = rng.between(1, 4)
+  match rng.below(12) {
+    0 => :rose
+    1 => :it
+    2 => :described(:next, :pillar, way)
+    3 => :counted_in_row(
+      count,
+      pick(edit rng, [Way.ahead, :behind]),
+      pick(edit rng, [Way.left, :right]),
+    )
+    4 => :counted(count, pick(edit rng, [Way.left, :right]))
+    5 => :counted(count, way)
+    else => :described(pick(edit rng, Rank.all), pick(edit rng, Look.all), way)
+  }
+}
+
+fn draw_direction(edit rng: Rng) -> Direction {
+  (thing, way) = (draw_thing(edit rng), pick(edit rng, Way.all))
+  match rng.below(12) {
+    0 => pick(edit rng, [Direction.turn(way), :step(way)])
+    1 => :turning(rng.between(1, 4), way)
+    2 => :face(thing)
+    3 => :call(thing)
+    4 | 5 => :between(thing, draw_thing(edit rng))
+    else => :go(pick(edit rng, [Relation.beside, :behind, :in_front, :past, :side(way)]), thing)
+  }
+}
+
+const markings: List<Marking> = [
+  :bare,
+  :bare,
+  :ladder,
+  :paint(:red, :ring),
+  :paint(:red, :cross),
+  :paint(:blue, :ring),
+]
+
+// The floor is open, and the stairs are too far away to stop her. What she's told may be wrong.
+fn draw_viewer(edit rng: Rng) -> Viewer {
+  here = pick(edit rng, all_spots().filter(spot => not is_pillar_site(spot)))
+  pillars = all_spots().filter(is_pillar_site)
+  rose = pick(edit rng, pillars.filter(spot => desk.distance(here, spot) <= 3.0))
+
+  var place = Cistern {}
+  for spot in pillars { place.features[spot] = :pillar(pick(edit rng, markings)) }
+  place.features[rose] = :pillar(:paint(:yellow, :ring))
+  place.features[Spot { x: if here.x < 11 { 22 } else { 0 }, y: if here.y < 7 { 14 } else { 0 } }] =
+    :stairs
+
+  north: Heading? = if rng.below(5) == 0 { none } else { pick(edit rng, Heading.all) }
+  Viewer { place, pose: Pose { spot: here, facing: pick(edit rng, Heading.all) }, north, rose }
+}
+
+// The line that tells her what the viewer knows, and gives her a habit.
+fn briefing(viewer: Viewer, habit: View?) -> Text {
+  var line = "call the yellow ring Rose"
+  for turns, point in ["north", "east", "south", "west"] {
+    if viewer.north is some(top) and rotated(top, turns) == viewer.pose.facing {
+      line.add("; you are facing {point}")
+    }
+  }
+
+  if habit is some(view) {
+    line.add(if view == :hers { "; yours" } else { "; mine" })
+  }
+
+  line
+}
+
+fn senses_from(viewer: Viewer, view: View, direction: Direction) -> List<Sense> {
+  senses = Viewer { ..viewer, view }.senses(direction) catch NeedsNorth(_) {
+    [Sense { outcomes: [:ask_facing] }]
+  }
+
+  side = if view == :hers { "as I see it" } else { "as you see it on the plan" }
+  senses.map(sense => Sense { ..sense, basis: "{side} {sense.basis}" })
+}
+
+fn best_senses(viewer: Viewer, direction: Direction, stated: View?, habit: View?) -> List<Sense> {
+  if stated is some(view) {
+    return senses_from(Viewer { ..viewer, is_stated: true }, view, direction)
+  }
+
+  (hers, players) = (senses_from(viewer, :hers, direction), senses_from(viewer, :plan, direction))
+  match habit {
+    _ if hers.is_empty() and viewer.north is none => []
+    some(:hers) if not hers.is_empty() => hers
+    some(:plan) if not players.is_empty() => players
+    else => hers + players
+  }
+}
+
+// Whether she has done this, or has said what stops her.
+fn has_done(tracker: Tracker, reply: Str, outcome: Outcome) -> Bool {
+  her = tracker.her
+  match outcome {
+    :stand(spot) if her.tile(spot) is some(:floor(_)) => her.pose.spot == spot
+    :stand(_) =>
+      ["can't stand there", "can't go on", "don't know a way"].any(words => reply.contains(words))
+    :head(way) if reply.contains("can't go on") =>
+      desk.way_called(reply.trim_suffix("."), her.pose.facing) == way
+    :head(way) => her.pose.facing == way
+    :name(some(spot)) if her.tile(spot) is not some(:pillar(:bare) | :wall) =>
+      her.names.get(spot) == "Bertie"
+    :name(_) => reply.contains("I can only name")
+    :ask_facing => reply.contains("Which way am I facing?")
+  }
+}
+
+fn check_offers(offers: [Offer], senses: [Sense], here: Spot) {
+  expect senses.all(sense => offers.any(offer => sense.outcomes.has(offer.outcome)))
+  expect offers.size <= Set.of(senses.map(sense => (sense.outcomes, sense.anchor))).size
+  for offer in offers {
+    backers = senses.filter(sense => sense.outcomes.has(offer.outcome))
+    expect backers.any(sense => {
+      offer.basis.split_text(", ").all(words => sense.basis.contains(words))
+        and (offer.anchor is none or offer.anchor == sense.anchor)
+    })
+
+    if backers[0].anchor is some(anchor) and backers.all(sense => sense.anchor == anchor) {
+      expect (offer.anchor == anchor) == is_in_lamplight(here, anchor)
+    }
+  }
+}
+
+// Returns how many options she offered.
+fn try_a_direction(edit rng: Rng) -> Int {
+  (viewer, direction) = (draw_viewer(edit rng), draw_direction(edit rng))
+  views: List<View?> = [none, none, none, :hers, :plan]
+  (stated, habit) = (pick(edit rng, views), pick(edit rng, views))
+  senses = best_senses(viewer, direction, stated, habit)
+
+  var call = Game.new(Layout { cistern: viewer.place, start: viewer.pose })
+  var tracker = Tracker.new(call)
+  _ = tracker.tell(edit call, briefing(viewer, habit))
+  reply = tracker.tell(edit call, sentence(direction, stated))
+  Log.line("from {viewer.pose}: {sentence(direction, stated)} {reply}")  // A failure shows this.
+  is_still = call.walker.pose == viewer.pose and call.walker.gauge == 0
+
+  if senses.is_empty() {
+    expect is_still and reply.ends_with("I can't see anything that fits that.")
+  } else if tracker.offers.is_empty() {
+    expect senses[0].outcomes.any(outcome => {
+      senses.all(sense => sense.outcomes.has(outcome)) and has_done(tracker, reply, outcome)
+    })
+  } else {
+    expect is_still
+    check_offers(tracker.offers, senses, viewer.pose.spot)
+  }
+
+  for index, offer in tracker.offers {
+    var answered = copy call, follower = copy tracker
+    account = follower.tell(edit answered, "{index + 1}", is_answer: true)
+    expect has_done(follower, account, offer.outcome)
+  }
+
+  tracker.offers.size
+}
+
+test "she offers every place that a direction fits, and goes to the one chosen" (seed: u32) {
+  set_time_limit(120s)
+  var rng = random.new(seed), questions = 0
+  for _ in 0..100 {
+    if try_a_direction(edit rng) > 0 { questions += 1 }
+  }
+
+  expect 0 < questions < 100
+}
