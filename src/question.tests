@@ -1,3 +1,4 @@
+import ./cistern { Tile }
 import ./fixtures { game_at, pose, tell }
 
 test "facing south, she asks whose left is meant, and goes by the answer" {
@@ -72,4 +73,38 @@ test "she can be answered with a landmark's name or its look" {
   expect tell(edit call, "call the red ring Rose, go behind the ring as you see it").contains("?")
   _ = tell(edit call, each("the red one", "Rose"))
   expect call.walker.pose == pose(5, 2, :west)
+}
+
+test "once she has a question she stays put, whatever comes later in the line" {
+  later = each("go 2", "turn round", "retrace", "wait", "go to the pillar ahead", "yours", "quit")
+  var call = game_at(pose(4, 4, :south))
+  expect tell(edit call, "go 2, then turn left, then {later}").contains("Your left or mine?")
+  expect (call.walker.pose, call.walker.gauge) == (pose(4, 6, :south), 6)
+}
+
+test "a blocked reading fits as well as an open one" {
+  var call =
+    game_at(pose(6, 6, :north), [(5, 5, :pillar(:ladder)), (4, 5, each(Tile.water, Tile.rubble))])
+  expect tell(edit call, "go behind the ladder as you see it").contains(
+    "2. the spot 1 pace ahead and 2 to my left (going by a ladder 1 pace ahead and 1 to my left)"
+  )
+}
+
+test "an answer that still leaves two places brings another question" {
+  (first, second, x, y) =
+    each(("yours", "along", 10, 9), ("outward", "yours", 13, 6), ("mine", "outward", 7, 6))
+  var call = game_at(pose(10, 5, :south))
+  _ = tell(edit call, "you are facing south, go to the second pillar on the left")
+  expect tell(edit call, first).contains("? 1. ")
+  expect call.walker.track.size == 1
+  _ = tell(edit call, second)
+  expect call.walker.pose.spot == Spot { x, y }
+}
+
+test "\"the left one\" settles a question only if they agree whose left it is" {
+  (habit, x) = each(("", 6), ("yours,", 9), ("mine,", 3))
+  var call = game_at(pose(6, 6, :south), [(3, 7, :pillar(:ladder)), (9, 7, :pillar(:ladder))])
+  _ = tell(edit call, "{habit} you are facing south, go to the ladder")
+  _ = tell(edit call, "the left one")
+  expect call.walker.pose.spot == Spot { x, y: 6 }
 }
