@@ -1,6 +1,8 @@
 // Whole calls, drawn at random, with a tracker checking every reply.
 import random { Rng }
 import ./cistern { Level, all_spots }
+import ./desk { is_in_lamplight }
+import ./fixtures { tell }
 import ./game { Game }
 import ./geometry { Heading }
 import ./layout { Layout }
@@ -141,5 +143,29 @@ test "the drawn calls reach the rare things that she says" {
     "nothing to retrace",
   ] {
     expect said.contains(words)
+  }
+}
+
+test "nothing that her lamp has never reached changes a word that she says" (seed: u32) {
+  set_time_limit(120s)
+  var rng = random.new(seed), plan = layout.generate(seed)
+  var call = Game.new(plan)
+  var tracker = Tracker.new(call), replies = List<Text>()
+  while call.ending is none { replies.push(take_a_turn(edit tracker, edit call, edit rng)) }
+
+  for spot in all_spots() {
+    if tracker.track.any(stood => is_in_lamplight(stood, spot)) { continue }
+
+    // There are more ways out than before, so the water can't end the game any sooner.
+    plan.cistern.features[spot] = match plan.cistern.tile(spot, 0) {
+      :pillar(:bare) => :pillar(if rng.below(2) == 0 { :ladder } else { :paint(:red, :ring) })
+      :pillar(_) => :pillar(:bare)
+      else => :stairs
+    }
+  }
+
+  var again = Game.new(plan)
+  for index in 0..replies.size - 1 {  // The last reply shows the whole plan.
+    expect tell(edit again, tracker.told[index]) == replies[index]
   }
 }

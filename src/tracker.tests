@@ -9,6 +9,7 @@ import ./listener { Listener, Offer, between }
 pub data Tracker {
   her: Listener,
   track: List<Spot>,
+  told: List<Text> = [],
   walks: List<List<Pose>> = [],  // For each walk, how she stood before each pace not yet retraced.
   offers: List<Offer> = [],      // The options in her open question.
 }
@@ -20,6 +21,7 @@ pub fn Tracker.new(call: Game) -> Tracker {
 
 // Gives her a line that has at most one walk or wait in it, and checks her reply, which it returns.
 pub fn Tracker.tell(edit self, edit call: Game, line: Str, is_answer: Bool = false) -> Text {
+  @told.push(line)
   reply = call.respond(line)
   text = lines.render(reply).join(" ").words().list().join(" ")
   if is_answer and not text.contains("That doesn't settle it.") { @her.gauge += 2 }
