@@ -36,6 +36,9 @@ pub data Cistern { features: Map<Spot, Tile> = Map() }
 pub fn is_inside(spot: Spot) -> Bool { 0 <= spot.x < width and 0 <= spot.y < height }
 
 pub fn is_behind_the_wall(spot: Spot) -> Bool {
+  // The wall itself is the ring of spots that touch the floor.
+  claim result == not is_inside(Spot { x: spot.x - spot.x.sign(), y: spot.y - spot.y.sign() })
+
   not (-1 <= spot.x <= width and -1 <= spot.y <= height)
 }
 

@@ -6,14 +6,28 @@ import ./geometry { Offset, Pose }
 pub data Sighting { tile: Tile, offset: Offset }
 
 // The lamp reaches four and a half paces.
+pub spec fn is_within_reach(offset: Offset) -> Bool {
+  4 * (offset.ahead * offset.ahead + offset.right * offset.right) <= 9 * 9
+}
+
 pub fn is_lit(offset: Offset) -> Bool {
-  claim result == (4 * (offset.ahead * offset.ahead + offset.right * offset.right) <= 9 * 9)
+  claim result == is_within_reach(offset)
 
   offset.squared_length() <= 20
 }
 
 // The square around her that holds all of the lamplight.
 fn nearby_offsets() -> List<Offset> {
+  claim every offset: Offset {
+    if is_within_reach(offset) {
+      result.get(9 * (4 - offset.ahead) + offset.right + 4) == offset
+    }
+  }
+
+  claim every i in 0..result.size {
+    every j in 0..i { result[i] != result[j] }
+  }
+
   List.filled_by(81, index => Offset { ahead: 4 - index / 9, right: index % 9 - 4 })
 }
 
@@ -22,15 +36,21 @@ pub fn survey(cistern: Cistern, gauge: Int, pose: Pose) -> List<Sighting> {
   claim every seen in result { is_lit(seen.offset) }
   claim every seen in result { seen.tile == cistern.tile(pose.spot_at(seen.offset), gauge) }
 
-  var sightings = List<Sighting>()
-  for offset in nearby_offsets() {
-    spot = pose.spot_at(offset)
-    if is_lit(offset) and not is_behind_the_wall(spot) {
-      sightings.push(Sighting { tile: cistern.tile(spot, gauge), offset })
+  // She misses nothing that the lamp reaches, sees nothing through the wall, and nothing twice.
+  claim every offset: Offset {
+    if is_within_reach(offset) and not is_behind_the_wall(pose.spot_at(offset)) {
+      result.any(seen => seen.offset == offset)
     }
   }
 
-  sightings
+  claim every seen in result { not is_behind_the_wall(pose.spot_at(seen.offset)) }
+  claim every i in 0..result.size {
+    every j in 0..i { result[i].offset != result[j].offset }
+  }
+
+  nearby_offsets()
+    .filter(offset => is_lit(offset) and not is_behind_the_wall(pose.spot_at(offset)))
+    .map(offset => Sighting { tile: cistern.tile(pose.spot_at(offset), gauge), offset })
 }
 
 // She's never mirrored: this spells out, for each facing, where `survey` takes an offset to be.
