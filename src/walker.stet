@@ -22,6 +22,11 @@ pub type Walker {
   claim @track.size > 0 and @track[@track.size - 1] == @pose.spot
   claim every method { @gauge >= old @gauge }
 
+// How she stood when her trail was this long.
+pub spec fn Walker.pose_at(self, paces: Int) -> Pose {
+  if 0 <= paces < @trail.size { @trail[paces].pose } else { @pose }
+}
+
 pub fn Walker.new(pose: Pose) -> Walker { Walker { pose, gauge: 0, trail: [], track: [pose.spot] } }
 
 pub fn Walker.underfoot(self, cistern: Cistern) -> Tile { cistern.tile(@pose.spot, @gauge) }
@@ -32,7 +37,9 @@ pub fn Walker.wait(edit self, rise: Size) { @gauge += rise }
 
 fn can_step(from: Tile, onto: Tile, gait: Gait) -> Bool {
   claim if result { not onto.is_solid() and (onto != :water or from == :water) }
-  claim if from is :floor(_) and onto is :floor(_) | :stairs { result }
+  claim if from is :floor(_) | :water and onto is :floor(_) | :stairs { result }
+  claim if from == :water and onto == :water { result == (gait == :scrambling) }
+  claim if from == :stairs { not result }
 
   if from == :stairs { return false }
   onto.is_walkable() or (gait == :scrambling and from == :water and onto == :water)
@@ -52,7 +59,9 @@ fn Walker.pace(
     gait,
   )
   claim if result {
-    @pose.spot == (old @pose).spot.moved(heading)
+    @pose == Pose { spot: (old @pose).spot.moved(heading), facing: heading }
+      and @gauge == old @gauge + gait.rise
+      and @track == old @track + [@pose.spot]
       and @trail == old @trail + [Footprint { pose: old @pose, begins_walk }]
   } else {
     identical(self, old self)
@@ -68,9 +77,58 @@ fn Walker.pace(
   true
 }
 
+// Whether one pace this way leads from one pose to the other, and is safe to take.
+pub spec fn is_pace(cistern: Cistern, gauge: Int, from: Pose, heading: Heading, to: Pose) -> Bool {
+  onto = cistern.tile(to.spot, gauge)
+  to.facing == heading
+    and to.spot.x == from.spot.x + heading.east_by
+    and to.spot.y == from.spot.y + heading.south_by
+    and not onto.is_solid()
+    and (onto != :water or cistern.tile(from.spot, gauge) == :water)
+}
+
 // Follows a route as far as she can. Returns the heading of the pace that she couldn't take.
 pub fn Walker.walk(edit self, cistern: Cistern, route: [Heading], gait: Gait) -> Heading? {
+  spec start = (old @trail).size
+
+  // She takes the first paces of the route, and the water rises for just those.
+  claim start <= @trail.size <= start + route.size and result == route.get(@trail.size - start)
+  claim @gauge == old @gauge + (@trail.size - start) * gait.rise
+  claim @trail[..start] == old @trail and @pose_at(start) == old @pose
+
+  // Each goes the way that it should, over floor that she can cross as the water then stands.
+  claim every i in 0..@trail.size - start {
+    is_pace(
+      cistern,
+      old @gauge + i * gait.rise,
+      @pose_at(start + i),
+      route[i],
+      @pose_at(start + i + 1),
+    )
+  }
+
+  // She only stops short if the next one is blocked.
+  claim if result is some(heading) {
+    not can_step(@underfoot(cistern), cistern.tile(@pose.spot.moved(heading), @gauge), gait)
+  }
+
+  // Whatever her gait, they make one walk, which is apart from the one before.
+  claim every i in start..@trail.size { @trail[i].begins_walk == (i == start) }
+
   for index, heading in route {
+    invariant @trail.size == start + index and @gauge == old @gauge + index * gait.rise
+    invariant @trail[..start] == old @trail and @pose_at(start) == old @pose
+    invariant every i in start..@trail.size { @trail[i].begins_walk == (i == start) }
+    invariant every i in 0..index {
+      is_pace(
+        cistern,
+        old @gauge + i * gait.rise,
+        @pose_at(start + i),
+        route[i],
+        @pose_at(start + i + 1),
+      )
+    }
+
     if not @pace(cistern, heading, gait, index == 0) { return heading }
   }
 
@@ -117,6 +175,13 @@ pub fn Walker.retrace(edit self, cistern: Cistern, paces: Int) -> Spot? {
 
 // How many paces are left of her latest walk.
 pub fn Walker.last_walk_length(self) -> Int {
+  claim 0 <= result <= @trail.size
+  claim every i in @trail.size - result..@trail.size {
+    @trail[i].begins_walk == (i == @trail.size - result)
+  }
+
+  claim if @trail.any(footprint => footprint.begins_walk) { result > 0 }
+
   start = @trail.find_last_where(footprint => footprint.begins_walk) else return 0
   @trail.size - start
 }
