@@ -33,8 +33,15 @@ pub type Game {
   reply: List<Line> = [],
   owes_report: Bool = false,
 }
+  claim @walker.has_kept_clear(@cistern)
+  // With `water_only_closes`, this says that no aisle reopens, whatever the player types.
+  claim every method {
+    identical(@cistern, old @cistern) and @walker.gauge >= (old @walker).gauge
+  }
 
 pub fn Game.new(take layout: Layout) -> Game {
+  require not layout.cistern.tile(layout.start.spot, 0).is_solid()
+
   Game { walker: Walker.new(layout.start), cistern: layout.cistern }
 }
 

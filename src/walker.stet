@@ -20,7 +20,23 @@ pub type Walker {
   pub readonly track: List<Spot>,       // Everywhere that she has stood, in order.
 }
   claim @track.size > 0 and @track[@track.size - 1] == @pose.spot
+  // Her trail leads from where she rang to where she is, a pace at a time.
+  claim (@trail.first()?.pose.spot else @pose.spot) == @track[0]
+  claim every i in 0..@trail.size {
+    are_adjacent(@trail[i].pose.spot, @trail.get(i + 1)?.pose.spot else @pose.spot)
+  }
+  claim every i in 1..@track.size { are_adjacent(@track[i - 1], @track[i]) }
   claim every method { @gauge >= old @gauge }
+
+spec fn are_adjacent(one: Spot, other: Spot) -> Bool {
+  (one.x - other.x).abs() + (one.y - other.y).abs() == 1
+}
+
+// Whether she has never stood in anything solid. What's solid doesn't depend on the gauge.
+pub spec fn Walker.has_kept_clear(self, cistern: Cistern) -> Bool {
+  (every spot in @track { not cistern.tile(spot, 0).is_solid() })
+    and every footprint in @trail { not cistern.tile(footprint.pose.spot, 0).is_solid() }
+}
 
 // How she stood when her trail was this long.
 pub spec fn Walker.pose_at(self, paces: Int) -> Pose {
@@ -66,6 +82,8 @@ fn Walker.pace(
   } else {
     identical(self, old self)
   }
+
+  claim if (old self).has_kept_clear(cistern) { @has_kept_clear(cistern) }
 
   next = @pose.spot.moved(heading)
   if not can_step(@underfoot(cistern), cistern.tile(next, @gauge), gait) { return false }
@@ -114,8 +132,10 @@ pub fn Walker.walk(edit self, cistern: Cistern, route: [Heading], gait: Gait) ->
 
   // Whatever her gait, they make one walk, which is apart from the one before.
   claim every i in start..@trail.size { @trail[i].begins_walk == (i == start) }
+  claim if (old self).has_kept_clear(cistern) { @has_kept_clear(cistern) }
 
   for index, heading in route {
+    invariant if (old self).has_kept_clear(cistern) { @has_kept_clear(cistern) }
     invariant @trail.size == start + index and @gauge == old @gauge + index * gait.rise
     invariant @trail[..start] == old @trail and @pose_at(start) == old @pose
     invariant every i in start..@trail.size { @trail[i].begins_walk == (i == start) }
@@ -160,7 +180,12 @@ pub fn Walker.retrace(edit self, cistern: Cistern, paces: Int) -> Spot? {
     spot == @trail[@trail.size - 1].pose.spot and cistern.tile(spot, @gauge) == :water
   }
 
+  claim @gauge == old @gauge + (old @trail).size - @trail.size
+  claim if (old self).has_kept_clear(cistern) { @has_kept_clear(cistern) }
+
   for _ in 0..paces {
+    invariant if (old self).has_kept_clear(cistern) { @has_kept_clear(cistern) }
+
     before = @trail[@trail.size - 1].pose
     if cistern.tile(before.spot, @gauge) == :water { return before.spot }
 
