@@ -21,6 +21,15 @@ pub fn Reading.misfit(self, habit: Conventions) -> Int {
   // Until something is agreed, every reading fits as well as any other.
   claim if habit.view is none and habit.counting is none { result == 0 }
 
+  // A habit only counts against a reading that assumes the opposite, and both habits weigh the
+  // same.
+  claim result
+    == [
+      (@assumes.view, habit.view) is (some(:hers), some(:plan)) | (some(:plan), some(:hers)),
+      (@assumes.counting, habit.counting) is (some(:along), some(:outward))
+        | (some(:outward), some(:along)),
+    ].count(is_opposed => is_opposed)
+
   clash(@assumes.view, habit.view) + clash(@assumes.counting, habit.counting)
 }
 
@@ -30,6 +39,27 @@ fn clash<T: Equal>(assumed: T?, expected: T?) -> Int {
 
 pub spec fn fits_best(reading: Reading, readings: [Reading], habit: Conventions) -> Bool {
   every other in readings { reading.misfit(habit) <= other.misfit(habit) }
+}
+
+// Whether two readings fit best and mean different things.
+pub spec fn is_tie(readings: [Reading], habit: Conventions) -> Bool {
+  any one in readings {
+    any other in readings {
+      one.meaning != other.meaning
+        and fits_best(one, readings, habit)
+        and fits_best(other, readings, habit)
+    }
+  }
+}
+
+// Whether these are all of the readings that fit best, and no others.
+pub spec fn are_best(chosen: [Reading], readings: [Reading], habit: Conventions) -> Bool {
+  (every reading in readings {
+    if fits_best(reading, readings, habit) { chosen.has(reading) }
+  })
+    and every reading in chosen {
+      readings.has(reading) and fits_best(reading, readings, habit)
+    }
 }
 
 pub fn best_readings(readings: [Reading], habit: Conventions) -> List<Reading> {

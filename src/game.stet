@@ -57,6 +57,11 @@ pub fn Game.open(edit self) -> List<Line> {
 pub fn Game.respond(edit self, line: Str) -> List<Line> {
   require @ending is none
 
+  // If the line leaves her with a question, she asks it.
+  claim if @ending is none and not @undecided.is_empty() {
+    last question.ask(_, options) returned _ and options == @undecided
+  }
+
   @hear(line)
   while @ending is none and @undecided.is_empty() and @agenda.pop() is some(order) { @obey(order) }
 
@@ -107,6 +112,14 @@ fn Game.puzzlement(self, problem: NotUnderstood) -> Text {
 }
 
 fn Game.obey(edit self, order: Order) {
+  // An open question holds up the rest of the line, and the order that raised it hasn't moved her.
+  proved require @undecided.is_empty() or order is :answer(_) | :look | :plan | :help
+
+  claim if not @undecided.is_empty() { @walker.pose == (old @walker).pose }
+  claim if order is :look | :plan | :help {
+    identical(@walker, old @walker) and @undecided == old @undecided
+  }
+
   match order {
     :direct(direction, stated) => @direct(direction, stated)
     :answer(answer) => @take_answer(answer)
@@ -158,6 +171,16 @@ fn Game.weigh(edit self, readings: [Reading]) {
       }
     }
   }
+
+  // She asks only then, and only about the best readings. Otherwise she acts on them.
+  claim if choice.is_tie(readings, old @habit) {
+    choice.are_best(@undecided, readings, old @habit)
+  } else {
+    @undecided == old @undecided
+  }
+
+  claim (Game.act called) == (readings.size > 0 and not choice.is_tie(readings, old @habit))
+  claim before Game.act(_, agreeing) { choice.are_best(agreeing, readings, old @habit) }
 
   best = choice.best_readings(readings, @habit)
   match choice.meanings(best).size {
