@@ -84,3 +84,35 @@ test "the game is lost as soon as no way to the stairs is left" {
   _ = tell(edit call, "wait, ".repeat(30))
   expect call.ending == :cut_off and call.walker.gauge == gauge
 }
+
+test "stopped by the stairs, she doesn't make up an obstacle" {
+  var call = game_at(pose(4, 4, :east), [(6, 4, :stairs)])
+  expect tell(edit call, "go 5").starts_with("Imrie: I went 2 paces straight on. The stairs!")
+}
+
+test "whatever stops her, she drops the rest of the line" {
+  (line, reason) = each(
+    ("go 8, retrace", "Deep water now blocks"),
+    ("go 1, retrace 2 steps", "That's all of them."),
+    ("retrace", "nothing to retrace"),
+    ("go to the red ring", "I can't see anything"),
+    ("go to your left of the ladder", "I can't stand there"),
+    ("go 1 to your left, go past the wall", "I don't know a way"),
+    ("go to Rose", "We haven't called anything"),
+  )
+  var call = game_at(pose(4, 10, :north), [
+    (4, 8, :floor(:sunken)),
+    (3, 9, :pillar(:ladder)),
+    (2, 9, :rubble),
+  ])
+  reply = tell(edit call, "{line}, then quit")
+  expect reply.contains(reason) and reply.contains("I'll leave the rest")
+  expect call.ending is none
+}
+
+test "an aisle that has flooded is shown on the plan, and she goes round it" {
+  var call = game_at(pose(4, 4, :north), [(4, 3, :floor(:sunken)), (5, 1, :pillar(:ladder))])
+  expect tell(edit call, "{"wait, ".repeat(5)} plan").contains("]~~[")
+  _ = tell(edit call, "go to the ladder")
+  expect call.walker.pose == pose(6, 1, :north)
+}

@@ -89,3 +89,11 @@ test "behind the wall is a place, which in a corner fits two, and not a walk bac
   _ = tell(edit call, each("go backward to the wall", "go behind you until you hit the wall"))
   expect call.walker.pose == pose(0, 2, :west)
 }
+
+test "she goes round rubble that she remembers, though it's now beyond her lamp" {
+  var call = game_at(pose(6, 12, :north), [(5, 13, ladder), (6, 11, :rubble)])
+  _ = tell(edit call, "call the ladder Jacob, go 2 to your right, 6 to your left, 2 to your left")
+  expect call.walker.pose == pose(6, 6, :west)
+  expect not tell(edit call, "go to Jacob").contains("I can't")
+  expect call.walker.pose.spot.squared_distance(Spot { x: 5, y: 13 }) == 1
+}

@@ -108,3 +108,47 @@ test "\"the left one\" settles a question only if they agree whose left it is" {
   _ = tell(edit call, "the left one")
   expect call.walker.pose.spot == Spot { x, y: 6 }
 }
+
+test "learning one habit doesn't make her forget the other" {
+  var call = game_at(pose(10, 5, :south))
+  _ = tell(edit call, "you are facing south, go to the second pillar on the left")
+  for answer in each(["yours", "along"], ["along", "yours"]) { _ = tell(edit call, answer) }
+  expect tell(edit call, "go behind the second pillar on the left")
+    .contains("I take it that's as I see it, counting along the aisle.")
+}
+
+test "after going by two pillars at once, she doesn't guess which is \"it\"" {
+  var call = game_at(pose(6, 6, :north))
+  _ = tell(edit call, "go to the second pillar ahead")
+  expect tell(edit call, "face it") == "Imrie: I can't see anything that fits that."
+}
+
+test "if two of three are equally near, \"the nearer one\" leaves both" {
+  var call = game_at(pose(6, 6, :north), [(3, 6, :rubble), (9, 6, :rubble), (8, 9, :rubble)])
+  expect tell(edit call, "go to the rubble").count("the spot") == 3
+  expect tell(edit call, "the nearer one").count("the spot") == 2
+}
+
+test "an option names no landmark if either of two would lead there" {
+  var call = game_at(pose(6, 6, :north), [
+    (5, 3, :pillar(:ladder)),
+    (7, 3, :pillar(:ladder)),
+    (5, 9, :pillar(:ladder)),
+  ])
+  expect tell(edit call, "go to the ladder").contains("1. the spot 3 paces ahead 2. ")
+}
+
+test "her question doesn't describe a landmark that she only remembers" {
+  var call = game_at(pose(6, 10, :north), [(5, 9, :pillar(:ladder))])
+  expect tell(edit call, "call the ladder Jacob, go 7, go behind Jacob")
+    .contains("the spot 7 paces behind me and 1 to my left (going by one that's beyond my lamp)")
+}
+
+test "what follows an answer that doesn't settle her question waits for one that does" {
+  var call = game_at(pose(4, 4, :south))
+  _ = tell(edit call, "turn left")
+  expect tell(edit call, "3, then go 2").contains("That doesn't settle it.")
+  expect call.walker.pose == pose(4, 4, :south)
+  _ = tell(edit call, "1")
+  expect call.walker.pose == pose(6, 4, :east)
+}
