@@ -97,3 +97,9 @@ test "she goes round rubble that she remembers, though it's now beyond her lamp"
   expect not tell(edit call, "go to Jacob").contains("I can't")
   expect call.walker.pose.spot.squared_distance(Spot { x: 5, y: 13 }) == 1
 }
+
+test "she says how she counted, even for the second of two landmarks" {
+  var call = game_at(pose(10, 5, :north), [(7, 3, ladder)])
+  expect tell(edit call, "go between the ladder and the second pillar on your left")
+    .contains("counting outward: the spot 1 pace ahead and 3 to my left")
+}
