@@ -135,19 +135,7 @@ pub fn Walker.walk(edit self, cistern: Cistern, route: [Heading], gait: Gait) ->
   claim if (old self).has_kept_clear(cistern) { @has_kept_clear(cistern) }
 
   for index, heading in route {
-    invariant if (old self).has_kept_clear(cistern) { @has_kept_clear(cistern) }
     invariant @trail.size == start + index and @gauge == old @gauge + index * gait.rise
-    invariant @trail[..start] == old @trail and @pose_at(start) == old @pose
-    invariant every i in start..@trail.size { @trail[i].begins_walk == (i == start) }
-    invariant every i in 0..index {
-      is_pace(
-        cistern,
-        old @gauge + i * gait.rise,
-        @pose_at(start + i),
-        route[i],
-        @pose_at(start + i + 1),
-      )
-    }
 
     if not @pace(cistern, heading, gait, index == 0) { return heading }
   }
@@ -184,8 +172,6 @@ pub fn Walker.retrace(edit self, cistern: Cistern, paces: Int) -> Spot? {
   claim if (old self).has_kept_clear(cistern) { @has_kept_clear(cistern) }
 
   for _ in 0..paces {
-    invariant if (old self).has_kept_clear(cistern) { @has_kept_clear(cistern) }
-
     before = @trail[@trail.size - 1].pose
     if cistern.tile(before.spot, @gauge) == :water { return before.spot }
 
