@@ -19,7 +19,12 @@ pub type Tile = floor(Level) | water | pillar(Marking) | rubble | stairs | wall
 
 pub fn Tile.is_walkable(self) -> Bool { self is :floor(_) | :stairs }
 
-pub fn Tile.is_solid(self) -> Bool { self is :pillar(_) | :rubble | :wall }
+pub fn Tile.is_solid(self) -> Bool {
+  // The claims about obstacles rest on this, so no kind of tile may be left out of both.
+  claim result == (not @is_walkable() and self != :water)
+
+  self is :pillar(_) | :rubble | :wall
+}
 
 // Whether it stands out from the bare pillars and the floor, so that she'd know it again.
 pub fn Tile.is_landmark(self) -> Bool {
