@@ -1,7 +1,8 @@
 # Notes
 
 ## Open questions
-None.
+- Should an answer that doesn't settle her question drop the rest of its line? Today the rest waits
+  for an answer that does, so retyping "3, then go 2" as "1, then go 2" sends her 2 paces twice.
 
 ## Rules that must always hold
 1. Everything she reports is true from where she stands, and within reach of her lamp.
@@ -22,7 +23,8 @@ None.
 - One "your" or "my" covers the whole direction. An answer, or "yours" or "mine" alone, becomes her
   habit, and she says when she leans on it. Spelling out the other side makes her drop the habit.
 - She counts pillars along the aisle from the first one ahead, even into the dark. If a row runs
-  straight out from her shoulder, counting outward fits as well. The answer becomes a habit too.
+  straight out from her shoulder, counting outward fits as well. The answer becomes a habit too. If
+  the player's left or right lies ahead of her or behind, she counts straight that way.
 - Whichever way she's sent, and along a wall too, a pillar that she starts level with isn't counted.
   "Past N pillars" ends at the crossing just beyond the Nth. "N pillars" is 2N paces, so it ends
   level with the Nth from beside a pillar, and just beyond it from a crossing. Either one costs,
@@ -30,6 +32,8 @@ None.
 - A blocked reading fits as well as an open one. Readings that end at the same spot are one place.
 - "Go to the ladder" is one place, and she takes the side of it that she comes to first.
 - "The pillar" is the nearest one, but "the red ring" is any that's in sight.
+- "It" is the landmark that they last spoke of. If a direction went by two at once, it's neither.
+- "Go behind the wall" names a place that she can't get to. "Go backward to the wall" is a walk.
 - A question may offer a spot beyond her lamp, but doesn't say what's there.
 - She turns to face the way that she walks, and the next direction starts from there.
 - She does none of a line unless she can parse all of it, and drops the rest of it if she's stopped.
