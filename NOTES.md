@@ -33,7 +33,7 @@
 - "Go to the ladder" is one place, and she takes the side of it that she comes to first.
 - "The pillar" is the nearest one, but "the red ring" is any that's in sight.
 - "It" is the landmark that they last spoke of. If a direction went by two at once, it's neither.
-- "Go behind the wall" names a place that she can't get to. "Go backward to the wall" is a walk.
+- "Go behind the wall" names a place, like "behind the ladder". "Go backward to the wall" is a walk.
 - A question may offer a spot beyond her lamp, but doesn't say what's there.
 - She turns to face the way that she walks, and the next direction starts from there.
 - She does none of a line unless she can parse all of it, and drops the rest of it if she's stopped.
