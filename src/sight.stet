@@ -48,9 +48,23 @@ pub fn survey(cistern: Cistern, gauge: Int, pose: Pose) -> List<Sighting> {
     every j in 0..i { result[i].offset != result[j].offset }
   }
 
-  nearby_offsets()
-    .filter(offset => is_lit(offset) and not is_behind_the_wall(pose.spot_at(offset)))
-    .map(offset => Sighting { tile: cistern.tile(pose.spot_at(offset), gauge), offset })
+  var sightings = List<Sighting>()
+  offsets = nearby_offsets()
+  for at, offset in offsets {
+    invariant every seen in sightings { offsets[..at].has(seen.offset) }
+    invariant every done in offsets[..at] {
+      if is_within_reach(done) and not is_behind_the_wall(pose.spot_at(done)) {
+        sightings.any(seen => seen.offset == done)
+      }
+    }
+
+    spot = pose.spot_at(offset)
+    if is_lit(offset) and not is_behind_the_wall(spot) {
+      sightings.push(Sighting { tile: cistern.tile(spot, gauge), offset })
+    }
+  }
+
+  sightings
 }
 
 // She's never mirrored: this spells out, for each facing, where `survey` takes an offset to be.
