@@ -46,3 +46,9 @@ test "she refuses names that would be no use" {
   var call = between_twins()
   expect tell(edit call, line).contains(refusal)
 }
+
+test "she doesn't ask which of two pillars in the dark to name, since she can name neither" {
+  var call = between_twins()
+  expect tell(edit call, "call the fourth pillar ahead Bob")
+    == "Imrie: I can only name something in sight that I'd know again, like a mark or a ladder."
+}
