@@ -146,7 +146,7 @@ pub fn Listener.check_options(self, options: [Line]) -> List<Offer> {
   for index, line in options {
     :item(text) = line else panic("the rest of a question is a list")
     offer = @check_option(text.strip_prefix("{index + 1}. ") else panic("misnumbered: {text}"))
-    expect offer.outcome == :name(none) or offers.all(earlier => earlier.outcome != offer.outcome)
+    expect offers.all(earlier => earlier.outcome != offer.outcome)
     offers.push(offer)
   }
 
