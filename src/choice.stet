@@ -10,8 +10,8 @@ pub type Meaning =
   | turn(Heading)
   | march(Heading, Distance)
   | reach(Spot)
-  | call(Spot, Text)
-  | needs_facing  // It depends on how the plan lies, and she hasn't been told.
+  | call(Spot?, Text)  // There's no spot if it's in the dark, where she can't tell things apart.
+  | needs_facing       // It depends on how the plan lies, and she hasn't been told.
 
 // `anchor` is the landmark that the reading takes the player to be speaking of.
 pub data Reading { meaning: Meaning, assumes: Conventions, anchor: Spot? = none }

@@ -311,9 +311,12 @@ fn gait_toward(around: Scene, anchors: [Spot]) -> Gait {
   if anchors.any(anchor => around.lit(anchor) is not none) { :steady } else { :groping }
 }
 
-fn Game.christen(edit self, spot: Spot, name: Str) {
-  if not (@scene().lit(spot) is some(tile) and tile.is_landmark()) {
-    return @balk("I can only name something in sight that I'd know again, like a mark or a ladder.")
+fn Game.christen(edit self, seen: Spot?, name: Str) {
+  spot = match seen {
+    some(spot) if @tile(spot).is_landmark() => spot
+    else => return @balk(
+      "I can only name something in sight that I'd know again, like a mark or a ladder."
+    )
   }
 
   if not @ground.names.give(name, spot) { return @balk("We already have something called {name}.") }

@@ -44,7 +44,7 @@ fn read_from(scene: Scene, viewpoint: Viewpoint, direction: Direction) -> List<R
       })
     })
     :call(landmark, name) => landmarks.referents(scene, viewpoint, landmark).map(thing => Reading {
-      meaning: :call(thing.spot, name),
+      meaning: :call(if scene.lit(thing.spot) is none { none } else { some(thing.spot) }, name),
       assumes: Conventions { counting: thing.counting },
       anchor: thing.spot,
     })

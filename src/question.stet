@@ -32,9 +32,12 @@ fn turns_on_view(readings: [Reading]) -> Bool {
 }
 
 // She only says what a landmark looks like if she can see it.
-fn describe_anchor(scene: Scene, anchor: Spot) -> Text {
-  tile = scene.lit(anchor) else return "one that's beyond my lamp"
-  "{speech.thing(tile)} {speech.whereabouts(scene.pose.offset_of(anchor))}"
+fn describe_anchor(scene: Scene, anchor: Spot?) -> Text {
+  if anchor is some(spot) and scene.lit(spot) is some(tile) {
+    return "{speech.thing(tile)} {speech.whereabouts(scene.pose.offset_of(spot))}"
+  }
+
+  "one that's beyond my lamp"
 }
 
 // Describes what some readings agree on.
@@ -84,7 +87,8 @@ pub fn ask(scene: Scene, readings: [Reading]) -> List<Line> {
 fn where_it_points(pose: Pose, meaning: Meaning) -> Spot? {
   match meaning {
     :turn(heading) | :march(heading, _) => pose.spot.moved(heading)
-    :reach(spot) | :call(spot, _) => spot
+    :reach(spot) => spot
+    :call(spot, _) => spot
     :needs_facing => none
   }
 }
