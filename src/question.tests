@@ -1,5 +1,6 @@
 import ./cistern { Tile }
 import ./fixtures { game_at, pose, tell }
+import ./geometry { Heading }
 
 test "facing south, she asks whose left is meant, and goes by the answer" {
   (answer, x) =
@@ -152,4 +153,12 @@ test "what follows an answer that doesn't settle her question waits for one that
   expect call.walker.pose == pose(4, 4, :south)
   _ = tell(edit call, "1")
   expect call.walker.pose == pose(6, 4, :east)
+}
+
+test "told to turn left, and answered with \"your right\", she turns to her right" {
+  (answer, facing) = each(("to your right", Heading.west), ("my right", Heading.east))
+  var call = game_at(pose(4, 4, :south))
+  expect tell(edit call, "you're facing south, turn left").contains("on the plan: to my right")
+  _ = tell(edit call, answer)
+  expect call.walker.pose.facing == facing
 }
