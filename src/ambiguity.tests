@@ -175,6 +175,43 @@ fn check_offers(offers: [Offer], senses: [Sense], here: Spot) {
   }
 }
 
+// How far an option lies this way from her, if it lies anywhere.
+fn paces_toward(offer: Offer, here: Spot, way: Heading) -> Int {
+  match offer.outcome {
+    :head(heading) => here.paces_along(way, stepped(here, heading))
+    :stand(spot) | :name(some(spot)) => here.paces_along(way, spot)
+    :name(none) | :ask_facing => 0
+  }
+}
+
+// Gives her an answer, in a copy of the call. She has to act if it leaves one of her options, and
+// otherwise to stay put and offer those that are left, or all of them again if there are none.
+fn check_answer(call: Game, tracker: Tracker, answer: Str, left: [Offer]) {
+  var answered = copy call, follower = copy tracker
+  account = follower.tell(edit answered, answer, is_answer: true)
+  Log.line("{answer}: {account}")
+  if left is [offer] {
+    expect follower.offers.is_empty() and has_done(follower, account, offer.outcome)
+  } else {
+    still_open = if left.is_empty() { tracker.offers[..] } else { left }
+    expect answered.walker.pose == call.walker.pose
+    expect Set.of(follower.offers.map(offer => offer.outcome))
+      == Set.of(still_open.map(offer => offer.outcome))
+  }
+}
+
+// "To your right" picks what lies furthest that way, unless it's the direction's own "right" again.
+fn check_pointing(call: Game, tracker: Tracker, line: Str) {
+  pose = call.walker.pose
+  for hand in [Way.left, :right].filter(each => not line.contains(each.word)) {
+    way = rotated(pose.facing, hand.turns)
+    that_way = tracker.offers.filter(offer => paces_toward(offer, pose.spot, way) > 0)
+    most = that_way.map(offer => paces_toward(offer, pose.spot, way)).max()
+    furthest = that_way.filter(offer => most == paces_toward(offer, pose.spot, way))
+    check_answer(call, tracker, "to your {hand.word}", furthest)
+  }
+}
+
 // Returns how many options she offered.
 fn try_a_direction(edit rng: Rng) -> Int {
   (viewer, direction) = (draw_viewer(edit rng), draw_direction(edit rng))
@@ -198,13 +235,10 @@ fn try_a_direction(edit rng: Rng) -> Int {
   } else {
     expect is_still
     check_offers(tracker.offers, senses, viewer.pose.spot)
+    check_pointing(call, tracker, sentence(direction, stated))
   }
 
-  for index, offer in tracker.offers {
-    var answered = copy call, follower = copy tracker
-    account = follower.tell(edit answered, "{index + 1}", is_answer: true)
-    expect has_done(follower, account, offer.outcome)
-  }
+  for index, offer in tracker.offers { check_answer(call, tracker, "{index + 1}", [offer]) }
 
   tracker.offers.size
 }
