@@ -22,6 +22,8 @@
   player's side from that. She never reports by the compass.
 - One "your" or "my" covers the whole direction. An answer, or "yours" or "mine" alone, becomes her
   habit, and she says when she leans on it. Spelling out the other side makes her drop the habit.
+- As an answer, "your left" says whose left was meant if the direction had a plain "left" in it.
+  Otherwise it picks the option that lies furthest that way.
 - She counts pillars along the aisle from the first one ahead, even into the dark. If a row runs
   straight out from her shoulder, counting outward fits as well. The answer becomes a habit too. If
   the player's left or right lies ahead of her or behind, she counts straight that way.

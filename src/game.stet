@@ -15,6 +15,7 @@ import ./scene { CommonGround, Scene }
 import ./sight
 import ./speech
 import ./walker { Gait, Walker }
+import ./words { Bearing }
 
 // In centimetres of water.
 const cost_of_waiting = 5
@@ -27,6 +28,7 @@ pub type Game {
   pub readonly walker: Walker,
   pub readonly ending: Ending? = none,
   pub readonly undecided: List<Reading> = [],  // What she's asking the player to choose among.
+  last_bearings: List<Bearing> = [],  // Those in the last direction, which an answer may repeat.
   ground: CommonGround = CommonGround {},
   habit: Conventions = Conventions {},
   agenda: List<Order> = [],  // What's left of the player's line, last first.
@@ -157,6 +159,7 @@ fn Game.direct(edit self, direction: Direction, stated: View?) {
     @say("I take it that's {question.spell_out(assumed)}.")
   }
 
+  @last_bearings = direction.bearings()
   @weigh(readings)
 }
 
@@ -206,7 +209,7 @@ fn Game.act(edit self, agreeing: [Reading]) {
 }
 
 fn Game.take_answer(edit self, answer: Answer) {
-  kept = question.narrow(@scene(), @undecided, answer, @habit)
+  kept = question.narrow(@scene(), @undecided, @last_bearings, answer, @habit)
   if kept.size == 0 or kept.size == @undecided.size {
     return @say("That doesn't settle it. You could give me the number.")
   }

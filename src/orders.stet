@@ -221,13 +221,31 @@ fn parse_march(phrase: [Word]) -> Direction? {
   :march(way else :bare(:ahead), distance)
 }
 
-// The names that a direction expects her to know.
-pub fn Direction.names_used(self) -> List<Text> {
-  mentioned: List<Landmark> = match self {
+fn Direction.landmarks(self) -> List<Landmark> {
+  match self {
     :face(landmark) | :call(landmark, _) | :go(:near(_, landmark)) => [landmark]
     :go(:between(first, second)) => [first, second]
     :turn(_) | :march(_, _) | :go(:turning(_, _)) => []
   }
+}
 
-  mentioned.filter_map(landmark => if landmark is :named(name) { some(name) } else { none })
+// The names that a direction expects her to know.
+pub fn Direction.names_used(self) -> List<Text> {
+  @landmarks().filter_map(landmark => if landmark is :named(name) { some(name) } else { none })
+}
+
+// Each "left", "west" or other such word in a direction.
+pub fn Direction.bearings(self) -> List<Bearing> {
+  var found = List<Bearing>()
+  if self is :turn(way) | :march(way, _) | :go(:turning(_, way)) | :go(:near(:side(way), _)) {
+    found.push(way)
+  }
+
+  for landmark in @landmarks() {
+    if landmark is :described(description) {
+      found.append(description.clues.map(clue => clue.bearing))
+    }
+  }
+
+  found
 }

@@ -133,10 +133,12 @@ fn furthest_toward(
   readings.filter(reading => kept.has(reading))
 }
 
-// The readings that agree with an answer.
+// The readings that agree with an answer. `bearings` are those of the direction that she's asking
+// about.
 pub fn narrow(
   scene: Scene,
   readings: [Reading],
+  bearings: [Bearing],
   answer: Answer,
   habit: Conventions,
 ) -> List<Reading> {
@@ -146,8 +148,9 @@ pub fn narrow(
       chosen = choice.meanings(readings).get(number - 1) else return []
       readings.filter(reading => reading.meaning == chosen)
     }
-    :bearing(:owned(view, _)) if turns_on_view(readings) =>
-      narrow(scene, readings, :view(view), habit)
+    // "Your left" says whose left was meant, if the direction had one. Otherwise it points.
+    :bearing(:owned(view, side)) if turns_on_view(readings) and bearings.has(:bare(side)) =>
+      narrow(scene, readings, bearings, :view(view), habit)
     :bearing(bearing) => furthest_toward(scene, readings, bearing, habit)
     :view(view) => readings.filter(reading => reading.assumes.view == view)
     :landmark(landmark) => {

@@ -162,3 +162,11 @@ test "told to turn left, and answered with \"your right\", she turns to her righ
   _ = tell(edit call, answer)
   expect call.walker.pose.facing == facing
 }
+
+test "\"your left\" says whose left the direction meant, wherever on her the spot lies" {
+  (answer, x) = each(("your left", 4), ("my left", 2))
+  var call = game_at(pose(6, 6, :south), [(3, 9, :pillar(:ladder))])
+  _ = tell(edit call, "you are facing south, go left of the ladder")
+  _ = tell(edit call, answer)
+  expect call.walker.pose.spot == Spot { x, y: 9 }
+}
