@@ -1,5 +1,6 @@
 import ./cistern { Tile }
 import ./fixtures { game_at, pose, tell }
+import ./game { Game }
 
 const ladder = Tile.pillar(:ladder)
 const red_ring = Tile.pillar(:paint(:red, :ring))
@@ -102,4 +103,33 @@ test "she says how she counted, even for the second of two landmarks" {
   var call = game_at(pose(10, 5, :north), [(7, 3, ladder)])
   expect tell(edit call, "go between the ladder and the second pillar on your left")
     .contains("counting outward: the spot 1 pace ahead and 3 to my left")
+}
+
+fn between_a_ladder_and_rings() -> Game {
+  game_at(pose(6, 6, :north), [
+    (5, 3, ladder),
+    (7, 3, red_ring),
+    (5, 5, :pillar(:paint(:blue, :ring))),
+  ])
+}
+
+test "between two landmarks, neither is \"it\", and a name for either makes her brisk" {
+  var call = between_a_ladder_and_rings()
+  _ = tell(edit call, "call the red ring Rose, go between the ladder and Rose")
+  expect tell(edit call, "call it Bob") == "Imrie: I can't see anything that fits that."
+  expect (call.walker.pose, call.walker.gauge) == (pose(6, 3, :north), 3)
+}
+
+test "an answer can say which the second of two landmarks is" {
+  var call = between_a_ladder_and_rings()
+  expect tell(edit call, "go between the ladder and the ring").contains("Which do you mean?")
+  _ = tell(edit call, "the blue one")
+  expect call.walker.pose.spot == Spot { x: 5, y: 4 }
+}
+
+test "she counts two pillars in one direction the same way" {
+  var call = game_at(pose(10, 5, :north))
+  _ = tell(edit call, "go between the first pillar on your left and the second pillar on your left")
+  _ = tell(edit call, "outward")
+  expect call.walker.pose.spot == Spot { x: 8, y: 5 }
 }
