@@ -252,3 +252,32 @@ test "she offers every place that a direction fits, and goes to the one chosen" 
 
   expect 0 < questions < 100
 }
+
+// All that a player could tell of where some lines leave her, but for the order of her options.
+fn upshot(viewer: Viewer, lines: [Text]) -> (Pose, Int, Set<(Outcome, Text)>) {
+  var call = Game.new(Layout { cistern: viewer.place, start: viewer.pose })
+  var tracker = Tracker.new(call)
+  for line in lines {
+    if line is "outward" and tracker.offers.is_empty() { continue }
+    is_answer = not tracker.offers.is_empty() and line is not "face it" | "look"
+    _ = tracker.tell(edit call, line, is_answer)
+  }
+
+  offers = Set.of(tracker.offers.map(offer => (offer.outcome, offer.basis)))
+  (call.walker.pose, call.walker.gauge, offers)
+}
+
+test "it makes no difference which of two landmarks is said first" (seed: u32) {
+  set_time_limit(120s)
+  var rng = random.new(seed)
+  for _ in 0..30 {
+    viewer = draw_viewer(edit rng)
+    (one, other) = (draw_thing(edit rng), draw_thing(edit rng))
+    next: Text = pick(edit rng, ["face it", "the red one", "the ladder", "outward", "look"])
+    opening = briefing(viewer, :hers)
+    said = sentence(:between(one, other), none)
+    Log.line("from {viewer.pose}: {said}; {next}")
+    expect upshot(viewer, [opening, said, next])
+      == upshot(viewer, [opening, sentence(:between(other, one), none), next])
+  }
+}
