@@ -161,16 +161,16 @@ fn has_done(tracker: Tracker, reply: Str, outcome: Outcome) -> Bool {
 
 fn check_offers(offers: [Offer], senses: [Sense], here: Spot) {
   expect senses.all(sense => offers.any(offer => sense.outcomes.has(offer.outcome)))
-  expect offers.size <= Set.of(senses.map(sense => (sense.outcomes, sense.anchor))).size
+  expect offers.size <= Set.of(senses.map(sense => (sense.outcomes, sense.anchors))).size
   for offer in offers {
     backers = senses.filter(sense => sense.outcomes.has(offer.outcome))
     expect backers.any(sense => {
       offer.basis.split_text(", ").all(words => sense.basis.contains(words))
-        and (offer.anchor is none or offer.anchor == sense.anchor)
+        and offer.anchors.all(anchor => sense.anchors.has(anchor))
     })
 
-    if backers[0].anchor is some(anchor) and backers.all(sense => sense.anchor == anchor) {
-      expect (offer.anchor == anchor) == is_in_lamplight(here, anchor)
+    for anchor in backers[0].anchors.filter(each => backers.all(sense => sense.anchors.has(each))) {
+      expect offer.anchors.has(anchor) == is_in_lamplight(here, anchor)
     }
   }
 }

@@ -13,8 +13,8 @@ pub type Meaning =
   | call(Spot?, Text)  // There's no spot if it's in the dark, where she can't tell things apart.
   | needs_facing       // It depends on how the plan lies, and she hasn't been told.
 
-// `anchor` is the landmark that the reading takes the player to be speaking of.
-pub data Reading { meaning: Meaning, assumes: Conventions, anchor: Spot? = none }
+// `anchors` are the landmarks that the reading takes the player to be speaking of.
+pub data Reading { meaning: Meaning, assumes: Conventions, anchors: List<Spot> = [] }
 
 // How many of her expectations a reading goes against. The fewer, the better it fits.
 pub fn Reading.misfit(self, habit: Conventions) -> Int {
@@ -89,9 +89,19 @@ pub fn meanings(readings: [Reading]) -> List<Meaning> {
 }
 
 // The value that all of these have, if they agree.
-pub fn unanimous<T: Equal + Copy>(values: [T?]) -> T? {
+fn unanimous<T: Equal + Copy>(values: [T?]) -> T? {
   first = try values.first()
   if values.all(value => value == first) { first } else { none }
+}
+
+// Each landmark that any of the readings goes by, once.
+pub fn all_anchors(readings: [Reading]) -> List<Spot> {
+  Set.of(readings.flat_map(reading => reading.anchors)).keys()
+}
+
+// The landmarks that every one of the readings goes by.
+pub fn shared_anchors(readings: [Reading]) -> List<Spot> {
+  all_anchors(readings).filter(anchor => readings.all(reading => reading.anchors.has(anchor)))
 }
 
 // The conventions that every one of the readings depends on.

@@ -36,7 +36,7 @@ pub type Direction =
   | step(Way)
 
 // One thing that a direction can mean. It has several outcomes only if any of them would do.
-pub data Sense { outcomes: List<Outcome>, anchor: Spot? = none, basis: Text = "" }
+pub data Sense { outcomes: List<Outcome>, anchors: List<Spot> = [], basis: Text = "" }
 
 pub type NeedsNorth {}
 
@@ -234,25 +234,29 @@ pub fn Viewer.senses(self, direction: Direction) -> List<Sense> {
     }
     :call(thing) => for (anchor, basis) in @things(thing) {
       seen: Spot? = if desk.is_in_lamplight(@pose.spot, anchor) { anchor } else { none }
-      found.push(Sense { outcomes: [:name(seen)], anchor, basis })
+      found.push(Sense { outcomes: [:name(seen)], anchors: [anchor], basis })
     }
     :face(thing) => for (anchor, basis) in @things(thing) {
       for way in @ways_toward(anchor) {
-        found.push(Sense { outcomes: [:head(way)], anchor, basis })
+        found.push(Sense { outcomes: [:head(way)], anchors: [anchor], basis })
       }
     }
     :go(relation, thing) => for (anchor, basis) in @things(thing) {
       outcomes = @spots_by(relation, anchor).map(spot => Outcome.stand(spot))
       if relation == :beside {
-        found.push(Sense { outcomes, anchor, basis })
+        found.push(Sense { outcomes, anchors: [anchor], basis })
       } else {
-        for outcome in outcomes { found.push(Sense { outcomes: [outcome], anchor, basis }) }
+        for outcome in outcomes {
+          found.push(Sense { outcomes: [outcome], anchors: [anchor], basis })
+        }
       }
     }
     :between(first, second) => for (anchor, basis) in @things(first) {
       for (other, other_basis) in @things(second).filter(each => each.0 != anchor) {
+        both = "{basis} {other_basis}"
+        if both.contains("along") and both.contains("outward") { continue }
         for spot in halfway(anchor, other) {
-          found.push(Sense { outcomes: [:stand(spot)], anchor, basis: "{basis} {other_basis}" })
+          found.push(Sense { outcomes: [:stand(spot)], anchors: [anchor, other], basis: both })
         }
       }
     }

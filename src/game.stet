@@ -194,13 +194,15 @@ fn Game.weigh(edit self, readings: [Reading]) {
 }
 
 fn Game.act(edit self, agreeing: [Reading]) {
-  anchors = agreeing.map(reading => reading.anchor)
-  if anchors.any(anchor => anchor is not none) { @ground.topic = choice.unanimous(anchors) }
+  anchors = choice.all_anchors(agreeing)
+  if not anchors.is_empty() {
+    @ground.topic = if anchors is [only] { only } else { none }
+  }
 
   match agreeing[0].meaning {
     :turn(heading) => @turn(heading)
     :march(heading, distance) => @walk(@straight_route(heading, distance), :groping)
-    :reach(spot) => @make_for(spot, anchors.filter_map(anchor => anchor))
+    :reach(spot) => @make_for(spot, anchors)
     :call(spot, name) => @christen(spot, name)
     :needs_facing => @balk(
       "I've no compass, and I can't see your plan. Which way am I facing? Say it like \"you are facing south\"."

@@ -40,18 +40,18 @@ fn read_from(scene: Scene, viewpoint: Viewpoint, direction: Direction) -> List<R
       scene.pose.spot.headings_to(thing.spot).map(heading => Reading {
         meaning: :turn(heading),
         assumes: Conventions { counting: thing.counting },
-        anchor: thing.spot,
+        anchors: [thing.spot],
       })
     })
     :call(landmark, name) => landmarks.referents(scene, viewpoint, landmark).map(thing => Reading {
       meaning: :call(if scene.lit(thing.spot) is none { none } else { some(thing.spot) }, name),
       assumes: Conventions { counting: thing.counting },
-      anchor: thing.spot,
+      anchors: [thing.spot],
     })
     :go(place) => places.destinations(scene, viewpoint, place).map(end => Reading {
       meaning: :reach(end.spot),
       assumes: Conventions { counting: end.counting },
-      anchor: end.anchor,
+      anchors: end.anchors,
     })
   }
 }

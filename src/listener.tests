@@ -11,8 +11,8 @@ pub data Listener { place: Cistern, pose: Pose, gauge: Int = 0, names: Map<Spot,
 // she can see it.
 pub type Outcome = head(Heading) | stand(Spot) | name(Spot?) | ask_facing
 
-// `anchor` is the landmark that she says she's going by, if it's one that she can see.
-pub data Offer { outcome: Outcome, basis: Text, anchor: Spot? }
+// `anchors` are the landmarks that she says she's going by, of those that she can see.
+pub data Offer { outcome: Outcome, basis: Text, anchors: List<Spot> }
 
 pub fn Listener.tile(self, spot: Spot) -> Tile? { desk.on_plan(@place, spot, @gauge) }
 
@@ -163,9 +163,11 @@ fn Listener.check_option(self, option: Str) -> Offer {
   }
 
   (what, going_by) = rest.trim_suffix(")").cut_text(" (going by ")
-  anchor: Spot? = match going_by {
-    none | some("one that's beyond my lamp") => none
-    some(words) => @check_thing_at(words)
+  var anchors = List<Spot>()
+  if going_by is some(things) {
+    for words in things.split_text(", and by ") {
+      if words != "one that's beyond my lamp" { anchors.push(@check_thing_at(words)) }
+    }
   }
 
   outcome: Outcome = match what {
@@ -175,9 +177,9 @@ fn Listener.check_option(self, option: Str) -> Offer {
     "one that's beyond my lamp" => :name(none)
     else => {
       spot = @check_thing_at(what)
-      return Offer { outcome: :name(spot), basis, anchor: spot }
+      return Offer { outcome: :name(spot), basis, anchors: [spot] }
     }
   }
 
-  Offer { outcome, basis, anchor }
+  Offer { outcome, basis, anchors }
 }

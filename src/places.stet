@@ -8,31 +8,32 @@ import ./route { Route }
 import ./scene { Scene }
 import ./viewpoint { Viewpoint }
 
-// `anchor` is the landmark that she'd steer by.
-pub data Destination { spot: Spot, anchor: Spot?, counting: Counting? = none }
+// `anchors` are the landmarks that she'd steer by.
+pub data Destination { spot: Spot, anchors: List<Spot>, counting: Counting? = none }
 
 pub fn destinations(scene: Scene, viewpoint: Viewpoint, place: Place) -> List<Destination> {
   var found = List<Destination>()
   match place {
     :near(relation, landmark) => for thing in landmarks.referents(scene, viewpoint, landmark) {
       for spot in spots_near(scene, viewpoint, relation, thing.spot) {
-        found.push(Destination { spot, anchor: thing.spot, counting: thing.counting })
+        found.push(Destination { spot, anchors: [thing.spot], counting: thing.counting })
       }
     }
     :between(first, second) => for one in landmarks.referents(scene, viewpoint, first) {
       for other in landmarks.referents(scene, viewpoint, second) {
-        if one.spot == other.spot { continue }
+        is_counted_two_ways = (one.counting, other.counting) is (some(a), some(b)) and a != b
+        if one.spot == other.spot or is_counted_two_ways { continue }
         for spot in midway(one.spot, other.spot) {
           found.push(Destination {
             spot,
-            anchor: one.spot,
+            anchors: [one.spot, other.spot],
             counting: one.counting else other.counting,
           })
         }
       }
     }
     :turning(count, bearing) => if turning(scene, count, viewpoint.heading(bearing)) is some(spot) {
-      found.push(Destination { spot, anchor: none })
+      found.push(Destination { spot, anchors: [] })
     }
   }
 

@@ -50,13 +50,14 @@ fn describe(scene: Scene, backers: [Reading]) -> Text {
     :needs_facing => "you'd have to tell me which way I'm facing"
   }
 
-  anchor = choice.unanimous(backers.map(reading => reading.anchor)) else return text
-  "{text} (going by {describe_anchor(scene, anchor)})"
+  var going_by = choice.shared_anchors(backers).map(anchor => describe_anchor(scene, anchor))
+  going_by.dedup()  // Two that are in the dark read the same.
+  if going_by.is_empty() { text } else { "{text} (going by {going_by.join(", and by ")})" }
 }
 
 // Throws the player's own word back, if it was "left" or "right".
 fn whose_view(pose: Pose, readings: [Reading]) -> Text {
-  for reading in readings.filter(each => each.assumes.view == :hers and each.anchor is none) {
+  for reading in readings.filter(each => each.assumes.view == :hers and each.anchors.is_empty()) {
     if reading.meaning is :turn(heading) | :march(heading, _) {
       return "Your {pose.facing.side_of(heading).name} or mine?"
     }
@@ -158,7 +159,11 @@ pub fn narrow(
         panic("a landmark in an answer has no bearings")
       }
 
-      readings.filter(reading => meant.any(thing => reading.anchor == thing.spot))
+      // One that they all go by, as the ladder in "between the ladder and the ring", settles
+      // nothing.
+      shared = choice.shared_anchors(readings)
+      telling = meant.filter(thing => not shared.has(thing.spot))
+      readings.filter(reading => telling.any(thing => reading.anchors.has(thing.spot)))
     }
     :along => readings.filter(reading => reading.assumes.counting == :along)
     :outward => readings.filter(reading => reading.assumes.counting == :outward)
