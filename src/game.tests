@@ -116,3 +116,10 @@ test "an aisle that has flooded is shown on the plan, and she goes round it" {
   _ = tell(edit call, "go to the ladder")
   expect call.walker.pose == pose(6, 1, :north)
 }
+
+test "one pace is one pace, and not a pillar or an answer" {
+  (before, line) = each(("look", "go to the right one pace"), ("go to the ladder", "right 1"))
+  var call = game_at(pose(4, 4, :north), [(3, 1, :pillar(:ladder)), (7, 7, :pillar(:ladder))])
+  _ = tell(edit call, "yours, {before}")
+  expect tell(edit call, line).contains("I turned to my right and went 1 pace.")
+}
