@@ -50,7 +50,7 @@ test "other ways to say the same thing" {
   expect order(loose) == order(plain)
 }
 
-test "a count of pillars is a walk, however it's put and whether or not she has asked something" {
+test "a count is a walk, however it's put and whether or not she has asked something" {
   (way, bearing) = each(
     ("", Bearing.bare(:ahead)),
     ("ahead", Bearing.bare(:ahead)),
@@ -62,9 +62,22 @@ test "a count of pillars is a walk, however it's put and whether or not she has 
     ("to your right", Bearing.owned(:hers, :right)),
     ("north", Bearing.compass(:north)),
   )
-  (pillars, count) = each(("1 pillar", 1), ("one pillar", 1), ("one column", 1), ("two pillars", 2))
-  (past, distance) = each(("", Distance.pillars(count)), ("past", Distance.past_pillars(count)))
-  line = "{each("", "go")} {each("{way} {past} {pillars}", "{past} {pillars} {way}")}"
+  (number, count) = each(("1", 1), ("one", 1), ("two", 2))
+  (amount, distance) = each(
+    ("{count}", Distance.paces(count)),
+    ("{number} pace", Distance.paces(count)),
+    ("{number} steps", Distance.paces(count)),
+    ("{number} crossing", Distance.crossings(count)),
+    ("{number} pillar", Distance.pillars(count)),
+    ("{number} pillars", Distance.pillars(count)),
+    ("{number} column", Distance.pillars(count)),
+    ("past {number} pillar", Distance.past_pillars(count)),
+    ("past {number} pillars", Distance.past_pillars(count)),
+    ("past {number} column", Distance.past_pillars(count)),
+  )
+  line = "{each("", "go")} {each("{way} {amount}", "{amount} {way}")}"
+  if line.trim() == "{count}" { return }  // A number alone picks an option.
+
   heard = parse(line, is_asked: each(false, true))
   expect heard is [:direct(said, _)] and said == :march(bearing, distance)
 }
