@@ -83,7 +83,7 @@ fn first_clause(line: [Word]) -> (List<Word>, Int) {
         awaits_and = false
       }
       (:comma, some(:whose(_) | :on)) => {}
-      (:comma, some(:number(_) | :bearing(_) | :to)) => {
+      (:comma, some(:number(_) | :one | :bearing(_) | :to)) => {
         has_landmark = has_landmark or parse_order(clause) is some(:direct(:go(_) | :face(_), _))
         if not has_landmark { return (clause, index + 1) }
       }
@@ -100,10 +100,11 @@ fn first_clause(line: [Word]) -> (List<Word>, Int) {
 
 fn parse_answer(clause: [Word]) -> Answer? {
   if clause is [:number(number)] { return :option(number) }
-  if parse_march(clause) is some(:march(_, :pillars(_))) { return none }  // "Ahead one pillar".
+  if clause is [:one] { return :option(1) }
+  if clause.any(word => word is :number(_)) and parse_march(clause) is not none { return none }
 
   // Beside other words, "one" is a pronoun, as in "the nearer one".
-  match clause.filter(word => word is not :number(1) | :pillar | :on | :to) {
+  match clause.filter(word => word is not :one | :pillar | :on | :to) {
     [:ordinal(number)] => :option(number)
     [:whose(view)] => :view(view)
     [:bearing(bearing)] => :bearing(bearing)
@@ -150,7 +151,7 @@ fn parse_order(clause: [Word]) -> Order? {
 
 fn parse_direction(clause: [Word]) -> Direction? {
   match clause {
-    [] | [:number(_)] => none  // A number alone is a late answer, and not a walk.
+    [] | [:number(_) | :one] => none  // A number alone is a late answer, and not a walk.
     [:unknown(_), ..] | [:to | :on | :along] => none  // A stray word doesn't set her walking.
     [:verb(:call), ..] => parse_naming(clause[1..])
     [:verb(:turn), ..] => parse_turn(clause[1..])
@@ -173,6 +174,7 @@ fn parse_going(phrase: [Word]) -> Direction? {
 fn parse_extent(phrase: [Word]) -> Extent? {
   match phrase {
     [] | [:paces] => :last_walk
+    [:one] => :paces(1)
     [:number(count)] | [:number(count), :paces] => :paces(count)
     [:all_the_way] | [:all_the_way, :paces] | [:paces, :all_the_way] => :all_the_way
     else => none
@@ -196,6 +198,7 @@ fn parse_march(phrase: [Word]) -> Direction? {
       :bearing(bearing) => try set_once(edit way, bearing)
       :back => try set_once(edit way, :bare(:behind))
       :number(number) => try set_once(edit count, number)
+      :one => try set_once(edit count, 1)
       :paces | :crossing | :all_the_way => try set_once(edit unit, word)
       :pillar if phrase[..index].last() is some(:number(_)) => try set_once(edit unit, word)
       // "Behind the wall" is a place, though "backward to the wall" is a walk.

@@ -68,7 +68,7 @@ fn parse_pair(phrase: [Word]) -> Place? {
 }
 
 pub fn parse_landmark(phrase: [Word]) -> Landmark? {
-  if phrase is [:pronoun] | [:pronoun, :pillar | :number(1)] { return :last_mentioned }
+  if phrase is [:pronoun] | [:pronoun, :pillar | :one] { return :last_mentioned }
   if parse_name(phrase) is some(name) { return :named(name) }
   :described(try parse_description(phrase))
 }
@@ -90,11 +90,12 @@ pub fn parse_name(phrase: [Word]) -> Text? {
 // Word order doesn't matter, so "the left red pillar" is "the pillar on the left with red paint".
 fn parse_description(phrase: [Word]) -> Description? {
   var found = Description {}, paces: Int? = none, has_noun = false
-  has_distances = phrase.has(:paces) or phrase.count(word => word is :number(_)) > 1
+  has_distances = phrase.has(:paces) or phrase.count(word => word is :number(_) | :one) > 1
   for word in phrase {
     match word {
       :pillar => has_noun = true
-      :number(1) if not has_distances => has_noun = true  // As in "the second one".
+      :one if not has_distances => has_noun = true  // As in "the second one".
+      :one => try set_once(edit paces, 1)
       :number(count) => try set_once(edit paces, count)
       :bearing(bearing) => found.clues.push(Clue { bearing, paces: paces.take() })
       :kind(kind) => try set_once(edit found.kind, kind)

@@ -22,6 +22,7 @@ pub type Word =
   | kind(Kind)
   | colour(Colour)
   | pronoun
+  | one  // With no unit after it, it may be a count or a pronoun, as in "the nearer one".
   | next
   | nearest
   | farthest
@@ -62,8 +63,6 @@ const idioms: List<(Text, Text)> = [
   ("on it", ""),
   ("other side", "far"),
   ("the one", "pillar"),
-  ("one pillar", "1 pillar"),  // It's a count, even in "go to the left one pillar".
-  ("one column", "1 pillar"),
   ("the left one", "left pillar"),
   ("the right one", "right pillar"),
   ("until you reach", "to"),
@@ -147,6 +146,7 @@ table vocabulary(spelling: Str) -> Word? {
   "past" or "beyond"                         => :past
   "between"                                  => :between
   "next"                                     => :next
+  "one"                                      => :one
   "it" or "that" or "this"                   => :pronoun
   "red"                                      => :colour(:red)
   "blue"                                     => :colour(:blue)
@@ -176,7 +176,7 @@ table vocabulary(spelling: Str) -> Word? {
 }
 
 const number_names: List<Text> = [
-  "one", "two", "three", "four", "five", "six", "seven", "eight", "nine", "ten", "eleven", "twelve",
+  "two", "three", "four", "five", "six", "seven", "eight", "nine", "ten", "eleven", "twelve",
 ]
 
 const ordinal_names: List<Text> = [
@@ -190,11 +190,19 @@ const ordinal_figures: List<Text> = [
 
 fn recognize(spelling: Str) -> Word {
   if vocabulary(spelling) is some(word) { return word }
-  if number_names.find(spelling) is some(index) { return :number(index + 1) }
+  if number_names.find(spelling) is some(index) { return :number(index + 2) }
   if ordinal_names.find(spelling) is some(index) { return :ordinal(index + 1) }
   if ordinal_figures.find(spelling) is some(index) { return :ordinal(index + 1) }
   if spelling.to_int() is some(number) and number > 0 { return :number(number) }
   :unknown(printf.replace_control_chars(spelling))
+}
+
+// Whether this is the "one" of "to the left one pace", which no idiom may take for a pronoun.
+fn counts_one(spellings: [Str], index: Int) -> Bool {
+  spellings[index] == "one"
+    and spellings.get(index - 1) != "the"
+    and spellings.get(index + 1) is some(next)
+    and vocabulary(next) is some(:paces | :crossing | :pillar)
 }
 
 // The line in lower case, with one space between words, and its idioms replaced.
@@ -203,7 +211,11 @@ fn normalize(line: Str) -> Text {
   for stop in [";", "!", "?", ". "] { spaced = spaced.replace(stop, " ; ") }
 
   var text = " "
-  for spelling in spaced.words() { text.add("{spelling.trim_chars("'")} ") }
+  spellings = spaced.words().map(spelling => spelling.trim_chars("'"))
+  for index, spelling in spellings {
+    text.add("{if counts_one(spellings, index) { "1" } else { spelling }} ")
+  }
+
   for (phrase, reading) in idioms { text = text.replace(" {phrase} ", " {reading} ") }
   text
 }
