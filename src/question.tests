@@ -170,3 +170,22 @@ test "\"your left\" says whose left the direction meant, wherever on her the spo
   _ = tell(edit call, answer)
   expect call.walker.pose.spot == Spot { x, y: 9 }
 }
+
+test "an answer may say where the landmark is, and isn't taken for a walk to it" {
+  answer = each(
+    "the ladder on your left",
+    "the ladder on the left, as you see it",
+    "the ladder 3 paces ahead and 1 to your left",
+    "the left one, as you see it",
+  )
+  var call = game_at(pose(6, 6, :north), [(5, 3, :pillar(:ladder)), (9, 7, :pillar(:ladder))])
+  expect tell(edit call, "call the ladder Jacob").contains("Which do you mean?")
+  expect tell(edit call, answer) == "Imrie: Jacob it is: a ladder, 3 paces ahead and 1 to my left."
+}
+
+test "\"left, as you see it\" is an answer, and not a walk to the left" {
+  var call = game_at(pose(4, 4, :south))
+  _ = tell(edit call, "turn left")
+  _ = tell(edit call, "left, as you see it")
+  expect call.walker.pose == pose(4, 4, :east)
+}
