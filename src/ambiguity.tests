@@ -6,7 +6,8 @@ import ./directions { Direction, Look, NeedsNorth, Rank, Relation, Sense, Thing,
 import ./game { Game }
 import ./geometry { Heading, Pose, Spot, View }
 import ./layout { Layout }
-import ./listener { Offer, Outcome }
+import ./listener { Listener, Offer, Outcome }
+import ./speech
 import ./tracker { Tracker }
 
 const ordinals: List<Text> = ["first", "second", "third", "fourth"]
@@ -212,6 +213,28 @@ fn check_pointing(call: Game, tracker: Tracker, line: Str) {
   }
 }
 
+// Says a landmark's look and place, as she would.
+fn in_her_words(her: Listener, spot: Spot) -> Text {
+  looks = speech.thing(her.tile(spot) else panic("she has seen it"))
+  place = speech.whereabouts(her.pose.offset_of(spot)).replace("my", "your").replace(" me", " you")
+  "{looks} {place}"
+}
+
+// If a landmark is repeated back to her, each option that goes by it is carried out or offered
+// again.
+fn check_repeating(call: Game, tracker: Tracker) {
+  for anchor in Set.of(tracker.offers.flat_map(offer => offer.anchors)) {
+    var answered = copy call, follower = copy tracker
+    answer = in_her_words(tracker.her, anchor)
+    account = follower.tell(edit answered, answer, is_answer: true)
+    Log.line("{answer}: {account}")
+    for offer in tracker.offers.filter(each => each.anchors.has(anchor)) {
+      expect follower.offers.any(kept => kept.outcome == offer.outcome)
+        or has_done(follower, account, offer.outcome)
+    }
+  }
+}
+
 // Returns how many options she offered.
 fn try_a_direction(edit rng: Rng) -> Int {
   (viewer, direction) = (draw_viewer(edit rng), draw_direction(edit rng))
@@ -236,6 +259,7 @@ fn try_a_direction(edit rng: Rng) -> Int {
     expect is_still
     check_offers(tracker.offers, senses, viewer.pose.spot)
     check_pointing(call, tracker, sentence(direction, stated))
+    check_repeating(call, tracker)
   }
 
   for index, offer in tracker.offers { check_answer(call, tracker, "{index + 1}", [offer]) }
