@@ -42,7 +42,7 @@
 - She does none of a line unless she can parse all of it, and drops the rest of it if she's stopped.
   A new direction drops her open question. Looking, the plan and help don't.
 - "Ahead 1" or "ahead one pace" is a new direction even while she's asking. "The one ahead" is an
-  answer.
+  answer, and so is a landmark alone, such as "the ladder on your left".
 - "Retrace" and "go back" alone undo her last walk. "Go back 3" is a new walk, straight behind her.
 - Only a mark, a ladder, rubble or the stairs can be named, while in sight, and only with words
   that don't already mean something. She can go to a name that's out of sight.

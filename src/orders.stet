@@ -18,7 +18,7 @@ pub type Answer =
   | option(Int)
   | view(View)
   | bearing(Bearing)
-  | landmark(Landmark)
+  | landmark(Landmark, stated: View?)
   | along
   | outward
   | nearest
@@ -101,23 +101,32 @@ fn first_clause(line: [Word]) -> (List<Word>, Int) {
 fn parse_answer(clause: [Word]) -> Answer? {
   if clause is [:number(number)] { return :option(number) }
   if clause is [:one] { return :option(1) }
-  if clause.any(word => word is :number(_)) and parse_march(clause) is not none { return none }
+
+  phrase = clause.filter(word => word is not :whose(_))
+  if phrase.any(word => word is :number(_)) and parse_march(phrase) is not none { return none }
 
   // Beside other words, "one" is a pronoun, as in "the nearer one".
   match clause.filter(word => word is not :one | :pillar | :on | :to) {
     [:ordinal(number)] => :option(number)
     [:whose(view)] => :view(view)
     [:bearing(bearing)] => :bearing(bearing)
+    [:bearing(:bare(side)), :whose(view)] => :bearing(:owned(view, side))
     [:along] => :along
     [:outward] => :outward
     [:nearest] => :nearest
     [:farthest] => :farthest
-
-    // A name or a look, such as "the red one", which can't raise a new question of viewpoint.
-    _ if not clause.any(word => word is :bearing(_) | :next) =>
-      :landmark(try phrases.parse_landmark(clause))
+    _ if is_only_a_landmark(phrase) =>
+      :landmark(try phrases.parse_landmark(phrase), stated_view(clause))
     else => none
   }
+}
+
+// "The ladder on your left" is, but "behind the ladder", "left to the wall" and "the next pillar"
+// send her somewhere.
+fn is_only_a_landmark(phrase: [Word]) -> Bool {
+  phrases.parse_place(phrase) is some(:near(:beside, _))
+    and phrase is not [:bearing(_), :to | :along, ..]
+    and not phrase.has(:next)
 }
 
 // The point of view that a clause spells out. One "your" or "my" covers the whole clause.

@@ -86,3 +86,14 @@ test "\"one\" is still a pronoun when it counts nothing" {
   line = each("the left one", "left one", "the one on the left", "the one pillar on the left")
   expect parse(line, is_asked: true) is [:answer(:bearing(:bare(:left)))]
 }
+
+test "a direction with no verb is still a direction while she's asking" {
+  line = each(
+    "behind the ladder",
+    "left of the ladder",
+    "left to the wall",
+    "next pillar",
+    "left 1, as you see it",
+  )
+  expect parse(line, is_asked: true) == parse(line)
+}

@@ -1,13 +1,13 @@
 // How she asks which of several equally good readings is meant, and what an answer leaves of them.
 import ./choice { Conventions, Meaning, Reading }
-import ./geometry { Pose, Spot, View }
+import ./geometry { Heading, Pose, Spot, View }
 import ./landmarks
 import ./lines { Line }
 import ./orders { Answer }
 import ./phrases { Counting }
 import ./scene { Scene }
 import ./speech
-import ./viewpoint { NeedsFacing }
+import ./viewpoint { NeedsFacing, Viewpoint }
 import ./words { Bearing }
 
 table view_phrase(view: View) -> Str {
@@ -50,9 +50,9 @@ fn describe(scene: Scene, backers: [Reading]) -> Text {
     :needs_facing => "you'd have to tell me which way I'm facing"
   }
 
-  var going_by = choice.shared_anchors(backers).map(anchor => describe_anchor(scene, anchor))
-  going_by.dedup()  // Two that are in the dark read the same.
-  if going_by.is_empty() { text } else { "{text} (going by {going_by.join(", and by ")})" }
+  var things = choice.shared_anchors(backers).map(anchor => describe_anchor(scene, anchor))
+  things.dedup()  // Two that are in the dark read the same.
+  if things.is_empty() { text } else { "{text} (going by {things.join(", and by ")})" }
 }
 
 // Throws the player's own word back, if it was "left" or "right".
@@ -111,27 +111,29 @@ fn compare(pose: Pose, readings: [Reading], score: fn(Spot) -> Int) -> List<Read
 }
 
 // An answer such as "the left one" is as open as any other left, so it may leave several.
-fn furthest_toward(
+fn from_each_view(
   scene: Scene,
   readings: [Reading],
-  bearing: Bearing,
+  stated: View?,
   habit: Conventions,
+  pick: fn(Viewpoint) -> List<Reading> fails NeedsFacing,
 ) -> List<Reading> {
   var kept = List<Reading>()
-  for view in View.all {
-    if habit.view is not none and habit.view != view { continue }
-    heading = scene.viewpoint(view).heading(bearing) catch NeedsFacing(_) {
-      kept.append(readings.filter(reading => reading.meaning == :needs_facing))
-      continue
-    }
-
-    kept.append(highest(scene.pose, readings, spot => {
-      paces = scene.pose.spot.paces_along(heading, spot)
-      if paces > 0 { paces } else { none }
-    }))
+  expected = stated else habit.view
+  for view in View.all.filter(each => expected is none or expected == each) {
+    kept.append(pick(scene.viewpoint(view, is_stated: stated is not none)) catch NeedsFacing(_) {
+      readings.filter(reading => reading.meaning == :needs_facing)
+    })
   }
 
   readings.filter(reading => kept.has(reading))
+}
+
+fn furthest_toward(pose: Pose, readings: [Reading], heading: Heading) -> List<Reading> {
+  highest(pose, readings, spot => {
+    paces = pose.spot.paces_along(heading, spot)
+    if paces > 0 { paces } else { none }
+  })
 }
 
 // The readings that agree with an answer. `bearings` are those of the direction that she's asking
@@ -152,19 +154,14 @@ pub fn narrow(
     // "Your left" says whose left was meant, if the direction had one. Otherwise it points.
     :bearing(:owned(view, side)) if turns_on_view(readings) and bearings.has(:bare(side)) =>
       narrow(scene, readings, bearings, :view(view), habit)
-    :bearing(bearing) => furthest_toward(scene, readings, bearing, habit)
+    :bearing(bearing) => from_each_view(scene, readings, none, habit, viewpoint => {
+      furthest_toward(scene.pose, readings, viewpoint.heading(bearing))
+    })
     :view(view) => readings.filter(reading => reading.assumes.view == view)
-    :landmark(landmark) => {
-      meant = landmarks.referents(scene, scene.viewpoint(:hers), landmark) catch NeedsFacing(_) {
-        panic("a landmark in an answer has no bearings")
-      }
-
-      // One that they all go by, as the ladder in "between the ladder and the ring", settles
-      // nothing.
-      shared = choice.shared_anchors(readings)
-      telling = meant.filter(thing => not shared.has(thing.spot))
-      readings.filter(reading => telling.any(thing => reading.anchors.has(thing.spot)))
-    }
+    :landmark(landmark, stated) => from_each_view(scene, readings, stated, habit, viewpoint => {
+      meant = landmarks.referents(scene, viewpoint, landmark)
+      readings.filter(reading => meant.any(thing => reading.anchors.has(thing.spot)))
+    })
     :along => readings.filter(reading => reading.assumes.counting == :along)
     :outward => readings.filter(reading => reading.assumes.counting == :outward)
     :nearest => compare(scene.pose, readings, spot => -here.squared_distance(spot))

@@ -189,3 +189,14 @@ test "\"left, as you see it\" is an answer, and not a walk to the left" {
   _ = tell(edit call, "left, as you see it")
   expect call.walker.pose == pose(4, 4, :east)
 }
+
+test "an answer that fits a landmark that every option goes by settles nothing" {
+  red_ring = Tile.pillar(:paint(:red, :ring))
+  var call = game_at(pose(6, 6, :north), [
+    (5, 5, :pillar(:paint(:red, :cross))),
+    (7, 5, red_ring),
+    (5, 7, :pillar(:paint(:blue, :ring))),
+  ])
+  _ = tell(edit call, "go between the cross and the ring")
+  expect tell(edit call, "the red one").contains("That doesn't settle it.")
+}
