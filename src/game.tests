@@ -123,3 +123,9 @@ test "one pace is one pace, and not a pillar or an answer" {
   _ = tell(edit call, "yours, {before}")
   expect tell(edit call, line).contains("I turned to my right and went 1 pace.")
 }
+
+test "told to retrace one step, she takes back one pace and not the whole walk" {
+  var call = game_at(pose(4, 8, :north))
+  _ = tell(edit call, "go 4, {each("retrace your last step", "retrace a step")}")
+  expect call.walker.pose == pose(4, 5, :north)
+}
