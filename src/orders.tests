@@ -97,3 +97,10 @@ test "a direction with no verb is still a direction while she's asking" {
   )
   expect parse(line, is_asked: true) == parse(line)
 }
+
+test "one pace is retraced if the word is singular, however it's put" {
+  (verb, unit) = (each("retrace", "undo", "backtrack"), each("step", "pace"))
+  expect order("{verb} {each("a", "one", "1", "your last", "your last one")} {unit}")
+    == :retrace(:paces(1))
+  expect order("{verb} your last {unit}s") == :retrace(:last_walk)
+}
