@@ -183,7 +183,7 @@ fn parse_going(phrase: [Word]) -> Direction? {
 fn parse_extent(phrase: [Word]) -> Extent? {
   match phrase {
     [] | [:paces] => :last_walk
-    [:one] => :paces(1)
+    [:one | :pace] => :paces(1)
     [:number(count)] | [:number(count), :paces] => :paces(count)
     [:all_the_way] | [:all_the_way, :paces] | [:paces, :all_the_way] => :all_the_way
     else => none
@@ -208,7 +208,7 @@ fn parse_march(phrase: [Word]) -> Direction? {
       :back => try set_once(edit way, :bare(:behind))
       :number(number) => try set_once(edit count, number)
       :one => try set_once(edit count, 1)
-      :paces | :crossing | :all_the_way => try set_once(edit unit, word)
+      :pace | :paces | :crossing | :all_the_way => try set_once(edit unit, word)
       :pillar if phrase[..index].last() is some(:number(_)) => try set_once(edit unit, word)
       // "Behind the wall" is a place, though "backward to the wall" is a walk.
       :kind(:wall) if phrase[..index].last() == :bearing(:bare(:behind)) => return none
@@ -220,11 +220,11 @@ fn parse_march(phrase: [Word]) -> Direction? {
   }
 
   distance: Distance = match (count, unit) {
-    (some(number), none | some(:paces)) => :paces(number)
+    (some(number), none | some(:pace | :paces)) => :paces(number)
     (some(number), some(:crossing)) => :crossings(number)
     (some(number), some(:pillar)) if phrase.has(:past) => :past_pillars(number)
     (some(number), some(:pillar)) => :pillars(number)
-    (none, some(:paces)) => :paces(1)
+    (none, some(:pace | :paces)) => :paces(1)
     (none, none | some(:crossing)) => :crossings(1)
     (none, some(:all_the_way)) => :all_the_way
     else => return none

@@ -106,7 +106,7 @@ fn parse_description(phrase: [Word]) -> Description? {
       :farthest => try set_once(edit found.rank, :farthest)
       :along => try set_once(edit found.counting, :along)
       :outward => try set_once(edit found.counting, :outward)
-      :paces | :to | :on | :having => {}
+      :pace | :paces | :to | :on | :having => {}
       else => return none
     }
   }

@@ -30,6 +30,7 @@ pub type Word =
   | outward
   | back
   | around
+  | pace  // With no number before it, it's just one.
   | paces
   | crossing
   | pillar
@@ -161,7 +162,8 @@ table vocabulary(spelling: Str) -> Word? {
   "wall"                                     => :kind(:wall)
   "back"                                     => :back
   "around" or "round" or "about"             => :around
-  "pace" or "paces" or "step" or "steps"     => :paces
+  "pace" or "step"                           => :pace
+  "paces" or "steps"                         => :paces
   "crossing" or "crossings" or "junction" or "junctions" => :crossing
   "pillar" or "pillars" or "column" or "columns" => :pillar
   "all" or "everything"                      => :all_the_way
@@ -202,7 +204,7 @@ fn counts_one(spellings: [Str], index: Int) -> Bool {
   spellings[index] == "one"
     and spellings.get(index - 1) != "the"
     and spellings.get(index + 1) is some(next)
-    and vocabulary(next) is some(:paces | :crossing | :pillar)
+    and vocabulary(next) is some(:pace | :paces | :crossing | :pillar)
 }
 
 // The line in lower case, with one space between words, and its idioms replaced.
@@ -227,6 +229,7 @@ pub fn read(line: Str) -> List<Word> {
       (_, :filler) => {}
       (some(:whose(view)), :bearing(:bare(side))) =>
         words[words.size - 1] = :bearing(:owned(view, side))
+      (some(:number(_)), :pace) => words.push(:paces)
       (_, word) => words.push(word)
     }
   }
