@@ -129,3 +129,10 @@ test "told to retrace one step, she takes back one pace and not the whole walk" 
   _ = tell(edit call, "go 4, {each("retrace your last step", "retrace a step")}")
   expect call.walker.pose == pose(4, 5, :north)
 }
+
+test "a line that gives no way and no place doesn't set her walking" {
+  line = each("go to her", "stand by", "go to the steps", "take the steps", "all right")
+  var call = game_at(pose(4, 8, :north))
+  _ = tell(edit call, "yours, {line}")
+  expect call.walker.track.size == 1
+}
