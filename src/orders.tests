@@ -104,3 +104,16 @@ test "one pace is retraced if the word is singular, however it's put" {
     == :retrace(:paces(1))
   expect order("{verb} your last {unit}s") == :retrace(:last_walk)
 }
+
+test "\"to\" with no way or place after it is refused, whatever walk comes before it" {
+  walk = each("go", "stand", "left", "go ahead 3", "take two paces")
+  to = each("to", "toward", "until", "beside", "by", "near", "next to", "up to")
+  nowhere = each("", "the", "her", "you", "my side", "the aisle", "the steps")
+  expect parse("{walk} {to} {nowhere}") fails :muddled(_)
+}
+
+test "a word of agreement changes nothing" {
+  (word, line) =
+    (each("ok", "okay", "yes", "good", "all right"), each("go 2", "turn left", "2 to your right"))
+  expect parse("{word}{each(",", ".")} {line}") == parse(line)
+}
