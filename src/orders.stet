@@ -160,8 +160,8 @@ fn parse_order(clause: [Word]) -> Order? {
 
 fn parse_direction(clause: [Word]) -> Direction? {
   match clause {
-    [] | [:number(_) | :one] => none  // A number alone is a late answer, and not a walk.
-    [:unknown(_), ..] | [:to | :on | :along] => none  // A stray word doesn't set her walking.
+    [] | [:number(_) | :one] => none            // A number alone is a late answer, and not a walk.
+    [:unknown(_), ..] | [:on | :along] => none  // A stray word doesn't set her walking.
     [:verb(:call), ..] => parse_naming(clause[1..])
     [:verb(:turn), ..] => parse_turn(clause[1..])
     [:verb(:go), ..] => parse_going(clause[1..])
@@ -214,6 +214,8 @@ fn parse_march(phrase: [Word]) -> Direction? {
       :kind(:wall) if phrase[..index].last() == :bearing(:bare(:behind)) => return none
       :kind(:wall) if way is not none => try set_once(edit unit, :all_the_way)
       :past if phrase.get(index + 1) is some(:number(_)) => {}
+      // It's to nowhere she knows.
+      :to if phrase.get(index + 1) is none | some(:paces) => return none
       :to | :on | :along => {}
       else => return none
     }
@@ -224,7 +226,7 @@ fn parse_march(phrase: [Word]) -> Direction? {
     (some(number), some(:crossing)) => :crossings(number)
     (some(number), some(:pillar)) if phrase.has(:past) => :past_pillars(number)
     (some(number), some(:pillar)) => :pillars(number)
-    (none, some(:pace | :paces)) => :paces(1)
+    (none, some(:pace)) => :paces(1)
     (none, none | some(:crossing)) => :crossings(1)
     (none, some(:all_the_way)) => :all_the_way
     else => return none

@@ -50,6 +50,7 @@ pub type Word =
 
 // Phrases that mean more than their words, each with what it's read as. They apply in order.
 const idioms: List<(Text, Text)> = [
+  ("all right", "ok"),
   ("which way are you facing", "look"),
   ("you are facing", "orient"),
   ("you're facing", "orient"),
