@@ -136,3 +136,15 @@ test "a line that gives no way and no place doesn't set her walking" {
   _ = tell(edit call, "yours, {line}")
   expect call.walker.track.size == 1
 }
+
+test "sent to where she started, she goes there" {
+  var call = game_at(pose(4, 8, :north))
+  _ = tell(edit call, "go 2, {each("go to where you started", "go to the start")}")
+  expect call.walker.pose == pose(4, 8, :north)
+}
+
+test "sent back to the end of the aisle, she walks there, and doesn't retrace" {
+  var call = game_at(pose(4, 8, :north))
+  _ = tell(edit call, "go 2, go 2 to your right, go back to the end of the aisle")
+  expect call.walker.pose == pose(0, 6, :west)
+}
