@@ -117,3 +117,25 @@ test "a word of agreement changes nothing" {
     (each("ok", "okay", "yes", "good", "all right"), each("go 2", "turn left", "2 to your right"))
   expect parse("{word}{each(",", ".")} {line}") == parse(line)
 }
+
+test "the start is where she rang, and the end is straight on, whatever the verb" {
+  verb = each(
+    "go",
+    "walk",
+    "head",
+    "get",
+    "go back",
+    "walk back",
+    "back",
+    "go all the way",
+    "go all the way back",
+  )
+  expect order("{verb} to {each("the start", "where you started")}") == :retrace(:all_the_way)
+  expect direction("{verb} to the end{each("", " of the aisle")}")
+    == :march(:bare(if verb.ends_with("back") { :behind } else { :ahead }), :all_the_way)
+}
+
+expect order(each("return to the start", "retrace your steps to the start"))
+  == :retrace(:all_the_way)
+
+expect parse("go {each("left", "north", "3")} to the start") fails :muddled(_)
