@@ -44,6 +44,7 @@
 - "Ahead 1" or "ahead one pace" is a new direction even while she's asking. "The one ahead" is an
   answer, and so is a landmark alone, such as "the ladder on your left".
 - "Retrace" and "go back" alone undo her last walk. "Go back 3" is a new walk, straight behind her.
+  Going "to the start" retraces all of her steps.
 - Only a mark, a ladder, rubble or the stairs can be named, while in sight, and only with words
   that don't already mean something. She can go to a name that's out of sight.
 - The stairs are always open, whether or not anything has been named.

@@ -146,6 +146,7 @@ fn parse_order(clause: [Word]) -> Order? {
     [:verb(:plan)] => :plan
     [:verb(:help)] => :help
     [:verb(:quit)] => :quit
+    _ if is_to_the_start(clause) => :retrace(:all_the_way)
     [:verb(:retrace), ..] => :retrace(try parse_extent(clause[1..]))
     [:back] | [:verb(:go), :back] => :retrace(:last_walk)
     [:back, :all_the_way] | [:verb(:go), :back, :all_the_way] => :retrace(:all_the_way)
@@ -156,6 +157,12 @@ fn parse_order(clause: [Word]) -> Order? {
       stated_view(clause),
     )
   }
+}
+
+// As in "go to the start" or "retrace your steps all the way back to where you started".
+fn is_to_the_start(clause: [Word]) -> Bool {
+  clause.filter(word => word is not :verb(:go | :retrace) | :back | :paces | :all_the_way)
+    is [:to_the_start]
 }
 
 fn parse_direction(clause: [Word]) -> Direction? {

@@ -35,6 +35,7 @@ pub type Word =
   | crossing
   | pillar
   | all_the_way
+  | to_the_start
   | to
   | on
   | of
@@ -75,14 +76,15 @@ const idioms: List<(Text, Text)> = [
   ("as far as you can go", "all"),
   ("as far as you can", "all"),
   ("as far as possible", "all"),
+  ("all the way back to the end", "back to the end"),
+  ("all the way to the end", "to the end"),
   ("all the way back", "back all"),
   ("all the way", "all"),
+  ("back to the end", "backward all"),  // "Back" with "all" would retrace.
   ("to the end", "all"),
   ("keep going", "go"),
   ("carry on", "go"),
-  ("go back to the start", "retrace all"),
   ("go back the way you came", "retrace"),
-  ("to the start", "all"),
   ("your steps", "steps"),
   ("your last", ""),
   ("straight on", "ahead"),
@@ -105,6 +107,7 @@ const idioms: List<(Text, Text)> = [
   ("over to", "to"),
   ("straight to", "to"),
   ("return to", "go to"),
+  ("to the start", "homeward"),
   ("up the stairs", "stairs"),
   ("heap of rubble", "rubble"),
   ("next crossing", "crossing"),
@@ -169,6 +172,7 @@ table vocabulary(spelling: Str) -> Word? {
   "pillar" or "pillars" or "column" or "columns" => :pillar
   "all" or "everything"                      => :all_the_way
   "to" or "toward" or "towards" or "until" or "beside" or "by" or "near" => :to
+  "homeward"                                 => :to_the_start
   "then" or ";"                              => :then
   "and" or ","                               => :comma
   "the" or "a" or "an" or "for" or "from" or "you" => :filler
