@@ -148,3 +148,10 @@ test "sent back to the end of the aisle, she walks there, and doesn't retrace" {
   _ = tell(edit call, "go 2, go 2 to your right, go back to the end of the aisle")
   expect call.walker.pose == pose(0, 6, :west)
 }
+
+test "stopped on her way to the wall, she says so, and drops the rest of the line" {
+  var call = game_at(pose(4, 8, :north), [(4, 5, :rubble)])
+  expect tell(edit call, "go ahead to the wall, then go 2 to your right")
+    .contains("I can't go on: there's a heap of rubble ahead. I'll leave the rest")
+  expect call.walker.pose == pose(4, 6, :north)
+}
