@@ -155,3 +155,16 @@ test "stopped on her way to the wall, she says so, and drops the rest of the lin
     .contains("I can't go on: there's a heap of rubble ahead. I'll leave the rest")
   expect call.walker.pose == pose(4, 6, :north)
 }
+
+test "she goes on with a line only if its walk ended where it would have on open floor" {
+  walk = each("go 7", "go 3 crossings", "go 3 pillars", "go past 3 pillars", "go ahead to the wall")
+  (start, gap) = (pose(4, each(8, 9), :north), each(1..=8))
+  var unhindered = game_at(start)
+  _ = tell(edit unhindered, walk)
+
+  var call = game_at(start, [(4, start.spot.y - gap, each(Tile.rubble, Tile.water))])
+  reply = tell(edit call, "{walk}, then turn round")
+  has_arrived = call.walker.pose.spot == unhindered.walker.pose.spot
+  expect reply.contains("I've turned round.") == has_arrived
+  expect reply.contains("I can't go on") == not has_arrived
+}
