@@ -288,6 +288,7 @@ fn Game.straight_route(self, heading: Heading, distance: Distance) -> List<Headi
       :crossings(count) => crossings == count
       :pillars(count) => paces.size / 2 == count  // The count may be too large to double.
       :past_pillars(count) => pillars == count and is_crossing(spot)
+      :to_the_wall => @tile(spot.moved(heading)) == :wall
       :all_the_way => not @tile(spot.moved(heading)).is_walkable()
     }
 

@@ -3,7 +3,14 @@ import ./geometry { Heading, View }
 import ./phrases { Landmark, Place, set_once }
 import ./words { Bearing, Word }
 
-pub type Distance = paces(Int) | crossings(Int) | pillars(Int) | past_pillars(Int) | all_the_way
+pub type Distance =
+  | paces(Int)
+  | crossings(Int)
+  | pillars(Int)
+  | past_pillars(Int)
+  | to_the_wall
+  | all_the_way
+
 pub type Extent = last_walk | paces(Int) | all_the_way
 
 // An order that depends on a point of view, and so may have several readings.
@@ -219,7 +226,7 @@ fn parse_march(phrase: [Word]) -> Direction? {
       :pillar if phrase[..index].last() is some(:number(_)) => try set_once(edit unit, word)
       // "Behind the wall" is a place, though "backward to the wall" is a walk.
       :kind(:wall) if phrase[..index].last() == :bearing(:bare(:behind)) => return none
-      :kind(:wall) if way is not none => try set_once(edit unit, :all_the_way)
+      :kind(:wall) if way is not none => try set_once(edit unit, word)
       :past if phrase.get(index + 1) is some(:number(_)) => {}
       // It's to nowhere she knows.
       :to if phrase.get(index + 1) is none | some(:paces) => return none
@@ -235,6 +242,7 @@ fn parse_march(phrase: [Word]) -> Direction? {
     (some(number), some(:pillar)) => :pillars(number)
     (none, some(:pace)) => :paces(1)
     (none, none | some(:crossing)) => :crossings(1)
+    (none, some(:kind(:wall))) => :to_the_wall
     (none, some(:all_the_way)) => :all_the_way
     else => return none
   }

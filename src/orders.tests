@@ -43,7 +43,8 @@ test "other ways to say the same thing" {
     ("go to the pillar with the blue cross on it", "go to the blue cross"),
     ("go to the other side of the ladder", "go behind the ladder"),
     ("go to the left one", "go to the pillar to the left of you"),
-    ("walk forward until you reach the wall", "go to the end of the aisle"),
+    ("walk forward until you reach the wall", "go ahead to the wall"),
+    ("go to the end of the aisle", "go as far as you can"),
     ("go back to where you started", "retrace all your steps exactly"),
     ("Can you see a ladder?", "look"),
   )
