@@ -52,3 +52,20 @@ test "she doesn't ask which of two pillars in the dark to name, since she can na
   expect tell(edit call, "call the fourth pillar ahead Bob")
     == "Imrie: I can only name something in sight that I'd know again, like a mark or a ladder."
 }
+
+fn by_a_ring_and_a_ladder() -> Game {
+  var call = game_at(pose(6, 10, :north), [(5, 9, red_ring), (7, 7, :pillar(:ladder))])
+  _ = tell(edit call, "call the red ring Rose")
+  call
+}
+
+test "\"it\" is the landmark that she was just asked about" {
+  var call = by_a_ring_and_a_ladder()
+  expect tell(edit call, "Do you see the ladder? Call it Jacob.").contains("Jacob it is: a ladder")
+}
+
+test "\"it\" isn't an earlier landmark just because she couldn't find the last" {
+  var call = by_a_ring_and_a_ladder()
+  _ = tell(edit call, each("go to the blue cross", "go to Jacob", "do you see any rubble?"))
+  expect tell(edit call, "call it Bob") == "Imrie: I can't see anything that fits that."
+}
