@@ -305,3 +305,34 @@ test "it makes no difference which of two landmarks is said first" (seed: u32) {
       == upshot(viewer, [opening, sentence(:between(other, one), none), next])
   }
 }
+
+test "however a landmark comes up, \"it\" is then that one, or nothing if she can't tell which" (
+  seed: u32,
+) {
+  set_time_limit(120s)
+  var rng = random.new(seed)
+  for _ in 0..30 {
+    (viewer, thing) = (draw_viewer(edit rng), draw_thing(edit rng))
+    opening: Text = pick(edit rng, ["do you see", "where is", "look at", "face", "name"])
+    line = "{opening} {phrase(thing)}{if opening == "name" { " as Rose" } else { "" }}"
+
+    // The next one is reckoned from "it", which has to stay as it is until she acts.
+    if thing is :described(:next, _, _) and opening is "face" | "name" { continue }
+
+    var call = Game.new(Layout { cistern: viewer.place, start: viewer.pose })
+    var tracker = Tracker.new(call)
+    for said in [briefing(viewer, :hers), "{line}, as you see it", "call it Bertie"] {
+      Log.line("from {viewer.pose}: {said} {tracker.tell(edit call, said)}")
+    }
+
+    senses = best_senses(viewer, :call(thing), :hers, none)
+    nameable = senses.filter(sense => {
+      senses.size == 1
+        and sense.outcomes is [:name(some(spot))]
+        and tracker.her.tile(spot) is not some(:pillar(:bare) | :wall)
+    })
+
+    expect tracker.her.names.filter((_, name) => name == "Bertie").keys()
+      == nameable.flat_map(sense => sense.anchors)
+  }
+}
