@@ -35,7 +35,9 @@
 - A blocked reading fits as well as an open one. Readings that end at the same spot are one place.
 - "Go to the ladder" is one place, and she takes the side of it that she comes to first.
 - "The pillar" is the nearest one, but "the red ring" is any that's in sight.
-- "It" is the landmark that they last spoke of. If a direction went by two at once, it's neither.
+- "It" is the landmark that they last spoke of, even in "do you see the ladder?". It's nothing if
+  that fitted none or several, or if a direction went by two at once. A direction that has "it" or
+  "the next" in it only changes "it" once she acts.
 - "Go behind the wall" names a place, like "behind the ladder". "Go backward to the wall" is a walk.
 - A question may offer a spot beyond her lamp, but doesn't say what's there.
 - She turns to face the way that she walks, and the next direction starts from there.

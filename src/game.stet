@@ -6,7 +6,8 @@ import ./geometry { Heading, Spot, View }
 import ./interpret
 import ./layout { Layout }
 import ./lines { Line }
-import ./orders { Answer, Direction, Distance, Extent, NotUnderstood, Order }
+import ./orders { Answer, Direction, Distance, Extent, NotUnderstood, Order, Subject }
+import ./phrases { Landmark }
 import ./places
 import ./plan
 import ./question
@@ -93,7 +94,7 @@ fn Game.hear(edit self, line: Str) {
   }
 
   // Consulting the desk or her eyes leaves her question open. Anything else but an answer drops it.
-  if heard.all(order => order is :look | :plan | :help) {
+  if heard.all(order => order is :look(_) | :plan | :help) {
     for order in heard { @obey(order) }
   } else if heard[0] is :answer(_) {
     @agenda = heard[1..].reversed() + @agenda
@@ -115,10 +116,10 @@ fn Game.puzzlement(self, problem: NotUnderstood) -> Text {
 
 fn Game.obey(edit self, order: Order) {
   // An open question holds up the rest of the line, and the order that raised it hasn't moved her.
-  proved require @undecided.is_empty() or order is :answer(_) | :look | :plan | :help
+  proved require @undecided.is_empty() or order is :answer(_) | :look(_) | :plan | :help
 
   claim if not @undecided.is_empty() { @walker.pose == (old @walker).pose }
-  claim if order is :look | :plan | :help {
+  claim if order is :look(_) | :plan | :help {
     identical(@walker, old @walker) and @undecided == old @undecided
   }
 
@@ -135,7 +136,7 @@ fn Game.obey(edit self, order: Order) {
     }
     :retrace(extent) => @retrace(extent)
     :wait => @wait()
-    :look => @owes_report = true
+    :look(subject) => @look(subject)
     :plan => @show_plan()
     :help => @reply.push(:verbatim(briefing.help))
     :quit => @ending = :hung_up
@@ -144,7 +145,31 @@ fn Game.obey(edit self, order: Order) {
 
 fn Game.scene(self) -> Scene { Scene.new(@cistern, @walker, @ground) }
 
+fn Game.look(edit self, subject: Subject) {
+  match subject {
+    :surroundings => {}
+    :landmark(landmark, stated) => @bring_up(landmark, stated)
+    :unclear => @ground.topic = none
+  }
+
+  @owes_report = true
+}
+
+// Makes this landmark "it". If she can't tell which is meant, then nothing is.
+fn Game.bring_up(edit self, landmark: Landmark, stated: View?) {
+  best = choice.best_readings(interpret.readings(@scene(), :face(landmark), stated), @habit)
+  @ground.topic = if choice.shared_anchors(best) is [only] { only } else { none }
+}
+
 fn Game.direct(edit self, direction: Direction, stated: View?) {
+  // Until she acts on it, a direction that follows on from "it" has to mean the same if it's
+  // repeated.
+  match direction.landmarks() {
+    [landmark] if not landmark.follows_on() => @bring_up(landmark, stated)
+    [one, other] if not one.follows_on() and not other.follows_on() => @ground.topic = none
+    else => {}
+  }
+
   if direction.names_used().first_where(name => @ground.names.spot_of(name) is none) is some(name) {
     return @balk("We haven't called anything \"{name}\".")
   }

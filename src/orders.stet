@@ -31,6 +31,9 @@ pub type Answer =
   | nearest
   | farthest
 
+// What she's told to look at. It's unclear if it seems to be a landmark, but can't be parsed.
+pub type Subject = surroundings | landmark(Landmark, stated: View?) | unclear
+
 pub type Order =
   | direct(Direction, stated: View?)
   | answer(Answer)
@@ -38,7 +41,7 @@ pub type Order =
   | orient(Heading)
   | retrace(Extent)
   | wait
-  | look
+  | look(Subject)
   | plan
   | help
   | quit
@@ -149,7 +152,7 @@ fn stated_view(clause: [Word]) -> View? {
 fn parse_order(clause: [Word]) -> Order? {
   match clause {
     [:verb(:wait)] => :wait
-    [:verb(:look), ..] => :look
+    [:verb(:look), ..] => :look(parse_subject(clause[1..]))
     [:verb(:plan)] => :plan
     [:verb(:help)] => :help
     [:verb(:quit)] => :quit
@@ -164,6 +167,16 @@ fn parse_order(clause: [Word]) -> Order? {
       stated_view(clause),
     )
   }
+}
+
+fn parse_subject(phrase: [Word]) -> Subject {
+  if not phrase.any(word => word is :pillar | :kind(_) | :colour(_) | :unknown(_)) {
+    return :surroundings
+  }
+
+  landmark =
+    phrases.parse_landmark(phrase.filter(word => word is not :whose(_))) else return :unclear
+  :landmark(landmark, stated_view(phrase))
 }
 
 // As in "go to the start" or "retrace your steps all the way back to where you started".
@@ -250,7 +263,7 @@ fn parse_march(phrase: [Word]) -> Direction? {
   :march(way else :bare(:ahead), distance)
 }
 
-fn Direction.landmarks(self) -> List<Landmark> {
+pub fn Direction.landmarks(self) -> List<Landmark> {
   match self {
     :face(landmark) | :call(landmark, _) | :go(:near(_, landmark)) => [landmark]
     :go(:between(first, second)) => [first, second]

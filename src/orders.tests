@@ -26,7 +26,7 @@ test "retracing" {
   expect order(each("retrace all your steps", "go all the way back")) == :retrace(:all_the_way)
 }
 
-expect parse("turn left, go 2 and then look") is [:direct(_, _), :direct(_, _), :look]
+expect parse("turn left, go 2 and then look") is [:direct(_, _), :direct(_, _), :look(_)]
 expect parse("go 2 then don't go left") fails :muddled(["Don't"])
 expect parse("go left right") fails :muddled([])
 
@@ -35,7 +35,7 @@ test "the player's \"your\" is her view, and \"my\" is the plan's" {
   expect order("turn left, as I see it") == :direct(:turn(:bare(:left)), :plan)
 }
 
-expect parse("the second one, then look", is_asked: true) is [:answer(:option(2)), :look]
+expect parse("the second one, then look", is_asked: true) is [:answer(:option(2)), :look(_)]
 expect parse(each("2", "to", "along")) fails :muddled([])
 
 test "other ways to say the same thing" {
@@ -46,7 +46,8 @@ test "other ways to say the same thing" {
     ("walk forward until you reach the wall", "go ahead to the wall"),
     ("go to the end of the aisle", "go as far as you can"),
     ("go back to where you started", "retrace all your steps exactly"),
-    ("Can you see a ladder?", "look"),
+    ("Can you see a ladder?", "look for a ladder"),
+    ("What can you see?", "look"),
   )
   expect order(loose) == order(plain)
 }

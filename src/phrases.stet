@@ -22,6 +22,12 @@ pub data Description {
 pub fn Description.is_any_pillar(self) -> Bool { @kind is none and @colour is none }
 
 pub type Landmark = described(Description) | named(Text) | last_mentioned
+
+// Whether it's reckoned from the landmark that they last spoke of, as "it" and "the next one" are.
+pub fn Landmark.follows_on(self) -> Bool {
+  self is :last_mentioned | :described(Description { rank: some(:next), .. })
+}
+
 pub type Relation = beside | behind | in_front | past | side(Bearing)
 
 pub type Place =

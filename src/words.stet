@@ -90,6 +90,7 @@ const idioms: List<(Text, Text)> = [
   ("straight on", "ahead"),
   ("straight ahead", "ahead"),
   ("look around", "look"),
+  ("look at", "look"),
   ("where are you", "look"),
   ("what do you see", "look"),
   ("what can you see", "look"),
