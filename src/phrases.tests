@@ -24,6 +24,7 @@ test "a phrase that she can't follow is refused, and not guessed at" {
     each(
       "to the pillar behind the ladder",
       "to the pillar next to the ladder",
+      "to the first pillar from the ladder",
       "to the red blue ring",
       "to the ladder 3",
       "behind the",
