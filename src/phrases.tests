@@ -1,3 +1,5 @@
+import ./orders
+
 fn place(line: Str) -> Place? { parse_place(words.read(line)) }
 
 const red_ring = Landmark.described(Description { kind: :shape(:ring), colour: :red })
@@ -31,3 +33,12 @@ test "a phrase that she can't follow is refused, and not guessed at" {
     )
   ) is none
 }
+
+test "a place that's reckoned from some other landmark is refused" {
+  what = each("to the second pillar", "to the nearest ring", "left", "back", "2 paces north")
+  link = each("from", "away from", "after", "before", "opposite")
+  other = each("the ladder", "the red ring", "the wall", "the second pillar", "Rose", "it")
+  expect orders.parse("go {what} {link} {other}") fails :muddled(_)
+}
+
+expect place("to the second pillar from you") == place("to the second pillar")
