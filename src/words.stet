@@ -39,6 +39,7 @@ pub type Word =
   | to
   | on
   | of
+  | from  // She only follows it in "from your side" and the like.
   | having
   | introduces_name
   | front
@@ -63,6 +64,7 @@ const idioms: List<(Text, Text)> = [
   ("straight out", "outward"),
   ("in front of you", "ahead"),
   ("of you", ""),
+  ("from you", ""),
   ("on it", ""),
   ("other side", "far"),
   ("the one", "pillar"),
@@ -146,6 +148,7 @@ table vocabulary(spelling: Str) -> Word? {
   "out" or "outward" or "outwards"           => :outward
   "on"                                       => :on
   "of"                                       => :of
+  "from"                                     => :from
   "as"                                       => :introduces_name
   "with"                                     => :having
   "front"                                    => :front
@@ -176,7 +179,7 @@ table vocabulary(spelling: Str) -> Word? {
   "homeward"                                 => :to_the_start
   "then" or ";"                              => :then
   "and" or ","                               => :comma
-  "the" or "a" or "an" or "for" or "from" or "you" => :filler
+  "the" or "a" or "an" or "for" or "you"     => :filler
   "let's" or "we'll" or "good" or "yes" or "exactly" => :filler
   "please" or "now" or "just" or "ok" or "okay" => :filler
   "side" or "hand" or "way" or "aisle" or "counting" => :filler
@@ -235,6 +238,7 @@ pub fn read(line: Str) -> List<Word> {
       (_, :filler) => {}
       (some(:whose(view)), :bearing(:bare(side))) =>
         words[words.size - 1] = :bearing(:owned(view, side))
+      (some(:from), :whose(view)) => words[words.size - 1] = :whose(view)
       (some(:number(_)), :pace) => words.push(:paces)
       (_, word) => words.push(word)
     }
