@@ -146,12 +146,12 @@ test "her question doesn't describe a landmark that she only remembers" {
     .contains("the spot 7 paces behind me and 1 to my left (going by one that's beyond my lamp)")
 }
 
-test "what follows an answer that doesn't settle her question waits for one that does" {
+test "what follows an answer that doesn't settle her question is dropped, so it can be retyped" {
   var call = game_at(pose(4, 4, :south))
   _ = tell(edit call, "turn left")
   expect tell(edit call, "3, then go 2").contains("That doesn't settle it.")
   expect call.walker.pose == pose(4, 4, :south)
-  _ = tell(edit call, "1")
+  _ = tell(edit call, "1, then go 2")
   expect call.walker.pose == pose(6, 4, :east)
 }
 
