@@ -200,3 +200,16 @@ test "an answer that fits a landmark that every option goes by settles nothing" 
   _ = tell(edit call, "go between the cross and the ring")
   expect tell(edit call, "the red one").contains("That doesn't settle it.")
 }
+
+test "whatever follows an answer that leaves her asking, the call goes on as if it hadn't" {
+  answer = each("9", "the ladder", "yours", "outward")  // The last two settle half of it.
+  rest = each("go 2", "turn round", "wait", "retrace", "the nearer one", "quit")
+  var plain = game_at(pose(10, 5, :south))
+  _ = tell(edit plain, "you are facing south, go to the second pillar on the left, then go 1")
+  var wordy = copy plain
+
+  expect not tell(edit plain, answer).contains("I'll leave")
+  reply = tell(edit wordy, "{answer}, then {rest}")
+  expect tell(edit wordy, "1") == tell(edit plain, "1")
+  expect reply.contains("I'll leave the rest of that line.")
+}
