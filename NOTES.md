@@ -1,8 +1,7 @@
 # Notes
 
 ## Open questions
-- Should an answer that doesn't settle her question drop the rest of its line? Today the rest waits
-  for an answer that does, so retyping "3, then go 2" as "1, then go 2" sends her 2 paces twice.
+None.
 
 ## Rules that must always hold
 1. Everything she reports is true from where she stands, and within reach of her lamp.
@@ -42,7 +41,8 @@
 - A question may offer a spot beyond her lamp, but doesn't say what's there.
 - She turns to face the way that she walks, and the next direction starts from there.
 - She does none of a line unless she can parse all of it, and drops the rest of it if she's stopped.
-  A new direction drops her open question. Looking, the plan and help don't.
+  A new direction drops her open question. Looking, the plan and help don't. After an answer that
+  leaves her still asking, she drops the rest of the answer's line, and says so.
 - "Ahead 1" or "ahead one pace" is a new direction even while she's asking. "The one ahead" is an
   answer, and so is a landmark alone, such as "the ladder on your left".
 - "Retrace" and "go back" alone undo her last walk. "Go back 3" is a new walk, straight behind her.

@@ -97,8 +97,15 @@ fn Game.hear(edit self, line: Str) {
   if heard.all(order => order is :look(_) | :plan | :help) {
     for order in heard { @obey(order) }
   } else if heard[0] is :answer(_) {
-    @agenda = heard[1..].reversed() + @agenda
+    held_up = copy @agenda
+    @agenda = heard[1..].reversed() + held_up
     @obey(heard[0])
+
+    // If she's still asking, the player may well retype the line, and won't mean it twice.
+    if not @undecided.is_empty() and heard.size > 1 {
+      @agenda = held_up
+      @say("I'll leave the rest of that line.")
+    }
   } else {
     @undecided.clear()
     @agenda = heard.reversed()
