@@ -23,6 +23,7 @@ test "each way of standing to a landmark, as she faces south" {
     ("go to the ladder, 3 paces ahead and one to your left", 6, 9),
     ("go behind the ladder from your side", 7, 10),
     ("go behind the ladder from my side", 7, 8),
+    ("step behind the ladder from your side", 7, 10),
     ("stand in front of the ladder, as you see it", 7, 8),
     ("go to your left of the ladder", 8, 9),
     ("go to my left of the ladder", 6, 9),
