@@ -192,6 +192,8 @@ fn parse_direction(clause: [Word]) -> Direction? {
     [:verb(:call), ..] => parse_naming(clause[1..])
     [:verb(:turn), ..] => parse_turn(clause[1..])
     [:verb(:go), ..] => parse_going(clause[1..])
+    // It's a verb too.
+    [:pace, ..] => parse_march(clause) else :go(try phrases.parse_place(clause[1..]))
     else => parse_going(clause)
   }
 }

@@ -121,14 +121,17 @@ fn parse_description(phrase: [Word]) -> Description? {
   if is_complete and not relates_two_things(phrase) { found } else { none }
 }
 
-// "The pillar behind the ladder" mustn't be taken for "the pillar with the ladder, behind you".
+// "The pillar behind the ladder" mustn't be taken for "the pillar with the ladder, behind you", nor
+// "right behind the ladder" for "the ladder behind you, on the right".
 fn relates_two_things(phrase: [Word]) -> Bool {
   var has_noun = false, is_relating = false
   for word in phrase {
     match word {
       :pillar | :kind(_) | :colour(_) if is_relating => return true
       :pillar | :kind(_) => has_noun = true
-      :bearing(_) | :to | :nearest | :farthest => is_relating = has_noun
+      :bearing(:bare(:behind)) => is_relating = true
+      :nearest | :farthest => is_relating = is_relating or has_noun
+      :bearing(_) | :to => is_relating = has_noun
       :having => is_relating = false
       else => {}
     }

@@ -46,7 +46,9 @@ expect place("to the second pillar from you") == place("to the second pillar")
 test "whatever comes before \"behind the ladder\", it's that place or it's refused" {
   lead =
     each("", "go", "step", "take a step", "go 1 pace", "go 2", "go right", "go straight", "face")
-  thing = each("the ladder", "the red one", "the second pillar on the left")
+  thing = each("the ladder", "the red one", "the nearest ring", "the second pillar on the left")
   heard = orders.parse("{lead} behind {thing}") catch _ { return }
   expect heard == orders.parse("go behind {thing}")
 }
+
+expect place("backward to the ladder") == place("to the ladder behind you")
