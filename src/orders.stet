@@ -192,8 +192,8 @@ fn parse_direction(clause: [Word]) -> Direction? {
     [:verb(:call), ..] => parse_naming(clause[1..])
     [:verb(:turn), ..] => parse_turn(clause[1..])
     [:verb(:go), ..] => parse_going(clause[1..])
-    // It's a verb too.
-    [:pace, ..] => parse_march(clause) else :go(try phrases.parse_place(clause[1..]))
+    // "Step" is a verb too, as in "step behind the ladder".
+    [:pace, ..] => parse_march(clause) else parse_going(clause[1..])
     else => parse_going(clause)
   }
 }
@@ -206,6 +206,7 @@ fn parse_naming(phrase: [Word]) -> Direction? {
 }
 
 fn parse_going(phrase: [Word]) -> Direction? {
+  if phrase is [:one, ..] { return parse_march(phrase) }  // "Go one" counts, and isn't a pillar.
   parse_march(phrase) else :go(try phrases.parse_place(phrase))
 }
 

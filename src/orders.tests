@@ -108,7 +108,7 @@ test "one pace is retraced if the word is singular, however it's put" {
 }
 
 test "\"to\" with no way or place after it is refused, whatever walk comes before it" {
-  walk = each("go", "stand", "left", "go ahead 3", "take two paces")
+  walk = each("go", "stand", "left", "go ahead 3", "take two paces", "go one", "step one")
   to = each("to", "toward", "until", "beside", "by", "near", "next to", "up to")
   nowhere = each("", "the", "her", "you", "my side", "the aisle", "the steps")
   expect parse("{walk} {to} {nowhere}") fails :muddled(_)
