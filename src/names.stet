@@ -24,6 +24,11 @@ pub fn Names.give(edit self, name: Str, spot: Spot) -> Bool {
   claim result == ((old self).spot_of(name) is none or (old self).spot_of(name) == spot)
   claim if result { @spot_of(name) == spot } else { identical(self, old self) }
 
+  // No other landmark loses its name.
+  claim every entry in old @entries {
+    if entry.spot != spot { @entries.has(entry) }
+  }
+
   if @spot_of(name) is some(holder) { return holder == spot }
 
   @entries.retain(entry => entry.spot != spot)
