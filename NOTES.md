@@ -1,7 +1,16 @@
 # Notes
 
 ## Open questions
-None.
+- Is "go ahead, 3 paces" one walk? Today the comma makes two: to the next crossing, and then 3 more.
+  Likewise "Right, go 2" first sends her right. One walk would change what "go left, 3 ahead" means.
+- Should "you are facing west" leave her question open? Today it drops the question and the rest of
+  its line, even though one of her options asked for just that.
+- Should "take a step toward the ladder" be one pace? Today she goes all the way there.
+- Should "go back as far as you can" be a straight walk? Today it retraces all of her steps.
+- Should she ask which is meant when she'll refuse every option? Today "call the pillar Bob" among
+  bare pillars costs 2 cm for the answer, and then she won't name a bare pillar.
+- Should "go past 2 pillars" take her round one that she's facing? Today it stops her, while "go
+  past the second pillar" goes round. So rule 8 only speaks of aisles.
 
 ## Rules that must always hold
 1. Everything she reports is true from where she stands, and within reach of her lamp.
@@ -12,7 +21,7 @@ None.
 6. Every game can be won, and her first report is enough to find her on the plan.
 7. Unless something stops her, she reaches the last pillar that she's told to count, and never the
    one after it.
-8. On open floor, "go past N pillars" and "go past the Nth pillar" end at the same spot.
+8. Along an open aisle, "go past N pillars" and "go past the Nth pillar" end at the same spot.
 
 ## Other rules that a player would notice
 - From her side, "behind" is a thing's far side and "next" is the way that she faces. From the
@@ -37,6 +46,8 @@ None.
 - "It" is the landmark that they last spoke of, even in "do you see the ladder?". It's nothing if
   that fitted none or several, or if a direction went by two at once. A direction that has "it" or
   "the next" in it only changes "it" once she acts.
+- She refuses a landmark that's placed by another, such as "the second pillar from the ladder".
+- A walk "to the wall" is stopped by anything else. One "as far as you can" just ends there.
 - "Go behind the wall" names a place, like "behind the ladder". "Go backward to the wall" is a walk.
 - A question may offer a spot beyond her lamp, but doesn't say what's there.
 - She turns to face the way that she walks, and the next direction starts from there.
