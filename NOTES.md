@@ -35,7 +35,7 @@
 - She counts pillars along the aisle from the first one ahead, even into the dark. If a row runs
   straight out from her shoulder, counting outward fits as well. The answer becomes a habit too. If
   the player's left or right lies ahead of her or behind, she counts straight that way. She counts
-  both pillars of a "between" the same way.
+  both pillars of a "between" the same way, if both could be counted either way.
 - Whichever way she's sent, and along a wall too, a pillar that she starts level with isn't counted.
   "Past N pillars" ends at the crossing just beyond the Nth. "N pillars" is 2N paces, so it ends
   level with the Nth from beside a pillar, and just beyond it from a crossing. Either one costs,

@@ -153,9 +153,11 @@ fn Viewer.counted(self, count: Int, way: Way, may_count_outward: Bool) -> List<(
     return labelled(@down_the_aisle(count, heading))
   }
 
-  along = labelled(@in_rows(count, @pose.facing, heading, [1, 2]), "counting along the aisle")
-  outward = labelled(@in_rows(count, heading, @pose.facing, [0]), "counting outward")
-  if may_count_outward { along + outward } else { along }
+  along = @in_rows(count, @pose.facing, heading, [1, 2])
+  if not may_count_outward { return labelled(along) }
+
+  labelled(along, "counting along the aisle")
+    + labelled(@in_rows(count, heading, @pose.facing, [0]), "counting outward")
 }
 
 // Each thing that could be meant, with how it was counted.

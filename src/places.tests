@@ -134,3 +134,9 @@ test "she counts two pillars in one direction the same way" {
   _ = tell(edit call, "outward")
   expect call.walker.pose.spot == Spot { x: 8, y: 5 }
 }
+
+test "\"the next pillar\" is the way that she faces, however the other one is counted" {
+  var call = game_at(pose(10, 5, :north))
+  _ = tell(edit call, "go between the next pillar on your left and the first pillar on your left")
+  expect call.walker.pose.spot == Spot { x: 9, y: 4 }
+}
