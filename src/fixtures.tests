@@ -19,3 +19,9 @@ pub fn game_at(start: Pose, features: [(Int, Int, Tile)] = []) -> Game {
 pub fn tell(edit call: Game, line: Str) -> Text {
   lines.render(call.respond(line)).join(" ").words().list().join(" ")
 }
+
+pub fn cistern_7_after(line: Str) -> Game {
+  var call = Game.new(layout.generate(7))
+  _ = tell(edit call, line)
+  call
+}

@@ -1,4 +1,4 @@
-import ./fixtures { game_at, pose, tell }
+import ./fixtures { cistern_7_after, game_at, pose, tell }
 
 test "each direction starts from where the last one left her" {
   var call = game_at(pose(4, 5, :north))
@@ -167,4 +167,14 @@ test "she goes on with a line only if its walk ended where it would have on open
   has_arrived = call.walker.pose.spot == unhindered.walker.pose.spot
   expect reply.contains("I've turned round.") == has_arrived
   expect reply.contains("I can't go on") == not has_arrived
+}
+
+test "a step toward a landmark is refused, though \"step\" as a verb goes all the way" {
+  var call = cistern_7_after("look")
+  expect tell(edit call, "take a step toward the blue ring")
+    == "Imrie: I heard the words, but they don't make a direction. I'm staying put."
+  expect tell(edit call, "take a step back").starts_with("Imrie: I turned round and went 1 pace.")
+  expect tell(edit call, "step toward the blue ring")
+    .starts_with("Imrie: I went 1 pace straight on, then turned to my right and went 3 paces.")
+  expect (call.walker.pose, call.walker.gauge) == (pose(4, 9, :south), 11)
 }

@@ -1,15 +1,9 @@
 // Walks that are measured in pillars, from the typed line to where she ends up.
 import ./cistern { Cistern, Tile, height, is_crossing, is_pillar_site, width }
-import ./fixtures { game_at, pose, tell }
+import ./fixtures { cistern_7_after, game_at, pose, tell }
 import ./game { Game }
 import ./geometry { Heading, Pose, Side, Spot }
 import ./layout { Layout }
-
-fn cistern_7_after(line: Str) -> Game {
-  var call = Game.new(layout.generate(7))
-  _ = tell(edit call, line)
-  call
-}
 
 fn pose_and_gauge(call: Game) -> (Pose, Int) { (call.walker.pose, call.walker.gauge) }
 
