@@ -141,3 +141,15 @@ expect order(each("return to the start", "retrace your steps to the start"))
   == :retrace(:all_the_way)
 
 expect parse("go {each("left", "north", "3")} to the start") fails :muddled(_)
+
+fn understood(line: Str, is_asked: Bool) -> List<Order>? {
+  parse(line, is_asked) catch _ { return none }
+}
+
+test "wherever it comes, \"a step\" or \"a pace\" means what \"one step\" does" {
+  before = each("", "take", "go left", "to the right", "retrace", "go to the ladder", "go 2, then")
+  after = each("", "back", "to your left", "toward the ring", "to Rose", "behind it", "to the wall")
+  (amount, is_asked) = (each("a step", "a pace", "A Step"), each(false, true))
+  expect understood("{before} {amount} {after}", is_asked)
+    == understood("{before} one step {after}", is_asked)
+}
