@@ -5,7 +5,6 @@
   Likewise "Right, go 2" first sends her right. One walk would change what "go left, 3 ahead" means.
 - Should "you are facing west" leave her question open? Today it drops the question and the rest of
   its line, even though one of her options asked for just that.
-- Should "take a step toward the ladder" be one pace? Today she goes all the way there.
 - Should "go back as far as you can" be a straight walk? Today it retraces all of her steps.
 - Should she ask which is meant when she'll refuse every option? Today "call the pillar Bob" among
   bare pillars costs 2 cm for the answer, and then she won't name a bare pillar.
@@ -47,6 +46,8 @@
   that fitted none or several, or if a direction went by two at once. A direction that has "it" or
   "the next" in it only changes "it" once she acts.
 - She refuses a landmark that's placed by another, such as "the second pillar from the ladder".
+- "A step" and "a pace" always mean "one step", so "take a step toward the ladder" is refused.
+  "Step" as a verb counts nothing before a place, so "step toward the ladder" goes all the way.
 - A walk "to the wall" is stopped by anything else. One "as far as you can" just ends there.
 - "Go behind the wall" names a place, like "behind the ladder". "Go backward to the wall" is a walk.
 - A question may offer a spot beyond her lamp, but doesn't say what's there.

@@ -208,12 +208,16 @@ fn recognize(spelling: Str) -> Word {
   :unknown(printf.replace_control_chars(spelling))
 }
 
-// Whether this is the "one" of "to the left one pace", which no idiom may take for a pronoun.
+// Whether this is the "a" of "a step", which isn't filler, or the "one" of "to the left one pace",
+// which no idiom may take for a pronoun.
 fn counts_one(spellings: [Str], index: Int) -> Bool {
-  spellings[index] == "one"
-    and spellings.get(index - 1) != "the"
-    and spellings.get(index + 1) is some(next)
-    and vocabulary(next) is some(:pace | :paces | :crossing | :pillar)
+  next = spellings.get(index + 1) else return false
+  match spellings[index] {
+    "a" => vocabulary(next) == :pace
+    "one" => spellings.get(index - 1) != "the"
+      and vocabulary(next) is some(:pace | :paces | :crossing | :pillar)
+    else => false
+  }
 }
 
 // The line in lower case, with one space between words, and its idioms replaced.
