@@ -178,3 +178,30 @@ test "a step toward a landmark is refused, though \"step\" as a verb goes all th
     .starts_with("Imrie: I went 1 pace straight on, then turned to my right and went 3 paces.")
   expect (call.walker.pose, call.walker.gauge) == (pose(4, 9, :south), 11)
 }
+
+test "a comma before the distance doesn't make her walk twice" {
+  var call = cistern_7_after("turn round")
+  for (line, account) in [
+    ("go ahead, 3 paces", "I went 3 paces straight on. I'm"),
+    ("go back, 2 paces", "I turned round and went 2 paces. I'm"),
+    ("retrace your steps, 1 pace", "I retraced 1 pace, and I'm facing the way I was then. I'm"),
+  ] {
+    expect tell(edit call, line).starts_with("Imrie: {account}")
+  }
+
+  expect (call.walker.pose, call.walker.gauge) == (pose(4, 6, :west), 16)
+}
+
+test "after a comma, a distance is a walk of its own only if it has a way of its own" {
+  var call = cistern_7_after("you are facing west. yours")
+  for (line, account) in [
+    ("east, 2", "I turned round and went 2 paces. I'm"),
+    ("go left, 3 ahead", "I turned to my left and went 2 paces. I went 3 paces straight on. I'm"),
+    ("retrace your steps", "I retraced 3 paces"),
+    ("go ahead, to the wall", "Imrie: I went 4 paces straight on. I'm"),
+  ] {
+    expect tell(edit call, line).contains(account)
+  }
+
+  expect (call.walker.pose, call.walker.gauge) == (pose(4, 0, :north), 36)
+}
