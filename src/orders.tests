@@ -153,3 +153,91 @@ test "wherever it comes, \"a step\" or \"a pace\" means what \"one step\" does" 
   expect understood("{before} {amount} {after}", is_asked)
     == understood("{before} one step {after}", is_asked)
 }
+
+// With a comma or without, some of these make an idiom with a distance, as "back to the end" is.
+const ways: List<Text> = [
+  "go ahead",
+  "go straight",
+  "go up",
+  "go back",
+  "back",
+  "go backward",
+  "left",
+  "east",
+  "walk to the left",
+  "go to my right",
+  "go left, as you see it",
+  "step back",
+  "keep going",
+  "retrace",
+  "retrace your steps",
+  "go back the way you came",
+]
+
+const distances: List<Text> = [
+  "3",
+  "one",
+  "2 paces",
+  "a step",
+  "for two pillars",
+  "past two pillars",
+  "one crossing",
+  "to the next crossing",
+  "to the wall",
+  "until you hit the wall",
+  "all the way",
+  "as far as you can",
+  "to the end of the aisle",
+  "all the way to the end",
+  "2 paces, as I see it",
+]
+
+test "a comma between a way and its distance changes nothing" {
+  (before, after) =
+    each(("", ""), ("turn round, go 1, ", ", then look"), ("east, 2 and ", ", 2 paces"))
+  for way in ways {
+    for distance in distances {
+      Log.line("{way}, {distance}")  // A failure shows this.
+      plain = understood("{before}{way} {distance}{after}", is_asked: false)
+      for pause in [", ", ",", ", please, "] {
+        expect understood("{before}{way}{pause}{distance}{after}", is_asked: false) == plain
+      }
+    }
+  }
+}
+
+test "a retrace can be told its distance after \"your steps\"" {
+  (distance, count) = each(("2 paces", 2), ("2", 2), ("one", 1), ("a step", 1))
+  expect order("retrace your steps{each(",", "")} {distance}") == :retrace(:paces(count))
+}
+
+test "any other two directions stay two" {
+  (first, link, second) = each(
+    ("go left", ",", "3 ahead"),
+    ("go left", ",", "back 2"),
+    ("go left", ",", "go 3"),
+    ("go left", ",", "step 3"),
+    ("go left", ",", "past the second pillar"),
+    ("go left", ",", "to the ladder"),
+    ("right", ",", "go 2"),
+    ("turn left", ",", "3 paces"),
+    ("you are facing west", ",", "3 paces"),
+    ("go ahead", ", then", "3 paces"),
+    ("go ahead", ".", "3 paces"),
+    ("go ahead", " and", "3 paces"),
+    ("go ahead", ", and", "3 paces"),
+    ("go 2", ",", "3 paces"),
+    ("take a step back", ",", "3 paces"),
+    ("go left to the next crossing", ",", "3 paces"),
+    ("go ahead to the wall", ",", "3 paces"),
+    ("retrace your last step", ",", "3 paces"),
+  )
+  expect parse("{first}{link} {second}") == [order(first), order(second)]
+}
+
+test "while she's asking, a way before a comma is an answer if it can be one" {
+  expect parse("{each("left", "your left", "west")}, 3 paces", is_asked: true)
+    is [:answer(:bearing(_)), :direct(:march(:bare(:ahead), :paces(3)), _)]
+  expect parse("go left, 3 paces", is_asked: true) == parse("go left 3 paces")
+  expect parse("yours, left, 3", is_asked: true) == [Order.answer(:view(:hers)), order("left 3")]
+}
