@@ -1,8 +1,8 @@
 # Notes
 
 ## Open questions
-- Is "go ahead, 3 paces" one walk? Today the comma makes two: to the next crossing, and then 3 more.
-  Likewise "Right, go 2" first sends her right. One walk would change what "go left, 3 ahead" means.
+- Should a comma also join a distance to a way that comes after it? Today "go 3 paces, to your left"
+  is two walks, like "go 2, left".
 - Should "you are facing west" leave her question open? Today it drops the question and the rest of
   its line, even though one of her options asked for just that.
 - Should "go back as far as you can" be a straight walk? Today it retraces all of her steps.
@@ -21,6 +21,8 @@
 7. Unless something stops her, she reaches the last pillar that she's told to count, and never the
    one after it.
 8. Along an open aisle, "go past N pillars" and "go past the Nth pillar" end at the same spot.
+9. A comma between a way and the distance after it never changes where she goes, unless the way is
+   an answer to her question.
 
 ## Other rules that a player would notice
 - From her side, "behind" is a thing's far side and "next" is the way that she faces. From the
@@ -46,6 +48,10 @@
   that fitted none or several, or if a direction went by two at once. A direction that has "it" or
   "the next" in it only changes "it" once she acts.
 - She refuses a landmark that's placed by another, such as "the second pillar from the ladder".
+- A way with no distance, a comma, and a distance with no way or verb are one direction, as in "go
+  ahead, 3 paces" or "retrace your steps, 2 paces". "Keep going" and "step back" count as ways. "Go
+  left, 3 ahead", "turn left, 3 paces" and "go 2, 3 paces" are two, as is anything with "then" or
+  "and" between. Idioms reach across such a comma, so "go up, to the wall" is "go to the wall".
 - "A step" and "a pace" always mean "one step", so "take a step toward the ladder" is refused.
   "Step" as a verb counts nothing before a place, so "step toward the ladder" goes all the way.
 - A walk "to the wall" is stopped by anything else. One "as far as you can" just ends there.

@@ -51,8 +51,13 @@ pub type NotUnderstood = bad_name | muddled(strange: List<Text>)
 
 // Fails unless all of the line makes sense, so that she never acts on half of a message.
 pub fn parse(line: Str, is_asked: Bool = false) -> List<Order> {
-  var orders = List<Order>()
-  for clause in clauses(words.read(line)) {
+  var heard = words.read(line), orders = List<Order>()
+
+  // It's read again without these, since one may split an idiom, as in "go back, to the end".
+  pauses = commas_before_distances(heard, is_asked)
+  if not pauses.is_empty() { heard = words.read(words.without_commas(line, pauses)) }
+
+  for clause in clauses(heard) {
     if is_asked and orders.is_empty() and parse_answer(clause) is some(answer) {
       orders.push(:answer(answer))
     } else {
@@ -70,6 +75,53 @@ fn complaint(clause: [Word]) -> NotUnderstood {
   :muddled(strange: runs.filter_map(run => phrases.parse_name(run)))
 }
 
+// The positions of the commas that part a way from its distance, as in "go ahead, 3 paces".
+fn commas_before_distances(line: [Word], is_asked: Bool) -> Set<Int> {
+  var positions = Set<Int>(), at = 0, may_answer = is_asked
+  while at < line.size {
+    (clause, used) = first_clause(line[at..])
+    at += used
+    if clause.is_empty() { continue }
+
+    is_answer = may_answer and parse_answer(clause) is not none
+    may_answer = false
+    if is_answer or not is_only_a_way(clause) { continue }
+
+    // There are several if only filler parts them, as in "go ahead, please, 3 paces".
+    var commas = List<Int>(), after = at - 1
+    while line.get(after) is some(:comma(some(position))) {
+      commas.push(position)
+      after += 1
+    }
+
+    (next, length) = first_clause(line[after..], may_have_landmark: false)
+    if not commas.is_empty() and is_only_a_distance(next) {
+      positions.extend(commas)
+      at = after + length
+    }
+  }
+
+  positions
+}
+
+// A "step" that comes first is a verb, as in "step left", and doesn't say how far.
+fn says_how_far(clause: [Word]) -> Bool {
+  rest = if clause is [:pace, ..] { clause[1..] } else { clause }
+  rest.any(word => word is :number(_) | :one | :pace | :crossing | :all_the_way | :kind(:wall))
+}
+
+fn is_only_a_way(clause: [Word]) -> Bool {
+  not says_how_far(clause)
+    and parse_order(clause) is some(:direct(:march(_, _), _) | :retrace(:last_walk))
+}
+
+// If it had a way or a verb of its own, then putting a way before it wouldn't make a walk.
+fn is_only_a_distance(clause: [Word]) -> Bool {
+  says_how_far(clause)
+    and clause is not [:pace, ..]
+    and parse_march([Word.back] + clause.filter(word => word is not :whose(_))) is not none
+}
+
 fn clauses(line: [Word]) -> List<List<Word>> {
   var found = List<List<Word>>(), rest = line
   while not rest.is_empty() {
@@ -83,21 +135,21 @@ fn clauses(line: [Word]) -> List<List<Word>> {
 
 // Returns it with the number of words that it takes up. A comma ends it, unless it's only a pause,
 // as in "go left, as you see it" or "go to the ladder, three paces ahead and one to your left".
-fn first_clause(line: [Word]) -> (List<Word>, Int) {
+fn first_clause(line: [Word], may_have_landmark: Bool = true) -> (List<Word>, Int) {
   var clause = List<Word>(), awaits_and = false, has_landmark = false
   for index, word in line {
     match (word, line.get(index + 1)) {
-      (:then, _) | (:comma, none | some(:verb(_) | :then)) => return (clause, index + 1)
-      (:comma, _) if awaits_and => {
+      (:then, _) | (:comma(_), none | some(:verb(_) | :then)) => return (clause, index + 1)
+      (:comma(_), _) if awaits_and => {
         clause.push(word)
         awaits_and = false
       }
-      (:comma, some(:whose(_) | :on)) => {}
-      (:comma, some(:number(_) | :one | :bearing(_) | :to)) => {
+      (:comma(_), some(:whose(_) | :on)) => {}
+      (:comma(_), some(:number(_) | :one | :bearing(_) | :to)) if may_have_landmark => {
         has_landmark = has_landmark or parse_order(clause) is some(:direct(:go(_) | :face(_), _))
         if not has_landmark { return (clause, index + 1) }
       }
-      (:comma, _) => return (clause, index + 1)
+      (:comma(_), _) => return (clause, index + 1)
       else => {
         clause.push(word)
         if word == :between { awaits_and = true }
@@ -211,11 +263,13 @@ fn parse_going(phrase: [Word]) -> Direction? {
 }
 
 fn parse_extent(phrase: [Word]) -> Extent? {
-  match phrase {
-    [] | [:paces] => :last_walk
+  // "Your steps" may come first, and says nothing of how many.
+  amount = if phrase is [:paces, ..] { phrase[1..] } else { phrase }
+  match amount {
+    [] => :last_walk
     [:one | :pace] => :paces(1)
     [:number(count)] | [:number(count), :paces] => :paces(count)
-    [:all_the_way] | [:all_the_way, :paces] | [:paces, :all_the_way] => :all_the_way
+    [:all_the_way] | [:all_the_way, :paces] => :all_the_way
     else => none
   }
 }

@@ -197,10 +197,11 @@ test "a comma between a way and its distance changes nothing" {
     each(("", ""), ("turn round, go 1, ", ", then look"), ("east, 2 and ", ", 2 paces"))
   for way in ways {
     for distance in distances {
-      Log.line("{way}, {distance}")  // A failure shows this.
-      plain = understood("{before}{way} {distance}{after}", is_asked: false)
-      for pause in [", ", ",", ", please, "] {
-        expect understood("{before}{way}{pause}{distance}{after}", is_asked: false) == plain
+      for (pause, plain) in [(", ", " "), (",", " "), (", please, ", " please ")] {
+        line = "{before}{way}{pause}{distance}{after}"
+        Log.line("{line}")  // A failure shows this.
+        expect understood(line, is_asked: false)
+          == understood("{before}{way}{plain}{distance}{after}", is_asked: false)
       }
     }
   }

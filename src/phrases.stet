@@ -65,7 +65,7 @@ pub fn parse_place(phrase: [Word]) -> Place? {
 
 // "The ladder and the red ring", or "the two red rings".
 fn parse_pair(phrase: [Word]) -> Place? {
-  if phrase.find(:comma) is some(middle) {
+  if phrase.find_where(word => word is :comma(_)) is some(middle) {
     return :between(try parse_landmark(phrase[..middle]), try parse_landmark(phrase[middle + 1..]))
   }
 

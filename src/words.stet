@@ -46,7 +46,9 @@ pub type Word =
   | past
   | between
   | then
-  | comma  // Or "and". Either may end a direction, or only be a pause in one.
+  // Which of the line's commas it is, or none for "and". Either may end a direction, or only be a
+  // pause in one.
+  | comma(position: Int?)
   | filler
   | unknown(Text)
 
@@ -178,7 +180,7 @@ table vocabulary(spelling: Str) -> Word? {
   "to" or "toward" or "towards" or "until" or "beside" or "by" or "near" => :to
   "homeward"                                 => :to_the_start
   "then" or ";"                              => :then
-  "and" or ","                               => :comma
+  "and"                                      => :comma(none)
   "the" or "a" or "an" or "for" or "you"     => :filler
   "let's" or "we'll" or "good" or "yes" or "exactly" => :filler
   "please" or "now" or "just" or "ok" or "okay" => :filler
@@ -236,9 +238,13 @@ fn normalize(line: Str) -> Text {
 }
 
 pub fn read(line: Str) -> List<Word> {
-  var words = List<Word>()
+  var words = List<Word>(), commas = 0
   for spelling in normalize(line).words() {
     match (words.last(), recognize(spelling)) {
+      _ if spelling == "," => {
+        words.push(:comma(commas))
+        commas += 1
+      }
       (_, :filler) => {}
       (some(:whose(view)), :bearing(:bare(side))) =>
         words[words.size - 1] = :bearing(:owned(view, side))
@@ -251,7 +257,21 @@ pub fn read(line: Str) -> List<Word> {
   words
 }
 
-expect read("Please, GO three paces.") is [:comma, :verb(:go), :number(3), :paces, :then]
+// The line with a space for each comma that `read` gives one of these positions.
+pub fn without_commas(line: Str, positions: Set<Int>) -> Text {
+  var text = ""
+  for index, piece in line.split(',').list() {
+    if index > 0 {
+      text.push(if positions.has(index - 1) { ' ' } else { ',' })
+    }
+
+    text.add(piece)
+  }
+
+  text
+}
+
+expect read("Please, GO three paces.") is [:comma(some(0)), :verb(:go), :number(3), :paces, :then]
 expect read("left  as far as you can") is [:bearing(:bare(:left)), :all_the_way]
 
 test "only a whole number above zero is a number" {
