@@ -1,5 +1,5 @@
 import ./cistern { Tile }
-import ./fixtures { game_at, pose, tell }
+import ./fixtures { cistern_7_after, game_at, pose, tell }
 import ./geometry { Heading }
 
 test "facing south, she asks whose left is meant, and goes by the answer" {
@@ -212,4 +212,19 @@ test "whatever follows an answer that leaves her asking, the call goes on as if 
   reply = tell(edit wordy, "{answer}, then {rest}")
   expect tell(edit wordy, "1") == tell(edit plain, "1")
   expect reply.contains("I'll leave the rest of that line.")
+}
+
+test "told her facing, she asks again with the options as they now are, and keeps the line" {
+  var call = cistern_7_after("turn left, then go 2")
+  expect tell(edit call, "you are facing west")
+    == "Imrie: If you say so. I'll call this way west, and keep track as I turn. Your left or mine? 1. as I see it: to my left 2. as you see it on the plan: ahead"
+  expect tell(edit call, "2").contains("I'm facing that way already. I went 2 paces straight on.")
+  expect (call.walker.pose, call.walker.gauge) == (pose(0, 6, :west), 8)
+}
+
+test "if her facing settles her question, she carries out the whole line, at no extra cost" {
+  var call = cistern_7_after("turn to your right, turn left, then go 2")
+  expect tell(edit call, "you are facing north")
+    .contains("and keep track as I turn. I've turned to my left. I went 2 paces straight on.")
+  expect (call.walker.pose, call.walker.gauge) == (pose(0, 6, :west), 6)
 }
