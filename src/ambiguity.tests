@@ -3,6 +3,7 @@ import random { Rng }
 import ./cistern { Cistern, Marking, all_spots, is_pillar_site }
 import ./desk { is_in_lamplight, rotated, stepped }
 import ./directions { Direction, Look, NeedsNorth, Rank, Relation, Sense, Thing, Viewer, Way }
+import ./fixtures { tell }
 import ./game { Game }
 import ./geometry { Heading, Pose, Spot, View }
 import ./layout { Layout }
@@ -334,5 +335,33 @@ test "however a landmark comes up, \"it\" is then that one, or nothing if she ca
 
     expect tracker.her.names.filter((_, name) => name == "Bertie").keys()
       == nameable.flat_map(sense => sense.anchors)
+  }
+}
+
+test "told her facing while she's asking, she goes on as if she'd known it all along" (seed: u32) {
+  set_time_limit(120s)
+  var rng = random.new(seed)
+  for _ in 0..40 {
+    viewer = draw_viewer(edit rng)
+    views: List<View?> = [none, none, none, :hers, :plan]
+    line = "{sentence(draw_direction(edit rng), pick(edit rng, views))}, then turn round"
+    facing = "you are facing {pick(edit rng, Heading.all).name}"
+
+    var late = Game.new(Layout { cistern: viewer.place, start: viewer.pose })
+    _ = tell(edit late, briefing(viewer, pick(edit rng, views)))
+    var early = copy late
+    _ = tell(edit late, line)
+    if late.undecided.is_empty() { continue }
+
+    // The first two change "it", though not the "it" of the direction.
+    aside: Text = pick(edit rng, ["do you see the nearest ladder", "where is Bob", "help", "9"])
+    Log.line("from {viewer.pose}: {line}; {aside}; {facing}")
+    _ = tell(edit late, aside)
+
+    // She only remarks on a change of sides the first time that she hears the direction.
+    remark = " You've changed sides on me. I won't take it for granted next time."
+    expect tell(edit late, facing) == tell(edit early, "{facing}. {line}").replace(remark, "")
+    expect tell(edit late, "1") == tell(edit early, "1")
+    expect (late.walker.pose, late.walker.gauge) == (early.walker.pose, early.walker.gauge)
   }
 }

@@ -228,3 +228,34 @@ test "if her facing settles her question, she carries out the whole line, at no 
     .contains("and keep track as I turn. I've turned to my left. I went 2 paces straight on.")
   expect (call.walker.pose, call.walker.gauge) == (pose(0, 6, :west), 6)
 }
+
+test "\"it\" in a waiting direction means what it did, though they've spoken of another since" {
+  var call = game_at(pose(6, 6, :north), [(5, 5, :pillar(:ladder)), (7, 9, :rubble)])
+  _ = tell(edit call, "do you see the ladder? go left of it")
+  _ = tell(edit call, "do you see the rubble?")
+  _ = tell(edit call, "you are facing north")
+  expect call.walker.pose.spot == Spot { x: 4, y: 5 }
+}
+
+test "she takes a waiting direction afresh with the habit that half an answer has taught her" {
+  var call = game_at(pose(10, 5, :south))
+  for line in ["go to the second pillar on the left", "yours"] { _ = tell(edit call, line) }
+  reply = tell(edit call, "you are facing south")
+  expect reply.count("the spot") == 2 and not reply.contains("on the plan")
+  expect (call.walker.pose, call.walker.gauge) == (pose(10, 5, :south), 2)
+}
+
+test "a line that gives her facing drops her question only if it has a new direction too" {
+  (more, end) = each(("look", pose(2, 4, :west)), ("turn round", pose(4, 4, :south)))
+  var call = game_at(pose(4, 4, :north))
+  _ = tell(edit call, "turn left, then go 2")
+  _ = tell(edit call, "you are facing north, {more}")
+  expect call.undecided.is_empty() and call.walker.pose == end
+}
+
+test "once her question is closed, her facing doesn't bring the direction back" {
+  var call = game_at(pose(4, 4, :south))
+  for line in ["go left 1", each("yours", "mine", "wait")] { _ = tell(edit call, line) }
+  expect tell(edit call, "you are facing north")
+    == "Imrie: If you say so. I'll call this way north, and keep track as I turn."
+}
