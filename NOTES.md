@@ -3,8 +3,8 @@
 ## Open questions
 - Should a comma also join a distance to a way that comes after it? Today "go 3 paces, to your left"
   is two walks, like "go 2, left".
-- Should "you are facing west" leave her question open? Today it drops the question and the rest of
-  its line, even though one of her options asked for just that.
+- Should her facing also bring back a direction that she has refused for want of it? Today "go west"
+  gets "Which way am I facing?", which offers no options, and has to be typed again afterward.
 - Should "go back as far as you can" be a straight walk? Today it retraces all of her steps.
 - Should she ask which is meant when she'll refuse every option? Today "call the pillar Bob" among
   bare pillars costs 2 cm for the answer, and then she won't name a bare pillar.
@@ -13,7 +13,8 @@
 
 ## Rules that must always hold
 1. Everything she reports is true from where she stands, and within reach of her lamp.
-2. When a direction fits two places equally well, she asks which is meant, and stays put.
+2. When a direction fits two places equally well, she asks which is meant, and stays put, also after
+   she's told her facing.
 3. Told to retrace her steps, she reverses them exactly, unless water now blocks the way.
 4. She never walks through anything solid, or from dry floor into water.
 5. The water only rises: an aisle that has closed stays closed.
@@ -61,6 +62,9 @@
 - She does none of a line unless she can parse all of it, and drops the rest of it if she's stopped.
   A new direction drops her open question. Looking, the plan and help don't. After an answer that
   leaves her still asking, she drops the rest of the answer's line, and says so.
+- A line that only gives her facing, with or without a look, the plan or help, keeps her question
+  and the rest of its line. At no cost, she takes the waiting direction afresh with her present
+  habits, and "it" in it means what it did. She then asks again, or carries on.
 - "Ahead 1" or "ahead one pace" is a new direction even while she's asking. "The one ahead" is an
   answer, and so is a landmark alone, such as "the ladder on your left".
 - "Retrace" and "go back" alone undo her last walk. "Go back 3" is a new walk, straight behind her.

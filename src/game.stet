@@ -16,7 +16,6 @@ import ./scene { CommonGround, Scene }
 import ./sight
 import ./speech
 import ./walker { Gait, Walker }
-import ./words { Bearing }
 
 // In centimetres of water.
 const cost_of_waiting = 5
@@ -24,12 +23,15 @@ const cost_of_a_question = 2
 
 pub type Ending = rescued | cut_off | hung_up
 
+// A direction as the player gave it. `topic` is what "it" was then.
+data Request { direction: Direction, stated: View?, topic: Spot? }
+
 pub type Game {
   pub readonly cistern: Cistern,
   pub readonly walker: Walker,
   pub readonly ending: Ending? = none,
   pub readonly undecided: List<Reading> = [],  // What she's asking the player to choose among.
-  last_bearings: List<Bearing> = [],  // Those in the last direction, which an answer may repeat.
+  last_request: Request? = none,               // If she has a question, it's about this.
   ground: CommonGround = CommonGround {},
   habit: Conventions = Conventions {},
   agenda: List<Order> = [],  // What's left of the player's line, last first.
@@ -93,9 +95,15 @@ fn Game.hear(edit self, line: Str) {
     return @say(@puzzlement(problem))
   }
 
-  // Consulting the desk or her eyes leaves her question open. Anything else but an answer drops it.
-  if heard.all(order => order is :look(_) | :plan | :help) {
+  // Consulting the desk or her eyes leaves her question open, and her facing may settle it.
+  // Anything else but an answer drops it.
+  if heard.all(order => order is :look(_) | :plan | :help | :orient(_)) {
     for order in heard { @obey(order) }
+
+    if not @undecided.is_empty() and heard.any(order => order is :orient(_)) {
+      @undecided.clear()
+      @direct(@in_question())
+    }
   } else if heard[0] is :answer(_) {
     held_up = copy @agenda
     @agenda = heard[1..].reversed() + held_up
@@ -112,6 +120,8 @@ fn Game.hear(edit self, line: Str) {
   }
 }
 
+fn Game.in_question(self) -> Request { @last_request else panic("only a direction makes her ask") }
+
 fn Game.puzzlement(self, problem: NotUnderstood) -> Text {
   :muddled(strange) = problem
     else return "Say it like \"call the ladder Jacob\", with a word that we don't already use."
@@ -123,15 +133,16 @@ fn Game.puzzlement(self, problem: NotUnderstood) -> Text {
 
 fn Game.obey(edit self, order: Order) {
   // An open question holds up the rest of the line, and the order that raised it hasn't moved her.
-  proved require @undecided.is_empty() or order is :answer(_) | :look(_) | :plan | :help
+  proved require @undecided.is_empty()
+    or order is :answer(_) | :look(_) | :plan | :help | :orient(_)
 
   claim if not @undecided.is_empty() { @walker.pose == (old @walker).pose }
-  claim if order is :look(_) | :plan | :help {
+  claim if order is :look(_) | :plan | :help | :orient(_) {
     identical(@walker, old @walker) and @undecided == old @undecided
   }
 
   match order {
-    :direct(direction, stated) => @direct(direction, stated)
+    :direct(direction, stated) => @direct(Request { direction, stated, topic: @ground.topic })
     :answer(answer) => @take_answer(answer)
     :agree(view) => {
       @habit.view = view
@@ -168,7 +179,9 @@ fn Game.bring_up(edit self, landmark: Landmark, stated: View?) {
   @ground.topic = if choice.shared_anchors(best) is [only] { only } else { none }
 }
 
-fn Game.direct(edit self, direction: Direction, stated: View?) {
+fn Game.direct(edit self, request: Request) {
+  Request { direction, stated, topic } = request
+
   // Until she acts on it, a direction that follows on from "it" has to mean the same if it's
   // repeated.
   match direction.landmarks() {
@@ -186,12 +199,13 @@ fn Game.direct(edit self, direction: Direction, stated: View?) {
     @say("You've changed sides on me. I won't take it for granted next time.")
   }
 
-  readings = interpret.readings(@scene(), direction, stated)
+  around = Scene.new(@cistern, @walker, CommonGround { ..@ground, topic })
+  readings = interpret.readings(around, direction, stated)
   if choice.assumption(readings, @habit) is some(assumed) {
     @say("I take it that's {question.spell_out(assumed)}.")
   }
 
-  @last_bearings = direction.bearings()
+  @last_request = request
   @weigh(readings)
 }
 
@@ -243,7 +257,8 @@ fn Game.act(edit self, agreeing: [Reading]) {
 }
 
 fn Game.take_answer(edit self, answer: Answer) {
-  kept = question.narrow(@scene(), @undecided, @last_bearings, answer, @habit)
+  bearings = @in_question().direction.bearings()
+  kept = question.narrow(@scene(), @undecided, bearings, answer, @habit)
   if kept.size == 0 or kept.size == @undecided.size {
     return @say("That doesn't settle it. You could give me the number.")
   }
