@@ -1,5 +1,5 @@
 import ./cistern { Tile }
-import ./fixtures { game_at, pose, tell }
+import ./fixtures { cistern_7_after, game_at, pose, tell }
 import ./game { Game }
 
 const red_ring = Tile.pillar(:paint(:red, :ring))
@@ -68,4 +68,14 @@ test "\"it\" isn't an earlier landmark just because she couldn't find the last" 
   var call = by_a_ring_and_a_ladder()
   _ = tell(edit call, each("go to the blue cross", "go to Jacob", "do you see any rubble?"))
   expect tell(edit call, "call it Bob") == "Imrie: I can't see anything that fits that."
+}
+
+test "she doesn't ask which is meant when she'd refuse to name either" {
+  var call = cistern_7_after("turn round, go 3")
+  expect tell(edit call, "call the pillar Bob")
+    == "Imrie: I can only name something in sight that I'd know again, like a mark or a ladder."
+  expect tell(edit call, "call the yellow ring Bob").starts_with("Imrie: Bob it is: a yellow ring")
+  expect tell(edit call, "call the blue Bob") == "Imrie: We already have something called Bob."
+  expect tell(edit call, "look").contains("- Bob (a yellow ring)")
+  expect call.undecided.is_empty() and call.walker.gauge == 9
 }
