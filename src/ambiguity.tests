@@ -365,3 +365,44 @@ test "told her facing while she's asking, she goes on as if she'd known it all a
     expect (late.walker.pose, late.walker.gauge) == (early.walker.pose, early.walker.gauge)
   }
 }
+
+// How she'd refuse to give this name, if she would.
+fn refusal(her: Listener, outcome: Outcome, name: Str) -> Text? {
+  :name(seen) = outcome else return none
+  match seen {
+    some(spot) if her.tile(spot) is not some(:pillar(:bare) | :wall) => if her.names.any(
+      (other, held) => held == name and other != spot
+    ) {
+      "We already have something called {name}."
+    } else {
+      none
+    }
+    else => "I can only name something in sight that I'd know again, like a mark or a ladder."
+  }
+}
+
+test "she asks what to name only if some option could take the name" (seed: u32) {
+  set_time_limit(120s)
+  var rng = random.new(seed)
+  for _ in 0..60 {
+    (viewer, thing) = (draw_viewer(edit rng), draw_thing(edit rng))
+    views: List<View?> = [none, :hers, :plan]
+    (name, habit): (Text, View?) = (pick(edit rng, ["Rose", "Bertie"]), pick(edit rng, views))
+    options =
+      Set.of(best_senses(viewer, :call(thing), none, habit).flat_map(sense => sense.outcomes))
+    if options.size < 2 { continue }
+
+    var call = Game.new(Layout { cistern: viewer.place, start: viewer.pose })
+    var tracker = Tracker.new(call)
+    _ = tracker.tell(edit call, briefing(viewer, habit))
+    refusals = options.keys().filter_map(option => refusal(tracker.her, option, name))
+    reply = tracker.tell(edit call, "name {phrase(thing)} as {name}")
+    Log.line("from {viewer.pose}: {phrase(thing)} as {name} {reply}")
+    expect call.walker.gauge == 0
+    if refusals.size == options.size {
+      expect refusals.any(words => reply == "Imrie: {words}")
+    } else {
+      expect Set.of(tracker.offers.map(offer => offer.outcome)) == options
+    }
+  }
+}

@@ -79,3 +79,22 @@ test "she doesn't ask which is meant when she'd refuse to name either" {
   expect tell(edit call, "look").contains("- Bob (a yellow ring)")
   expect call.undecided.is_empty() and call.walker.gauge == 9
 }
+
+test "if she'd refuse the options for different reasons, she gives the first one's" {
+  (x, first, refusal) = each(
+    (5, "1. a ladder", "We already have something called Rose."),
+    (7, "1. a bare pillar", "I can only name something"),
+  )
+  var call = game_at(pose(6, 9, :north), [(x, 9, :pillar(:ladder)), (5, 7, red_ring)])
+  expect tell(edit call, "call the red ring Rose, call the pillar Bob").contains(first)
+  reply = tell(edit call, "call the pillar Rose, then go 2")
+  expect reply.starts_with("Imrie: {refusal}") and reply.ends_with("the rest of what you said.")
+  expect (call.walker.pose, call.walker.gauge) == (pose(6, 9, :north), 0)
+}
+
+test "she doesn't ask again if half an answer leaves only what she can't name" {
+  var call = game_at(pose(6, 6, :north), [(5, 5, red_ring)])
+  expect tell(edit call, "call the pillar Bob").contains("4. a bare pillar")
+  expect tell(edit call, "the bare one").starts_with("Imrie: I can only name")
+  expect call.undecided.is_empty() and call.walker.gauge == 2
+}

@@ -259,3 +259,10 @@ test "once her question is closed, her facing doesn't bring the direction back" 
   expect tell(edit call, "you are facing north")
     == "Imrie: If you say so. I'll call this way north, and keep track as I turn."
 }
+
+test "she asks about places to go even if all of them are blocked" {
+  var call =
+    game_at(pose(6, 6, :north), [(5, 5, :pillar(:ladder)), (4, 5, :rubble), (5, 4, :rubble)])
+  expect tell(edit call, "go behind the ladder as you see it")
+    .starts_with("Imrie: Which do you mean?")
+}
