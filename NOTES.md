@@ -6,8 +6,6 @@
 - Should her facing also bring back a direction that she has refused for want of it? Today "go west"
   gets "Which way am I facing?", which offers no options, and has to be typed again afterward.
 - Should "go back as far as you can" be a straight walk? Today it retraces all of her steps.
-- Should she ask which is meant when she'll refuse every option? Today "call the pillar Bob" among
-  bare pillars costs 2 cm for the answer, and then she won't name a bare pillar.
 - Should "go past 2 pillars" take her round one that she's facing? Today it stops her, while "go
   past the second pillar" goes round. So rule 8 only speaks of aisles.
 
@@ -71,6 +69,9 @@
   Going "to the start" retraces all of her steps.
 - Only a mark, a ladder, rubble or the stairs can be named, while in sight, and only with words
   that don't already mean something. She can go to a name that's out of sight.
+- If she'd refuse every option for a name, because it can't be named or the name is taken, she gives
+  the first one's refusal at once, at no cost. An option that waits on her facing might take the
+  name, so she still asks then. She asks about places to go even if all of them are blocked.
 - The stairs are always open, whether or not anything has been named.
 - The water rises only as she walks, waits or has a question settled, by the amounts in `help`.
   Sunken aisles close at 25 cm, low ones at 50, and the rest at 100.

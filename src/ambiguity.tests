@@ -144,6 +144,21 @@ fn best_senses(viewer: Viewer, direction: Direction, stated: View?, habit: View?
   }
 }
 
+// How she'd refuse to give this name, if she would.
+fn refusal(her: Listener, outcome: Outcome, name: Str) -> Text? {
+  :name(seen) = outcome else return none
+  match seen {
+    some(spot) if her.tile(spot) is not some(:pillar(:bare) | :wall) => if her.names.any(
+      (other, held) => held == name and other != spot
+    ) {
+      "We already have something called {name}."
+    } else {
+      none
+    }
+    else => "I can only name something in sight that I'd know again, like a mark or a ladder."
+  }
+}
+
 // Whether she has done this, or has said what stops her.
 fn has_done(tracker: Tracker, reply: Str, outcome: Outcome) -> Bool {
   her = tracker.her
@@ -186,14 +201,20 @@ fn paces_toward(offer: Offer, here: Spot, way: Heading) -> Int {
   }
 }
 
-// Gives her an answer, in a copy of the call. She has to act if it leaves one of her options, and
-// otherwise to stay put and offer those that are left, or all of them again if there are none.
+// Whether there's no point in asking among these, since she can name none of them.
+fn are_unnameable(her: Listener, outcomes: [Outcome]) -> Bool {
+  not outcomes.is_empty() and outcomes.all(outcome => refusal(her, outcome, "Bertie") is not none)
+}
+
+// Gives her an answer, in a copy of the call. She has to act if it leaves one of her options, or
+// only ones that she can't name. Otherwise she has to stay put and offer those that are left, or
+// all of them again if there are none.
 fn check_answer(call: Game, tracker: Tracker, answer: Str, left: [Offer]) {
   var answered = copy call, follower = copy tracker
   account = follower.tell(edit answered, answer, is_answer: true)
   Log.line("{answer}: {account}")
-  if left is [offer] {
-    expect follower.offers.is_empty() and has_done(follower, account, offer.outcome)
+  if left.size == 1 or are_unnameable(tracker.her, left.map(offer => offer.outcome)) {
+    expect follower.offers.is_empty() and has_done(follower, account, left[0].outcome)
   } else {
     still_open = if left.is_empty() { tracker.offers[..] } else { left }
     expect answered.walker.pose == call.walker.pose
@@ -252,6 +273,8 @@ fn try_a_direction(edit rng: Rng) -> Int {
 
   if senses.is_empty() {
     expect is_still and reply.ends_with("I can't see anything that fits that.")
+  } else if are_unnameable(tracker.her, senses.flat_map(sense => sense.outcomes)) {
+    expect is_still and tracker.offers.is_empty() and reply.contains("I can only name")
   } else if tracker.offers.is_empty() {
     expect senses[0].outcomes.any(outcome => {
       senses.all(sense => sense.outcomes.has(outcome)) and has_done(tracker, reply, outcome)
@@ -363,21 +386,6 @@ test "told her facing while she's asking, she goes on as if she'd known it all a
     expect tell(edit late, facing) == tell(edit early, "{facing}. {line}").replace(remark, "")
     expect tell(edit late, "1") == tell(edit early, "1")
     expect (late.walker.pose, late.walker.gauge) == (early.walker.pose, early.walker.gauge)
-  }
-}
-
-// How she'd refuse to give this name, if she would.
-fn refusal(her: Listener, outcome: Outcome, name: Str) -> Text? {
-  :name(seen) = outcome else return none
-  match seen {
-    some(spot) if her.tile(spot) is not some(:pillar(:bare) | :wall) => if her.names.any(
-      (other, held) => held == name and other != spot
-    ) {
-      "We already have something called {name}."
-    } else {
-      none
-    }
-    else => "I can only name something in sight that I'd know again, like a mark or a ladder."
   }
 }
 

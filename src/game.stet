@@ -1,6 +1,6 @@
 // One telephone call: it takes the player's lines, and gives back what's said in reply.
 import ./briefing
-import ./choice { Conventions, Reading }
+import ./choice { Conventions, Meaning, Reading }
 import ./cistern { Cistern, Level, Tile, is_crossing }
 import ./geometry { Heading, Spot, View }
 import ./interpret
@@ -209,43 +209,66 @@ fn Game.direct(edit self, request: Request) {
   @weigh(readings)
 }
 
-// Acts if the best readings all come to the same thing, and otherwise asks.
+spec fn Game.refuses_the_best(self, readings: [Reading]) -> Bool {
+  every reading in readings {
+    if choice.fits_best(reading, readings, @habit) { @refuses_name(reading.meaning) }
+  }
+}
+
+// Acts if the best readings all come to the same thing, and otherwise asks. But she doesn't ask
+// what to name if she'd refuse whatever the answer.
 fn Game.weigh(edit self, readings: [Reading]) {
+  spec is_futile = (old self).refuses_the_best(readings)
+  spec asks = choice.is_tie(readings, old @habit) and not is_futile
+
   claim every one in readings {
     every other in readings {
       if one.meaning != other.meaning
           and choice.fits_best(one, readings, old @habit)
           and choice.fits_best(other, readings, old @habit) {
-        @undecided.has(one) and @undecided.has(other) and identical(@walker, old @walker)
+        if one.meaning is not :call(_, _) or not is_futile {
+          @undecided.has(one) and @undecided.has(other)
+        }
       }
     }
   }
 
-  // She asks only then, and only about the best readings. Otherwise she acts on them.
-  claim if choice.is_tie(readings, old @habit) {
+  // Whether she asks or refuses, she stays put, and the water doesn't rise.
+  claim if choice.is_tie(readings, old @habit) { identical(@walker, old @walker) }
+
+  // She asks at no other time, and only about the best readings. Otherwise she acts on them.
+  claim if asks {
     choice.are_best(@undecided, readings, old @habit)
   } else {
     @undecided == old @undecided
   }
 
-  claim (Game.act called) == (readings.size > 0 and not choice.is_tie(readings, old @habit))
-  claim before Game.act(_, agreeing) { choice.are_best(agreeing, readings, old @habit) }
+  claim (Game.act called) == (readings.size > 0 and not asks)
+  claim before Game.act(_, chosen) { choice.are_best(chosen, readings, old @habit) }
 
   best = choice.best_readings(readings, @habit)
-  match choice.meanings(best).size {
+  options = choice.meanings(best).size
+  prove (options > 1) == choice.is_tie(readings, @habit)
+  prove best.all(reading => @refuses_name(reading.meaning)) == is_futile
+
+  match options {
     0 => @balk("I can't see anything that fits that.")
     1 => @act(best)
+    _ if best.all(reading => @refuses_name(reading.meaning)) => @act(best)
     else => @undecided = best
   }
 }
 
-fn Game.act(edit self, agreeing: [Reading]) {
-  anchors = choice.all_anchors(agreeing)
+// The readings all mean the same, or else she'll refuse them all, so the first stands for the rest.
+fn Game.act(edit self, readings: [Reading]) {
+  claim if readings[0].meaning is :call(_, _) { identical(@walker, old @walker) }
+
+  anchors = choice.all_anchors(readings)
   if not anchors.is_empty() {
     @ground.topic = if anchors is [only] { only } else { none }
   }
 
-  match agreeing[0].meaning {
+  match readings[0].meaning {
     :turn(heading) => @turn(heading)
     :march(heading, distance) => @walk(@straight_route(heading, distance), :groping)
     :reach(spot) => @make_for(spot, anchors)
@@ -364,7 +387,21 @@ fn gait_toward(around: Scene, anchors: [Spot]) -> Gait {
   if anchors.any(anchor => around.lit(anchor) is not none) { :steady } else { :groping }
 }
 
-fn Game.christen(edit self, seen: Spot?, name: Str) {
+// Whether it would name what can't be named, or give a name that another landmark has.
+fn Game.refuses_name(self, meaning: Meaning) -> Bool {
+  :call(seen, name) = meaning else return false
+  spot = seen else return true
+  not @tile(spot).is_landmark() or (@ground.names.spot_of(name) is some(holder) and holder != spot)
+}
+
+fn Game.christen(edit self, seen: Spot?, name: Text) {
+  // `refuses_name` foretells what she does here.
+  claim if (old self).refuses_name(:call(seen, name)) {
+    identical(@ground.names, old @ground.names)
+  } else {
+    seen is not none and @ground.names.spot_of(name) == seen
+  }
+
   spot = match seen {
     some(spot) if @tile(spot).is_landmark() => spot
     else => return @balk(

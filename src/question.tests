@@ -111,10 +111,11 @@ test "\"the left one\" settles a question only if they agree whose left it is" {
 }
 
 test "an answer doesn't make her forget a habit that it says nothing of" {
-  var call = game_at(pose(10, 5, :south))
+  var call = game_at(pose(10, 5, :south), [(11, 9, :pillar(:ladder))])
   _ = tell(edit call, "you are facing south, go to the second pillar on the left")
   for answer in each(["yours", "along"], ["along", "yours"]) { _ = tell(edit call, answer) }
-  for line in ["call the pillar Bob", "1"] { _ = tell(edit call, line) }  // This teaches neither.
+  expect tell(edit call, "call the pillar Bob").contains("Which do you mean?")
+  _ = tell(edit call, "1")  // This teaches neither.
   expect tell(edit call, "go behind the second pillar on the left")
     .contains("I take it that's as I see it, counting along the aisle.")
 }
