@@ -1,5 +1,5 @@
 import ./cistern { Tile }
-import ./fixtures { game_at, pose, tell }
+import ./fixtures { cistern_7_after, game_at, pose, tell }
 import ./game { Game }
 
 const ladder = Tile.pillar(:ladder)
@@ -139,4 +139,30 @@ test "\"the next pillar\" is the way that she faces, however the other one is co
   var call = game_at(pose(10, 5, :north))
   _ = tell(edit call, "go between the next pillar on your left and the first pillar on your left")
   expect call.walker.pose.spot == Spot { x: 9, y: 4 }
+}
+
+test "a pace costs 2 cm if she can see either landmark of a \"between\", and 3 if neither" {
+  (one, other, rise) = each(
+    ("first", "second", 2),
+    ("first", "fourth", 2),
+    ("fourth", "first", 2),
+    ("third", "fourth", 3),
+  )
+  var call = game_at(pose(4, 12, :north))
+  _ = tell(
+    edit call,
+    "go between the {one} pillar on your left and the {other} pillar on your left",
+  )
+  paces = call.walker.trail.size
+  expect paces > 0 and call.walker.gauge == rise * paces
+}
+
+test "a \"between\" with one pillar in the dark costs 2 cm a pace after a question too" {
+  var call = cistern_7_after("turn round, go 4")
+  expect tell(
+    edit call,
+    "go between the first pillar on your left and the fifth pillar on your left",
+  ).contains("and by one that's beyond my lamp) 2. ")
+  _ = tell(edit call, "1")
+  expect (call.walker.pose, call.walker.gauge) == (pose(10, 5, :north), 12 + 2 + 5 * 2)
 }
