@@ -98,3 +98,26 @@ test "she doesn't ask again if half an answer leaves only what she can't name" {
   expect tell(edit call, "the bare one").starts_with("Imrie: I can only name")
   expect call.undecided.is_empty() and call.walker.gauge == 2
 }
+
+test "\"it\" isn't the last thing named after a \"between\" that she couldn't follow" {
+  var call = cistern_7_after("turn round, go 3, call the yellow ring Sunny")
+  for line in ["go between the ladder and the blue cross", "call it Bob"] {
+    expect tell(edit call, line) == "Imrie: I can't see anything that fits that."
+  }
+
+  expect tell(edit call, "look").contains("- Sunny (a yellow ring)")
+}
+
+test "\"it\" is nothing after two landmarks, whether she goes, asks or refuses" {
+  (pair, response) = each(
+    ("Rose and the ladder", "I went"),
+    ("the ladder and the pillar", "Which do you mean?"),
+    ("the ladder and the blue cross", "I can't see"),
+    ("the two ladders", "I can't see"),
+    ("Rose and Jacob", "We haven't called"),
+    ("the ladder and the north wall", "Which way am I facing?"),
+  )
+  var call = by_a_ring_and_a_ladder()
+  expect tell(edit call, "go between {pair}").contains(response)
+  expect tell(edit call, "call it Bob") == "Imrie: I can't see anything that fits that."
+}
