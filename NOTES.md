@@ -5,9 +5,8 @@
   is two walks, like "go 2, left".
 - Should her facing also bring back a direction that she has refused for want of it? Today "go west"
   gets "Which way am I facing?", which offers no options, and has to be typed again afterward.
-- Should "go back as far as you can" be a straight walk? Today it retraces all of her steps.
-- Should "go past 2 pillars" take her round one that she's facing? Today it stops her, while "go
-  past the second pillar" goes round. So rule 8 only speaks of aisles.
+- Should "it" be nothing after a "between it and the ladder" that she can't follow? Today it stays
+  as it was, as after any direction with "it" in it, so that the direction can be repeated.
 
 ## Rules that must always hold
 1. Everything she reports is true from where she stands, and within reach of her lamp.
@@ -44,8 +43,8 @@
 - "Go to the ladder" is one place, and she takes the side of it that she comes to first.
 - "The pillar" is the nearest one, but "the red ring" is any that's in sight.
 - "It" is the landmark that they last spoke of, even in "do you see the ladder?". It's nothing if
-  that fitted none or several, or if a direction went by two at once. A direction that has "it" or
-  "the next" in it only changes "it" once she acts.
+  that fitted none or several, or if a direction went by two at once, even one that she couldn't
+  follow. A direction that has "it" or "the next" in it only changes "it" once she acts.
 - She refuses a landmark that's placed by another, such as "the second pillar from the ladder".
 - A way with no distance, a comma, and a distance with no way or verb are one direction, as in "go
   ahead, 3 paces" or "retrace your steps, 2 paces". "Keep going" and "step back" count as ways. "Go
@@ -74,7 +73,8 @@
   name, so she still asks then. She asks about places to go even if all of them are blocked.
 - The stairs are always open, whether or not anything has been named.
 - The water rises only as she walks, waits or has a question settled, by the amounts in `help`.
-  Sunken aisles close at 25 cm, low ones at 50, and the rest at 100.
+  Either landmark of a "between" earns the lower rate, by having a name or being in sight. Sunken
+  aisles close at 25 cm, low ones at 50, and the rest at 100.
 - If an aisle closes round her, she scrambles to the nearest dry floor at no cost, and says how.
 - The game is lost as soon as no way to the stairs is left. The end of the input hangs up. Every
   ending shows her track, and exits with 0.

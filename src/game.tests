@@ -205,3 +205,22 @@ test "after a comma, a distance is a walk of its own only if it has a way of its
 
   expect (call.walker.pose, call.walker.gauge) == (pose(4, 0, :north), 36)
 }
+
+test "\"back\" as far as she can retraces everything, and \"backward\" is a straight walk" {
+  (way, end) = each(("back", pose(4, 8, :north)), ("backward", pose(0, 6, :west)))
+  var call = game_at(pose(4, 8, :north))
+  _ = tell(edit call, "go 2, go 2 to your right, go {way}{each("", ",")} as far as you can")
+  expect call.walker.pose == end
+}
+
+test "a pillar in front of her stops a walk past 2 pillars" {
+  var call = game_at(pose(5, 8, :north))
+  expect tell(edit call, "go past 2 pillars")
+    == "Imrie: I can't go on: there's a bare pillar ahead."
+}
+
+test "\"right\" alone is a way, and not agreement" {
+  var call = game_at(pose(4, 8, :north))
+  _ = tell(edit call, "yours. Right, go 1")
+  expect call.walker.pose == pose(7, 8, :east)
+}
