@@ -49,7 +49,8 @@
 - A way with no distance, a comma, and a distance with no way or verb are one direction, as in "go
   ahead, 3 paces" or "retrace your steps, 2 paces". "Keep going" and "step back" count as ways. "Go
   left, 3 ahead", "turn left, 3 paces" and "go 2, 3 paces" are two, as is anything with "then" or
-  "and" between. Idioms reach across such a comma, so "go up, to the wall" is "go to the wall".
+  "and" between. She hears just what she would with no comma, so "go up, to the wall" is "go to the
+  wall", and "retrace, 2 pillars" is refused.
 - "A step" and "a pace" always mean "one step", so "take a step toward the ladder" is refused.
   "Step" as a verb counts nothing before a place, so "step toward the ladder" goes all the way.
 - A walk "to the wall" is stopped by anything else. One "as far as you can" just ends there.

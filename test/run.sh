@@ -32,6 +32,9 @@ repeat() { yes "$1" | head -n "$2" | tr -d '\n'; }
 {
   repeat 'turn round, ' 20000; echo
   printf 'go to the ladder'; repeat ', left' 100000; echo
+  repeat 'retrace, 2 paces, ' 20000; echo
+  printf 'retrace'; repeat ',' 100000; echo ' 2'
+  repeat 'you are facing west, ' 20000; echo
   repeat 'x' 1000000; echo
   printf 'call the blue cross \033[2J\377\n'
 } | "$PROGRAM" --cistern 7 > out
