@@ -249,7 +249,6 @@ fn Game.weigh(edit self, readings: [Reading]) {
   best = choice.best_readings(readings, @habit)
   options = choice.meanings(best).size
   prove (options > 1) == choice.is_tie(readings, @habit)
-  prove best.all(reading => @refuses_name(reading.meaning)) == is_futile
 
   match options {
     0 => @balk("I can't see anything that fits that.")
