@@ -377,7 +377,9 @@ test "told her facing while she's asking, she goes on as if she'd known it all a
     if late.undecided.is_empty() { continue }
 
     // The first two change "it", though not the "it" of the direction.
-    aside: Text = pick(edit rng, ["do you see the nearest ladder", "where is Bob", "help", "9"])
+    no_option = "{late.undecided.size + 1}"
+    aside: Text =
+      pick(edit rng, ["do you see the nearest ladder", "where is Bob", "help", no_option])
     Log.line("from {viewer.pose}: {line}; {aside}; {facing}")
     _ = tell(edit late, aside)
 
