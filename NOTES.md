@@ -1,17 +1,16 @@
 # Notes
 
 ## Open questions
-- Should a comma also join a distance to a way that comes after it? Today "go 3 paces, to your left"
-  is two walks, like "go 2, left".
-- Should her facing also bring back a direction that she has refused for want of it? Today "go west"
-  gets "Which way am I facing?", which offers no options, and has to be typed again afterward.
-- Should "it" be nothing after a "between it and the ladder" that she can't follow? Today it stays
-  as it was, as after any direction with "it" in it, so that the direction can be repeated.
+- Should "go left, until you reach the ladder" be one direction? "Until you reach" stays as it was,
+  so with the comma it's two, like "go left, to the ladder".
+- Should "turn left at the wall" just turn her if she's at the wall already? Today "go ahead to the
+  wall" is stopped there, so she drops the turn.
+- Should "until you see it" cost 1 cm a pace if "it" has a name, as "go to it" does? Today it's 2.
 
 ## Rules that must always hold
 1. Everything she reports is true from where she stands, and within reach of her lamp.
-2. When a direction fits two places equally well, she asks which is meant, and stays put, also after
-   she's told her facing.
+2. When a direction fits two places or facings equally well, she asks which is meant before she
+   takes a pace, and stays put, also after she's told her facing.
 3. Told to retrace her steps, she reverses them exactly, unless water now blocks the way.
 4. She never walks through anything solid, or from dry floor into water.
 5. The water only rises: an aisle that has closed stays closed.
@@ -21,12 +20,16 @@
 8. Along an open aisle, "go past N pillars" and "go past the Nth pillar" end at the same spot.
 9. A comma between a way and the distance after it never changes where she goes, unless the way is
    an answer to her question.
+10. Unless something stops her sooner, an "until" ends at the first spot where it comes true, and
+    never beyond it.
+11. Nothing that she says, refuses or charges gives away what her lamp hasn't reached.
 
 ## Other rules that a player would notice
 - From her side, "behind" is a thing's far side and "next" is the way that she faces. From the
   player's, left is west, behind is north and next is east. "Ahead" is hers unless the player says.
 - She believes what she's told of her facing, even if it's wrong, and takes the compass and the
-  player's side from that. She never reports by the compass.
+  player's side from that. She never reports by the compass. A direction that she has refused for
+  want of her facing has to be typed again.
 - One "your" or "my" covers the whole direction. An answer, or "yours" or "mine" alone, becomes her
   habit, and she says when she leans on it. Spelling out the other side makes her drop the habit.
 - As an answer, "your left" says whose left was meant if the direction had a plain "left" in it.
@@ -44,13 +47,17 @@
 - "The pillar" is the nearest one, but "the red ring" is any that's in sight.
 - "It" is the landmark that they last spoke of, even in "do you see the ladder?". It's nothing if
   that fitted none or several, or if a direction went by two at once, even one that she couldn't
-  follow. A direction that has "it" or "the next" in it only changes "it" once she acts.
+  follow. A direction that has "it" or "the next" in it only changes "it" once she acts, so a
+  "between it and the ladder" that she can't follow leaves "it" as it was.
 - She refuses a landmark that's placed by another, such as "the second pillar from the ladder".
 - A way with no distance, a comma, and a distance with no way or verb are one direction, as in "go
   ahead, 3 paces" or "retrace your steps, 2 paces". "Keep going" and "step back" count as ways. "Go
   left, 3 ahead", "turn left, 3 paces" and "go 2, 3 paces" are two, as is anything with "then" or
   "and" between. She hears just what she would with no comma, so "go up, to the wall" is "go to the
   wall", and "retrace, 2 pillars" is refused.
+- A distance with no way, a comma, and a way with no verb or distance are one direction too, heard
+  as with no comma. But a way goes with a distance that follows it, so "go 3, left, 2" is 3 ahead
+  and 2 left. While she's asking, the "2" of "2, left" is an answer.
 - "A step" and "a pace" always mean "one step", so "take a step toward the ladder" is refused.
   "Step" as a verb counts nothing before a place, so "step toward the ladder" goes all the way.
 - A walk "to the wall" is stopped by anything else. One "as far as you can" just ends there.
@@ -79,3 +86,34 @@
 - If an aisle closes round her, she scrambles to the nearest dry floor at no cost, and says how.
 - The game is lost as soon as no way to the stairs is left. The end of the input hangs up. Every
   ending shows her track, and exits with 0.
+
+### Until
+- "Until you see X" and "until you're level with X" are distances. X is a mark, a ladder, rubble or
+  the stairs, in sight or not, and perhaps on a left or a right. Or it's a name or "it", with no
+  side. She refuses anything else, such as "a pillar" or "the second ladder". "Level" is straight
+  out to either side of her, within her lamp.
+- She walks straight, even for "go back until". A landmark doesn't count if it's already true of
+  that one as she sets off, facing that way. She announces each that stopped her, as in her reports.
+  "It" is then that landmark, or nothing if there were several or none.
+- Her left is her left as she walks. The player's is west, and "my" covers the way too, so "go ahead
+  until you see a ladder on my left" goes north. A left or right after X is X's, even after a comma
+  in "go until you see a ladder, to your left". In "go until you see a ladder, north", it's the way.
+- "Retrace your steps until" treads back across walks. She judges each spot facing as she did then,
+  and the first as she stands now. If it never comes true, she retraces them all and says so.
+- If going that way could never make it true of a name or "it", obstacles aside, she says "I can't
+  steer by that from here", at no cost. She still asks whose left is meant, unless she'd refuse both.
+- "Until you reach X" (or "get to" or "hit") is "go to X". Where nothing fits that, it's "until
+  you're level with X" if that takes such an X, and for "the wall" it's "ahead to the wall".
+
+### Turning by a landmark
+- "Turn left before X", "after X" and "at X" take any landmark that "go to X" does, at the same cost.
+  "Go left at X" and "at X, turn left" mean the same, and so with "before" and "after". She walks
+  straight to the last crossing before X or the first after it, and turns unless she was stopped,
+  had to scramble or the game is over.
+- "At" is the crossing abreast of X, however far to the side X is. If there's none, it fits both
+  before and after. A reading doesn't fit if its crossing is behind her, or beyond a wall that she
+  has seen. If that leaves none, she can't steer by it.
+- "Before" and "after" are answers, and never become a habit. They leave open whose left was meant.
+  "Nearer" compares the crossings, and "west" picks the options that turn that way.
+- "Turn left at the wall" is "go ahead to the wall, then turn left", so she asks whose left only
+  once she's there.
