@@ -54,7 +54,7 @@ pub fn parse(line: Str, is_asked: Bool = false) -> List<Order> {
   var heard = words.read(line), orders = List<Order>()
 
   // It's read again without these, since one may split an idiom, as in "go back, to the end".
-  pauses = commas_before_distances(heard, is_asked)
+  pauses = commas_within_walks(heard, is_asked)
   if not pauses.is_empty() { heard = words.read(words.without_commas(line, pauses)) }
 
   for clause in clauses(heard) {
@@ -75,8 +75,9 @@ fn complaint(clause: [Word]) -> NotUnderstood {
   :muddled(strange: runs.filter_map(run => phrases.parse_name(run)))
 }
 
-// The positions of the commas that part a way from its distance, as in "go ahead, 3 paces".
-fn commas_before_distances(line: [Word], is_asked: Bool) -> Set<Int> {
+// The positions of the commas that part a way from its distance, as in "go ahead, 3 paces" and "go
+// 3 paces, to your left".
+fn commas_within_walks(line: [Word], is_asked: Bool) -> Set<Int> {
   var positions = Set<Int>(), at = 0, may_answer = is_asked
   while at < line.size {
     (clause, used) = first_clause(line[at..])
@@ -85,23 +86,40 @@ fn commas_before_distances(line: [Word], is_asked: Bool) -> Set<Int> {
 
     is_answer = may_answer and parse_answer(clause) is not none
     may_answer = false
-    if is_answer or not is_only_a_way(clause) { continue }
+    if is_answer { continue }
 
-    // There are several if only filler parts them, as in "go ahead, please, 3 paces".
-    var commas = List<Int>(), after = at - 1
-    while line.get(after) is some(:comma(some(position))) {
-      commas.push(position)
-      after += 1
+    next = sequel(line, at) else continue
+    is_one_walk = if is_only_a_way(clause) {
+      is_only_a_distance(next.clause)
+    } else {
+      lacks_a_way(clause)
+        and is_a_bare_way(next.clause)
+        and not (sequel(line, next.end) is some(third) and is_only_a_distance(third.clause))
     }
 
-    (next, length) = first_clause(line[after..], may_have_landmark: false)
-    if not commas.is_empty() and is_only_a_distance(next) {
-      positions.extend(commas)
-      at = after + length
+    if is_one_walk {
+      positions.extend(next.commas)
+      at = next.end
     }
   }
 
   positions
+}
+
+// There are several commas before it if only filler parts them, as in "go ahead, please, 3 paces".
+data Sequel { commas: List<Int>, clause: List<Word>, end: Int }
+
+// The clause after the one that ends at `end`, if commas part them.
+fn sequel(line: [Word], end: Int) -> Sequel? {
+  var commas = List<Int>(), start = end - 1
+  while line.get(start) is some(:comma(some(position))) {
+    commas.push(position)
+    start += 1
+  }
+
+  if commas.is_empty() { return none }
+  (clause, length) = first_clause(line[start..], may_have_landmark: false)
+  Sequel { commas, clause, end: start + length }
 }
 
 // A "step" that comes first is a verb, as in "step left", and doesn't say how far.
@@ -120,6 +138,18 @@ fn is_only_a_distance(clause: [Word]) -> Bool {
   says_how_far(clause)
     and clause is not [:pace, ..]
     and parse_march([Word.back] + clause.filter(word => word is not :whose(_))) is not none
+}
+
+// As in "go 3 paces". With no way before it, "the wall" is a place.
+fn lacks_a_way(clause: [Word]) -> Bool {
+  rest = if clause is [:verb(:go) | :pace, ..] { clause[1..] } else { clause }
+  is_only_a_distance(rest) and not rest.has(:kind(:wall))
+}
+
+// A way with no verb or distance, as in "to your left".
+fn is_a_bare_way(clause: [Word]) -> Bool {
+  phrase = clause.filter(word => word is not :whose(_))
+  phrase is not [] | [:pace, ..] and not says_how_far(phrase) and parse_march(phrase) is not none
 }
 
 fn clauses(line: [Word]) -> List<List<Word>> {

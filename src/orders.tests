@@ -242,3 +242,46 @@ test "while she's asking, a way before a comma is an answer if it can be one" {
   expect parse("go left, 3 paces", is_asked: true) == parse("go left 3 paces")
   expect parse("yours, left, 3", is_asked: true) == [Order.answer(:view(:hers)), order("left 3")]
 }
+
+test "a comma between a distance and a way with no verb changes nothing" {
+  distance = each(
+    "go 3 paces",
+    "go 2",
+    "go one",
+    "2 paces",
+    "step 3",
+    "take a step",
+    "walk past two pillars",
+    "go to the next crossing",
+    "go as far as you can",
+  )
+  way = each("to your left", "left", "north", "back", "straight on", "right, as I see it")
+  (before, after) = each(("", ""), ("turn round, ", ", go 2"), ("go east, 2, ", ", 2 ahead"))
+  (pause, is_asked) = (each(", ", ", please, "), each(false, true))
+  expect parse("{before}{distance}{pause}{way}{after}", is_asked)
+    == parse("{before}{distance} {way}{after}", is_asked)
+  expect order("{distance}{pause}{way}") is :direct(:march(_, _), _)
+}
+
+test "a distance doesn't take a way that has a verb or a distance, or a second way" {
+  (first, link, second) = each(
+    ("go 3", ",", "go left"),
+    ("go 3", ",", "step left"),
+    ("go 3", ",", "turn left"),
+    ("go 3", ",", "retrace"),
+    ("go 3", ",", "left 2"),
+    ("go 3", ",", "left, 2"),
+    ("go 3", ",", "to your left, please, to the wall"),
+    ("go 3", ",", "left of the ladder"),
+    ("go 3", " and", "left"),
+    ("go 3", ", then", "left"),
+    ("go ahead 3", ",", "left"),
+    ("go ahead, 3", ",", "left"),
+    ("go 3, left", ",", "right"),
+    ("retrace 2", ",", "left"),
+    ("go to the wall", ",", "back"),
+  )
+  expect parse("{first}{link} {second}") == [order(first), order(second)]
+}
+
+expect parse("2, left", is_asked: true) == [Order.answer(:option(2)), order("left")]
