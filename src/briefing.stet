@@ -13,6 +13,8 @@ pub const help = """
             go to the next pillar / between the two blue rings / face the wall
   WALKING   turn left / go right 3 paces / ahead 2 pillars / take the next left
             go left (to the next crossing) / go ahead as far as you can
+  UNTIL     keep going until you see a ladder / until you see a ring on my left
+            go back until you're level with Rose / until you see it
   WHOSE     "your left" is hers, and "my left" is the plan's: west. For "my" or
     LEFT?   a compass point, first tell her "you are facing south". She believes
             you, right or wrong. Answer her questions with a number, "yours",
@@ -21,7 +23,8 @@ pub const help = """
   GOING     retrace your steps (her last walk; repeat it to go further back)
     BACK    retrace 4 steps / retrace all your steps
   THE DESK  look / plan / wait / help / quit        Join directions with "then".
-  THE WATER rises 1 cm a pace when she's retracing or making for a name, 2 when
-            she's making for something that she can see, and 3 when she's just
-            pacing into the dark. Settling a question costs 2, and waiting 5.
+  THE WATER rises 1 cm a pace when she's retracing or going by a name, 2 when
+            she's going by something that she can see or on any other "until",
+            and 3 when she's just pacing into the dark. Settling a question
+            costs 2, and waiting 5.
   """

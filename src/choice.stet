@@ -1,5 +1,6 @@
 // How she chooses among the readings of a direction, or finds that she has to ask.
 import ./geometry { Heading, Spot, View }
+import ./lookout { Lookout }
 import ./orders { Distance }
 import ./phrases { Counting }
 
@@ -9,8 +10,10 @@ pub data Conventions { view: View? = none, counting: Counting? = none }
 pub type Meaning =
   | turn(Heading)
   | march(Heading, Distance)
+  | steer(Heading, Lookout)
   | reach(Spot)
   | call(Spot?, Text)  // There's no spot if it's in the dark, where she can't tell things apart.
+  | cannot_steer       // The landmark is no use from where she is.
   | needs_facing       // It depends on how the plan lies, and she hasn't been told.
 
 // `anchors` are the landmarks that the reading takes the player to be speaking of.

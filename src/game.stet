@@ -2,10 +2,11 @@
 import ./briefing
 import ./choice { Conventions, Meaning, Reading }
 import ./cistern { Cistern, Level, Tile, is_crossing }
-import ./geometry { Heading, Spot, View }
+import ./geometry { Heading, Pose, Spot, View }
 import ./interpret
 import ./layout { Layout }
 import ./lines { Line }
+import ./lookout { Lookout }
 import ./orders { Answer, Direction, Distance, Extent, NotUnderstood, Order, Subject }
 import ./phrases { Landmark }
 import ./places
@@ -20,6 +21,8 @@ import ./walker { Gait, Walker }
 // In centimetres of water.
 const cost_of_waiting = 5
 const cost_of_a_question = 2
+
+const cannot_steer = "I can't steer by that from here."
 
 pub type Ending = rescued | cut_off | hung_up
 
@@ -185,6 +188,7 @@ fn Game.direct(edit self, request: Request) {
   // Until she acts on it, a direction that follows on from "it" has to mean the same if it's
   // repeated.
   match direction.landmarks() {
+    [:described(_)] if direction is :steer(_, _) => @ground.topic = none  // She has yet to find it.
     [landmark] if not landmark.follows_on() => @bring_up(landmark, stated)
     [one, other] if not one.follows_on() and not other.follows_on() => @ground.topic = none
     else => {}
@@ -270,8 +274,10 @@ fn Game.act(edit self, readings: [Reading]) {
   match readings[0].meaning {
     :turn(heading) => @turn(heading)
     :march(heading, distance) => @walk(@straight_route(heading, distance), :groping)
+    :steer(heading, lookout) => @steer(heading, lookout)
     :reach(spot) => @make_for(spot, anchors)
     :call(spot, name) => @christen(spot, name)
+    :cannot_steer => @balk(cannot_steer)
     :needs_facing => @balk(
       "I've no compass, and I can't see your plan. Which way am I facing? Say it like \"you are facing south\"."
     )
@@ -365,6 +371,51 @@ fn Game.straight_route(self, heading: Heading, distance: Distance) -> List<Headi
   }
 }
 
+// What would stop her after this many paces, if she set off like this.
+fn Game.cues_after(self, start: Pose, lookout: Lookout, paces: Int) -> List<Spot> {
+  pose = Pose { ..start, spot: start.spot.moved(start.facing, paces) }
+  sight.survey(@cistern, @walker.gauge, pose).filter_map(seen => {
+    spot = pose.spot_at(seen.offset)
+    is_new = lookout.holds(pose, spot, seen.tile) and not lookout.holds(start, spot, seen.tile)
+    if is_new { spot } else { none }
+  })
+}
+
+// How many paces it is to the first spot where the cue comes true, or else into an obstacle.
+fn Game.paces_until(self, start: Pose, lookout: Lookout) -> Int {
+  var paces = 1
+  while @tile(start.spot.moved(start.facing, paces)).is_walkable()
+      and @cues_after(start, lookout, paces).is_empty() {
+    paces += 1
+  }
+
+  paces
+}
+
+fn Game.steer(edit self, heading: Heading, lookout: Lookout) {
+  start = Pose { ..@walker.pose, facing: heading }
+  if lookout.is_hopeless(start) { return @balk(cannot_steer) }
+
+  paces = @paces_until(start, lookout)
+  cues = @cues_after(start, lookout, paces)
+  gait: Gait = if lookout.quarry is :named(_) { :brisk } else { :steady }
+  has_arrived = @tread(List.filled(paces, heading), gait)
+  @announce(if has_arrived { cues } else { [] })
+  @mind_the_water()
+}
+
+// Tells of the landmarks that have just ended an "until".
+fn Game.announce(edit self, cues: [Spot]) {
+  for seen in sight.survey(@cistern, @walker.gauge, @walker.pose) {
+    spot = @walker.pose.spot_at(seen.offset)
+    if cues.has(spot) {
+      @say("There's {speech.placed(seen, @ground.names.name_at(spot))}.")
+    }
+  }
+
+  @ground.topic = if cues is [only] { only } else { none }
+}
+
 fn Game.make_for(edit self, spot: Spot, anchors: [Spot]) {
   if spot == @walker.pose.spot { return @say("I'm there already.") }
 
@@ -415,6 +466,12 @@ fn Game.christen(edit self, seen: Spot?, name: Text) {
 }
 
 fn Game.walk(edit self, paces: [Heading], gait: Gait) {
+  _ = @tread(paces, gait)
+  @mind_the_water()
+}
+
+// Says how she went, and returns whether it was all the way. The caller has to mind the water.
+fn Game.tread(edit self, paces: [Heading], gait: Gait) -> Bool {
   (facing, footprints) = (@walker.pose.facing, @walker.trail.size)
   blocked = @walker.walk(@cistern, paces, gait)
   taken = @walker.trail.size - footprints
@@ -430,7 +487,7 @@ fn Game.walk(edit self, paces: [Heading], gait: Gait) {
     )
   }
 
-  @mind_the_water()
+  blocked is none
 }
 
 fn Game.retrace(edit self, extent: Extent) {

@@ -1,7 +1,8 @@
 // Finds every reading that she could give a direction.
 import ./choice { Conventions, Meaning, Reading }
-import ./geometry { View }
+import ./geometry { Pose, View }
 import ./landmarks
+import ./lookout { Lookout }
 import ./orders { Direction }
 import ./places
 import ./scene { Scene }
@@ -9,6 +10,18 @@ import ./viewpoint { NeedsFacing, Viewpoint }
 
 // `stated` is the point of view that the player spelled out. Without one, she tries both.
 pub fn readings(scene: Scene, direction: Direction, stated: View?) -> List<Reading> {
+  found = from_each_view(scene, direction, stated)
+
+  // She doesn't ask whose left is meant if she'd refuse both.
+  is_futile = not found.is_empty() and found.all(reading => is_hopeless(scene, reading.meaning))
+  if is_futile { only(:cannot_steer) } else { found }
+}
+
+fn is_hopeless(scene: Scene, meaning: Meaning) -> Bool {
+  meaning is :steer(facing, lookout) and lookout.is_hopeless(Pose { ..scene.pose, facing })
+}
+
+fn from_each_view(scene: Scene, direction: Direction, stated: View?) -> List<Reading> {
   if stated is some(view) {
     return attempt(scene, scene.viewpoint(view, is_stated: true), direction)
   }
@@ -36,6 +49,11 @@ fn read_from(scene: Scene, viewpoint: Viewpoint, direction: Direction) -> List<R
   match direction {
     :turn(bearing) => only(:turn(viewpoint.heading(bearing)))
     :march(bearing, distance) => only(:march(viewpoint.heading(bearing), distance))
+    :steer(bearing, cue) => {
+      facing = viewpoint.heading(bearing)
+      lookout = Lookout.for_cue(scene, Viewpoint { ..viewpoint, facing }, cue) else return []
+      only(:steer(facing, lookout))
+    }
     :face(landmark) => landmarks.referents(scene, viewpoint, landmark).flat_map(thing => {
       scene.pose.spot.headings_to(thing.spot).map(heading => Reading {
         meaning: :turn(heading),

@@ -138,14 +138,18 @@ fn is_of_kind(tile: Tile, kind: Kind?) -> Bool {
   }
 }
 
+pub fn has_looks(tile: Tile, description: Description) -> Bool {
+  is_of_kind(tile, description.kind)
+    and (description.colour is none
+      or (tile is :pillar(:paint(colour, _)) and description.colour == colour))
+}
+
 fn looks_right(scene: Scene, spot: Spot, description: Description) -> Bool {
   tile = scene.lit(spot) else return false
 
   // Each wall counts once, at its nearest point.
   if tile == :wall and scene.pose.offset_of(spot).straight_side() is none { return false }
-  is_of_kind(tile, description.kind)
-    and (description.colour is none
-      or (tile is :pillar(:paint(colour, _)) and description.colour == colour))
+  has_looks(tile, description)
 }
 
 fn picked_by_sight(scene: Scene, viewpoint: Viewpoint, description: Description) -> List<Spot> {

@@ -1,7 +1,7 @@
 // The grammar of directions. It decides what was said, and leaves open what she'll take it to mean.
 import ./geometry { Heading, View }
 import ./phrases { Landmark, Place, set_once }
-import ./words { Bearing, Word }
+import ./words { Bearing, Sign, Word }
 
 pub type Distance =
   | paces(Int)
@@ -11,12 +11,16 @@ pub type Distance =
   | to_the_wall
   | all_the_way
 
+// What ends a walk "until you see a ladder".
+pub data Cue { sign: Sign, landmark: Landmark }
+
 pub type Extent = last_walk | paces(Int) | all_the_way
 
 // An order that depends on a point of view, and so may have several readings.
 pub type Direction =
   | turn(Bearing)
   | march(Bearing, Distance)
+  | steer(Bearing, Cue)
   | face(Landmark)
   | go(Place)
   | call(Landmark, Text)
@@ -125,7 +129,9 @@ fn sequel(line: [Word], end: Int) -> Sequel? {
 // A "step" that comes first is a verb, as in "step left", and doesn't say how far.
 fn says_how_far(clause: [Word]) -> Bool {
   rest = if clause is [:pace, ..] { clause[1..] } else { clause }
-  rest.any(word => word is :number(_) | :one | :pace | :crossing | :all_the_way | :kind(:wall))
+  rest.any(word => {
+    word is :number(_) | :one | :pace | :crossing | :all_the_way | :kind(:wall) | :until(_)
+  })
 }
 
 fn is_only_a_way(clause: [Word]) -> Bool {
@@ -315,6 +321,10 @@ fn parse_turn(phrase: [Word]) -> Direction? {
 
 // A way and a distance, in any order, as in "left 3" and "two pillars to the right".
 fn parse_march(phrase: [Word]) -> Direction? {
+  if phrase.find_where(word => word is :until(_)) is some(until) {
+    return parse_steering(phrase[..until], phrase[until..])
+  }
+
   var way: Bearing? = none, count: Int? = none, unit: Word? = none
   for index, word in phrase {
     match word {
@@ -350,9 +360,34 @@ fn parse_march(phrase: [Word]) -> Direction? {
   :march(way else :bare(:ahead), distance)
 }
 
+// A way, or nothing for ahead, and then an "until".
+fn parse_steering(way: [Word], until: [Word]) -> Direction? {
+  // A way may come last too, unless it could say where the landmark is, as "to the north" does.
+  last = until.size - 1
+  if until[last] is :bearing(:compass(_) | :bare(:ahead)) | :back
+      and until[last - 1] is not :to | :on {
+    return :steer(try parse_way(way + [until[last]]), try parse_cue(until[..last]))
+  }
+
+  :steer(try parse_way(way), try parse_cue(until))
+}
+
+fn parse_way(phrase: [Word]) -> Bearing? {
+  if says_how_far(phrase) { return none }
+  if parse_march(phrase) is some(:march(bearing, _)) { bearing } else { none }
+}
+
+fn parse_cue(phrase: [Word]) -> Cue? {
+  [:until(sign), ..] = phrase else return none
+  landmark = try phrases.parse_landmark(phrase[1..])
+  if landmark is :described(description) and not description.can_be_watched_for() { return none }
+  Cue { sign, landmark }
+}
+
 pub fn Direction.landmarks(self) -> List<Landmark> {
   match self {
     :face(landmark) | :call(landmark, _) | :go(:near(_, landmark)) => [landmark]
+    :steer(_, cue) => [cue.landmark]
     :go(:between(first, second)) => [first, second]
     :turn(_) | :march(_, _) | :go(:turning(_, _)) => []
   }
@@ -366,7 +401,11 @@ pub fn Direction.names_used(self) -> List<Text> {
 // Each "left", "west" or other such word in a direction.
 pub fn Direction.bearings(self) -> List<Bearing> {
   var found = List<Bearing>()
-  if self is :turn(way) | :march(way, _) | :go(:turning(_, way)) | :go(:near(:side(way), _)) {
+  if self is :turn(way)
+      | :march(way, _)
+      | :steer(way, _)
+      | :go(:turning(_, way))
+      | :go(:near(:side(way), _)) {
     found.push(way)
   }
 

@@ -285,3 +285,56 @@ test "a distance doesn't take a way that has a verb or a distance, or a second w
 }
 
 expect parse("2, left", is_asked: true) == [Order.answer(:option(2)), order("left")]
+
+test "an \"until\" is a distance, for any way and with or without a comma" {
+  (way, bearing) = each(
+    ("", Bearing.bare(:ahead)),
+    ("keep going", Bearing.bare(:ahead)),
+    ("go back", Bearing.bare(:behind)),
+    ("step back", Bearing.bare(:behind)),
+    ("left", Bearing.bare(:left)),
+    ("walk to your right", Bearing.owned(:hers, :right)),
+    ("go up", Bearing.compass(:north)),
+  )
+  (until, sign) = each(
+    ("until you see", Sign.in_sight),
+    ("until you can see", Sign.in_sight),
+    ("until you're level with", Sign.level),
+    ("until you are level with", Sign.level),
+  )
+  thing = each("a red ring", "a mark", "the stairs", "a heap of rubble on the left", "Rose", "it")
+  :face(landmark) = direction("face {thing}") else panic("not a landmark")
+  expect direction("{way}{each("", ",")} {until} {thing}")
+    == :steer(bearing, Cue { sign, landmark })
+}
+
+test "after an \"until\" and a comma, a left is the landmark's, and another way is the walk's" {
+  (loose, plain) = each(
+    ("go until you see a ladder, on your left", "go ahead until you see a ladder on your left"),
+    ("go until you see a ladder, to your left", "go ahead until you see a ladder on your left"),
+    ("go until you see a ladder, north", "go north until you see a ladder"),
+    ("go until you see Rose, back", "go back until you see Rose"),
+  )
+  expect order(loose) == order(plain)
+}
+
+test "she won't watch for what she couldn't pick out as she goes, or take two distances" {
+  line = each(
+    "go until you see",
+    "go until you see a pillar",
+    "go until you see a bare pillar",
+    "go until you see the wall",
+    "go until you see the second ladder",
+    "go until you see a ladder behind you",
+    "go until you see a ladder to the north",
+    "go until you see a ladder 2 paces to your left",
+    "go until you see a ladder until you see a ring",
+    "go 3 until you see a ladder",
+    "go left right until you see a ladder",
+    "turn left until you see a ladder",
+  )
+  expect parse(line) fails :muddled([])
+}
+
+expect parse("go until you see Rose on your left") fails :muddled(["Rose"])
+expect direction("name the ladder as {each("Level", "Seeing")}") is :call(_, _)

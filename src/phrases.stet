@@ -21,6 +21,16 @@ pub data Description {
 
 pub fn Description.is_any_pillar(self) -> Bool { @kind is none and @colour is none }
 
+// Whether it's any mark, ladder, rubble or stairs of some look, with at most a hand that it's on.
+pub fn Description.can_be_watched_for(self) -> Bool {
+  not @is_any_pillar()
+    and @kind is not some(:bare | :wall)
+    and @rank is none
+    and @counting is none
+    and @clues.size <= 1
+    and @clues.all(clue => clue.bearing.is_a_hand() and clue.paces is none)
+}
+
 pub type Landmark = described(Description) | named(Text) | last_mentioned
 
 // Whether it's reckoned from the landmark that they last spoke of, as "it" and "the next one" are.

@@ -3,6 +3,7 @@ import ./choice { Conventions, Meaning, Reading }
 import ./geometry { Heading, Pose, Spot, View }
 import ./landmarks
 import ./lines { Line }
+import ./lookout { Lookout }
 import ./orders { Answer }
 import ./phrases { Counting }
 import ./scene { Scene }
@@ -45,8 +46,13 @@ fn describe(scene: Scene, backers: [Reading]) -> Text {
   pose = scene.pose
   text: Text = match backers[0].meaning {
     :turn(heading) | :march(heading, _) => speech.toward(pose.facing.side_of(heading))
+    :steer(heading, lookout) => {
+      way = speech.toward(pose.facing.side_of(heading))
+      if lookout.side is some(side) { "{way}, watching {speech.toward(side)}" } else { way }
+    }
     :reach(spot) => "the spot {speech.whereabouts(pose.offset_of(spot))}"
     :call(spot, _) => return describe_anchor(scene, spot)
+    :cannot_steer => "I couldn't steer by that"
     :needs_facing => "you'd have to tell me which way I'm facing"
   }
 
@@ -58,7 +64,13 @@ fn describe(scene: Scene, backers: [Reading]) -> Text {
 // Throws the player's own word back, if it was "left" or "right".
 fn whose_view(pose: Pose, readings: [Reading]) -> Text {
   for reading in readings.filter(each => each.assumes.view == :hers and each.anchors.is_empty()) {
-    if reading.meaning is :turn(heading) | :march(heading, _) {
+    // In "until you see a ladder on the left", the way itself may not be in doubt.
+    if reading.meaning is :steer(way, Lookout { side: some(hand), .. }) {
+      is_agreed = readings.all(other => other.meaning is :steer(heading, _) and heading == way)
+      if is_agreed or not pose.facing.crosses(way) { return "Your {hand.name} or mine?" }
+    }
+
+    if reading.meaning is :turn(heading) | :march(heading, _) | :steer(heading, _) {
       return "Your {pose.facing.side_of(heading).name} or mine?"
     }
   }
@@ -87,10 +99,10 @@ pub fn ask(scene: Scene, readings: [Reading]) -> List<Line> {
 // A spot that stands for a meaning, when an answer compares them.
 fn where_it_points(pose: Pose, meaning: Meaning) -> Spot? {
   match meaning {
-    :turn(heading) | :march(heading, _) => pose.spot.moved(heading)
+    :turn(heading) | :march(heading, _) | :steer(heading, _) => pose.spot.moved(heading)
     :reach(spot) => spot
     :call(spot, _) => spot
-    :needs_facing => none
+    :cannot_steer | :needs_facing => none
   }
 }
 

@@ -121,14 +121,19 @@ fn course(sightings: [Sighting], through: Sighting) -> Str {
   }
 }
 
+// As in "Rose (a red ring), 2 paces ahead".
+pub fn placed(seen: Sighting, name: Text?) -> Text {
+  looks = thing(seen.tile)
+  what = if name is some(known) { "{known} ({looks})" } else { looks }
+  "{what}, {whereabouts(seen.offset)}"
+}
+
 // Her account of a whole survey.
 pub fn report(sightings: [Sighting], name_at: fn(Offset) -> Text?) -> List<Line> {
   var items = List<Line>()
   for seen in sightings {
     if not seen.tile.is_landmark() { continue }
-    looks = thing(seen.tile)
-    what = if name_at(seen.offset) is some(name) { "{name} ({looks})" } else { looks }
-    items.push(:item("- {what}, {whereabouts(seen.offset)}"))
+    items.push(:item("- {placed(seen, name_at(seen.offset))}"))
   }
 
   for tile in [Tile.water, :floor(:sunken), :floor(:low), :wall] {

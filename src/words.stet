@@ -13,6 +13,9 @@ pub fn Bearing.is_a_hand(self) -> Bool { self is :bare(:left | :right) | :owned(
 
 pub type Kind = bare | ladder | paint | shape(Shape) | rubble | stairs | wall
 
+// What has to come true of a landmark to end a walk.
+pub type Sign = in_sight | level
+
 pub type Word =
   | verb(Verb)
   | bearing(Bearing)
@@ -36,6 +39,7 @@ pub type Word =
   | pillar
   | all_the_way
   | to_the_start
+  | until(Sign)
   | to
   | on
   | of
@@ -53,6 +57,7 @@ pub type Word =
   | unknown(Text)
 
 // Phrases that mean more than their words, each with what it's read as. They apply in order.
+// Nobody can type a reading that's in capitals, since the line is in lower case by then.
 const idioms: List<(Text, Text)> = [
   ("all right", "ok"),
   ("which way are you facing", "look"),
@@ -72,6 +77,10 @@ const idioms: List<(Text, Text)> = [
   ("the one", "pillar"),
   ("the left one", "left pillar"),
   ("the right one", "right pillar"),
+  ("until you see", "SEEING"),
+  ("until you can see", "SEEING"),
+  ("until you're level with", "LEVEL"),
+  ("until you are level with", "LEVEL"),
   ("until you reach", "to"),
   ("until you get to", "to"),
   ("until you hit", "to"),
@@ -179,6 +188,8 @@ table vocabulary(spelling: Str) -> Word? {
   "all" or "everything"                      => :all_the_way
   "to" or "toward" or "towards" or "until" or "beside" or "by" or "near" => :to
   "homeward"                                 => :to_the_start
+  "SEEING"                                   => :until(:in_sight)
+  "LEVEL"                                    => :until(:level)
   "then" or ";"                              => :then
   "and"                                      => :comma(none)
   "the" or "a" or "an" or "for" or "you"     => :filler
