@@ -22,6 +22,7 @@ pub const help = """
   NAMES     call the red ring Rose / call it Rose / go back to Rose
   GOING     retrace your steps (her last walk; repeat it to go further back)
     BACK    retrace 4 steps / retrace all your steps
+            retrace your steps until you see a blue cross
   THE DESK  look / plan / wait / help / quit        Join directions with "then".
   THE WATER rises 1 cm a pace when she's retracing or going by a name, 2 when
             she's going by something that she can see or on any other "until",

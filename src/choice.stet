@@ -11,6 +11,7 @@ pub type Meaning =
   | turn(Heading)
   | march(Heading, Distance)
   | steer(Heading, Lookout)
+  | tread_back(paces: Int, end: Spot)  // Its anchors are the landmarks that stop her, if any do.
   | reach(Spot)
   | call(Spot?, Text)  // There's no spot if it's in the dark, where she can't tell things apart.
   | cannot_steer       // The landmark is no use from where she is.

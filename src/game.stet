@@ -23,6 +23,8 @@ const cost_of_waiting = 5
 const cost_of_a_question = 2
 
 const cannot_steer = "I can't steer by that from here."
+const nothing_to_retrace = "I'm where I was when I rang you. There's nothing to retrace."
+const all_retraced = "That's all of them. I'm where I was when I rang you."
 
 pub type Ending = rescued | cut_off | hung_up
 
@@ -188,7 +190,8 @@ fn Game.direct(edit self, request: Request) {
   // Until she acts on it, a direction that follows on from "it" has to mean the same if it's
   // repeated.
   match direction.landmarks() {
-    [:described(_)] if direction is :steer(_, _) => @ground.topic = none  // She has yet to find it.
+    // She has yet to find the one that's meant.
+    [:described(_)] if direction is :steer(_, _) | :retrace_until(_) => @ground.topic = none
     [landmark] if not landmark.follows_on() => @bring_up(landmark, stated)
     [one, other] if not one.follows_on() and not other.follows_on() => @ground.topic = none
     else => {}
@@ -275,6 +278,7 @@ fn Game.act(edit self, readings: [Reading]) {
     :turn(heading) => @turn(heading)
     :march(heading, distance) => @walk(@straight_route(heading, distance), :groping)
     :steer(heading, lookout) => @steer(heading, lookout)
+    :tread_back(paces, _) => @retrace_until(paces, anchors)
     :reach(spot) => @make_for(spot, anchors)
     :call(spot, name) => @christen(spot, name)
     :cannot_steer => @balk(cannot_steer)
@@ -492,9 +496,7 @@ fn Game.tread(edit self, paces: [Heading], gait: Gait) -> Bool {
 
 fn Game.retrace(edit self, extent: Extent) {
   footprints = @walker.trail.size
-  if footprints == 0 {
-    return @balk("I'm where I was when I rang you. There's nothing to retrace.")
-  }
+  if footprints == 0 { return @balk(nothing_to_retrace) }
 
   paces = match extent {
     :last_walk => @walker.last_walk_length()
@@ -502,7 +504,24 @@ fn Game.retrace(edit self, extent: Extent) {
     :all_the_way => footprints
   }
 
-  flooded = @walker.retrace(@cistern, min(paces, footprints))
+  if @tread_back(min(paces, footprints)) and paces > footprints { @balk(all_retraced) }
+  @mind_the_water()
+}
+
+// `cues` are the landmarks that will end it after these paces. With none, her trail runs out.
+fn Game.retrace_until(edit self, paces: Int, cues: [Spot]) {
+  if paces == 0 { return @balk(nothing_to_retrace) }
+
+  has_arrived = @tread_back(paces)
+  if has_arrived and cues.is_empty() { @balk(all_retraced) }
+  @announce(if has_arrived { cues } else { [] })
+  @mind_the_water()
+}
+
+// Like `tread`, but along her own footprints.
+fn Game.tread_back(edit self, paces: Int) -> Bool {
+  footprints = @walker.trail.size
+  flooded = @walker.retrace(@cistern, paces)
   taken = footprints - @walker.trail.size
   if taken > 0 {
     @say("I retraced {speech.paces(taken)}, and I'm facing the way I was then.")
@@ -513,11 +532,9 @@ fn Game.retrace(edit self, extent: Extent) {
     @balk(
       "Deep water now blocks the way I came, {speech.whereabouts(@walker.pose.offset_of(spot))}."
     )
-  } else if taken < paces {
-    @balk("That's all of them. I'm where I was when I rang you.")
   }
 
-  @mind_the_water()
+  flooded is none
 }
 
 fn Game.wait(edit self) {

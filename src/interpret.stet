@@ -3,7 +3,7 @@ import ./choice { Conventions, Meaning, Reading }
 import ./geometry { Pose, View }
 import ./landmarks
 import ./lookout { Lookout }
-import ./orders { Direction }
+import ./orders { Cue, Direction }
 import ./places
 import ./scene { Scene }
 import ./viewpoint { NeedsFacing, Viewpoint }
@@ -54,6 +54,7 @@ fn read_from(scene: Scene, viewpoint: Viewpoint, direction: Direction) -> List<R
       lookout = Lookout.for_cue(scene, Viewpoint { ..viewpoint, facing }, cue) else return []
       only(:steer(facing, lookout))
     }
+    :retrace_until(cue) => retracing(scene, viewpoint, cue)
     :face(landmark) => landmarks.referents(scene, viewpoint, landmark).flat_map(thing => {
       scene.pose.spot.headings_to(thing.spot).map(heading => Reading {
         meaning: :turn(heading),
@@ -72,4 +73,32 @@ fn read_from(scene: Scene, viewpoint: Viewpoint, direction: Direction) -> List<R
       anchors: end.anchors,
     })
   }
+}
+
+// She has seen all that can be seen from her own footprints, so she knows where she'll stop.
+fn retracing(scene: Scene, viewpoint: Viewpoint, cue: Cue) -> List<Reading> {
+  start = scene.way_back.last() else return only(:tread_back(0, scene.pose.spot))
+  at_first = Lookout.for_cue(scene, viewpoint, cue) else return []
+  for index, pose in scene.way_back {
+    turned = Viewpoint { ..viewpoint, facing: pose.facing }
+    lookout = Lookout.for_cue(scene, turned, cue) else panic("her facing only changes its side")
+    anchors = scene.known
+      .filter((spot, tile) => {
+        lookout.holds(pose, spot, tile) and not at_first.holds(scene.pose, spot, tile)
+      })
+      .keys()
+    if not anchors.is_empty() {
+      return [
+        Reading { meaning: :tread_back(index + 1, pose.spot), assumes: Conventions {}, anchors },
+      ]
+    }
+  }
+
+  only(
+    if cue.landmark is :described(_) {
+      :tread_back(scene.way_back.size, start.spot)
+    } else {
+      :cannot_steer
+    }
+  )
 }

@@ -118,3 +118,49 @@ test "she asks whose left leads to a name, unless neither could, and keeps to a 
   expect tell(edit call, "go left until you're level with Jacob").contains("can't steer")
   expect call.walker.pose == pose(10, 2, :south)
 }
+
+test "she retraces across walks until it comes true, at 1 cm a pace" {
+  var call = cistern_7_after("turn round, go 4. go to your right until you see a ring")
+  expect tell(edit call, "retrace your steps until you see a blue cross").starts_with(
+    "Imrie: I retraced 2 paces, and I'm facing the way I was then. There's a blue cross, 4 paces behind me and 1 to my right. I'm"
+  )
+  expect (call.walker.pose, call.walker.gauge) == (pose(5, 6, :east), 16)
+  expect tell(edit call, "call it Bob").contains("Bob it is: a blue cross, 4 paces behind me")
+}
+
+test "if it comes true at her last footprint she goes on with the line, and otherwise says so" {
+  (thing, account) = each(
+    ("a ladder", "There's a ladder, 1 pace to my right. I've turned round."),
+    ("a ring", "That's all of them. I'm where I was when I rang you. I'll leave the rest"),
+  )
+  var call = game_at(pose(4, 9, :north), [(5, 9, ladder)])
+  expect tell(edit call, "go 3, retrace until you're level with {thing}, then turn round")
+    .contains("I retraced 3 paces, and I'm facing the way I was then. {account}")
+  expect tell(edit call, "retrace until you see {thing} on the left")
+    .contains("There's nothing to retrace.")
+}
+
+test "water stops her retracing short of a landmark, and \"it\" is then nothing" {
+  var call = game_at(pose(4, 11, :north), [(4, 8, :floor(:sunken)), (5, 11, ladder)])
+  _ = tell(edit call, "call the ladder Jacob, go 9")
+  reply = tell(edit call, "retrace until you're level with Jacob")
+  expect reply.contains("Deep water now blocks") and not reply.contains("There's Jacob")
+  expect tell(edit call, "face it") == "Imrie: I can't see anything that fits that."
+}
+
+test "she won't retrace for a name that's in sight already, even if it would leave and come back" {
+  var call = game_at(pose(4, 10, :north), [(5, 11, ladder)])
+  _ = tell(edit call, "call the ladder Jacob, go 6, go back 6")
+  expect tell(edit call, "retrace until you see Jacob") == refusal
+  expect call.walker.gauge == 36
+}
+
+test "retracing, her left turns with her, and she asks whose is meant if they end apart" {
+  var call = game_at(pose(4, 4, :south), [(5, 5, ladder), (3, 7, ladder)])
+  _ = tell(edit call, "you are facing south, go 4, go east 2")
+  expect tell(edit call, "retrace until you're level with a ladder on the right").contains(
+    "1. as I see it: retracing 3 paces (going by a ladder 3 paces behind me and 1 to my left) 2. as you see it on the plan: retracing 5 paces (going by"
+  )
+  expect tell(edit call, "yours").contains("There's a ladder, 1 pace to my right.")
+  expect call.walker.pose == pose(4, 7, :south)
+}

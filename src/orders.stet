@@ -21,6 +21,7 @@ pub type Direction =
   | turn(Bearing)
   | march(Bearing, Distance)
   | steer(Bearing, Cue)
+  | retrace_until(Cue)
   | face(Landmark)
   | go(Place)
   | call(Landmark, Text)
@@ -245,7 +246,8 @@ fn parse_order(clause: [Word]) -> Order? {
     [:verb(:help)] => :help
     [:verb(:quit)] => :quit
     _ if is_to_the_start(clause) => :retrace(:all_the_way)
-    [:verb(:retrace), ..] => :retrace(try parse_extent(clause[1..]))
+    [:verb(:retrace), ..] if not clause.any(word => word is :until(_)) =>
+      :retrace(try parse_extent(clause[1..]))
     [:back] | [:verb(:go), :back] => :retrace(:last_walk)
     [:back, :all_the_way] | [:verb(:go), :back, :all_the_way] => :retrace(:all_the_way)
     [:verb(:orient), :bearing(:compass(point))] => :orient(point)
@@ -280,6 +282,8 @@ fn parse_direction(clause: [Word]) -> Direction? {
     [:verb(:call), ..] => parse_naming(clause[1..])
     [:verb(:turn), ..] => parse_turn(clause[1..])
     [:verb(:go), ..] => parse_going(clause[1..])
+    [:verb(:retrace), :paces, ..] => :retrace_until(try parse_cue(clause[2..]))
+    [:verb(:retrace), ..] => :retrace_until(try parse_cue(clause[1..]))
     // "Step" is a verb too, as in "step behind the ladder".
     [:pace, ..] => parse_march(clause) else parse_going(clause[1..])
     else => parse_going(clause)
@@ -387,7 +391,7 @@ fn parse_cue(phrase: [Word]) -> Cue? {
 pub fn Direction.landmarks(self) -> List<Landmark> {
   match self {
     :face(landmark) | :call(landmark, _) | :go(:near(_, landmark)) => [landmark]
-    :steer(_, cue) => [cue.landmark]
+    :steer(_, cue) | :retrace_until(cue) => [cue.landmark]
     :go(:between(first, second)) => [first, second]
     :turn(_) | :march(_, _) | :go(:turning(_, _)) => []
   }

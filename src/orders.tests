@@ -338,3 +338,11 @@ test "she won't watch for what she couldn't pick out as she goes, or take two di
 
 expect parse("go until you see Rose on your left") fails :muddled(["Rose"])
 expect direction("name the ladder as {each("Level", "Seeing")}") is :call(_, _)
+
+test "a retrace takes an \"until\" as its distance" {
+  way = each("retrace", "retrace your steps", "go back the way you came")
+  expect direction("{way}{each("", ",")} until you're level with it")
+    == :retrace_until(Cue { sign: :level, landmark: :last_mentioned })
+}
+
+expect parse("retrace {each("2 paces", "all", "left")} until you see it") fails :muddled([])

@@ -50,6 +50,7 @@ fn describe(scene: Scene, backers: [Reading]) -> Text {
       way = speech.toward(pose.facing.side_of(heading))
       if lookout.side is some(side) { "{way}, watching {speech.toward(side)}" } else { way }
     }
+    :tread_back(paces, _) => "retracing {speech.paces(paces)}"
     :reach(spot) => "the spot {speech.whereabouts(pose.offset_of(spot))}"
     :call(spot, _) => return describe_anchor(scene, spot)
     :cannot_steer => "I couldn't steer by that"
@@ -100,7 +101,7 @@ pub fn ask(scene: Scene, readings: [Reading]) -> List<Line> {
 fn where_it_points(pose: Pose, meaning: Meaning) -> Spot? {
   match meaning {
     :turn(heading) | :march(heading, _) | :steer(heading, _) => pose.spot.moved(heading)
-    :reach(spot) => spot
+    :reach(spot) | :tread_back(_, spot) => spot
     :call(spot, _) => spot
     :cannot_steer | :needs_facing => none
   }

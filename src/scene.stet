@@ -16,6 +16,7 @@ pub data CommonGround {
 
 pub type Scene {
   pub readonly pose: Pose,
+  pub readonly way_back: List<Pose>,  // How retracing would leave her after each pace.
   pub readonly ground: CommonGround,
   pub readonly known: Map<Spot, Tile>,
 }
@@ -30,7 +31,8 @@ pub fn Scene.new(cistern: Cistern, walker: Walker, ground: CommonGround) -> Scen
     }
   }
 
-  Scene { pose: walker.pose, ground, known }
+  way_back = walker.trail.reversed().map(footprint => footprint.pose)
+  Scene { pose: walker.pose, way_back, ground, known }
 }
 
 // What she can see at a spot now, if her lamp reaches it.
