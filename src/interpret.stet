@@ -4,6 +4,7 @@ import ./geometry { Pose, View }
 import ./landmarks
 import ./lookout { Lookout }
 import ./orders { Cue, Direction }
+import ./phrases { Place }
 import ./places
 import ./scene { Scene }
 import ./viewpoint { NeedsFacing, Viewpoint }
@@ -11,6 +12,9 @@ import ./viewpoint { NeedsFacing, Viewpoint }
 // `stated` is the point of view that the player spelled out. Without one, she tries both.
 pub fn readings(scene: Scene, direction: Direction, stated: View?) -> List<Reading> {
   found = from_each_view(scene, direction, stated)
+  if found.is_empty() and direction is :seek(_, otherwise) {
+    return readings(scene, otherwise, stated)
+  }
 
   // She doesn't ask whose left is meant if she'd refuse both.
   is_futile = not found.is_empty() and found.all(reading => is_hopeless(scene, reading.meaning))
@@ -67,12 +71,17 @@ fn read_from(scene: Scene, viewpoint: Viewpoint, direction: Direction) -> List<R
       assumes: Conventions { counting: thing.counting },
       anchors: [thing.spot],
     })
-    :go(place) => places.destinations(scene, viewpoint, place).map(end => Reading {
-      meaning: :reach(end.spot),
-      assumes: Conventions { counting: end.counting },
-      anchors: end.anchors,
-    })
+    :seek(landmark, _) => going(scene, viewpoint, :near(:beside, landmark))
+    :go(place) => going(scene, viewpoint, place)
   }
+}
+
+fn going(scene: Scene, viewpoint: Viewpoint, place: Place) -> List<Reading> {
+  places.destinations(scene, viewpoint, place).map(end => Reading {
+    meaning: :reach(end.spot),
+    assumes: Conventions { counting: end.counting },
+    anchors: end.anchors,
+  })
 }
 
 // She has seen all that can be seen from her own footprints, so she knows where she'll stop.

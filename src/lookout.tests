@@ -164,3 +164,30 @@ test "retracing, her left turns with her, and she asks whose is meant if they en
   expect tell(edit call, "yours").contains("There's a ladder, 1 pace to my right.")
   expect call.walker.pose == pose(4, 7, :south)
 }
+
+test "told to reach what she can't see, she walks until she's level with it" {
+  var call = cistern_7_after("turn round")
+  expect tell(edit call, "keep going until you reach the rubble")
+    .starts_with("Imrie: I went 6 paces straight on. There's a heap of rubble, 1 pace to my left.")
+  expect call.walker.gauge == 12
+}
+
+test "told to reach a wall that she can't see, she goes ahead to it" {
+  var call = game_at(pose(10, 8, :north))
+  _ = tell(edit call, "keep going{each("", ",")} until you reach the wall")
+  expect (call.walker.pose, call.walker.gauge) == (pose(10, 0, :north), 24)
+}
+
+test "told to reach what she can see, she goes to it wherever it is" {
+  var call = game_at(pose(10, 10, :north), [(13, 11, ladder), (11, 3, ladder)])
+  var sent = copy call
+  thing = each("the ladder", "the second ladder")
+  expect tell(edit call, "keep going until you reach {thing}") == tell(edit sent, "go to {thing}")
+}
+
+test "a way before \"until you reach\" is the one that she walks" {
+  var call = game_at(pose(10, 8, :south), [(17, 7, ladder)])
+  expect tell(edit call, "go left until you reach the ladder").contains("Your left or mine?")
+  _ = tell(edit call, "your left")
+  expect (call.walker.pose, call.walker.gauge) == (pose(17, 8, :east), 16)
+}

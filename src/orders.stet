@@ -24,6 +24,7 @@ pub type Direction =
   | retrace_until(Cue)
   | face(Landmark)
   | go(Place)
+  | seek(Landmark, otherwise: Direction)  // She goes to it, unless nothing fits.
   | call(Landmark, Text)
 
 pub type Answer =
@@ -144,7 +145,8 @@ fn is_only_a_way(clause: [Word]) -> Bool {
 fn is_only_a_distance(clause: [Word]) -> Bool {
   says_how_far(clause)
     and clause is not [:pace, ..]
-    and parse_march([Word.back] + clause.filter(word => word is not :whose(_))) is not none
+    and parse_march([Word.back] + clause.filter(word => word is not :whose(_) | :reaching(_)))
+      is not none
 }
 
 // As in "go 3 paces". With no way before it, "the wall" is a place.
@@ -183,7 +185,8 @@ fn first_clause(line: [Word], may_have_landmark: Bool = true) -> (List<Word>, In
       }
       (:comma(_), some(:whose(_) | :on)) => {}
       (:comma(_), some(:number(_) | :one | :bearing(_) | :to)) if may_have_landmark => {
-        has_landmark = has_landmark or parse_order(clause) is some(:direct(:go(_) | :face(_), _))
+        has_landmark =
+          has_landmark or parse_order(clause) is some(:direct(:go(_) | :seek(_, _) | :face(_), _))
         if not has_landmark { return (clause, index + 1) }
       }
       (:comma(_), _) => return (clause, index + 1)
@@ -197,7 +200,8 @@ fn first_clause(line: [Word], may_have_landmark: Bool = true) -> (List<Word>, In
   (clause, line.size)
 }
 
-fn parse_answer(clause: [Word]) -> Answer? {
+fn parse_answer(said: [Word]) -> Answer? {
+  clause = said.filter(word => word is not :reaching(_))
   if clause is [:number(number)] { return :option(number) }
   if clause is [:one] { return :option(1) }
 
@@ -239,6 +243,30 @@ fn stated_view(clause: [Word]) -> View? {
 }
 
 fn parse_order(clause: [Word]) -> Order? {
+  order = try parse_plain_order(clause.filter(word => word is not :reaching(_)))
+  if order is :direct(:go(:near(:beside, landmark)), stated)
+      and parse_reaching(clause.filter(word => word is not :verb(_) | :whose(_)))
+        is some(otherwise) {
+    return :direct(:seek(landmark, otherwise), stated)
+  }
+
+  order
+}
+
+// What "until you reach" means if nothing fits what she's to reach.
+fn parse_reaching(phrase: [Word]) -> Direction? {
+  at = try phrase.find_where(word => word is :reaching(_))
+  var way = copy phrase[..at - 1]
+  if phrase[at] is :reaching(some(point)) { way.push(:bearing(:compass(point))) }
+
+  match phrase[at + 1..] {
+    [:kind(:wall)] | [:kind(:wall), :bearing(:bare(:ahead))] =>
+      :march(try parse_way(way), :to_the_wall)
+    landmark => parse_steering(way, [Word.until(:level)] + landmark)
+  }
+}
+
+fn parse_plain_order(clause: [Word]) -> Order? {
   match clause {
     [:verb(:wait)] => :wait
     [:verb(:look), ..] => :look(parse_subject(clause[1..]))
@@ -390,7 +418,9 @@ fn parse_cue(phrase: [Word]) -> Cue? {
 
 pub fn Direction.landmarks(self) -> List<Landmark> {
   match self {
-    :face(landmark) | :call(landmark, _) | :go(:near(_, landmark)) => [landmark]
+    :face(landmark) | :call(landmark, _) | :go(:near(_, landmark)) | :seek(landmark, _) => [
+      landmark,
+    ]
     :steer(_, cue) | :retrace_until(cue) => [cue.landmark]
     :go(:between(first, second)) => [first, second]
     :turn(_) | :march(_, _) | :go(:turning(_, _)) => []

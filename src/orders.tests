@@ -346,3 +346,23 @@ test "a retrace takes an \"until\" as its distance" {
 }
 
 expect parse("retrace {each("2 paces", "all", "left")} until you see it") fails :muddled([])
+
+test "\"until you reach\" is heard as \"to\", and as \"level with\" in case nothing fits" {
+  way = each("", "keep going", "go left", "go back", "go up", "go down", "go straight", "go east")
+  thing = each("the rubble", "a red ring on your left")
+  :seek(landmark, otherwise) = direction(
+    "{way} {each("until you reach", "until you get to", "until you hit")} {thing}"
+  ) else panic("it has no second meaning")
+  expect Direction.go(:near(:beside, landmark)) == direction("{way} to {thing}")
+  expect otherwise == direction("{way} until you're level with {thing}")
+}
+
+test "\"until you reach\" is only \"to\" if she couldn't watch for what follows" {
+  way = each("", "go", "go up", "go back", "go back,", "go all the way", "retrace", "turn", "go 3")
+  thing = each("", "the end", "the start", "where you started", "the next crossing", "the pillar")
+  is_asked = each(false, true)
+  expect understood("{way} until you reach {thing}", is_asked)
+    == understood("{way} to {thing}", is_asked)
+}
+
+expect parse("until you reach the ladder", is_asked: true) is [:answer(:landmark(_, _))]

@@ -40,6 +40,9 @@ pub type Word =
   | all_the_way
   | to_the_start
   | until(Sign)
+  // It follows a "to" that was said as "until you reach". "Up to" is only "to", so it keeps the way
+  // of "go up until you reach".
+  | reaching(Heading?)
   | to
   | on
   | of
@@ -81,10 +84,14 @@ const idioms: List<(Text, Text)> = [
   ("until you can see", "SEEING"),
   ("until you're level with", "LEVEL"),
   ("until you are level with", "LEVEL"),
-  ("until you reach", "to"),
-  ("until you get to", "to"),
-  ("until you hit", "to"),
+  ("until you reach", "to REACHING"),
+  ("until you get to", "to REACHING"),
+  ("until you hit", "to REACHING"),
   ("where you started", "the start"),
+  ("REACHING the start", "the start"),
+  ("REACHING the end", "the end"),
+  ("up to REACHING", "to REACHING-NORTH"),
+  ("down to REACHING", "to REACHING-SOUTH"),
   ("of the aisle", ""),
   ("as far as you can go", "all"),
   ("as far as you can", "all"),
@@ -190,6 +197,9 @@ table vocabulary(spelling: Str) -> Word? {
   "homeward"                                 => :to_the_start
   "SEEING"                                   => :until(:in_sight)
   "LEVEL"                                    => :until(:level)
+  "REACHING"                                 => :reaching(none)
+  "REACHING-NORTH"                           => :reaching(:north)
+  "REACHING-SOUTH"                           => :reaching(:south)
   "then" or ";"                              => :then
   "and"                                      => :comma(none)
   "the" or "a" or "an" or "for" or "you"     => :filler
