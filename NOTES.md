@@ -107,9 +107,9 @@
 
 ### Turning by a landmark
 - "Turn left before X", "after X" and "at X" take any landmark that "go to X" does, at the same cost.
-  "Go left at X" and "at X, turn left" mean the same, and so with "before" and "after". She walks
-  straight to the last crossing before X or the first after it, and turns unless she was stopped,
-  had to scramble or the game is over.
+  "Go left at X" and "at X, turn left" mean "turn left at X", but she refuses those forms with
+  "before" or "after". She walks straight to the last crossing before X or the first after it, and
+  turns unless she was stopped, had to scramble or the game is over.
 - "At" is the crossing abreast of X, however far to the side X is. If there's none, it fits both
   before and after. A reading doesn't fit if its crossing is behind her, or beyond a wall that she
   has seen. If that leaves none, she can't steer by it.

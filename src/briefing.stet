@@ -16,6 +16,7 @@ pub const help = """
   UNTIL     keep going until you see a ladder / until you see a ring on my left
             go back until you're level with Rose / until you see it
             keep going until you reach the rubble (even if it's not in sight)
+  TURNING   turn left before the ladder / turn north after it / go left at Rose
   WHOSE     "your left" is hers, and "my left" is the plan's: west. For "my" or
     LEFT?   a compass point, first tell her "you are facing south". She believes
             you, right or wrong. Answer her questions with a number, "yours",

@@ -1,5 +1,5 @@
 // How she chooses among the readings of a direction, or finds that she has to ask.
-import ./geometry { Heading, Spot, View }
+import ./geometry { Heading, Pose, Spot, View }
 import ./lookout { Lookout }
 import ./orders { Distance }
 import ./phrases { Counting }
@@ -13,6 +13,7 @@ pub type Meaning =
   | steer(Heading, Lookout)
   | tread_back(paces: Int, end: Spot)  // Its anchors are the landmarks that stop her, if any do.
   | reach(Spot)
+  | corner(Pose)       // She walks straight on to a crossing, and turns to stand like this.
   | call(Spot?, Text)  // There's no spot if it's in the dark, where she can't tell things apart.
   | cannot_steer       // The landmark is no use from where she is.
   | needs_facing       // It depends on how the plan lies, and she hasn't been told.

@@ -280,6 +280,7 @@ fn Game.act(edit self, readings: [Reading]) {
     :steer(heading, lookout) => @steer(heading, lookout)
     :tread_back(paces, _) => @retrace_until(paces, anchors)
     :reach(spot) => @make_for(spot, anchors)
+    :corner(end) => @turn_corner(end, anchors)
     :call(spot, name) => @christen(spot, name)
     :cannot_steer => @balk(cannot_steer)
     :needs_facing => @balk(
@@ -434,6 +435,14 @@ fn Game.make_for(edit self, spot: Spot, anchors: [Spot]) {
   }
 
   @walk(way.paces, gait_toward(around, anchors))
+}
+
+fn Game.turn_corner(edit self, end: Pose, anchors: [Spot]) {
+  start = @walker.pose
+  paces = List.filled(start.offset_of(end.spot).ahead, start.facing)
+  has_arrived = @tread(paces, gait_toward(@scene(), anchors))
+  @mind_the_water()
+  if has_arrived and @ending is none and @walker.pose.spot == end.spot { @turn(end.facing) }
 }
 
 fn gait_toward(around: Scene, anchors: [Spot]) -> Gait {

@@ -4,16 +4,26 @@ import ./geometry { Pose, View }
 import ./landmarks
 import ./lookout { Lookout }
 import ./orders { Cue, Direction }
-import ./phrases { Place }
+import ./phrases { Landmark, Place }
 import ./places
 import ./scene { Scene }
 import ./viewpoint { NeedsFacing, Viewpoint }
+import ./words { Bearing, Timing }
 
 // `stated` is the point of view that the player spelled out. Without one, she tries both.
 pub fn readings(scene: Scene, direction: Direction, stated: View?) -> List<Reading> {
   found = from_each_view(scene, direction, stated)
   if found.is_empty() and direction is :seek(_, otherwise) {
     return readings(scene, otherwise, stated)
+  }
+
+  // There's such a landmark, but no crossing to turn at.
+  if found.is_empty() and direction is :turn_by(_, _, landmark) {
+    return if from_each_view(scene, :face(landmark), stated).is_empty() {
+      []
+    } else {
+      only(:cannot_steer)
+    }
   }
 
   // She doesn't ask whose left is meant if she'd refuse both.
@@ -52,6 +62,7 @@ fn only(meaning: Meaning) -> List<Reading> { [Reading { meaning, assumes: Conven
 fn read_from(scene: Scene, viewpoint: Viewpoint, direction: Direction) -> List<Reading> {
   match direction {
     :turn(bearing) => only(:turn(viewpoint.heading(bearing)))
+    :turn_by(bearing, timing, landmark) => cornering(scene, viewpoint, bearing, timing, landmark)
     :march(bearing, distance) => only(:march(viewpoint.heading(bearing), distance))
     :steer(bearing, cue) => {
       facing = viewpoint.heading(bearing)
@@ -82,6 +93,30 @@ fn going(scene: Scene, viewpoint: Viewpoint, place: Place) -> List<Reading> {
     assumes: Conventions { counting: end.counting },
     anchors: end.anchors,
   })
+}
+
+fn cornering(
+  scene: Scene,
+  viewpoint: Viewpoint,
+  bearing: Bearing,
+  timing: Timing,
+  landmark: Landmark,
+) -> List<Reading> {
+  var found = List<Reading>()
+  for thing in landmarks.referents(scene, viewpoint, landmark) {
+    for paces in places.paces_to_corners(scene.pose, timing, thing.spot) {
+      spot = scene.pose.spot.moved(scene.pose.facing, paces)
+      if not landmarks.may_be_inside(scene, spot) { continue }
+
+      found.push(Reading {
+        meaning: :corner(Pose { spot, facing: viewpoint.heading(bearing) }),
+        assumes: Conventions { counting: thing.counting },
+        anchors: [thing.spot],
+      })
+    }
+  }
+
+  found
 }
 
 // She has seen all that can be seen from her own footprints, so she knows where she'll stop.

@@ -19,7 +19,7 @@ pub fn referents(scene: Scene, viewpoint: Viewpoint, landmark: Landmark) -> List
     }
     :described(description) => match pillars_to_count(description) {
       some(count) => counted(scene, viewpoint, description, count)
-        .filter(found => may_be_pillar(scene, found.spot))
+        .filter(found => may_be_inside(scene, found.spot))
       none => picked_by_sight(scene, viewpoint, description).map(spot => Referent { spot })
     }
   }
@@ -39,7 +39,7 @@ fn pillars_to_count(description: Description) -> Int? {
 }
 
 // It can't be if it's in a wall that she has seen, or beyond one.
-fn may_be_pillar(scene: Scene, spot: Spot) -> Bool {
+pub fn may_be_inside(scene: Scene, spot: Spot) -> Bool {
   here = scene.pose.spot
   for heading in Heading.all {
     for paces in 1..=here.paces_along(heading, spot) {

@@ -1,7 +1,7 @@
 // The grammar of directions. It decides what was said, and leaves open what she'll take it to mean.
 import ./geometry { Heading, View }
 import ./phrases { Landmark, Place, set_once }
-import ./words { Bearing, Sign, Word }
+import ./words { Bearing, Sign, Timing, Word }
 
 pub type Distance =
   | paces(Int)
@@ -19,6 +19,7 @@ pub type Extent = last_walk | paces(Int) | all_the_way
 // An order that depends on a point of view, and so may have several readings.
 pub type Direction =
   | turn(Bearing)
+  | turn_by(Bearing, Timing, Landmark)
   | march(Bearing, Distance)
   | steer(Bearing, Cue)
   | retrace_until(Cue)
@@ -185,8 +186,9 @@ fn first_clause(line: [Word], may_have_landmark: Bool = true) -> (List<Word>, In
       }
       (:comma(_), some(:whose(_) | :on)) => {}
       (:comma(_), some(:number(_) | :one | :bearing(_) | :to)) if may_have_landmark => {
-        has_landmark =
-          has_landmark or parse_order(clause) is some(:direct(:go(_) | :seek(_, _) | :face(_), _))
+        has_landmark = has_landmark
+          or parse_order(clause)
+            is some(:direct(:go(_) | :seek(_, _) | :face(_) | :turn_by(_, _, _), _))
         if not has_landmark { return (clause, index + 1) }
       }
       (:comma(_), _) => return (clause, index + 1)
@@ -304,6 +306,10 @@ fn is_to_the_start(clause: [Word]) -> Bool {
 }
 
 fn parse_direction(clause: [Word]) -> Direction? {
+  if clause.find_where(word => word is :timing(_)) is some(at) {
+    return parse_turn_by(clause[..at], clause[at..])
+  }
+
   match clause {
     [] | [:number(_) | :one] => none            // A number alone is a late answer, and not a walk.
     [:unknown(_), ..] | [:on | :along] => none  // A stray word doesn't set her walking.
@@ -349,6 +355,16 @@ fn parse_turn(phrase: [Word]) -> Direction? {
     [:to, ..] => :face(try phrases.parse_landmark(phrase[1..]))
     else => :face(try phrases.parse_landmark(phrase))
   }
+}
+
+// The two halves of "turn left before the ladder" or "go left at the ladder".
+fn parse_turn_by(turn: [Word], place: [Word]) -> Direction? {
+  [:timing(timing), ..] = place else return none
+  if timing != :at and turn is not [:verb(:turn), ..] { return none }
+
+  way = if turn is [:verb(:turn | :go), ..] { turn[1..] } else { turn }
+  :turn(bearing) = try parse_turn(way) else return none
+  :turn_by(bearing, timing, try phrases.parse_landmark(place[1..]))
 }
 
 // A way and a distance, in any order, as in "left 3" and "two pillars to the right".
@@ -421,6 +437,7 @@ pub fn Direction.landmarks(self) -> List<Landmark> {
     :face(landmark) | :call(landmark, _) | :go(:near(_, landmark)) | :seek(landmark, _) => [
       landmark,
     ]
+    :turn_by(_, _, landmark) => [landmark]
     :steer(_, cue) | :retrace_until(cue) => [cue.landmark]
     :go(:between(first, second)) => [first, second]
     :turn(_) | :march(_, _) | :go(:turning(_, _)) => []
@@ -442,6 +459,8 @@ pub fn Direction.bearings(self) -> List<Bearing> {
       | :go(:near(:side(way), _)) {
     found.push(way)
   }
+
+  if self is :turn_by(way, _, _) { found.push(way) }
 
   for landmark in @landmarks() {
     if landmark is :described(description) {

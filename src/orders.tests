@@ -366,3 +366,38 @@ test "\"until you reach\" is only \"to\" if she couldn't watch for what follows"
 }
 
 expect parse("until you reach the ladder", is_asked: true) is [:answer(:landmark(_, _))]
+
+test "she can turn before, at or after any landmark that she can go to" {
+  (way, bearing) = each(
+    ("turn left", Bearing.bare(:left)),
+    ("turn to your right", Bearing.owned(:hers, :right)),
+    ("turn north", Bearing.compass(:north)),
+    ("turn round", Bearing.bare(:behind)),
+  )
+  thing = each(
+    "it",
+    "Old Rose",
+    "the next pillar",
+    "the second pillar on the left",
+    "the ladder, 3 paces ahead and 1 to your left",
+  )
+  :go(:near(:beside, landmark)) = direction("go to {thing}") else panic("not a landmark")
+  timing = each(Timing.all)
+  expect direction("{way} {timing.name} {thing}") == :turn_by(bearing, timing, landmark)
+}
+
+expect order("{each("go left", "take a left", "left")} at Rose") == order("turn left at Rose")
+
+test "a turn by a landmark needs just a way and a landmark" {
+  line = each(
+    "turn left at",
+    "turn at the ladder",
+    "go at the ladder",
+    "at the ladder",
+    "go left 2 at the ladder",
+    "face the ring after the ladder",
+    "turn left before after the ladder",
+    "turn left at the ladder until you see a ring",
+  )
+  expect parse(line) fails :muddled([])
+}

@@ -1,12 +1,13 @@
 // Finds every spot that a phrase such as "behind the red ring" could mean, from one point of view,
 // and the way that she'd try to get there.
 import ./cistern { is_crossing, is_pillar_site }
-import ./geometry { Heading, Spot }
+import ./geometry { Heading, Pose, Spot }
 import ./landmarks
 import ./phrases { Counting, Place, Relation }
 import ./route { Route }
 import ./scene { Scene }
 import ./viewpoint { Viewpoint }
+import ./words { Timing }
 
 // `anchors` are the landmarks that she'd steer by.
 pub data Destination { spot: Spot, anchors: List<Spot>, counting: Counting? = none }
@@ -88,6 +89,20 @@ fn turning(scene: Scene, count: Int, way: Heading) -> Spot? {
   (here, facing) = (scene.pose.spot, scene.pose.facing)
   corner = here.moved(facing, if is_crossing(here) { 2 * count } else { 2 * count - 1 })
   if is_crossing(corner) and facing.crosses(way) { corner.moved(way) } else { none }
+}
+
+// How many paces straight on it is to each crossing that's before, at or after a landmark.
+pub fn paces_to_corners(pose: Pose, timing: Timing, anchor: Spot) -> List<Int> {
+  level = pose.offset_of(anchor).ahead
+  is_abreast = is_crossing(pose.spot.moved(pose.facing, level))
+  gap = if is_abreast { 2 } else { 1 }
+  candidates: List<Int> = match timing {
+    :before => [level - gap]
+    :after => [level + gap]
+    :at => if is_abreast { [level] } else { [level - gap, level + gap] }
+  }
+
+  candidates.filter(paces => paces >= 0 and is_crossing(pose.spot.moved(pose.facing, paces)))
 }
 
 // A way to within `reach` paces of a target. She keeps to floor that she has seen if she can. If

@@ -1,6 +1,6 @@
 // How she asks which of several equally good readings is meant, and what an answer leaves of them.
 import ./choice { Conventions, Meaning, Reading }
-import ./geometry { Heading, Pose, Spot, View }
+import ./geometry { Heading, Pose, Side, Spot, View }
 import ./landmarks
 import ./lines { Line }
 import ./lookout { Lookout }
@@ -19,6 +19,13 @@ table view_phrase(view: View) -> Str {
 table counting_phrase(counting: Counting) -> Str {
   :along   => "counting along the aisle"
   :outward => "counting outward"
+}
+
+table turn_phrase(side: Side) -> Str {
+  :ahead  => "not turning"
+  :right  => "turning to my right"
+  :behind => "turning round"
+  :left   => "turning to my left"
 }
 
 pub fn spell_out(conventions: Conventions) -> Text {
@@ -52,6 +59,10 @@ fn describe(scene: Scene, backers: [Reading]) -> Text {
     }
     :tread_back(paces, _) => "retracing {speech.paces(paces)}"
     :reach(spot) => "the spot {speech.whereabouts(pose.offset_of(spot))}"
+    :corner(end) => {
+      turn = turn_phrase(pose.facing.side_of(end.facing))
+      "the spot {speech.whereabouts(pose.offset_of(end.spot))}, then {turn}"
+    }
     :call(spot, _) => return describe_anchor(scene, spot)
     :cannot_steer => "I couldn't steer by that"
     :needs_facing => "you'd have to tell me which way I'm facing"
@@ -102,6 +113,7 @@ fn where_it_points(pose: Pose, meaning: Meaning) -> Spot? {
   match meaning {
     :turn(heading) | :march(heading, _) | :steer(heading, _) => pose.spot.moved(heading)
     :reach(spot) | :tread_back(_, spot) => spot
+    :corner(end) => end.spot
     :call(spot, _) => spot
     :cannot_steer | :needs_facing => none
   }

@@ -16,6 +16,9 @@ pub type Kind = bare | ladder | paint | shape(Shape) | rubble | stairs | wall
 // What has to come true of a landmark to end a walk.
 pub type Sign = in_sight | level
 
+// Where she's to turn, with respect to a landmark.
+pub type Timing = before | at | after
+
 pub type Word =
   | verb(Verb)
   | bearing(Bearing)
@@ -51,6 +54,7 @@ pub type Word =
   | introduces_name
   | front
   | past
+  | timing(Timing)
   | between
   | then
   // Which of the line's commas it is, or none for "and". Either may end a direction, or only be a
@@ -171,6 +175,9 @@ table vocabulary(spelling: Str) -> Word? {
   "with"                                     => :having
   "front"                                    => :front
   "past" or "beyond"                         => :past
+  "before"                                   => :timing(:before)
+  "at"                                       => :timing(:at)
+  "after"                                    => :timing(:after)
   "between"                                  => :between
   "next"                                     => :next
   "one"                                      => :one
