@@ -21,6 +21,7 @@ pub const help = """
     LEFT?   a compass point, first tell her "you are facing south". She believes
             you, right or wrong. Answer her questions with a number, "yours",
             "mine" or "the nearer one". She'll assume the same next time.
+            "Before" and "after" are answers too, but only for that turn.
   NAMES     call the red ring Rose / call it Rose / go back to Rose
   GOING     retrace your steps (her last walk; repeat it to go further back)
     BACK    retrace 4 steps / retrace all your steps

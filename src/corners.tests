@@ -1,6 +1,7 @@
 // Turning before, at or after a landmark.
 import ./cistern { Level, Tile }
 import ./fixtures { cistern_7_after, game_at, pose, tell }
+import ./geometry { Heading }
 
 const ladder: Tile = :pillar(:ladder)
 const refusal = "Imrie: I can't steer by that from here."
@@ -95,4 +96,56 @@ test "two landmarks by the same crossing are one place" {
   var call = game_at(pose(4, 8, :north), [(5, 5, ladder), (3, 5, ladder)])
   _ = tell(edit call, "turn to your left before the ladder")
   expect call.walker.pose == pose(4, 6, :west)
+}
+
+test "\"at\" a pillar fits both before and after, and she asks each time" {
+  var call = cistern_7_after("turn round, go 3")
+  going_by = "then turning to my right (going by a yellow ring 2 paces ahead and 3 to my right)"
+  expect tell(edit call, "turn to your right at the yellow ring, then go 2")
+    == "Imrie: Which do you mean? 1. the spot 1 pace ahead, {going_by} 2. the spot 3 paces ahead, {going_by}"
+  expect tell(edit call, "after").starts_with(
+    "Imrie: I went 3 paces straight on. I've turned to my right. I went 2 paces straight on. I'm"
+  )
+  expect (call.walker.pose, call.walker.gauge) == (pose(8, 8, :south), 23)
+  expect tell(edit call, "turn to your right at the blue ring").contains("Which do you mean?")
+}
+
+test "an answer can say which crossing, and which way to turn there" {
+  (crossing, y) = each(
+    ("before", 6),
+    ("just before it", 6),
+    ("the nearer one", 6),
+    ("after", 4),
+    ("the one after", 4),
+    ("the farther one", 4),
+  )
+  (way, facing) = each(("yours", Heading.west), ("your left", Heading.west), ("mine", Heading.east))
+  var call = game_at(pose(4, 8, :north), [(5, 5, ladder)])
+  _ = tell(edit call, "you are facing south, turn left at the ladder")
+  (first, second) = each((crossing, way), (way, crossing))
+  expect tell(edit call, first).contains(" 2. ") and call.walker.pose == pose(4, 8, :north)
+  _ = tell(edit call, second)
+  expect call.walker.pose == pose(4, y, facing)
+}
+
+test "a compass point picks the option that turns that way" {
+  var call = game_at(pose(4, 2, :south), [(5, 5, ladder)])
+  _ = tell(edit call, "you are facing south, turn left before the ladder")
+  _ = tell(edit call, "west")
+  expect call.walker.pose == pose(4, 4, :west)
+}
+
+test "\"after\" doesn't settle whose left is meant, even if she hasn't been told her facing" {
+  var call = game_at(pose(4, 8, :north), [(5, 5, ladder)])
+  _ = tell(edit call, "turn left at the ladder")
+  reply = tell(edit call, "after")
+  expect reply.starts_with("Imrie: From your side or mine? 1. as I see it: the spot 4 paces ahead")
+  expect reply.ends_with("2. as you see it on the plan: you'd have to tell me which way I'm facing")
+}
+
+test "\"before\" settles nothing if no option is before a landmark, or all of them are" {
+  line = each("turn left", "go left of the ladder", "turn left before the ladder")
+  var call = game_at(pose(4, 8, :north), [(5, 5, ladder)])
+  _ = tell(edit call, line)
+  expect tell(edit call, "before").contains("That doesn't settle it.") and call.walker.gauge == 0
 }

@@ -37,6 +37,8 @@ pub type Answer =
   | outward
   | nearest
   | farthest
+  | before
+  | after
 
 // What she's told to look at. It's unclear if it seems to be a landmark, but can't be parsed.
 pub type Subject = surroundings | landmark(Landmark, stated: View?) | unclear
@@ -220,6 +222,8 @@ fn parse_answer(said: [Word]) -> Answer? {
     [:outward] => :outward
     [:nearest] => :nearest
     [:farthest] => :farthest
+    [:timing(:before)] | [:timing(:before), :pronoun] => :before
+    [:timing(:after)] | [:timing(:after), :pronoun] => :after
     _ if is_only_a_landmark(phrase) =>
       :landmark(try phrases.parse_landmark(phrase), stated_view(clause))
     else => none

@@ -119,18 +119,16 @@ fn where_it_points(pose: Pose, meaning: Meaning) -> Spot? {
   }
 }
 
-// The readings whose spots get the highest score. A spot with no score is out of the running.
-fn highest(pose: Pose, readings: [Reading], score: fn(Spot) -> Int?) -> List<Reading> {
-  scored = readings.filter_map(
-    reading => some((try score(try where_it_points(pose, reading.meaning)), reading))
-  )
+// The readings whose meanings get the highest score. One with no score is out of the running.
+fn highest(readings: [Reading], score: fn(Meaning) -> Int?) -> List<Reading> {
+  scored = readings.filter_map(reading => some((try score(reading.meaning), reading)))
   top = scored.map(entry => entry.0).max()
   scored.filter(entry => entry.0 == top).map(entry => entry.1)
 }
 
 // A comparison such as "the nearer one" only picks something out if another spot loses by it.
 fn compare(pose: Pose, readings: [Reading], score: fn(Spot) -> Int) -> List<Reading> {
-  winners = highest(pose, readings, spot => score(spot))
+  winners = highest(readings, meaning => score(try where_it_points(pose, meaning)))
   contenders = readings.count(reading => where_it_points(pose, reading.meaning) is not none)
   if winners.size < contenders { winners } else { [] }
 }
@@ -155,10 +153,29 @@ fn from_each_view(
 }
 
 fn furthest_toward(pose: Pose, readings: [Reading], heading: Heading) -> List<Reading> {
-  highest(pose, readings, spot => {
+  highest(readings, meaning => {
+    // A turn at a crossing points down the aisle that she'd turn into.
+    spot = if meaning is :corner(end) {
+      end.spot.moved(end.facing)
+    } else {
+      try where_it_points(pose, meaning)
+    }
+
     paces = pose.spot.paces_along(heading, spot)
     if paces > 0 { paces } else { none }
   })
+}
+
+// The turns whose crossing is short of its landmark, if `sign` is -1, or beyond it, if it's 1. That
+// doesn't say whose left was meant, so an option that waits on her facing stays open with them.
+fn turning_by(pose: Pose, readings: [Reading], sign: Int) -> List<Reading> {
+  turns = readings.filter(reading => {
+    reading.meaning is :corner(end)
+      and reading.anchors.any(anchor => anchor.paces_along(pose.facing, end.spot).sign() == sign)
+  })
+
+  if turns.is_empty() { return [] }
+  turns + readings.filter(reading => reading.meaning == :needs_facing)
 }
 
 // The readings that agree with an answer. `bearings` are those of the direction that she's asking
@@ -189,6 +206,8 @@ pub fn narrow(
     })
     :along => readings.filter(reading => reading.assumes.counting == :along)
     :outward => readings.filter(reading => reading.assumes.counting == :outward)
+    :before => turning_by(scene.pose, readings, -1)
+    :after => turning_by(scene.pose, readings, 1)
     :nearest => compare(scene.pose, readings, spot => -here.squared_distance(spot))
     :farthest => compare(scene.pose, readings, spot => here.squared_distance(spot))
   }
