@@ -17,6 +17,7 @@ pub const help = """
             go back until you're level with Rose / until you see it
             keep going until you reach the rubble (even if it's not in sight)
   TURNING   turn left before the ladder / turn north after it / go left at Rose
+            at the red ring, turn right / turn left at the wall
   WHOSE     "your left" is hers, and "my left" is the plan's: west. For "my" or
     LEFT?   a compass point, first tell her "you are facing south". She believes
             you, right or wrong. Answer her questions with a number, "yours",

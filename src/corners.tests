@@ -149,3 +149,20 @@ test "\"before\" settles nothing if no option is before a landmark, or all of th
   _ = tell(edit call, line)
   expect tell(edit call, "before").contains("That doesn't settle it.") and call.walker.gauge == 0
 }
+
+test "she turns at the rubble that she has reached, and a distance may come before its way" {
+  var call = cistern_7_after("turn round. keep going until you reach the rubble")
+  expect tell(edit call, "at the rubble, turn to your right")
+    .starts_with("Imrie: I've turned to my right. I'm")
+  expect tell(edit call, "go 2 paces, to your left")
+    .starts_with("Imrie: I turned to my left and went 2 paces. I'm")
+  expect (call.walker.pose, call.walker.gauge) == (pose(10, 6, :east), 18)
+}
+
+test "she walks to the wall and turns there" {
+  var call = cistern_7_after("you are facing west. go north until you see a ladder")
+  expect tell(edit call, "face west, then turn south at the wall").starts_with(
+    "Imrie: I've turned to my left. I went 2 paces straight on. I've turned to my left. I'm"
+  )
+  expect (call.walker.pose, call.walker.gauge) == (pose(0, 0, :south), 18)
+}

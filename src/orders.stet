@@ -70,11 +70,20 @@ pub fn parse(line: Str, is_asked: Bool = false) -> List<Order> {
     if is_asked and orders.is_empty() and parse_answer(clause) is some(answer) {
       orders.push(:answer(answer))
     } else {
-      orders.push(parse_order(clause) else fail complaint(clause))
+      orders.append(spelled_out(parse_order(clause) else fail complaint(clause)))
     }
   }
 
   orders
+}
+
+// "Turn left at the wall" is short for two directions.
+fn spelled_out(order: Order) -> List<Order> {
+  if order is :direct(:turn_by(bearing, :at, landmark), stated) and landmark.is_the_wall() {
+    return [:direct(:march(:bare(:ahead), :to_the_wall), none), :direct(:turn(bearing), stated)]
+  }
+
+  [order]
 }
 
 fn complaint(clause: [Word]) -> NotUnderstood {
@@ -176,11 +185,17 @@ fn clauses(line: [Word]) -> List<List<Word>> {
 }
 
 // Returns it with the number of words that it takes up. A comma ends it, unless it's only a pause,
-// as in "go left, as you see it" or "go to the ladder, three paces ahead and one to your left".
+// as in "go left, as you see it", "at the ladder, turn left" or "go to the ladder, three paces
+// ahead and one to your left".
 fn first_clause(line: [Word], may_have_landmark: Bool = true) -> (List<Word>, Int) {
-  var clause = List<Word>(), awaits_and = false, has_landmark = false
+  var clause = List<Word>(), awaits_and = false, awaits_turn = false, has_landmark = false
   for index, word in line {
     match (word, line.get(index + 1)) {
+      (:comma(_), _) if awaits_turn => {}
+      (:timing(:at), _) if clause.is_empty() => {
+        clause.push(word)
+        awaits_turn = true
+      }
       (:then, _) | (:comma(_), none | some(:verb(_) | :then)) => return (clause, index + 1)
       (:comma(_), _) if awaits_and => {
         clause.push(word)
@@ -188,20 +203,29 @@ fn first_clause(line: [Word], may_have_landmark: Bool = true) -> (List<Word>, In
       }
       (:comma(_), some(:whose(_) | :on)) => {}
       (:comma(_), some(:number(_) | :one | :bearing(_) | :to)) if may_have_landmark => {
-        has_landmark = has_landmark
-          or parse_order(clause)
-            is some(:direct(:go(_) | :seek(_, _) | :face(_) | :turn_by(_, _, _), _))
+        has_landmark = has_landmark or ends_in_a_landmark(clause)
         if not has_landmark { return (clause, index + 1) }
       }
       (:comma(_), _) => return (clause, index + 1)
       else => {
         clause.push(word)
         if word == :between { awaits_and = true }
+        if word is :verb(_) { awaits_turn = false }
       }
     }
   }
 
   (clause, line.size)
+}
+
+fn ends_in_a_landmark(clause: [Word]) -> Bool {
+  some(:direct(direction, _)) = parse_order(clause) else return false
+  match direction {
+    :go(_) | :seek(_, _) | :face(_) => true
+    :turn_by(_, timing, landmark) =>
+      clause[0] != :timing(:at) and not (timing == :at and landmark.is_the_wall())
+    else => false
+  }
 }
 
 fn parse_answer(said: [Word]) -> Answer? {
@@ -310,6 +334,11 @@ fn is_to_the_start(clause: [Word]) -> Bool {
 }
 
 fn parse_direction(clause: [Word]) -> Direction? {
+  if clause is [:timing(:at), ..] {
+    verb = try clause.find_where(word => word is :verb(_))
+    return parse_turn_by(clause[verb..], clause[..verb])
+  }
+
   if clause.find_where(word => word is :timing(_)) is some(at) {
     return parse_turn_by(clause[..at], clause[at..])
   }

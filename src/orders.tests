@@ -401,3 +401,20 @@ test "a turn by a landmark needs just a way and a landmark" {
   )
   expect parse(line) fails :muddled([])
 }
+
+test "the landmark that she's to turn at may come first" {
+  thing = each("it", "Old Rose", "the wall", "the ladder, 3 paces ahead and 1 to your left")
+  (turn, is_asked) = (each("turn right", "go north"), each(false, true))
+  (before, after) = each(("", ""), ("go 2, ", ", then look"), ("turn round and ", ", go 2"))
+  expect parse("{before}at {thing}{each(",", "")} {turn}{after}", is_asked)
+    == parse("{before}{turn} at {thing}{after}", is_asked)
+}
+
+expect parse("at the ladder, turn left, 3 paces") == parse("turn left at the ladder, then 3 paces")
+expect parse("go 2, after that, turn left") fails :muddled([])
+
+test "a turn at the wall is two directions, and a \"my\" belongs to the turn" {
+  (way, after) = (each("left", "to my left", "south", "round"), each("", ", 3 paces", ", left 2"))
+  expect parse("{each("turn", "go")} {way} at the wall{after}")
+    == parse("go ahead to the wall, then turn {way}{after}")
+}

@@ -38,6 +38,8 @@ pub fn Landmark.follows_on(self) -> Bool {
   self is :last_mentioned | :described(Description { rank: some(:next), .. })
 }
 
+pub fn Landmark.is_the_wall(self) -> Bool { self == :described(Description { kind: :wall }) }
+
 pub type Relation = beside | behind | in_front | past | side(Bearing)
 
 pub type Place =
