@@ -2,7 +2,7 @@
 import random { Rng }
 import ./cistern { Cistern, Marking, all_spots, is_pillar_site }
 import ./desk { is_in_lamplight, rotated, stepped }
-import ./directions { Direction, Look, NeedsNorth, Rank, Relation, Sense, Thing, Viewer, Way }
+import ./directions { Direction, Look, NeedsNorth, Rank, Relation, Sense, Thing, Viewer, Way, When }
 import ./fixtures { tell }
 import ./game { Game }
 import ./geometry { Heading, Pose, Spot, View }
@@ -38,6 +38,7 @@ fn sentence(direction: Direction, stated: View?) -> Text {
     :call(thing) => "name {phrase(thing)} as Bertie"
     :turning(count, way) => "take the {ordinals[count - 1]} {way.word}"
     :turn(way) => "turn {way.word}"
+    :turn_by(way, when, thing) => "turn {way.word} {when.name} {phrase(thing)}"
     :step(way) => "step {way.word}"
   }
 
@@ -70,12 +71,13 @@ fn draw_thing(edit rng: Rng) -> Thing {
 
 fn draw_direction(edit rng: Rng) -> Direction {
   (thing, way) = (draw_thing(edit rng), pick(edit rng, Way.all))
-  match rng.below(12) {
+  match rng.below(15) {
     0 => pick(edit rng, [Direction.turn(way), :step(way)])
     1 => :turning(rng.between(1, 4), way)
     2 => :face(thing)
     3 => :call(thing)
     4 | 5 => :between(thing, draw_thing(edit rng))
+    6..=8 => :turn_by(way, pick(edit rng, When.all), thing)
     else => :go(pick(edit rng, [Relation.beside, :behind, :in_front, :past, :side(way)]), thing)
   }
 }
@@ -166,6 +168,8 @@ fn has_done(tracker: Tracker, reply: Str, outcome: Outcome) -> Bool {
     :stand(spot) if her.tile(spot) is some(:floor(_)) => her.pose.spot == spot
     :stand(_) =>
       ["can't stand there", "can't go on", "don't know a way"].any(words => reply.contains(words))
+    :corner(end) if her.tile(end.spot) is some(:floor(_)) => her.pose == end
+    :corner(_) => reply.contains("can't go on") and not reply.contains("I've turned")
     :head(way) if reply.contains("can't go on") =>
       desk.way_called(reply.trim_suffix("."), her.pose.facing) == way
     :head(way) => her.pose.facing == way
@@ -197,6 +201,7 @@ fn paces_toward(offer: Offer, here: Spot, way: Heading) -> Int {
   match offer.outcome {
     :head(heading) => here.paces_along(way, stepped(here, heading))
     :stand(spot) | :name(some(spot)) => here.paces_along(way, spot)
+    :corner(end) => here.paces_along(way, stepped(end.spot, end.facing))
     :name(none) | :ask_facing => 0
   }
 }
@@ -272,7 +277,16 @@ fn try_a_direction(edit rng: Rng) -> Int {
   is_still = call.walker.pose == viewer.pose and call.walker.gauge == 0
 
   if senses.is_empty() {
-    expect is_still and reply.ends_with("I can't see anything that fits that.")
+    has_landmark = direction is :turn_by(_, _, thing)
+      and not best_senses(viewer, :face(thing), stated, none).is_empty()
+    expect is_still
+    expect reply.ends_with(
+      if has_landmark {
+        "I can't steer by that from here."
+      } else {
+        "I can't see anything that fits that."
+      }
+    )
   } else if are_unnameable(tracker.her, senses.flat_map(sense => sense.outcomes)) {
     expect is_still and tracker.offers.is_empty() and reply.contains("I can only name")
   } else if tracker.offers.is_empty() {

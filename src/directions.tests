@@ -26,6 +26,8 @@ pub type Thing =
 
 pub type Relation = beside | behind | in_front | past | side(Way)
 
+pub type When = before | at | after
+
 pub type Direction =
   | go(Relation, Thing)
   | between(Thing, Thing)
@@ -33,6 +35,7 @@ pub type Direction =
   | call(Thing)
   | turning(Int, Way)
   | turn(Way)
+  | turn_by(Way, When, Thing)
   | step(Way)
 
 // One thing that a direction can mean. It has several outcomes only if any of them would do.
@@ -223,6 +226,25 @@ fn halfway(one: Spot, other: Spot) -> List<Spot> {
   )
 }
 
+// The crossings that she could turn at, of all those on the line that she's facing along.
+fn Viewer.corners(self, when: When, thing: Spot) -> List<Spot> {
+  (here, facing) = (@pose.spot, @pose.facing)
+  line = ray(here, rotated(facing, 2)).reversed() + [here] + ray(here, facing)
+  crossings = line.filter(spot => spot.x % 2 == 0 and spot.y % 2 == 0)
+  level = @along(facing, thing)
+  short = crossings.filter(spot => @along(facing, spot) < level)
+  abreast = crossings.filter(spot => @along(facing, spot) == level)
+  beyond = crossings.filter(spot => @along(facing, spot) > level)
+  meant: List<Spot> = match when {
+    :before => short.last_items(1)
+    :after => beyond.first_items(1)
+    :at if abreast.is_empty() => short.last_items(1) + beyond.first_items(1)
+    :at => abreast
+  }
+
+  meant.filter(spot => @along(facing, spot) >= 0 and not @sees_wall_before(spot))
+}
+
 // Fails if it takes the plan's directions to make sense of, and she hasn't been told her facing.
 pub fn Viewer.senses(self, direction: Direction) -> List<Sense> {
   var found = List<Sense>()
@@ -232,6 +254,12 @@ pub fn Viewer.senses(self, direction: Direction) -> List<Sense> {
       crossings = ray(@pose.spot, @pose.facing).filter(spot => spot.x % 2 == 0 and spot.y % 2 == 0)
       if is_across(@pose.facing, @heading(way)) and crossings.get(count - 1) is some(corner) {
         found.push(Sense { outcomes: [:stand(stepped(corner, @heading(way)))] })
+      }
+    }
+    :turn_by(way, when, thing) => for (anchor, basis) in @things(thing) {
+      for spot in @corners(when, anchor) {
+        end = Pose { spot, facing: @heading(way) }
+        found.push(Sense { outcomes: [:corner(end)], anchors: [anchor], basis })
       }
     }
     :call(thing) => for (anchor, basis) in @things(thing) {

@@ -9,7 +9,7 @@ pub data Listener { place: Cistern, pose: Pose, gauge: Int = 0, names: Map<Spot,
 
 // What an option in her question would have her do. She doesn't place a thing to be named unless
 // she can see it.
-pub type Outcome = head(Heading) | stand(Spot) | name(Spot?) | ask_facing
+pub type Outcome = head(Heading) | stand(Spot) | corner(Pose) | name(Spot?) | ask_facing
 
 // `anchors` are the landmarks that she says she's going by, of those that she can see.
 pub data Offer { outcome: Outcome, basis: Text, anchors: List<Spot> }
@@ -154,6 +154,14 @@ pub fn Listener.check_options(self, options: [Line]) -> List<Offer> {
   offers
 }
 
+// By quarter turns clockwise.
+const turnings: List<Text> = [
+  "not turning",
+  "turning to my right",
+  "turning round",
+  "turning to my left",
+]
+
 // Reads "as I see it: the spot 4 paces ahead (going by a ladder 3 paces ahead)".
 fn Listener.check_option(self, option: Str) -> Offer {
   (basis, rest) = if option.cut_text(": ") is (lead, some(tail)) {
@@ -173,6 +181,10 @@ fn Listener.check_option(self, option: Str) -> Offer {
   outcome: Outcome = match what {
     "you'd have to tell me which way I'm facing" => :ask_facing
     "ahead" | "behind me" | "to my left" | "to my right" => :head(way_called(what, @pose.facing))
+    _ if what.trim_prefix("the spot ").cut_text(", then ") is (words, some(turn)) => :corner(Pose {
+      spot: spot_called(words, @pose),
+      facing: rotated(@pose.facing, turnings.find(turn) else panic("can't read {turn}")),
+    })
     _ if what.strip_prefix("the spot ") is some(words) => :stand(spot_called(words, @pose))
     "one that's beyond my lamp" => :name(none)
     else => {

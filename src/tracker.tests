@@ -62,6 +62,7 @@ const small_talk: List<Text> = [
   "We already have ",
   "I can only name ",
   "I can't see anything that fits that.",
+  "I can't steer by that from here.",
   "I don't know a way to get there.",
   "I'm there already.",
   "You've gone very quiet, ",
