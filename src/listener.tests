@@ -87,7 +87,7 @@ fn Listener.ways_to_pillars(self, sentence: Str) -> Set<Heading> {
 }
 
 // Reads "- Rose (a red ring), 1 pace ahead" or "- deep water, 2 paces ahead (runs side to side)".
-fn Listener.check_item(self, item: Str) -> Spot {
+pub fn Listener.check_item(self, item: Str) -> Spot {
   (what, some(rest)) = item.trim_prefix("- ").cut_text(", ") else panic("no place in {item}")
   (whereabouts, course) = rest.trim_suffix(")").cut_text(" (runs ")
   spot = spot_called(whereabouts, @pose)

@@ -12,6 +12,7 @@ pub data Tracker {
   told: List<Text> = [],
   walks: List<List<Pose>> = [],  // For each walk, how she stood before each pace not yet retraced.
   offers: List<Offer> = [],      // The options in her open question.
+  announced: List<Spot> = [],    // The landmarks that her last reply says stopped her.
 }
 
 pub fn Tracker.new(call: Game) -> Tracker {
@@ -27,6 +28,7 @@ pub fn Tracker.tell(edit self, edit call: Game, line: Str, is_answer: Bool = fal
   if is_answer and not text.contains("That doesn't settle it.") { @her.gauge += 2 }
 
   @offers.clear()
+  @announced.clear()
   for index, said in reply {
     rest = reply[index + 1..]
     items = rest[..rest.find_where(each => each is not :item(_)) else rest.size]
@@ -89,6 +91,8 @@ fn Tracker.follow(edit self, sentence: Str, rise: Int) {
       expect spot_called(words, pose) == @footprints()[0].spot
       _ = @her.check_thing("deep water", spot_called(words, pose))
     }
+    _ if between(sentence, "There's ", ".") is some(words) =>
+      @announced.push(@her.check_item(words))
     _ if sentence.starts_with("The stairs! ") => expect @her.tile(pose.spot) == :stairs
     _ if between(sentence, "I've ", ".") is some(turn) =>
       @her.pose.facing = rotated(pose.facing, quarter_turns(turn) else panic("can't read {turn}"))
@@ -164,7 +168,7 @@ fn Tracker.scramble(edit self, route: [Heading]) {
 }
 
 // The latest comes first.
-fn Tracker.footprints(self) -> List<Pose> { @walks.flat_map(walk => walk).reversed() }
+pub fn Tracker.footprints(self) -> List<Pose> { @walks.flat_map(walk => walk).reversed() }
 
 fn Tracker.retrace(edit self, paces: Int) {
   for _ in 0..paces {
