@@ -177,6 +177,7 @@ fn has_done(tracker: Tracker, reply: Str, outcome: Outcome) -> Bool {
       her.names.get(spot) == "Bertie"
     :name(_) => reply.contains("I can only name")
     :ask_facing => reply.contains("Which way am I facing?")
+    :watch(_, _) | :retrace(_) => panic("no \"until\" is drawn here")
   }
 }
 
@@ -203,6 +204,7 @@ fn paces_toward(offer: Offer, here: Spot, way: Heading) -> Int {
     :stand(spot) | :name(some(spot)) => here.paces_along(way, spot)
     :corner(end) => here.paces_along(way, stepped(end.spot, end.facing))
     :name(none) | :ask_facing => 0
+    :watch(_, _) | :retrace(_) => panic("no \"until\" is drawn here")
   }
 }
 

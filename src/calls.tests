@@ -48,6 +48,17 @@ const openings: List<Text> = [
   "go to", "go behind", "go in front of", "go left of", "go past", "go between it and", "face",
 ]
 
+const turns: List<Text> = [
+  "turn left before",
+  "turn to your right after",
+  "turn north at",
+  "go left at",
+]
+
+const ways: List<Text> = ["keep going", "go left", "go to your right", "go back", "retrace"]
+const untils: List<Text> = ["until you see", "until you're level with", "until you reach"]
+const cues: List<Text> = ["a ladder", "a ring on the left", "rubble", "the stairs", "Rose", "it"]
+
 const things: List<Text> = [
   "the pillar",
   "the second pillar on the left",
@@ -74,7 +85,9 @@ const remarks: List<Text> = [
   "call it Bertie",
 ]
 
-const answers: List<Text> = ["1", "2", "3", "yours", "mine", "the nearer one", "the left one"]
+const answers: List<Text> = [
+  "1", "2", "3", "yours", "mine", "the nearer one", "the left one", "before", "after",
+]
 
 fn one_of(edit rng: Rng, phrases: [Text]) -> Text { phrases[rng.below(phrases.size)] }
 
@@ -91,12 +104,14 @@ fn retrace(edit tracker: Tracker, edit call: Game, edit rng: Rng) -> Text {
 
 fn take_a_turn(edit tracker: Tracker, edit call: Game, edit rng: Rng) -> Text {
   is_asked = not tracker.offers.is_empty()
-  line: Text = match rng.below(14) {
+  line: Text = match rng.below(18) {
     _ if is_asked and rng.below(4) > 0 => one_of(edit rng, answers)
     0 => "you are facing {Heading.all[rng.below(4)].name}"
     1 | 2 => one_of(edit rng, remarks)
     3 | 4 => return retrace(edit tracker, edit call, edit rng)
     5..=8 => one_of(edit rng, walks)
+    9 | 10 => "{one_of(edit rng, ways)} {one_of(edit rng, untils)} {one_of(edit rng, cues)}"
+    11 | 12 => "{one_of(edit rng, turns)} {one_of(edit rng, things)}"
     else => "{one_of(edit rng, openings)} {one_of(edit rng, things)}"
   }
 
@@ -125,7 +140,7 @@ test "through a whole call, all that she says is true, and her words trace her t
 
 test "the drawn calls reach the rare things that she says" {
   set_time_limit(120s)
-  said = List.filled_by(40, seed => play(u32(seed), is_swamped: true)).join(" ")
+  said = List.filled_by(200, seed => play(u32(seed), is_swamped: true)).join(" ")
   for words in [
     "over my waders",
     "I can't go on: there's deep water",
@@ -141,6 +156,11 @@ test "the drawn calls reach the rare things that she says" {
     "facing the way I was then. The water came over",
     "That's all of them.",
     "nothing to retrace",
+    "There's Rose (a ",
+    "I was then. There's ",
+    "I can't steer by that",
+    ", watching ",
+    ", then turning ",
   ] {
     expect said.contains(words)
   }

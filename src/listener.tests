@@ -9,7 +9,14 @@ pub data Listener { place: Cistern, pose: Pose, gauge: Int = 0, names: Map<Spot,
 
 // What an option in her question would have her do. She doesn't place a thing to be named unless
 // she can see it.
-pub type Outcome = head(Heading) | stand(Spot) | corner(Pose) | name(Spot?) | ask_facing
+pub type Outcome =
+  | head(Heading)
+  | stand(Spot)
+  | watch(way: Heading, side: Heading)
+  | retrace(paces: Int)
+  | corner(Pose)
+  | name(Spot?)
+  | ask_facing
 
 // `anchors` are the landmarks that she says she's going by, of those that she can see.
 pub data Offer { outcome: Outcome, basis: Text, anchors: List<Spot> }
@@ -181,6 +188,11 @@ fn Listener.check_option(self, option: Str) -> Offer {
   outcome: Outcome = match what {
     "you'd have to tell me which way I'm facing" => :ask_facing
     "ahead" | "behind me" | "to my left" | "to my right" => :head(way_called(what, @pose.facing))
+    _ if what.cut_text(", watching ") is (words, some(side)) => {
+      way = way_called(words, @pose.facing)
+      :watch(way, way_called(side, way))
+    }
+    _ if what.strip_prefix("retracing ") is some(paces) => :retrace(desk.leading_number(paces))
     _ if what.trim_prefix("the spot ").cut_text(", then ") is (words, some(turn)) => :corner(Pose {
       spot: spot_called(words, @pose),
       facing: rotated(@pose.facing, turnings.find(turn) else panic("can't read {turn}")),

@@ -39,7 +39,12 @@ pub fn Tracker.tell(edit self, edit call: Game, line: Str, is_answer: Bool = fal
         @her.check_report(reply[index..index + 1 + items.size])
         expect note.starts_with("[Water {@her.gauge} cm.")
       }
-      :said(sentence) => @follow(sentence, call.walker.gauge - @her.gauge)
+      :said(sentence) => {
+        // A turn at the wall is two directions, and she may drop the second.
+        account = sentence.trim_suffix(" I'll leave the rest of what you said.")
+        expect account == sentence or line.ends_with(" at the wall")
+        @follow(account, call.walker.gauge - @her.gauge)
+      }
       :item(_) | :note(_) | :verbatim(_) => {}
     }
   }
@@ -59,6 +64,7 @@ const small_talk: List<Text> = [
   "You've changed sides on me. ",
   "That doesn't settle it. ",
   "I heard the words, ",
+  "\"Rose\"? You've lost me, ",
   "I've no compass, ",
   "We haven't called ",
   "We already have ",
