@@ -1,8 +1,8 @@
 // One telephone call: it takes the player's lines, and gives back what's said in reply.
 import ./briefing
 import ./choice { Conventions, Meaning, Reading }
-import ./cistern { Cistern, Level, Tile, is_crossing }
-import ./geometry { Heading, Pose, Spot, View }
+import ./cistern { Cistern, Level, Tile, is_behind_the_wall, is_crossing }
+import ./geometry { Heading, Offset, Pose, Spot, View }
 import ./interpret
 import ./layout { Layout }
 import ./lines { Line }
@@ -376,21 +376,53 @@ fn Game.straight_route(self, heading: Heading, distance: Distance) -> List<Headi
   }
 }
 
+// Whether it's true of what's at an offset from her after this many paces, and wasn't as she set
+// off.
+spec fn Game.is_cue(self, start: Pose, lookout: Lookout, paces: Int, offset: Offset) -> Bool {
+  there = Pose { ..start, spot: start.spot.moved(start.facing, paces) }
+  sight.is_within_reach(offset)
+    and not is_behind_the_wall(there.spot_at(offset))
+    and lookout.holds(there, there.spot_at(offset), @tile(there.spot_at(offset)))
+    and not lookout.holds(start, there.spot_at(offset), @tile(there.spot_at(offset)))
+}
+
+spec fn Game.comes_true(self, start: Pose, lookout: Lookout, paces: Int) -> Bool {
+  any offset: Offset { @is_cue(start, lookout, paces, offset) }
+}
+
 // What would stop her after this many paces, if she set off like this.
 fn Game.cues_after(self, start: Pose, lookout: Lookout, paces: Int) -> List<Spot> {
+  claim result.is_empty() == not @comes_true(start, lookout, paces)
+
   pose = Pose { ..start, spot: start.spot.moved(start.facing, paces) }
-  sight.survey(@cistern, @walker.gauge, pose).filter_map(seen => {
+  sightings = sight.survey(@cistern, @walker.gauge, pose)
+  var cues = List<Spot>()
+  for at, seen in sightings {
+    invariant cues.is_empty()
+      == not sightings[..at].any(done => @is_cue(start, lookout, paces, done.offset))
+
     spot = pose.spot_at(seen.offset)
-    is_new = lookout.holds(pose, spot, seen.tile) and not lookout.holds(start, spot, seen.tile)
-    if is_new { spot } else { none }
-  })
+    if lookout.holds(pose, spot, seen.tile) and not lookout.holds(start, spot, seen.tile) {
+      cues.push(spot)
+    }
+  }
+
+  cues
 }
 
 // How many paces it is to the first spot where the cue comes true, or else into an obstacle.
 fn Game.paces_until(self, start: Pose, lookout: Lookout) -> Int {
+  claim result >= 1
+  claim every sooner in 1..result { not @comes_true(start, lookout, sooner) }
+  claim @comes_true(start, lookout, result)
+    or not @tile(start.spot.moved(start.facing, result)).is_walkable()
+
   var paces = 1
   while @tile(start.spot.moved(start.facing, paces)).is_walkable()
       and @cues_after(start, lookout, paces).is_empty() {
+    invariant paces >= 1
+    invariant every sooner in 1..paces { not @comes_true(start, lookout, sooner) }
+
     paces += 1
   }
 

@@ -33,7 +33,19 @@ pub fn Lookout.for_cue(scene: Scene, viewpoint: Viewpoint, cue: Cue) -> Lookout?
   Lookout { sign: cue.sign, quarry, side }
 }
 
+// "Level" is straight out to either side of her, and nothing beyond her lamp ever counts.
+spec fn Lookout.accepts(self, offset: Offset) -> Bool {
+  sight.is_within_reach(offset)
+    and (if @sign == :level { offset.ahead == 0 and offset.right != 0 })
+    and (if @side == :left { offset.right < 0 })
+    and (if @side == :right { offset.right > 0 })
+    and (if @side == :ahead { offset.ahead > 0 })
+    and (if @side == :behind { offset.ahead < 0 })
+}
+
 fn Lookout.is_in_place(self, offset: Offset) -> Bool {
+  claim result == @accepts(offset)
+
   is_on_its_side = match @side {
     none => true
     some(:ahead) => offset.ahead > 0
@@ -57,13 +69,26 @@ pub fn Lookout.holds(self, pose: Pose, spot: Spot, tile: Tile) -> Bool {
   is_quarry and @is_in_place(pose.offset_of(spot))
 }
 
+// Whether any number of paces straight on would bring something at this offset into place.
+spec fn Lookout.comes_into_place(self, offset: Offset) -> Bool {
+  any ahead: Int {
+    ahead < offset.ahead and @accepts(Offset { ..offset, ahead })
+  }
+}
+
 // Whether she can tell, from where a landmark is, that walking straight on would never do.
 pub fn Lookout.is_hopeless(self, start: Pose) -> Bool {
+  claim if @quarry is :like(_) { not result }
+  claim if @quarry is :named(target) | :mentioned(target) {
+    result == (@accepts(start.offset_of(target)) or not @comes_into_place(start.offset_of(target)))
+  }
+
   :named(spot) | :mentioned(spot) = @quarry else return false
   offset = start.offset_of(spot)
   if @is_in_place(offset) { return true }
 
-  for ahead in 0..offset.ahead {
+  // Her lamp reaches no more than 4 paces back.
+  for ahead in -4..offset.ahead {
     if @is_in_place(Offset { ..offset, ahead }) { return false }
   }
 

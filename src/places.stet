@@ -91,8 +91,29 @@ fn turning(scene: Scene, count: Int, way: Heading) -> Spot? {
   if is_crossing(corner) and facing.crosses(way) { corner.moved(way) } else { none }
 }
 
+spec fn crosses_at(pose: Pose, paces: Int) -> Bool {
+  (pose.spot.x + paces * pose.facing.east_by) % 2 == 0
+    and (pose.spot.y + paces * pose.facing.south_by) % 2 == 0
+}
+
+// Whether it's the crossing that's meant, for a landmark that's `level` paces on.
+spec fn is_corner(pose: Pose, timing: Timing, level: Int, paces: Int) -> Bool {
+  is_last_before = paces < level and every other in paces + 1..level { not crosses_at(pose, other) }
+  is_first_after = paces > level and every other in level + 1..paces { not crosses_at(pose, other) }
+  crosses_at(pose, paces) and match timing {
+    :before => is_last_before
+    :after => is_first_after
+    :at => if crosses_at(pose, level) { paces == level } else { is_last_before or is_first_after }
+  }
+}
+
 // How many paces straight on it is to each crossing that's before, at or after a landmark.
 pub fn paces_to_corners(pose: Pose, timing: Timing, anchor: Spot) -> List<Int> {
+  spec reach = pose.offset_of(anchor).ahead
+  claim every paces: Int {
+    result.has(paces) == (paces >= 0 and is_corner(pose, timing, reach, paces))
+  }
+
   level = pose.offset_of(anchor).ahead
   is_abreast = is_crossing(pose.spot.moved(pose.facing, level))
   gap = if is_abreast { 2 } else { 1 }
