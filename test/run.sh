@@ -35,6 +35,13 @@ repeat() { yes "$1" | head -n "$2" | tr -d '\n'; }
   repeat 'retrace, 2 paces, ' 20000; echo
   printf 'retrace'; repeat ',' 100000; echo ' 2'
   repeat 'you are facing west, ' 20000; echo
+  repeat 'retrace, until you see a ladder, ' 20000; echo
+  repeat 'go until you see Bob, back, ' 20000; echo
+  repeat 'at the blue cross, turn round, ' 20000; echo 'dance'
+  printf 'at the ladder'; repeat ', left' 100000; echo ', turn left'
+  printf 'turn left at the ladder'; repeat ', left' 100000; echo
+  printf 'go'; repeat ' until you reach' 50000; echo
+  repeat 'go 2, left, ' 20000; echo 'dance'
   repeat 'x' 1000000; echo
   printf 'call the blue cross \033[2J\377\n'
 } | "$PROGRAM" --cistern 7 > out
