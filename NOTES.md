@@ -5,6 +5,8 @@
   so with the comma it's two, like "go left, to the ladder".
 - Should "turn left at the wall" just turn her if she's at the wall already? Today "go ahead to the
   wall" is stopped there, so she drops the turn.
+- Is "to your left" the way in "go until you see a ladder, to your left"? Today it's where the ladder
+  is, as it would be with no comma.
 - Should "until you see it" cost 1 cm a pace if "it" has a name, as "go to it" does? Today it's 2.
 
 ## Rules that must always hold
@@ -96,8 +98,8 @@
   that one as she sets off, facing that way. She announces each that stopped her, as in her reports.
   "It" is then that landmark, or nothing if there were several or none.
 - Her left is her left as she walks. The player's is west, and "my" covers the way too, so "go ahead
-  until you see a ladder on my left" goes north. A left or right after X is X's, even after a comma
-  in "go until you see a ladder, to your left". In "go until you see a ladder, north", it's the way.
+  until you see a ladder on my left" goes north. In "go until you see a ladder, left", "left" is
+  the way, but "on your left" or "to your left" there is the ladder's side.
 - "Retrace your steps until" treads back across walks. She judges each spot facing as she did then,
   and the first as she stands now. If it never comes true, she retraces them all and says so.
 - If going that way could never make it true of a name or "it", obstacles aside, she says "I can't

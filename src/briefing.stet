@@ -13,8 +13,8 @@ pub const help = """
             go to the next pillar / between the two blue rings / face the wall
   WALKING   turn left / go right 3 paces / ahead 2 pillars / take the next left
             go left (to the next crossing) / go ahead as far as you can
-  UNTIL     keep going until you see a ladder / until you see a ring on my left
-            go back until you're level with Rose / until you see it
+  UNTIL     keep going until you see a ladder / go left until you see Rose
+            go back until you're level with a ring on your left
             keep going until you reach the rubble (even if it's not in sight)
   TURNING   turn left before the ladder / turn north after it / go left at Rose
             at the red ring, turn right / turn left at the wall

@@ -443,11 +443,13 @@ fn parse_march(phrase: [Word]) -> Direction? {
 
 // A way, or nothing for ahead, and then an "until".
 fn parse_steering(way: [Word], until: [Word]) -> Direction? {
-  // A way may come last too, unless it could say where the landmark is, as "to the north" does.
+  // The way may come last instead. But "to the left" and "behind you" say where the landmark is.
   last = until.size - 1
-  if until[last] is :bearing(:compass(_) | :bare(:ahead)) | :back
-      and until[last - 1] is not :to | :on {
-    return :steer(try parse_way(way + [until[last]]), try parse_cue(until[..last]))
+  if until[last] is :bearing(_) | :back
+      and until[last] != :bearing(:bare(:behind))
+      and until[last - 1] is not :to | :on
+      and parse_way(way + [until[last]]) is some(bearing) {
+    return :steer(bearing, try parse_cue(until[..last]))
   }
 
   :steer(try parse_way(way), try parse_cue(until))

@@ -308,11 +308,12 @@ test "an \"until\" is a distance, for any way and with or without a comma" {
     == :steer(bearing, Cue { sign, landmark })
 }
 
-test "after an \"until\" and a comma, a left is the landmark's, and another way is the walk's" {
+test "after an \"until\" and a comma, a bare way is the walk's, and \"to your left\" the landmark's" {
   (loose, plain) = each(
     ("go until you see a ladder, on your left", "go ahead until you see a ladder on your left"),
     ("go until you see a ladder, to your left", "go ahead until you see a ladder on your left"),
     ("go until you see a ladder, north", "go north until you see a ladder"),
+    ("go until you see a ladder, left", "go left until you see a ladder"),
     ("go until you see Rose, back", "go back until you see Rose"),
   )
   expect order(loose) == order(plain)
