@@ -5,8 +5,8 @@
   so with the comma it's two, like "go left, to the ladder".
 - Should "turn left at the wall" just turn her if she's at the wall already? Today "go ahead to the
   wall" is stopped there, so she drops the turn.
-- Is "to your left" the way in "go until you see a ladder, to your left"? Today it's where the ladder
-  is, as it would be with no comma.
+- Is "to your left" the way in "go until you see a ladder, to your left"? Today it's where the
+  ladder is, as it would be with no comma.
 - Should "until you see it" cost 1 cm a pace if "it" has a name, as "go to it" does? Today it's 2.
 
 ## Rules that must always hold
@@ -103,13 +103,14 @@
 - "Retrace your steps until" treads back across walks. She judges each spot facing as she did then,
   and the first as she stands now. If it never comes true, she retraces them all and says so.
 - If going that way could never make it true of a name or "it", obstacles aside, she says "I can't
-  steer by that from here", at no cost. She still asks whose left is meant, unless she'd refuse both.
+  steer by that from here", at no cost. She still asks whose left is meant, unless she'd refuse
+  both.
 - "Until you reach X" (or "get to" or "hit") is "go to X". Where nothing fits that, it's "until
   you're level with X" if that takes such an X, and for "the wall" it's "ahead to the wall".
 
 ### Turning by a landmark
-- "Turn left before X", "after X" and "at X" take any landmark that "go to X" does, at the same cost.
-  "Go left at X" and "at X, turn left" mean "turn left at X", but she refuses those forms with
+- "Turn left before X", "after X" and "at X" take any landmark that "go to X" does, at the same
+  cost. "Go left at X" and "at X, turn left" mean "turn left at X", but she refuses those forms with
   "before" or "after". She walks straight to the last crossing before X or the first after it, and
   turns unless she was stopped, had to scramble or the game is over.
 - "At" is the crossing abreast of X, however far to the side X is. If there's none, it fits both

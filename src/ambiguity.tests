@@ -274,6 +274,13 @@ fn try_a_direction(edit rng: Rng) -> Int {
   var call = Game.new(Layout { cistern: viewer.place, start: viewer.pose })
   var tracker = Tracker.new(call)
   _ = tracker.tell(edit call, briefing(viewer, habit))
+  if direction is :turn_by(way, :at, :described(:unranked, :wall, none)) {
+    var in_full = copy call
+    expect tell(edit call, sentence(direction, stated))
+      == tell(edit in_full, "go ahead to the wall, then {sentence(:turn(way), stated)}")
+    return 0
+  }
+
   reply = tracker.tell(edit call, sentence(direction, stated))
   Log.line("from {viewer.pose}: {sentence(direction, stated)} {reply}")  // A failure shows this.
   is_still = call.walker.pose == viewer.pose and call.walker.gauge == 0
@@ -383,7 +390,14 @@ test "told her facing while she's asking, she goes on as if she'd known it all a
   for _ in 0..40 {
     viewer = draw_viewer(edit rng)
     views: List<View?> = [none, none, none, :hers, :plan]
-    line = "{sentence(draw_direction(edit rng), pick(edit rng, views))}, then turn round"
+    var direction = draw_direction(edit rng)
+
+    // That's two directions, and she only asks about the second.
+    if direction is :turn_by(way, :at, :described(:unranked, :wall, none)) {
+      direction = :turn(way)
+    }
+
+    line = "{sentence(direction, pick(edit rng, views))}, then turn round"
     facing = "you are facing {pick(edit rng, Heading.all).name}"
 
     var late = Game.new(Layout { cistern: viewer.place, start: viewer.pose })
