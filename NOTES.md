@@ -1,13 +1,11 @@
 # Notes
 
 ## Open questions
-- Should "go left, until you reach the ladder" be one direction? "Until you reach" stays as it was,
-  so with the comma it's two, like "go left, to the ladder".
-- Should "turn left at the wall" just turn her if she's at the wall already? Today "go ahead to the
-  wall" is stopped there, so she drops the turn.
-- Is "to your left" the way in "go until you see a ladder, to your left"? Today it's where the
-  ladder is, as it would be with no comma.
-- Should "until you see it" cost 1 cm a pace if "it" has a name, as "go to it" does? Today it's 2.
+- Should "where is Rose" say where she remembers Rose to be, if that's beyond her lamp? Rule 1 says
+  no, so today she can't see anything that fits, though she'd still go there.
+- Should "where are the ladder and the ring" tell of both? Today a list gets her report.
+- Should "go left until you reach Rose" (or "it") be a direction? She refuses it, like "go left to
+  Rose", and so she refuses it with a comma too.
 
 ## Rules that must always hold
 1. Everything she reports is true from where she stands, and within reach of her lamp.
@@ -25,6 +23,7 @@
 10. Unless something stops her sooner, an "until" ends at the first spot where it comes true, and
     never beyond it.
 11. Nothing that she says, refuses or charges gives away what her lamp hasn't reached.
+12. Asking where something is never moves her, turns her or raises the water.
 
 ## Other rules that a player would notice
 - From her side, "behind" is a thing's far side and "next" is the way that she faces. From the
@@ -56,7 +55,8 @@
   ahead, 3 paces" or "retrace your steps, 2 paces". "Keep going" and "step back" count as ways. "Go
   left, 3 ahead", "turn left, 3 paces" and "go 2, 3 paces" are two, as is anything with "then" or
   "and" between. She hears just what she would with no comma, so "go up, to the wall" is "go to the
-  wall", and "retrace, 2 pillars" is refused.
+  wall", and "retrace, 2 pillars" is refused. After a way, "until you reach" counts as a distance,
+  whatever she's to reach.
 - A distance with no way, a comma, and a way with no verb or distance are one direction too, heard
   as with no comma. But a way goes with a distance that follows it, so "go 3, left, 2" is 3 ahead
   and 2 left. While she's asking, the "2" of "2, left" is an answer.
@@ -89,6 +89,21 @@
 - The game is lost as soon as no way to the stairs is left. The end of the input hangs up. Every
   ending shows her track, and exits with 0.
 
+### Where is
+- "Where is X", "where's X" and "where are X" take any landmark that "go to X" does. In place of
+  her report and the gauge, she tells of each that fits best and is within her lamp, once.
+- She tells of them in the order of her reports: from ahead to behind and from left to right, bare
+  pillars included, but the nearer of two walls first.
+- She never asks which is meant. Her habits count, but she doesn't mention or change them.
+- If "go to X" would only ask for her facing, so does this. Otherwise, with nothing to tell, she
+  can't see anything that fits. Neither reply drops the rest of the line.
+- It's a look in every other way. So "it" becomes a name or a counted pillar even in the dark, and
+  is nothing if the player's side might have meant another, even if she told of just one.
+- A name that nothing has, or anything else that isn't a landmark, gets her report.
+- What follows a comma or an "and" is part of X if all of it can be, as in "where is the ladder, 3
+  paces ahead". A landmark alone there makes a list, and doesn't send her to it. Anything else is
+  the next direction, as in "where is the ladder, left 2".
+
 ### Until
 - "Until you see X" and "until you're level with X" are distances. X is a mark, a ladder, rubble or
   the stairs, in sight or not, and perhaps on a left or a right. Or it's a name or "it", with no
@@ -100,6 +115,7 @@
 - Her left is her left as she walks. The player's is west, and "my" covers the way too, so "go ahead
   until you see a ladder on my left" goes north. In "go until you see a ladder, left", "left" is
   the way, but "on your left" or "to your left" there is the ladder's side.
+- "It" costs what a name does if it has one, and otherwise what any other "until" does.
 - "Retrace your steps until" treads back across walks. She judges each spot facing as she did then,
   and the first as she stands now. If it never comes true, she retraces them all and says so.
 - If going that way could never make it true of a name or "it", obstacles aside, she says "I can't
@@ -119,4 +135,4 @@
 - "Before" and "after" are answers, and never become a habit. They leave open whose left was meant.
   "Nearer" compares the crossings, and "west" picks the options that turn that way.
 - "Turn left at the wall" is "go ahead to the wall, then turn left", so she asks whose left only
-  once she's there.
+  once she's there. But if the wall is right in front of her, she just turns.
