@@ -24,6 +24,7 @@ pub const help = """
             "mine" or "the nearer one". She'll assume the same next time.
             "Before" and "after" are answers too, but only for that turn.
   NAMES     call the red ring Rose / call it Rose / go back to Rose
+  ASKING    where is the red ring? / where's Rose? / where are the stairs?
   GOING     retrace your steps (her last walk; repeat it to go further back)
     BACK    retrace 4 steps / retrace all your steps
             retrace your steps until you see a blue cross

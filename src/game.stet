@@ -14,7 +14,7 @@ import ./plan
 import ./question
 import ./route
 import ./scene { CommonGround, Scene }
-import ./sight
+import ./sight { Sighting }
 import ./speech
 import ./walker { Gait, Walker }
 
@@ -22,6 +22,8 @@ import ./walker { Gait, Walker }
 const cost_of_waiting = 5
 const cost_of_a_question = 2
 
+const nothing_fits = "I can't see anything that fits that."
+const no_compass = "I've no compass, and I can't see your plan. Which way am I facing? Say it like \"you are facing south\"."
 const cannot_steer = "I can't steer by that from here."
 const nothing_to_retrace = "I'm where I was when I rang you. There's nothing to retrace."
 const all_retraced = "That's all of them. I'm where I was when I rang you."
@@ -171,17 +173,46 @@ fn Game.scene(self) -> Scene { Scene.new(@cistern, @walker, @ground) }
 fn Game.look(edit self, subject: Subject) {
   match subject {
     :surroundings => {}
-    :landmark(landmark, stated) => @bring_up(landmark, stated)
+    :landmark(landmark, stated) => @bring_up(@best_fits(landmark, stated))
+    :whereabouts(:named(name), _) if @ground.names.spot_of(name) is none => @ground.topic = none
+    :whereabouts(landmark, stated) => return @locate(landmark, stated)
     :unclear => @ground.topic = none
   }
 
   @owes_report = true
 }
 
-// Makes this landmark "it". If she can't tell which is meant, then nothing is.
-fn Game.bring_up(edit self, landmark: Landmark, stated: View?) {
-  best = choice.best_readings(interpret.readings(@scene(), :face(landmark), stated), @habit)
+// The best readings of a landmark's words. Their anchors are what she takes them to pick out.
+fn Game.best_fits(self, landmark: Landmark, stated: View?) -> List<Reading> {
+  choice.best_readings(interpret.readings(@scene(), :face(landmark), stated), @habit)
+}
+
+// Makes their landmark "it". If she can't tell which is meant, then nothing is.
+fn Game.bring_up(edit self, best: [Reading]) {
   @ground.topic = if choice.shared_anchors(best) is [only] { only } else { none }
+}
+
+// Answers "where is". Nothing in a line depends on the answer, so she never balks.
+fn Game.locate(edit self, landmark: Landmark, stated: View?) {
+  best = @best_fits(landmark, stated)
+  @bring_up(best)
+  if choice.meanings(best) is [:needs_facing] { return @say(no_compass) }
+
+  sightings = @sightings_of(choice.all_anchors(best))
+  if sightings.is_empty() { @say(nothing_fits) } else { @point_out(sightings) }
+}
+
+// What she can see of these spots. One that she has named or counted may be in the dark.
+fn Game.sightings_of(self, spots: [Spot]) -> List<Sighting> {
+  sight.survey(@cistern, @walker.gauge, @walker.pose)
+    .filter(seen => spots.has(@walker.pose.spot_at(seen.offset)))
+}
+
+fn Game.point_out(edit self, sightings: [Sighting]) {
+  for seen in speech.in_report_order(sightings) {
+    name = @ground.names.name_at(@walker.pose.spot_at(seen.offset))
+    @say("There's {speech.placed(seen, name)}.")
+  }
 }
 
 fn Game.direct(edit self, request: Request) {
@@ -192,7 +223,7 @@ fn Game.direct(edit self, request: Request) {
   match direction.landmarks() {
     // She has yet to find the one that's meant.
     [:described(_)] if direction is :steer(_, _) | :retrace_until(_) => @ground.topic = none
-    [landmark] if not landmark.follows_on() => @bring_up(landmark, stated)
+    [landmark] if not landmark.follows_on() => @bring_up(@best_fits(landmark, stated))
     [one, other] if not one.follows_on() and not other.follows_on() => @ground.topic = none
     else => {}
   }
@@ -258,7 +289,7 @@ fn Game.weigh(edit self, readings: [Reading]) {
   prove (options > 1) == choice.is_tie(readings, @habit)
 
   match options {
-    0 => @balk("I can't see anything that fits that.")
+    0 => @balk(nothing_fits)
     1 => @act(best)
     _ if best.all(reading => @refuses_name(reading.meaning)) => @act(best)
     else => @undecided = best
@@ -283,9 +314,7 @@ fn Game.act(edit self, readings: [Reading]) {
     :corner(end) => @turn_corner(end, anchors)
     :call(spot, name) => @christen(spot, name)
     :cannot_steer => @balk(cannot_steer)
-    :needs_facing => @balk(
-      "I've no compass, and I can't see your plan. Which way am I facing? Say it like \"you are facing south\"."
-    )
+    :needs_facing => @balk(no_compass)
   }
 }
 
@@ -443,13 +472,7 @@ fn Game.steer(edit self, heading: Heading, lookout: Lookout) {
 
 // Tells of the landmarks that have just ended an "until".
 fn Game.announce(edit self, cues: [Spot]) {
-  for seen in sight.survey(@cistern, @walker.gauge, @walker.pose) {
-    spot = @walker.pose.spot_at(seen.offset)
-    if cues.has(spot) {
-      @say("There's {speech.placed(seen, @ground.names.name_at(spot))}.")
-    }
-  }
-
+  @point_out(@sightings_of(cues))
   @ground.topic = if cues is [only] { only } else { none }
 }
 

@@ -41,7 +41,11 @@ pub type Answer =
   | after
 
 // What she's told to look at. It's unclear if it seems to be a landmark, but can't be parsed.
-pub type Subject = surroundings | landmark(Landmark, stated: View?) | unclear
+pub type Subject =
+  | surroundings
+  | landmark(Landmark, stated: View?)
+  | whereabouts(Landmark, stated: View?)  // She's asked where it is.
+  | unclear
 
 pub type Order =
   | direct(Direction, stated: View?)
@@ -300,6 +304,7 @@ fn parse_plain_order(clause: [Word]) -> Order? {
   match clause {
     [:verb(:wait)] => :wait
     [:verb(:look), ..] => :look(parse_subject(clause[1..]))
+    [:verb(:locate), ..] => :look(parse_whereabouts(clause[1..]) else parse_subject(clause[1..]))
     [:verb(:plan)] => :plan
     [:verb(:help)] => :help
     [:verb(:quit)] => :quit
@@ -325,6 +330,11 @@ fn parse_subject(phrase: [Word]) -> Subject {
   landmark =
     phrases.parse_landmark(phrase.filter(word => word is not :whose(_))) else return :unclear
   :landmark(landmark, stated_view(phrase))
+}
+
+fn parse_whereabouts(phrase: [Word]) -> Subject? {
+  landmark = try phrases.parse_landmark(phrase.filter(word => word is not :whose(_)))
+  :whereabouts(landmark, stated_view(phrase))
 }
 
 // As in "go to the start" or "retrace your steps all the way back to where you started".

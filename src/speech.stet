@@ -128,6 +128,11 @@ pub fn placed(seen: Sighting, name: Text?) -> Text {
   "{what}, {whereabouts(seen.offset)}"
 }
 
+// Takes part of a survey. A report keeps that order too, but for the walls, which come last.
+pub fn in_report_order(sightings: [Sighting]) -> List<Sighting> {
+  sightings.filter(seen => seen.tile != :wall) + telling_spots(sightings, :wall)
+}
+
 // Her account of a whole survey.
 pub fn report(sightings: [Sighting], name_at: fn(Offset) -> Text?) -> List<Line> {
   var items = List<Line>()

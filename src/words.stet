@@ -4,7 +4,7 @@ import unicode
 import ./cistern { Colour, Shape }
 import ./geometry { Heading, Side, View }
 
-pub type Verb = go | turn | retrace | orient | call | look | wait | plan | help | quit
+pub type Verb = go | turn | retrace | orient | call | look | locate | wait | plan | help | quit
 
 // A word for a way to go or look: "left", "your left" or "west".
 pub type Bearing = bare(Side) | owned(View, Side) | compass(Heading)
@@ -120,7 +120,9 @@ const idioms: List<(Text, Text)> = [
   ("what can you see", "look"),
   ("can you see", "look"),
   ("do you see", "look"),
-  ("where is", "look"),
+  ("where is", "WHERE"),
+  ("where's", "WHERE"),
+  ("where are", "WHERE"),
   ("up the aisle", "along"),
   ("down the aisle", "along"),
   ("in front of", "front of"),
@@ -147,6 +149,7 @@ table vocabulary(spelling: Str) -> Word? {
   "turn" or "face"                           => :verb(:turn)
   "retrace" or "backtrack" or "undo"         => :verb(:retrace)
   "look" or "l" or "describe" or "report"    => :verb(:look)
+  "WHERE"                                    => :verb(:locate)
   "call" or "name" or "rename"               => :verb(:call)
   "orient" or "facing"                       => :verb(:orient)
   "wait"                                     => :verb(:wait)
