@@ -140,7 +140,7 @@ fn sequel(line: [Word], end: Int) -> Sequel? {
   }
 
   if commas.is_empty() { return none }
-  (clause, length) = first_clause(line[start..], may_have_landmark: false)
+  (clause, length) = up_to_a_break(line[start..], may_have_landmark: false)
   Sequel { commas, clause, end: start + length }
 }
 
@@ -188,10 +188,44 @@ fn clauses(line: [Word]) -> List<List<Word>> {
   found
 }
 
-// Returns it with the number of words that it takes up. A comma ends it, unless it's only a pause,
-// as in "go left, as you see it", "at the ladder, turn left" or "go to the ladder, three paces
-// ahead and one to your left".
-fn first_clause(line: [Word], may_have_landmark: Bool = true) -> (List<Word>, Int) {
+// Returns it with the number of words that it takes up.
+fn first_clause(line: [Word]) -> (List<Word>, Int) {
+  if line is [:verb(:locate), ..] { first_question(line) } else { up_to_a_break(line) }
+}
+
+// A "where is" takes in what goes on about its landmark, so that none of that sets her walking.
+fn first_question(line: [Word]) -> (List<Word>, Int) {
+  var (clause, used) = up_to_a_break(line)
+
+  // In "where is the ladder, left 2", the rest is a walk after all.
+  if parse_whereabouts(clause[1..]) is none {
+    (clause, used) = up_to_a_break(line, may_have_landmark: false)
+  }
+
+  // "Where are the ladder and the ring" is a list. Its commas keep it from being one landmark.
+  while line[used - 1] is :comma(_) {
+    (item, length) = up_to_a_break(line[used..])
+    if can_be_listed(item) {
+      clause.append([line[used - 1]] + item)
+    } else if length == 0 or not item.is_empty() {
+      break
+    }
+
+    used += length
+  }
+
+  (clause, used)
+}
+
+// A landmark can, unless it begins as a walk does, like "left to the ring" or "2 pillars ahead".
+fn can_be_listed(phrase: [Word]) -> Bool {
+  phrase is not [:to | :number(_) | :one, ..] | [:bearing(_), :to | :along, ..]
+    and parse_whereabouts(phrase) is not none
+}
+
+// A comma ends a clause, unless it's only a pause, as in "go left, as you see it", "at the ladder,
+// turn left" or "go to the ladder, three paces ahead and one to your left".
+fn up_to_a_break(line: [Word], may_have_landmark: Bool = true) -> (List<Word>, Int) {
   var clause = List<Word>(), awaits_and = false, awaits_turn = false, has_landmark = false
   for index, word in line {
     match (word, line.get(index + 1)) {
@@ -223,6 +257,8 @@ fn first_clause(line: [Word], may_have_landmark: Bool = true) -> (List<Word>, In
 }
 
 fn ends_in_a_landmark(clause: [Word]) -> Bool {
+  if clause is [:verb(:locate), ..] { return parse_whereabouts(clause[1..]) is not none }
+
   some(:direct(direction, _)) = parse_order(clause) else return false
   match direction {
     :go(_) | :seek(_, _) | :face(_) => true

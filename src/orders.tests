@@ -419,3 +419,41 @@ test "a turn at the wall is two directions, and a \"my\" belongs to the turn" {
   expect parse("{each("turn", "go")} {way} at the wall{after}")
     == parse("go ahead to the wall, then turn {way}{after}")
 }
+
+test "\"where is\" takes any landmark that she can go to, commas and all" {
+  thing = each(
+    "it",
+    "Old Rose",
+    "the next pillar",
+    "the second pillar on the left, as I see it",
+    "the ladder, to your left",
+    "the ladder, 3 paces ahead and 1 to your left",
+  )
+  :direct(:go(:near(:beside, landmark)), stated) =
+    order("go to {thing}") else panic("not a landmark")
+  expect parse("where is {thing}, then wait", is_asked: each(false, true))
+    == [Order.look(:whereabouts(landmark, stated)), :wait]
+}
+
+test "a list of landmarks is one question, and sends her to none of them" {
+  list = each(
+    "the ladder and the ring",
+    "the ladder and the red one",
+    "the ladder and the left wall",
+    "the ladder and the next pillar",
+    "the ladder, Rose, and the second pillar on your left",
+    "the ladder, 3 paces ahead, and the ring, 1 pace behind you",
+  )
+  expect parse("where are {list}, go 2") == [Order.look(:unclear), order("go 2")]
+}
+
+test "a direction after a \"where is\" is still one" {
+  (thing, link) = (each("the ladder", "Rose", "north"), each(",", " and", ", and", "?"))
+  next = each("left 2", "left, 2", "go 3", "go to the ring", "to the ring", "behind it", "back")
+  expect parse("where is {thing}{link} {next}") == [order("where is {thing}"), order(next)]
+}
+
+test "so is one that could be read as a landmark" {
+  next = each("2 pillars ahead", "left to the wall", "left to the ring")
+  expect parse("where is Rose, {next}") == [order("where is Rose"), order(next)]
+}
