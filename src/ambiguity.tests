@@ -384,6 +384,55 @@ test "however a landmark comes up, \"it\" is then that one, or nothing if she ca
   }
 }
 
+// Where a spot comes in her reports, which run from ahead to behind and from left to right.
+fn place_in_report(pose: Pose, spot: Spot) -> (Int, Int) {
+  (-pose.spot.paces_along(pose.facing, spot), pose.spot.paces_along(rotated(pose.facing, 1), spot))
+}
+
+test "asked where something is, she tells of each best fit in sight, and changes only \"it\"" (
+  seed: u32,
+) {
+  set_time_limit(120s)
+  var rng = random.new(seed)
+  for _ in 0..60 {
+    (viewer, thing) = (draw_viewer(edit rng), draw_thing(edit rng))
+    views: List<View?> = [none, none, :hers, :plan]
+    (stated, habit) = (pick(edit rng, views), pick(edit rng, views))
+    going = Direction.go(:beside, thing)
+    senses = best_senses(viewer, going, stated, habit)
+    lit = Set.of(senses.flat_map(sense => sense.anchors))
+      .keys()
+      .filter(spot => is_in_lamplight(viewer.pose.spot, spot))
+
+    var call = Game.new(Layout { cistern: viewer.place, start: viewer.pose })
+    var tracker = Tracker.new(call)
+    _ = tracker.tell(edit call, briefing(viewer, habit))
+    var (looked, sent) = (copy call, copy call)
+    line = sentence(going, stated)
+    reply = tracker.tell(edit call, line.replace("go to", "where is"))
+    Log.line("from {viewer.pose}: {line} {reply}")
+    expect (call.walker.pose, call.walker.gauge) == (viewer.pose, 0)
+
+    sent_reply = tell(edit sent, line)
+    if sent_reply.contains("I've no compass") {
+      expect sent_reply.ends_with(reply.trim_prefix("Imrie: ")) and lit.is_empty()
+      expect reply.starts_with("Imrie: I've no compass")
+    } else if lit.is_empty() {
+      expect reply == "Imrie: I can't see anything that fits that."
+    } else {
+      expect reply.count(".") == lit.size and Set.of(tracker.announced) == Set.of(lit)
+      if thing is not :described(_, :wall, _) {
+        expect tracker.announced == lit.sorted_by(spot => place_in_report(viewer.pose, spot))
+      }
+    }
+
+    // What follows shows both "it" and her habit.
+    _ = tell(edit looked, line.replace("go to", "do you see"))
+    expect tell(edit call, "go behind it. turn left")
+      == tell(edit looked, "go behind it. turn left")
+  }
+}
+
 test "told her facing while she's asking, she goes on as if she'd known it all along" (seed: u32) {
   set_time_limit(120s)
   var rng = random.new(seed)
@@ -406,10 +455,15 @@ test "told her facing while she's asking, she goes on as if she'd known it all a
     _ = tell(edit late, line)
     if late.undecided.is_empty() { continue }
 
-    // The first two change "it", though not the "it" of the direction.
+    // The first three change "it", though not the "it" of the direction.
     no_option = "{late.undecided.size + 1}"
-    aside: Text =
-      pick(edit rng, ["do you see the nearest ladder", "where is Bob", "help", no_option])
+    aside: Text = pick(edit rng, [
+      "do you see the nearest ladder",
+      "where is Bob",
+      "where is the ring",
+      "help",
+      no_option,
+    ])
     Log.line("from {viewer.pose}: {line}; {aside}; {facing}")
     _ = tell(edit late, aside)
 

@@ -102,9 +102,16 @@ fn retrace(edit tracker: Tracker, edit call: Game, edit rng: Rng) -> Text {
   tracker.tell_to_retrace(edit call, line, paces)
 }
 
+fn ask_where(edit tracker: Tracker, edit call: Game, edit rng: Rng) -> Text {
+  before = (call.walker.pose, call.walker.gauge, copy tracker.offers)
+  reply = tracker.tell(edit call, "where is {one_of(edit rng, things)}")
+  expect (call.walker.pose, call.walker.gauge, tracker.offers) == before
+  reply
+}
+
 fn take_a_turn(edit tracker: Tracker, edit call: Game, edit rng: Rng) -> Text {
   is_asked = not tracker.offers.is_empty()
-  line: Text = match rng.below(18) {
+  line: Text = match rng.below(20) {
     _ if is_asked and rng.below(4) > 0 => one_of(edit rng, answers)
     0 => "you are facing {Heading.all[rng.below(4)].name}"
     1 | 2 => one_of(edit rng, remarks)
@@ -112,6 +119,7 @@ fn take_a_turn(edit tracker: Tracker, edit call: Game, edit rng: Rng) -> Text {
     5..=8 => one_of(edit rng, walks)
     9 | 10 => "{one_of(edit rng, ways)} {one_of(edit rng, untils)} {one_of(edit rng, cues)}"
     11 | 12 => "{one_of(edit rng, turns)} {one_of(edit rng, things)}"
+    13 | 14 => return ask_where(edit tracker, edit call, edit rng)
     else => "{one_of(edit rng, openings)} {one_of(edit rng, things)}"
   }
 
@@ -158,6 +166,8 @@ test "the drawn calls reach the rare things that she says" {
     "nothing to retrace",
     "There's Rose (a ",
     "I was then. There's ",
+    "Imrie: There's a bare pillar, ",
+    "Imrie: There's the wall, ",
     "I can't steer by that",
     ", watching ",
     ", then turning ",

@@ -12,7 +12,7 @@ pub data Tracker {
   told: List<Text> = [],
   walks: List<List<Pose>> = [],  // For each walk, how she stood before each pace not yet retraced.
   offers: List<Offer> = [],      // The options in her open question.
-  announced: List<Spot> = [],    // The landmarks that her last reply says stopped her.
+  announced: List<Spot> = [],    // The landmarks that her last reply pointed out.
 }
 
 pub fn Tracker.new(call: Game) -> Tracker {
