@@ -55,8 +55,8 @@
   ahead, 3 paces" or "retrace your steps, 2 paces". "Keep going" and "step back" count as ways. "Go
   left, 3 ahead", "turn left, 3 paces" and "go 2, 3 paces" are two, as is anything with "then" or
   "and" between. She hears just what she would with no comma, so "go up, to the wall" is "go to the
-  wall", and "retrace, 2 pillars" is refused. After a way, "until you reach" counts as a distance,
-  whatever she's to reach.
+  wall", and "retrace, 2 pillars" is refused. After a way, "until you reach" any landmark counts as
+  a distance, though "until you reach the start" doesn't.
 - A distance with no way, a comma, and a way with no verb or distance are one direction too, heard
   as with no comma. But a way goes with a distance that follows it, so "go 3, left, 2" is 3 ahead
   and 2 left. While she's asking, the "2" of "2, left" is an answer.

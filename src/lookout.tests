@@ -187,7 +187,16 @@ test "told to reach what she can see, she goes to it wherever it is" {
 
 test "a way before \"until you reach\" is the one that she walks" {
   var call = game_at(pose(10, 8, :south), [(17, 7, ladder)])
-  expect tell(edit call, "go left until you reach the ladder").contains("Your left or mine?")
+  expect tell(edit call, "go left{each("", ",")} until you reach the ladder")
+    .contains("Your left or mine?")
   _ = tell(edit call, "your left")
   expect (call.walker.pose, call.walker.gauge) == (pose(17, 8, :east), 16)
+}
+
+test "a comma before \"until you reach\" doesn't make her walk twice" {
+  var call = cistern_7_after("you are facing west")
+  expect tell(edit call, "go east, until you reach the rubble").starts_with(
+    "Imrie: I turned round and went 6 paces. There's a heap of rubble, 1 pace to my left. I'm"
+  )
+  expect call.walker.gauge == 12
 }

@@ -112,11 +112,11 @@ fn commas_within_walks(line: [Word], is_asked: Bool) -> Set<Int> {
 
     next = sequel(line, at) else continue
     is_one_walk = if is_only_a_way(clause) {
-      is_only_a_distance(next.clause)
+      completes_a_way(next.clause)
     } else {
       lacks_a_way(clause)
         and is_a_bare_way(next.clause)
-        and not (sequel(line, next.end) is some(third) and is_only_a_distance(third.clause))
+        and not (sequel(line, next.end) is some(third) and completes_a_way(third.clause))
     }
 
     if is_one_walk {
@@ -163,6 +163,11 @@ fn is_only_a_distance(clause: [Word]) -> Bool {
     and clause is not [:pace, ..]
     and parse_march([Word.back] + clause.filter(word => word is not :whose(_) | :reaching(_)))
       is not none
+}
+
+// "Until you reach the ladder" only counts as a distance after a way.
+fn completes_a_way(clause: [Word]) -> Bool {
+  is_only_a_distance(clause) or clause is [:to, :reaching(none), ..]
 }
 
 // As in "go 3 paces". With no way before it, "the wall" is a place.

@@ -185,6 +185,10 @@ const distances: List<Text> = [
   "to the next crossing",
   "to the wall",
   "until you hit the wall",
+  "until you reach the ladder",
+  "until you get to the second pillar on your right",
+  "until you reach the ring, 3 paces ahead and 1 to your left",
+  "until you reach Rose",
   "all the way",
   "as far as you can",
   "to the end of the aisle",
@@ -220,6 +224,10 @@ test "any other two directions stay two" {
     ("go left", ",", "step 3"),
     ("go left", ",", "past the second pillar"),
     ("go left", ",", "to the ladder"),
+    ("go left", ",", "go until you reach the ladder"),
+    ("go left", " and", "until you reach the ladder"),
+    ("go left 2", ",", "until you reach the ladder"),
+    ("turn left", ",", "until you reach the ladder"),
     ("right", ",", "go 2"),
     ("turn left", ",", "3 paces"),
     ("you are facing west", ",", "3 paces"),
@@ -239,6 +247,8 @@ test "any other two directions stay two" {
 test "while she's asking, a way before a comma is an answer if it can be one" {
   expect parse("{each("left", "your left", "west")}, 3 paces", is_asked: true)
     is [:answer(:bearing(_)), :direct(:march(:bare(:ahead), :paces(3)), _)]
+  expect parse("left, until you reach the ladder", is_asked: true)
+    is [:answer(:bearing(_)), :direct(:seek(_, _), _)]
   expect parse("go left, 3 paces", is_asked: true) == parse("go left 3 paces")
   expect parse("yours, left, 3", is_asked: true) == [Order.answer(:view(:hers)), order("left 3")]
 }
@@ -271,6 +281,8 @@ test "a distance doesn't take a way that has a verb or a distance, or a second w
     ("go 3", ",", "retrace"),
     ("go 3", ",", "left 2"),
     ("go 3", ",", "left, 2"),
+    ("go 3", ",", "left, until you reach the ladder"),
+    ("go until you reach the ladder", ",", "back"),
     ("go 3", ",", "to your left, please, to the wall"),
     ("go 3", ",", "left of the ladder"),
     ("go 3", " and", "left"),
@@ -362,8 +374,9 @@ test "\"until you reach\" is only \"to\" if she couldn't watch for what follows"
   way = each("", "go", "go up", "go back", "go back,", "go all the way", "retrace", "turn", "go 3")
   thing = each("", "the end", "the start", "where you started", "the next crossing", "the pillar")
   is_asked = each(false, true)
+  plain = if way == "go back," and thing == "the pillar" { "go back" } else { way }
   expect understood("{way} until you reach {thing}", is_asked)
-    == understood("{way} to {thing}", is_asked)
+    == understood("{plain} to {thing}", is_asked)
 }
 
 expect parse("until you reach the ladder", is_asked: true) is [:answer(:landmark(_, _))]
