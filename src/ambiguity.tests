@@ -276,8 +276,10 @@ fn try_a_direction(edit rng: Rng) -> Int {
   _ = tracker.tell(edit call, briefing(viewer, habit))
   if direction is :turn_by(way, :at, :described(:unranked, :wall, none)) {
     var in_full = copy call
+    is_there = tracker.her.tile(stepped(viewer.pose.spot, viewer.pose.facing)) == :wall
+    walk = if is_there { "" } else { "go ahead to the wall, then " }
     expect tell(edit call, sentence(direction, stated))
-      == tell(edit in_full, "go ahead to the wall, then {sentence(:turn(way), stated)}")
+      == tell(edit in_full, "{walk}{sentence(:turn(way), stated)}")
     return 0
   }
 

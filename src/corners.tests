@@ -166,3 +166,29 @@ test "she walks to the wall and turns there" {
   )
   expect (call.walker.pose, call.walker.gauge) == (pose(0, 0, :south), 18)
 }
+
+test "with the wall right in front of her, she just turns there" {
+  var call = cistern_7_after("you are facing west. go 2")
+  expect tell(edit call, "{each("turn north at the wall", "at the wall, go north")}, then go 1")
+    .starts_with("Imrie: I've turned to my right. I went 1 pace straight on. I'm")
+  expect (call.walker.pose, call.walker.gauge) == (pose(0, 5, :north), 9)
+}
+
+test "anywhere else, a turn at the wall is the walk there and then the turn" {
+  (start, obstacle) = (pose(each(0, 4, 5), each(0, 2, 6), each(Heading.all)), each(1, 3))
+  var call = game_at(start, [(4, obstacle, :rubble)])
+  var in_full = copy call
+  walked = tell(edit in_full, "go ahead to the wall, then turn left")
+  if walked.starts_with("Imrie: I can't go on: there's the wall ahead.") {
+    expect tell(edit call, "turn left at the wall").starts_with("Imrie: Your left or mine?")
+    expect (call.walker.pose, call.walker.gauge) == (start, 0)
+  } else {
+    expect tell(edit call, "turn left at the wall") == walked
+  }
+}
+
+test "\"go ahead to the wall\" is still stopped by a wall that's right in front of her" {
+  var call = game_at(pose(4, 0, :north))
+  expect tell(edit call, "go ahead to the wall, then turn round")
+    == "Imrie: I can't go on: there's the wall ahead. I'll leave the rest of what you said."
+}

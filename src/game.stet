@@ -160,6 +160,10 @@ fn Game.obey(edit self, order: Order) {
       @say("If you say so. I'll call this way {point.name}, and keep track as I turn.")
     }
     :retrace(extent) => @retrace(extent)
+    :get_to_the_wall => if @tile(@walker.pose.spot.moved(@walker.pose.facing)) != :wall {
+      direction = Direction.march(:bare(:ahead), :to_the_wall)
+      @direct(Request { direction, stated: none, topic: @ground.topic })
+    }
     :wait => @wait()
     :look(subject) => @look(subject)
     :plan => @show_plan()

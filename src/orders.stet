@@ -53,6 +53,7 @@ pub type Order =
   | agree(View)
   | orient(Heading)
   | retrace(Extent)
+  | get_to_the_wall  // She goes ahead to it, unless it's right in front of her.
   | wait
   | look(Subject)
   | plan
@@ -84,7 +85,7 @@ pub fn parse(line: Str, is_asked: Bool = false) -> List<Order> {
 // "Turn left at the wall" is short for two directions.
 fn spelled_out(order: Order) -> List<Order> {
   if order is :direct(:turn_by(bearing, :at, landmark), stated) and landmark.is_the_wall() {
-    return [:direct(:march(:bare(:ahead), :to_the_wall), none), :direct(:turn(bearing), stated)]
+    return [:get_to_the_wall, :direct(:turn(bearing), stated)]
   }
 
   [order]

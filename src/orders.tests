@@ -430,7 +430,7 @@ expect parse("go 2, after that, turn left") fails :muddled([])
 test "a turn at the wall is two directions, and a \"my\" belongs to the turn" {
   (way, after) = (each("left", "to my left", "south", "round"), each("", ", 3 paces", ", left 2"))
   expect parse("{each("turn", "go")} {way} at the wall{after}")
-    == parse("go ahead to the wall, then turn {way}{after}")
+    == [Order.get_to_the_wall] + parse("turn {way}{after}")
 }
 
 test "\"where is\" takes any landmark that she can go to, commas and all" {
