@@ -468,7 +468,8 @@ fn Game.steer(edit self, heading: Heading, lookout: Lookout) {
 
   paces = @paces_until(start, lookout)
   cues = @cues_after(start, lookout, paces)
-  gait: Gait = if lookout.quarry is :named(_) { :brisk } else { :steady }
+  has_a_name = lookout.quarry is :one(spot) and @ground.names.name_at(spot) is not none
+  gait: Gait = if has_a_name { :brisk } else { :steady }
   has_arrived = @tread(List.filled(paces, heading), gait)
   @announce(if has_arrived { cues } else { [] })
   @mind_the_water()

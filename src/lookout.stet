@@ -10,7 +10,7 @@ import ./viewpoint { Viewpoint }
 import ./words { Sign }
 
 // Anything of a kind, or the one landmark that a name or "it" stands for.
-pub type Quarry = like(Description) | named(Spot) | mentioned(Spot)
+pub type Quarry = like(Description) | one(Spot)
 
 // A cue from one point of view. `side` is the side of her that the landmark has to be on.
 pub data Lookout { sign: Sign, quarry: Quarry, side: Side? }
@@ -19,8 +19,8 @@ pub data Lookout { sign: Sign, quarry: Quarry, side: Side? }
 pub fn Lookout.for_cue(scene: Scene, viewpoint: Viewpoint, cue: Cue) -> Lookout? {
   var side: Side? = none
   quarry: Quarry = match cue.landmark {
-    :named(name) => :named(try scene.ground.names.spot_of(name))
-    :last_mentioned => :mentioned(try scene.ground.topic)
+    :named(name) => :one(try scene.ground.names.spot_of(name))
+    :last_mentioned => :one(try scene.ground.topic)
     :described(description) => {
       if description.clues is [clue] {
         side = viewpoint.facing.side_of(viewpoint.heading(clue.bearing))
@@ -63,7 +63,7 @@ fn Lookout.is_in_place(self, offset: Offset) -> Bool {
 pub fn Lookout.holds(self, pose: Pose, spot: Spot, tile: Tile) -> Bool {
   is_quarry = match @quarry {
     :like(description) => landmarks.has_looks(tile, description)
-    :named(only) | :mentioned(only) => spot == only
+    :one(only) => spot == only
   }
 
   is_quarry and @is_in_place(pose.offset_of(spot))
@@ -79,11 +79,11 @@ spec fn Lookout.comes_into_place(self, offset: Offset) -> Bool {
 // Whether she can tell, from where a landmark is, that walking straight on would never do.
 pub fn Lookout.is_hopeless(self, start: Pose) -> Bool {
   claim if @quarry is :like(_) { not result }
-  claim if @quarry is :named(target) | :mentioned(target) {
+  claim if @quarry is :one(target) {
     result == (@accepts(start.offset_of(target)) or not @comes_into_place(start.offset_of(target)))
   }
 
-  :named(spot) | :mentioned(spot) = @quarry else return false
+  :one(spot) = @quarry else return false
   offset = start.offset_of(spot)
   if @is_in_place(offset) { return true }
 

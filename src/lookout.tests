@@ -69,10 +69,24 @@ test "she steers by a name at 1 cm a pace, unless that way could never bring it 
   expect call.walker.gauge == 21
 }
 
-test "\"it\" costs 2 cm a pace, even if it has a name" {
-  var call = game_at(pose(4, 8, :north), [(5, 5, ladder)])
-  _ = tell(edit call, "call the ladder Jacob, go until you're level with it")
-  expect (call.walker.pose, call.walker.gauge) == (pose(4, 5, :north), 6)
+test "\"it\" costs 1 cm a pace if it has a name, and a description costs 2 even then" {
+  (before, thing, gauge) = each(
+    ("call the ladder Jacob", "it", 3),
+    ("where is the ladder", "it", 6),
+    ("call the rubble Barney, where is the ladder", "it", 6),
+    ("call the ladder Jacob", "a ladder", 6),
+  )
+  var call = game_at(pose(4, 8, :north), [(5, 5, ladder), (5, 8, :rubble)])
+  _ = tell(edit call, "{before}, go until you're level with {thing}")
+  expect (call.walker.pose, call.walker.gauge) == (pose(4, 5, :north), gauge)
+}
+
+test "she goes back until she sees \"it\" at the rate for its name" {
+  var call = cistern_7_after("call the blue cross Bertie. turn round, go 6")
+  expect tell(edit call, "go back until you see it").starts_with(
+    "Imrie: I turned round and went 3 paces. There's Bertie (a blue cross), 4 paces ahead and 1 to my left. I'm"
+  )
+  expect call.walker.gauge == 21
 }
 
 test "she refuses what's true already, and to be level with what lies in her path" {

@@ -116,7 +116,7 @@ fn try_an_until(plan: Layout, edit rng: Rng) -> Upshot {
   already = until.true_of(tracker, start)
   news = path.map(pose => until.true_of(tracker, pose).filter(spot => not already.has(spot)))
   first = news.find_where(spots => not spots.is_empty())
-  rise = if until.way is none or thing == :rose { 1 } else { 2 }
+  rise = if until.way is none or is_known { 1 } else { 2 }
 
   // She goes as far as the floor and the cue allow.
   var paces = 0
