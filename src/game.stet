@@ -198,6 +198,14 @@ fn Game.bring_up(edit self, best: [Reading]) {
 
 // Answers "where is". Nothing in a line depends on the answer, so she never balks.
 fn Game.locate(edit self, landmark: Landmark, stated: View?) {
+  // It changes only "it". So she keeps her place, her habits, her question and the rest of the
+  // line.
+  claim identical(self, Game {
+    ..old self,
+    ground: CommonGround { ..old @ground, topic: @ground.topic },
+    reply: @reply,
+  })
+
   best = @best_fits(landmark, stated)
   @bring_up(best)
   if choice.meanings(best) is [:needs_facing] { return @say(no_compass) }
@@ -208,6 +216,25 @@ fn Game.locate(edit self, landmark: Landmark, stated: View?) {
 
 // What she can see of these spots. One that she has named or counted may be in the dark.
 fn Game.sightings_of(self, spots: [Spot]) -> List<Sighting> {
+  claim every seen in result {
+    spots.has(@walker.pose.spot_at(seen.offset))
+      and sight.is_within_reach(seen.offset)
+      and seen.tile == @tile(@walker.pose.spot_at(seen.offset))
+  }
+
+  // She misses none that her lamp reaches, and has none twice.
+  claim every offset: Offset {
+    if spots.has(@walker.pose.spot_at(offset))
+        and sight.is_within_reach(offset)
+        and not is_behind_the_wall(@walker.pose.spot_at(offset)) {
+      result.any(seen => seen.offset == offset)
+    }
+  }
+
+  claim every i in 0..result.size {
+    every j in 0..i { result[i].offset != result[j].offset }
+  }
+
   sight.survey(@cistern, @walker.gauge, @walker.pose)
     .filter(seen => spots.has(@walker.pose.spot_at(seen.offset)))
 }
