@@ -42,6 +42,11 @@ repeat() { yes "$1" | head -n "$2" | tr -d '\n'; }
   printf 'turn left at the ladder'; repeat ', left' 100000; echo
   printf 'go'; repeat ' until you reach' 50000; echo
   repeat 'go 2, left, ' 20000; echo 'dance'
+  repeat 'where is the cross, ' 20000; echo
+  printf 'where is the cross'; repeat ', left' 100000; echo
+  printf 'where is the cross'; repeat ', left' 50000; echo ' 2, then dance'
+  printf 'where are the cross'; repeat ', and the ring' 50000; echo
+  repeat 'go left, until you reach the ladder, ' 20000; echo 'dance'
   repeat 'x' 1000000; echo
   printf 'call the blue cross \033[2J\377\n'
 } | "$PROGRAM" --cistern 7 > out
