@@ -73,3 +73,83 @@ Each could cost a player water or mislead them, but may be meant.
   sides.
 - "Where is" a name that's beyond her lamp can't see anything that fits, though `go to it` then
   takes her there. That's the first open question in NOTES.md.
+
+## 2027-01-08, at 9d1d994
+The review above was about how she hears a line, so this one looked at what she then does: routes,
+places, answers, the flood, costs and endings. I didn't try its five bugs again, and the code hasn't
+changed since.
+
+I followed 20,000 generated calls against the printed plan, and typed about 70 by hand. None
+crashed, left her standing in water, or was won or lost other than as the plan showed. A script won
+each of cisterns 0 to 2,999 by typed directions, at 80 cm or less. In all of these, her first report
+fitted just one position and facing. The ticket's first three settled questions work as it asks, and
+invalid UTF-8 and control characters in a name do no harm.
+
+Each input below is a new call, with ` / ` between lines.
+
+### Bugs, worst first
+1. **She scrambles into a dead end that she can see, and so loses the game.**
+   - Input, on cistern 18: `go past the fourth pillar` / `wait`
+   - Right: she gets out to her right. High floor is 1 pace away on either side, so both are "the
+     nearest dry floor". On her right it leads on to the stairs, 27 dry paces away. On her left it's
+     one square, shut in by two pillars and the water, all within her lamp.
+   - Seen: "I turned to my left and went 1 pace", and "At 29 cm the water has cut her off."
+   - Answering a question there ends the game too: `call the red ring Bob` / `1` in place of `wait`.
+     About 400 of the generated calls were lost with a way out just as near, though they lean on
+     cisterns 0 to 19.
+2. **"Take the next left" can send her off to the right.**
+   - Input, on cistern 45277: `take the next left, then go 2` / `yours`
+   - Right: rubble is 1 pace ahead, so she says that she's blocked and drops the rest, as she does
+     for `go 2` there. If she does go round it, she has to end up heading left.
+   - Seen: she circles a pillar, comes down the turning from its far end, and so faces the wrong
+     way. Then she goes 2 more, and ends 1 pace to the *right* of her aisle, at 23 cm. She tells of
+     each leg, but not that anything went wrong.
+   - On cistern 9, `take your second left, then go 2` likewise turns her into the wall on her right.
+3. **"Between X and the wall" stops short of the gap.**
+   - Input, on cistern 6: `go between the yellow cross and the wall`
+   - Right: she goes 4 paces along the wall, to the one square between that pillar and the wall.
+   - Seen: she goes 2, with no question, and stands between the *red ring* and the wall. From the
+     start, `go between the red ring and the wall` stops a pace short of the ring.
+   - On cistern 7, `go between the red cross and the wall` offers two spots, and neither is the gap.
+4. **"The nearer one" can pick the farther one, and "the one on your left" often picks nothing.**
+   - Input, on cistern 539: `go to the yellow ring` / `the nearer one`
+   - Right: the ring 3 paces behind her, as for `the nearer yellow ring`. The player asked for a
+     ring, and `help` suggests this answer. NOTES.md makes an exception only for turns.
+   - Seen: she walks to the other ring, which is 3 behind her and 2 to her right.
+   - On cistern 0, `go to the yellow ring` offers one ring "1 to my right" and one "1 to my left".
+     Yet `the one on your left` gets "That doesn't settle it." So does `the nearer one` after `face
+     the cross` on cistern 7.
+5. **Walking to a wall in plain sight costs more than `help` says.**
+   - Input, on cistern 7: `go ahead until you reach the wall`
+   - Right: 4 cm for the 2 paces, as for `go to the wall`. NOTES.md goes by `help`, which says 2 cm
+     a pace "when she's going by something that she can see or on any other 'until'".
+   - Seen: 6 cm, the rate for "pacing into the dark". `go ahead to the wall` and `turn left at the
+     wall` cost 6 too, while `turn to your left before the wall` costs 4 for the same paces. If the
+     charge is meant, then `help` is wrong.
+6. **She splits a name in the wrong place, and then doesn't know it.**
+   - Input, on cistern 7: `call the cross Red Baron` / `go to Red Baron`
+   - Right: she refuses the name, as she does for `call the blue ring Red Baron`, since "red"
+     already means something.
+   - Seen: she names the red cross "Baron", without asking which of the two crosses was meant. Then
+     "I heard the words, but they don't make a direction."
+   - `call the blue ring: Bob` / `2` names it "Ring: Bob". `call the blue ring Bob...` and `call the
+     blue ring “Bob”` keep their punctuation too. After each, `go to Bob` gets "We haven't called
+     anything "Bob"."
+
+### For the owner to decide
+These are on cistern 7, unless they say otherwise.
+- Should she warn before a long way round? `go 2, then go to your left 4, then wait` / `go to the
+  blue cross` / `2` picks "the spot 3 paces behind me". The answer's own 2 cm closes the way there,
+  so she walks 13 paces, from 23 cm to 51, and passes another side of the cross as she goes. On
+  cistern 13, `go to the yellow ring` / `turn to your left` / `go past the third pillar` / `go to
+  the blue cross` spends 40 cm on a cross that's 4 paces ahead and 1 to her right, across water.
+- An answer can close the aisles without a word. `go to your left 1`, four `wait`s and `call the
+  cross Bob` / `1` take the gauge to 25, with no report and no gauge line.
+- If an answer makes her scramble, she drops the direction and doesn't say so. `go to your left 2`,
+  three `wait`s and `call the cross Bob` / `1` / `call the cross Al` / `2` never name Al.
+- `go to the wall` / `go as far as you can, then turn round` says "I can't go on" and drops the
+  turn, though NOTES.md says that such a walk "just ends there".
+- `go to the wall` / `turn to your right` / `take your third left` spends 18 cm walking to a turning
+  that would be in the wall that she's beside.
+- `go to the wall` / `go to your right 4` / `go back to the wall` walks her backward along the wall,
+  until deep water stops her at 31 cm. She was beside the wall already.
