@@ -158,9 +158,11 @@ fn Tracker.walk(edit self, route: [Heading], rise: Int) {
   }
 }
 
-// She wades to dry floor, and there was none nearer.
+// She wades to dry floor, and there was none nearer. It's only a dead end that she could see if
+// all that was as near is too.
 fn Tracker.scramble(edit self, route: [Heading]) {
-  var nearer = Set.of([@her.pose.spot])
+  caught_at = @her.pose.spot
+  var nearer = Set.of([caught_at])
   @walks.push([])
   for way in route {
     expect nearer.all(spot => @her.tile(spot) == :water)
@@ -171,6 +173,18 @@ fn Tracker.scramble(edit self, route: [Heading]) {
   }
 
   expect @is_dry(@her.pose.spot)
+  if @sees_dead_end(caught_at, @her.pose.spot) {
+    expect nearer.all(spot => not @is_dry(spot) or @sees_dead_end(caught_at, spot))
+  }
+}
+
+// Whether she can see from `here` all round the floor that a dry spot leads to, and no stairs on
+// it.
+pub fn Tracker.sees_dead_end(self, here: Spot, spot: Spot) -> Bool {
+  @floor_joined_to(spot).all(dry => {
+    @her.tile(dry) != :stairs
+      and Heading.all.all(way => desk.is_in_lamplight(here, stepped(dry, way)))
+  })
 }
 
 // The latest comes first.
@@ -209,12 +223,16 @@ pub fn Tracker.tell_to_retrace(edit self, edit call: Game, line: Str, paces: Int
 
 // Whether she could still walk to the stairs if the water stopped rising.
 pub fn Tracker.has_way_out(self) -> Bool {
-  var seen = Set<Spot>(), pending: List<Spot> = [@her.pose.spot]
+  @floor_joined_to(@her.pose.spot).any(spot => @her.tile(spot) == :stairs)
+}
+
+fn Tracker.floor_joined_to(self, start: Spot) -> Set<Spot> {
+  var seen = Set<Spot>(), pending: List<Spot> = [start]
   while pending.pop() is some(spot) {
     if seen.has(spot) or not @is_dry(spot) { continue }
     seen.add(spot)
     pending.append(Heading.all.map(way => stepped(spot, way)))
   }
 
-  seen.any(spot => @her.tile(spot) == :stairs)
+  seen
 }
