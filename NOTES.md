@@ -24,6 +24,7 @@
     never beyond it.
 11. Nothing that she says, refuses or charges gives away what her lamp hasn't reached.
 12. Asking where something is never moves her, turns her or raises the water.
+13. She never scrambles into a dead end that she can see, if a way on is just as near.
 
 ## Other rules that a player would notice
 - From her side, "behind" is a thing's far side and "next" is the way that she faces. From the
@@ -85,7 +86,10 @@
 - The water rises only as she walks, waits or has a question settled, by the amounts in `help`.
   Either landmark of a "between" earns the lower rate, by having a name or being in sight. Sunken
   aisles close at 25 cm, low ones at 50, and the rest at 100.
-- If an aisle closes round her, she scrambles to the nearest dry floor at no cost, and says how.
+- If an aisle closes round her, she scrambles to the nearest dry floor at no cost, and says how. Of
+  equally near spots, she passes over each that's a dead end, unless all are. It's one if her lamp
+  shows all round the floor that it leads to, with no stairs there. What she only remembers doesn't
+  count. Otherwise she prefers straight on, then left, right and back.
 - The game is lost as soon as no way to the stairs is left. The end of the input hangs up. Every
   ending shows her track, and exits with 0.
 

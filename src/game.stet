@@ -658,11 +658,15 @@ fn Game.mind_the_water(edit self) {
 
 fn Game.scramble(edit self) {
   pose = @walker.pose
-  escape = route.to_nearest(
+  escapes = route.to_all_nearest(
     pose,
     spot => @tile(spot).is_walkable(),
     spot => not @tile(spot).is_solid(),
-  ) else panic("she came from high floor, which is still dry")
+  )
+  around = @scene()
+  escape = escapes.first_where(way => not places.is_dead_end(around, way.end))
+    else escapes.first()
+    else panic("she came from high floor, which is still dry")
   _ = @walker.walk(@cistern, escape.paces, :scrambling)
   @balk(
     "The water came over my waders, and I had to get out! {speech.walked(pose.facing, escape.paces)}"

@@ -149,3 +149,15 @@ fn is_on_the_way(from: Spot, spot: Spot, to: Spot) -> Bool {
   min(from.x, to.x) - 1 <= spot.x <= max(from.x, to.x) + 1
     and min(from.y, to.y) - 1 <= spot.y <= max(from.y, to.y) + 1
 }
+
+// Whether her lamp now shows all round the floor that a dry spot leads to, and no stairs on it.
+pub fn is_dead_end(scene: Scene, spot: Spot) -> Bool {
+  joined = route.explore(
+    Pose { ..scene.pose, spot },
+    next => scene.lit(next) is some(tile) and tile.is_walkable(),
+  )
+  joined.all((dry, _) => {
+    scene.lit(dry) is some(:floor(_))
+      and Heading.all.all(way => scene.lit(dry.moved(way)) is not none)
+  })
+}

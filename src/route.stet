@@ -31,3 +31,15 @@ pub fn to_nearest(from: Pose, is_goal: fn(Spot) -> Bool, can_cross: fn(Spot) -> 
 
   none
 }
+
+// A route to each of the goals that tie for nearest, in the order that `explore` finds them.
+pub fn to_all_nearest(
+  from: Pose,
+  is_goal: fn(Spot) -> Bool,
+  can_cross: fn(Spot) -> Bool,
+) -> List<Route> {
+  routes = explore(from, can_cross)
+    .filter((end, _) => is_goal(end))
+    .map((end, paces) => Route { end, paces })
+  routes.filter(way => way.paces.size == routes[0].paces.size)
+}
