@@ -1,11 +1,10 @@
 # Notes
 
 ## Open questions
-- Should "where is Rose" say where she remembers Rose to be, if that's beyond her lamp? Rule 1 says
-  no, so today she can't see anything that fits, though she'd still go there.
-- Should "where are the ladder and the ring" tell of both? Today a list gets her report.
-- Should "go left until you reach Rose" (or "it") be a direction? She refuses it, like "go left to
-  Rose", and so she refuses it with a comma too.
+- Should "do you see a cross and a ring" leave "it" as nothing, as a list after "where are" does?
+  Today the ring is left over, so "it" is the cross.
+- Should "where is Bob, on your left" say where Bob is, as "to your left" does? An "on" after a
+  comma has always been part of the landmark, and a name takes no side, so it gets her report.
 
 ## Rules that must always hold
 1. Everything she reports is true from where she stands, and within reach of her lamp.
@@ -23,7 +22,8 @@
 10. Unless something stops her sooner, an "until" ends at the first spot where it comes true, and
     never beyond it.
 11. Nothing that she says, refuses or charges gives away what her lamp hasn't reached.
-12. Asking where something is never moves her, turns her or raises the water.
+12. A question or a look never moves her, turns her, raises the water or ends the call, unless an
+    order or an answer follows it.
 13. She never scrambles into a dead end that she can see, if a way on is just as near.
 
 ## Other rules that a player would notice
@@ -57,7 +57,8 @@
   left, 3 ahead", "turn left, 3 paces" and "go 2, 3 paces" are two, as is anything with "then" or
   "and" between. She hears just what she would with no comma, so "go up, to the wall" is "go to the
   wall", and "retrace, 2 pillars" is refused. After a way, "until you reach" any landmark counts as
-  a distance, though "until you reach the start" doesn't.
+  a distance, though "until you reach the start" doesn't. She refuses "go left until you reach Rose"
+  or "it", like "go left to Rose", and so she refuses it with a comma too.
 - A distance with no way, a comma, and a way with no verb or distance are one direction too, heard
   as with no comma. But a way goes with a distance that follows it, so "go 3, left, 2" is 3 ahead
   and 2 left. While she's asking, the "2" of "2, left" is an answer.
@@ -95,7 +96,8 @@
 
 ### Where is
 - "Where is X", "where's X" and "where are X" take any landmark that "go to X" does. In place of
-  her report and the gauge, she tells of each that fits best and is within her lamp, once.
+  her report and the gauge, she tells of each that fits best and is within her lamp, once. So
+  she can't see a name that's beyond her lamp, though she'd still go there.
 - She tells of them in the order of her reports: from ahead to behind and from left to right, bare
   pillars included, but the nearer of two walls first.
 - She never asks which is meant. Her habits count, but she doesn't mention or change them.
@@ -105,8 +107,14 @@
   is nothing if the player's side might have meant another, even if she told of just one.
 - A name that nothing has, or anything else that isn't a landmark, gets her report.
 - What follows a comma or an "and" is part of X if all of it can be, as in "where is the ladder, 3
-  paces ahead". A landmark alone there makes a list, and doesn't send her to it. Anything else is
-  the next direction, as in "where is the ladder, left 2".
+  paces ahead". A landmark alone there makes a list, which gets her report.
+
+### After a question or a look
+- Until a "then", a verb, "yours" or "mine", all is left over, even words that she doesn't know. A
+  stop or a question mark doesn't count as "then", and undoes one that's just before it.
+- "Step" is a verb in "step back". A word after "the", "a" or "an" isn't one, as in "the exit" or
+  "the next turn", but "at the ladder, turn left" is an order.
+- A phrase with a verb that she can't follow makes her refuse the whole line, as it does anywhere.
 
 ### Until
 - "Until you see X" and "until you're level with X" are distances. X is a mark, a ladder, rubble or

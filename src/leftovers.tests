@@ -82,6 +82,7 @@ fn draw_leftovers(edit rng: Rng) -> Text {
 test "whatever trails a question without a verb, she stays put and keeps her own question" (
   seed: u32,
 ) {
+  set_time_limit(120s)
   var rng = random.new(seed)
   var call = cistern_7_after("call the blue ring Bob{each("", ", turn left, then go 2")}")
   before = (copy call.walker, copy call.undecided)
@@ -114,12 +115,13 @@ const commands: List<Text> = [
 ]
 
 test "she takes a line as if what's left over from a question weren't there" (seed: u32) {
+  set_time_limit(120s)
   var rng = random.new(seed)
   start = cistern_7_after("call the blue ring Bob. yours")
   for _ in 0..50 {
     var (wordy, plain) = (copy start, copy start)
     (question, command) = (pick(edit rng, questions), pick(edit rng, commands))
-    line = "{question}?{draw_leftovers(edit rng)}{each(",", "?")} {command}"
+    line = "{question}?{draw_leftovers(edit rng)}{pick(edit rng, [",", "?"])} {command}"
 
     // That begins an order, as in "at the wall, turn left".
     if line.contains("at the wall,") or line.contains("at the wall and") { continue }

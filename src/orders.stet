@@ -1,7 +1,7 @@
 // The grammar of directions. It decides what was said, and leaves open what she'll take it to mean.
 import ./geometry { Heading, View }
 import ./phrases { Landmark, Place, set_once }
-import ./words { Bearing, Sign, Timing, Word }
+import ./words { Bearing, Sign, Timing, Token, Word }
 
 pub type Distance =
   | paces(Int)
@@ -65,11 +65,11 @@ pub type NotUnderstood = bad_name | muddled(strange: List<Text>)
 
 // Fails unless all of the line makes sense, so that she never acts on half of a message.
 pub fn parse(line: Str, is_asked: Bool = false) -> List<Order> {
-  var heard = words.read(line), orders = List<Order>()
+  var heard = heeded(line), orders = List<Order>()
 
   // It's read again without these, since one may split an idiom, as in "go back, to the end".
   pauses = commas_within_walks(heard, is_asked)
-  if not pauses.is_empty() { heard = words.read(words.without_commas(line, pauses)) }
+  if not pauses.is_empty() { heard = heeded(words.without_commas(line, pauses)) }
 
   for clause in clauses(heard) {
     if is_asked and orders.is_empty() and parse_answer(clause) is some(answer) {
@@ -80,6 +80,64 @@ pub fn parse(line: Str, is_asked: Bool = false) -> List<Order> {
   }
 
   orders
+}
+
+// The words of a line, but for those that are left over after a question or a look.
+fn heeded(line: Str) -> List<Word> {
+  typed = words.scan(line)
+  heard = typed.map(token => token.word)
+  var kept = List<Word>(), at = 0
+  while at < heard.size {
+    (clause, used) = first_clause(heard[at..])
+    kept.extend(heard[at..at + used])
+    at += used
+    if clause is [:verb(:look | :locate), ..] and at < heard.size {
+      kept.push(:then)  // This keeps what comes next from running on from the question.
+      at = end_of_leftovers(typed, heard, at - 1)
+    }
+  }
+
+  kept
+}
+
+// Where the next order or answer begins, after a question that ends with the break at `from`.
+fn end_of_leftovers(typed: [Token], heard: [Word], from: Int) -> Int {
+  var at = from, follows_then = false
+  while at < heard.size {
+    if heard[at] is :then | :comma(_) {
+      // A stop undoes it, as in "where is the rubble, then? Behind you?"
+      if heard[at] == :then { follows_then = typed[at].spelling == "then" }
+      at += 1
+      continue
+    }
+
+    end = at + phrase_length(heard[at..])
+    if follows_then or stands_alone(typed[at..end]) { break }
+    at = end
+  }
+
+  at
+}
+
+// The words before the next break, though "at the ladder" runs on to the "turn left" after it.
+fn phrase_length(line: [Word]) -> Int {
+  if line[0] != :timing(:at) {
+    return line.find_where(word => word is :then | :comma(_)) else line.size
+  }
+
+  used = up_to_a_break(line).1
+  if line[used - 1] is :then | :comma(_) { used - 1 } else { used }
+}
+
+// Whether a phrase is "yours" or "mine", or has a verb. "The exit" and "the next turn" have none.
+fn stands_alone(phrase: [Token]) -> Bool {
+  if phrase is [only] and only.spelling is "yours" | "mine" { return true }
+  if phrase[0].word == :timing(:at) {
+    return phrase.any(token => token.word is :verb(_) and not token.follows_article)
+  }
+
+  opening = phrase[..phrase.find_where(token => token.follows_article) else phrase.size]
+  opening.first()?.word == :pace or opening.any(token => token.word is :verb(_))
 }
 
 // "Turn left at the wall" is short for two directions.
@@ -199,11 +257,11 @@ fn first_clause(line: [Word]) -> (List<Word>, Int) {
   if line is [:verb(:locate), ..] { first_question(line) } else { up_to_a_break(line) }
 }
 
-// A "where is" takes in what goes on about its landmark, so that none of that sets her walking.
+// A "where is" takes in what goes on about its landmark.
 fn first_question(line: [Word]) -> (List<Word>, Int) {
   var (clause, used) = up_to_a_break(line)
 
-  // In "where is the ladder, left 2", the rest is a walk after all.
+  // In "where is the ladder, left 2", the rest isn't about the ladder after all.
   if parse_whereabouts(clause[1..]) is none {
     (clause, used) = up_to_a_break(line, may_have_landmark: false)
   }

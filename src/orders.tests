@@ -460,13 +460,19 @@ test "a list of landmarks is one question, and sends her to none of them" {
   expect parse("where are {list}, go 2") == [Order.look(:unclear), order("go 2")]
 }
 
-test "a direction after a \"where is\" is still one" {
+test "a direction after a \"where is\" is one only if it has a verb or follows \"then\"" {
   (thing, link) = (each("the ladder", "Rose", "north"), each(",", " and", ", and", "?"))
-  next = each("left 2", "left, 2", "go 3", "go to the ring", "to the ring", "behind it", "back")
-  expect parse("where is {thing}{link} {next}") == [order("where is {thing}"), order(next)]
+  next = each("left 2", "left, 2", "to the ring", "behind it", "back")
+  question = order("where is {thing}")
+  expect parse("where is {thing}{link} {next}") == [question]
+  expect parse("where is {thing}{link} then {next}") == [question, order(next)]
+  for with_a_verb in ["go 3", "go to the ring", "go {next}"] {
+    expect parse("where is {thing}{link} {with_a_verb}") == [question, order(with_a_verb)]
+  }
 }
 
-test "so is one that could be read as a landmark" {
+test "one that could be read as a landmark is left over too, and doesn't make a list" {
   next = each("2 pillars ahead", "left to the wall", "left to the ring")
-  expect parse("where is Rose, {next}") == [order("where is Rose"), order(next)]
+  expect parse("where is Rose, {next}") == [order("where is Rose")]
+  expect parse("where is Rose, then {next}") == [order("where is Rose"), order(next)]
 }

@@ -70,11 +70,11 @@ const idioms: List<(Text, Text)> = [
   ("which way are you facing", "look"),
   ("you are facing", "orient"),
   ("you're facing", "orient"),
-  ("as you see it", "yours"),
-  ("as i see it", "mine"),
+  ("as you see it", "HER-VIEW"),
+  ("as i see it", "PLAN-VIEW"),
   ("point of view", ""),
-  ("on the plan", "mine"),
-  ("on my plan", "mine"),
+  ("on the plan", "PLAN-VIEW"),
+  ("on my plan", "PLAN-VIEW"),
   ("straight out", "outward"),
   ("in front of you", "ahead"),
   ("of you", ""),
@@ -110,7 +110,7 @@ const idioms: List<(Text, Text)> = [
   ("carry on", "go"),
   ("go back the way you came", "retrace"),
   ("your steps", "steps"),
-  ("your last", ""),
+  ("your last", "YOUR-LAST"),
   ("straight on", "ahead"),
   ("straight ahead", "ahead"),
   ("look around", "look"),
@@ -164,8 +164,8 @@ table vocabulary(spelling: Str) -> Word? {
   "east" or "e"                              => :bearing(:compass(:east))
   "south" or "s" or "down"                   => :bearing(:compass(:south))
   "west" or "w"                              => :bearing(:compass(:west))
-  "your" or "yours" or "her" or "hers"       => :whose(:hers)
-  "my" or "mine"                             => :whose(:plan)
+  "your" or "yours" or "her" or "hers" or "HER-VIEW" => :whose(:hers)
+  "my" or "mine" or "PLAN-VIEW"              => :whose(:plan)
   "nearest" or "nearer" or "closest" or "closer" => :nearest
   "far" or "farthest" or "farther"           => :farthest
   "furthest" or "further"                    => :farthest
@@ -212,7 +212,7 @@ table vocabulary(spelling: Str) -> Word? {
   "REACHING-SOUTH"                           => :reaching(:south)
   "then" or ";"                              => :then
   "and"                                      => :comma(none)
-  "the" or "a" or "an" or "for" or "you"     => :filler
+  "the" or "a" or "an" or "for" or "you" or "YOUR-LAST" => :filler
   "let's" or "we'll" or "good" or "yes" or "exactly" => :filler
   "please" or "now" or "just" or "ok" or "okay" => :filler
   "side" or "hand" or "way" or "aisle" or "counting" => :filler
@@ -268,25 +268,41 @@ fn normalize(line: Str) -> Text {
   text
 }
 
-pub fn read(line: Str) -> List<Word> {
-  var words = List<Word>(), commas = 0
+// A word, with what the grammar sometimes needs to know of how it was typed.
+pub data Token { word: Word, spelling: Text, follows_article: Bool = false }
+
+pub fn scan(line: Str) -> List<Token> {
+  var tokens = List<Token>(), commas = 0, follows_article = false
   for spelling in normalize(line).words() {
-    match (words.last(), recognize(spelling)) {
+    word: Word = match (tokens.last()?.word, recognize(spelling)) {
       _ if spelling == "," => {
-        words.push(:comma(commas))
         commas += 1
+        :comma(commas - 1)
       }
-      (_, :filler) => {}
-      (some(:whose(view)), :bearing(:bare(side))) =>
-        words[words.size - 1] = :bearing(:owned(view, side))
-      (some(:from), :whose(view)) => words[words.size - 1] = :whose(view)
-      (some(:number(_)), :pace) => words.push(:paces)
-      (_, word) => words.push(word)
+      (_, :filler) => {
+        if spelling is "the" | "a" | "an" | "YOUR-LAST" { follows_article = true }
+        continue
+      }
+      (some(:whose(view)), :bearing(:bare(side))) => {
+        tokens[tokens.size - 1].word = :bearing(:owned(view, side))
+        continue
+      }
+      (some(:from), :whose(view)) => {
+        tokens[tokens.size - 1].word = :whose(view)
+        continue
+      }
+      (some(:number(_)), :pace) => :paces
+      (_, other) => other
     }
+
+    tokens.push(Token { word, spelling, follows_article })
+    follows_article = false
   }
 
-  words
+  tokens
 }
+
+pub fn read(line: Str) -> List<Word> { scan(line).map(token => token.word) }
 
 // The line with a space for each comma that `read` gives one of these positions.
 pub fn without_commas(line: Str, positions: Set<Int>) -> Text {
