@@ -1,5 +1,7 @@
 // Walking until she reaches the wall.
-import ./fixtures { cistern_7_after, pose, tell }
+import ./desk { rotated, stepped }
+import ./fixtures { cistern_7_after, game_at, pose, tell }
+import ./geometry { Heading }
 
 test "sent straight on or up until she reaches the wall, she doesn't make for the nearest one" {
   var call = cistern_7_after("look")
@@ -14,4 +16,56 @@ test "sent straight on or up until she reaches the wall, she doesn't make for th
   expect tell(edit call, "keep going until you reach the wall")
     == "Imrie: I can't go on: there's a heap of rubble ahead."
   expect (call.walker.pose, call.walker.gauge) == (pose(6, 0, :east), 30)
+}
+
+test "whatever walls she can see, a way takes her straight to the wall that way, at 3 cm a pace" {
+  start = pose(each(2, 10, 20), each(2, 12), each(Heading.all))
+  (way, heading) = each(
+    ("go ahead", start.facing),
+    ("go straight", start.facing),
+    ("straight", start.facing),
+    ("go straight on", start.facing),
+    ("keep going", start.facing),
+    ("keep going straight", start.facing),
+    ("keep going down the aisle", start.facing),
+    ("carry on", start.facing),
+    ("carry on please", start.facing),
+    ("keep going to your left", rotated(start.facing, 3)),
+    ("go back", rotated(start.facing, 2)),
+    ("go north", Heading.north),
+    ("go up", Heading.north),
+    ("go straight up", Heading.north),
+    ("down", Heading.south),
+    ("carry on down", Heading.south),
+  )
+  var call = game_at(start), end = start.spot
+  while desk.on_plan(call.cistern, stepped(end, heading), 0) != :wall {
+    end = stepped(end, heading)
+  }
+
+  // She's asking something, so that none of these can pass for an answer.
+  _ = tell(edit call, "you are facing {start.facing.name}, face the pillar")
+  until = each(" until you reach the wall", ", until you hit a wall", " until you get to the wall")
+  _ = tell(edit call, "{way}{until}")
+  expect call.walker.pose == pose(end.x, end.y, heading)
+  expect call.walker.gauge == 3 * start.spot.paces_along(heading, end)
+}
+
+test "with no way, a plain \"to\" or any other landmark, she still goes to what she can see" {
+  (line, thing) = each(
+    ("go until you reach", "the wall"),
+    ("go straight to", "the wall"),
+    ("go up to", "the wall"),
+    ("go down to", "the wall"),
+    ("keep going to", "the wall"),
+    ("keep going until you reach", "the nearest wall"),
+    ("go up until you reach", "the wall behind you"),
+    ("keep going until you reach", "the wall, on your left"),
+    ("go straight until you reach", "the red cross"),
+  )
+  var call =
+    cistern_7_after(if thing.ends_with("left") { "turn to your right" } else { "turn round" })
+  var sent = copy call
+  expect tell(edit call, "{line} {thing}") == tell(edit sent, "go to {thing}")
+  expect call.walker.gauge > 0
 }
