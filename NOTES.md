@@ -135,6 +135,10 @@
   both.
 - "Until you reach X" (or "get to" or "hit") is "go to X". Where nothing fits that, it's "until
   you're level with X" if that takes such an X, and for "the wall" it's "ahead to the wall".
+- With a way before it, "until you reach the wall" is a straight walk that way. There, "straight",
+  "keep going" and "carry on" are "ahead", and "up" and "down" are north and south, so "go left up
+  until you reach the wall" is refused for having two ways. "Go straight to the wall", "go up to the
+  wall" and "keep going until you reach the wall on your left" go to one that she can see.
 
 ### Turning by a landmark
 - "Turn left before X", "after X" and "at X" take any landmark that "go to X" does, at the same

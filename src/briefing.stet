@@ -31,6 +31,8 @@ pub const help = """
   THE DESK  look / plan / wait / help / quit        Join directions with "then".
   THE WATER rises 1 cm a pace when she's retracing or going by a name, 2 when
             she's going by something that she can see or on any other "until",
-            and 3 when she's just pacing into the dark. "It" counts as its name
-            if it has one. Settling a question costs 2, and waiting 5.
+            and 3 when she's just pacing into the dark. A walk in a given way
+            to the wall costs 3 too, even if she can see it, as in "keep going
+            until you reach the wall". "It" counts as its name if it has one.
+            Settling a question costs 2, and waiting 5.
   """

@@ -226,7 +226,7 @@ fn is_only_a_distance(clause: [Word]) -> Bool {
 
 // "Until you reach the ladder" only counts as a distance after a way.
 fn completes_a_way(clause: [Word]) -> Bool {
-  is_only_a_distance(clause) or clause is [:to, :reaching(none), ..]
+  is_only_a_distance(clause) or clause is [:to, :reaching(none | some(:bare(:ahead))), ..]
 }
 
 // As in "go 3 paces". With no way before it, "the wall" is a place.
@@ -309,6 +309,13 @@ fn up_to_a_break(line: [Word], may_have_landmark: Bool = true) -> (List<Word>, I
         if not has_landmark { return (clause, index + 1) }
       }
       (:comma(_), _) => return (clause, index + 1)
+      // Any way makes a straight walk of "until you reach the wall", unless it says which wall.
+      (:kind(:wall), none | some(:then | :comma(_) | :whose(_)))
+          if clause.last() is some(:reaching(some(way)))
+            and line[index + 1..] is not [:comma(_), :on, ..] => {
+        clause.insert(clause.size - 2, :bearing(way))
+        clause.push(word)
+      }
       else => {
         clause.push(word)
         if word == :between { awaits_and = true }
@@ -391,7 +398,7 @@ fn parse_order(clause: [Word]) -> Order? {
 fn parse_reaching(phrase: [Word]) -> Direction? {
   at = try phrase.find_where(word => word is :reaching(_))
   var way = copy phrase[..at - 1]
-  if phrase[at] is :reaching(some(point)) { way.push(:bearing(:compass(point))) }
+  if phrase[at] is :reaching(some(:compass(point))) { way.push(:bearing(:compass(point))) }
 
   match phrase[at + 1..] {
     [:kind(:wall)] | [:kind(:wall), :bearing(:bare(:ahead))] =>

@@ -43,9 +43,9 @@ pub type Word =
   | all_the_way
   | to_the_start
   | until(Sign)
-  // It follows a "to" that was said as "until you reach". "Up to" is only "to", so it keeps the way
-  // of "go up until you reach".
-  | reaching(Heading?)
+  // It follows a "to" that was said as "until you reach". "Up to" and "straight to" are only "to",
+  // and "keep going" is only "go", so it keeps the way that they gave.
+  | reaching(Bearing?)
   | to
   | on
   | of
@@ -96,6 +96,7 @@ const idioms: List<(Text, Text)> = [
   ("REACHING the end", "the end"),
   ("up to REACHING", "to REACHING-NORTH"),
   ("down to REACHING", "to REACHING-SOUTH"),
+  ("straight to REACHING", "to REACHING-AHEAD"),
   ("of the aisle", ""),
   ("as far as you can go", "all"),
   ("as far as you can", "all"),
@@ -106,8 +107,8 @@ const idioms: List<(Text, Text)> = [
   ("all the way", "all"),
   ("back to the end", "backward all"),  // "Back" with "all" would retrace.
   ("to the end", "all"),
-  ("keep going", "go"),
-  ("carry on", "go"),
+  ("keep going", "STILL go"),
+  ("carry on", "STILL go"),
   ("go back the way you came", "retrace"),
   ("your steps", "steps"),
   ("your last", "YOUR-LAST"),
@@ -208,13 +209,14 @@ table vocabulary(spelling: Str) -> Word? {
   "SEEING"                                   => :until(:in_sight)
   "LEVEL"                                    => :until(:level)
   "REACHING"                                 => :reaching(none)
-  "REACHING-NORTH"                           => :reaching(:north)
-  "REACHING-SOUTH"                           => :reaching(:south)
+  "REACHING-NORTH"                           => :reaching(:compass(:north))
+  "REACHING-SOUTH"                           => :reaching(:compass(:south))
+  "REACHING-AHEAD"                           => :reaching(:bare(:ahead))
   "then" or ";"                              => :then
   "and"                                      => :comma(none)
   "the" or "a" or "an" or "for" or "you" or "YOUR-LAST" => :filler
   "let's" or "we'll" or "good" or "yes" or "exactly" => :filler
-  "please" or "now" or "just" or "ok" or "okay" => :filler
+  "please" or "now" or "just" or "ok" or "okay" or "STILL" => :filler
   "side" or "hand" or "way" or "aisle" or "counting" => :filler
   else                                       => none
 }
@@ -273,6 +275,7 @@ pub data Token { word: Word, spelling: Text, follows_article: Bool = false }
 
 pub fn scan(line: Str) -> List<Token> {
   var tokens = List<Token>(), commas = 0, follows_article = false
+  var is_going_on = false  // She has been told to keep going, and no way since.
   for spelling in normalize(line).words() {
     word: Word = match (tokens.last()?.word, recognize(spelling)) {
       _ if spelling == "," => {
@@ -281,6 +284,7 @@ pub fn scan(line: Str) -> List<Token> {
       }
       (_, :filler) => {
         if spelling is "the" | "a" | "an" | "YOUR-LAST" { follows_article = true }
+        if spelling == "STILL" { is_going_on = true }
         continue
       }
       (some(:whose(view)), :bearing(:bare(side))) => {
@@ -292,11 +296,13 @@ pub fn scan(line: Str) -> List<Token> {
         continue
       }
       (some(:number(_)), :pace) => :paces
+      (_, :reaching(none)) if is_going_on => :reaching(:bare(:ahead))
       (_, other) => other
     }
 
     tokens.push(Token { word, spelling, follows_article })
     follows_article = false
+    if word is not :verb(:go) | :to | :on | :along { is_going_on = false }
   }
 
   tokens
