@@ -25,6 +25,7 @@
 12. A question or a look never moves her, turns her, raises the water or ends the call, unless an
     order or an answer follows it.
 13. She never scrambles into a dead end that she can see, if a way on is just as near.
+14. When she has taken a turning, she faces the way that she was told to turn.
 
 ## Other rules that a player would notice
 - From her side, "behind" is a thing's far side and "next" is the way that she faces. From the
@@ -64,6 +65,8 @@
   and 2 left. While she's asking, the "2" of "2, left" is an answer.
 - "A step" and "a pace" always mean "one step", so "take a step toward the ladder" is refused.
   "Step" as a verb counts nothing before a place, so "step toward the ladder" goes all the way.
+- "Take the second left" is one walk, straight to that crossing and one pace down the turning, at 3
+  cm a pace. She goes round nothing, and sets off even if she can see that it's blocked.
 - A walk "to the wall" is stopped by anything else. One "as far as you can" just ends there.
 - "Go behind the wall" names a place, like "behind the ladder". "Go backward to the wall" is a walk.
 - A question may offer a spot beyond her lamp, but doesn't say what's there.

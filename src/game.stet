@@ -343,6 +343,7 @@ fn Game.act(edit self, readings: [Reading]) {
     :tread_back(paces, _) => @retrace_until(paces, anchors)
     :reach(spot) => @make_for(spot, anchors)
     :corner(end) => @turn_corner(end, anchors)
+    :turn_in(end) => @take_turning(end)
     :call(spot, name) => @christen(spot, name)
     :cannot_steer => @balk(cannot_steer)
     :needs_facing => @balk(no_compass)
@@ -530,6 +531,15 @@ fn Game.turn_corner(edit self, end: Pose, anchors: [Spot]) {
   has_arrived = @tread(paces, gait_toward(@scene(), anchors))
   @mind_the_water()
   if has_arrived and @ending is none and @walker.pose.spot == end.spot { @turn(end.facing) }
+}
+
+fn Game.take_turning(edit self, end: Pose) {
+  // Unless she's stopped, or the water drives her out again, she faces the way that she was told
+  // to.
+  claim @walker.pose.facing == end.facing or Game.tread returned false or Game.scramble called
+
+  start = @walker.pose
+  @walk(List.filled(start.offset_of(end.spot).ahead, start.facing) + [end.facing], :groping)
 }
 
 fn gait_toward(around: Scene, anchors: [Spot]) -> Gait {

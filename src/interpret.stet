@@ -89,7 +89,10 @@ fn read_from(scene: Scene, viewpoint: Viewpoint, direction: Direction) -> List<R
 
 fn going(scene: Scene, viewpoint: Viewpoint, place: Place) -> List<Reading> {
   places.destinations(scene, viewpoint, place).map(end => Reading {
-    meaning: :reach(end.spot),
+    meaning: match place {
+      :turning(_, bearing) => :turn_in(Pose { spot: end.spot, facing: viewpoint.heading(bearing) })
+      :near(_, _) | :between(_, _) => :reach(end.spot)
+    },
     assumes: Conventions { counting: end.counting },
     anchors: end.anchors,
   })

@@ -58,7 +58,8 @@ fn describe(scene: Scene, backers: [Reading]) -> Text {
       if lookout.side is some(side) { "{way}, watching {speech.toward(side)}" } else { way }
     }
     :tread_back(paces, _) => "retracing {speech.paces(paces)}"
-    :reach(spot) => "the spot {speech.whereabouts(pose.offset_of(spot))}"
+    :reach(spot) | :turn_in(Pose { spot, .. }) =>
+      "the spot {speech.whereabouts(pose.offset_of(spot))}"
     :corner(end) => {
       turn = turn_phrase(pose.facing.side_of(end.facing))
       "the spot {speech.whereabouts(pose.offset_of(end.spot))}, then {turn}"
@@ -113,7 +114,7 @@ fn where_it_points(pose: Pose, meaning: Meaning) -> Spot? {
   match meaning {
     :turn(heading) | :march(heading, _) | :steer(heading, _) => pose.spot.moved(heading)
     :reach(spot) | :tread_back(_, spot) => spot
-    :corner(end) => end.spot
+    :corner(end) | :turn_in(end) => end.spot
     :call(spot, _) => spot
     :cannot_steer | :needs_facing => none
   }
