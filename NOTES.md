@@ -5,6 +5,8 @@
   Today the ring is left over, so "it" is the cross.
 - Should "where is Bob, on your left" say where Bob is, as "to your left" does? An "on" after a
   comma has always been part of the landmark, and a name takes no side, so it gets her report.
+- Should "you are facing north. Your left" walk her left, if her facing has just settled the
+  question? It would on a line of its own, but the player meant it as an answer, so she refuses it.
 
 ## Rules that must always hold
 1. Everything she reports is true from where she stands, and within reach of her lamp.
@@ -77,6 +79,12 @@
 - A line that only gives her facing, with or without a look, the plan or help, keeps her question
   and the rest of its line. At no cost, she takes the waiting direction afresh with her present
   habits, and "it" in it means what it did. She then asks again, or carries on.
+- An answer may follow her facing, a look, the plan or help, and acts as on a line of its own. Right
+  after a question or a look, it has to be the word "yours" or "mine", or follow "then". A comma
+  will do in "you are facing west, mine", but in "where is the ring, mine" it says whose side.
+- If her facing settles the question before the answer, she finishes the waiting line first. "Yours"
+  or "mine" then becomes her habit, or answers her next question. Any other answer is refused with
+  the rest of its line, so it can't pick an option that she hasn't offered (rule 2).
 - "Ahead 1" or "ahead one pace" is a new direction even while she's asking. "The one ahead" is an
   answer, and so is a landmark alone, such as "the ladder on your left".
 - "Retrace" and "go back" alone undo her last walk. "Go back 3" is a new walk, straight behind her.

@@ -3,6 +3,7 @@ import random { Rng }
 import ./fixtures { cistern_7_after, game_at, pose, tell }
 import ./geometry { Heading }
 import ./lines { Line }
+import ./orders
 
 test "an answer that follows her facing settles her question, and she keeps the waiting line" {
   var call = cistern_7_after("turn left, then go 2")
@@ -93,6 +94,12 @@ fn answer_after_asides(edit rng: Rng) {
   second = "{answer}{pick(edit rng, ["", ", then wait", ", 3 paces"])}"
   line = "{asides.join(". ")}{link} {second}"
   Log.line("{waiting}; {line}")  // A failure shows this.
+
+  // She does none of a line unless she can parse all of it.
+  _ = orders.parse(second, is_asked: true) catch _ {
+    expect tell(edit together, line) == tell(edit apart, second)
+    return
+  }
 
   var expected = remarks(apart.respond(asides.join(". ")))
 

@@ -24,6 +24,7 @@ const cost_of_a_question = 2
 
 const nothing_fits = "I can't see anything that fits that."
 const no_compass = "I've no compass, and I can't see your plan. Which way am I facing? Say it like \"you are facing south\"."
+const no_direction = "I heard the words, but they don't make a direction. I'm staying put."
 const cannot_steer = "I can't steer by that from here."
 const nothing_to_retrace = "I'm where I was when I rang you. There's nothing to retrace."
 const all_retraced = "That's all of them. I'm where I was when I rang you."
@@ -75,7 +76,7 @@ pub fn Game.respond(edit self, line: Str) -> List<Line> {
   }
 
   @hear(line)
-  while @ending is none and @undecided.is_empty() and @agenda.pop() is some(order) { @obey(order) }
+  @carry_on()
 
   if @ending is some(ending) {
     @sign_off(ending)
@@ -102,29 +103,55 @@ fn Game.hear(edit self, line: Str) {
     return @say(@puzzlement(problem))
   }
 
-  // Consulting the desk or her eyes leaves her question open, and her facing may settle it.
-  // Anything else but an answer drops it.
-  if heard.all(order => order is :look(_) | :plan | :help | :orient(_)) {
-    for order in heard { @obey(order) }
-
-    if not @undecided.is_empty() and heard.any(order => order is :orient(_)) {
-      @undecided.clear()
-      @direct(@in_question())
-    }
-  } else if heard[0] is :answer(_) {
-    held_up = copy @agenda
-    @agenda = heard[1..].reversed() + held_up
-    @obey(heard[0])
-
-    // If she's still asking, the player may well retype the line, and won't mean it twice.
-    if not @undecided.is_empty() and heard.size > 1 {
-      @agenda = held_up
-      @say("I'll leave the rest of that line.")
-    }
-  } else {
+  // Anything but an aside or an answer drops her question.
+  asides = heard[..heard.find_where(order => not order.is_aside()) else heard.size]
+  rest = heard[asides.size..]
+  if rest is not [] | [:answer(_), ..] {
     @undecided.clear()
     @agenda = heard.reversed()
+    return
   }
+
+  for order in asides { @obey(order) }
+
+  // Her facing may settle it.
+  if not @undecided.is_empty() and asides.any(order => order is :orient(_)) {
+    @undecided.clear()
+    @direct(@in_question())
+  }
+
+  if rest is [:answer(answer), ..] { @hear_answer(answer, rest[1..]) }
+}
+
+// `rest` is what follows the answer in its line.
+fn Game.hear_answer(edit self, answer: Answer, rest: [Order]) {
+  // If her facing has just settled the question, she finishes its line first. An answer that picks
+  // an option is then too late, and mustn't pick one in a question that she has yet to ask.
+  if @undecided.is_empty() {
+    @carry_on()
+    if @ending is not none { return }
+
+    :view(view) = answer else return @say(no_direction)
+    if @undecided.is_empty() {
+      @agenda = rest.reversed() + [Order.agree(view)]
+      return
+    }
+  }
+
+  held_up = copy @agenda
+  @agenda = rest.reversed() + held_up
+  @obey(:answer(answer))
+
+  // If she's still asking, the player may well retype the line, and won't mean it twice.
+  if not @undecided.is_empty() and not rest.is_empty() {
+    @agenda = held_up
+    @say("I'll leave the rest of that line.")
+  }
+}
+
+// She works through the line until it's done, or she has a question.
+fn Game.carry_on(edit self) {
+  while @ending is none and @undecided.is_empty() and @agenda.pop() is some(order) { @obey(order) }
 }
 
 fn Game.in_question(self) -> Request { @last_request else panic("only a direction makes her ask") }
@@ -134,7 +161,7 @@ fn Game.puzzlement(self, problem: NotUnderstood) -> Text {
     else return "Say it like \"call the ladder Jacob\", with a word that we don't already use."
   match strange.first_where(words => @ground.names.spot_of(words) is none) {
     some(words) => "\"{words}\"? You've lost me, and I was lost already. I'm staying put."
-    none => "I heard the words, but they don't make a direction. I'm staying put."
+    none => no_direction
   }
 }
 

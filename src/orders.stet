@@ -60,34 +60,48 @@ pub type Order =
   | help
   | quit
 
+// Whether it only consults the desk or her eyes, or gives her facing. Her question stays open.
+pub fn Order.is_aside(self) -> Bool { self is :look(_) | :plan | :help | :orient(_) }
+
 // `strange` has each run of words that aren't in her vocabulary, spelled as a name would be.
 pub type NotUnderstood = bad_name | muddled(strange: List<Text>)
 
 // Fails unless all of the line makes sense, so that she never acts on half of a message.
 pub fn parse(line: Str, is_asked: Bool = false) -> List<Order> {
-  var heard = heeded(line), orders = List<Order>()
+  var heard = heeded(line, is_asked), orders = List<Order>(), may_answer = is_asked
 
   // It's read again without these, since one may split an idiom, as in "go back, to the end".
   pauses = commas_within_walks(heard, is_asked)
-  if not pauses.is_empty() { heard = heeded(words.without_commas(line, pauses)) }
+  if not pauses.is_empty() { heard = heeded(words.without_commas(line, pauses), is_asked) }
 
   for clause in clauses(heard) {
-    if is_asked and orders.is_empty() and parse_answer(clause) is some(answer) {
+    // After an aside, "step to the ladder" is a direction, since it has a verb.
+    if may_answer
+        and (orders.is_empty() or clause[0] != :pace)
+        and parse_answer(clause) is some(answer) {
       orders.push(:answer(answer))
     } else {
       orders.append(spelled_out(parse_order(clause) else fail complaint(clause)))
     }
+
+    may_answer = may_answer and begins_an_aside(clause)
   }
 
   orders
 }
 
+// An answer has to come first in its line, but for these.
+fn begins_an_aside(clause: [Word]) -> Bool {
+  clause is [:verb(:look | :locate | :plan | :help | :orient), ..]
+}
+
 // The words of a line, but for those that are left over after a question or a look.
-fn heeded(line: Str) -> List<Word> {
+fn heeded(line: Str, is_asked: Bool) -> List<Word> {
   typed = words.scan(line)
-  heard = typed.map(token => token.word)
-  var kept = List<Word>(), at = 0
+  var heard = typed.map(token => token.word), kept = List<Word>(), at = 0
   while at < heard.size {
+    if is_asked and comma_before_an_answer(heard[at..]) is some(comma) { heard[at + comma] = :then }
+
     (clause, used) = first_clause(heard[at..])
     kept.extend(heard[at..at + used])
     at += used
@@ -98,6 +112,15 @@ fn heeded(line: Str) -> List<Word> {
   }
 
   kept
+}
+
+// The comma of "you are facing west, mine" isn't a pause, since there's no side to say whose.
+fn comma_before_an_answer(line: [Word]) -> Int? {
+  match line {
+    [:verb(:look | :plan | :help), :comma(_), :whose(_), ..] => 1
+    [:verb(:orient), :bearing(_), :comma(_), :whose(_), ..] => 2
+    else => none
+  }
 }
 
 // Where the next order or answer begins, after a question that ends with the break at `from`.
@@ -166,7 +189,7 @@ fn commas_within_walks(line: [Word], is_asked: Bool) -> Set<Int> {
     if clause.is_empty() { continue }
 
     is_answer = may_answer and parse_answer(clause) is not none
-    may_answer = false
+    may_answer = may_answer and begins_an_aside(clause)
     if is_answer { continue }
 
     next = sequel(line, at) else continue
