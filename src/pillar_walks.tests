@@ -135,3 +135,15 @@ test "told to go one pillar, she drops her question and goes just that far" {
   expect tell(edit call, "ahead 1 pillar").starts_with("Imrie: I went 2 paces straight on.")
   expect call.undecided.is_empty() and pose_and_gauge(call) == (pose(5, 6, :east), 9)
 }
+
+test "in a description, \"N pillars\" counts pillars and not paces" {
+  var call = cistern_7_after("turn round, go 3")
+  expect tell(edit call, "where is the blue cross 2 pillars behind you")
+    == "Imrie: There's a blue cross, 4 paces behind me and 1 to my right."
+  expect tell(edit call, "go to the pillar two pillars ahead")
+    .starts_with("Imrie: I went 4 paces straight on. I'm")
+  _ = tell(edit call, "go 1")
+  expect tell(edit call, "where is the red ring 1 pillar ahead")
+    == "Imrie: There's a red ring, 1 pace ahead and 1 to my right."
+  expect pose_and_gauge(call) == (pose(10, 6, :east), 20)
+}
