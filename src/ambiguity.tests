@@ -21,6 +21,8 @@ fn phrase(thing: Thing) -> Text {
     :counted_in_row(count, :ahead, hand) => "the {ordinals[count - 1]} pillar ahead {hand.phrase}"
     :counted_in_row(count, run, hand) =>
       "the {ordinals[count - 1]} pillar {hand.phrase} {run.phrase}"
+    :pillars_away(look, count, way) =>
+      "the {look.name.replace("_", " ")} {count.with_noun("pillar", "pillars")} {way.phrase}"
     :rose => "Rose"
     :it => "it"
   }
@@ -54,7 +56,7 @@ fn pick<T: Copy>(edit rng: Rng, choices: [T]) -> T { choices[rng.below(choices.s
 fn draw_thing(edit rng: Rng) -> Thing {
   way: Way? = if rng.below(2) == 0 { none } else { pick(edit rng, Way.all) }
   count = rng.between(1, 4)
-  match rng.below(12) {
+  match rng.below(14) {
     0 => :rose
     1 => :it
     2 => :described(:next, :pillar, way)
@@ -65,6 +67,8 @@ fn draw_thing(edit rng: Rng) -> Thing {
     )
     4 => :counted(count, pick(edit rng, [Way.left, :right]))
     5 => :counted(count, way)
+    6 => :pillars_away(:pillar, count, way else :ahead)
+    7 => :pillars_away(pick(edit rng, Look.all), rng.between(1, 2), way else :ahead)
     else => :described(pick(edit rng, Rank.all), pick(edit rng, Look.all), way)
   }
 }

@@ -21,6 +21,7 @@ pub type Thing =
   | described(Rank, Look, Way?)
   | counted(Int, Way?)
   | counted_in_row(Int, run: Way, hand: Way)
+  | pillars_away(Look, Int, Way)  // As in "the ladder two pillars ahead".
   | rose
   | it
 
@@ -91,13 +92,17 @@ fn lowest(spots: [Spot], score: fn(Spot) -> F64) -> List<Spot> {
   spots.filter(spot => spots.all(other => score(spot) <= score(other)))
 }
 
-fn Viewer.in_sight(self, rank: Rank, look: Look, way: Way?) -> List<Spot> {
+fn Viewer.with_look(self, look: Look) -> List<Spot> {
   here = @pose.spot
   var spots = desk.lamplight(here).sorted_by(spot => distance(here, spot))
   spots.retain(spot => desk.on_plan(@place, spot, 0) is some(tile) and has_look(tile, look))
   if look == :wall { spots.retain(spot => spot.x == here.x or spot.y == here.y) }
+  spots
+}
 
-  var ways = List<Heading>()
+fn Viewer.in_sight(self, rank: Rank, look: Look, way: Way?) -> List<Spot> {
+  here = @pose.spot
+  var spots = @with_look(look), ways = List<Heading>()
   if way is some(given) { ways.push(@heading(given)) }
   if rank == :next and way is none | some(:left | :right) { ways.push(@onward()) }
   spots.retain(spot => ways.all(heading => @along(heading, spot) > 0))
@@ -142,6 +147,14 @@ fn Viewer.down_the_aisle(self, count: Int, run: Heading) -> List<Spot> {
   @in_rows(count, run, rotated(run, 1), [-1, 0, 1])
 }
 
+// What she can see that's as far this way as the `count`th pillar is.
+fn Viewer.level_with_pillar(self, look: Look, count: Int, run: Heading) -> List<Spot> {
+  pillars = [0, 1].flat_map(gap => ray(stepped(@pose.spot, rotated(run, 1), gap), run).filter(is_odd))
+  spots = @with_look(look)
+    .filter(spot => @along(run, spot) == @along(run, pillars[count - 1]))
+  if look == :bare_pillar { lowest(spots, spot => distance(@pose.spot, spot)) } else { spots }
+}
+
 fn is_across(one: Heading, other: Heading) -> Bool {
   other == rotated(one, 1) or other == rotated(one, 3)
 }
@@ -172,6 +185,8 @@ fn Viewer.things(self, thing: Thing) -> List<(Spot, Text)> {
       (axis, side) = (@heading(run), @heading(hand))
       if is_across(axis, side) { labelled(@in_rows(count, axis, side, [1, 2])) } else { [] }
     }
+    :pillars_away(:pillar, count, way) => labelled(@down_the_aisle(count, @heading(way)))
+    :pillars_away(look, count, way) => labelled(@level_with_pillar(look, count, @heading(way)))
     :described(:second, :pillar, way) => @counted(2, way else :ahead, may_count_outward: true)
     :described(:next, :pillar, some(way)) => @counted(1, way, may_count_outward: false)
     :described(:next, :pillar, none) if distance(@pose.spot, @rose) < 2.0 =>

@@ -57,3 +57,19 @@ test "a description fits all that her lamp shows of that kind, and nothing beyon
 }
 
 expect picks(pose(0, 2, :north), "wall") == "-1,2 0,-1"
+
+test "a count of pillars goes with a side, a count of paces or a second count" {
+  start = pose(6, 6, :north)
+  expect picks(start, "pillar 2 pillars ahead on the left") == "5,3"
+  expect picks(start, "pillar 2 pillars along on the left") == "5,3"
+  expect picks(start, "pillar 2 pillars ahead 3 paces right") == "9,3"
+  expect picks(start, "ring 1 pace ahead one pillar to the left") == "5,5"
+  expect picks(start, "ring 2 pillars ahead 1 pillar right") == "7,3"
+  expect picks(start, "pillar 4 pillars right 2 pillars behind you") == "13,9"
+  expect picks(start, "pillar 1 pillar ahead 1 pillar behind you") == ""
+}
+
+test "no count is too large" {
+  thing = each("pillar", "ring")
+  expect picks(pose(6, 6, :south), "{thing} {each(13, Int.max_value())} pillars ahead") == ""
+}
