@@ -47,6 +47,9 @@
   "Past N pillars" ends at the crossing just beyond the Nth. "N pillars" is 2N paces, so it ends
   level with the Nth from beside a pillar, and just beyond it from a crossing. Either one costs,
   is worded and is stopped like any walk of that many paces.
+- In a description, "N pillars" and a way pick what's level with the Nth pillar that way, counted as
+  on a walk. So "the pillar two pillars to your left" is counted outward. She counts "the pillar"
+  into the dark up to 12, and has to see anything else. A number with no unit is in paces.
 - A blocked reading fits as well as an open one. Readings that end at the same spot are one place.
 - "Go to the ladder" is one place, and she takes the side of it that she comes to first.
 - "The pillar" is the nearest one, but "the red ring" is any that's in sight.

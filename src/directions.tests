@@ -149,9 +149,9 @@ fn Viewer.down_the_aisle(self, count: Int, run: Heading) -> List<Spot> {
 
 // What she can see that's as far this way as the `count`th pillar is.
 fn Viewer.level_with_pillar(self, look: Look, count: Int, run: Heading) -> List<Spot> {
-  pillars = [0, 1].flat_map(gap => ray(stepped(@pose.spot, rotated(run, 1), gap), run).filter(is_odd))
-  spots = @with_look(look)
-    .filter(spot => @along(run, spot) == @along(run, pillars[count - 1]))
+  pillars =
+    [0, 1].flat_map(gap => ray(stepped(@pose.spot, rotated(run, 1), gap), run).filter(is_odd))
+  spots = @with_look(look).filter(spot => @along(run, spot) == @along(run, pillars[count - 1]))
   if look == :bare_pillar { lowest(spots, spot => distance(@pose.spot, spot)) } else { spots }
 }
 

@@ -2,7 +2,7 @@
 // point of view.
 import ./cistern { Tile, is_pillar_site }
 import ./geometry { Heading, Side, Spot }
-import ./phrases { Counting, Description, Landmark }
+import ./phrases { Clue, Counting, Description, Landmark }
 import ./scene { Scene }
 import ./viewpoint { Viewpoint }
 import ./words { Kind }
@@ -17,24 +17,56 @@ pub fn referents(scene: Scene, viewpoint: Viewpoint, landmark: Landmark) -> List
     } else {
       []
     }
-    :described(description) => match pillars_to_count(description) {
-      some(count) => counted(scene, viewpoint, description, count)
-        .filter(found => may_be_inside(scene, found.spot))
+    :described(description) => match picked_by_count(scene, viewpoint, description) {
+      some(pillars) => pillars.filter(found => may_be_inside(scene, found.spot))
       none => picked_by_sight(scene, viewpoint, description).map(spot => Referent { spot })
     }
   }
 }
 
 // Pillars stand in rows, so she can count them on into the dark. Anything else she has to see.
-fn pillars_to_count(description: Description) -> Int? {
-  if not description.is_any_pillar() or description.clues.any(clue => clue.paces is not none) {
-    return none
+fn picked_by_count(
+  scene: Scene,
+  viewpoint: Viewpoint,
+  description: Description,
+) -> List<Referent>? {
+  if not description.is_any_pillar() { return none }
+
+  if description.clues.any(clue => clue.span is not none) {
+    return if description.rank is none { pillars_away(scene, viewpoint, description) } else { none }
   }
 
   match try description.rank {
-    :nth(count) => count
-    :next => 1
+    :nth(count) => counted(scene, viewpoint, description, count)
+    :next => counted(scene, viewpoint, description, 1)
     :nearest | :farthest => none
+  }
+}
+
+// "The pillar two pillars to your left" is the second that she'd come to by walking that way.
+fn pillars_away(scene: Scene, viewpoint: Viewpoint, description: Description) -> List<Referent>? {
+  match description.clues {
+    [clue] => {
+      counting = description.counting else :outward
+      counted(scene, viewpoint, Description { ..description, counting }, try pillars_in(clue))
+    }
+    [first, second] => {
+      (one, other) = (viewpoint.heading(first.bearing), viewpoint.heading(second.bearing))
+      if not one.crosses(other) { return none }
+
+      level = to_line_of_pillars(scene.pose.spot, one, try pillars_in(first))
+      some([Referent { spot: to_line_of_pillars(level, other, try pillars_in(second)) }])
+    }
+    else => none
+  }
+}
+
+// A clue with no distance means the nearest row that way.
+fn pillars_in(clue: Clue) -> Int? {
+  match clue.span {
+    none => 1
+    some(:pillars(count)) if count <= words.highest_ordinal => count
+    some(_) => none
   }
 }
 
@@ -157,9 +189,15 @@ fn picked_by_sight(scene: Scene, viewpoint: Viewpoint, description: Description)
   var spots = scene.known.keys().filter(spot => looks_right(scene, spot, description))
   for clue in description.clues {
     way = viewpoint.heading(clue.bearing)
-    spots.retain(spot => match clue.paces {
-      some(paces) => here.paces_along(way, spot) == paces
-      none => here.paces_along(way, spot) > 0
+    spots.retain(spot => {
+      paces = here.paces_along(way, spot)
+      match clue.span {
+        some(:paces(count)) => paces == count
+        // The count may be too large to double.
+        some(:pillars(count)) =>
+          count <= paces and to_line_of_pillars(here, way, count) == here.moved(way, paces)
+        none => paces > 0
+      }
     })
   }
 

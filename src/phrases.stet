@@ -8,8 +8,10 @@ pub type Counting = along | outward
 
 pub type Rank = nth(Int) | next | nearest | farthest
 
-// "On your left", or more exactly, "three paces to your left".
-pub data Clue { bearing: Bearing, paces: Int? = none }
+pub type Span = paces(Int) | pillars(Int)
+
+// "On your left", or more exactly, "three paces to your left" or "two pillars to your left".
+pub data Clue { bearing: Bearing, span: Span? = none }
 
 pub data Description {
   kind: Kind? = none,  // If there's none, it's any pillar.
@@ -28,7 +30,7 @@ pub fn Description.can_be_watched_for(self) -> Bool {
     and @rank is none
     and @counting is none
     and @clues.size <= 1
-    and @clues.all(clue => clue.bearing.is_a_hand() and clue.paces is none)
+    and @clues.all(clue => clue.bearing.is_a_hand() and clue.span is none)
 }
 
 pub type Landmark = described(Description) | named(Text) | last_mentioned
@@ -107,15 +109,16 @@ pub fn parse_name(phrase: [Word]) -> Text? {
 
 // Word order doesn't matter, so "the left red pillar" is "the pillar on the left with red paint".
 fn parse_description(phrase: [Word]) -> Description? {
-  var found = Description {}, paces: Int? = none, has_noun = false
+  var found = Description {}, span: Span? = none, has_noun = false
   has_distances = phrase.has(:paces) or phrase.count(word => word is :number(_) | :one) > 1
-  for word in phrase {
+  for index, word in phrase {
     match word {
       :pillar => has_noun = true
       :one if not has_distances => has_noun = true  // As in "the second one".
-      :one => try set_once(edit paces, 1)
-      :number(count) => try set_once(edit paces, count)
-      :bearing(bearing) => found.clues.push(Clue { bearing, paces: paces.take() })
+      :one => try set_once(edit span, :paces(1))
+      :number(count) if phrase.get(index + 1) == :pillar => try set_once(edit span, :pillars(count))
+      :number(count) => try set_once(edit span, :paces(count))
+      :bearing(bearing) => found.clues.push(Clue { bearing, span: span.take() })
       :kind(kind) => try set_once(edit found.kind, kind)
       :colour(colour) => try set_once(edit found.colour, colour)
       :ordinal(count) => try set_once(edit found.rank, :nth(count))
@@ -129,16 +132,19 @@ fn parse_description(phrase: [Word]) -> Description? {
     }
   }
 
-  is_complete = paces is none and (has_noun or found.kind is not none or found.colour is not none)
+  is_complete = span is none and (has_noun or found.kind is not none or found.colour is not none)
   if is_complete and not relates_two_things(phrase) { found } else { none }
 }
 
 // "The pillar behind the ladder" mustn't be taken for "the pillar with the ladder, behind you", nor
 // "right behind the ladder" for "the ladder behind you, on the right".
 fn relates_two_things(phrase: [Word]) -> Bool {
-  var has_noun = false, is_relating = false
-  for word in phrase {
+  var has_noun = false, is_relating = false, counts = 0
+  for index, word in phrase {
     match word {
+      :number(_) => counts += 1
+      // It's only a unit in "the ring 2 paces ahead and 1 pillar to your left".
+      :pillar if counts > 1 and phrase[index - 1] is :number(_) => {}
       :pillar | :kind(_) | :colour(_) if is_relating => return true
       :pillar | :kind(_) => has_noun = true
       :bearing(:bare(:behind)) => is_relating = true

@@ -230,6 +230,9 @@ const ordinal_names: List<Text> = [
   "eleventh", "twelfth",
 ]
 
+// That's as far as she'll count pillars into the dark, and more than any row has.
+pub const highest_ordinal = ordinal_names.size
+
 const ordinal_figures: List<Text> = [
   "1st", "2nd", "3rd", "4th", "5th", "6th", "7th", "8th", "9th", "10th", "11th", "12th",
 ]
