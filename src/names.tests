@@ -121,3 +121,16 @@ test "\"it\" is nothing after two landmarks, whether she goes, asks or refuses" 
   expect tell(edit call, "go between {pair}").contains(response)
   expect tell(edit call, "call it Bob") == "Imrie: I can't see anything that fits that."
 }
+
+const bad_name =
+  "Imrie: Say it like \"call the ladder Jacob\", with a word that we don't already use."
+
+test "she doesn't take half of a name, or give \"this spot\" to the last landmark" {
+  var call = cistern_7_after("look")
+  expect tell(edit call, "call the blue ring Sunny Side") == bad_name
+  expect tell(edit call, "call the blue ring Sunny Jim")
+    == "Imrie: Sunny Jim it is: a blue ring, 1 pace behind me and 3 to my left."
+  expect tell(edit call, "call this spot Home")
+    == "Imrie: I can only name something in sight that I'd know again, like a mark or a ladder."
+  expect tell(edit call, "look").contains("- Sunny Jim (a blue ring)")
+}
