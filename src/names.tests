@@ -134,3 +134,64 @@ test "she doesn't take half of a name, or give \"this spot\" to the last landmar
     == "Imrie: I can only name something in sight that I'd know again, like a mark or a ladder."
   expect tell(edit call, "look").contains("- Sunny Jim (a blue ring)")
 }
+
+// She skips each of these somewhere, or hears it as a point of view.
+const skipped: List<Text> = [
+  "Side", "Hand", "Way", "Aisle", "Counting", "You", "For", "Good", "Yes", "Exactly", "Just",
+  "Let's", "We'll", "My", "Mine", "Your", "Yours", "Her", "Hers", "Your Last", "Of The Aisle",
+  "On It", "Point Of View", "The", "A", "An", "Now", "Ok", "Please", "As You See It",
+]
+
+test "wherever a word that she skips comes in a name, she takes the name whole or refuses it" {
+  naming = each("call the blue ring", "call it", "name the blue one as", "rename Bob to")
+  word = skipped[each(0..skipped.size)]
+  name = each("{word} Sunny", "Sunny {word} Jim", "Sunny {word}")
+
+  // These may be about the landmark, or only be polite.
+  is_outside_it = name is "The Sunny" | "A Sunny" | "An Sunny" | "Please Sunny"
+    | "Of The Aisle Sunny" | "On It Sunny" | "Point Of View Sunny" | "As You See It Sunny"
+    | "Sunny Now" | "Sunny Ok" | "Sunny Please" | "Sunny As You See It"
+
+  var call = cistern_7_after("call the blue ring Bob")
+  reply = tell(edit call, "{naming} {name}")
+  if is_outside_it {
+    expect reply.starts_with("Imrie: Sunny it is: a blue ring")
+  } else {
+    expect reply == bad_name and tell(edit call, "look").contains("- Bob (a blue ring)")
+  }
+}
+
+test "the words that place a landmark, or are only polite, aren't part of its name" {
+  line = each(
+    "please call the blue ring Bob",
+    "ok, now just call the blue ring Bob, please",
+    "call the blue ring Bob for now",
+    "call the ring on your left hand side Bob",
+    "call the ring behind you Bob",
+    "call the ring nearest to you Bob",
+    "call the pillar with the ring on it Bob",
+    "call the ring on the left from your side Bob",
+    "call the ring on the left Bob from your side",
+    "call the ring on the left Bob, as you see it",
+    "call the ring on the left Bob, yours",
+  )
+  var call = cistern_7_after("look")
+  expect tell(edit call, line).starts_with("Imrie: Bob it is: a blue ring")
+}
+
+test "she refuses to name where she's standing just as she does the wall" {
+  (verb, place) = (each("call", "rename"), each("this spot", "this place", "that spot"))
+  name = each("Home", "as Home", "Old Home, then go 1", "Big Red", "Sunny Side", "")
+  var call = cistern_7_after("call the blue ring Bob{each("", ", turn left")}")
+  var by_the_wall = copy call
+  expect tell(edit call, "{verb} {place} {name}")
+    == tell(edit by_the_wall, "{verb} the wall {name}")
+  expect tell(edit call, "look") == tell(edit by_the_wall, "look")
+}
+
+test "\"it\" is nothing after \"this spot\", though Spot is a good name" {
+  var call = cistern_7_after("where is the blue ring")
+  expect tell(edit call, "call it Spot").starts_with("Imrie: Spot it is: a blue ring")
+  _ = tell(edit call, "call this place Home")
+  expect tell(edit call, "call it Home") == "Imrie: I can't see anything that fits that."
+}
