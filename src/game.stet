@@ -25,6 +25,10 @@ const cost_of_a_question = 2
 const nothing_fits = "I can't see anything that fits that."
 const no_compass = "I've no compass, and I can't see your plan. Which way am I facing? Say it like \"you are facing south\"."
 const no_direction = "I heard the words, but they don't make a direction. I'm staying put."
+
+const cannot_name =
+  "I can only name something in sight that I'd know again, like a mark or a ladder."
+
 const cannot_steer = "I can't steer by that from here."
 const nothing_to_retrace = "I'm where I was when I rang you. There's nothing to retrace."
 const all_retraced = "That's all of them. I'm where I was when I rang you."
@@ -190,6 +194,10 @@ fn Game.obey(edit self, order: Order) {
     :get_to_the_wall => if @tile(@walker.pose.spot.moved(@walker.pose.facing)) != :wall {
       direction = Direction.march(:bare(:ahead), :to_the_wall)
       @direct(Request { direction, stated: none, topic: @ground.topic })
+    }
+    :name_this_spot => {
+      @ground.topic = none
+      @balk(cannot_name)
     }
     :wait => @wait()
     :look(subject) => @look(subject)
@@ -591,9 +599,7 @@ fn Game.christen(edit self, seen: Spot?, name: Text) {
 
   spot = match seen {
     some(spot) if @tile(spot).is_landmark() => spot
-    else => return @balk(
-      "I can only name something in sight that I'd know again, like a mark or a ladder."
-    )
+    else => return @balk(cannot_name)
   }
 
   if not @ground.names.give(name, spot) { return @balk("We already have something called {name}.") }

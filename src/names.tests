@@ -143,7 +143,7 @@ const skipped: List<Text> = [
 ]
 
 test "wherever a word that she skips comes in a name, she takes the name whole or refuses it" {
-  naming = each("call the blue ring", "call it", "name the blue one as", "rename Bob to")
+  naming = each("call the blue ring", "call it", "name the ring as", "rename Bob to")
   word = skipped[each(0..skipped.size)]
   name = each("{word} Sunny", "Sunny {word} Jim", "Sunny {word}")
 
@@ -154,11 +154,17 @@ test "wherever a word that she skips comes in a name, she takes the name whole o
 
   var call = cistern_7_after("call the blue ring Bob")
   reply = tell(edit call, "{naming} {name}")
-  if is_outside_it {
+  if is_outside_it or "{naming} {name}".ends_with(" to You Sunny") {  // As in "next to you".
     expect reply.starts_with("Imrie: Sunny it is: a blue ring")
   } else {
     expect reply == bad_name and tell(edit call, "look").contains("- Bob (a blue ring)")
   }
+}
+
+test "a name doesn't lose a first word that says nothing of the landmark" {
+  name = each("Near Miss", "By George", "With Love", "On Top", "Step Mother")
+  var call = cistern_7_after("look")
+  expect tell(edit call, "call the blue ring {name}") == bad_name
 }
 
 test "the words that place a landmark, or are only polite, aren't part of its name" {
@@ -169,6 +175,8 @@ test "the words that place a landmark, or are only polite, aren't part of its na
     "call the ring on your left hand side Bob",
     "call the ring behind you Bob",
     "call the ring nearest to you Bob",
+    "call the ring near you Bob",
+    "call the pillar with the ring on Bob",
     "call the pillar with the ring on it Bob",
     "call the ring on the left from your side Bob",
     "call the ring on the left Bob from your side",

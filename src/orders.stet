@@ -54,6 +54,7 @@ pub type Order =
   | orient(Heading)
   | retrace(Extent)
   | get_to_the_wall  // She goes ahead to it, unless it's right in front of her.
+  | name_this_spot   // She always refuses.
   | wait
   | look(Subject)
   | plan
@@ -95,7 +96,8 @@ fn begins_an_aside(clause: [Word]) -> Bool {
   clause is [:verb(:look | :locate | :plan | :help | :orient), ..]
 }
 
-// The words of a line, but for those that are left over after a question or a look.
+// The words of a line, but for those that are left over after a question or a look. Fails if a name
+// has lost some of its own.
 fn heeded(line: Str, is_asked: Bool) -> List<Word> {
   typed = words.scan(line)
   var heard = typed.map(token => token.word), kept = List<Word>(), at = 0
@@ -103,6 +105,12 @@ fn heeded(line: Str, is_asked: Bool) -> List<Word> {
     if is_asked and comma_before_an_answer(heard[at..]) is some(comma) { heard[at + comma] = :then }
 
     (clause, used) = first_clause(heard[at..])
+    if clause is [:verb(:call), ..]
+        and parse_order(clause) is not none
+        and not words.has_whole_name(typed[at..at + used]) {
+      fail NotUnderstood.bad_name
+    }
+
     kept.extend(heard[at..at + used])
     at += used
     if clause is [:verb(:look | :locate), ..] and at < heard.size {
@@ -438,6 +446,9 @@ fn parse_plain_order(clause: [Word]) -> Order? {
     [:verb(:plan)] => :plan
     [:verb(:help)] => :help
     [:verb(:quit)] => :quit
+    [:verb(:call), :this_spot, ..]
+      if parse_plain_order([Word.verb(:call), :pronoun] + clause[2..]) is not none =>
+        :name_this_spot
     _ if is_to_the_start(clause) => :retrace(:all_the_way)
     [:verb(:retrace), ..] if not clause.any(word => word is :until(_)) =>
       :retrace(try parse_extent(clause[1..]))

@@ -28,7 +28,8 @@ pub type Word =
   | kind(Kind)
   | colour(Colour)
   | pronoun
-  | one  // With no unit after it, it may be a count or a pronoun, as in "the nearer one".
+  | this_spot  // She only knows it as something to be named.
+  | one        // With no unit after it, it may be a count or a pronoun, as in "the nearer one".
   | next
   | nearest
   | farthest
@@ -67,19 +68,20 @@ pub type Word =
 // Nobody can type a reading that's in capitals, since the line is in lower case by then.
 const idioms: List<(Text, Text)> = [
   ("all right", "ok"),
+  ("for now", "now"),
   ("which way are you facing", "look"),
   ("you are facing", "orient"),
   ("you're facing", "orient"),
   ("as you see it", "HER-VIEW"),
   ("as i see it", "PLAN-VIEW"),
-  ("point of view", ""),
+  ("point of view", "SKIPPED"),
   ("on the plan", "PLAN-VIEW"),
   ("on my plan", "PLAN-VIEW"),
   ("straight out", "outward"),
   ("in front of you", "ahead"),
-  ("of you", ""),
-  ("from you", ""),
-  ("on it", ""),
+  ("of you", "SKIPPED"),
+  ("from you", "SKIPPED"),
+  ("on it", "SKIPPED"),
   ("other side", "far"),
   ("the one", "pillar"),
   ("the left one", "left pillar"),
@@ -97,7 +99,7 @@ const idioms: List<(Text, Text)> = [
   ("up to REACHING", "to REACHING-NORTH"),
   ("down to REACHING", "to REACHING-SOUTH"),
   ("straight to REACHING", "to REACHING-AHEAD"),
-  ("of the aisle", ""),
+  ("of the aisle", "SKIPPED"),
   ("as far as you can go", "all"),
   ("as far as you can", "all"),
   ("as far as possible", "all"),
@@ -140,7 +142,7 @@ const idioms: List<(Text, Text)> = [
   ("heap of rubble", "rubble"),
   ("next crossing", "crossing"),
   ("next junction", "crossing"),
-  ("i mean", ""),
+  ("i mean", "SKIPPED"),
   ("hang up", "quit"),
 ]
 
@@ -214,10 +216,11 @@ table vocabulary(spelling: Str) -> Word? {
   "REACHING-AHEAD"                           => :reaching(:bare(:ahead))
   "then" or ";"                              => :then
   "and"                                      => :comma(none)
-  "the" or "a" or "an" or "for" or "you" or "YOUR-LAST" => :filler
+  "the" or "a" or "an" or "for" or "you"     => :filler
   "let's" or "we'll" or "good" or "yes" or "exactly" => :filler
-  "please" or "now" or "just" or "ok" or "okay" or "STILL" => :filler
+  "please" or "now" or "just" or "ok" or "okay" => :filler
   "side" or "hand" or "way" or "aisle" or "counting" => :filler
+  "SKIPPED" or "STILL" or "YOUR-LAST"        => :filler
   else                                       => none
 }
 
@@ -274,7 +277,12 @@ fn normalize(line: Str) -> Text {
 }
 
 // A word, with what the grammar sometimes needs to know of how it was typed.
-pub data Token { word: Word, spelling: Text, follows_article: Bool = false }
+pub data Token {
+  word: Word,
+  spelling: Text,
+  follows_article: Bool,
+  filler: List<Text> = [],  // What she skipped after it.
+}
 
 pub fn scan(line: Str) -> List<Token> {
   var tokens = List<Token>(), commas = 0, follows_article = false
@@ -288,6 +296,7 @@ pub fn scan(line: Str) -> List<Token> {
       (_, :filler) => {
         if spelling is "the" | "a" | "an" | "YOUR-LAST" { follows_article = true }
         if spelling == "STILL" { is_going_on = true }
+        if not tokens.is_empty() { tokens[tokens.size - 1].filler.push(spelling) }
         continue
       }
       (some(:whose(view)), :bearing(:bare(side))) => {
@@ -296,6 +305,13 @@ pub fn scan(line: Str) -> List<Token> {
       }
       (some(:from), :whose(view)) => {
         tokens[tokens.size - 1].word = :whose(view)
+        continue
+      }
+      (some(:pronoun), :unknown("spot" | "place"))
+          if tokens.last_items(2) is [verb, pronoun]
+            and verb.word == :verb(:call)
+            and pronoun.spelling != "it" => {
+        tokens[tokens.size - 1].word = :this_spot
         continue
       }
       (some(:number(_)), :pace) => :paces
@@ -312,6 +328,52 @@ pub fn scan(line: Str) -> List<Token> {
 }
 
 pub fn read(line: Str) -> List<Word> { scan(line).map(token => token.word) }
+
+// Whether the name that a clause ends with is all that was typed for it. It isn't if she skipped a
+// word in it or beside it, as in "Sunny Side", or took one for a point of view, as in "Gold Mine".
+pub fn has_whole_name(clause: [Token]) -> Bool {
+  last = clause.find_last_where(token => token.word is :unknown(_)) else return false
+  before = clause[..last].find_last_where(token => token.word is not :unknown(_)) else return false
+  is_split = clause[..=before].last_where(token => token.word is not :whose(_) | :comma(_))?.word
+    is some(:unknown(_))
+
+  not is_split
+    and not clause[before].is_possessive()
+    and not ends_loosely(clause[..=before])
+    and clause[before].filler.all(skipped => may_precede_a_name(clause[before].word, skipped))
+    and clause[before + 1..last].all(token => token.filler.is_empty())
+    and clause[last].filler.all(skipped => skipped is "please" | "now" | "ok" | "okay")
+    and not (clause.get(last + 1) is some(after) and after.is_possessive())
+}
+
+// "My" and "mine" are, but not "my side" or "as I see it".
+fn Token.is_possessive(self) -> Bool {
+  @word is :whose(_)
+    and @spelling is not "from" | "HER-VIEW" | "PLAN-VIEW"
+    and not @filler.has("side")
+}
+
+// Whether the last word says nothing of the landmark, and so begins a name such as "Near Miss".
+fn ends_loosely(landmark: [Token]) -> Bool {
+  last = landmark[landmark.size - 1]
+  match last.word {
+    :having | :pace | :paces => true
+    :on => landmark.all(token => token.word != :having)  // It's fine in "with the ring on".
+    :to => last.spelling != "to" and not last.filler.has("you")
+    else => false
+  }
+}
+
+// Some filler only ends the landmark before it, as in "call the ring on your left hand side Bob".
+fn may_precede_a_name(word: Word, filler: Str) -> Bool {
+  is_a_way = word is :bearing(_) | :whose(_) | :along | :outward | :nearest | :farthest
+  match filler {
+    "the" | "a" | "an" | "please" | "SKIPPED" => true
+    "side" | "hand" | "way" | "aisle" | "counting" => is_a_way
+    "you" => is_a_way or word == :to
+    else => false
+  }
+}
 
 // The line with a space for each comma that `read` gives one of these positions.
 pub fn without_commas(line: Str, positions: Set<Int>) -> Text {
