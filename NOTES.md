@@ -94,9 +94,9 @@
   Going "to the start" retraces all of her steps.
 - Only a mark, a ladder, rubble or the stairs can be named, while in sight, and only with words
   that don't already mean something. She can go to a name that's out of sight.
-- She refuses a name that has a word that she skips, or a "my" or "your", such as "Sunny Side", "Good
-  Boy" or "Gold Mine". But a "the" or "a" before it, and a "please", "now" or "ok" after it, aren't
-  part of it. Nor is a first word that can describe the landmark, as in "call the cross Red Baron".
+- She takes a name whole or refuses it, so she refuses "Sunny Side", "Good Boy" and "Gold Mine". But
+  a "the" or "a" before it, and a "please", "now" or "ok" after it, aren't part of it. Nor is a
+  first word that can describe the landmark, as in "call the cross Red Baron".
 - She refuses to name "this spot" or "this place", or "that" one, and "it" is then nothing.
 - If she'd refuse every option for a name, because it can't be named or the name is taken, she gives
   the first one's refusal at once, at no cost. An option that waits on her facing might take the

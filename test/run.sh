@@ -47,6 +47,13 @@ repeat() { yes "$1" | head -n "$2" | tr -d '\n'; }
   printf 'where is the cross'; repeat ', left' 50000; echo ' 2, then dance'
   printf 'where are the cross'; repeat ', and the ring' 50000; echo
   repeat 'go left, until you reach the ladder, ' 20000; echo 'dance'
+  printf 'look'; repeat ', to the ladder' 50000; echo
+  printf 'look'; repeat ', at the wall' 50000; echo
+  repeat 'where is the cross, left 2, ' 20000; echo
+  printf 'where is the pillar'; repeat ' 9223372036854775807 pillars ahead' 20000; echo
+  repeat 'keep going until you reach the wall, ' 20000; echo 'dance'
+  printf 'call the ring '; repeat 'Sunny Side ' 50000; echo
+  echo 'go to the cross'; repeat 'you are facing west, look, ' 10000; echo 'then 9'
   repeat 'x' 1000000; echo
   printf 'call the blue cross \033[2J\377\n'
 } | "$PROGRAM" --cistern 7 > out
