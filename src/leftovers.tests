@@ -137,3 +137,13 @@ test "a place to turn at isn't left over, so she never turns somewhere else inst
   expect tell(edit call, "where is the ring? At the {place}, turn to your left").contains(reply)
   expect call.walker.pose == pose(2, 6, :west)
 }
+
+test "after \"at\", a word is a verb only if it would be anywhere else, or it makes a turn" {
+  var call = cistern_7_after("look")
+  ring = tell(edit call, "where is the ring")
+  for leftover in ["at the wall and the nearest exit", "at the next turn", "at it, the turn left"] {
+    expect tell(edit call, "where is the ring? {leftover}") == ring
+  }
+
+  expect tell(edit call, "where is the ring? At the wall turn round").contains("I've turned round.")
+}

@@ -160,15 +160,19 @@ fn phrase_length(line: [Word]) -> Int {
   if line[used - 1] is :then | :comma(_) { used - 1 } else { used }
 }
 
-// Whether a phrase is "yours" or "mine", or has a verb. "The exit" and "the next turn" have none.
 fn stands_alone(phrase: [Token]) -> Bool {
-  if phrase is [only] and only.spelling is "yours" | "mine" { return true }
-  if phrase[0].word == :timing(:at) {
-    return phrase.any(token => token.word is :verb(_) and not token.follows_article)
-  }
+  (phrase is [only] and only.spelling is "yours" | "mine")
+    or phrase.split_where(token => token.word is :comma(_)).any(part => has_a_verb(part))
+}
 
+// "The exit" and "the next turn" have none, though "at the ladder turn left" has.
+fn has_a_verb(phrase: [Token]) -> Bool {
   opening = phrase[..phrase.find_where(token => token.follows_article) else phrase.size]
-  opening.first()?.word == :pace or opening.any(token => token.word is :verb(_))
+  if opening.first()?.word == :pace or opening.any(token => token.word is :verb(_)) { return true }
+
+  phrase.first()?.word == :timing(:at)
+    and phrase.any(token => token.word is :verb(_) and not token.follows_article)
+    and parse_order(phrase.map(token => token.word)) is not none
 }
 
 // "Turn left at the wall" is short for two directions.
