@@ -1,13 +1,5 @@
 # Notes
 
-## Open questions
-- Should "do you see a cross and a ring" leave "it" as nothing, as a list after "where are" does?
-  Today the ring is left over, so "it" is the cross.
-- Should "where is Bob, on your left" say where Bob is, as "to your left" does? An "on" after a
-  comma has always been part of the landmark, and a name takes no side, so it gets her report.
-- Should "you are facing north. Your left" walk her left, if her facing has just settled the
-  question? It would on a line of its own, but the player meant it as an answer, so she refuses it.
-
 ## Rules that must always hold
 1. Everything she reports is true from where she stands, and within reach of her lamp.
 2. When a direction fits two places or facings equally well, she asks which is meant before she
@@ -30,6 +22,21 @@
 14. When she has taken a turning, she faces the way that she was told to turn.
 
 ## Other rules that a player would notice
+
+### Lines and commas
+- She does none of a line unless she can parse all of it, and drops the rest of it if she's stopped.
+  She turns to face the way that she walks, and the next direction starts from there.
+- A comma between a way and a distance, in either order, changes nothing, if the second has no verb
+  and neither has what the other gives. She hears just what she would with no comma, so "go up, to
+  the wall" is "go to the wall". "Retrace, 2 pillars" and "go left, until you reach Rose" are
+  refused, like "go left to Rose".
+  - "Keep going", "step back" and "retrace your steps" count as ways. After a way, "until you reach"
+    any landmark counts as a distance, though "until you reach the start" doesn't.
+  - A way goes with a distance that follows it, so "go 3, left, 2" is 3 ahead and 2 left.
+  - "Go left, 3 ahead", "turn left, 3 paces" and "go 2, 3 paces" are two directions, as is anything
+    with "then" or "and" between. While she's asking, the "2" of "2, left" is an answer.
+
+### Whose left
 - From her side, "behind" is a thing's far side and "next" is the way that she faces. From the
   player's, left is west, behind is north and next is east. "Ahead" is hers unless the player says.
 - She believes what she's told of her facing, even if it's wrong, and takes the compass and the
@@ -37,8 +44,36 @@
   want of her facing has to be typed again.
 - One "your" or "my" covers the whole direction. An answer, or "yours" or "mine" alone, becomes her
   habit, and she says when she leans on it. Spelling out the other side makes her drop the habit.
-- As an answer, "your left" says whose left was meant if the direction had a plain "left" in it.
-  Otherwise it picks the option that lies furthest that way.
+
+### Her questions
+- A blocked reading fits as well as an open one, so she asks about places even if all are blocked.
+  Readings that end at the same spot are one place. She may offer a spot beyond her lamp, but
+  doesn't say what's there.
+- "The one ahead" is an answer, and so is a landmark alone, such as "the ladder on your left", but
+  "ahead 1" is a new direction. "Your left" says whose left was meant if the direction had a plain
+  "left" in it. Otherwise it picks the option that lies furthest that way.
+- A new direction drops her question. An aside, which is a look, the plan, help or her facing, keeps
+  it and the rest of its line. After an answer that leaves her still asking, she drops the rest of
+  the answer's line, and says so.
+- Told her facing, she takes the waiting direction afresh, at no cost and with her present habits,
+  and "it" in it means what it did. She then asks again, or carries on.
+- An answer may follow asides, and acts as on a line of its own. A comma will do in "you are facing
+  west, mine", but in "where is the ring, mine" it says whose side.
+- If her facing settles the question before the answer, she finishes the waiting line first. "Yours"
+  or "mine" then becomes her habit, or answers her next question. Any other answer, as in "you are
+  facing north. Your left", is refused with the rest of its line, so that it can't walk her again or
+  pick an option that she hasn't offered (rule 2).
+
+### Landmarks and places
+- "The pillar" is the nearest one, but "the red ring" is any that's in sight. She refuses a landmark
+  that's placed by another, such as "the second pillar from the ladder".
+- "Go to the ladder" is one place, and she takes the side of it that she comes to first.
+- "It" is the landmark that they last spoke of, even in "do you see the ladder?". It's nothing if
+  that fitted none or several, or if a direction went by two at once, even one that she couldn't
+  follow. A direction that has "it" or "the next" in it only changes "it" once she acts, so a
+  "between it and the ladder" that she can't follow leaves "it" as it was.
+
+### Counting pillars
 - She counts pillars along the aisle from the first one ahead, even into the dark. If a row runs
   straight out from her shoulder, counting outward fits as well. The answer becomes a habit too. If
   the player's left or right lies ahead of her or behind, she counts straight that way. She counts
@@ -50,89 +85,61 @@
 - In a description, "N pillars" and a way pick what's level with the Nth pillar that way, counted as
   on a walk. So "the pillar two pillars to your left" is counted outward. She counts "the pillar"
   into the dark up to 12, and has to see anything else. A number with no unit is in paces.
-- A blocked reading fits as well as an open one. Readings that end at the same spot are one place.
-- "Go to the ladder" is one place, and she takes the side of it that she comes to first.
-- "The pillar" is the nearest one, but "the red ring" is any that's in sight.
-- "It" is the landmark that they last spoke of, even in "do you see the ladder?". It's nothing if
-  that fitted none or several, or if a direction went by two at once, even one that she couldn't
-  follow. A direction that has "it" or "the next" in it only changes "it" once she acts, so a
-  "between it and the ladder" that she can't follow leaves "it" as it was.
-- She refuses a landmark that's placed by another, such as "the second pillar from the ladder".
-- A way with no distance, a comma, and a distance with no way or verb are one direction, as in "go
-  ahead, 3 paces" or "retrace your steps, 2 paces". "Keep going" and "step back" count as ways. "Go
-  left, 3 ahead", "turn left, 3 paces" and "go 2, 3 paces" are two, as is anything with "then" or
-  "and" between. She hears just what she would with no comma, so "go up, to the wall" is "go to the
-  wall", and "retrace, 2 pillars" is refused. After a way, "until you reach" any landmark counts as
-  a distance, though "until you reach the start" doesn't. She refuses "go left until you reach Rose"
-  or "it", like "go left to Rose", and so she refuses it with a comma too.
-- A distance with no way, a comma, and a way with no verb or distance are one direction too, heard
-  as with no comma. But a way goes with a distance that follows it, so "go 3, left, 2" is 3 ahead
-  and 2 left. While she's asking, the "2" of "2, left" is an answer.
+
+### Walking and retracing
 - "A step" and "a pace" always mean "one step", so "take a step toward the ladder" is refused.
   "Step" as a verb counts nothing before a place, so "step toward the ladder" goes all the way.
-- "Take the second left" is one walk, straight to that crossing and one pace down the turning, at 3
-  cm a pace. She goes round nothing, and sets off even if she can see that it's blocked.
+- "Take the second left" is one walk, straight to that crossing and one pace down the side aisle, at
+  3 cm a pace. She goes round nothing, and sets off even if she can see that it's blocked.
 - A walk "to the wall" is stopped by anything else. One "as far as you can" just ends there.
 - "Go behind the wall" names a place, like "behind the ladder". "Go backward to the wall" is a walk.
-- A question may offer a spot beyond her lamp, but doesn't say what's there.
-- She turns to face the way that she walks, and the next direction starts from there.
-- She does none of a line unless she can parse all of it, and drops the rest of it if she's stopped.
-  A new direction drops her open question. Looking, the plan and help don't. After an answer that
-  leaves her still asking, she drops the rest of the answer's line, and says so.
-- A line that only gives her facing, with or without a look, the plan or help, keeps her question
-  and the rest of its line. At no cost, she takes the waiting direction afresh with her present
-  habits, and "it" in it means what it did. She then asks again, or carries on.
-- An answer may follow her facing, a look, the plan or help, and acts as on a line of its own. Right
-  after a question or a look, it has to be the word "yours" or "mine", or follow "then". A comma
-  will do in "you are facing west, mine", but in "where is the ring, mine" it says whose side.
-- If her facing settles the question before the answer, she finishes the waiting line first. "Yours"
-  or "mine" then becomes her habit, or answers her next question. Any other answer is refused with
-  the rest of its line, so it can't pick an option that she hasn't offered (rule 2).
-- "Ahead 1" or "ahead one pace" is a new direction even while she's asking. "The one ahead" is an
-  answer, and so is a landmark alone, such as "the ladder on your left".
 - "Retrace" and "go back" alone undo her last walk. "Go back 3" is a new walk, straight behind her.
   Going "to the start" retraces all of her steps.
+
+### Names
 - Only a mark, a ladder, rubble or the stairs can be named, while in sight, and only with words
   that don't already mean something. She can go to a name that's out of sight.
 - She takes a name whole or refuses it, so she refuses "Sunny Side", "Good Boy" and "Gold Mine". But
   a "the" or "a" before it, and a "please", "now" or "ok" after it, aren't part of it. Nor is a
-  first word that can describe the landmark, as in "call the cross Red Baron".
+  first word that can describe the landmark.
 - She refuses to name "this spot" or "this place", or "that" one, and "it" is then nothing.
 - If she'd refuse every option for a name, because it can't be named or the name is taken, she gives
   the first one's refusal at once, at no cost. An option that waits on her facing might take the
-  name, so she still asks then. She asks about places to go even if all of them are blocked.
-- The stairs are always open, whether or not anything has been named.
+  name, so she still asks then.
+
+### The water and the end
 - The water rises only as she walks, waits or has a question settled, by the amounts in `help`.
   Either landmark of a "between" earns the lower rate, by having a name or being in sight. Sunken
   aisles close at 25 cm, low ones at 50, and the rest at 100.
-- If an aisle closes round her, she scrambles to the nearest dry floor at no cost, and says how. Of
-  equally near spots, she passes over each that's a dead end, unless all are. It's one if her lamp
-  shows all round the floor that it leads to, with no stairs there. What she only remembers doesn't
-  count. Otherwise she prefers straight on, then left, right and back.
-- The game is lost as soon as no way to the stairs is left. The end of the input hangs up. Every
-  ending shows her track, and exits with 0.
+- A scramble costs nothing, and she says how she went. A spot is a dead end if her lamp shows all
+  round the floor that it leads to, with no stairs there. What she only remembers doesn't count.
+  Among the spots that are left, or if all are dead ends, she prefers straight on, then left, right
+  and back.
+- Reaching the stairs wins, whether or not anything has been named. The game is lost as soon as no
+  way to them is left. The end of the input hangs up. Every ending shows her track, and exits with 0.
 
 ### Where is
-- "Where is X", "where's X" and "where are X" take any landmark that "go to X" does. In place of
-  her report and the gauge, she tells of each that fits best and is within her lamp, once. So
-  she can't see a name that's beyond her lamp, though she'd still go there.
-- She tells of them in the order of her reports: from ahead to behind and from left to right, bare
-  pillars included, but the nearer of two walls first.
+- "Where is X" takes any landmark that "go to X" does, and her answer replaces her report and the
+  gauge. She can't see a name that's beyond her lamp, though she'd still go there.
+- She tells of each once, in the order of her reports: from ahead to behind and from left to right,
+  bare pillars included, but the nearer of two walls first.
 - She never asks which is meant. Her habits count, but she doesn't mention or change them.
 - If "go to X" would only ask for her facing, so does this. Otherwise, with nothing to tell, she
   can't see anything that fits. Neither reply drops the rest of the line.
 - It's a look in every other way. So "it" becomes a name or a counted pillar even in the dark, and
   is nothing if the player's side might have meant another, even if she told of just one.
 - A name that nothing has, or anything else that isn't a landmark, gets her report.
-- What follows a comma or an "and" is part of X if all of it can be, as in "where is the ladder, 3
-  paces ahead". A landmark alone there makes a list, which gets her report.
 
-### After a question or a look
-- Until a "then", a verb, "yours" or "mine", all is left over, even words that she doesn't know. A
-  stop or a question mark doesn't count as "then", and undoes one that's just before it.
+### After a "where is" or a look
+- What follows a comma or an "and" is part of the X of "where is X" if all of it can be. An "on"
+  there always is, and a name takes no side, so "where is Bob, on your left" gets her report. A
+  landmark alone there makes a list, which leaves "it" as nothing.
+- Anything else is left over until a "then", a verb, "yours" or "mine", even words that she doesn't
+  know. So after "do you see a cross and a ring", "it" is the cross. A stop or a question mark
+  doesn't count as "then", and undoes one that's just before it.
 - "Step" is a verb in "step back". A word after "the", "a" or "an" isn't one, as in "the exit" or
-  "the next turn", but "at the ladder, turn left" is an order.
-- A phrase with a verb that she can't follow makes her refuse the whole line, as it does anywhere.
+  "the next turn", but "at the ladder, turn left" is an order. A phrase with a verb that she can't
+  follow makes her refuse the whole line.
 
 ### Until
 - "Until you see X" and "until you're level with X" are distances. X is a mark, a ladder, rubble or
@@ -145,7 +152,6 @@
 - Her left is her left as she walks. The player's is west, and "my" covers the way too, so "go ahead
   until you see a ladder on my left" goes north. In "go until you see a ladder, left", "left" is
   the way, but "on your left" or "to your left" there is the ladder's side.
-- "It" costs what a name does if it has one, and otherwise what any other "until" does.
 - "Retrace your steps until" treads back across walks. She judges each spot facing as she did then,
   and the first as she stands now. If it never comes true, she retraces them all and says so.
 - If going that way could never make it true of a name or "it", obstacles aside, she says "I can't
