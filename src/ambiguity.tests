@@ -1,15 +1,17 @@
 // Types drawn directions from drawn places, and compares what she asks and does with the model.
 import random { Rng }
 import ./cistern { Cistern, Marking, all_spots, is_pillar_site }
-import ./desk { is_in_lamplight, rotated, stepped }
-import ./directions { Direction, Look, NeedsNorth, Rank, Relation, Sense, Thing, Viewer, Way, When }
-import ./fixtures { tell }
+import ./tests/models/desk { is_in_lamplight, rotated, stepped }
+import ./tests/models/directions {
+  Direction, Look, NeedsNorth, Rank, Relation, Sense, Thing, Viewer, Way, When,
+}
+import ./tests/helpers/fixtures { tell }
 import ./game { Game }
 import ./geometry { Heading, Pose, Spot, View }
 import ./layout { Layout }
-import ./listener { Listener, Offer, Outcome }
+import ./tests/models/listener { Listener, Offer, Outcome }
 import ./speech
-import ./tracker { Tracker }
+import ./tests/models/tracker { Tracker }
 
 const ordinals: List<Text> = ["first", "second", "third", "fourth"]
 

@@ -1,6 +1,6 @@
 // An answer that isn't the first thing on its line.
 import random { Rng }
-import ./fixtures { cistern_7_after, game_at, pose, tell }
+import ./tests/helpers/fixtures { cistern_7_after, game_at, pose, tell }
 import ./geometry { Heading }
 import ./lines { Line }
 import ./orders

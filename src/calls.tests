@@ -1,12 +1,12 @@
 // Whole calls, drawn at random, with a tracker checking every reply.
 import random { Rng }
 import ./cistern { Level, all_spots }
-import ./desk { is_in_lamplight }
-import ./fixtures { tell }
+import ./tests/models/desk { is_in_lamplight }
+import ./tests/helpers/fixtures { tell }
 import ./game { Game }
 import ./geometry { Heading }
 import ./layout { Layout }
-import ./tracker { Tracker }
+import ./tests/models/tracker { Tracker }
 
 // A generated cistern with most of its floor lowered, so that aisles often close round her and
 // behind her. Every third aisle stays high, as does one to the stairs, so that the game goes on.

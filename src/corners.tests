@@ -1,6 +1,6 @@
 // Turning before, at or after a landmark.
 import ./cistern { Level, Tile }
-import ./fixtures { cistern_7_after, game_at, pose, tell }
+import ./tests/helpers/fixtures { cistern_7_after, game_at, pose, tell }
 import ./geometry { Heading }
 
 const ladder: Tile = :pillar(:ladder)

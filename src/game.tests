@@ -1,4 +1,4 @@
-import ./fixtures { cistern_7_after, game_at, pose, tell }
+import ./tests/helpers/fixtures { cistern_7_after, game_at, pose, tell }
 
 test "each direction starts from where the last one left her" {
   var call = game_at(pose(4, 5, :north))

@@ -1,4 +1,4 @@
-import ./fixtures { game_at, pose }
+import ./tests/helpers/fixtures { game_at, pose }
 import ./geometry { Pose, View }
 import ./scene { CommonGround }
 

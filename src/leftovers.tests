@@ -1,6 +1,6 @@
 // What follows a question or a look, and isn't an order.
 import random { Rng }
-import ./fixtures { cistern_7_after, pose, tell }
+import ./tests/helpers/fixtures { cistern_7_after, pose, tell }
 
 test "the words that trail a question don't set her walking or hang up" {
   var call = cistern_7_after("call the blue ring Bob")

@@ -1,5 +1,5 @@
 import ./cistern { Level }
-import ./fixtures { cistern_7_after, game_at, pose, tell }
+import ./tests/helpers/fixtures { cistern_7_after, game_at, pose, tell }
 
 const ladder: Tile = :pillar(:ladder)
 const refusal = "Imrie: I can't steer by that from here."

@@ -1,6 +1,6 @@
 // What the player is given at the start, read from the printed words alone.
 import ./cistern { Cistern, Tile, all_spots }
-import ./desk { on_plan, spot_called, tile_called }
+import ./tests/models/desk { on_plan, spot_called, tile_called }
 import ./game { Game }
 import ./geometry { Heading, Pose, Spot }
 import ./layout

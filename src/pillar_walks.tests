@@ -1,6 +1,6 @@
 // Walks that are measured in pillars, from the typed line to where she ends up.
 import ./cistern { Cistern, Tile, height, is_crossing, is_pillar_site, width }
-import ./fixtures { cistern_7_after, game_at, pose, tell }
+import ./tests/helpers/fixtures { cistern_7_after, game_at, pose, tell }
 import ./game { Game }
 import ./geometry { Heading, Pose, Side, Spot }
 import ./layout { Layout }

@@ -1,5 +1,5 @@
 import ./cistern { Tile }
-import ./fixtures { cistern_7_after, game_at, pose, tell }
+import ./tests/helpers/fixtures { cistern_7_after, game_at, pose, tell }
 import ./game { Game }
 
 const ladder = Tile.pillar(:ladder)

@@ -1,6 +1,6 @@
 // Whole games in generated cisterns, played only by typing.
 import ./cistern { all_spots }
-import ./fixtures { game_at, pose, tell }
+import ./tests/helpers/fixtures { game_at, pose, tell }
 import ./game { Game }
 import ./geometry { Heading, Spot }
 import ./layout

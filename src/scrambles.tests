@@ -1,12 +1,12 @@
 // Which way she gets out when an aisle closes round her.
 import random { Rng }
 import ./cistern { Cistern, all_spots, is_crossing, is_pillar_site }
-import ./desk { rotated, stepped }
-import ./fixtures { tell }
+import ./tests/models/desk { rotated, stepped }
+import ./tests/helpers/fixtures { tell }
 import ./game { Game }
 import ./geometry { Heading, Pose }
 import ./layout { Layout }
-import ./tracker { Tracker }
+import ./tests/models/tracker { Tracker }
 
 test "she scrambles to the side that leads on, and not into a pocket that's as near" {
   var call = Game.new(layout.generate(18))

@@ -1,7 +1,7 @@
 import ./cistern { Cistern, all_spots }
 import ./geometry { Pose, Spot }
 import ./layout
-import ./listener { Listener }
+import ./tests/models/listener { Listener }
 
 test "a report says how she stands, and then lists what's around her" {
   var place = Cistern {}

@@ -2,12 +2,12 @@
 // model that tries one pace after another.
 import random { Rng }
 import ./cistern { Tile, all_spots }
-import ./desk { rotated, stepped }
+import ./tests/models/desk { rotated, stepped }
 import ./game { Game }
 import ./geometry { Heading, Pose, Spot }
 import ./layout { Layout }
 import ./speech
-import ./tracker { Tracker }
+import ./tests/models/tracker { Tracker }
 
 type Thing = mark | ring | blue_cross | red_one | ladder | rubble | stairs | rose | it
 

@@ -1,8 +1,8 @@
 // Taking the next left or the second right.
 import random { Rng }
 import ./cistern { all_spots }
-import ./desk { rotated, stepped }
-import ./fixtures { game_at, pose, tell }
+import ./tests/models/desk { rotated, stepped }
+import ./tests/helpers/fixtures { game_at, pose, tell }
 import ./game { Game }
 import ./geometry { Heading, Pose }
 import ./layout { Layout }

@@ -1,6 +1,6 @@
 // Walking until she reaches the wall.
-import ./desk { rotated, stepped }
-import ./fixtures { cistern_7_after, game_at, pose, tell }
+import ./tests/models/desk { rotated, stepped }
+import ./tests/helpers/fixtures { cistern_7_after, game_at, pose, tell }
 import ./geometry { Heading }
 
 test "sent straight on or up until she reaches the wall, she doesn't make for the nearest one" {

@@ -1,8 +1,8 @@
 // A slow, plain model of all that a direction can mean, by the rules in NOTES.md. It searches the
 // plan where the game calculates, and starts from what the player meant and not from her parser.
-import ./cistern { Cistern, Tile }
+import ../../cistern { Cistern, Tile }
 import ./desk { distance, rotated, stepped }
-import ./geometry { Heading, Pose, Spot, View }
+import ../../geometry { Heading, Pose, Spot, View }
 import ./listener { Outcome }
 
 pub table Way | word: Str  | phrase: Str    | turns: Int {

@@ -1,7 +1,7 @@
 // What a player can work out at the desk, with the plan and a pencil. It calls none of the game's
 // own geometry, flooding or wording, so that a slip there isn't made here too.
-import ./cistern { Cistern, Tile }
-import ./geometry { Heading, Pose, Spot }
+import ../../cistern { Cistern, Tile }
+import ../../geometry { Heading, Pose, Spot }
 
 pub fn rotated(facing: Heading, quarter_turns: Int) -> Heading {
   clockwise = [Heading.north, :east, :south, :west]

@@ -1,9 +1,9 @@
 // Someone on the line who knows where she is, and checks each thing that she says against the plan.
 // Words that it can't read fail the test, so that nothing new that she says goes unchecked.
-import ./cistern { Cistern, Tile }
+import ../../cistern { Cistern, Tile }
 import ./desk { distance, rotated, spot_called, stepped, tile_called, way_called }
-import ./geometry { Heading, Pose, Spot }
-import ./lines { Line }
+import ../../geometry { Heading, Pose, Spot }
+import ../../lines { Line }
 
 pub data Listener { place: Cistern, pose: Pose, gauge: Int = 0, names: Map<Spot, Text> = Map() }
 

@@ -1,9 +1,9 @@
 // Small, known cisterns to play in.
-import ./cistern { Cistern, Tile }
-import ./game { Game }
-import ./geometry { Heading, Pose, Spot }
-import ./layout { Layout }
-import ./lines
+import ../../cistern { Cistern, Tile }
+import ../../game { Game }
+import ../../geometry { Heading, Pose, Spot }
+import ../../layout { Layout }
+import ../../lines
 
 pub fn pose(x: Int, y: Int, facing: Heading) -> Pose { Pose { spot: Spot { x, y }, facing } }
 

@@ -1,9 +1,9 @@
 // Follows her through a call by her words alone, as a player would with a pencil, and has a
 // listener check what she says from each place that they put her.
 import ./desk { leading_number, rotated, spot_called, stepped, way_called }
-import ./game { Game }
-import ./geometry { Heading, Pose, Spot }
-import ./lines { Line }
+import ../../game { Game }
+import ../../geometry { Heading, Pose, Spot }
+import ../../lines { Line }
 import ./listener { Listener, Offer, between }
 
 pub data Tracker {
