@@ -1,16 +1,18 @@
 // Types drawn directions from drawn places, and compares what she asks and does with the model.
 import random { Rng }
 import ./cistern { Cistern, Marking, all_spots, is_pillar_site }
+import ./game { Game }
+import ./geometry { Heading, Pose, Spot, View }
+import ./layout { Layout }
+import ./speech
+import ./tests/helpers/drawing { pick }
+import ./tests/helpers/fixtures { tell }
+import ./tests/helpers/refusals { nothing_fits }
 import ./tests/models/desk { is_in_lamplight, rotated, stepped }
 import ./tests/models/directions {
   Direction, Look, NeedsNorth, Rank, Relation, Sense, Thing, Viewer, Way, When,
 }
-import ./tests/helpers/fixtures { tell }
-import ./game { Game }
-import ./geometry { Heading, Pose, Spot, View }
-import ./layout { Layout }
 import ./tests/models/listener { Listener, Offer, Outcome }
-import ./speech
 import ./tests/models/tracker { Tracker }
 
 const ordinals: List<Text> = ["first", "second", "third", "fourth"]
@@ -52,8 +54,6 @@ fn sentence(direction: Direction, stated: View?) -> Text {
     some(:plan) => "{words}, as I see it"
   }
 }
-
-fn pick<T: Copy>(edit rng: Rng, choices: [T]) -> T { choices[rng.below(choices.size)] }
 
 fn draw_thing(edit rng: Rng) -> Thing {
   way: Way? = if rng.below(2) == 0 { none } else { pick(edit rng, Way.all) }
@@ -127,6 +127,14 @@ fn briefing(viewer: Viewer, habit: View?) -> Text {
   }
 
   line
+}
+
+// Starts a call where the viewer stands, and briefs her.
+fn briefed_call(viewer: Viewer, habit: View?) -> (Game, Tracker) {
+  var call = Game.new(Layout { cistern: viewer.place, start: viewer.pose })
+  var tracker = Tracker.new(call)
+  _ = tracker.tell(edit call, briefing(viewer, habit))
+  (call, tracker)
 }
 
 fn senses_from(viewer: Viewer, view: View, direction: Direction) -> List<Sense> {
@@ -277,9 +285,7 @@ fn try_a_direction(edit rng: Rng) -> Int {
   (stated, habit) = (pick(edit rng, views), pick(edit rng, views))
   senses = best_senses(viewer, direction, stated, habit)
 
-  var call = Game.new(Layout { cistern: viewer.place, start: viewer.pose })
-  var tracker = Tracker.new(call)
-  _ = tracker.tell(edit call, briefing(viewer, habit))
+  var (call, tracker) = briefed_call(viewer, habit)
   if direction is :turn_by(way, :at, :described(:unranked, :wall, none)) {
     var in_full = copy call
     is_there = tracker.her.tile(stepped(viewer.pose.spot, viewer.pose.facing)) == :wall
@@ -334,8 +340,7 @@ test "she offers every place that a direction fits, and goes to the one chosen" 
 
 // All that a player could tell of where some lines leave her, but for the order of her options.
 fn upshot(viewer: Viewer, lines: [Text]) -> (Pose, Int, Set<(Outcome, Text)>) {
-  var call = Game.new(Layout { cistern: viewer.place, start: viewer.pose })
-  var tracker = Tracker.new(call)
+  var (call, tracker) = briefed_call(viewer, :hers)
   for line in lines {
     if line is "outward" and tracker.offers.is_empty() { continue }
     is_answer = not tracker.offers.is_empty() and line is not "face it" | "look"
@@ -353,11 +358,10 @@ test "it makes no difference which of two landmarks is said first" (seed: u32) {
     viewer = draw_viewer(edit rng)
     (one, other) = (draw_thing(edit rng), draw_thing(edit rng))
     next: Text = pick(edit rng, ["face it", "the red one", "the ladder", "outward", "look"])
-    opening = briefing(viewer, :hers)
     said = sentence(:between(one, other), none)
     Log.line("from {viewer.pose}: {said}; {next}")
-    expect upshot(viewer, [opening, said, next])
-      == upshot(viewer, [opening, sentence(:between(other, one), none), next])
+    expect upshot(viewer, [said, next])
+      == upshot(viewer, [sentence(:between(other, one), none), next])
   }
 }
 
@@ -374,9 +378,8 @@ test "however a landmark comes up, \"it\" is then that one, or nothing if she ca
     // The next one is reckoned from "it", which has to stay as it is until she acts.
     if thing is :described(:next, _, _) and opening is "face" | "name" { continue }
 
-    var call = Game.new(Layout { cistern: viewer.place, start: viewer.pose })
-    var tracker = Tracker.new(call)
-    for said in [briefing(viewer, :hers), "{line}, as you see it", "call it Bertie"] {
+    var (call, tracker) = briefed_call(viewer, :hers)
+    for said in ["{line}, as you see it", "call it Bertie"] {
       Log.line("from {viewer.pose}: {said} {tracker.tell(edit call, said)}")
     }
 
@@ -412,9 +415,7 @@ test "asked where something is, she tells of each best fit in sight, and changes
       .keys()
       .filter(spot => is_in_lamplight(viewer.pose.spot, spot))
 
-    var call = Game.new(Layout { cistern: viewer.place, start: viewer.pose })
-    var tracker = Tracker.new(call)
-    _ = tracker.tell(edit call, briefing(viewer, habit))
+    var (call, tracker) = briefed_call(viewer, habit)
     var (looked, sent) = (copy call, copy call)
     line = sentence(going, stated)
     reply = tracker.tell(edit call, line.replace("go to", "where is"))
@@ -426,7 +427,7 @@ test "asked where something is, she tells of each best fit in sight, and changes
       expect sent_reply.ends_with(reply.trim_prefix("Imrie: ")) and lit.is_empty()
       expect reply.starts_with("Imrie: I've no compass")
     } else if lit.is_empty() {
-      expect reply == "Imrie: I can't see anything that fits that."
+      expect reply == nothing_fits
     } else {
       expect reply.count(".") == lit.size and Set.of(tracker.announced) == Set.of(lit)
       if thing is not :described(_, :wall, _) {
@@ -457,8 +458,7 @@ test "told her facing while she's asking, she goes on as if she'd known it all a
     line = "{sentence(direction, pick(edit rng, views))}, then turn round"
     facing = "you are facing {pick(edit rng, Heading.all).name}"
 
-    var late = Game.new(Layout { cistern: viewer.place, start: viewer.pose })
-    _ = tell(edit late, briefing(viewer, pick(edit rng, views)))
+    var late = briefed_call(viewer, pick(edit rng, views)).0
     var early = copy late
     _ = tell(edit late, line)
     if late.undecided.is_empty() { continue }
@@ -494,9 +494,7 @@ test "she asks what to name only if some option could take the name" (seed: u32)
       Set.of(best_senses(viewer, :call(thing), none, habit).flat_map(sense => sense.outcomes))
     if options.size < 2 { continue }
 
-    var call = Game.new(Layout { cistern: viewer.place, start: viewer.pose })
-    var tracker = Tracker.new(call)
-    _ = tracker.tell(edit call, briefing(viewer, habit))
+    var (call, tracker) = briefed_call(viewer, habit)
     refusals = options.keys().filter_map(option => refusal(tracker.her, option, name))
     reply = tracker.tell(edit call, "name {phrase(thing)} as {name}")
     Log.line("from {viewer.pose}: {phrase(thing)} as {name} {reply}")

@@ -1,9 +1,12 @@
 // An answer that isn't the first thing on its line.
 import random { Rng }
-import ./tests/helpers/fixtures { cistern_7_after, game_at, pose, tell }
 import ./geometry { Heading }
 import ./lines { Line }
 import ./orders
+import ./tests/helpers/drawing { pick }
+import ./tests/helpers/fixtures {
+  cistern_7, cistern_7_after, game_at, ladder, pose, red_ring, tell,
+}
 
 test "an answer that follows her facing settles her question, and she keeps the waiting line" {
   var call = cistern_7_after("turn left, then go 2")
@@ -52,8 +55,6 @@ const answers: List<Text> = [
   "after",
 ]
 
-fn pick(edit rng: Rng, phrases: [Text]) -> Text { phrases[rng.below(phrases.size)] }
-
 fn draw_aside(edit rng: Rng) -> Text {
   match rng.below(5) {
     0 | 1 => "you are facing {Heading.all[rng.below(4)].name}"
@@ -75,8 +76,8 @@ fn remarks(reply: [Line]) -> List<Line> {
 
 fn answer_after_asides(edit rng: Rng) {
   var apart = game_at(pose(10, 7, Heading.all[rng.below(4)]), [
-    (9, 5, :pillar(:ladder)),
-    (7, 7, :pillar(:paint(:red, :ring))),
+    (9, 5, ladder),
+    (7, 7, red_ring),
     (13, 9, :pillar(:paint(:blue, :ring))),
   ])
   var alone = copy apart  // Nothing waits on this one's question.
@@ -149,6 +150,6 @@ test "a comma will do before \"yours\", unless that says whose side a landmark i
 test "a new direction after her facing or a question is no answer, and drops her question" {
   aside = each("you are facing west,", "where is the ring?", "where is the ring, then")
   direction = each("go to the red cross", "step to the red cross")
-  var (asked, fresh) = (cistern_7_after("go to the cross, then wait"), cistern_7_after("look"))
+  var (asked, fresh) = (cistern_7_after("go to the cross, then wait"), cistern_7())
   expect tell(edit asked, "{aside} {direction}") == tell(edit fresh, "{aside} {direction}")
 }

@@ -1,11 +1,12 @@
 // Whole calls, drawn at random, with a tracker checking every reply.
 import random { Rng }
 import ./cistern { Level, all_spots }
-import ./tests/models/desk { is_in_lamplight }
-import ./tests/helpers/fixtures { tell }
 import ./game { Game }
 import ./geometry { Heading }
 import ./layout { Layout }
+import ./tests/helpers/drawing { pick }
+import ./tests/helpers/fixtures { tell }
+import ./tests/models/desk { is_in_lamplight }
 import ./tests/models/tracker { Tracker }
 
 // A generated cistern with most of its floor lowered, so that aisles often close round her and
@@ -89,14 +90,12 @@ const answers: List<Text> = [
   "1", "2", "3", "yours", "mine", "the nearer one", "the left one", "before", "after",
 ]
 
-fn one_of(edit rng: Rng, phrases: [Text]) -> Text { phrases[rng.below(phrases.size)] }
-
 fn retrace(edit tracker: Tracker, edit call: Game, edit rng: Rng) -> Text {
   count = rng.between(1, 6)
   (line, paces): (Text, Int) = match rng.below(6) {
     0 => ("retrace all your steps", tracker.walks.sum(walk => walk.size))
     1 | 2 => ("retrace {count} steps", count)
-    else => (one_of(edit rng, ["retrace your steps", "go back"]), tracker.walks.last()?.size else 0)
+    else => (pick(edit rng, ["retrace your steps", "go back"]), tracker.walks.last()?.size else 0)
   }
 
   tracker.tell_to_retrace(edit call, line, paces)
@@ -104,7 +103,7 @@ fn retrace(edit tracker: Tracker, edit call: Game, edit rng: Rng) -> Text {
 
 fn ask_where(edit tracker: Tracker, edit call: Game, edit rng: Rng) -> Text {
   before = (call.walker.pose, call.walker.gauge, copy tracker.offers)
-  reply = tracker.tell(edit call, "where is {one_of(edit rng, things)}")
+  reply = tracker.tell(edit call, "where is {pick(edit rng, things)}")
   expect (call.walker.pose, call.walker.gauge, tracker.offers) == before
   reply
 }
@@ -112,15 +111,15 @@ fn ask_where(edit tracker: Tracker, edit call: Game, edit rng: Rng) -> Text {
 fn take_a_turn(edit tracker: Tracker, edit call: Game, edit rng: Rng) -> Text {
   is_asked = not tracker.offers.is_empty()
   line: Text = match rng.below(20) {
-    _ if is_asked and rng.below(4) > 0 => one_of(edit rng, answers)
+    _ if is_asked and rng.below(4) > 0 => pick(edit rng, answers)
     0 => "you are facing {Heading.all[rng.below(4)].name}"
-    1 | 2 => one_of(edit rng, remarks)
+    1 | 2 => pick(edit rng, remarks)
     3 | 4 => return retrace(edit tracker, edit call, edit rng)
-    5..=8 => one_of(edit rng, walks)
-    9 | 10 => "{one_of(edit rng, ways)} {one_of(edit rng, untils)} {one_of(edit rng, cues)}"
-    11 | 12 => "{one_of(edit rng, turns)} {one_of(edit rng, things)}"
+    5..=8 => pick(edit rng, walks)
+    9 | 10 => "{pick(edit rng, ways)} {pick(edit rng, untils)} {pick(edit rng, cues)}"
+    11 | 12 => "{pick(edit rng, turns)} {pick(edit rng, things)}"
     13 | 14 => return ask_where(edit tracker, edit call, edit rng)
-    else => "{one_of(edit rng, openings)} {one_of(edit rng, things)}"
+    else => "{pick(edit rng, openings)} {pick(edit rng, things)}"
   }
 
   tracker.tell(edit call, line, is_answer: is_asked and answers.has(line))

@@ -1,10 +1,8 @@
 // Turning before, at or after a landmark.
 import ./cistern { Level, Tile }
-import ./tests/helpers/fixtures { cistern_7_after, game_at, pose, tell }
 import ./geometry { Heading }
-
-const ladder: Tile = :pillar(:ladder)
-const refusal = "Imrie: I can't steer by that from here."
+import ./tests/helpers/fixtures { cistern_7_after, game_at, ladder, pose, red_ring, tell }
+import ./tests/helpers/refusals { cannot_steer, nothing_fits }
 
 test "she turns after the landmark that stopped her, and the walk there is one of its own" {
   var call = cistern_7_after("turn round")
@@ -24,7 +22,7 @@ test "a pace costs what it would in going to the landmark" {
     ("after the ring", 8, 8),
     ("before the fourth pillar ahead on your left", 6, 18),
   )
-  var call = game_at(pose(4, 14, :north), [(5, 7, ladder), (3, 9, :pillar(:paint(:red, :ring)))])
+  var call = game_at(pose(4, 14, :north), [(5, 7, ladder), (3, 9, red_ring)])
   _ = tell(edit call, "go 3, call the ladder Jacob, go back 1, turn round")
   _ = tell(edit call, "turn to your right {place}")
   expect (call.walker.pose, call.walker.gauge) == (pose(4, y, :east), 12 + gauge)
@@ -60,14 +58,14 @@ test "she refuses a crossing that's behind her, off her line or beyond the wall"
     (pose(4, 2, :north), "after the wall"),
   )
   var call = game_at(start, [(3, 5, ladder)])
-  expect tell(edit call, "turn {each("left", "west")} {place}") == refusal
+  expect tell(edit call, "turn {each("left", "west")} {place}") == cannot_steer
   expect (call.walker.pose, call.walker.gauge) == (start, 0)
 }
 
 test "she refuses to turn before a cross that she has passed, or a ladder that she can't see" {
   var call = cistern_7_after("turn round")
-  expect tell(edit call, "turn to your left before the red cross") == refusal
-  expect tell(edit call, "turn left at the ladder") == "Imrie: I can't see anything that fits that."
+  expect tell(edit call, "turn to your left before the red cross") == cannot_steer
+  expect tell(edit call, "turn left at the ladder") == nothing_fits
 }
 
 test "if she's stopped, has to scramble or reaches the stairs, she doesn't turn" {

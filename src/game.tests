@@ -1,4 +1,4 @@
-import ./tests/helpers/fixtures { cistern_7_after, game_at, pose, tell }
+import ./tests/helpers/fixtures { cistern_7, cistern_7_after, game_at, ladder, pose, tell }
 
 test "each direction starts from where the last one left her" {
   var call = game_at(pose(4, 5, :north))
@@ -100,18 +100,15 @@ test "whatever stops her, she drops the rest of the line" {
     ("go 1 to your left, go past the wall", "I don't know a way"),
     ("go to Rose", "We haven't called anything"),
   )
-  var call = game_at(pose(4, 10, :north), [
-    (4, 8, :floor(:sunken)),
-    (3, 9, :pillar(:ladder)),
-    (2, 9, :rubble),
-  ])
+  var call =
+    game_at(pose(4, 10, :north), [(4, 8, :floor(:sunken)), (3, 9, ladder), (2, 9, :rubble)])
   reply = tell(edit call, "{line}, then quit")
   expect reply.contains(reason) and reply.contains("I'll leave the rest")
   expect call.ending is none
 }
 
 test "an aisle that has flooded is shown on the plan, and she goes round it" {
-  var call = game_at(pose(4, 4, :north), [(4, 3, :floor(:sunken)), (5, 1, :pillar(:ladder))])
+  var call = game_at(pose(4, 4, :north), [(4, 3, :floor(:sunken)), (5, 1, ladder)])
   expect tell(edit call, "{"wait, ".repeat(5)} plan").contains("]~~[")
   _ = tell(edit call, "go to the ladder")
   expect call.walker.pose == pose(6, 1, :north)
@@ -119,7 +116,7 @@ test "an aisle that has flooded is shown on the plan, and she goes round it" {
 
 test "one pace is one pace, and not a pillar or an answer" {
   (before, line) = each(("look", "go to the right one pace"), ("go to the ladder", "right 1"))
-  var call = game_at(pose(4, 4, :north), [(3, 1, :pillar(:ladder)), (7, 7, :pillar(:ladder))])
+  var call = game_at(pose(4, 4, :north), [(3, 1, ladder), (7, 7, ladder)])
   _ = tell(edit call, "yours, {before}")
   expect tell(edit call, line).contains("I turned to my right and went 1 pace.")
 }
@@ -170,7 +167,7 @@ test "she goes on with a line only if its walk ended where it would have on open
 }
 
 test "a step toward a landmark is refused, though \"step\" as a verb goes all the way" {
-  var call = cistern_7_after("look")
+  var call = cistern_7()
   expect tell(edit call, "take a step toward the blue ring")
     == "Imrie: I heard the words, but they don't make a direction. I'm staying put."
   expect tell(edit call, "take a step back").starts_with("Imrie: I turned round and went 1 pace.")

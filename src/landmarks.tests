@@ -1,8 +1,6 @@
-import ./tests/helpers/fixtures { game_at, pose }
 import ./geometry { Pose, View }
 import ./scene { CommonGround }
-
-const red_ring = Tile.pillar(:paint(:red, :ring))
+import ./tests/helpers/fixtures { game_at, pose, red_ring }
 
 // What a phrase picks out, among three red rings and a blue one, when she knows where north is.
 fn picks(start: Pose, phrase: Str, view: View = :hers, topic: Spot? = none) -> Text {

@@ -1,17 +1,18 @@
 // What follows a question or a look, and isn't an order.
 import random { Rng }
-import ./tests/helpers/fixtures { cistern_7_after, pose, tell }
+import ./tests/helpers/drawing { pick }
+import ./tests/helpers/fixtures { cistern_7, cistern_7_after, pose, tell }
+import ./tests/helpers/refusals { nothing_fits }
 
 test "the words that trail a question don't set her walking or hang up" {
   var call = cistern_7_after("call the blue ring Bob")
   report = tell(edit call, "look")
-  nothing = "Imrie: I can't see anything that fits that."
   bob = "Imrie: There's Bob (a blue ring), 1 pace behind me and 3 to my left."
   for (line, reply) in [
     ("Do you see a red cross and a blue ring?", report[..]),
     ("do you see a blue ring, to your left?", report),
-    ("Where is the rubble? Behind you?", nothing),
-    ("where are the stairs and the exit?", nothing),
+    ("Where is the rubble? Behind you?", nothing_fits),
+    ("where are the stairs and the exit?", nothing_fits),
     ("where is Bob, to your left?", bob),
     ("where is Bob, left 2", bob),
   ] {
@@ -72,8 +73,6 @@ const verbless: List<Text> = [
 
 const links: List<Text> = [",", " and", ", and", "?", ".", "!", ";", ", then?"]
 
-fn pick(edit rng: Rng, phrases: [Text]) -> Text { phrases[rng.below(phrases.size)] }
-
 fn draw_leftovers(edit rng: Rng) -> Text {
   pieces = List.filled_by(rng.between(1, 3), _ => pick(edit rng, verbless))
   pieces.map(piece => "{pick(edit rng, links)} {piece}").join("")
@@ -133,13 +132,13 @@ test "she takes a line as if what's left over from a question weren't there" (se
 
 test "a place to turn at isn't left over, so she never turns somewhere else instead" {
   (place, reply) = each(("blue cross", "Which do you mean?"), ("big cross", "You've lost me"))
-  var call = cistern_7_after("look")
+  var call = cistern_7()
   expect tell(edit call, "where is the ring? At the {place}, turn to your left").contains(reply)
   expect call.walker.pose == pose(2, 6, :west)
 }
 
 test "after \"at\", a word is a verb only if it would be anywhere else, or it makes a turn" {
-  var call = cistern_7_after("look")
+  var call = cistern_7()
   ring = tell(edit call, "where is the ring")
   for leftover in ["at the wall and the nearest exit", "at the next turn", "at it, the turn left"] {
     expect tell(edit call, "where is the ring? {leftover}") == ring

@@ -1,8 +1,6 @@
 import ./cistern { Level }
-import ./tests/helpers/fixtures { cistern_7_after, game_at, pose, tell }
-
-const ladder: Tile = :pillar(:ladder)
-const refusal = "Imrie: I can't steer by that from here."
+import ./tests/helpers/fixtures { cistern_7_after, game_at, ladder, pose, tell }
+import ./tests/helpers/refusals { cannot_steer, nothing_fits }
 
 test "she stops level with a ladder, and then for one that she hasn't seen yet" {
   var call = cistern_7_after("you are facing west")
@@ -28,7 +26,7 @@ test "she announces each landmark that stopped her, and \"it\" is then none of t
   expect tell(edit call, "go to your right until you see a ring").starts_with(
     "Imrie: I turned to my right and went 1 pace. There's a blue ring, 4 paces ahead and 1 to my left. There's a red ring, 4 paces ahead and 1 to my right. I'm"
   )
-  expect tell(edit call, "call it Bob") == "Imrie: I can't see anything that fits that."
+  expect tell(edit call, "call it Bob") == nothing_fits
 }
 
 test "\"it\" is the one landmark that stopped her" {
@@ -43,7 +41,7 @@ test "an obstacle stops an \"until\" like any walk, and \"it\" is then nothing" 
     "Imrie: I turned to my right and went 6 paces. I can't go on: there's the wall ahead. I'll leave the rest of what you said. I'm"
   )
   expect call.walker.gauge == 12
-  expect tell(edit call, "face it") == "Imrie: I can't see anything that fits that."
+  expect tell(edit call, "face it") == nothing_fits
 }
 
 test "she doesn't announce what she'd only have seen from the spot that's blocked" {
@@ -61,7 +59,7 @@ test "she announces a landmark before she scrambles from where it stopped her" {
 
 test "she steers by a name at 1 cm a pace, unless that way could never bring it into sight" {
   var call = cistern_7_after("call the blue cross Bertie. turn round, go 6")
-  expect tell(edit call, "go ahead until you see Bertie") == refusal
+  expect tell(edit call, "go ahead until you see Bertie") == cannot_steer
   expect call.walker.gauge == 18
   expect tell(edit call, "go back until you see Bertie").starts_with(
     "Imrie: I turned round and went 3 paces. There's Bertie (a blue cross), 4 paces ahead and 1 to my left. I'm"
@@ -93,14 +91,14 @@ test "she refuses what's true already, and to be level with what lies in her pat
   var call = game_at(pose(4, 8, :north), [(4, 5, :rubble)])
   _ = tell(edit call, "call the rubble Barney")
   line = "go until {each("you see", "you're level with")} {each("Barney", "it")}, then quit"
-  expect tell(edit call, line) == "{refusal} I'll leave the rest of what you said."
+  expect tell(edit call, line) == "{cannot_steer} I'll leave the rest of what you said."
   expect (call.walker.pose, call.walker.gauge) == (pose(4, 8, :north), 0)
 }
 
 test "she can't watch for a name that nothing has, or an \"it\" that's nothing" {
   var call = game_at(pose(4, 8, :north))
   expect tell(edit call, "go until you see Bob") == "Imrie: We haven't called anything \"Bob\"."
-  expect tell(edit call, "go until you see it") == "Imrie: I can't see anything that fits that."
+  expect tell(edit call, "go until you see it") == nothing_fits
 }
 
 test "she asks whose left the way is, or the landmark's side" {
@@ -126,7 +124,7 @@ test "she asks whose left the way is, or the landmark's side" {
 test "she asks whose left leads to a name, unless neither could, and keeps to a habit" {
   var call = game_at(pose(10, 2, :south), [(13, 3, ladder)])
   _ = tell(edit call, "you are facing south, call the ladder Jacob")
-  expect tell(edit call, "go left until you see Jacob") == refusal
+  expect tell(edit call, "go left until you see Jacob") == cannot_steer
   expect tell(edit call, "go left until you're level with Jacob").contains("Your left or mine?")
   expect tell(edit call, "mine. go left until you're level with Jacob").contains("can't steer")
   expect tell(edit call, "go left until you're level with Jacob").contains("can't steer")
@@ -159,13 +157,13 @@ test "water stops her retracing short of a landmark, and \"it\" is then nothing"
   _ = tell(edit call, "call the ladder Jacob, go 9")
   reply = tell(edit call, "retrace until you're level with Jacob")
   expect reply.contains("Deep water now blocks") and not reply.contains("There's Jacob")
-  expect tell(edit call, "face it") == "Imrie: I can't see anything that fits that."
+  expect tell(edit call, "face it") == nothing_fits
 }
 
 test "she won't retrace for a name that's in sight already, even if it would leave and come back" {
   var call = game_at(pose(4, 10, :north), [(5, 11, ladder)])
   _ = tell(edit call, "call the ladder Jacob, go 6, go back 6")
-  expect tell(edit call, "retrace until you see Jacob") == refusal
+  expect tell(edit call, "retrace until you see Jacob") == cannot_steer
   expect call.walker.gauge == 36
 }
 

@@ -1,8 +1,8 @@
-import ./cistern { Tile }
-import ./tests/helpers/fixtures { cistern_7_after, game_at, pose, tell }
 import ./game { Game }
-
-const red_ring = Tile.pillar(:paint(:red, :ring))
+import ./tests/helpers/fixtures {
+  cistern_7, cistern_7_after, game_at, ladder, pose, red_ring, tell,
+}
+import ./tests/helpers/refusals { bad_name, cannot_name, nothing_fits }
 
 fn between_twins() -> Game {
   game_at(pose(6, 10, :north), [(5, 9, red_ring), (9, 11, red_ring)])
@@ -49,12 +49,11 @@ test "she refuses names that would be no use" {
 
 test "she doesn't ask which of two pillars in the dark to name, since she can name neither" {
   var call = between_twins()
-  expect tell(edit call, "call the fourth pillar ahead Bob")
-    == "Imrie: I can only name something in sight that I'd know again, like a mark or a ladder."
+  expect tell(edit call, "call the fourth pillar ahead Bob") == cannot_name
 }
 
 fn by_a_ring_and_a_ladder() -> Game {
-  var call = game_at(pose(6, 10, :north), [(5, 9, red_ring), (7, 7, :pillar(:ladder))])
+  var call = game_at(pose(6, 10, :north), [(5, 9, red_ring), (7, 7, ladder)])
   _ = tell(edit call, "call the red ring Rose")
   call
 }
@@ -67,13 +66,12 @@ test "\"it\" is the landmark that she was just asked about" {
 test "\"it\" isn't an earlier landmark just because she couldn't find the last" {
   var call = by_a_ring_and_a_ladder()
   _ = tell(edit call, each("go to the blue cross", "go to Jacob", "do you see any rubble?"))
-  expect tell(edit call, "call it Bob") == "Imrie: I can't see anything that fits that."
+  expect tell(edit call, "call it Bob") == nothing_fits
 }
 
 test "she doesn't ask which is meant when she'd refuse to name either" {
   var call = cistern_7_after("turn round, go 3")
-  expect tell(edit call, "call the pillar Bob")
-    == "Imrie: I can only name something in sight that I'd know again, like a mark or a ladder."
+  expect tell(edit call, "call the pillar Bob") == cannot_name
   expect tell(edit call, "call the yellow ring Bob").starts_with("Imrie: Bob it is: a yellow ring")
   expect tell(edit call, "call the blue Bob") == "Imrie: We already have something called Bob."
   expect tell(edit call, "look").contains("- Bob (a yellow ring)")
@@ -85,7 +83,7 @@ test "if she'd refuse the options for different reasons, she gives the first one
     (5, "1. a ladder", "We already have something called Rose."),
     (7, "1. a bare pillar", "I can only name something"),
   )
-  var call = game_at(pose(6, 9, :north), [(x, 9, :pillar(:ladder)), (5, 7, red_ring)])
+  var call = game_at(pose(6, 9, :north), [(x, 9, ladder), (5, 7, red_ring)])
   expect tell(edit call, "call the red ring Rose, call the pillar Bob").contains(first)
   reply = tell(edit call, "call the pillar Rose, then go 2")
   expect reply.starts_with("Imrie: {refusal}") and reply.ends_with("the rest of what you said.")
@@ -102,7 +100,7 @@ test "she doesn't ask again if half an answer leaves only what she can't name" {
 test "\"it\" isn't the last thing named after a \"between\" that she couldn't follow" {
   var call = cistern_7_after("turn round, go 3, call the yellow ring Sunny")
   for line in ["go between the ladder and the blue cross", "call it Bob"] {
-    expect tell(edit call, line) == "Imrie: I can't see anything that fits that."
+    expect tell(edit call, line) == nothing_fits
   }
 
   expect tell(edit call, "look").contains("- Sunny (a yellow ring)")
@@ -119,19 +117,15 @@ test "\"it\" is nothing after two landmarks, whether she goes, asks or refuses" 
   )
   var call = by_a_ring_and_a_ladder()
   expect tell(edit call, "go between {pair}").contains(response)
-  expect tell(edit call, "call it Bob") == "Imrie: I can't see anything that fits that."
+  expect tell(edit call, "call it Bob") == nothing_fits
 }
 
-const bad_name =
-  "Imrie: Say it like \"call the ladder Jacob\", with a word that we don't already use."
-
 test "she doesn't take half of a name, or give \"this spot\" to the last landmark" {
-  var call = cistern_7_after("look")
+  var call = cistern_7()
   expect tell(edit call, "call the blue ring Sunny Side") == bad_name
   expect tell(edit call, "call the blue ring Sunny Jim")
     == "Imrie: Sunny Jim it is: a blue ring, 1 pace behind me and 3 to my left."
-  expect tell(edit call, "call this spot Home")
-    == "Imrie: I can only name something in sight that I'd know again, like a mark or a ladder."
+  expect tell(edit call, "call this spot Home") == cannot_name
   expect tell(edit call, "look").contains("- Sunny Jim (a blue ring)")
 }
 
@@ -163,7 +157,7 @@ test "wherever a word that she skips comes in a name, she takes the name whole o
 
 test "a name doesn't lose a first word that says nothing of the landmark" {
   name = each("Near Miss", "By George", "With Love", "On Top", "Step Mother")
-  var call = cistern_7_after("look")
+  var call = cistern_7()
   expect tell(edit call, "call the blue ring {name}") == bad_name
 }
 
@@ -183,7 +177,7 @@ test "the words that place a landmark, or are only polite, aren't part of its na
     "call the ring on the left Bob, as you see it",
     "call the ring on the left Bob, yours",
   )
-  var call = cistern_7_after("look")
+  var call = cistern_7()
   expect tell(edit call, line).starts_with("Imrie: Bob it is: a blue ring")
 }
 
@@ -201,5 +195,5 @@ test "\"it\" is nothing after \"this spot\", though Spot is a good name" {
   var call = cistern_7_after("where is the blue ring")
   expect tell(edit call, "call it Spot").starts_with("Imrie: Spot it is: a blue ring")
   _ = tell(edit call, "call this place Home")
-  expect tell(edit call, "call it Home") == "Imrie: I can't see anything that fits that."
+  expect tell(edit call, "call it Home") == nothing_fits
 }

@@ -1,9 +1,6 @@
-import ./cistern { Tile }
-import ./tests/helpers/fixtures { cistern_7_after, game_at, pose, tell }
 import ./game { Game }
-
-const ladder = Tile.pillar(:ladder)
-const red_ring = Tile.pillar(:paint(:red, :ring))
+import ./tests/helpers/fixtures { cistern_7_after, game_at, ladder, pose, red_ring, tell }
+import ./tests/helpers/refusals { nothing_fits }
 
 test "she goes behind the second pillar on her left, whichever way she faces" {
   (facing, end) = each(
@@ -117,7 +114,7 @@ fn between_a_ladder_and_rings() -> Game {
 test "between two landmarks, neither is \"it\", and a name for either makes her brisk" {
   var call = between_a_ladder_and_rings()
   _ = tell(edit call, "call the red ring Rose, go between the ladder and Rose")
-  expect tell(edit call, "call it Bob") == "Imrie: I can't see anything that fits that."
+  expect tell(edit call, "call it Bob") == nothing_fits
   expect (call.walker.pose, call.walker.gauge) == (pose(6, 3, :north), 3)
 }
 

@@ -1,6 +1,7 @@
 import ./cistern { Tile }
-import ./tests/helpers/fixtures { cistern_7_after, game_at, pose, tell }
 import ./geometry { Heading }
+import ./tests/helpers/fixtures { cistern_7_after, game_at, ladder, pose, red_ring, tell }
+import ./tests/helpers/refusals { nothing_fits }
 
 test "facing south, she asks whose left is meant, and goes by the answer" {
   (answer, x) =
@@ -67,10 +68,7 @@ test "if the water moves her while they talk, she doesn't act on the old directi
 }
 
 test "she can be answered with a landmark's name or its look" {
-  var call = game_at(pose(6, 6, :north), [
-    (5, 3, :pillar(:paint(:red, :ring))),
-    (9, 7, :pillar(:paint(:blue, :ring))),
-  ])
+  var call = game_at(pose(6, 6, :north), [(5, 3, red_ring), (9, 7, :pillar(:paint(:blue, :ring)))])
   expect tell(edit call, "call the red ring Rose, go behind the ring as you see it").contains("?")
   _ = tell(edit call, each("the red one", "Rose"))
   expect call.walker.pose == pose(5, 2, :west)
@@ -84,8 +82,7 @@ test "once she has a question she stays put, whatever comes later in the line" {
 }
 
 test "a blocked reading fits as well as an open one" {
-  var call =
-    game_at(pose(6, 6, :north), [(5, 5, :pillar(:ladder)), (4, 5, each(Tile.water, Tile.rubble))])
+  var call = game_at(pose(6, 6, :north), [(5, 5, ladder), (4, 5, each(Tile.water, Tile.rubble))])
   expect tell(edit call, "go behind the ladder as you see it").contains(
     "2. the spot 1 pace ahead and 2 to my left (going by a ladder 1 pace ahead and 1 to my left)"
   )
@@ -104,14 +101,14 @@ test "an answer that still leaves two places brings another question" {
 
 test "\"the left one\" settles a question only if they agree whose left it is" {
   (habit, x) = each(("", 6), ("yours,", 9), ("mine,", 3))
-  var call = game_at(pose(6, 6, :south), [(3, 7, :pillar(:ladder)), (9, 7, :pillar(:ladder))])
+  var call = game_at(pose(6, 6, :south), [(3, 7, ladder), (9, 7, ladder)])
   _ = tell(edit call, "{habit} you are facing south, go to the ladder")
   _ = tell(edit call, "the left one")
   expect call.walker.pose.spot == Spot { x, y: 6 }
 }
 
 test "an answer doesn't make her forget a habit that it says nothing of" {
-  var call = game_at(pose(10, 5, :south), [(11, 9, :pillar(:ladder))])
+  var call = game_at(pose(10, 5, :south), [(11, 9, ladder)])
   _ = tell(edit call, "you are facing south, go to the second pillar on the left")
   for answer in each(["yours", "along"], ["along", "yours"]) { _ = tell(edit call, answer) }
   expect tell(edit call, "call the pillar Bob").contains("Which do you mean?")
@@ -123,7 +120,7 @@ test "an answer doesn't make her forget a habit that it says nothing of" {
 test "after going by two pillars at once, she doesn't guess which is \"it\"" {
   var call = game_at(pose(6, 6, :north))
   _ = tell(edit call, "go to the second pillar ahead")
-  expect tell(edit call, "face it") == "Imrie: I can't see anything that fits that."
+  expect tell(edit call, "face it") == nothing_fits
 }
 
 test "if two of three are equally near, \"the nearer one\" leaves both" {
@@ -133,16 +130,12 @@ test "if two of three are equally near, \"the nearer one\" leaves both" {
 }
 
 test "an option names no landmark if either of two would lead there" {
-  var call = game_at(pose(6, 6, :north), [
-    (5, 3, :pillar(:ladder)),
-    (7, 3, :pillar(:ladder)),
-    (5, 9, :pillar(:ladder)),
-  ])
+  var call = game_at(pose(6, 6, :north), [(5, 3, ladder), (7, 3, ladder), (5, 9, ladder)])
   expect tell(edit call, "go to the ladder").contains("1. the spot 3 paces ahead 2. ")
 }
 
 test "her question doesn't describe a landmark that she only remembers" {
-  var call = game_at(pose(6, 10, :north), [(5, 9, :pillar(:ladder))])
+  var call = game_at(pose(6, 10, :north), [(5, 9, ladder)])
   expect tell(edit call, "call the ladder Jacob, go 7, go behind Jacob")
     .contains("the spot 7 paces behind me and 1 to my left (going by one that's beyond my lamp)")
 }
@@ -166,7 +159,7 @@ test "told to turn left, and answered with \"your right\", she turns to her righ
 
 test "\"your left\" says whose left the direction meant, wherever on her the spot lies" {
   (answer, x) = each(("your left", 4), ("my left", 2))
-  var call = game_at(pose(6, 6, :south), [(3, 9, :pillar(:ladder))])
+  var call = game_at(pose(6, 6, :south), [(3, 9, ladder)])
   _ = tell(edit call, "you are facing south, go left of the ladder")
   _ = tell(edit call, answer)
   expect call.walker.pose.spot == Spot { x, y: 9 }
@@ -179,7 +172,7 @@ test "an answer may say where the landmark is, and isn't taken for a walk to it"
     "the ladder 3 paces ahead and 1 to your left",
     "the left one, as you see it",
   )
-  var call = game_at(pose(6, 6, :north), [(5, 3, :pillar(:ladder)), (9, 7, :pillar(:ladder))])
+  var call = game_at(pose(6, 6, :north), [(5, 3, ladder), (9, 7, ladder)])
   expect tell(edit call, "call the ladder Jacob").contains("Which do you mean?")
   expect tell(edit call, answer) == "Imrie: Jacob it is: a ladder, 3 paces ahead and 1 to my left."
 }
@@ -192,7 +185,6 @@ test "\"left, as you see it\" is an answer, and not a walk to the left" {
 }
 
 test "an answer that fits a landmark that every option goes by settles nothing" {
-  red_ring = Tile.pillar(:paint(:red, :ring))
   var call = game_at(pose(6, 6, :north), [
     (5, 5, :pillar(:paint(:red, :cross))),
     (7, 5, red_ring),
@@ -231,7 +223,7 @@ test "if her facing settles her question, she carries out the whole line, at no 
 }
 
 test "\"it\" in a waiting direction means what it did, though they've spoken of another since" {
-  var call = game_at(pose(6, 6, :north), [(5, 5, :pillar(:ladder)), (7, 9, :rubble)])
+  var call = game_at(pose(6, 6, :north), [(5, 5, ladder), (7, 9, :rubble)])
   _ = tell(edit call, "do you see the ladder? go left of it")
   _ = tell(edit call, "do you see the rubble?")
   _ = tell(edit call, "you are facing north")
@@ -262,8 +254,7 @@ test "once her question is closed, her facing doesn't bring the direction back" 
 }
 
 test "she asks about places to go even if all of them are blocked" {
-  var call =
-    game_at(pose(6, 6, :north), [(5, 5, :pillar(:ladder)), (4, 5, :rubble), (5, 4, :rubble)])
+  var call = game_at(pose(6, 6, :north), [(5, 5, ladder), (4, 5, :rubble), (5, 4, :rubble)])
   expect tell(edit call, "go behind the ladder as you see it")
     .starts_with("Imrie: Which do you mean?")
 }

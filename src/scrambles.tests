@@ -1,11 +1,12 @@
 // Which way she gets out when an aisle closes round her.
 import random { Rng }
 import ./cistern { Cistern, all_spots, is_crossing, is_pillar_site }
-import ./tests/models/desk { rotated, stepped }
-import ./tests/helpers/fixtures { tell }
 import ./game { Game }
 import ./geometry { Heading, Pose }
 import ./layout { Layout }
+import ./tests/helpers/drawing { pick }
+import ./tests/helpers/fixtures { tell }
+import ./tests/models/desk { rotated, stepped }
 import ./tests/models/tracker { Tracker }
 
 test "she scrambles to the side that leads on, and not into a pocket that's as near" {
@@ -16,8 +17,6 @@ test "she scrambles to the side that leads on, and not into a pocket that's as n
   )
   expect call.ending is none and call.walker.gauge == 29
 }
-
-fn pick<T: Copy>(edit rng: Rng, choices: [T]) -> T { choices[rng.below(choices.size)] }
 
 // She stands in a sunken aisle, on a floor so broken that much of it is about to be cut off.
 // There's one way out for sure until then, since all of the rubble is off her own row and column.

@@ -2,11 +2,13 @@
 // model that tries one pace after another.
 import random { Rng }
 import ./cistern { Tile, all_spots }
-import ./tests/models/desk { rotated, stepped }
 import ./game { Game }
 import ./geometry { Heading, Pose, Spot }
 import ./layout { Layout }
 import ./speech
+import ./tests/helpers/drawing { pick }
+import ./tests/helpers/refusals { cannot_steer }
+import ./tests/models/desk { rotated, stepped }
 import ./tests/models/tracker { Tracker }
 
 type Thing = mark | ring | blue_cross | red_one | ladder | rubble | stairs | rose | it
@@ -52,8 +54,6 @@ fn Until.true_of(self, tracker: Tracker, pose: Pose) -> List<Spot> {
       and (@hand is none or (@hand is some(turns) and lies_toward(pose, turns, spot)))
   })
 }
-
-fn pick<T: Copy>(edit rng: Rng, choices: [T]) -> T { choices[rng.below(choices.size)] }
 
 // Puts her somewhere with a landmark in sight, which she names, and has her wander from there.
 fn set_out(plan: Layout, edit rng: Rng) -> (Game, Tracker, Spot) {
@@ -130,7 +130,7 @@ fn try_an_until(plan: Layout, edit rng: Rng) -> Upshot {
   reply = tracker.tell(edit call, until.sentence())
   Log.line("from {start}: {until.sentence()} {reply}")  // A failure shows this.
   if is_known and first is none {
-    expect reply == "Imrie: I can't steer by that from here." and tracker.her.gauge == gauge
+    expect reply == cannot_steer and tracker.her.gauge == gauge
     return :refused
   }
 

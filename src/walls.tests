@@ -1,10 +1,10 @@
 // Walking until she reaches the wall.
-import ./tests/models/desk { rotated, stepped }
-import ./tests/helpers/fixtures { cistern_7_after, game_at, pose, tell }
 import ./geometry { Heading }
+import ./tests/helpers/fixtures { cistern_7, cistern_7_after, game_at, pose, tell }
+import ./tests/models/desk { rotated, stepped }
 
 test "sent straight on or up until she reaches the wall, she doesn't make for the nearest one" {
-  var call = cistern_7_after("look")
+  var call = cistern_7()
   expect tell(edit call, "go up until you reach the wall").starts_with("Imrie: I've no compass")
   _ = tell(edit call, "you are facing west")
   expect tell(edit call, "go up until you reach the wall")

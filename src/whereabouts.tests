@@ -1,23 +1,20 @@
 // Asking her where something is.
-import ./cistern { Tile }
-import ./tests/helpers/fixtures { cistern_7_after, game_at, pose, tell }
 import ./geometry { Heading }
+import ./tests/helpers/fixtures { cistern_7, cistern_7_after, game_at, ladder, pose, tell }
+import ./tests/helpers/refusals { no_compass, nothing_fits }
 
-const ladder: Tile = :pillar(:ladder)
-const nothing = "Imrie: I can't see anything that fits that."
-const no_compass = "Imrie: I've no compass, and I can't see your plan. Which way am I facing? Say it like \"you are facing south\"."
 const red_cross = "There's a red cross, 1 pace ahead and 3 to my left."
 const blue_cross = "There's a blue cross, 1 pace ahead and 1 to my left."
 const blue_ring = "There's a blue ring, 1 pace behind me and 3 to my left."
 const bare_pillar = "There's a bare pillar, 1 pace ahead and 1 to my right."
 
 test "she says where each one is, in place of her report" {
-  var call = cistern_7_after("look")
+  var call = cistern_7()
   asking = each("where is", "Where's", "where’s", "where are")
   expect tell(edit call, "{asking} the blue ring") == "Imrie: {blue_ring}"
   expect tell(edit call, "{asking} the cross?") == "Imrie: {red_cross} {blue_cross}"
   expect tell(edit call, "{asking} the wall") == "Imrie: There's the wall, 3 paces ahead."
-  expect tell(edit call, "{asking} the stairs") == nothing
+  expect tell(edit call, "{asking} the stairs") == nothing_fits
   expect (call.walker.pose, call.walker.gauge) == (pose(2, 6, :west), 0)
 }
 
@@ -69,7 +66,7 @@ test "she keeps her question, and the line that waits on it" {
   var call = cistern_7_after("you are facing west. turn left, then go 2")
   asked = "Your left or mine? 1. as I see it: to my left 2. as you see it on the plan: ahead"
   expect tell(edit call, "where is the blue ring") == "Imrie: {blue_ring} {asked}"
-  expect tell(edit call, "where is the ladder") == "{nothing} {asked}"
+  expect tell(edit call, "where is the ladder") == "{nothing_fits} {asked}"
   expect tell(edit call, "yours").starts_with(
     "Imrie: Understood: as I see it, from now on. I've turned to my left. I went 2 paces"
   )
@@ -82,8 +79,8 @@ test "she asks for her facing only if going there would do nothing else" {
     ("yours", "the cross to the south", no_compass),
     ("mine", "the cross on the left", no_compass),
     ("look", "the ring on the left", "Imrie: {blue_ring}"),
-    ("mine", "the ring on the right", nothing),
-    ("look", "the ninth pillar behind you on the left", nothing),
+    ("mine", "the ring on the right", nothing_fits),
+    ("look", "the ninth pillar behind you on the left", nothing_fits),
   )
   var call = cistern_7_after(before)
   expect tell(edit call, "where is {thing}") == reply
@@ -91,8 +88,8 @@ test "she asks for her facing only if going there would do nothing else" {
 }
 
 test "whatever she answers, she goes on with the line" {
-  (thing, reply) = each(("the ladder", nothing), ("the cross on my left", no_compass))
-  var call = cistern_7_after("look")
+  (thing, reply) = each(("the ladder", nothing_fits), ("the cross on my left", no_compass))
+  var call = cistern_7()
   expect tell(edit call, "where is {thing}, then turn round")
     .starts_with("{reply} I've turned round. I'm where")
 }
@@ -101,7 +98,7 @@ test "she doesn't place what's beyond her lamp, though it becomes \"it\"" {
   var call = game_at(pose(4, 10, :north), [(5, 11, ladder)])
   _ = tell(edit call, "call the ladder Jacob, go 6, where is the pillar")
   for thing in ["it", "the fourth pillar behind you on your left", "Jacob", "it"] {
-    expect tell(edit call, "where is {thing}") == nothing
+    expect tell(edit call, "where is {thing}") == nothing_fits
   }
 
   _ = tell(edit call, "go to it")
@@ -111,7 +108,7 @@ test "she doesn't place what's beyond her lamp, though it becomes \"it\"" {
 test "\"it\" is nothing after several, or none" {
   var call = cistern_7_after("where is the blue ring")
   _ = tell(edit call, "where is {each("the cross", "the ladder", "Bob", "left of the ring")}")
-  expect tell(edit call, "where is it") == nothing
+  expect tell(edit call, "where is it") == nothing_fits
 }
 
 test "the other looks, and what isn't a landmark, still get her report" {
@@ -127,7 +124,7 @@ test "the other looks, and what isn't a landmark, still get her report" {
     "where is the second left",
     "where is the pillar behind the ring",
   )
-  var call = cistern_7_after("look")
+  var call = cistern_7()
   report = tell(edit call, "look")
   expect tell(edit call, line) == report
 }

@@ -3,7 +3,10 @@ import ../../cistern { Cistern, Tile }
 import ../../game { Game }
 import ../../geometry { Heading, Pose, Spot }
 import ../../layout { Layout }
-import ../../lines
+import ../../lines { Line }
+
+pub const ladder = Tile.pillar(:ladder)
+pub const red_ring = Tile.pillar(:paint(:red, :ring))
 
 pub fn pose(x: Int, y: Int, facing: Heading) -> Pose { Pose { spot: Spot { x, y }, facing } }
 
@@ -15,13 +18,15 @@ pub fn game_at(start: Pose, features: [(Int, Int, Tile)] = []) -> Game {
   Game.new(Layout { cistern: place, start })
 }
 
-// The whole reply, on one line.
-pub fn tell(edit call: Game, line: Str) -> Text {
-  lines.render(call.respond(line)).join(" ").words().list().join(" ")
-}
+pub fn on_one_line(reply: [Line]) -> Text { lines.render(reply).join(" ").words().list().join(" ") }
+
+pub fn tell(edit call: Game, line: Str) -> Text { on_one_line(call.respond(line)) }
+
+// She starts at 2,6, facing west.
+pub fn cistern_7() -> Game { Game.new(layout.generate(7)) }
 
 pub fn cistern_7_after(line: Str) -> Game {
-  var call = Game.new(layout.generate(7))
+  var call = cistern_7()
   _ = tell(edit call, line)
   call
 }

@@ -1,9 +1,9 @@
 // Follows her through a call by her words alone, as a player would with a pencil, and has a
 // listener check what she says from each place that they put her.
-import ./desk { leading_number, rotated, spot_called, stepped, way_called }
 import ../../game { Game }
 import ../../geometry { Heading, Pose, Spot }
-import ../../lines { Line }
+import ../helpers/fixtures { on_one_line }
+import ./desk { leading_number, rotated, spot_called, stepped, way_called }
 import ./listener { Listener, Offer, between }
 
 pub data Tracker {
@@ -24,7 +24,7 @@ pub fn Tracker.new(call: Game) -> Tracker {
 pub fn Tracker.tell(edit self, edit call: Game, line: Str, is_answer: Bool = false) -> Text {
   @told.push(line)
   reply = call.respond(line)
-  text = lines.render(reply).join(" ").words().list().join(" ")
+  text = on_one_line(reply)
   if is_answer and not text.contains("That doesn't settle it.") { @her.gauge += 2 }
 
   @offers.clear()
