@@ -1,13 +1,13 @@
 // Which way she gets out when an aisle closes round her.
 import random { Rng }
-import ./cistern { Cistern, all_spots, is_crossing, is_pillar_site }
-import ./game { Game }
-import ./geometry { Heading, Pose }
-import ./layout { Layout }
-import ./tests/helpers/drawing { pick }
-import ./tests/helpers/fixtures { tell }
-import ./tests/models/desk { rotated, stepped }
-import ./tests/models/tracker { Tracker }
+import ../cistern { Cistern, all_spots, is_crossing, is_pillar_site }
+import ../game { Game }
+import ../geometry { Heading, Pose }
+import ../layout { Layout }
+import ./helpers/drawing { pick }
+import ./helpers/fixtures { tell }
+import ./models/desk { rotated, stepped }
+import ./models/tracker { Tracker }
 
 test "she scrambles to the side that leads on, and not into a pocket that's as near" {
   var call = Game.new(layout.generate(18))

@@ -1,9 +1,9 @@
 // Walks that are measured in pillars, from the typed line to where she ends up.
-import ./cistern { Cistern, Tile, height, is_crossing, is_pillar_site, width }
-import ./tests/helpers/fixtures { cistern_7_after, game_at, pose, tell }
-import ./game { Game }
-import ./geometry { Heading, Pose, Side, Spot }
-import ./layout { Layout }
+import ../cistern { Cistern, Tile, height, is_crossing, is_pillar_site, width }
+import ../game { Game }
+import ../geometry { Heading, Pose, Side, Spot }
+import ../layout { Layout }
+import ./helpers/fixtures { cistern_7_after, game_at, pose, tell }
 
 fn pose_and_gauge(call: Game) -> (Pose, Int) { (call.walker.pose, call.walker.gauge) }
 
@@ -44,6 +44,7 @@ test "the wall stops her if the pillars run out" {
 }
 
 type Column = Int where 0 <= it < width
+
 type Row = Int where 0 <= it < height
 
 // Where she stands, and which way she's sent.

@@ -1,8 +1,8 @@
 // Turning before, at or after a landmark.
-import ./cistern { Level, Tile }
-import ./geometry { Heading }
-import ./tests/helpers/fixtures { cistern_7_after, game_at, ladder, pose, red_ring, tell }
-import ./tests/helpers/refusals { cannot_steer, nothing_fits }
+import ../cistern { Level, Tile }
+import ../geometry { Heading }
+import ./helpers/fixtures { cistern_7_after, game_at, ladder, pose, red_ring, tell }
+import ./helpers/refusals { cannot_steer, nothing_fits }
 
 test "she turns after the landmark that stopped her, and the walk there is one of its own" {
   var call = cistern_7_after("turn round")

@@ -1,6 +1,8 @@
-import ./game { Game }
-import ./tests/helpers/fixtures { cistern_7_after, game_at, ladder, pose, red_ring, tell }
-import ./tests/helpers/refusals { nothing_fits }
+// Going to a place that's given by a landmark, such as behind it or between two.
+import ../game { Game }
+import ../geometry { Heading, Spot }
+import ./helpers/fixtures { cistern_7_after, game_at, ladder, pose, red_ring, tell }
+import ./helpers/refusals { nothing_fits }
 
 test "she goes behind the second pillar on her left, whichever way she faces" {
   (facing, end) = each(

@@ -1,10 +1,10 @@
 // Whole games in generated cisterns, played only by typing.
-import ./cistern { all_spots }
-import ./tests/helpers/fixtures { game_at, pose, tell }
-import ./game { Game }
-import ./geometry { Heading, Spot }
-import ./layout
-import ./route
+import ../cistern { all_spots }
+import ../game { Game }
+import ../geometry { Heading, Spot }
+import ../layout
+import ../route
+import ./helpers/fixtures { game_at, pose, tell }
 
 // Sends her to a spot by way of a pillar beside it. There's none beside a crossing.
 fn direction_to(call: Game, spot: Spot) -> Text? {

@@ -1,19 +1,19 @@
 // Types drawn directions from drawn places, and compares what she asks and does with the model.
 import random { Rng }
-import ./cistern { Cistern, Marking, all_spots, is_pillar_site }
-import ./game { Game }
-import ./geometry { Heading, Pose, Spot, View }
-import ./layout { Layout }
-import ./speech
-import ./tests/helpers/drawing { pick }
-import ./tests/helpers/fixtures { tell }
-import ./tests/helpers/refusals { nothing_fits }
-import ./tests/models/desk { is_in_lamplight, rotated, stepped }
-import ./tests/models/directions {
+import ../cistern { Cistern, Marking, all_spots, is_pillar_site }
+import ../game { Game }
+import ../geometry { Heading, Pose, Spot, View }
+import ../layout { Layout }
+import ../speech
+import ./helpers/drawing { pick }
+import ./helpers/fixtures { tell }
+import ./helpers/refusals { nothing_fits }
+import ./models/desk { is_in_lamplight, rotated, stepped }
+import ./models/directions {
   Direction, Look, NeedsNorth, Rank, Relation, Sense, Thing, Viewer, Way, When,
 }
-import ./tests/models/listener { Listener, Offer, Outcome }
-import ./tests/models/tracker { Tracker }
+import ./models/listener { Listener, Offer, Outcome }
+import ./models/tracker { Tracker }
 
 const ordinals: List<Text> = ["first", "second", "third", "fourth"]
 

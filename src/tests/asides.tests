@@ -1,12 +1,10 @@
 // An answer that isn't the first thing on its line.
 import random { Rng }
-import ./geometry { Heading }
-import ./lines { Line }
-import ./orders
-import ./tests/helpers/drawing { pick }
-import ./tests/helpers/fixtures {
-  cistern_7, cistern_7_after, game_at, ladder, pose, red_ring, tell,
-}
+import ../geometry { Heading }
+import ../lines { Line }
+import ../orders
+import ./helpers/drawing { pick }
+import ./helpers/fixtures { cistern_7, cistern_7_after, game_at, ladder, pose, red_ring, tell }
 
 test "an answer that follows her facing settles her question, and she keeps the waiting line" {
   var call = cistern_7_after("turn left, then go 2")

@@ -1,8 +1,8 @@
 // What follows a question or a look, and isn't an order.
 import random { Rng }
-import ./tests/helpers/drawing { pick }
-import ./tests/helpers/fixtures { cistern_7, cistern_7_after, pose, tell }
-import ./tests/helpers/refusals { nothing_fits }
+import ./helpers/drawing { pick }
+import ./helpers/fixtures { cistern_7, cistern_7_after, pose, tell }
+import ./helpers/refusals { nothing_fits }
 
 test "the words that trail a question don't set her walking or hang up" {
   var call = cistern_7_after("call the blue ring Bob")

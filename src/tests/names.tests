@@ -1,8 +1,8 @@
-import ./game { Game }
-import ./tests/helpers/fixtures {
-  cistern_7, cistern_7_after, game_at, ladder, pose, red_ring, tell,
-}
-import ./tests/helpers/refusals { bad_name, cannot_name, nothing_fits }
+// Giving a landmark a name, and going by it.
+import ../game { Game }
+import ../geometry { Spot }
+import ./helpers/fixtures { cistern_7, cistern_7_after, game_at, ladder, pose, red_ring, tell }
+import ./helpers/refusals { bad_name, cannot_name, nothing_fits }
 
 fn between_twins() -> Game {
   game_at(pose(6, 10, :north), [(5, 9, red_ring), (9, 11, red_ring)])

@@ -1,10 +1,10 @@
 // What the player is given at the start, read from the printed words alone.
-import ./cistern { Cistern, Tile, all_spots }
-import ./tests/models/desk { on_plan, spot_called, tile_called }
-import ./game { Game }
-import ./geometry { Heading, Pose, Spot }
-import ./layout
-import ./lines { Line }
+import ../cistern { Cistern, Tile, all_spots }
+import ../game { Game }
+import ../geometry { Heading, Pose, Spot }
+import ../layout
+import ../lines { Line }
+import ./models/desk { on_plan, spot_called, tile_called }
 
 table tile_drawn(symbol: Str) -> Tile? {
   "  " or "    " => :floor(:high)

@@ -1,11 +1,11 @@
-// Taking the next left or the second right.
+// Taking the next left or the second right, into a side aisle.
 import random { Rng }
-import ./cistern { all_spots }
-import ./tests/models/desk { rotated, stepped }
-import ./tests/helpers/fixtures { game_at, pose, tell }
-import ./game { Game }
-import ./geometry { Heading, Pose }
-import ./layout { Layout }
+import ../cistern { all_spots }
+import ../game { Game }
+import ../geometry { Heading, Pose }
+import ../layout { Layout }
+import ./helpers/fixtures { game_at, pose, tell }
+import ./models/desk { rotated, stepped }
 
 test "with rubble short of a turning, she stops, and doesn't come at it from its far end" {
   var call = Game.new(layout.generate(9))

@@ -1,7 +1,7 @@
 // Asking her where something is.
-import ./geometry { Heading }
-import ./tests/helpers/fixtures { cistern_7, cistern_7_after, game_at, ladder, pose, tell }
-import ./tests/helpers/refusals { no_compass, nothing_fits }
+import ../geometry { Heading }
+import ./helpers/fixtures { cistern_7, cistern_7_after, game_at, ladder, pose, tell }
+import ./helpers/refusals { no_compass, nothing_fits }
 
 const red_cross = "There's a red cross, 1 pace ahead and 3 to my left."
 const blue_cross = "There's a blue cross, 1 pace ahead and 1 to my left."

@@ -1,7 +1,8 @@
-import ./cistern { Tile }
-import ./geometry { Heading }
-import ./tests/helpers/fixtures { cistern_7_after, game_at, ladder, pose, red_ring, tell }
-import ./tests/helpers/refusals { nothing_fits }
+// When she asks which is meant, how she's answered, and the habits that she learns from it.
+import ../cistern { Tile }
+import ../geometry { Heading, Spot }
+import ./helpers/fixtures { cistern_7_after, game_at, ladder, pose, red_ring, tell }
+import ./helpers/refusals { nothing_fits }
 
 test "facing south, she asks whose left is meant, and goes by the answer" {
   (answer, x) =

@@ -1,13 +1,13 @@
 // Whole calls, drawn at random, with a tracker checking every reply.
 import random { Rng }
-import ./cistern { Level, all_spots }
-import ./game { Game }
-import ./geometry { Heading }
-import ./layout { Layout }
-import ./tests/helpers/drawing { pick }
-import ./tests/helpers/fixtures { tell }
-import ./tests/models/desk { is_in_lamplight }
-import ./tests/models/tracker { Tracker }
+import ../cistern { Level, all_spots }
+import ../game { Game }
+import ../geometry { Heading }
+import ../layout { Layout }
+import ./helpers/drawing { pick }
+import ./helpers/fixtures { tell }
+import ./models/desk { is_in_lamplight }
+import ./models/tracker { Tracker }
 
 // A generated cistern with most of its floor lowered, so that aisles often close round her and
 // behind her. Every third aisle stays high, as does one to the stairs, so that the game goes on.
