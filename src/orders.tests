@@ -1,12 +1,4 @@
-fn order(line: Str) -> Order {
-  [only] = parse(line) else panic("not one direction")
-  only
-}
-
-fn direction(line: Str) -> Direction {
-  :direct(said, _) = order(line) else panic("not a direction")
-  said
-}
+import ./tests/helpers/parsing { direction, order, understood }
 
 test "walking and turning" {
   expect direction("walk three paces to the left") == :march(:bare(:left), :paces(3))
@@ -141,10 +133,6 @@ expect order(each("return to the start", "retrace your steps to the start"))
   == :retrace(:all_the_way)
 
 expect parse("go {each("left", "north", "3")} to the start") fails :muddled(_)
-
-fn understood(line: Str, is_asked: Bool) -> List<Order>? {
-  parse(line, is_asked) catch _ { return none }
-}
 
 test "wherever it comes, \"a step\" or \"a pace\" means what \"one step\" does" {
   before = each("", "take", "go left", "to the right", "retrace", "go to the ladder", "go 2, then")
@@ -297,89 +285,7 @@ test "a distance doesn't take a way that has a verb or a distance, or a second w
 }
 
 expect parse("2, left", is_asked: true) == [Order.answer(:option(2)), order("left")]
-
-test "an \"until\" is a distance, for any way and with or without a comma" {
-  (way, bearing) = each(
-    ("", Bearing.bare(:ahead)),
-    ("keep going", Bearing.bare(:ahead)),
-    ("go back", Bearing.bare(:behind)),
-    ("step back", Bearing.bare(:behind)),
-    ("left", Bearing.bare(:left)),
-    ("walk to your right", Bearing.owned(:hers, :right)),
-    ("go up", Bearing.compass(:north)),
-  )
-  (until, sign) = each(
-    ("until you see", Sign.in_sight),
-    ("until you can see", Sign.in_sight),
-    ("until you're level with", Sign.level),
-    ("until you are level with", Sign.level),
-  )
-  thing = each("a red ring", "a mark", "the stairs", "a heap of rubble on the left", "Rose", "it")
-  :face(landmark) = direction("face {thing}") else panic("not a landmark")
-  expect direction("{way}{each("", ",")} {until} {thing}")
-    == :steer(bearing, Cue { sign, landmark })
-}
-
-test "after an \"until\" and a comma, a bare way is the walk's, and \"to your left\" the landmark's" {
-  (loose, plain) = each(
-    ("go until you see a ladder, on your left", "go ahead until you see a ladder on your left"),
-    ("go until you see a ladder, to your left", "go ahead until you see a ladder on your left"),
-    ("go until you see a ladder, north", "go north until you see a ladder"),
-    ("go until you see a ladder, left", "go left until you see a ladder"),
-    ("go until you see Rose, back", "go back until you see Rose"),
-  )
-  expect order(loose) == order(plain)
-}
-
-test "she won't watch for what she couldn't pick out as she goes, or take two distances" {
-  line = each(
-    "go until you see",
-    "go until you see a pillar",
-    "go until you see a bare pillar",
-    "go until you see the wall",
-    "go until you see the second ladder",
-    "go until you see a ladder behind you",
-    "go until you see a ladder to the north",
-    "go until you see a ladder 2 paces to your left",
-    "go until you see a ladder until you see a ring",
-    "go 3 until you see a ladder",
-    "go left right until you see a ladder",
-    "turn left until you see a ladder",
-  )
-  expect parse(line) fails :muddled([])
-}
-
-expect parse("go until you see Rose on your left") fails :muddled(["Rose"])
 expect direction("name the ladder as {each("Level", "Seeing")}") is :call(_, _)
-
-test "a retrace takes an \"until\" as its distance" {
-  way = each("retrace", "retrace your steps", "go back the way you came")
-  expect direction("{way}{each("", ",")} until you're level with it")
-    == :retrace_until(Cue { sign: :level, landmark: :last_mentioned })
-}
-
-expect parse("retrace {each("2 paces", "all", "left")} until you see it") fails :muddled([])
-
-test "\"until you reach\" is heard as \"to\", and as \"level with\" in case nothing fits" {
-  way = each("", "keep going", "go left", "go back", "go up", "go down", "go straight", "go east")
-  thing = each("the rubble", "a red ring on your left")
-  :seek(landmark, otherwise) = direction(
-    "{way} {each("until you reach", "until you get to", "until you hit")} {thing}"
-  ) else panic("it has no second meaning")
-  expect Direction.go(:near(:beside, landmark)) == direction("{way} to {thing}")
-  expect otherwise == direction("{way} until you're level with {thing}")
-}
-
-test "\"until you reach\" is only \"to\" if she couldn't watch for what follows" {
-  way = each("", "go", "go up", "go back", "go back,", "go all the way", "retrace", "turn", "go 3")
-  thing = each("", "the end", "the start", "where you started", "the next crossing", "the pillar")
-  is_asked = each(false, true)
-  plain = if way == "go back," and thing == "the pillar" { "go back" } else { way }
-  expect understood("{way} until you reach {thing}", is_asked)
-    == understood("{plain} to {thing}", is_asked)
-}
-
-expect parse("until you reach the ladder", is_asked: true) is [:answer(:landmark(_, _))]
 
 test "she can turn before, at or after any landmark that she can go to" {
   (way, bearing) = each(

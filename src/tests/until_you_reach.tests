@@ -1,7 +1,66 @@
-// Walking until she reaches the wall.
-import ./geometry { Heading }
-import ./tests/helpers/fixtures { cistern_7, cistern_7_after, game_at, pose, tell }
-import ./tests/models/desk { rotated, stepped }
+// "Until you reach" a landmark or the wall: how she hears it, and then where she goes.
+import ../geometry { Heading }
+import ../orders { Direction, parse }
+import ./helpers/fixtures { cistern_7, cistern_7_after, game_at, ladder, pose, tell }
+import ./helpers/parsing { direction, understood }
+import ./models/desk { rotated, stepped }
+
+test "\"until you reach\" is heard as \"to\", and as \"level with\" in case nothing fits" {
+  way = each("", "keep going", "go left", "go back", "go up", "go down", "go straight", "go east")
+  thing = each("the rubble", "a red ring on your left")
+  :seek(landmark, otherwise) = direction(
+    "{way} {each("until you reach", "until you get to", "until you hit")} {thing}"
+  ) else panic("it has no second meaning")
+  expect Direction.go(:near(:beside, landmark)) == direction("{way} to {thing}")
+  expect otherwise == direction("{way} until you're level with {thing}")
+}
+
+test "\"until you reach\" is only \"to\" if she couldn't watch for what follows" {
+  way = each("", "go", "go up", "go back", "go back,", "go all the way", "retrace", "turn", "go 3")
+  thing = each("", "the end", "the start", "where you started", "the next crossing", "the pillar")
+  is_asked = each(false, true)
+  plain = if way == "go back," and thing == "the pillar" { "go back" } else { way }
+  expect understood("{way} until you reach {thing}", is_asked)
+    == understood("{plain} to {thing}", is_asked)
+}
+
+expect parse("until you reach the ladder", is_asked: true) is [:answer(:landmark(_, _))]
+
+test "told to reach what she can't see, she walks until she's level with it" {
+  var call = cistern_7_after("turn round")
+  expect tell(edit call, "keep going until you reach the rubble")
+    .starts_with("Imrie: I went 6 paces straight on. There's a heap of rubble, 1 pace to my left.")
+  expect call.walker.gauge == 12
+}
+
+test "told to reach a wall that she can't see, she goes ahead to it" {
+  var call = game_at(pose(10, 8, :north))
+  _ = tell(edit call, "keep going{each("", ",")} until you reach the wall")
+  expect (call.walker.pose, call.walker.gauge) == (pose(10, 0, :north), 24)
+}
+
+test "told to reach what she can see, she goes to it wherever it is" {
+  var call = game_at(pose(10, 10, :north), [(13, 11, ladder), (11, 3, ladder)])
+  var sent = copy call
+  thing = each("the ladder", "the second ladder")
+  expect tell(edit call, "keep going until you reach {thing}") == tell(edit sent, "go to {thing}")
+}
+
+test "a way before \"until you reach\" is the one that she walks" {
+  var call = game_at(pose(10, 8, :south), [(17, 7, ladder)])
+  expect tell(edit call, "go left{each("", ",")} until you reach the ladder")
+    .contains("Your left or mine?")
+  _ = tell(edit call, "your left")
+  expect (call.walker.pose, call.walker.gauge) == (pose(17, 8, :east), 16)
+}
+
+test "a comma before \"until you reach\" doesn't make her walk twice" {
+  var call = cistern_7_after("you are facing west")
+  expect tell(edit call, "go east, until you reach the rubble").starts_with(
+    "Imrie: I turned round and went 6 paces. There's a heap of rubble, 1 pace to my left. I'm"
+  )
+  expect call.walker.gauge == 12
+}
 
 test "sent straight on or up until she reaches the wall, she doesn't make for the nearest one" {
   var call = cistern_7()

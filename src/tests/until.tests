@@ -1,6 +1,81 @@
-import ./cistern { Level }
-import ./tests/helpers/fixtures { cistern_7_after, game_at, ladder, pose, tell }
-import ./tests/helpers/refusals { cannot_steer, nothing_fits }
+// Walking or retracing "until you see" a landmark or "until you're level with" it. How she hears it
+// comes first, then examples of what she does, and last drawn directions against a plain model.
+import random { Rng }
+import ../cistern { Level, Tile, all_spots }
+import ../game { Game }
+import ../geometry { Heading, Pose, Spot }
+import ../layout { Layout }
+import ../orders { Cue, parse }
+import ../speech
+import ../words { Bearing, Sign }
+import ./helpers/drawing { pick }
+import ./helpers/fixtures { cistern_7_after, game_at, ladder, pose, tell }
+import ./helpers/parsing { direction, order }
+import ./helpers/refusals { cannot_steer, nothing_fits }
+import ./models/desk { rotated, stepped }
+import ./models/steering { Thing, Until, sides }
+import ./models/tracker { Tracker }
+
+test "an \"until\" is a distance, for any way and with or without a comma" {
+  (way, bearing) = each(
+    ("", Bearing.bare(:ahead)),
+    ("keep going", Bearing.bare(:ahead)),
+    ("go back", Bearing.bare(:behind)),
+    ("step back", Bearing.bare(:behind)),
+    ("left", Bearing.bare(:left)),
+    ("walk to your right", Bearing.owned(:hers, :right)),
+    ("go up", Bearing.compass(:north)),
+  )
+  (until, sign) = each(
+    ("until you see", Sign.in_sight),
+    ("until you can see", Sign.in_sight),
+    ("until you're level with", Sign.level),
+    ("until you are level with", Sign.level),
+  )
+  thing = each("a red ring", "a mark", "the stairs", "a heap of rubble on the left", "Rose", "it")
+  :face(landmark) = direction("face {thing}") else panic("not a landmark")
+  expect direction("{way}{each("", ",")} {until} {thing}")
+    == :steer(bearing, Cue { sign, landmark })
+}
+
+test "after an \"until\" and a comma, a bare way is the walk's, and \"to your left\" the landmark's" {
+  (loose, plain) = each(
+    ("go until you see a ladder, on your left", "go ahead until you see a ladder on your left"),
+    ("go until you see a ladder, to your left", "go ahead until you see a ladder on your left"),
+    ("go until you see a ladder, north", "go north until you see a ladder"),
+    ("go until you see a ladder, left", "go left until you see a ladder"),
+    ("go until you see Rose, back", "go back until you see Rose"),
+  )
+  expect order(loose) == order(plain)
+}
+
+test "she won't watch for what she couldn't pick out as she goes, or take two distances" {
+  line = each(
+    "go until you see",
+    "go until you see a pillar",
+    "go until you see a bare pillar",
+    "go until you see the wall",
+    "go until you see the second ladder",
+    "go until you see a ladder behind you",
+    "go until you see a ladder to the north",
+    "go until you see a ladder 2 paces to your left",
+    "go until you see a ladder until you see a ring",
+    "go 3 until you see a ladder",
+    "go left right until you see a ladder",
+    "turn left until you see a ladder",
+  )
+  expect parse(line) fails :muddled([])
+}
+
+expect parse("go until you see Rose on your left") fails :muddled(["Rose"])
+
+test "a retrace takes an \"until\" as its distance" {
+  way = each("retrace", "retrace your steps", "go back the way you came")
+  expect direction("{way}{each("", ",")} until you're level with it")
+    == :retrace_until(Cue { sign: :level, landmark: :last_mentioned })
+}
+
+expect parse("retrace {each("2 paces", "all", "left")} until you see it") fails :muddled([])
 
 test "she stops level with a ladder, and then for one that she hasn't seen yet" {
   var call = cistern_7_after("you are facing west")
@@ -177,38 +252,111 @@ test "retracing, her left turns with her, and she asks whose is meant if they en
   expect call.walker.pose == pose(4, 7, :south)
 }
 
-test "told to reach what she can't see, she walks until she's level with it" {
-  var call = cistern_7_after("turn round")
-  expect tell(edit call, "keep going until you reach the rubble")
-    .starts_with("Imrie: I went 6 paces straight on. There's a heap of rubble, 1 pace to my left.")
-  expect call.walker.gauge == 12
-}
-
-test "told to reach a wall that she can't see, she goes ahead to it" {
-  var call = game_at(pose(10, 8, :north))
-  _ = tell(edit call, "keep going{each("", ",")} until you reach the wall")
-  expect (call.walker.pose, call.walker.gauge) == (pose(10, 0, :north), 24)
-}
-
-test "told to reach what she can see, she goes to it wherever it is" {
-  var call = game_at(pose(10, 10, :north), [(13, 11, ladder), (11, 3, ladder)])
-  var sent = copy call
-  thing = each("the ladder", "the second ladder")
-  expect tell(edit call, "keep going until you reach {thing}") == tell(edit sent, "go to {thing}")
-}
-
-test "a way before \"until you reach\" is the one that she walks" {
-  var call = game_at(pose(10, 8, :south), [(17, 7, ladder)])
-  expect tell(edit call, "go left{each("", ",")} until you reach the ladder")
-    .contains("Your left or mine?")
-  _ = tell(edit call, "your left")
-  expect (call.walker.pose, call.walker.gauge) == (pose(17, 8, :east), 16)
-}
-
-test "a comma before \"until you reach\" doesn't make her walk twice" {
-  var call = cistern_7_after("you are facing west")
-  expect tell(edit call, "go east, until you reach the rubble").starts_with(
-    "Imrie: I turned round and went 6 paces. There's a heap of rubble, 1 pace to my left. I'm"
+// Puts her somewhere with a landmark in sight, which she names, and has her wander from there.
+fn set_out(plan: Layout, edit rng: Rng) -> (Game, Tracker, Spot) {
+  floor = plan.cistern
+  rose = pick(
+    edit rng,
+    all_spots().filter(spot => floor.tile(spot, 0) is :pillar(:paint(_, _)) | :rubble),
   )
-  expect call.walker.gauge == 12
+  here = pick(edit rng, desk.lamplight(rose).filter(spot => floor.tile(spot, 0) is :floor(_)))
+  start = Pose { spot: here, facing: pick(edit rng, Heading.all) }
+  var call = Game.new(Layout { ..plan, start })
+  var tracker = Tracker.new(call)
+  looks = if floor.tile(rose, 0) == :rubble { "rubble" } else { "mark" }
+  place = speech.whereabouts(start.offset_of(rose)).replace("my", "your").replace(" me", " you")
+  _ = tracker.tell(edit call, "yours. call the {looks} {place.replace(" and", "")} as Rose")
+
+  // "3 paces ahead" may fit others that are off to a side.
+  if tracker.offers.find_where(offer => offer.outcome == :name(rose)) is some(index) {
+    _ = tracker.tell(edit call, "{index + 1}", is_answer: true)
+  }
+
+  expect tracker.her.names.get(rose) == "Rose"
+
+  for _ in 0..4 {
+    if call.ending is none {
+      _ = tracker.tell(edit call, "go {pick(edit rng, sides)} {rng.between(1, 5)}")
+    }
+  }
+
+  if call.ending is none { _ = tracker.tell(edit call, "turn {pick(edit rng, sides)}") }
+  (call, tracker, rose)
+}
+
+type Upshot = found | stopped | refused | skipped
+
+fn try_an_until(plan: Layout, edit rng: Rng) -> Upshot {
+  var (call, tracker, rose) = set_out(plan, edit rng)
+  footprints = tracker.footprints()
+  if call.ending is not none or footprints.is_empty() { return :skipped }
+
+  thing = pick(edit rng, Thing.all)
+  is_known = thing is :rose | :it
+  ways: List<Int?> = [none, none, 0, 1, 2, 3]
+  hands: List<Int?> = [none, none, 1, 3]
+  hand = if is_known { none } else { pick(edit rng, hands) }
+  until = Until { way: pick(edit rng, ways), is_level: rng.below(2) == 0, thing, hand, rose }
+  _ = tracker.tell(edit call, "where is Rose")
+
+  (gauge, trodden) = (tracker.her.gauge, tracker.track.size)
+  start = Pose { ..tracker.her.pose, facing: rotated(tracker.her.pose.facing, until.way else 0) }
+  path = if until.way is none {
+    footprints
+  } else {
+    List.filled_by(30, index => Pose {
+      ..start,
+      spot: stepped(start.spot, start.facing, index + 1),
+    })
+  }
+
+  already = until.true_of(tracker, start)
+  news = path.map(pose => until.true_of(tracker, pose).filter(spot => not already.has(spot)))
+  first = news.find_where(spots => not spots.is_empty())
+  rise = if until.way is none or is_known { 1 } else { 2 }
+
+  // She goes as far as the floor and the cue allow.
+  var paces = 0
+  while paces < (first else path.size - 1) + 1
+      and desk.on_plan(plan.cistern, path[paces].spot, gauge + paces * rise)
+        is some(:floor(_) | :stairs)
+      and (paces == 0 or tracker.her.tile(path[paces - 1].spot) != :stairs) {
+    paces += 1
+  }
+
+  reply = tracker.tell(edit call, until.sentence())
+  Log.line("from {start}: {until.sentence()} {reply}")  // A failure shows this.
+  if is_known and first is none {
+    expect reply == cannot_steer and tracker.her.gauge == gauge
+    return :refused
+  }
+
+  expect tracker.her.gauge == gauge + paces * rise
+  expect tracker.track[trodden..].first_items(paces) == path[..paces].map(pose => pose.spot)
+  expect (tracker.track.size > trodden + paces) == reply.contains("over my waders")
+
+  cues: List<Spot> = if first == paces - 1 { news[paces - 1] } else { [] }
+  expect Set.of(tracker.announced) == Set.of(cues)
+  if call.ending is none {
+    asked = tracker.tell(edit call, "face it")
+    expect asked.contains("anything that fits") == (cues.size != 1)
+  }
+
+  if cues.is_empty() { :stopped } else { :found }
+}
+
+test "an \"until\" ends at the first spot where it comes true, unless she's stopped" (seed: u32) {
+  set_time_limit(120s)
+  var rng = random.new(seed)
+  plan = layout.generate(seed)
+  for _ in 0..20 { _ = try_an_until(plan, edit rng) }
+}
+
+test "the drawn directions end in each way" {
+  var rng = random.new(7)
+  plan = layout.generate(7)
+  upshots = List.filled_by(100, _ => try_an_until(plan, edit rng))
+  for upshot in [Upshot.found, :stopped, :refused] {
+    expect upshots.count(each => each == upshot) >= 5
+  }
 }
