@@ -1,179 +1,18 @@
 // Types drawn directions from drawn places, and compares what she asks and does with the model.
 import random { Rng }
-import ../cistern { Cistern, Marking, all_spots, is_pillar_site }
+import ../cistern { all_spots }
 import ../game { Game }
 import ../geometry { Heading, Pose, Spot, View }
-import ../layout { Layout }
 import ../speech
 import ./helpers/drawing { pick }
-import ./helpers/fixtures { tell }
-import ./helpers/refusals { nothing_fits }
-import ./models/desk { is_in_lamplight, rotated, stepped }
-import ./models/directions {
-  Direction, Look, NeedsNorth, Rank, Relation, Sense, Thing, Viewer, Way, When,
+import ./helpers/drawn_directions {
+  briefed_call, draw_direction, draw_thing, draw_viewer, sentence,
 }
+import ./helpers/fixtures { game_at, pose, tell }
+import ./models/desk { is_in_lamplight, rotated, stepped }
+import ./models/directions { Sense, Viewer, Way, best_senses, refusal }
 import ./models/listener { Listener, Offer, Outcome }
 import ./models/tracker { Tracker }
-
-const ordinals: List<Text> = ["first", "second", "third", "fourth"]
-
-fn phrase(thing: Thing) -> Text {
-  match thing {
-    :described(rank, look, way) =>
-      "the {rank.name.replace("unranked", "")} {look.name.replace("_", " ")} {way?.phrase else ""}"
-    :counted(count, way) => "the {ordinals[count - 1]} pillar {way?.phrase else ""}"
-    :counted_in_row(count, :ahead, hand) => "the {ordinals[count - 1]} pillar ahead {hand.phrase}"
-    :counted_in_row(count, run, hand) =>
-      "the {ordinals[count - 1]} pillar {hand.phrase} {run.phrase}"
-    :pillars_away(look, count, way) =>
-      "the {look.name.replace("_", " ")} {count.with_noun("pillar", "pillars")} {way.phrase}"
-    :rose => "Rose"
-    :it => "it"
-  }
-}
-
-fn sentence(direction: Direction, stated: View?) -> Text {
-  words: Text = match direction {
-    :go(:beside, thing) => "go to {phrase(thing)}"
-    :go(:behind, thing) => "go behind {phrase(thing)}"
-    :go(:in_front, thing) => "go in front of {phrase(thing)}"
-    :go(:past, thing) => "go past {phrase(thing)}"
-    :go(:side(way), thing) => "go {way.word} of {phrase(thing)}"
-    :between(first, second) => "go between {phrase(first)} and {phrase(second)}"
-    :face(thing) => "face {phrase(thing)}"
-    :call(thing) => "name {phrase(thing)} as Bertie"
-    :turning(count, way) => "take the {ordinals[count - 1]} {way.word}"
-    :turn(way) => "turn {way.word}"
-    :turn_by(way, when, thing) => "turn {way.word} {when.name} {phrase(thing)}"
-    :step(way) => "step {way.word}"
-  }
-
-  match stated {
-    none => words
-    some(:hers) => "{words}, as you see it"
-    some(:plan) => "{words}, as I see it"
-  }
-}
-
-fn draw_thing(edit rng: Rng) -> Thing {
-  way: Way? = if rng.below(2) == 0 { none } else { pick(edit rng, Way.all) }
-  count = rng.between(1, 4)
-  match rng.below(14) {
-    0 => :rose
-    1 => :it
-    2 => :described(:next, :pillar, way)
-    3 => :counted_in_row(
-      count,
-      pick(edit rng, [Way.ahead, :behind]),
-      pick(edit rng, [Way.left, :right]),
-    )
-    4 => :counted(count, pick(edit rng, [Way.left, :right]))
-    5 => :counted(count, way)
-    6 => :pillars_away(:pillar, count, way else :ahead)
-    7 => :pillars_away(pick(edit rng, Look.all), rng.between(1, 2), way else :ahead)
-    else => :described(pick(edit rng, Rank.all), pick(edit rng, Look.all), way)
-  }
-}
-
-fn draw_direction(edit rng: Rng) -> Direction {
-  (thing, way) = (draw_thing(edit rng), pick(edit rng, Way.all))
-  match rng.below(15) {
-    0 => pick(edit rng, [Direction.turn(way), :step(way)])
-    1 => :turning(rng.between(1, 4), way)
-    2 => :face(thing)
-    3 => :call(thing)
-    4 | 5 => :between(thing, draw_thing(edit rng))
-    6..=8 => :turn_by(way, pick(edit rng, When.all), thing)
-    else => :go(pick(edit rng, [Relation.beside, :behind, :in_front, :past, :side(way)]), thing)
-  }
-}
-
-const markings: List<Marking> = [
-  :bare,
-  :bare,
-  :ladder,
-  :paint(:red, :ring),
-  :paint(:red, :cross),
-  :paint(:blue, :ring),
-]
-
-// The floor is open, and the stairs are too far away to stop her. What she's told may be wrong.
-fn draw_viewer(edit rng: Rng) -> Viewer {
-  here = pick(edit rng, all_spots().filter(spot => not is_pillar_site(spot)))
-  pillars = all_spots().filter(is_pillar_site)
-  rose = pick(edit rng, pillars.filter(spot => desk.distance(here, spot) <= 3.0))
-
-  var place = Cistern {}
-  for spot in pillars { place.features[spot] = :pillar(pick(edit rng, markings)) }
-  place.features[rose] = :pillar(:paint(:yellow, :ring))
-  place.features[Spot { x: if here.x < 11 { 22 } else { 0 }, y: if here.y < 7 { 14 } else { 0 } }] =
-    :stairs
-
-  north: Heading? = if rng.below(5) == 0 { none } else { pick(edit rng, Heading.all) }
-  Viewer { place, pose: Pose { spot: here, facing: pick(edit rng, Heading.all) }, north, rose }
-}
-
-// The line that tells her what the viewer knows, and gives her a habit.
-fn briefing(viewer: Viewer, habit: View?) -> Text {
-  var line = "call the yellow ring Rose"
-  for turns, point in ["north", "east", "south", "west"] {
-    if viewer.north is some(top) and rotated(top, turns) == viewer.pose.facing {
-      line.add("; you are facing {point}")
-    }
-  }
-
-  if habit is some(view) {
-    line.add(if view == :hers { "; yours" } else { "; mine" })
-  }
-
-  line
-}
-
-// Starts a call where the viewer stands, and briefs her.
-fn briefed_call(viewer: Viewer, habit: View?) -> (Game, Tracker) {
-  var call = Game.new(Layout { cistern: viewer.place, start: viewer.pose })
-  var tracker = Tracker.new(call)
-  _ = tracker.tell(edit call, briefing(viewer, habit))
-  (call, tracker)
-}
-
-fn senses_from(viewer: Viewer, view: View, direction: Direction) -> List<Sense> {
-  senses = Viewer { ..viewer, view }.senses(direction) catch NeedsNorth(_) {
-    [Sense { outcomes: [:ask_facing] }]
-  }
-
-  side = if view == :hers { "as I see it" } else { "as you see it on the plan" }
-  senses.map(sense => Sense { ..sense, basis: "{side} {sense.basis}" })
-}
-
-fn best_senses(viewer: Viewer, direction: Direction, stated: View?, habit: View?) -> List<Sense> {
-  if stated is some(view) {
-    return senses_from(Viewer { ..viewer, is_stated: true }, view, direction)
-  }
-
-  (hers, players) = (senses_from(viewer, :hers, direction), senses_from(viewer, :plan, direction))
-  match habit {
-    _ if hers.is_empty() and viewer.north is none => []
-    some(:hers) if not hers.is_empty() => hers
-    some(:plan) if not players.is_empty() => players
-    else => hers + players
-  }
-}
-
-// How she'd refuse to give this name, if she would.
-fn refusal(her: Listener, outcome: Outcome, name: Str) -> Text? {
-  :name(seen) = outcome else return none
-  match seen {
-    some(spot) if her.tile(spot) is not some(:pillar(:bare) | :wall) => if her.names.any(
-      (other, held) => held == name and other != spot
-    ) {
-      "We already have something called {name}."
-    } else {
-      none
-    }
-    else => "I can only name something in sight that I'd know again, like a mark or a ladder."
-  }
-}
 
 // Whether she has done this, or has said what stops her.
 fn has_done(tracker: Tracker, reply: Str, outcome: Outcome) -> Bool {
@@ -365,144 +204,32 @@ test "it makes no difference which of two landmarks is said first" (seed: u32) {
   }
 }
 
-test "however a landmark comes up, \"it\" is then that one, or nothing if she can't tell which" (
-  seed: u32,
-) {
-  set_time_limit(120s)
-  var rng = random.new(seed)
-  for _ in 0..30 {
-    (viewer, thing) = (draw_viewer(edit rng), draw_thing(edit rng))
-    opening: Text = pick(edit rng, ["do you see", "where is", "look at", "face", "name"])
-    line = "{opening} {phrase(thing)}{if opening == "name" { " as Rose" } else { "" }}"
-
-    // The next one is reckoned from "it", which has to stay as it is until she acts.
-    if thing is :described(:next, _, _) and opening is "face" | "name" { continue }
-
-    var (call, tracker) = briefed_call(viewer, :hers)
-    for said in ["{line}, as you see it", "call it Bertie"] {
-      Log.line("from {viewer.pose}: {said} {tracker.tell(edit call, said)}")
+// The far side of a pillar is worked out here by distance, which isn't how the game does it.
+test "sent behind any ladder in sight, she asks exactly when more than one spot is behind it" {
+  start = pose(each(10, 11), 6, each(Heading.all))
+  for ladder in all_spots() {
+    if ladder.x % 2 == 0 or ladder.y % 2 == 0 or start.spot.squared_distance(ladder) > 20 {
+      continue
     }
 
-    senses = best_senses(viewer, :call(thing), :hers, none)
-    nameable = senses.filter(sense => {
-      senses.size == 1
-        and sense.outcomes is [:name(some(spot))]
-        and tracker.her.tile(spot) is not some(:pillar(:bare) | :wall)
-    })
+    sides = all_spots().filter(spot => spot.squared_distance(ladder) == 1)
+    farthest = sides.map(spot => spot.squared_distance(start.spot)).max()
+    behind =
+      sides.filter(spot => farthest == spot.squared_distance(start.spot) or spot.y < ladder.y)
 
-    expect tracker.her.names.filter((_, name) => name == "Bertie").keys()
-      == nameable.flat_map(sense => sense.anchors)
-  }
-}
+    var asked = game_at(start, [(ladder.x, ladder.y, :pillar(:ladder))])
+    reply = tell(edit asked, "you are facing {start.facing.name}, go behind the ladder")
+    expect reply.contains("?") == (behind.size > 1)
+    expect asked.walker.pose.spot == if behind.size > 1 { start.spot } else { behind[0] }
+    if behind.size == 1 { continue }
 
-// Where a spot comes in her reports, which run from ahead to behind and from left to right.
-fn place_in_report(pose: Pose, spot: Spot) -> (Int, Int) {
-  (-pose.spot.paces_along(pose.facing, spot), pose.spot.paces_along(rotated(pose.facing, 1), spot))
-}
-
-test "asked where something is, she tells of each best fit in sight, and changes only \"it\"" (
-  seed: u32,
-) {
-  set_time_limit(120s)
-  var rng = random.new(seed)
-  for _ in 0..60 {
-    (viewer, thing) = (draw_viewer(edit rng), draw_thing(edit rng))
-    views: List<View?> = [none, none, :hers, :plan]
-    (stated, habit) = (pick(edit rng, views), pick(edit rng, views))
-    going = Direction.go(:beside, thing)
-    senses = best_senses(viewer, going, stated, habit)
-    lit = Set.of(senses.flat_map(sense => sense.anchors))
-      .keys()
-      .filter(spot => is_in_lamplight(viewer.pose.spot, spot))
-
-    var (call, tracker) = briefed_call(viewer, habit)
-    var (looked, sent) = (copy call, copy call)
-    line = sentence(going, stated)
-    reply = tracker.tell(edit call, line.replace("go to", "where is"))
-    Log.line("from {viewer.pose}: {line} {reply}")
-    expect (call.walker.pose, call.walker.gauge) == (viewer.pose, 0)
-
-    sent_reply = tell(edit sent, line)
-    if sent_reply.contains("I've no compass") {
-      expect sent_reply.ends_with(reply.trim_prefix("Imrie: ")) and lit.is_empty()
-      expect reply.starts_with("Imrie: I've no compass")
-    } else if lit.is_empty() {
-      expect reply == nothing_fits
-    } else {
-      expect reply.count(".") == lit.size and Set.of(tracker.announced) == Set.of(lit)
-      if thing is not :described(_, :wall, _) {
-        expect tracker.announced == lit.sorted_by(spot => place_in_report(viewer.pose, spot))
-      }
+    var reached = Set<Spot>()
+    for option in 1..=behind.size {
+      var answered = copy asked
+      _ = tell(edit answered, "{option}")
+      reached.add(answered.walker.pose.spot)
     }
 
-    // What follows shows both "it" and her habit.
-    _ = tell(edit looked, line.replace("go to", "do you see"))
-    expect tell(edit call, "go behind it. turn left")
-      == tell(edit looked, "go behind it. turn left")
-  }
-}
-
-test "told her facing while she's asking, she goes on as if she'd known it all along" (seed: u32) {
-  set_time_limit(120s)
-  var rng = random.new(seed)
-  for _ in 0..40 {
-    viewer = draw_viewer(edit rng)
-    views: List<View?> = [none, none, none, :hers, :plan]
-    var direction = draw_direction(edit rng)
-
-    // That's two directions, and she only asks about the second.
-    if direction is :turn_by(way, :at, :described(:unranked, :wall, none)) {
-      direction = :turn(way)
-    }
-
-    line = "{sentence(direction, pick(edit rng, views))}, then turn round"
-    facing = "you are facing {pick(edit rng, Heading.all).name}"
-
-    var late = briefed_call(viewer, pick(edit rng, views)).0
-    var early = copy late
-    _ = tell(edit late, line)
-    if late.undecided.is_empty() { continue }
-
-    // The first three change "it", though not the "it" of the direction.
-    no_option = "{late.undecided.size + 1}"
-    aside: Text = pick(edit rng, [
-      "do you see the nearest ladder",
-      "where is Bob",
-      "where is the ring",
-      "help",
-      no_option,
-    ])
-    Log.line("from {viewer.pose}: {line}; {aside}; {facing}")
-    _ = tell(edit late, aside)
-
-    // She only remarks on a change of sides the first time that she hears the direction.
-    remark = " You've changed sides on me. I won't take it for granted next time."
-    expect tell(edit late, facing) == tell(edit early, "{facing}. {line}").replace(remark, "")
-    expect tell(edit late, "1") == tell(edit early, "1")
-    expect (late.walker.pose, late.walker.gauge) == (early.walker.pose, early.walker.gauge)
-  }
-}
-
-test "she asks what to name only if some option could take the name" (seed: u32) {
-  set_time_limit(120s)
-  var rng = random.new(seed)
-  for _ in 0..60 {
-    (viewer, thing) = (draw_viewer(edit rng), draw_thing(edit rng))
-    views: List<View?> = [none, :hers, :plan]
-    (name, habit): (Text, View?) = (pick(edit rng, ["Rose", "Bertie"]), pick(edit rng, views))
-    options =
-      Set.of(best_senses(viewer, :call(thing), none, habit).flat_map(sense => sense.outcomes))
-    if options.size < 2 { continue }
-
-    var (call, tracker) = briefed_call(viewer, habit)
-    refusals = options.keys().filter_map(option => refusal(tracker.her, option, name))
-    reply = tracker.tell(edit call, "name {phrase(thing)} as {name}")
-    Log.line("from {viewer.pose}: {phrase(thing)} as {name} {reply}")
-    expect call.walker.gauge == 0
-    if refusals.size == options.size {
-      expect refusals.any(words => reply == "Imrie: {words}")
-    } else {
-      expect Set.of(tracker.offers.map(offer => offer.outcome)) == options
-    }
+    expect reached == Set.of(behind)
   }
 }

@@ -1,9 +1,10 @@
-// An answer that isn't the first thing on its line.
+// Her facing, a look, the plan or help while she's asking, and an answer that follows one of them.
 import random { Rng }
-import ../geometry { Heading }
+import ../geometry { Heading, View }
 import ../lines { Line }
 import ../orders
 import ./helpers/drawing { pick }
+import ./helpers/drawn_directions { briefed_call, draw_direction, draw_viewer, sentence }
 import ./helpers/fixtures { cistern_7, cistern_7_after, game_at, ladder, pose, red_ring, tell }
 
 test "an answer that follows her facing settles her question, and she keeps the waiting line" {
@@ -150,4 +151,83 @@ test "a new direction after her facing or a question is no answer, and drops her
   direction = each("go to the red cross", "step to the red cross")
   var (asked, fresh) = (cistern_7_after("go to the cross, then wait"), cistern_7())
   expect tell(edit asked, "{aside} {direction}") == tell(edit fresh, "{aside} {direction}")
+}
+
+test "told her facing, she asks again with the options as they now are, and keeps the line" {
+  var call = cistern_7_after("turn left, then go 2")
+  expect tell(edit call, "you are facing west")
+    == "Imrie: If you say so. I'll call this way west, and keep track as I turn. Your left or mine? 1. as I see it: to my left 2. as you see it on the plan: ahead"
+  expect tell(edit call, "2").contains("I'm facing that way already. I went 2 paces straight on.")
+  expect (call.walker.pose, call.walker.gauge) == (pose(0, 6, :west), 8)
+}
+
+test "if her facing settles her question, she carries out the whole line, at no extra cost" {
+  var call = cistern_7_after("turn to your right, turn left, then go 2")
+  expect tell(edit call, "you are facing north")
+    .contains("and keep track as I turn. I've turned to my left. I went 2 paces straight on.")
+  expect (call.walker.pose, call.walker.gauge) == (pose(0, 6, :west), 6)
+}
+
+test "she takes a waiting direction afresh with the habit that half an answer has taught her" {
+  var call = game_at(pose(10, 5, :south))
+  for line in ["go to the second pillar on the left", "yours"] { _ = tell(edit call, line) }
+  reply = tell(edit call, "you are facing south")
+  expect reply.count("the spot") == 2 and not reply.contains("on the plan")
+  expect (call.walker.pose, call.walker.gauge) == (pose(10, 5, :south), 2)
+}
+
+test "a line that gives her facing drops her question only if it has a new direction too" {
+  (more, end) = each(("look", pose(2, 4, :west)), ("turn round", pose(4, 4, :south)))
+  var call = game_at(pose(4, 4, :north))
+  _ = tell(edit call, "turn left, then go 2")
+  _ = tell(edit call, "you are facing north, {more}")
+  expect call.undecided.is_empty() and call.walker.pose == end
+}
+
+test "once her question is closed, her facing doesn't bring the direction back" {
+  var call = game_at(pose(4, 4, :south))
+  for line in ["go left 1", each("yours", "mine", "wait")] { _ = tell(edit call, line) }
+  expect tell(edit call, "you are facing north")
+    == "Imrie: If you say so. I'll call this way north, and keep track as I turn."
+}
+
+test "told her facing while she's asking, she goes on as if she'd known it all along" (seed: u32) {
+  set_time_limit(120s)
+  var rng = random.new(seed)
+  for _ in 0..40 {
+    viewer = draw_viewer(edit rng)
+    views: List<View?> = [none, none, none, :hers, :plan]
+    var direction = draw_direction(edit rng)
+
+    // That's two directions, and she only asks about the second.
+    if direction is :turn_by(way, :at, :described(:unranked, :wall, none)) {
+      direction = :turn(way)
+    }
+
+    line = "{sentence(direction, pick(edit rng, views))}, then turn round"
+    facing = "you are facing {pick(edit rng, Heading.all).name}"
+
+    var late = briefed_call(viewer, pick(edit rng, views)).0
+    var early = copy late
+    _ = tell(edit late, line)
+    if late.undecided.is_empty() { continue }
+
+    // The first three change "it", though not the "it" of the direction.
+    no_option = "{late.undecided.size + 1}"
+    aside: Text = pick(edit rng, [
+      "do you see the nearest ladder",
+      "where is Bob",
+      "where is the ring",
+      "help",
+      no_option,
+    ])
+    Log.line("from {viewer.pose}: {line}; {aside}; {facing}")
+    _ = tell(edit late, aside)
+
+    // She only remarks on a change of sides the first time that she hears the direction.
+    remark = " You've changed sides on me. I won't take it for granted next time."
+    expect tell(edit late, facing) == tell(edit early, "{facing}. {line}").replace(remark, "")
+    expect tell(edit late, "1") == tell(edit early, "1")
+    expect (late.walker.pose, late.walker.gauge) == (early.walker.pose, early.walker.gauge)
+  }
 }

@@ -1,8 +1,13 @@
 // Giving a landmark a name, and going by it.
+import random
 import ../game { Game }
-import ../geometry { Spot }
+import ../geometry { Spot, View }
+import ./helpers/drawing { pick }
+import ./helpers/drawn_directions { briefed_call, draw_thing, draw_viewer, phrase }
 import ./helpers/fixtures { cistern_7, cistern_7_after, game_at, ladder, pose, red_ring, tell }
 import ./helpers/refusals { bad_name, cannot_name, nothing_fits }
+import ./models/directions { best_senses, refusal }
+import ./models/tracker
 
 fn between_twins() -> Game {
   game_at(pose(6, 10, :north), [(5, 9, red_ring), (9, 11, red_ring)])
@@ -37,36 +42,19 @@ test "a landmark can be renamed, but a name can't be shared" {
 }
 
 test "she refuses names that would be no use" {
-  (line, refusal) = each(
+  (line, reason) = each(
     ("call the pillar ahead on your right Bob", "know again"),
     ("call the fifth pillar on your right Bob", "know again"),
     ("call the nearest ring left", "a word that we don't already use"),
     ("call the nearest ring Big Red", "a word that we don't already use"),
   )
   var call = between_twins()
-  expect tell(edit call, line).contains(refusal)
+  expect tell(edit call, line).contains(reason)
 }
 
 test "she doesn't ask which of two pillars in the dark to name, since she can name neither" {
   var call = between_twins()
   expect tell(edit call, "call the fourth pillar ahead Bob") == cannot_name
-}
-
-fn by_a_ring_and_a_ladder() -> Game {
-  var call = game_at(pose(6, 10, :north), [(5, 9, red_ring), (7, 7, ladder)])
-  _ = tell(edit call, "call the red ring Rose")
-  call
-}
-
-test "\"it\" is the landmark that she was just asked about" {
-  var call = by_a_ring_and_a_ladder()
-  expect tell(edit call, "Do you see the ladder? Call it Jacob.").contains("Jacob it is: a ladder")
-}
-
-test "\"it\" isn't an earlier landmark just because she couldn't find the last" {
-  var call = by_a_ring_and_a_ladder()
-  _ = tell(edit call, each("go to the blue cross", "go to Jacob", "do you see any rubble?"))
-  expect tell(edit call, "call it Bob") == nothing_fits
 }
 
 test "she doesn't ask which is meant when she'd refuse to name either" {
@@ -79,14 +67,14 @@ test "she doesn't ask which is meant when she'd refuse to name either" {
 }
 
 test "if she'd refuse the options for different reasons, she gives the first one's" {
-  (x, first, refusal) = each(
+  (x, first, reason) = each(
     (5, "1. a ladder", "We already have something called Rose."),
     (7, "1. a bare pillar", "I can only name something"),
   )
   var call = game_at(pose(6, 9, :north), [(x, 9, ladder), (5, 7, red_ring)])
   expect tell(edit call, "call the red ring Rose, call the pillar Bob").contains(first)
   reply = tell(edit call, "call the pillar Rose, then go 2")
-  expect reply.starts_with("Imrie: {refusal}") and reply.ends_with("the rest of what you said.")
+  expect reply.starts_with("Imrie: {reason}") and reply.ends_with("the rest of what you said.")
   expect (call.walker.pose, call.walker.gauge) == (pose(6, 9, :north), 0)
 }
 
@@ -95,29 +83,6 @@ test "she doesn't ask again if half an answer leaves only what she can't name" {
   expect tell(edit call, "call the pillar Bob").contains("4. a bare pillar")
   expect tell(edit call, "the bare one").starts_with("Imrie: I can only name")
   expect call.undecided.is_empty() and call.walker.gauge == 2
-}
-
-test "\"it\" isn't the last thing named after a \"between\" that she couldn't follow" {
-  var call = cistern_7_after("turn round, go 3, call the yellow ring Sunny")
-  for line in ["go between the ladder and the blue cross", "call it Bob"] {
-    expect tell(edit call, line) == nothing_fits
-  }
-
-  expect tell(edit call, "look").contains("- Sunny (a yellow ring)")
-}
-
-test "\"it\" is nothing after two landmarks, whether she goes, asks or refuses" {
-  (pair, response) = each(
-    ("Rose and the ladder", "I went"),
-    ("the ladder and the pillar", "Which do you mean?"),
-    ("the ladder and the blue cross", "I can't see"),
-    ("the two ladders", "I can't see"),
-    ("Rose and Jacob", "We haven't called"),
-    ("the ladder and the north wall", "Which way am I facing?"),
-  )
-  var call = by_a_ring_and_a_ladder()
-  expect tell(edit call, "go between {pair}").contains(response)
-  expect tell(edit call, "call it Bob") == nothing_fits
 }
 
 test "she doesn't take half of a name, or give \"this spot\" to the last landmark" {
@@ -196,4 +161,28 @@ test "\"it\" is nothing after \"this spot\", though Spot is a good name" {
   expect tell(edit call, "call it Spot").starts_with("Imrie: Spot it is: a blue ring")
   _ = tell(edit call, "call this place Home")
   expect tell(edit call, "call it Home") == nothing_fits
+}
+
+test "she asks what to name only if some option could take the name" (seed: u32) {
+  set_time_limit(120s)
+  var rng = random.new(seed)
+  for _ in 0..60 {
+    (viewer, thing) = (draw_viewer(edit rng), draw_thing(edit rng))
+    views: List<View?> = [none, :hers, :plan]
+    (name, habit): (Text, View?) = (pick(edit rng, ["Rose", "Bertie"]), pick(edit rng, views))
+    options =
+      Set.of(best_senses(viewer, :call(thing), none, habit).flat_map(sense => sense.outcomes))
+    if options.size < 2 { continue }
+
+    var (call, tracker) = briefed_call(viewer, habit)
+    refusals = options.keys().filter_map(option => refusal(tracker.her, option, name))
+    reply = tracker.tell(edit call, "name {phrase(thing)} as {name}")
+    Log.line("from {viewer.pose}: {phrase(thing)} as {name} {reply}")
+    expect call.walker.gauge == 0
+    if refusals.size == options.size {
+      expect refusals.any(words => reply == "Imrie: {words}")
+    } else {
+      expect Set.of(tracker.offers.map(offer => offer.outcome)) == options
+    }
+  }
 }

@@ -1,10 +1,10 @@
 // Whole games in generated cisterns, played only by typing.
-import ../cistern { all_spots }
 import ../game { Game }
 import ../geometry { Heading, Spot }
 import ../layout
 import ../route
-import ./helpers/fixtures { game_at, pose, tell }
+import ./helpers/fixtures { tell }
+import ./helpers/parsing { direction }
 
 // Sends her to a spot by way of a pillar beside it. There's none beside a crossing.
 fn direction_to(call: Game, spot: Spot) -> Text? {
@@ -102,35 +102,5 @@ test "whatever she's told, she goes a pace at a time over open floor" (
   for i in 1..track.size {
     expect (track[i].x - track[i - 1].x).abs() + (track[i].y - track[i - 1].y).abs() == 1
     expect call.cistern.tile(track[i], 0) is :floor(_) | :stairs
-  }
-}
-
-// The far side of a pillar is worked out here by distance, which isn't how the game does it.
-test "sent behind any ladder in sight, she asks exactly when more than one spot is behind it" {
-  start = pose(each(10, 11), 6, each(Heading.all))
-  for ladder in all_spots() {
-    if ladder.x % 2 == 0 or ladder.y % 2 == 0 or start.spot.squared_distance(ladder) > 20 {
-      continue
-    }
-
-    sides = all_spots().filter(spot => spot.squared_distance(ladder) == 1)
-    farthest = sides.map(spot => spot.squared_distance(start.spot)).max()
-    behind =
-      sides.filter(spot => farthest == spot.squared_distance(start.spot) or spot.y < ladder.y)
-
-    var asked = game_at(start, [(ladder.x, ladder.y, :pillar(:ladder))])
-    reply = tell(edit asked, "you are facing {start.facing.name}, go behind the ladder")
-    expect reply.contains("?") == (behind.size > 1)
-    expect asked.walker.pose.spot == if behind.size > 1 { start.spot } else { behind[0] }
-    if behind.size == 1 { continue }
-
-    var reached = Set<Spot>()
-    for option in 1..=behind.size {
-      var answered = copy asked
-      _ = tell(edit answered, "{option}")
-      reached.add(answered.walker.pose.spot)
-    }
-
-    expect reached == Set.of(behind)
   }
 }

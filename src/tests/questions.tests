@@ -1,8 +1,7 @@
 // When she asks which is meant, how she's answered, and the habits that she learns from it.
 import ../cistern { Tile }
 import ../geometry { Heading, Spot }
-import ./helpers/fixtures { cistern_7_after, game_at, ladder, pose, red_ring, tell }
-import ./helpers/refusals { nothing_fits }
+import ./helpers/fixtures { game_at, ladder, pose, red_ring, tell }
 
 test "facing south, she asks whose left is meant, and goes by the answer" {
   (answer, x) =
@@ -118,12 +117,6 @@ test "an answer doesn't make her forget a habit that it says nothing of" {
     .contains("I take it that's as I see it, counting along the aisle.")
 }
 
-test "after going by two pillars at once, she doesn't guess which is \"it\"" {
-  var call = game_at(pose(6, 6, :north))
-  _ = tell(edit call, "go to the second pillar ahead")
-  expect tell(edit call, "face it") == nothing_fits
-}
-
 test "if two of three are equally near, \"the nearer one\" leaves both" {
   var call = game_at(pose(6, 6, :north), [(3, 6, :rubble), (9, 6, :rubble), (8, 9, :rubble)])
   expect tell(edit call, "go to the rubble").count("the spot") == 3
@@ -206,52 +199,6 @@ test "whatever follows an answer that leaves her asking, the call goes on as if 
   reply = tell(edit wordy, "{answer}, then {rest}")
   expect tell(edit wordy, "1") == tell(edit plain, "1")
   expect reply.contains("I'll leave the rest of that line.")
-}
-
-test "told her facing, she asks again with the options as they now are, and keeps the line" {
-  var call = cistern_7_after("turn left, then go 2")
-  expect tell(edit call, "you are facing west")
-    == "Imrie: If you say so. I'll call this way west, and keep track as I turn. Your left or mine? 1. as I see it: to my left 2. as you see it on the plan: ahead"
-  expect tell(edit call, "2").contains("I'm facing that way already. I went 2 paces straight on.")
-  expect (call.walker.pose, call.walker.gauge) == (pose(0, 6, :west), 8)
-}
-
-test "if her facing settles her question, she carries out the whole line, at no extra cost" {
-  var call = cistern_7_after("turn to your right, turn left, then go 2")
-  expect tell(edit call, "you are facing north")
-    .contains("and keep track as I turn. I've turned to my left. I went 2 paces straight on.")
-  expect (call.walker.pose, call.walker.gauge) == (pose(0, 6, :west), 6)
-}
-
-test "\"it\" in a waiting direction means what it did, though they've spoken of another since" {
-  var call = game_at(pose(6, 6, :north), [(5, 5, ladder), (7, 9, :rubble)])
-  _ = tell(edit call, "do you see the ladder? go left of it")
-  _ = tell(edit call, "do you see the rubble?")
-  _ = tell(edit call, "you are facing north")
-  expect call.walker.pose.spot == Spot { x: 4, y: 5 }
-}
-
-test "she takes a waiting direction afresh with the habit that half an answer has taught her" {
-  var call = game_at(pose(10, 5, :south))
-  for line in ["go to the second pillar on the left", "yours"] { _ = tell(edit call, line) }
-  reply = tell(edit call, "you are facing south")
-  expect reply.count("the spot") == 2 and not reply.contains("on the plan")
-  expect (call.walker.pose, call.walker.gauge) == (pose(10, 5, :south), 2)
-}
-
-test "a line that gives her facing drops her question only if it has a new direction too" {
-  (more, end) = each(("look", pose(2, 4, :west)), ("turn round", pose(4, 4, :south)))
-  var call = game_at(pose(4, 4, :north))
-  _ = tell(edit call, "turn left, then go 2")
-  _ = tell(edit call, "you are facing north, {more}")
-  expect call.undecided.is_empty() and call.walker.pose == end
-}
-
-test "once her question is closed, her facing doesn't bring the direction back" {
-  var call = game_at(pose(4, 4, :south))
-  for line in ["go left 1", each("yours", "mine", "wait")] { _ = tell(edit call, line) }
-  expect tell(edit call, "you are facing north")
-    == "Imrie: If you say so. I'll call this way north, and keep track as I turn."
 }
 
 test "she asks about places to go even if all of them are blocked" {

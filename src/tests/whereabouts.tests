@@ -1,7 +1,13 @@
 // Asking her where something is.
-import ../geometry { Heading }
+import random
+import ../geometry { Heading, Pose, Spot, View }
+import ./helpers/drawing { pick }
+import ./helpers/drawn_directions { briefed_call, draw_thing, draw_viewer, sentence }
 import ./helpers/fixtures { cistern_7, cistern_7_after, game_at, ladder, pose, tell }
 import ./helpers/refusals { no_compass, nothing_fits }
+import ./models/desk { is_in_lamplight, rotated }
+import ./models/directions { Direction, best_senses }
+import ./models/tracker
 
 const red_cross = "There's a red cross, 1 pace ahead and 3 to my left."
 const blue_cross = "There's a blue cross, 1 pace ahead and 1 to my left."
@@ -127,4 +133,51 @@ test "the other looks, and what isn't a landmark, still get her report" {
   var call = cistern_7()
   report = tell(edit call, "look")
   expect tell(edit call, line) == report
+}
+
+// Where a spot comes in her reports, which run from ahead to behind and from left to right.
+fn place_in_report(pose: Pose, spot: Spot) -> (Int, Int) {
+  (-pose.spot.paces_along(pose.facing, spot), pose.spot.paces_along(rotated(pose.facing, 1), spot))
+}
+
+test "asked where something is, she tells of each best fit in sight, and changes only \"it\"" (
+  seed: u32,
+) {
+  set_time_limit(120s)
+  var rng = random.new(seed)
+  for _ in 0..60 {
+    (viewer, thing) = (draw_viewer(edit rng), draw_thing(edit rng))
+    views: List<View?> = [none, none, :hers, :plan]
+    (stated, habit) = (pick(edit rng, views), pick(edit rng, views))
+    going = Direction.go(:beside, thing)
+    senses = best_senses(viewer, going, stated, habit)
+    lit = Set.of(senses.flat_map(sense => sense.anchors))
+      .keys()
+      .filter(spot => is_in_lamplight(viewer.pose.spot, spot))
+
+    var (call, tracker) = briefed_call(viewer, habit)
+    var (looked, sent) = (copy call, copy call)
+    line = sentence(going, stated)
+    reply = tracker.tell(edit call, line.replace("go to", "where is"))
+    Log.line("from {viewer.pose}: {line} {reply}")
+    expect (call.walker.pose, call.walker.gauge) == (viewer.pose, 0)
+
+    sent_reply = tell(edit sent, line)
+    if sent_reply.contains("I've no compass") {
+      expect sent_reply.ends_with(reply.trim_prefix("Imrie: ")) and lit.is_empty()
+      expect reply.starts_with("Imrie: I've no compass")
+    } else if lit.is_empty() {
+      expect reply == nothing_fits
+    } else {
+      expect reply.count(".") == lit.size and Set.of(tracker.announced) == Set.of(lit)
+      if thing is not :described(_, :wall, _) {
+        expect tracker.announced == lit.sorted_by(spot => place_in_report(viewer.pose, spot))
+      }
+    }
+
+    // What follows shows both "it" and her habit.
+    _ = tell(edit looked, line.replace("go to", "do you see"))
+    expect tell(edit call, "go behind it. turn left")
+      == tell(edit looked, "go behind it. turn left")
+  }
 }

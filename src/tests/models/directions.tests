@@ -3,7 +3,7 @@
 import ../../cistern { Cistern, Tile }
 import ./desk { distance, rotated, stepped }
 import ../../geometry { Heading, Pose, Spot, View }
-import ./listener { Outcome }
+import ./listener { Listener, Outcome }
 
 pub table Way | word: Str  | phrase: Str    | turns: Int {
   ahead       | "ahead"    | "ahead"        | 0
@@ -308,4 +308,48 @@ pub fn Viewer.senses(self, direction: Direction) -> List<Sense> {
   }
 
   found
+}
+
+fn senses_from(viewer: Viewer, view: View, direction: Direction) -> List<Sense> {
+  senses = Viewer { ..viewer, view }.senses(direction) catch NeedsNorth(_) {
+    [Sense { outcomes: [:ask_facing] }]
+  }
+
+  side = if view == :hers { "as I see it" } else { "as you see it on the plan" }
+  senses.map(sense => Sense { ..sense, basis: "{side} {sense.basis}" })
+}
+
+// The senses that fit best, given the side that the player spelled out and her habit.
+pub fn best_senses(
+  viewer: Viewer,
+  direction: Direction,
+  stated: View?,
+  habit: View?,
+) -> List<Sense> {
+  if stated is some(view) {
+    return senses_from(Viewer { ..viewer, is_stated: true }, view, direction)
+  }
+
+  (hers, players) = (senses_from(viewer, :hers, direction), senses_from(viewer, :plan, direction))
+  match habit {
+    _ if hers.is_empty() and viewer.north is none => []
+    some(:hers) if not hers.is_empty() => hers
+    some(:plan) if not players.is_empty() => players
+    else => hers + players
+  }
+}
+
+// How she'd refuse to give this name, if she would.
+pub fn refusal(her: Listener, outcome: Outcome, name: Str) -> Text? {
+  :name(seen) = outcome else return none
+  match seen {
+    some(spot) if her.tile(spot) is not some(:pillar(:bare) | :wall) => if her.names.any(
+      (other, held) => held == name and other != spot
+    ) {
+      "We already have something called {name}."
+    } else {
+      none
+    }
+    else => "I can only name something in sight that I'd know again, like a mark or a ladder."
+  }
 }
