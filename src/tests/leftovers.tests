@@ -1,7 +1,9 @@
 // What follows a question or a look, and isn't an order.
 import random { Rng }
+import ../orders { parse }
 import ./helpers/drawing { pick }
 import ./helpers/fixtures { cistern_7, cistern_7_after, pose, tell }
+import ./helpers/parsing { order }
 import ./helpers/refusals { nothing_fits }
 
 test "the words that trail a question don't set her walking or hang up" {
@@ -145,4 +147,21 @@ test "after \"at\", a word is a verb only if it would be anywhere else, or it ma
   }
 
   expect tell(edit call, "where is the ring? At the wall turn round").contains("I've turned round.")
+}
+
+test "a direction after a \"where is\" is one only if it has a verb or follows \"then\"" {
+  (thing, link) = (each("the ladder", "Rose", "north"), each(",", " and", ", and", "?"))
+  next = each("left 2", "left, 2", "to the ring", "behind it", "back")
+  question = order("where is {thing}")
+  expect parse("where is {thing}{link} {next}") == [question]
+  expect parse("where is {thing}{link} then {next}") == [question, order(next)]
+  for with_a_verb in ["go 3", "go to the ring", "go {next}"] {
+    expect parse("where is {thing}{link} {with_a_verb}") == [question, order(with_a_verb)]
+  }
+}
+
+test "one that could be read as a landmark is left over too, and doesn't make a list" {
+  next = each("2 pillars ahead", "left to the wall", "left to the ring")
+  expect parse("where is Rose, {next}") == [order("where is Rose")]
+  expect parse("where is Rose, then {next}") == [order("where is Rose"), order(next)]
 }

@@ -5,6 +5,7 @@ import ../geometry { Spot, View }
 import ./helpers/drawing { pick }
 import ./helpers/drawn_directions { briefed_call, draw_thing, draw_viewer, phrase }
 import ./helpers/fixtures { cistern_7, cistern_7_after, game_at, ladder, pose, red_ring, tell }
+import ./helpers/parsing { direction }
 import ./helpers/refusals { bad_name, cannot_name, nothing_fits }
 import ./models/directions { best_senses, refusal }
 import ./models/tracker
@@ -186,3 +187,5 @@ test "she asks what to name only if some option could take the name" (seed: u32)
     }
   }
 }
+
+expect direction("name the ladder as {each("Level", "Seeing")}") is :call(_, _)

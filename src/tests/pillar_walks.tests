@@ -148,3 +148,9 @@ test "in a description, \"N pillars\" counts pillars and not paces" {
     == "Imrie: There's a red ring, 1 pace ahead and 1 to my right."
   expect pose_and_gauge(call) == (pose(10, 6, :east), 20)
 }
+
+test "a pillar in front of her stops a walk past 2 pillars" {
+  var call = game_at(pose(5, 8, :north))
+  expect tell(edit call, "go past 2 pillars")
+    == "Imrie: I can't go on: there's a bare pillar ahead."
+}

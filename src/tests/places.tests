@@ -2,6 +2,7 @@
 import ../game { Game }
 import ../geometry { Heading, Spot }
 import ./helpers/fixtures { cistern_7_after, game_at, ladder, pose, red_ring, tell }
+import ./helpers/parsing { order }
 import ./helpers/refusals { nothing_fits }
 
 test "she goes behind the second pillar on her left, whichever way she faces" {
@@ -164,4 +165,18 @@ test "a \"between\" with one pillar in the dark costs 2 cm a pace after a questi
   ).contains("and by one that's beyond my lamp) 2. ")
   _ = tell(edit call, "1")
   expect (call.walker.pose, call.walker.gauge) == (pose(10, 5, :north), 12 + 2 + 5 * 2)
+}
+
+test "other ways to say the same thing" {
+  (loose, plain) = each(
+    ("go to the pillar with the blue cross on it", "go to the blue cross"),
+    ("go to the other side of the ladder", "go behind the ladder"),
+    ("go to the left one", "go to the pillar to the left of you"),
+    ("walk forward until you reach the wall", "go ahead to the wall"),
+    ("go to the end of the aisle", "go as far as you can"),
+    ("go back to where you started", "retrace all your steps exactly"),
+    ("Can you see a ladder?", "look for a ladder"),
+    ("What can you see?", "look"),
+  )
+  expect order(loose) == order(plain)
 }

@@ -1,7 +1,9 @@
 // When she asks which is meant, how she's answered, and the habits that she learns from it.
 import ../cistern { Tile }
 import ../geometry { Heading, Spot }
+import ../orders { parse }
 import ./helpers/fixtures { game_at, ladder, pose, red_ring, tell }
+import ./helpers/parsing { order }
 
 test "facing south, she asks whose left is meant, and goes by the answer" {
   (answer, x) =
@@ -205,4 +207,27 @@ test "she asks about places to go even if all of them are blocked" {
   var call = game_at(pose(6, 6, :north), [(5, 5, ladder), (4, 5, :rubble), (5, 4, :rubble)])
   expect tell(edit call, "go behind the ladder as you see it")
     .starts_with("Imrie: Which do you mean?")
+}
+
+test "the player's \"your\" is her view, and \"my\" is the plan's" {
+  expect order("turn to your left") == :direct(:turn(:owned(:hers, :left)), :hers)
+  expect order("turn left, as I see it") == :direct(:turn(:bare(:left)), :plan)
+}
+
+expect parse("the second one, then look", is_asked: true) is [:answer(:option(2)), :look(_)]
+
+test "\"one\" is still a pronoun when it counts nothing" {
+  line = each("the left one", "left one", "the one on the left", "the one pillar on the left")
+  expect parse(line, is_asked: true) is [:answer(:bearing(:bare(:left)))]
+}
+
+test "a direction with no verb is still a direction while she's asking" {
+  line = each(
+    "behind the ladder",
+    "left of the ladder",
+    "left to the wall",
+    "next pillar",
+    "left 1, as you see it",
+  )
+  expect parse(line, is_asked: true) == parse(line)
 }

@@ -1,7 +1,10 @@
 // Turning before, at or after a landmark.
 import ../cistern { Level, Tile }
 import ../geometry { Heading }
+import ../orders { Order, parse }
+import ../words { Bearing, Timing }
 import ./helpers/fixtures { cistern_7_after, game_at, ladder, pose, red_ring, tell }
+import ./helpers/parsing { direction, order }
 import ./helpers/refusals { cannot_steer, nothing_fits }
 
 test "she turns after the landmark that stopped her, and the walk there is one of its own" {
@@ -189,4 +192,56 @@ test "\"go ahead to the wall\" is still stopped by a wall that's right in front 
   var call = game_at(pose(4, 0, :north))
   expect tell(edit call, "go ahead to the wall, then turn round")
     == "Imrie: I can't go on: there's the wall ahead. I'll leave the rest of what you said."
+}
+
+test "she can turn before, at or after any landmark that she can go to" {
+  (way, bearing) = each(
+    ("turn left", Bearing.bare(:left)),
+    ("turn to your right", Bearing.owned(:hers, :right)),
+    ("turn north", Bearing.compass(:north)),
+    ("turn round", Bearing.bare(:behind)),
+  )
+  thing = each(
+    "it",
+    "Old Rose",
+    "the next pillar",
+    "the second pillar on the left",
+    "the ladder, 3 paces ahead and 1 to your left",
+  )
+  :go(:near(:beside, landmark)) = direction("go to {thing}") else panic("not a landmark")
+  timing = each(Timing.all)
+  expect direction("{way} {timing.name} {thing}") == :turn_by(bearing, timing, landmark)
+}
+
+expect order("{each("go left", "take a left", "left")} at Rose") == order("turn left at Rose")
+
+test "a turn by a landmark needs just a way and a landmark" {
+  line = each(
+    "turn left at",
+    "turn at the ladder",
+    "go at the ladder",
+    "at the ladder",
+    "go left 2 at the ladder",
+    "face the ring after the ladder",
+    "turn left before after the ladder",
+    "turn left at the ladder until you see a ring",
+  )
+  expect parse(line) fails :muddled([])
+}
+
+test "the landmark that she's to turn at may come first" {
+  thing = each("it", "Old Rose", "the wall", "the ladder, 3 paces ahead and 1 to your left")
+  (turn, is_asked) = (each("turn right", "go north"), each(false, true))
+  (before, after) = each(("", ""), ("go 2, ", ", then look"), ("turn round and ", ", go 2"))
+  expect parse("{before}at {thing}{each(",", "")} {turn}{after}", is_asked)
+    == parse("{before}{turn} at {thing}{after}", is_asked)
+}
+
+expect parse("at the ladder, turn left, 3 paces") == parse("turn left at the ladder, then 3 paces")
+expect parse("go 2, after that, turn left") fails :muddled([])
+
+test "a turn at the wall is two directions, and a \"my\" belongs to the turn" {
+  (way, after) = (each("left", "to my left", "south", "round"), each("", ", 3 paces", ", left 2"))
+  expect parse("{each("turn", "go")} {way} at the wall{after}")
+    == [Order.get_to_the_wall] + parse("turn {way}{after}")
 }

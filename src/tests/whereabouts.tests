@@ -1,9 +1,11 @@
 // Asking her where something is.
 import random
 import ../geometry { Heading, Pose, Spot, View }
+import ../orders { Order, parse }
 import ./helpers/drawing { pick }
 import ./helpers/drawn_directions { briefed_call, draw_thing, draw_viewer, sentence }
 import ./helpers/fixtures { cistern_7, cistern_7_after, game_at, ladder, pose, tell }
+import ./helpers/parsing { order }
 import ./helpers/refusals { no_compass, nothing_fits }
 import ./models/desk { is_in_lamplight, rotated }
 import ./models/directions { Direction, best_senses }
@@ -180,4 +182,31 @@ test "asked where something is, she tells of each best fit in sight, and changes
     expect tell(edit call, "go behind it. turn left")
       == tell(edit looked, "go behind it. turn left")
   }
+}
+
+test "\"where is\" takes any landmark that she can go to, commas and all" {
+  thing = each(
+    "it",
+    "Old Rose",
+    "the next pillar",
+    "the second pillar on the left, as I see it",
+    "the ladder, to your left",
+    "the ladder, 3 paces ahead and 1 to your left",
+  )
+  :direct(:go(:near(:beside, landmark)), stated) =
+    order("go to {thing}") else panic("not a landmark")
+  expect parse("where is {thing}, then wait", is_asked: each(false, true))
+    == [Order.look(:whereabouts(landmark, stated)), :wait]
+}
+
+test "a list of landmarks is one question, and sends her to none of them" {
+  list = each(
+    "the ladder and the ring",
+    "the ladder and the red one",
+    "the ladder and the left wall",
+    "the ladder and the next pillar",
+    "the ladder, Rose, and the second pillar on your left",
+    "the ladder, 3 paces ahead, and the ring, 1 pace behind you",
+  )
+  expect parse("where are {list}, go 2") == [Order.look(:unclear), order("go 2")]
 }

@@ -1,13 +1,26 @@
-// Which way she gets out when an aisle closes round her.
+// Aisles that close, and which way she scrambles out when one closes round her.
 import random { Rng }
 import ../cistern { Cistern, all_spots, is_crossing, is_pillar_site }
 import ../game { Game }
 import ../geometry { Heading, Pose }
 import ../layout { Layout }
 import ./helpers/drawing { pick }
-import ./helpers/fixtures { tell }
+import ./helpers/fixtures { game_at, ladder, pose, tell }
 import ./models/desk { rotated, stepped }
 import ./models/tracker { Tracker }
+
+test "an aisle that has flooded is shown on the plan, and she goes round it" {
+  var call = game_at(pose(4, 4, :north), [(4, 3, :floor(:sunken)), (5, 1, ladder)])
+  expect tell(edit call, "{"wait, ".repeat(5)} plan").contains("]~~[")
+  _ = tell(edit call, "go to the ladder")
+  expect call.walker.pose == pose(6, 1, :north)
+}
+
+test "caught in an aisle as it closes, she scrambles to the nearest dry floor" {
+  var call = game_at(pose(4, 5, :north), [(4, 4, :floor(:sunken)), (4, 5, :floor(:sunken))])
+  expect tell(edit call, "wait, ".repeat(6)).contains("over my waders")
+  expect (call.walker.pose, call.walker.gauge) == (pose(4, 6, :south), 25)
+}
 
 test "she scrambles to the side that leads on, and not into a pocket that's as near" {
   var call = Game.new(layout.generate(18))
