@@ -3,11 +3,12 @@ import ./briefing
 import ./choice { Conventions, Meaning, Reading }
 import ./cistern { Cistern, Level, Tile, is_behind_the_wall, is_crossing }
 import ./geometry { Heading, Offset, Pose, Spot, View }
+import ./hearing { NotUnderstood }
 import ./interpret
 import ./layout { Layout }
 import ./lines { Line }
 import ./lookout { Lookout }
-import ./orders { Answer, Direction, Distance, Extent, NotUnderstood, Order, Subject }
+import ./orders { Answer, Direction, Distance, Extent, Order, Subject }
 import ./phrases { Landmark }
 import ./places
 import ./plan
@@ -103,7 +104,7 @@ fn Game.balk(edit self, take reason: Text) {
 }
 
 fn Game.hear(edit self, line: Str) {
-  heard = orders.parse(line, is_asked: not @undecided.is_empty()) catch problem {
+  heard = hearing.parse(line, is_asked: not @undecided.is_empty()) catch problem {
     return @say(@puzzlement(problem))
   }
 

@@ -1,4 +1,4 @@
-import ./orders
+import ./hearing
 
 fn place(line: Str) -> Place? { parse_place(words.read(line)) }
 
@@ -38,7 +38,7 @@ test "a place that's reckoned from some other landmark is refused" {
   what = each("to the second pillar", "to the nearest ring", "left", "back", "2 paces north")
   link = each("from", "away from", "after", "before", "opposite")
   other = each("the ladder", "the red ring", "the wall", "the second pillar", "Rose", "it")
-  expect orders.parse("go {what} {link} {other}") fails :muddled(_)
+  expect hearing.parse("go {what} {link} {other}") fails :muddled(_)
 }
 
 expect place("to the second pillar from you") == place("to the second pillar")
@@ -47,8 +47,8 @@ test "whatever comes before \"behind the ladder\", it's that place or it's refus
   lead =
     each("", "go", "step", "take a step", "go 1 pace", "go 2", "go right", "go straight", "face")
   thing = each("the ladder", "the red one", "the nearest ring", "the second pillar on the left")
-  heard = orders.parse("{lead} behind {thing}") catch _ { return }
-  expect heard == orders.parse("go behind {thing}")
+  heard = hearing.parse("{lead} behind {thing}") catch _ { return }
+  expect heard == hearing.parse("go behind {thing}")
 }
 
 expect place("backward to the ladder") == place("to the ladder behind you")

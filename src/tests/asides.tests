@@ -1,8 +1,8 @@
 // Her facing, a look, the plan or help while she's asking, and an answer that follows one of them.
 import random { Rng }
 import ../geometry { Heading, View }
+import ../hearing
 import ../lines { Line }
-import ../orders
 import ./helpers/drawing { pick }
 import ./helpers/drawn_directions { briefed_call, draw_direction, draw_viewer, sentence }
 import ./helpers/fixtures { cistern_7, cistern_7_after, game_at, ladder, pose, red_ring, tell }
@@ -96,7 +96,7 @@ fn answer_after_asides(edit rng: Rng) {
   Log.line("{waiting}; {line}")  // A failure shows this.
 
   // She does none of a line unless she can parse all of it.
-  _ = orders.parse(second, is_asked: true) catch _ {
+  _ = hearing.parse(second, is_asked: true) catch _ {
     expect tell(edit together, line) == tell(edit apart, second)
     return
   }

@@ -1,5 +1,6 @@
 // When a comma is only a pause between a way and its distance, and when it parts two directions.
-import ../orders { Order, parse }
+import ../hearing { parse }
+import ../orders { Order }
 import ./helpers/fixtures { cistern_7_after, pose, tell }
 import ./helpers/parsing { order, understood }
 

@@ -1,6 +1,6 @@
 // What follows a question or a look, and isn't an order.
 import random { Rng }
-import ../orders { parse }
+import ../hearing { parse }
 import ./helpers/drawing { pick }
 import ./helpers/fixtures { cistern_7, cistern_7_after, pose, tell }
 import ./helpers/parsing { order }

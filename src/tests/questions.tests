@@ -1,7 +1,7 @@
 // When she asks which is meant, how she's answered, and the habits that she learns from it.
 import ../cistern { Tile }
 import ../geometry { Heading, Spot }
-import ../orders { parse }
+import ../hearing { parse }
 import ./helpers/fixtures { game_at, ladder, pose, red_ring, tell }
 import ./helpers/parsing { order }
 

@@ -1,5 +1,5 @@
 // Retracing her steps. Retracing until something is in until.tests.
-import ../orders { parse }
+import ../hearing { parse }
 import ./helpers/fixtures { game_at, pose, tell }
 import ./helpers/parsing { direction, order }
 

@@ -1,7 +1,8 @@
 // Turning before, at or after a landmark.
 import ../cistern { Level, Tile }
 import ../geometry { Heading }
-import ../orders { Order, parse }
+import ../hearing { parse }
+import ../orders { Order }
 import ../words { Bearing, Timing }
 import ./helpers/fixtures { cistern_7_after, game_at, ladder, pose, red_ring, tell }
 import ./helpers/parsing { direction, order }
@@ -238,6 +239,7 @@ test "the landmark that she's to turn at may come first" {
 }
 
 expect parse("at the ladder, turn left, 3 paces") == parse("turn left at the ladder, then 3 paces")
+
 expect parse("go 2, after that, turn left") fails :muddled([])
 
 test "a turn at the wall is two directions, and a \"my\" belongs to the turn" {

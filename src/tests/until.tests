@@ -4,8 +4,9 @@ import random { Rng }
 import ../cistern { Level, Tile, all_spots }
 import ../game { Game }
 import ../geometry { Heading, Pose, Spot }
+import ../hearing { parse }
 import ../layout { Layout }
-import ../orders { Cue, parse }
+import ../orders { Cue }
 import ../speech
 import ../words { Bearing, Sign }
 import ./helpers/drawing { pick }

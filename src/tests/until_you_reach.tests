@@ -1,6 +1,7 @@
 // "Until you reach" a landmark or the wall: how she hears it, and then where she goes.
 import ../geometry { Heading }
-import ../orders { Direction, parse }
+import ../hearing { parse }
+import ../orders { Direction }
 import ./helpers/fixtures { cistern_7, cistern_7_after, game_at, ladder, pose, tell }
 import ./helpers/parsing { direction, understood }
 import ./models/desk { rotated, stepped }

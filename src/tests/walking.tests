@@ -1,5 +1,6 @@
 // Walking a given way or distance: how she hears it, and then what she does.
-import ../orders { Distance, parse }
+import ../hearing { parse }
+import ../orders { Distance }
 import ../words { Bearing }
 import ./helpers/fixtures { cistern_7, game_at, ladder, pose, tell }
 import ./helpers/parsing { direction, understood }

@@ -1,7 +1,8 @@
 // Asking her where something is.
 import random
 import ../geometry { Heading, Pose, Spot, View }
-import ../orders { Order, parse }
+import ../hearing { parse }
+import ../orders { Order }
 import ./helpers/drawing { pick }
 import ./helpers/drawn_directions { briefed_call, draw_thing, draw_viewer, sentence }
 import ./helpers/fixtures { cistern_7, cistern_7_after, game_at, ladder, pose, tell }

@@ -1,6 +1,6 @@
 // A line of several directions, and when she drops the rest of it.
 import ../cistern { Tile }
-import ../orders { parse }
+import ../hearing { parse }
 import ./helpers/fixtures { game_at, ladder, pose, tell }
 
 expect parse("turn left, go 2 and then look") is [:direct(_, _), :direct(_, _), :look(_)]

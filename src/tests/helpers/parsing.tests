@@ -1,8 +1,9 @@
 // For the tests of how she hears a line, which need no cistern.
-import ../../orders { Direction, Order, parse }
+import ../../hearing
+import ../../orders { Direction, Order }
 
 pub fn order(line: Str) -> Order {
-  [only] = parse(line) else panic("not one direction")
+  [only] = hearing.parse(line) else panic("not one direction")
   only
 }
 
@@ -12,5 +13,5 @@ pub fn direction(line: Str) -> Direction {
 }
 
 pub fn understood(line: Str, is_asked: Bool) -> List<Order>? {
-  parse(line, is_asked) catch _ { return none }
+  hearing.parse(line, is_asked) catch _ { return none }
 }
