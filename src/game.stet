@@ -8,7 +8,7 @@ import ./interpret
 import ./layout { Layout }
 import ./lines { Line }
 import ./lookout { Lookout }
-import ./orders { Answer, Direction, Distance, Extent, Order, Subject }
+import ./orders { Answer, Aside, Direction, Distance, Extent, Order, Subject }
 import ./phrases { Landmark }
 import ./places
 import ./plan
@@ -109,7 +109,7 @@ fn Game.hear(edit self, line: Str) {
   }
 
   // Anything but an aside or an answer drops her question.
-  asides = heard[..heard.find_where(order => not order.is_aside()) else heard.size]
+  asides = heard[..heard.find_where(order => order is not :aside(_)) else heard.size]
   rest = heard[asides.size..]
   if rest is not [] | [:answer(_), ..] {
     @undecided.clear()
@@ -120,7 +120,7 @@ fn Game.hear(edit self, line: Str) {
   for order in asides { @obey(order) }
 
   // Her facing may settle it.
-  if not @undecided.is_empty() and asides.any(order => order is :orient(_)) {
+  if not @undecided.is_empty() and asides.any(order => order is :aside(:orient(_))) {
     @undecided.clear()
     @direct(@in_question())
   }
@@ -172,24 +172,20 @@ fn Game.puzzlement(self, problem: NotUnderstood) -> Text {
 
 fn Game.obey(edit self, order: Order) {
   // An open question holds up the rest of the line, and the order that raised it hasn't moved her.
-  proved require @undecided.is_empty()
-    or order is :answer(_) | :look(_) | :plan | :help | :orient(_)
+  proved require @undecided.is_empty() or order is :answer(_) | :aside(_)
 
   claim if not @undecided.is_empty() { @walker.pose == (old @walker).pose }
-  claim if order is :look(_) | :plan | :help | :orient(_) {
+  claim if order is :aside(_) {
     identical(@walker, old @walker) and @undecided == old @undecided
   }
 
   match order {
     :direct(direction, stated) => @direct(Request { direction, stated, topic: @ground.topic })
     :answer(answer) => @take_answer(answer)
+    :aside(aside) => @take_aside(aside)
     :agree(view) => {
       @habit.view = view
       @say("Agreed: left, behind and next are {question.spell_out(Conventions { view })}.")
-    }
-    :orient(point) => {
-      @ground.north = @walker.pose.facing.turned(point.side_of(:north))
-      @say("If you say so. I'll call this way {point.name}, and keep track as I turn.")
     }
     :retrace(extent) => @retrace(extent)
     :get_to_the_wall => if @tile(@walker.pose.spot.moved(@walker.pose.facing)) != :wall {
@@ -201,10 +197,19 @@ fn Game.obey(edit self, order: Order) {
       @balk(cannot_name)
     }
     :wait => @wait()
+    :quit => @ending = :hung_up
+  }
+}
+
+fn Game.take_aside(edit self, aside: Aside) {
+  match aside {
     :look(subject) => @look(subject)
     :plan => @show_plan()
     :help => @reply.push(:verbatim(briefing.help))
-    :quit => @ending = :hung_up
+    :orient(point) => {
+      @ground.north = @walker.pose.facing.turned(point.side_of(:north))
+      @say("If you say so. I'll call this way {point.name}, and keep track as I turn.")
+    }
   }
 }
 

@@ -1,6 +1,6 @@
 // The grammar of one clause, as an order or as an answer. The grammar of places is in phrases.stet.
 import ./geometry { View }
-import ./orders { Answer, Cue, Direction, Distance, Extent, Order, Subject }
+import ./orders { Answer, Aside, Cue, Direction, Distance, Extent, Order, Subject }
 import ./phrases { set_once }
 import ./words { Bearing, Word }
 
@@ -72,13 +72,22 @@ fn parse_reaching(phrase: [Word]) -> Direction? {
   }
 }
 
-fn parse_plain_order(clause: [Word]) -> Order? {
+pub fn parse_aside(clause: [Word]) -> Aside? {
   match clause {
-    [:verb(:wait)] => :wait
     [:verb(:look), ..] => :look(parse_subject(clause[1..]))
     [:verb(:locate), ..] => :look(parse_whereabouts(clause[1..]) else parse_subject(clause[1..]))
     [:verb(:plan)] => :plan
     [:verb(:help)] => :help
+    [:verb(:orient), :bearing(:compass(point))] => :orient(point)
+    else => none
+  }
+}
+
+fn parse_plain_order(clause: [Word]) -> Order? {
+  if parse_aside(clause) is some(aside) { return :aside(aside) }
+
+  match clause {
+    [:verb(:wait)] => :wait
     [:verb(:quit)] => :quit
     [:verb(:call), :this_spot, ..]
       if parse_plain_order([Word.verb(:call), :pronoun] + clause[2..]) is not none =>
@@ -88,7 +97,6 @@ fn parse_plain_order(clause: [Word]) -> Order? {
       :retrace(try parse_extent(clause[1..]))
     [:back] | [:verb(:go), :back] => :retrace(:last_walk)
     [:back, :all_the_way] | [:verb(:go), :back, :all_the_way] => :retrace(:all_the_way)
-    [:verb(:orient), :bearing(:compass(point))] => :orient(point)
     [:whose(view)] => :agree(view)
     else => :direct(
       try parse_direction(clause.filter(word => word is not :whose(_))),

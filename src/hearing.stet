@@ -28,15 +28,10 @@ pub fn parse(line: Str, is_asked: Bool = false) -> List<Order> {
       orders.append(spelled_out(grammar.parse_order(clause) else fail complaint(clause)))
     }
 
-    may_answer = may_answer and begins_an_aside(clause)
+    may_answer = may_answer and grammar.parse_aside(clause) is not none
   }
 
   orders
-}
-
-// An answer has to come first in its line, but for these.
-pub fn begins_an_aside(clause: [Word]) -> Bool {
-  clause is [:verb(:look | :locate | :plan | :help | :orient), ..]
 }
 
 // The words of a line, but for those that are left over after a question or a look. Fails if a name
@@ -68,7 +63,8 @@ fn heeded(line: Str, is_asked: Bool) -> List<Word> {
 // The comma of "you are facing west, mine" isn't a pause, since there's no side to say whose.
 fn comma_before_an_answer(line: [Word]) -> Int? {
   match line {
-    [:verb(:look | :plan | :help), :comma(_), :whose(_), ..] => 1
+    [:verb(:locate), ..] => none
+    [verb, :comma(_), :whose(_), ..] if grammar.parse_aside([verb]) is not none => 1
     [:verb(:orient), :bearing(_), :comma(_), :whose(_), ..] => 2
     else => none
   }

@@ -48,22 +48,20 @@ pub type Subject =
   | whereabouts(Landmark, stated: View?)  // She's asked where it is.
   | unclear
 
+// It only consults the desk or her eyes, or gives her facing. So her question stays open, and an
+// answer may still follow.
+pub type Aside = look(Subject) | plan | help | orient(Heading)
+
 pub type Order =
   | direct(Direction, stated: View?)
   | answer(Answer)
+  | aside(Aside)
   | agree(View)
-  | orient(Heading)
   | retrace(Extent)
   | get_to_the_wall  // She goes ahead to it, unless it's right in front of her.
   | name_this_spot   // She always refuses.
   | wait
-  | look(Subject)
-  | plan
-  | help
   | quit
-
-// Whether it only consults the desk or her eyes, or gives her facing. Her question stays open.
-pub fn Order.is_aside(self) -> Bool { self is :look(_) | :plan | :help | :orient(_) }
 
 pub fn Direction.landmarks(self) -> List<Landmark> {
   match self {

@@ -15,7 +15,7 @@ pub fn commas_within_walks(line: [words.Word], is_asked: Bool) -> Set<Int> {
     if clause.is_empty() { continue }
 
     is_answer = may_answer and grammar.parse_answer(clause) is not none
-    may_answer = may_answer and hearing.begins_an_aside(clause)
+    may_answer = may_answer and grammar.parse_aside(clause) is not none
     if is_answer { continue }
 
     next = sequel(line, at) else continue

@@ -214,7 +214,7 @@ test "the player's \"your\" is her view, and \"my\" is the plan's" {
   expect order("turn left, as I see it") == :direct(:turn(:bare(:left)), :plan)
 }
 
-expect parse("the second one, then look", is_asked: true) is [:answer(:option(2)), :look(_)]
+expect parse("the second one, then look", is_asked: true) is [:answer(:option(2)), :aside(:look(_))]
 
 test "\"one\" is still a pronoun when it counts nothing" {
   line = each("the left one", "left one", "the one on the left", "the one pillar on the left")

@@ -197,7 +197,7 @@ test "\"where is\" takes any landmark that she can go to, commas and all" {
   :direct(:go(:near(:beside, landmark)), stated) =
     order("go to {thing}") else panic("not a landmark")
   expect parse("where is {thing}, then wait", is_asked: each(false, true))
-    == [Order.look(:whereabouts(landmark, stated)), :wait]
+    == [Order.aside(:look(:whereabouts(landmark, stated))), :wait]
 }
 
 test "a list of landmarks is one question, and sends her to none of them" {
@@ -209,5 +209,5 @@ test "a list of landmarks is one question, and sends her to none of them" {
     "the ladder, Rose, and the second pillar on your left",
     "the ladder, 3 paces ahead, and the ring, 1 pace behind you",
   )
-  expect parse("where are {list}, go 2") == [Order.look(:unclear), order("go 2")]
+  expect parse("where are {list}, go 2") == [Order.aside(:look(:unclear)), order("go 2")]
 }

@@ -3,7 +3,7 @@ import ../cistern { Tile }
 import ../hearing { parse }
 import ./helpers/fixtures { game_at, ladder, pose, tell }
 
-expect parse("turn left, go 2 and then look") is [:direct(_, _), :direct(_, _), :look(_)]
+expect parse("turn left, go 2 and then look") is [:direct(_, _), :direct(_, _), :aside(:look(_))]
 expect parse("go 2 then don't go left") fails :muddled(["Don't"])
 
 test "a word of agreement changes nothing" {
