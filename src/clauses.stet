@@ -1,10 +1,60 @@
 // Where one clause of a line ends and the next begins.
 import ./grammar
+import ./orders { Answer }
 import ./words { Word }
 
+// It takes up `start..end` of its line, with the break that ends it. `words` leaves out that break,
+// and each comma that's only a pause.
+pub data Clause { words: List<Word>, start: Int, end: Int, may_answer: Bool }
+
+pub fn Clause.as_answer(self) -> Answer? {
+  if @may_answer { grammar.parse_answer(@words) } else { none }
+}
+
+// Reads a line's clauses in order, and passes over the empty ones.
+pub type Reader { line: [Word], is_asked: Bool, at: Int = 0, awaits_answer: Bool }
+
+pub fn Reader.new(line: [Word], is_asked: Bool) -> Reader {
+  Reader { line, is_asked, awaits_answer: is_asked }
+}
+
+pub fn Reader.skip_to(edit self, at: Int) { @at = at }
+
+pub Reader is Iterator {
+  fn next(edit self) -> Clause? {
+    while @at < @line.size {
+      start = @at
+      (said, used) = first_clause(@line[start..], @is_asked)
+      @at += used
+      if said.is_empty() { continue }
+
+      // An answer has to come first in its line, but for asides.
+      may_answer = @awaits_answer and grammar.parse_aside(said) is none
+      if may_answer { @awaits_answer = false }
+      return Clause { words: said, start, end: @at, may_answer }
+    }
+
+    none
+  }
+}
+
 // Returns it with the number of words that it takes up.
-pub fn first_clause(line: [Word]) -> (List<Word>, Int) {
-  if line is [:verb(:locate), ..] { first_question(line) } else { up_to_a_break(line) }
+fn first_clause(line: [Word], is_asked: Bool) -> (List<Word>, Int) {
+  match line {
+    [:verb(:locate), ..] => first_question(line)
+    _ if is_asked and comma_before_an_answer(line) is some(at) => (copy line[..at], at + 1)
+    else => up_to_a_break(line)
+  }
+}
+
+// The comma of "look, mine" or "you are facing west, mine" isn't a pause, since there's no side to
+// say whose.
+fn comma_before_an_answer(line: [Word]) -> Int? {
+  match line {
+    [verb, :comma(_), :whose(_), ..] if grammar.parse_aside([verb]) is not none => 1
+    [:verb(:orient), :bearing(_), :comma(_), :whose(_), ..] => 2
+    else => none
+  }
 }
 
 // A "where is" takes in what goes on about its landmark.

@@ -1,10 +1,28 @@
 // The words that trail a "where is" or a look, and are no order or answer.
-import ./clauses
+import ./clauses { Reader }
 import ./grammar
 import ./words { Token, Word }
 
+// Turns them into "then", along with the break before them. That keeps whatever comes next from
+// running on from the question.
+pub fn blank_out(edit tokens: [Token], is_asked: Bool) {
+  if not tokens.any(token => is_a_look(token.word)) { return }
+
+  heard = words.of(tokens)
+  var reader = Reader.new(heard, is_asked)
+  while reader.next() is some(clause) {
+    if not is_a_look(clause.words[0]) or clause.end == heard.size { continue }
+
+    end = end_of_leftovers(tokens, heard, clause.end - 1)
+    for at in clause.end - 1..end { tokens[at].word = :then }
+    reader.skip_to(end)
+  }
+}
+
+fn is_a_look(word: Word) -> Bool { word is :verb(:look | :locate) }
+
 // Where the next order or answer begins, after a question that ends with the break at `from`.
-pub fn end_of_leftovers(typed: [Token], heard: [Word], from: Int) -> Int {
+fn end_of_leftovers(typed: [Token], heard: [Word], from: Int) -> Int {
   var at = from, follows_then = false
   while at < heard.size {
     if heard[at] is :then | :comma(_) {
@@ -44,5 +62,5 @@ fn has_a_verb(phrase: [Token]) -> Bool {
 
   phrase.first()?.word == :timing(:at)
     and phrase.any(token => token.word is :verb(_) and not token.follows_article)
-    and grammar.parse_order(phrase.map(token => token.word)) is not none
+    and grammar.parse_order(words.of(phrase)) is not none
 }

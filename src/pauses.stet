@@ -1,35 +1,27 @@
 // The commas that part a way from its distance, and so don't end a direction.
-import ./clauses
+import ./clauses { Reader }
 import ./grammar
-import ./orders
-import ./words
-import ./hearing
+import ./words { Word }
 
 // The positions of the commas that part a way from its distance, as in "go ahead, 3 paces" and "go
 // 3 paces, to your left".
-pub fn commas_within_walks(line: [words.Word], is_asked: Bool) -> Set<Int> {
-  var positions = Set<Int>(), at = 0, may_answer = is_asked
-  while at < line.size {
-    (clause, used) = clauses.first_clause(line[at..])
-    at += used
-    if clause.is_empty() { continue }
+pub fn within_walks(line: [Word], is_asked: Bool) -> Set<Int> {
+  var positions = Set<Int>(), reader = Reader.new(line, is_asked)
+  while reader.next() is some(clause) {
+    next = sequel(line, clause.end) else continue
+    if clause.as_answer() is not none { continue }
 
-    is_answer = may_answer and grammar.parse_answer(clause) is not none
-    may_answer = may_answer and grammar.parse_aside(clause) is not none
-    if is_answer { continue }
-
-    next = sequel(line, at) else continue
-    is_one_walk = if is_only_a_way(clause) {
+    is_one_walk = if is_only_a_way(clause.words) {
       completes_a_way(next.clause)
     } else {
-      lacks_a_way(clause)
+      lacks_a_way(clause.words)
         and is_a_bare_way(next.clause)
         and not (sequel(line, next.end) is some(third) and completes_a_way(third.clause))
     }
 
     if is_one_walk {
       positions.extend(next.commas)
-      at = next.end
+      reader.skip_to(next.end)
     }
   }
 
@@ -37,10 +29,10 @@ pub fn commas_within_walks(line: [words.Word], is_asked: Bool) -> Set<Int> {
 }
 
 // There are several commas before it if only filler parts them, as in "go ahead, please, 3 paces".
-data Sequel { commas: List<Int>, clause: List<words.Word>, end: Int }
+data Sequel { commas: List<Int>, clause: List<Word>, end: Int }
 
 // The clause after the one that ends at `end`, if commas part them.
-fn sequel(line: [words.Word], end: Int) -> Sequel? {
+fn sequel(line: [Word], end: Int) -> Sequel? {
   var commas = List<Int>(), start = end - 1
   while line.get(start) is some(:comma(some(position))) {
     commas.push(position)
@@ -52,33 +44,33 @@ fn sequel(line: [words.Word], end: Int) -> Sequel? {
   Sequel { commas, clause, end: start + length }
 }
 
-fn is_only_a_way(clause: [words.Word]) -> Bool {
+fn is_only_a_way(clause: [Word]) -> Bool {
   not grammar.says_how_far(clause)
     and grammar.parse_order(clause) is some(:direct(:march(_, _), _) | :retrace(:last_walk))
 }
 
 // If it had a way or a verb of its own, then putting a way before it wouldn't make a walk.
-fn is_only_a_distance(clause: [words.Word]) -> Bool {
+fn is_only_a_distance(clause: [Word]) -> Bool {
   grammar.says_how_far(clause)
     and clause is not [:pace, ..]
     and grammar.parse_march(
-      [words.Word.back] + clause.filter(word => word is not :whose(_) | :reaching(_))
+      [Word.back] + clause.filter(word => word is not :whose(_) | :reaching(_))
     ) is not none
 }
 
 // "Until you reach the ladder" only counts as a distance after a way.
-fn completes_a_way(clause: [words.Word]) -> Bool {
+fn completes_a_way(clause: [Word]) -> Bool {
   is_only_a_distance(clause) or clause is [:to, :reaching(none | some(:bare(:ahead))), ..]
 }
 
 // As in "go 3 paces". With no way before it, "the wall" is a place.
-fn lacks_a_way(clause: [words.Word]) -> Bool {
+fn lacks_a_way(clause: [Word]) -> Bool {
   rest = if clause is [:verb(:go) | :pace, ..] { clause[1..] } else { clause }
   is_only_a_distance(rest) and not rest.has(:kind(:wall))
 }
 
 // A way with no verb or distance, as in "to your left".
-fn is_a_bare_way(clause: [words.Word]) -> Bool {
+fn is_a_bare_way(clause: [Word]) -> Bool {
   phrase = clause.filter(word => word is not :whose(_))
   phrase is not [] | [:pace, ..]
     and not grammar.says_how_far(phrase)

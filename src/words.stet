@@ -327,7 +327,9 @@ pub fn scan(line: Str) -> List<Token> {
   tokens
 }
 
-pub fn read(line: Str) -> List<Word> { scan(line).map(token => token.word) }
+pub fn of(tokens: [Token]) -> List<Word> { tokens.map(token => token.word) }
+
+pub fn read(line: Str) -> List<Word> { of(scan(line)) }
 
 // Whether the name that a clause ends with is all that was typed for it. It isn't if she skipped a
 // word in it or beside it, as in "Sunny Side", or took one for a point of view, as in "Gold Mine".
