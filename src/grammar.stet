@@ -1,5 +1,6 @@
 // The grammar of one clause, as an order or as an answer. The grammar of places is in phrases.stet.
 import ./geometry { View }
+import ./naming
 import ./orders { Answer, Aside, Cue, Direction, Distance, Extent, Order, Subject }
 import ./phrases { set_once }
 import ./words { Bearing, Word }
@@ -139,7 +140,7 @@ fn parse_direction(clause: [Word]) -> Direction? {
   match clause {
     [] | [:number(_) | :one] => none            // A number alone is a late answer, and not a walk.
     [:unknown(_), ..] | [:on | :along] => none  // A stray word doesn't set her walking.
-    [:verb(:call), ..] => parse_naming(clause[1..])
+    [:verb(:call), ..] => naming.parse(clause[1..])
     [:verb(:turn), ..] => parse_turn(clause[1..])
     [:verb(:go), ..] => parse_going(clause[1..])
     [:verb(:retrace), :paces, ..] => :retrace_until(try parse_cue(clause[2..]))
@@ -148,13 +149,6 @@ fn parse_direction(clause: [Word]) -> Direction? {
     [:pace, ..] => parse_march(clause) else parse_going(clause[1..])
     else => parse_going(clause)
   }
-}
-
-// The name is whatever follows "as", or else the last word that she knows.
-fn parse_naming(phrase: [Word]) -> Direction? {
-  last_known = try phrase.find_last_where(word => word is not :unknown(_))
-  end = if phrase[last_known] is :introduces_name | :to { last_known } else { last_known + 1 }
-  :call(try phrases.parse_landmark(phrase[..end]), try phrases.parse_name(phrase[last_known + 1..]))
 }
 
 fn parse_going(phrase: [Word]) -> Direction? {

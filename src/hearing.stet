@@ -1,13 +1,14 @@
 // Turns a typed line into orders. It takes these passes, and each may assume those before it.
 // 1. `words.scan` reads the idioms and skips the filler.
 // 2. `leftovers.blank_out` leaves nothing that merely trails a "where is" or a look.
-// 3. Each name is checked against what was typed for it.
+// 3. `naming.loses_part_of_a_name` refuses the line unless each name in it is whole.
 // 4. `pauses.within_walks` finds the commas inside a walk, which are then taken out.
 // 5. Each clause is now one order or answer, which the grammar parses by itself.
 // Every pass that needs clauses gets them from a `clauses.Reader`.
 import ./clauses { Reader }
 import ./grammar
 import ./leftovers
+import ./naming
 import ./orders { Order }
 import ./pauses
 import ./phrases
@@ -20,7 +21,7 @@ pub type NotUnderstood = bad_name | muddled(strange: List<Text>)
 pub fn parse(line: Str, is_asked: Bool = false) -> List<Order> {
   tokens = heeded_tokens(line, is_asked)
   heard = words.of(tokens)
-  check_names(tokens, heard, is_asked)
+  if naming.loses_part_of_a_name(tokens, heard, is_asked) { fail NotUnderstood.bad_name }
 
   commas = pauses.within_walks(heard, is_asked)
   if commas.is_empty() { return parse_clauses(heard, is_asked) }
@@ -33,19 +34,6 @@ fn heeded_tokens(line: Str, is_asked: Bool) -> List<Token> {
   var tokens = words.scan(line)
   leftovers.blank_out(edit tokens, is_asked)
   tokens
-}
-
-// Fails if she'd take a name that has lost some of its words. `heard` has the word of each token.
-fn check_names(tokens: [Token], heard: [Word], is_asked: Bool) {
-  if not heard.has(:verb(:call)) { return }
-
-  for clause in Reader.new(heard, is_asked) {
-    if clause.words is [:verb(:call), ..]
-        and grammar.parse_order(clause.words) is not none
-        and not words.has_whole_name(tokens[clause.start..clause.end]) {
-      fail NotUnderstood.bad_name
-    }
-  }
 }
 
 fn parse_clauses(heard: [Word], is_asked: Bool) -> List<Order> {

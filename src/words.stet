@@ -19,6 +19,19 @@ pub type Sign = in_sight | level
 // Where she's to turn, with respect to a landmark.
 pub type Timing = before | at | after
 
+// The kinds of word that she skips. Each still counts for something beside certain others.
+pub type Filler =
+  | article
+  | your_last
+  | please
+  | sign_off  // "Now" or "ok".
+  | you
+  | side
+  | way_noun      // Like "side", it may follow a way, as in "left hand" or "along the aisle".
+  | afterthought  // A phrase such as "of you" or "on it".
+  | going_on      // What "keep going" says besides "go".
+  | other
+
 pub type Word =
   | verb(Verb)
   | bearing(Bearing)
@@ -61,7 +74,7 @@ pub type Word =
   // Which of the line's commas it is, or none for "and". Either may end a direction, or only be a
   // pause in one.
   | comma(position: Int?)
-  | filler
+  | filler(Filler)
   | unknown(Text)
 
 // Phrases that mean more than their words, each with what it's read as. They apply in order.
@@ -216,11 +229,17 @@ table vocabulary(spelling: Str) -> Word? {
   "REACHING-AHEAD"                           => :reaching(:bare(:ahead))
   "then" or ";"                              => :then
   "and"                                      => :comma(none)
-  "the" or "a" or "an" or "for" or "you"     => :filler
-  "let's" or "we'll" or "good" or "yes" or "exactly" => :filler
-  "please" or "now" or "just" or "ok" or "okay" => :filler
-  "side" or "hand" or "way" or "aisle" or "counting" => :filler
-  "SKIPPED" or "STILL" or "YOUR-LAST"        => :filler
+  "the" or "a" or "an"                       => :filler(:article)
+  "YOUR-LAST"                                => :filler(:your_last)
+  "please"                                   => :filler(:please)
+  "now" or "ok" or "okay"                    => :filler(:sign_off)
+  "you"                                      => :filler(:you)
+  "side"                                     => :filler(:side)
+  "hand" or "way" or "aisle" or "counting"   => :filler(:way_noun)
+  "SKIPPED"                                  => :filler(:afterthought)
+  "STILL"                                    => :filler(:going_on)
+  "for" or "just" or "exactly"               => :filler(:other)
+  "let's" or "we'll" or "good" or "yes"      => :filler(:other)
   else                                       => none
 }
 
@@ -281,7 +300,7 @@ pub data Token {
   word: Word,
   spelling: Text,
   follows_article: Bool,
-  filler: List<Text> = [],  // What she skipped after it.
+  filler: List<Filler> = [],  // What she skipped after it.
 }
 
 pub fn scan(line: Str) -> List<Token> {
@@ -293,10 +312,10 @@ pub fn scan(line: Str) -> List<Token> {
         commas += 1
         :comma(commas - 1)
       }
-      (_, :filler) => {
-        if spelling is "the" | "a" | "an" | "YOUR-LAST" { follows_article = true }
-        if spelling == "STILL" { is_going_on = true }
-        if not tokens.is_empty() { tokens[tokens.size - 1].filler.push(spelling) }
+      (_, :filler(filler)) => {
+        if filler is :article | :your_last { follows_article = true }
+        if filler == :going_on { is_going_on = true }
+        if not tokens.is_empty() { tokens[tokens.size - 1].filler.push(filler) }
         continue
       }
       (some(:whose(view)), :bearing(:bare(side))) => {
@@ -330,52 +349,6 @@ pub fn scan(line: Str) -> List<Token> {
 pub fn of(tokens: [Token]) -> List<Word> { tokens.map(token => token.word) }
 
 pub fn read(line: Str) -> List<Word> { of(scan(line)) }
-
-// Whether the name that a clause ends with is all that was typed for it. It isn't if she skipped a
-// word in it or beside it, as in "Sunny Side", or took one for a point of view, as in "Gold Mine".
-pub fn has_whole_name(clause: [Token]) -> Bool {
-  last = clause.find_last_where(token => token.word is :unknown(_)) else return false
-  before = clause[..last].find_last_where(token => token.word is not :unknown(_)) else return false
-  is_split = clause[..=before].last_where(token => token.word is not :whose(_) | :comma(_))?.word
-    is some(:unknown(_))
-
-  not is_split
-    and not clause[before].is_possessive()
-    and not ends_loosely(clause[..=before])
-    and clause[before].filler.all(skipped => may_precede_a_name(clause[before].word, skipped))
-    and clause[before + 1..last].all(token => token.filler.is_empty())
-    and clause[last].filler.all(skipped => skipped is "please" | "now" | "ok" | "okay")
-    and not (clause.get(last + 1) is some(after) and after.is_possessive())
-}
-
-// "My" and "mine" are, but not "my side" or "as I see it".
-fn Token.is_possessive(self) -> Bool {
-  @word is :whose(_)
-    and @spelling is not "from" | "HER-VIEW" | "PLAN-VIEW"
-    and not @filler.has("side")
-}
-
-// Whether the last word says nothing of the landmark, and so begins a name such as "Near Miss".
-fn ends_loosely(landmark: [Token]) -> Bool {
-  last = landmark[landmark.size - 1]
-  match last.word {
-    :having | :pace | :paces => true
-    :on => landmark.all(token => token.word != :having)  // It's fine in "with the ring on".
-    :to => last.spelling != "to" and not last.filler.has("you")
-    else => false
-  }
-}
-
-// Some filler only ends the landmark before it, as in "call the ring on your left hand side Bob".
-fn may_precede_a_name(word: Word, filler: Str) -> Bool {
-  is_a_way = word is :bearing(_) | :whose(_) | :along | :outward | :nearest | :farthest
-  match filler {
-    "the" | "a" | "an" | "please" | "SKIPPED" => true
-    "side" | "hand" | "way" | "aisle" | "counting" => is_a_way
-    "you" => is_a_way or word == :to
-    else => false
-  }
-}
 
 // The line with a space for each comma that `read` gives one of these positions.
 pub fn without_commas(line: Str, positions: Set<Int>) -> Text {

@@ -2,6 +2,7 @@
 import random
 import ../game { Game }
 import ../geometry { Spot, View }
+import ../hearing { parse }
 import ./helpers/drawing { pick }
 import ./helpers/drawn_directions { briefed_call, draw_thing, draw_viewer, phrase }
 import ./helpers/fixtures { cistern_7, cistern_7_after, game_at, ladder, pose, red_ring, tell }
@@ -189,3 +190,7 @@ test "she asks what to name only if some option could take the name" (seed: u32)
 }
 
 expect direction("name the ladder as {each("Level", "Seeing")}") is :call(_, _)
+
+test "a name that she'd only hear part of is what she complains of, wherever it comes in the line" {
+  expect parse("pirouette, then call the ring Sunny Side") fails :bad_name
+}
