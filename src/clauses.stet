@@ -104,18 +104,12 @@ pub fn up_to_a_break(line: [Word], may_have_landmark: Bool = true) -> (List<Word
         awaits_and = false
       }
       (:comma(_), some(:whose(_) | :on)) => {}
-      (:comma(_), some(:number(_) | :one | :bearing(_) | :to)) if may_have_landmark => {
+      (:comma(_), some(:number(_) | :one | :bearing(_) | :loose_way(_) | :to))
+          if may_have_landmark => {
         has_landmark = has_landmark or ends_in_a_landmark(clause)
         if not has_landmark { return (clause, index + 1) }
       }
       (:comma(_), _) => return (clause, index + 1)
-      // Any way makes a straight walk of "until you reach the wall", unless it says which wall.
-      (:kind(:wall), none | some(:then | :comma(_) | :whose(_)))
-          if clause.last() is some(:reaching(some(way)))
-            and line[index + 1..] is not [:comma(_), :on, ..] => {
-        clause.insert(clause.size - 2, :bearing(way))
-        clause.push(word)
-      }
       else => {
         clause.push(word)
         if word == :between { awaits_and = true }

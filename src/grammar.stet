@@ -3,10 +3,11 @@ import ./geometry { View }
 import ./naming
 import ./orders { Answer, Aside, Cue, Direction, Distance, Extent, Order, Subject }
 import ./phrases { set_once }
+import ./reaching
 import ./words { Bearing, Word }
 
 pub fn parse_answer(said: [Word]) -> Answer? {
-  clause = said.filter(word => word is not :reaching(_))
+  clause = reaching.as_plain_to(said)
   if clause is [:number(number)] { return :option(number) }
   if clause is [:one] { return :option(1) }
 
@@ -50,27 +51,13 @@ fn stated_view(clause: [Word]) -> View? {
 }
 
 pub fn parse_order(clause: [Word]) -> Order? {
-  order = try parse_plain_order(clause.filter(word => word is not :reaching(_)))
+  order = try parse_plain_order(reaching.as_plain_to(clause))
   if order is :direct(:go(:near(:beside, landmark)), stated)
-      and parse_reaching(clause.filter(word => word is not :verb(_) | :whose(_)))
-        is some(otherwise) {
+      and reaching.second_meaning(clause) is some(otherwise) {
     return :direct(:seek(landmark, otherwise), stated)
   }
 
   order
-}
-
-// What "until you reach" means if nothing fits what she's to reach.
-fn parse_reaching(phrase: [Word]) -> Direction? {
-  at = try phrase.find_where(word => word is :reaching(_))
-  var way = copy phrase[..at - 1]
-  if phrase[at] is :reaching(some(:compass(point))) { way.push(:bearing(:compass(point))) }
-
-  match phrase[at + 1..] {
-    [:kind(:wall)] | [:kind(:wall), :bearing(:bare(:ahead))] =>
-      :march(try parse_way(way), :to_the_wall)
-    landmark => parse_steering(way, [Word.until(:level)] + landmark)
-  }
 }
 
 pub fn parse_aside(clause: [Word]) -> Aside? {
@@ -229,7 +216,7 @@ pub fn parse_march(phrase: [Word]) -> Direction? {
 }
 
 // A way, or nothing for ahead, and then an "until".
-fn parse_steering(way: [Word], until: [Word]) -> Direction? {
+pub fn parse_steering(way: [Word], until: [Word]) -> Direction? {
   // The way may come last instead. But "to the left" and "behind you" say where the landmark is.
   last = until.size - 1
   if until[last] is :bearing(_) | :back
@@ -242,7 +229,7 @@ fn parse_steering(way: [Word], until: [Word]) -> Direction? {
   :steer(try parse_way(way), try parse_cue(until))
 }
 
-fn parse_way(phrase: [Word]) -> Bearing? {
+pub fn parse_way(phrase: [Word]) -> Bearing? {
   if says_how_far(phrase) { return none }
   if parse_march(phrase) is some(:march(bearing, _)) { bearing } else { none }
 }

@@ -1,9 +1,10 @@
 // Turns a typed line into orders. It takes these passes, and each may assume those before it.
 // 1. `words.scan` reads the idioms and skips the filler.
 // 2. `leftovers.blank_out` leaves nothing that merely trails a "where is" or a look.
-// 3. `naming.loses_part_of_a_name` refuses the line unless each name in it is whole.
-// 4. `pauses.within_walks` finds the commas inside a walk, which are then taken out.
-// 5. Each clause is now one order or answer, which the grammar parses by itself.
+// 3. `reaching.restore_ways` makes a word of each way that counts before "until you reach".
+// 4. `naming.loses_part_of_a_name` refuses the line unless each name in it is whole.
+// 5. `pauses.within_walks` finds the commas inside a walk, which are then taken out.
+// 6. Each clause is now one order or answer, which the grammar parses by itself.
 // Every pass that needs clauses gets them from a `clauses.Reader`.
 import ./clauses { Reader }
 import ./grammar
@@ -12,6 +13,7 @@ import ./naming
 import ./orders { Order }
 import ./pauses
 import ./phrases
+import ./reaching
 import ./words { Token, Word }
 
 // `strange` has each run of words that aren't in her vocabulary, spelled as a name would be.
@@ -33,7 +35,7 @@ pub fn parse(line: Str, is_asked: Bool = false) -> List<Order> {
 fn heeded_tokens(line: Str, is_asked: Bool) -> List<Token> {
   var tokens = words.scan(line)
   leftovers.blank_out(edit tokens, is_asked)
-  tokens
+  reaching.restore_ways(tokens)
 }
 
 fn parse_clauses(heard: [Word], is_asked: Bool) -> List<Order> {

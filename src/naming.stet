@@ -68,6 +68,6 @@ fn may_precede_a_name(word: Word, filler: Filler) -> Bool {
     :article | :please | :afterthought => true
     :side | :way_noun => is_a_way
     :you => is_a_way or word == :to
-    :your_last | :sign_off | :going_on | :other => false
+    :your_last | :sign_off | :way(_) | :other => false
   }
 }

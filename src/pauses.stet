@@ -1,6 +1,7 @@
 // The commas that part a way from its distance, and so don't end a direction.
 import ./clauses { Reader }
 import ./grammar
+import ./reaching
 import ./words { Word }
 
 // The positions of the commas that part a way from its distance, as in "go ahead, 3 paces" and "go
@@ -51,16 +52,15 @@ fn is_only_a_way(clause: [Word]) -> Bool {
 
 // If it had a way or a verb of its own, then putting a way before it wouldn't make a walk.
 fn is_only_a_distance(clause: [Word]) -> Bool {
-  grammar.says_how_far(clause)
-    and clause is not [:pace, ..]
-    and grammar.parse_march(
-      [Word.back] + clause.filter(word => word is not :whose(_) | :reaching(_))
-    ) is not none
+  if not grammar.says_how_far(clause) or clause is [:pace, ..] { return false }
+
+  phrase = reaching.as_plain_to(clause).filter(word => word is not :whose(_))
+  grammar.parse_march([Word.back] + phrase) is not none
 }
 
 // "Until you reach the ladder" only counts as a distance after a way.
 fn completes_a_way(clause: [Word]) -> Bool {
-  is_only_a_distance(clause) or clause is [:to, :reaching(none | some(:bare(:ahead))), ..]
+  is_only_a_distance(clause) or clause is [:to, :reaching, ..]
 }
 
 // As in "go 3 paces". With no way before it, "the wall" is a place.

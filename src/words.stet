@@ -29,7 +29,7 @@ pub type Filler =
   | side
   | way_noun      // Like "side", it may follow a way, as in "left hand" or "along the aisle".
   | afterthought  // A phrase such as "of you" or "on it".
-  | going_on      // What "keep going" says besides "go".
+  | way(Bearing)  // As in "keep going" or "up until you reach". See reaching.stet.
   | other
 
 pub type Word =
@@ -57,9 +57,8 @@ pub type Word =
   | all_the_way
   | to_the_start
   | until(Sign)
-  // It follows a "to" that was said as "until you reach". "Up to" and "straight to" are only "to",
-  // and "keep going" is only "go", so it keeps the way that they gave.
-  | reaching(Bearing?)
+  | reaching            // It follows a "to" that was said as "until you reach".
+  | loose_way(Heading)  // The "up" or "down" before that "to". See reaching.stet.
   | to
   | on
   | of
@@ -109,9 +108,9 @@ const idioms: List<(Text, Text)> = [
   ("where you started", "the start"),
   ("REACHING the start", "the start"),
   ("REACHING the end", "the end"),
-  ("up to REACHING", "to REACHING-NORTH"),
-  ("down to REACHING", "to REACHING-SOUTH"),
-  ("straight to REACHING", "to REACHING-AHEAD"),
+  ("up to REACHING", "to SKIPPED-NORTH REACHING"),
+  ("down to REACHING", "to SKIPPED-SOUTH REACHING"),
+  ("straight to REACHING", "to SKIPPED-AHEAD REACHING"),
   ("of the aisle", "SKIPPED"),
   ("as far as you can go", "all"),
   ("as far as you can", "all"),
@@ -122,8 +121,8 @@ const idioms: List<(Text, Text)> = [
   ("all the way", "all"),
   ("back to the end", "backward all"),  // "Back" with "all" would retrace.
   ("to the end", "all"),
-  ("keep going", "STILL go"),
-  ("carry on", "STILL go"),
+  ("keep going", "SKIPPED-AHEAD go"),
+  ("carry on", "SKIPPED-AHEAD go"),
   ("go back the way you came", "retrace"),
   ("your steps", "steps"),
   ("your last", "YOUR-LAST"),
@@ -223,10 +222,7 @@ table vocabulary(spelling: Str) -> Word? {
   "homeward"                                 => :to_the_start
   "SEEING"                                   => :until(:in_sight)
   "LEVEL"                                    => :until(:level)
-  "REACHING"                                 => :reaching(none)
-  "REACHING-NORTH"                           => :reaching(:compass(:north))
-  "REACHING-SOUTH"                           => :reaching(:compass(:south))
-  "REACHING-AHEAD"                           => :reaching(:bare(:ahead))
+  "REACHING"                                 => :reaching
   "then" or ";"                              => :then
   "and"                                      => :comma(none)
   "the" or "a" or "an"                       => :filler(:article)
@@ -237,7 +233,9 @@ table vocabulary(spelling: Str) -> Word? {
   "side"                                     => :filler(:side)
   "hand" or "way" or "aisle" or "counting"   => :filler(:way_noun)
   "SKIPPED"                                  => :filler(:afterthought)
-  "STILL"                                    => :filler(:going_on)
+  "SKIPPED-AHEAD"                            => :filler(:way(:bare(:ahead)))
+  "SKIPPED-NORTH"                            => :filler(:way(:compass(:north)))
+  "SKIPPED-SOUTH"                            => :filler(:way(:compass(:south)))
   "for" or "just" or "exactly"               => :filler(:other)
   "let's" or "we'll" or "good" or "yes"      => :filler(:other)
   else                                       => none
@@ -299,13 +297,13 @@ fn normalize(line: Str) -> Text {
 pub data Token {
   word: Word,
   spelling: Text,
-  follows_article: Bool,
-  filler: List<Filler> = [],  // What she skipped after it.
+  follows_article: Bool = false,
+  follows_way: Bearing? = none,  // A way that she skipped just before it.
+  filler: List<Filler> = [],     // What she skipped after it.
 }
 
 pub fn scan(line: Str) -> List<Token> {
-  var tokens = List<Token>(), commas = 0, follows_article = false
-  var is_going_on = false  // She has been told to keep going, and no way since.
+  var tokens = List<Token>(), commas = 0, follows_article = false, follows_way: Bearing? = none
   for spelling in normalize(line).words() {
     word: Word = match (tokens.last()?.word, recognize(spelling)) {
       _ if spelling == "," => {
@@ -314,7 +312,7 @@ pub fn scan(line: Str) -> List<Token> {
       }
       (_, :filler(filler)) => {
         if filler is :article | :your_last { follows_article = true }
-        if filler == :going_on { is_going_on = true }
+        if filler is :way(way) { follows_way = way }
         if not tokens.is_empty() { tokens[tokens.size - 1].filler.push(filler) }
         continue
       }
@@ -334,13 +332,12 @@ pub fn scan(line: Str) -> List<Token> {
         continue
       }
       (some(:number(_)), :pace) => :paces
-      (_, :reaching(none)) if is_going_on => :reaching(:bare(:ahead))
       (_, other) => other
     }
 
-    tokens.push(Token { word, spelling, follows_article })
+    tokens.push(Token { word, spelling, follows_article, follows_way })
     follows_article = false
-    if word is not :verb(:go) | :to | :on | :along { is_going_on = false }
+    follows_way = none
   }
 
   tokens

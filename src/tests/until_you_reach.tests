@@ -134,3 +134,8 @@ test "with no way, a plain \"to\" or any other landmark, she still goes to what 
   expect tell(edit call, "{line} {thing}") == tell(edit sent, "go to {thing}")
   expect call.walker.gauge > 0
 }
+
+test "a way still counts before a wall that she's to turn at, whatever commas come between" {
+  expect parse("at straight until you reach{each("", ",")} the wall, turn left")
+    == parse("at the wall ahead, turn left")
+}
