@@ -1,19 +1,19 @@
 // One telephone call: it takes the player's lines, and gives back what's said in reply.
 import ./briefing
 import ./choice { Conventions, Meaning, Reading }
-import ./cistern { Cistern, Level, Tile, is_behind_the_wall, is_crossing }
+import ./cistern { Cistern, Level, Tile, is_behind_the_wall }
+import ./courses { Floor }
 import ./geometry { Heading, Offset, Pose, Spot, View }
 import ./hearing { NotUnderstood }
 import ./interpret
 import ./layout { Layout }
 import ./lines { Line }
 import ./lookout { Lookout }
-import ./orders { Answer, Aside, Direction, Distance, Extent, Order, Subject }
+import ./orders { Answer, Aside, Direction, Extent, Order, Subject }
 import ./phrases { Landmark }
 import ./places
 import ./plan
 import ./question
-import ./route
 import ./scene { CommonGround, Scene }
 import ./sight { Sighting }
 import ./speech
@@ -21,8 +21,8 @@ import ./walker { Gait, Walker }
 
 // In centimetres of water.
 const cost_of_waiting = 5
-const cost_of_a_question = 2
 
+const cost_of_a_question = 2
 const nothing_fits = "I can't see anything that fits that."
 const no_compass = "I've no compass, and I can't see your plan. Which way am I facing? Say it like \"you are facing south\"."
 const no_direction = "I heard the words, but they don't make a direction. I'm staying put."
@@ -94,6 +94,8 @@ pub fn Game.respond(edit self, line: Str) -> List<Line> {
 }
 
 fn Game.tile(self, spot: Spot) -> Tile { @cistern.tile(spot, @walker.gauge) }
+
+fn Game.floor(self) -> Floor { Floor { cistern: @cistern, gauge: @walker.gauge } }
 
 fn Game.say(edit self, take text: Text) { @reply.push(:said(text)) }
 
@@ -379,7 +381,8 @@ fn Game.act(edit self, readings: [Reading]) {
 
   match readings[0].meaning {
     :turn(heading) => @turn(heading)
-    :march(heading, distance) => @walk(@straight_route(heading, distance), :groping)
+    :march(heading, distance) =>
+      @walk(@floor().straight_route(@walker.pose.spot, heading, distance), :groping)
     :steer(heading, lookout) => @steer(heading, lookout)
     :tread_back(paces, _) => @retrace_until(paces, anchors)
     :reach(spot) => @make_for(spot, anchors)
@@ -428,115 +431,12 @@ fn Game.turn(edit self, heading: Heading) {
   @owes_report = true
 }
 
-// Whether a route is this many paces straight on, or fewer only because it ends in an obstacle.
-spec fn Game.runs_straight(self, paces: [Heading], heading: Heading, length: Int) -> Bool {
-  paces.all(pace => pace == heading)
-    and 1 <= paces.size <= length
-    and (paces.size == length
-      or not @tile(@walker.pose.spot.moved(heading, paces.size)).is_walkable())
-}
-
-// The paces that cover a distance. If an obstacle cuts it short, the last pace runs into that.
-fn Game.straight_route(self, heading: Heading, distance: Distance) -> List<Heading> {
-  claim if distance is :pillars(count) and count > 0 { @runs_straight(result, heading, 2 * count) }
-  claim if distance is :past_pillars(count) and count > 0 and is_crossing(@walker.pose.spot) {
-    @runs_straight(result, heading, 2 * count)
-  }
-
-  // From beside a pillar, her first pace along the aisle only brings her to a crossing.
-  claim if distance is :past_pillars(count)
-      and count > 0
-      and is_crossing(@walker.pose.spot.moved(heading)) {
-    @runs_straight(result, heading, 2 * count + 1)
-  }
-
-  var paces = List<Heading>(), crossings = 0, pillars = 0
-  loop {
-    invariant paces.all(pace => pace == heading)
-    invariant if is_crossing(@walker.pose.spot) { pillars == (paces.size + 1) / 2 }
-    invariant if is_crossing(@walker.pose.spot.moved(heading)) { pillars == paces.size / 2 }
-    invariant if distance is :past_pillars(count) and count > 0 {
-      (if is_crossing(@walker.pose.spot) { paces.size < 2 * count })
-        and (if is_crossing(@walker.pose.spot.moved(heading)) { paces.size <= 2 * count })
-    }
-
-    paces.push(heading)
-    spot = @walker.pose.spot.moved(heading, paces.size)
-
-    // Along an aisle, each pace brings her either to a crossing or level with a pillar.
-    if is_crossing(spot) { crossings += 1 } else { pillars += 1 }
-    is_far_enough = match distance {
-      :paces(count) => paces.size == count
-      :crossings(count) => crossings == count
-      :pillars(count) => paces.size / 2 == count  // The count may be too large to double.
-      :past_pillars(count) => pillars == count and is_crossing(spot)
-      :to_the_wall => @tile(spot.moved(heading)) == :wall
-      :all_the_way => not @tile(spot.moved(heading)).is_walkable()
-    }
-
-    if is_far_enough or not @tile(spot).is_walkable() { return paces }
-  }
-}
-
-// Whether it's true of what's at an offset from her after this many paces, and wasn't as she set
-// off.
-spec fn Game.is_cue(self, start: Pose, lookout: Lookout, paces: Int, offset: Offset) -> Bool {
-  there = Pose { ..start, spot: start.spot.moved(start.facing, paces) }
-  sight.is_within_reach(offset)
-    and not is_behind_the_wall(there.spot_at(offset))
-    and lookout.holds(there, there.spot_at(offset), @tile(there.spot_at(offset)))
-    and not lookout.holds(start, there.spot_at(offset), @tile(there.spot_at(offset)))
-}
-
-spec fn Game.comes_true(self, start: Pose, lookout: Lookout, paces: Int) -> Bool {
-  any offset: Offset { @is_cue(start, lookout, paces, offset) }
-}
-
-// What would stop her after this many paces, if she set off like this.
-fn Game.cues_after(self, start: Pose, lookout: Lookout, paces: Int) -> List<Spot> {
-  claim result.is_empty() == not @comes_true(start, lookout, paces)
-
-  pose = Pose { ..start, spot: start.spot.moved(start.facing, paces) }
-  sightings = sight.survey(@cistern, @walker.gauge, pose)
-  var cues = List<Spot>()
-  for at, seen in sightings {
-    invariant cues.is_empty()
-      == not sightings[..at].any(done => @is_cue(start, lookout, paces, done.offset))
-
-    spot = pose.spot_at(seen.offset)
-    if lookout.holds(pose, spot, seen.tile) and not lookout.holds(start, spot, seen.tile) {
-      cues.push(spot)
-    }
-  }
-
-  cues
-}
-
-// How many paces it is to the first spot where the cue comes true, or else into an obstacle.
-fn Game.paces_until(self, start: Pose, lookout: Lookout) -> Int {
-  claim result >= 1
-  claim every sooner in 1..result { not @comes_true(start, lookout, sooner) }
-  claim @comes_true(start, lookout, result)
-    or not @tile(start.spot.moved(start.facing, result)).is_walkable()
-
-  var paces = 1
-  while @tile(start.spot.moved(start.facing, paces)).is_walkable()
-      and @cues_after(start, lookout, paces).is_empty() {
-    invariant paces >= 1
-    invariant every sooner in 1..paces { not @comes_true(start, lookout, sooner) }
-
-    paces += 1
-  }
-
-  paces
-}
-
 fn Game.steer(edit self, heading: Heading, lookout: Lookout) {
   start = Pose { ..@walker.pose, facing: heading }
   if lookout.is_hopeless(start) { return @balk(cannot_steer) }
 
-  paces = @paces_until(start, lookout)
-  cues = @cues_after(start, lookout, paces)
+  paces = @floor().paces_until(start, lookout)
+  cues = @floor().cues_after(start, lookout, paces)
   has_a_name = lookout.quarry is :one(spot) and @ground.names.name_at(spot) is not none
   gait: Gait = if has_a_name { :brisk } else { :steady }
   has_arrived = @tread(List.filled(paces, heading), gait)
@@ -567,8 +467,7 @@ fn Game.make_for(edit self, spot: Spot, anchors: [Spot]) {
 }
 
 fn Game.turn_corner(edit self, end: Pose, anchors: [Spot]) {
-  start = @walker.pose
-  paces = List.filled(start.offset_of(end.spot).ahead, start.facing)
+  paces = courses.level_with(@walker.pose, end.spot)
   has_arrived = @tread(paces, gait_toward(@scene(), anchors))
   @mind_the_water()
   if has_arrived and @ending is none and @walker.pose.spot == end.spot { @turn(end.facing) }
@@ -579,8 +478,7 @@ fn Game.take_turning(edit self, end: Pose) {
   // to.
   claim @walker.pose.facing == end.facing or Game.tread returned false or Game.scramble called
 
-  start = @walker.pose
-  @walk(List.filled(start.offset_of(end.spot).ahead, start.facing) + [end.facing], :groping)
+  @walk(courses.level_with(@walker.pose, end.spot) + [end.facing], :groping)
 }
 
 fn gait_toward(around: Scene, anchors: [Spot]) -> Gait {
@@ -693,33 +591,17 @@ fn Game.wait(edit self) {
 fn Game.mind_the_water(edit self) {
   if @walker.underfoot(@cistern) == :water and @walker.gauge < Level.high.closes_at { @scramble() }
 
-  way_out = route.to_nearest(
-    @walker.pose,
-    spot => @tile(spot) == :stairs,
-    spot => @tile(spot).is_walkable(),
-  )
   match @walker.underfoot(@cistern) {
     :stairs => @ending = :rescued
-    :floor(_) if way_out is not none => {}
+    :floor(_) if @floor().has_way_out(@walker.pose) => {}
     else => @ending = :cut_off
   }
 }
 
 fn Game.scramble(edit self) {
-  pose = @walker.pose
-  escapes = route.to_all_nearest(
-    pose,
-    spot => @tile(spot).is_walkable(),
-    spot => not @tile(spot).is_solid(),
-  )
-  around = @scene()
-  escape = escapes.first_where(way => not places.is_dead_end(around, way.end))
-    else escapes.first()
-    else panic("she came from high floor, which is still dry")
-  _ = @walker.walk(@cistern, escape.paces, :scrambling)
-  @balk(
-    "The water came over my waders, and I had to get out! {speech.walked(pose.facing, escape.paces)}"
-  )
+  (facing, paces) = (@walker.pose.facing, @floor().escape_route(@scene()))
+  _ = @walker.walk(@cistern, paces, :scrambling)
+  @balk("The water came over my waders, and I had to get out! {speech.walked(facing, paces)}")
   @owes_report = true
 }
 
