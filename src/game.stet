@@ -47,7 +47,7 @@ pub type Game {
   last_request: Request? = none,               // If she has a question, it's about this.
   ground: CommonGround = CommonGround {},
   habit: Conventions = Conventions {},
-  agenda: List<Order> = [],  // What's left of the player's line, last first.
+  agenda: Deque<Order> = Deque(),  // The orders that she has heard and has yet to carry out.
   reply: List<Line> = [],
   owes_report: Bool = false,
 }
@@ -115,8 +115,8 @@ fn Game.hear(edit self, line: Str) {
   rest = heard[asides.size..]
   if rest is not [] | [:answer(_), ..] {
     @undecided.clear()
-    @agenda = heard.reversed()
-    return
+    @agenda.clear()
+    return @add_to_agenda(heard)
   }
 
   for order in asides { @obey(order) }
@@ -137,28 +137,32 @@ fn Game.hear_answer(edit self, answer: Answer, rest: [Order]) {
   if @undecided.is_empty() {
     @carry_on()
     if @ending is not none { return }
-
-    :view(view) = answer else return @say(no_direction)
-    if @undecided.is_empty() {
-      @agenda = rest.reversed() + [Order.agree(view)]
-      return
-    }
+    if answer is not :view(_) { return @say(no_direction) }
   }
 
-  held_up = copy @agenda
-  @agenda = rest.reversed() + held_up
-  @obey(:answer(answer))
+  @add_to_agenda(rest)
+  @obey(match answer {
+    :view(view) if @undecided.is_empty() => :agree(view)
+    else => :answer(answer)
+  })
 
   // If she's still asking, the player may well retype the line, and won't mean it twice.
   if not @undecided.is_empty() and not rest.is_empty() {
-    @agenda = held_up
+    for _ in rest { _ = @agenda.pop_back() }
     @say("I'll leave the rest of that line.")
   }
 }
 
+// They come after any that her question has held up.
+fn Game.add_to_agenda(edit self, heard: [Order]) {
+  for order in heard { @agenda.push_back(order) }
+}
+
 // She works through the line until it's done, or she has a question.
 fn Game.carry_on(edit self) {
-  while @ending is none and @undecided.is_empty() and @agenda.pop() is some(order) { @obey(order) }
+  while @ending is none and @undecided.is_empty() and @agenda.pop_front() is some(order) {
+    @obey(order)
+  }
 }
 
 fn Game.in_question(self) -> Request { @last_request else panic("only a direction makes her ask") }
