@@ -199,7 +199,7 @@ fn Game.obey(edit self, order: Order) {
       @direct(Request { direction, stated: none, topic: @ground.topic })
     }
     :name_this_spot => {
-      @ground.topic = none
+      @ground.speak_of([])
       @balk(cannot_name)
     }
     :wait => @wait()
@@ -224,13 +224,17 @@ fn Game.scene(self) -> Scene { Scene.new(@cistern, @walker, @ground) }
 fn Game.look(edit self, subject: Subject) {
   match subject {
     :surroundings => {}
-    :landmark(landmark, stated) => @bring_up(@best_fits(landmark, stated))
-    :whereabouts(:named(name), _) if @ground.names.spot_of(name) is none => @ground.topic = none
-    :whereabouts(landmark, stated) => return @locate(landmark, stated)
-    :unclear => @ground.topic = none
+    :landmark(landmark, stated) => @ground.speak_of(@picked_out_by(landmark, stated))
+    :whereabouts(landmark, stated) if not @is_unknown_name(landmark) =>
+      return @locate(landmark, stated)
+    :whereabouts(_, _) | :unclear => @ground.speak_of([])
   }
 
   @owes_report = true
+}
+
+fn Game.is_unknown_name(self, landmark: Landmark) -> Bool {
+  landmark is :named(name) and @ground.names.spot_of(name) is none
 }
 
 // The best readings of a landmark's words. Their anchors are what she takes them to pick out.
@@ -238,9 +242,21 @@ fn Game.best_fits(self, landmark: Landmark, stated: View?) -> List<Reading> {
   choice.best_readings(interpret.readings(@scene(), :face(landmark), stated), @habit)
 }
 
-// Makes their landmark "it". If she can't tell which is meant, then nothing is.
-fn Game.bring_up(edit self, best: [Reading]) {
-  @ground.topic = if choice.shared_anchors(best) is [only] { only } else { none }
+// What a landmark's words pick out, whichever of their best readings is meant.
+fn Game.picked_out_by(self, landmark: Landmark, stated: View?) -> List<Spot> {
+  choice.shared_anchors(@best_fits(landmark, stated))
+}
+
+// What a direction brings up as soon as it's given, or none if it leaves "it" alone. Until she acts
+// on one that follows on from "it", that has to mean the same if it's repeated.
+fn Game.brought_up_by(self, direction: Direction, stated: View?) -> List<Spot>? {
+  match direction.landmarks() {
+    // She has yet to find the one that's meant.
+    [:described(_)] if direction is :steer(_, _) | :retrace_until(_) => some([])
+    [landmark] if not landmark.follows_on() => @picked_out_by(landmark, stated)
+    [one, other] if not one.follows_on() and not other.follows_on() => some([])
+    else => none
+  }
 }
 
 // Answers "where is". Nothing in a line depends on the answer, so she never balks.
@@ -254,7 +270,7 @@ fn Game.locate(edit self, landmark: Landmark, stated: View?) {
   })
 
   best = @best_fits(landmark, stated)
-  @bring_up(best)
+  @ground.speak_of(choice.shared_anchors(best))
   if choice.meanings(best) is [:needs_facing] { return @say(no_compass) }
 
   sightings = @sightings_of(choice.all_anchors(best))
@@ -296,15 +312,7 @@ fn Game.point_out(edit self, sightings: [Sighting]) {
 fn Game.direct(edit self, request: Request) {
   Request { direction, stated, topic } = request
 
-  // Until she acts on it, a direction that follows on from "it" has to mean the same if it's
-  // repeated.
-  match direction.landmarks() {
-    // She has yet to find the one that's meant.
-    [:described(_)] if direction is :steer(_, _) | :retrace_until(_) => @ground.topic = none
-    [landmark] if not landmark.follows_on() => @bring_up(@best_fits(landmark, stated))
-    [one, other] if not one.follows_on() and not other.follows_on() => @ground.topic = none
-    else => {}
-  }
+  if @brought_up_by(direction, stated) is some(landmarks) { @ground.speak_of(landmarks) }
 
   if direction.names_used().first_where(name => @ground.names.spot_of(name) is none) is some(name) {
     return @balk("We haven't called anything \"{name}\".")
@@ -379,9 +387,7 @@ fn Game.act(edit self, readings: [Reading]) {
   claim if readings[0].meaning is :call(_, _) { identical(@walker, old @walker) }
 
   anchors = choice.all_anchors(readings)
-  if not anchors.is_empty() {
-    @ground.topic = if anchors is [only] { only } else { none }
-  }
+  if not anchors.is_empty() { @ground.speak_of(anchors) }
 
   match readings[0].meaning {
     :turn(heading) => @turn(heading)
@@ -451,7 +457,7 @@ fn Game.steer(edit self, heading: Heading, lookout: Lookout) {
 // Tells of the landmarks that have just ended an "until".
 fn Game.announce(edit self, cues: [Spot]) {
   @point_out(@sightings_of(cues))
-  @ground.topic = if cues is [only] { only } else { none }
+  @ground.speak_of(cues)
 }
 
 fn Game.make_for(edit self, spot: Spot, anchors: [Spot]) {

@@ -14,6 +14,11 @@ pub data CommonGround {
   topic: Spot? = none,  // The landmark that they last spoke of.
 }
 
+// Makes "it" the one landmark that they're speaking of, or nothing if there are none or several.
+pub fn CommonGround.speak_of(edit self, landmarks: [Spot]) {
+  @topic = if landmarks is [only] { only } else { none }
+}
+
 pub type Scene {
   pub readonly pose: Pose,
   pub readonly way_back: List<Pose>,  // How retracing would leave her after each pace.
