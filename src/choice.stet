@@ -15,7 +15,7 @@ pub type Meaning =
   | reach(Spot)
   | corner(Pose)       // She walks straight on to a crossing, and turns to stand like this.
   | turn_in(Pose)      // The same, but she takes a pace down the turning to stand like this.
-  | call(Spot?, Text)  // There's no spot if it's in the dark, where she can't tell things apart.
+  | call(Spot?, Text)  // There's no spot for "this spot", or for a thing in the dark.
   | cannot_steer       // The landmark is no use from where she is.
   | needs_facing       // It depends on how the plan lies, and she hasn't been told.
 

@@ -52,6 +52,8 @@ pub fn Floor.straight_route(
     @runs_straight(from, result, heading, 2 * count + 1)
   }
 
+  if distance == :up_to_the_wall and @tile(from.moved(heading)) == :wall { return [] }
+
   var paces = List<Heading>(), crossings = 0, pillars = 0
   loop {
     invariant paces.all(pace => pace == heading)
@@ -72,7 +74,7 @@ pub fn Floor.straight_route(
       :crossings(count) => crossings == count
       :pillars(count) => paces.size / 2 == count  // The count may be too large to double.
       :past_pillars(count) => pillars == count and is_crossing(spot)
-      :to_the_wall => @tile(spot.moved(heading)) == :wall
+      :to_the_wall | :up_to_the_wall => @tile(spot.moved(heading)) == :wall
       :all_the_way => not @tile(spot.moved(heading)).is_walkable()
     }
 

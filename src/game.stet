@@ -9,7 +9,7 @@ import ./interpret
 import ./layout { Layout }
 import ./lines { Line }
 import ./lookout { Lookout }
-import ./orders { Answer, Aside, Direction, Extent, Order, Subject }
+import ./orders { Answer, Aside, Direction, Distance, Extent, Order, Subject }
 import ./phrases { Landmark }
 import ./places
 import ./plan
@@ -194,14 +194,6 @@ fn Game.obey(edit self, order: Order) {
       @say("Agreed: left, behind and next are {question.spell_out(Conventions { view })}.")
     }
     :retrace(extent) => @retrace(extent)
-    :get_to_the_wall => if @tile(@walker.pose.spot.moved(@walker.pose.facing)) != :wall {
-      direction = Direction.march(:bare(:ahead), :to_the_wall)
-      @direct(Request { direction, stated: none, topic: @ground.topic })
-    }
-    :name_this_spot => {
-      @ground.speak_of([])
-      @balk(cannot_name)
-    }
     :wait => @wait()
     :quit => @ending = :hung_up
   }
@@ -251,6 +243,7 @@ fn Game.picked_out_by(self, landmark: Landmark, stated: View?) -> List<Spot> {
 // on one that follows on from "it", that has to mean the same if it's repeated.
 fn Game.brought_up_by(self, direction: Direction, stated: View?) -> List<Spot>? {
   match direction.landmarks() {
+    [] if direction is :call_this_spot(_) => some([])
     // She has yet to find the one that's meant.
     [:described(_)] if direction is :steer(_, _) | :retrace_until(_) => some([])
     [landmark] if not landmark.follows_on() => @picked_out_by(landmark, stated)
@@ -391,8 +384,7 @@ fn Game.act(edit self, readings: [Reading]) {
 
   match readings[0].meaning {
     :turn(heading) => @turn(heading)
-    :march(heading, distance) =>
-      @walk(@floor().straight_route(@walker.pose.spot, heading, distance), :groping)
+    :march(heading, distance) => @march(heading, distance)
     :steer(heading, lookout) => @steer(heading, lookout)
     :tread_back(paces, _) => @retrace_until(paces, anchors)
     :reach(spot) => @make_for(spot, anchors)
@@ -439,6 +431,11 @@ fn Game.turn(edit self, heading: Heading) {
 
   @walker.face(heading)
   @owes_report = true
+}
+
+fn Game.march(edit self, heading: Heading, distance: Distance) {
+  paces = @floor().straight_route(@walker.pose.spot, heading, distance)
+  if not paces.is_empty() { @walk(paces, :groping) }
 }
 
 fn Game.steer(edit self, heading: Heading, lookout: Lookout) {

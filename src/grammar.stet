@@ -77,9 +77,7 @@ fn parse_plain_order(clause: [Word]) -> Order? {
   match clause {
     [:verb(:wait)] => :wait
     [:verb(:quit)] => :quit
-    [:verb(:call), :this_spot, ..]
-      if parse_plain_order([Word.verb(:call), :pronoun] + clause[2..]) is not none =>
-        :name_this_spot
+    [:verb(:call), :this_spot, ..] => :direct(try naming.parse_for_this_spot(clause[2..]), none)
     _ if is_to_the_start(clause) => :retrace(:all_the_way)
     [:verb(:retrace), ..] if not clause.any(word => word is :until(_)) =>
       :retrace(try parse_extent(clause[1..]))

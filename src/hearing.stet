@@ -57,7 +57,7 @@ fn parse_clauses(heard: [Word], is_asked: Bool) -> List<Order> {
 // "Turn left at the wall" is short for two directions.
 fn spelled_out(order: Order) -> List<Order> {
   if order is :direct(:turn_by(bearing, :at, landmark), stated) and landmark.is_the_wall() {
-    return [:get_to_the_wall, :direct(:turn(bearing), stated)]
+    return [:direct(:march(:bare(:ahead), :up_to_the_wall), none), :direct(:turn(bearing), stated)]
   }
 
   [order]

@@ -82,6 +82,7 @@ fn read_from(scene: Scene, viewpoint: Viewpoint, direction: Direction) -> List<R
       assumes: Conventions { counting: thing.counting },
       anchors: [thing.spot],
     })
+    :call_this_spot(name) => only(:call(none, name))
     :seek(landmark, _) => going(scene, viewpoint, :near(:beside, landmark))
     :go(place) => going(scene, viewpoint, place)
   }

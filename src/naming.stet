@@ -14,6 +14,13 @@ pub fn parse(phrase: [Word]) -> Direction? {
   :call(try phrases.parse_landmark(phrase[..end]), try phrases.parse_name(phrase[last_known + 1..]))
 }
 
+// Takes what follows "call this spot", which may be whatever could follow "call it".
+pub fn parse_for_this_spot(phrase: [Word]) -> Direction? {
+  as_for_it = [Word.pronoun] + phrase.filter(word => word is not :whose(_))
+  some(:call(_, name)) = parse(as_for_it) else return none
+  :call_this_spot(name)
+}
+
 // Whether some clause would give a name that has lost words of its own. `heard` has the word of
 // each token.
 pub fn loses_part_of_a_name(tokens: [Token], heard: [Word], is_asked: Bool) -> Bool {

@@ -10,6 +10,7 @@ pub type Distance =
   | pillars(Int)
   | past_pillars(Int)
   | to_the_wall
+  | up_to_the_wall  // The same, but it's no walk at all if the wall is right in front of her.
   | all_the_way
 
 // What ends a walk "until you see a ladder".
@@ -28,6 +29,7 @@ pub type Direction =
   | go(Place)
   | seek(Landmark, otherwise: Direction)  // She goes to it, unless nothing fits.
   | call(Landmark, Text)
+  | call_this_spot(Text)
 
 pub type Answer =
   | option(Int)
@@ -58,8 +60,6 @@ pub type Order =
   | aside(Aside)
   | agree(View)
   | retrace(Extent)
-  | get_to_the_wall  // She goes ahead to it, unless it's right in front of her.
-  | name_this_spot   // She always refuses.
   | wait
   | quit
 
@@ -71,7 +71,7 @@ pub fn Direction.landmarks(self) -> List<Landmark> {
     :turn_by(_, _, landmark) => [landmark]
     :steer(_, cue) | :retrace_until(cue) => [cue.landmark]
     :go(:between(first, second)) => [first, second]
-    :turn(_) | :march(_, _) | :go(:turning(_, _)) => []
+    :turn(_) | :march(_, _) | :go(:turning(_, _)) | :call_this_spot(_) => []
   }
 }
 

@@ -245,5 +245,5 @@ expect parse("go 2, after that, turn left") fails :muddled([])
 test "a turn at the wall is two directions, and a \"my\" belongs to the turn" {
   (way, after) = (each("left", "to my left", "south", "round"), each("", ", 3 paces", ", left 2"))
   expect parse("{each("turn", "go")} {way} at the wall{after}")
-    == [Order.get_to_the_wall] + parse("turn {way}{after}")
+    == [Order.direct(:march(:bare(:ahead), :up_to_the_wall), none)] + parse("turn {way}{after}")
 }
