@@ -13,11 +13,11 @@ pub type Meaning =
   | steer(Heading, Lookout)
   | tread_back(paces: Int, end: Spot)  // Its anchors are the landmarks that stop her, if any do.
   | reach(Spot)
-  | corner(Pose)       // She walks straight on to a crossing, and turns to stand like this.
-  | turn_in(Pose)      // The same, but she takes a pace down the turning to stand like this.
-  | call(Spot?, Text)  // There's no spot for "this spot", or for a thing in the dark.
-  | cannot_steer       // The landmark is no use from where she is.
-  | needs_facing       // It depends on how the plan lies, and she hasn't been told.
+  | turn_by_landmark(Pose)  // She walks straight to a crossing, and turns to stand like this.
+  | enter_side_aisle(Pose)  // The same, but she takes a pace down the aisle to stand like this.
+  | call(Spot?, Text)       // There's no spot for "this spot", or for a thing in the dark.
+  | cannot_steer            // The landmark is no use from where she is.
+  | needs_facing            // It depends on how the plan lies, and she hasn't been told.
 
 // `anchors` are the landmarks that the reading takes the player to be speaking of.
 pub data Reading { meaning: Meaning, assumes: Conventions, anchors: List<Spot> = [] }

@@ -127,7 +127,7 @@ fn ends_in_a_landmark(clause: [Word]) -> Bool {
   some(:direct(direction, _)) = grammar.parse_order(clause) else return false
   match direction {
     :go(_) | :seek(_, _) | :face(_) => true
-    :turn_by(_, timing, landmark) =>
+    :turn_by_landmark(_, timing, landmark) =>
       clause[0] != :timing(:at) and not (timing == :at and landmark.is_the_wall())
     else => false
   }

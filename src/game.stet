@@ -388,8 +388,8 @@ fn Game.act(edit self, readings: [Reading]) {
     :steer(heading, lookout) => @steer(heading, lookout)
     :tread_back(paces, _) => @retrace_until(paces, anchors)
     :reach(spot) => @make_for(spot, anchors)
-    :corner(end) => @turn_corner(end, anchors)
-    :turn_in(end) => @take_turning(end)
+    :turn_by_landmark(end) => @turn_by_landmark(end, anchors)
+    :enter_side_aisle(end) => @enter_side_aisle(end)
     :call(spot, name) => @christen(spot, name)
     :cannot_steer => @balk(cannot_steer)
     :needs_facing => @balk(no_compass)
@@ -473,14 +473,14 @@ fn Game.make_for(edit self, spot: Spot, anchors: [Spot]) {
   @walk(way.paces, gait_toward(around, anchors))
 }
 
-fn Game.turn_corner(edit self, end: Pose, anchors: [Spot]) {
+fn Game.turn_by_landmark(edit self, end: Pose, anchors: [Spot]) {
   paces = courses.level_with(@walker.pose, end.spot)
   has_arrived = @tread(paces, gait_toward(@scene(), anchors))
   @mind_the_water()
   if has_arrived and @ending is none and @walker.pose.spot == end.spot { @turn(end.facing) }
 }
 
-fn Game.take_turning(edit self, end: Pose) {
+fn Game.enter_side_aisle(edit self, end: Pose) {
   // Unless she's stopped, or the water drives her out again, she faces the way that she was told
   // to.
   claim @walker.pose.facing == end.facing or Game.tread returned false or Game.scramble called

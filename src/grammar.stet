@@ -115,11 +115,11 @@ fn is_to_the_start(clause: [Word]) -> Bool {
 fn parse_direction(clause: [Word]) -> Direction? {
   if clause is [:timing(:at), ..] {
     verb = try clause.find_where(word => word is :verb(_))
-    return parse_turn_by(clause[verb..], clause[..verb])
+    return parse_turn_by_landmark(clause[verb..], clause[..verb])
   }
 
   if clause.find_where(word => word is :timing(_)) is some(at) {
-    return parse_turn_by(clause[..at], clause[at..])
+    return parse_turn_by_landmark(clause[..at], clause[at..])
   }
 
   match clause {
@@ -163,13 +163,13 @@ fn parse_turn(phrase: [Word]) -> Direction? {
 }
 
 // The two halves of "turn left before the ladder" or "go left at the ladder".
-fn parse_turn_by(turn: [Word], place: [Word]) -> Direction? {
+fn parse_turn_by_landmark(turn: [Word], place: [Word]) -> Direction? {
   [:timing(timing), ..] = place else return none
   if timing != :at and turn is not [:verb(:turn), ..] { return none }
 
   way = if turn is [:verb(:turn | :go), ..] { turn[1..] } else { turn }
   :turn(bearing) = try parse_turn(way) else return none
-  :turn_by(bearing, timing, try phrases.parse_landmark(place[1..]))
+  :turn_by_landmark(bearing, timing, try phrases.parse_landmark(place[1..]))
 }
 
 // A way and a distance, in any order, as in "left 3" and "two pillars to the right".

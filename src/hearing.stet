@@ -56,7 +56,8 @@ fn parse_clauses(heard: [Word], is_asked: Bool) -> List<Order> {
 
 // "Turn left at the wall" is short for two directions.
 fn spelled_out(order: Order) -> List<Order> {
-  if order is :direct(:turn_by(bearing, :at, landmark), stated) and landmark.is_the_wall() {
+  if order is :direct(:turn_by_landmark(bearing, :at, landmark), stated)
+      and landmark.is_the_wall() {
     return [:direct(:march(:bare(:ahead), :up_to_the_wall), none), :direct(:turn(bearing), stated)]
   }
 

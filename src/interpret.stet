@@ -12,14 +12,14 @@ import ./words { Bearing, Timing }
 
 // `stated` is the point of view that the player spelled out. Without one, she tries both.
 pub fn readings(scene: Scene, direction: Direction, stated: View?) -> List<Reading> {
-  found = from_each_view(scene, direction, stated)
+  found = readings_from_either_side(scene, direction, stated)
   if found.is_empty() and direction is :seek(_, otherwise) {
     return readings(scene, otherwise, stated)
   }
 
   // There's such a landmark, but no crossing to turn at.
-  if found.is_empty() and direction is :turn_by(_, _, landmark) {
-    return if from_each_view(scene, :face(landmark), stated).is_empty() {
+  if found.is_empty() and direction is :turn_by_landmark(_, _, landmark) {
+    return if readings_from_either_side(scene, :face(landmark), stated).is_empty() {
       []
     } else {
       only(:cannot_steer)
@@ -35,7 +35,7 @@ fn is_hopeless(scene: Scene, meaning: Meaning) -> Bool {
   meaning is :steer(facing, lookout) and lookout.is_hopeless(Pose { ..scene.pose, facing })
 }
 
-fn from_each_view(scene: Scene, direction: Direction, stated: View?) -> List<Reading> {
+fn readings_from_either_side(scene: Scene, direction: Direction, stated: View?) -> List<Reading> {
   if stated is some(view) {
     return attempt(scene, scene.viewpoint(view, is_stated: true), direction)
   }
@@ -62,7 +62,8 @@ fn only(meaning: Meaning) -> List<Reading> { [Reading { meaning, assumes: Conven
 fn read_from(scene: Scene, viewpoint: Viewpoint, direction: Direction) -> List<Reading> {
   match direction {
     :turn(bearing) => only(:turn(viewpoint.heading(bearing)))
-    :turn_by(bearing, timing, landmark) => cornering(scene, viewpoint, bearing, timing, landmark)
+    :turn_by_landmark(bearing, timing, landmark) =>
+      turns_by_landmark(scene, viewpoint, bearing, timing, landmark)
     :march(bearing, distance) => only(:march(viewpoint.heading(bearing), distance))
     :steer(bearing, cue) => {
       facing = viewpoint.heading(bearing)
@@ -91,7 +92,8 @@ fn read_from(scene: Scene, viewpoint: Viewpoint, direction: Direction) -> List<R
 fn going(scene: Scene, viewpoint: Viewpoint, place: Place) -> List<Reading> {
   places.destinations(scene, viewpoint, place).map(end => Reading {
     meaning: match place {
-      :turning(_, bearing) => :turn_in(Pose { spot: end.spot, facing: viewpoint.heading(bearing) })
+      :side_aisle(_, bearing) =>
+        :enter_side_aisle(Pose { spot: end.spot, facing: viewpoint.heading(bearing) })
       :near(_, _) | :between(_, _) => :reach(end.spot)
     },
     assumes: Conventions { counting: end.counting },
@@ -99,7 +101,7 @@ fn going(scene: Scene, viewpoint: Viewpoint, place: Place) -> List<Reading> {
   })
 }
 
-fn cornering(
+fn turns_by_landmark(
   scene: Scene,
   viewpoint: Viewpoint,
   bearing: Bearing,
@@ -108,12 +110,12 @@ fn cornering(
 ) -> List<Reading> {
   var found = List<Reading>()
   for thing in landmarks.referents(scene, viewpoint, landmark) {
-    for paces in places.paces_to_corners(scene.pose, timing, thing.spot) {
+    for paces in places.paces_to_landmark_turns(scene.pose, timing, thing.spot) {
       spot = scene.pose.spot.moved(scene.pose.facing, paces)
       if not landmarks.may_be_inside(scene, spot) { continue }
 
       found.push(Reading {
-        meaning: :corner(Pose { spot, facing: viewpoint.heading(bearing) }),
+        meaning: :turn_by_landmark(Pose { spot, facing: viewpoint.heading(bearing) }),
         assumes: Conventions { counting: thing.counting },
         anchors: [thing.spot],
       })

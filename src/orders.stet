@@ -21,7 +21,7 @@ pub type Extent = last_walk | paces(Int) | all_the_way
 // An order that depends on a point of view, and so may have several readings.
 pub type Direction =
   | turn(Bearing)
-  | turn_by(Bearing, Timing, Landmark)
+  | turn_by_landmark(Bearing, Timing, Landmark)  // As in "turn left before the ladder".
   | march(Bearing, Distance)
   | steer(Bearing, Cue)
   | retrace_until(Cue)
@@ -68,10 +68,10 @@ pub fn Direction.landmarks(self) -> List<Landmark> {
     :face(landmark) | :call(landmark, _) | :go(:near(_, landmark)) | :seek(landmark, _) => [
       landmark,
     ]
-    :turn_by(_, _, landmark) => [landmark]
+    :turn_by_landmark(_, _, landmark) => [landmark]
     :steer(_, cue) | :retrace_until(cue) => [cue.landmark]
     :go(:between(first, second)) => [first, second]
-    :turn(_) | :march(_, _) | :go(:turning(_, _)) | :call_this_spot(_) => []
+    :turn(_) | :march(_, _) | :go(:side_aisle(_, _)) | :call_this_spot(_) => []
   }
 }
 
@@ -86,12 +86,12 @@ pub fn Direction.bearings(self) -> List<Bearing> {
   if self is :turn(way)
       | :march(way, _)
       | :steer(way, _)
-      | :go(:turning(_, way))
+      | :go(:side_aisle(_, way))
       | :go(:near(:side(way), _)) {
     found.push(way)
   }
 
-  if self is :turn_by(way, _, _) { found.push(way) }
+  if self is :turn_by_landmark(way, _, _) { found.push(way) }
 
   for landmark in @landmarks() {
     if landmark is :described(description) {

@@ -47,7 +47,7 @@ pub type Relation = beside | behind | in_front | past | side(Bearing)
 pub type Place =
   | near(Relation, Landmark)
   | between(Landmark, Landmark)
-  | turning(Int, Bearing)  // As in "take the second left".
+  | side_aisle(Int, Bearing)  // As in "take the second left".
 
 // Fills in a part of a phrase. Returns none if the phrase has given that part already.
 pub fn set_once<T>(edit part: T?, take value: T) -> ()? {
@@ -64,8 +64,8 @@ pub fn parse_place(phrase: [Word]) -> Place? {
   }
 
   match rest {
-    [:ordinal(count), :bearing(bearing)] => :turning(count, bearing)
-    [:next, :bearing(bearing)] => :turning(1, bearing)
+    [:ordinal(count), :bearing(bearing)] => :side_aisle(count, bearing)
+    [:next, :bearing(bearing)] => :side_aisle(1, bearing)
     [:between, ..] => parse_pair(rest[1..])
     [:back | :farthest, :of, ..] => :near(:behind, try parse_landmark(rest[2..]))
     [:front | :nearest, :of, ..] => :near(:in_front, try parse_landmark(rest[2..]))

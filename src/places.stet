@@ -33,7 +33,8 @@ pub fn destinations(scene: Scene, viewpoint: Viewpoint, place: Place) -> List<De
         }
       }
     }
-    :turning(count, bearing) => if turning(scene, count, viewpoint.heading(bearing)) is some(spot) {
+    :side_aisle(count, bearing) => if into_side_aisle(scene, count, viewpoint.heading(bearing))
+        is some(spot) {
       found.push(Destination { spot, anchors: [] })
     }
   }
@@ -85,10 +86,10 @@ fn midway(one: Spot, other: Spot) -> List<Spot> {
 }
 
 // One pace into the `count`th aisle that leads off this way from the one that she's looking down.
-fn turning(scene: Scene, count: Int, way: Heading) -> Spot? {
+fn into_side_aisle(scene: Scene, count: Int, way: Heading) -> Spot? {
   (here, facing) = (scene.pose.spot, scene.pose.facing)
-  corner = here.moved(facing, if is_crossing(here) { 2 * count } else { 2 * count - 1 })
-  if is_crossing(corner) and facing.crosses(way) { corner.moved(way) } else { none }
+  mouth = here.moved(facing, if is_crossing(here) { 2 * count } else { 2 * count - 1 })
+  if is_crossing(mouth) and facing.crosses(way) { mouth.moved(way) } else { none }
 }
 
 spec fn crosses_at(pose: Pose, paces: Int) -> Bool {
@@ -97,7 +98,7 @@ spec fn crosses_at(pose: Pose, paces: Int) -> Bool {
 }
 
 // Whether it's the crossing that's meant, for a landmark that's `level` paces on.
-spec fn is_corner(pose: Pose, timing: Timing, level: Int, paces: Int) -> Bool {
+spec fn is_landmark_turn(pose: Pose, timing: Timing, level: Int, paces: Int) -> Bool {
   is_last_before = paces < level and every other in paces + 1..level { not crosses_at(pose, other) }
   is_first_after = paces > level and every other in level + 1..paces { not crosses_at(pose, other) }
   crosses_at(pose, paces) and match timing {
@@ -108,10 +109,10 @@ spec fn is_corner(pose: Pose, timing: Timing, level: Int, paces: Int) -> Bool {
 }
 
 // How many paces straight on it is to each crossing that's before, at or after a landmark.
-pub fn paces_to_corners(pose: Pose, timing: Timing, anchor: Spot) -> List<Int> {
+pub fn paces_to_landmark_turns(pose: Pose, timing: Timing, anchor: Spot) -> List<Int> {
   spec reach = pose.offset_of(anchor).ahead
   claim every paces: Int {
-    result.has(paces) == (paces >= 0 and is_corner(pose, timing, reach, paces))
+    result.has(paces) == (paces >= 0 and is_landmark_turn(pose, timing, reach, paces))
   }
 
   level = pose.offset_of(anchor).ahead

@@ -58,9 +58,9 @@ fn describe(scene: Scene, backers: [Reading]) -> Text {
       if lookout.side is some(side) { "{way}, watching {speech.toward(side)}" } else { way }
     }
     :tread_back(paces, _) => "retracing {speech.paces(paces)}"
-    :reach(spot) | :turn_in(Pose { spot, .. }) =>
+    :reach(spot) | :enter_side_aisle(Pose { spot, .. }) =>
       "the spot {speech.whereabouts(pose.offset_of(spot))}"
-    :corner(end) => {
+    :turn_by_landmark(end) => {
       turn = turn_phrase(pose.facing.side_of(end.facing))
       "the spot {speech.whereabouts(pose.offset_of(end.spot))}, then {turn}"
     }
@@ -114,7 +114,7 @@ fn where_it_points(pose: Pose, meaning: Meaning) -> Spot? {
   match meaning {
     :turn(heading) | :march(heading, _) | :steer(heading, _) => pose.spot.moved(heading)
     :reach(spot) | :tread_back(_, spot) => spot
-    :corner(end) | :turn_in(end) => end.spot
+    :turn_by_landmark(end) | :enter_side_aisle(end) => end.spot
     :call(spot, _) => spot
     :cannot_steer | :needs_facing => none
   }
@@ -135,7 +135,7 @@ fn compare(pose: Pose, readings: [Reading], score: fn(Spot) -> Int) -> List<Read
 }
 
 // An answer such as "the left one" is as open as any other left, so it may leave several.
-fn from_each_view(
+fn picked_from_either_side(
   scene: Scene,
   readings: [Reading],
   stated: View?,
@@ -156,7 +156,7 @@ fn from_each_view(
 fn furthest_toward(pose: Pose, readings: [Reading], heading: Heading) -> List<Reading> {
   highest(readings, meaning => {
     // A turn at a crossing points down the aisle that she'd turn into.
-    spot = if meaning is :corner(end) {
+    spot = if meaning is :turn_by_landmark(end) {
       end.spot.moved(end.facing)
     } else {
       try where_it_points(pose, meaning)
@@ -169,9 +169,9 @@ fn furthest_toward(pose: Pose, readings: [Reading], heading: Heading) -> List<Re
 
 // The turns whose crossing is short of its landmark, if `sign` is -1, or beyond it, if it's 1. That
 // doesn't say whose left was meant, so an option that waits on her facing stays open with them.
-fn turning_by(pose: Pose, readings: [Reading], sign: Int) -> List<Reading> {
+fn landmark_turns_on_side(pose: Pose, readings: [Reading], sign: Int) -> List<Reading> {
   turns = readings.filter(reading => {
-    reading.meaning is :corner(end)
+    reading.meaning is :turn_by_landmark(end)
       and reading.anchors.any(anchor => anchor.paces_along(pose.facing, end.spot).sign() == sign)
   })
 
@@ -197,18 +197,24 @@ pub fn narrow(
     // "Your left" says whose left was meant, if the direction had one. Otherwise it points.
     :bearing(:owned(view, side)) if turns_on_view(readings) and bearings.has(:bare(side)) =>
       narrow(scene, readings, bearings, :view(view), habit)
-    :bearing(bearing) => from_each_view(scene, readings, none, habit, viewpoint => {
+    :bearing(bearing) => picked_from_either_side(scene, readings, none, habit, viewpoint => {
       furthest_toward(scene.pose, readings, viewpoint.heading(bearing))
     })
     :view(view) => readings.filter(reading => reading.assumes.view == view)
-    :landmark(landmark, stated) => from_each_view(scene, readings, stated, habit, viewpoint => {
-      meant = landmarks.referents(scene, viewpoint, landmark)
-      readings.filter(reading => meant.any(thing => reading.anchors.has(thing.spot)))
-    })
+    :landmark(landmark, stated) => picked_from_either_side(
+      scene,
+      readings,
+      stated,
+      habit,
+      viewpoint => {
+        meant = landmarks.referents(scene, viewpoint, landmark)
+        readings.filter(reading => meant.any(thing => reading.anchors.has(thing.spot)))
+      },
+    )
     :along => readings.filter(reading => reading.assumes.counting == :along)
     :outward => readings.filter(reading => reading.assumes.counting == :outward)
-    :before => turning_by(scene.pose, readings, -1)
-    :after => turning_by(scene.pose, readings, 1)
+    :before => landmark_turns_on_side(scene.pose, readings, -1)
+    :after => landmark_turns_on_side(scene.pose, readings, 1)
     :nearest => compare(scene.pose, readings, spot => -here.squared_distance(spot))
     :farthest => compare(scene.pose, readings, spot => here.squared_distance(spot))
   }

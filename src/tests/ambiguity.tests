@@ -21,8 +21,8 @@ fn has_done(tracker: Tracker, reply: Str, outcome: Outcome) -> Bool {
     :stand(spot) if her.tile(spot) is some(:floor(_)) => her.pose.spot == spot
     :stand(_) =>
       ["can't stand there", "can't go on", "don't know a way"].any(words => reply.contains(words))
-    :corner(end) if her.tile(end.spot) is some(:floor(_)) => her.pose == end
-    :corner(_) => reply.contains("can't go on") and not reply.contains("I've turned")
+    :turn_by_landmark(end) if her.tile(end.spot) is some(:floor(_)) => her.pose == end
+    :turn_by_landmark(_) => reply.contains("can't go on") and not reply.contains("I've turned")
     :head(way) if reply.contains("can't go on") =>
       desk.way_called(reply.trim_suffix("."), her.pose.facing) == way
     :head(way) => her.pose.facing == way
@@ -55,7 +55,7 @@ fn paces_toward(offer: Offer, here: Spot, way: Heading) -> Int {
   match offer.outcome {
     :head(heading) => here.paces_along(way, stepped(here, heading))
     :stand(spot) | :name(some(spot)) => here.paces_along(way, spot)
-    :corner(end) => here.paces_along(way, stepped(end.spot, end.facing))
+    :turn_by_landmark(end) => here.paces_along(way, stepped(end.spot, end.facing))
     :name(none) | :ask_facing => 0
     :watch(_, _) | :retrace(_) => panic("no \"until\" is drawn here")
   }
@@ -125,7 +125,7 @@ fn try_a_direction(edit rng: Rng) -> Int {
   senses = best_senses(viewer, direction, stated, habit)
 
   var (call, tracker) = briefed_call(viewer, habit)
-  if direction is :turn_by(way, :at, :described(:unranked, :wall, none)) {
+  if direction is :turn_by_landmark(way, :at, :described(:unranked, :wall, none)) {
     var in_full = copy call
     is_there = tracker.her.tile(stepped(viewer.pose.spot, viewer.pose.facing)) == :wall
     walk = if is_there { "" } else { "go ahead to the wall, then " }
@@ -139,7 +139,7 @@ fn try_a_direction(edit rng: Rng) -> Int {
   is_still = call.walker.pose == viewer.pose and call.walker.gauge == 0
 
   if senses.is_empty() {
-    has_landmark = direction is :turn_by(_, _, thing)
+    has_landmark = direction is :turn_by_landmark(_, _, thing)
       and not best_senses(viewer, :face(thing), stated, none).is_empty()
     expect is_still
     expect reply.ends_with(

@@ -200,7 +200,7 @@ test "told her facing while she's asking, she goes on as if she'd known it all a
     var direction = draw_direction(edit rng)
 
     // That's two directions, and she only asks about the second.
-    if direction is :turn_by(way, :at, :described(:unranked, :wall, none)) {
+    if direction is :turn_by_landmark(way, :at, :described(:unranked, :wall, none)) {
       direction = :turn(way)
     }
 

@@ -26,7 +26,7 @@ fn path_into(start: Pose, count: Int, way: Heading) -> List<Pose> {
   path + [Pose { spot: stepped(here.spot, way), facing: way }]
 }
 
-fn take_a_turning(plan: Layout, edit rng: Rng) {
+fn enter_a_side_aisle(plan: Layout, edit rng: Rng) {
   floor = all_spots().filter(spot => plan.cistern.tile(spot, 0) is :floor(_))
   start = Pose { spot: floor[rng.below(floor.size)], facing: Heading.all[rng.below(4)] }
   is_in_aisle = (if start.facing is :north | :south { start.spot.x } else { start.spot.y }) % 2 == 0
@@ -56,7 +56,7 @@ test "she goes straight to a turning and ends facing down it, or stops at what's
   set_time_limit(120s)
   var rng = random.new(seed)
   plan = layout.generate(seed)
-  for _ in 0..40 { take_a_turning(plan, edit rng) }
+  for _ in 0..40 { enter_a_side_aisle(plan, edit rng) }
 }
 
 test "asked whose left a turning is, she takes it as she would have if she'd been told" {

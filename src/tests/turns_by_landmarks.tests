@@ -211,7 +211,7 @@ test "she can turn before, at or after any landmark that she can go to" {
   )
   :go(:near(:beside, landmark)) = direction("go to {thing}") else panic("not a landmark")
   timing = each(Timing.all)
-  expect direction("{way} {timing.name} {thing}") == :turn_by(bearing, timing, landmark)
+  expect direction("{way} {timing.name} {thing}") == :turn_by_landmark(bearing, timing, landmark)
 }
 
 expect order("{each("go left", "take a left", "left")} at Rose") == order("turn left at Rose")

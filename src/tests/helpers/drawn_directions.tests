@@ -36,9 +36,9 @@ pub fn sentence(direction: Direction, stated: View?) -> Text {
     :between(first, second) => "go between {phrase(first)} and {phrase(second)}"
     :face(thing) => "face {phrase(thing)}"
     :call(thing) => "name {phrase(thing)} as Bertie"
-    :turning(count, way) => "take the {ordinals[count - 1]} {way.word}"
+    :side_aisle(count, way) => "take the {ordinals[count - 1]} {way.word}"
     :turn(way) => "turn {way.word}"
-    :turn_by(way, when, thing) => "turn {way.word} {when.name} {phrase(thing)}"
+    :turn_by_landmark(way, when, thing) => "turn {way.word} {when.name} {phrase(thing)}"
     :step(way) => "step {way.word}"
   }
 
@@ -73,11 +73,11 @@ pub fn draw_direction(edit rng: Rng) -> Direction {
   (thing, way) = (draw_thing(edit rng), pick(edit rng, Way.all))
   match rng.below(15) {
     0 => pick(edit rng, [Direction.turn(way), :step(way)])
-    1 => :turning(rng.between(1, 4), way)
+    1 => :side_aisle(rng.between(1, 4), way)
     2 => :face(thing)
     3 => :call(thing)
     4 | 5 => :between(thing, draw_thing(edit rng))
-    6..=8 => :turn_by(way, pick(edit rng, When.all), thing)
+    6..=8 => :turn_by_landmark(way, pick(edit rng, When.all), thing)
     else => :go(pick(edit rng, [Relation.beside, :behind, :in_front, :past, :side(way)]), thing)
   }
 }

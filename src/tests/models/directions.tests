@@ -34,9 +34,9 @@ pub type Direction =
   | between(Thing, Thing)
   | face(Thing)
   | call(Thing)
-  | turning(Int, Way)
+  | side_aisle(Int, Way)
   | turn(Way)
-  | turn_by(Way, When, Thing)
+  | turn_by_landmark(Way, When, Thing)
   | step(Way)
 
 // One thing that a direction can mean. It has several outcomes only if any of them would do.
@@ -242,7 +242,7 @@ fn halfway(one: Spot, other: Spot) -> List<Spot> {
 }
 
 // The crossings that she could turn at, of all those on the line that she's facing along.
-fn Viewer.corners(self, when: When, thing: Spot) -> List<Spot> {
+fn Viewer.crossings_by(self, when: When, thing: Spot) -> List<Spot> {
   (here, facing) = (@pose.spot, @pose.facing)
   line = ray(here, rotated(facing, 2)).reversed() + [here] + ray(here, facing)
   crossings = line.filter(spot => spot.x % 2 == 0 and spot.y % 2 == 0)
@@ -265,16 +265,16 @@ pub fn Viewer.senses(self, direction: Direction) -> List<Sense> {
   var found = List<Sense>()
   match direction {
     :turn(way) | :step(way) => found.push(Sense { outcomes: [:head(@heading(way))] })
-    :turning(count, way) => {
+    :side_aisle(count, way) => {
       crossings = ray(@pose.spot, @pose.facing).filter(spot => spot.x % 2 == 0 and spot.y % 2 == 0)
       if is_across(@pose.facing, @heading(way)) and crossings.get(count - 1) is some(corner) {
         found.push(Sense { outcomes: [:stand(stepped(corner, @heading(way)))] })
       }
     }
-    :turn_by(way, when, thing) => for (anchor, basis) in @things(thing) {
-      for spot in @corners(when, anchor) {
+    :turn_by_landmark(way, when, thing) => for (anchor, basis) in @things(thing) {
+      for spot in @crossings_by(when, anchor) {
         end = Pose { spot, facing: @heading(way) }
-        found.push(Sense { outcomes: [:corner(end)], anchors: [anchor], basis })
+        found.push(Sense { outcomes: [:turn_by_landmark(end)], anchors: [anchor], basis })
       }
     }
     :call(thing) => for (anchor, basis) in @things(thing) {

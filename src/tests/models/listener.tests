@@ -14,7 +14,7 @@ pub type Outcome =
   | stand(Spot)
   | watch(way: Heading, side: Heading)
   | retrace(paces: Int)
-  | corner(Pose)
+  | turn_by_landmark(Pose)
   | name(Spot?)
   | ask_facing
 
@@ -193,10 +193,11 @@ fn Listener.check_option(self, option: Str) -> Offer {
       :watch(way, way_called(side, way))
     }
     _ if what.strip_prefix("retracing ") is some(paces) => :retrace(desk.leading_number(paces))
-    _ if what.trim_prefix("the spot ").cut_text(", then ") is (words, some(turn)) => :corner(Pose {
-      spot: spot_called(words, @pose),
-      facing: rotated(@pose.facing, turnings.find(turn) else panic("can't read {turn}")),
-    })
+    _ if what.trim_prefix("the spot ").cut_text(", then ") is (words, some(turn)) =>
+      :turn_by_landmark(Pose {
+        spot: spot_called(words, @pose),
+        facing: rotated(@pose.facing, turnings.find(turn) else panic("can't read {turn}")),
+      })
     _ if what.strip_prefix("the spot ") is some(words) => :stand(spot_called(words, @pose))
     "one that's beyond my lamp" => :name(none)
     else => {
