@@ -24,22 +24,21 @@ pub fn explore(from: Pose, can_cross: fn(Spot) -> Bool) -> Map<Spot, List<Headin
 
 pub data Route { end: Spot, paces: List<Heading> }
 
-pub fn to_nearest(from: Pose, is_goal: fn(Spot) -> Bool, can_cross: fn(Spot) -> Bool) -> Route? {
-  for end, paces in explore(from, can_cross) {
-    if is_goal(end) { return Route { end, paces } }
-  }
-
-  none
-}
-
 // A route to each of the goals that tie for nearest, in the order that `explore` finds them.
 pub fn to_all_nearest(
   from: Pose,
   is_goal: fn(Spot) -> Bool,
   can_cross: fn(Spot) -> Bool,
 ) -> List<Route> {
-  routes = explore(from, can_cross)
-    .filter((end, _) => is_goal(end))
-    .map((end, paces) => Route { end, paces })
-  routes.filter(way => way.paces.size == routes[0].paces.size)
+  var found = List<Route>()
+  for end, paces in explore(from, can_cross) {
+    if found.first() is some(nearest) and paces.size > nearest.paces.size { break }
+    if is_goal(end) { found.push(Route { end, paces }) }
+  }
+
+  found
+}
+
+pub fn to_nearest(from: Pose, is_goal: fn(Spot) -> Bool, can_cross: fn(Spot) -> Bool) -> Route? {
+  to_all_nearest(from, is_goal, can_cross).first()
 }
