@@ -24,9 +24,6 @@ pub data Reading { meaning: Meaning, assumes: Conventions, anchors: List<Spot> =
 
 // How many of her expectations a reading goes against. The fewer, the better it fits.
 pub fn Reading.misfit(self, habit: Conventions) -> Int {
-  // Until something is agreed, every reading fits as well as any other.
-  claim if habit.view is none and habit.counting is none { result == 0 }
-
   // A habit only counts against a reading that assumes the opposite, and both habits weigh the
   // same.
   claim result
