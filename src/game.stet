@@ -1,4 +1,7 @@
-// One telephone call: it takes the player's lines, and gives back what's said in reply.
+// One telephone call: it takes the player's lines, and gives back what's said in reply. This
+// file has the conversation, and its parts have what she does once she knows what's meant.
+part game_landmarks, game_walks
+
 import ./briefing
 import ./choice { Conventions, Meaning, Reading }
 import ./cistern { Cistern, Level, Tile, is_behind_the_wall }
@@ -21,8 +24,8 @@ import ./walker { Gait, Walker }
 
 // In centimetres of water.
 const cost_of_waiting = 5
-
 const cost_of_a_question = 2
+
 const nothing_fits = "I can't see anything that fits that."
 const no_compass = "I've no compass, and I can't see your plan. Which way am I facing? Say it like \"you are facing south\"."
 const no_direction = "I heard the words, but they don't make a direction. I'm staying put."
@@ -213,95 +216,6 @@ fn Game.take_aside(edit self, aside: Aside) {
 
 fn Game.scene(self) -> Scene { Scene.new(@cistern, @walker, @ground) }
 
-fn Game.look(edit self, subject: Subject) {
-  match subject {
-    :surroundings => {}
-    :landmark(landmark, stated) => @ground.speak_of(@picked_out_by(landmark, stated))
-    :whereabouts(landmark, stated) if not @is_unknown_name(landmark) =>
-      return @locate(landmark, stated)
-    :whereabouts(_, _) | :unclear => @ground.speak_of([])
-  }
-
-  @owes_report = true
-}
-
-fn Game.is_unknown_name(self, landmark: Landmark) -> Bool {
-  landmark is :named(name) and @ground.names.spot_of(name) is none
-}
-
-// The best readings of a landmark's words. Their anchors are what she takes them to pick out.
-fn Game.best_fits(self, landmark: Landmark, stated: View?) -> List<Reading> {
-  choice.best_readings(interpret.readings(@scene(), :face(landmark), stated), @habit)
-}
-
-// What a landmark's words pick out, whichever of their best readings is meant.
-fn Game.picked_out_by(self, landmark: Landmark, stated: View?) -> List<Spot> {
-  choice.shared_anchors(@best_fits(landmark, stated))
-}
-
-// What a direction brings up as soon as it's given, or none if it leaves "it" alone. Until she acts
-// on one that follows on from "it", that has to mean the same if it's repeated.
-fn Game.brought_up_by(self, direction: Direction, stated: View?) -> List<Spot>? {
-  match direction.landmarks() {
-    [] if direction is :call_this_spot(_) => some([])
-    // She has yet to find the one that's meant.
-    [:described(_)] if direction is :steer(_, _) | :retrace_until(_) => some([])
-    [landmark] if not landmark.follows_on() => @picked_out_by(landmark, stated)
-    [one, other] if not one.follows_on() and not other.follows_on() => some([])
-    else => none
-  }
-}
-
-// Answers "where is". Nothing in a line depends on the answer, so she never balks.
-fn Game.locate(edit self, landmark: Landmark, stated: View?) {
-  // It changes only "it". So she keeps her place, her habits, her question and the rest of the
-  // line.
-  claim identical(self, Game {
-    ..old self,
-    ground: CommonGround { ..old @ground, topic: @ground.topic },
-    reply: @reply,
-  })
-
-  best = @best_fits(landmark, stated)
-  @ground.speak_of(choice.shared_anchors(best))
-  if choice.meanings(best) is [:needs_facing] { return @say(no_compass) }
-
-  sightings = @sightings_of(choice.all_anchors(best))
-  if sightings.is_empty() { @say(nothing_fits) } else { @point_out(sightings) }
-}
-
-// What she can see of these spots. One that she has named or counted may be in the dark.
-fn Game.sightings_of(self, spots: [Spot]) -> List<Sighting> {
-  claim every seen in result {
-    spots.has(@walker.pose.spot_at(seen.offset))
-      and sight.is_within_reach(seen.offset)
-      and seen.tile == @tile(@walker.pose.spot_at(seen.offset))
-  }
-
-  // She misses none that her lamp reaches, and has none twice.
-  claim every offset: Offset {
-    if spots.has(@walker.pose.spot_at(offset))
-        and sight.is_within_reach(offset)
-        and not is_behind_the_wall(@walker.pose.spot_at(offset)) {
-      result.any(seen => seen.offset == offset)
-    }
-  }
-
-  claim every i in 0..result.size {
-    every j in 0..i { result[i].offset != result[j].offset }
-  }
-
-  sight.survey(@cistern, @walker.gauge, @walker.pose)
-    .filter(seen => spots.has(@walker.pose.spot_at(seen.offset)))
-}
-
-fn Game.point_out(edit self, sightings: [Sighting]) {
-  for seen in speech.in_report_order(sightings) {
-    name = @ground.names.name_at(@walker.pose.spot_at(seen.offset))
-    @say("There's {speech.placed(seen, name)}.")
-  }
-}
-
 fn Game.direct(edit self, request: Request) {
   Request { direction, stated, topic } = request
 
@@ -420,196 +334,6 @@ fn Game.take_answer(edit self, answer: Answer) {
   @walker.wait(cost_of_a_question)
   @mind_the_water()
   if @ending is none and @walker.pose == asked_at { @weigh(kept) }
-}
-
-fn Game.turn(edit self, heading: Heading) {
-  @say(match @walker.pose.facing.side_of(heading) {
-    :ahead => "I'm facing that way already."
-    :behind => "I've turned round."
-    side => "I've turned to my {side.name}."
-  })
-
-  @walker.face(heading)
-  @owes_report = true
-}
-
-fn Game.march(edit self, heading: Heading, distance: Distance) {
-  paces = @floor().straight_route(@walker.pose.spot, heading, distance)
-  if not paces.is_empty() { @walk(paces, :groping) }
-}
-
-fn Game.steer(edit self, heading: Heading, lookout: Lookout) {
-  start = Pose { ..@walker.pose, facing: heading }
-  if lookout.is_hopeless(start) { return @balk(cannot_steer) }
-
-  paces = @floor().paces_until(start, lookout)
-  cues = @floor().cues_after(start, lookout, paces)
-  has_a_name = lookout.quarry is :one(spot) and @ground.names.name_at(spot) is not none
-  gait: Gait = if has_a_name { :brisk } else { :steady }
-  has_arrived = @tread(List.filled(paces, heading), gait)
-  @announce(if has_arrived { cues } else { [] })
-  @mind_the_water()
-}
-
-// Tells of the landmarks that have just ended an "until".
-fn Game.announce(edit self, cues: [Spot]) {
-  @point_out(@sightings_of(cues))
-  @ground.speak_of(cues)
-}
-
-fn Game.make_for(edit self, spot: Spot, anchors: [Spot]) {
-  if spot == @walker.pose.spot { return @say("I'm there already.") }
-
-  around = @scene()
-  way = places.find_way(around, spot) else {
-    if around.lit(spot) is some(tile) and not tile.is_walkable() {
-      whereabouts = speech.whereabouts(@walker.pose.offset_of(spot))
-      return @balk("I can't stand there: there's {speech.thing(tile)} {whereabouts}.")
-    }
-
-    return @balk("I don't know a way to get there.")
-  }
-
-  @walk(way.paces, gait_toward(around, anchors))
-}
-
-fn Game.turn_by_landmark(edit self, end: Pose, anchors: [Spot]) {
-  paces = courses.level_with(@walker.pose, end.spot)
-  has_arrived = @tread(paces, gait_toward(@scene(), anchors))
-  @mind_the_water()
-  if has_arrived and @ending is none and @walker.pose.spot == end.spot { @turn(end.facing) }
-}
-
-fn Game.enter_side_aisle(edit self, end: Pose) {
-  // Unless she's stopped, or the water drives her out again, she faces the way that she was told
-  // to.
-  claim @walker.pose.facing == end.facing or Game.tread returned false or Game.scramble called
-
-  @walk(courses.level_with(@walker.pose, end.spot) + [end.facing], :groping)
-}
-
-fn gait_toward(around: Scene, anchors: [Spot]) -> Gait {
-  if anchors.any(anchor => around.ground.names.name_at(anchor) is not none) { return :brisk }
-  if anchors.any(anchor => around.lit(anchor) is not none) { :steady } else { :groping }
-}
-
-// Whether it would name what can't be named, or give a name that another landmark has.
-fn Game.refuses_name(self, meaning: Meaning) -> Bool {
-  :call(seen, name) = meaning else return false
-  spot = seen else return true
-  not @tile(spot).is_landmark() or (@ground.names.spot_of(name) is some(holder) and holder != spot)
-}
-
-fn Game.christen(edit self, seen: Spot?, name: Text) {
-  // `refuses_name` foretells what she does here.
-  claim if (old self).refuses_name(:call(seen, name)) {
-    identical(@ground.names, old @ground.names)
-  } else {
-    seen is not none and @ground.names.spot_of(name) == seen
-  }
-
-  spot = match seen {
-    some(spot) if @tile(spot).is_landmark() => spot
-    else => return @balk(cannot_name)
-  }
-
-  if not @ground.names.give(name, spot) { return @balk("We already have something called {name}.") }
-
-  whereabouts = speech.whereabouts(@walker.pose.offset_of(spot))
-  @say("{name} it is: {speech.thing(@tile(spot))}, {whereabouts}.")
-}
-
-fn Game.walk(edit self, paces: [Heading], gait: Gait) {
-  _ = @tread(paces, gait)
-  @mind_the_water()
-}
-
-// Says how she went, and returns whether it was all the way. The caller has to mind the water.
-fn Game.tread(edit self, paces: [Heading], gait: Gait) -> Bool {
-  (facing, footprints) = (@walker.pose.facing, @walker.trail.size)
-  blocked = @walker.walk(@cistern, paces, gait)
-  taken = @walker.trail.size - footprints
-  if taken > 0 {
-    @say(speech.walked(facing, paces[..taken]))
-    @owes_report = true
-  }
-
-  if blocked is some(heading) and @walker.underfoot(@cistern) != :stairs {
-    obstacle = speech.thing(@tile(@walker.pose.spot.moved(heading)))
-    @balk(
-      "I can't go on: there's {obstacle} {speech.toward(@walker.pose.facing.side_of(heading))}."
-    )
-  }
-
-  blocked is none
-}
-
-fn Game.retrace(edit self, extent: Extent) {
-  footprints = @walker.trail.size
-  if footprints == 0 { return @balk(nothing_to_retrace) }
-
-  paces = match extent {
-    :last_walk => @walker.last_walk_length()
-    :paces(count) => count
-    :all_the_way => footprints
-  }
-
-  if @tread_back(min(paces, footprints)) and paces > footprints { @balk(all_retraced) }
-  @mind_the_water()
-}
-
-// `cues` are the landmarks that will end it after these paces. With none, her trail runs out.
-fn Game.retrace_until(edit self, paces: Int, cues: [Spot]) {
-  if paces == 0 { return @balk(nothing_to_retrace) }
-
-  has_arrived = @tread_back(paces)
-  if has_arrived and cues.is_empty() { @balk(all_retraced) }
-  @announce(if has_arrived { cues } else { [] })
-  @mind_the_water()
-}
-
-// Like `tread`, but along her own footprints.
-fn Game.tread_back(edit self, paces: Int) -> Bool {
-  footprints = @walker.trail.size
-  flooded = @walker.retrace(@cistern, paces)
-  taken = footprints - @walker.trail.size
-  if taken > 0 {
-    @say("I retraced {speech.paces(taken)}, and I'm facing the way I was then.")
-    @owes_report = true
-  }
-
-  if flooded is some(spot) {
-    @balk(
-      "Deep water now blocks the way I came, {speech.whereabouts(@walker.pose.offset_of(spot))}."
-    )
-  }
-
-  flooded is none
-}
-
-fn Game.wait(edit self) {
-  @say("Waiting. The water isn't.")
-  @walker.wait(cost_of_waiting)
-  @owes_report = true
-  @mind_the_water()
-}
-
-// Has to follow every rise of the gauge, so that she's never left standing in deep water.
-fn Game.mind_the_water(edit self) {
-  if @walker.underfoot(@cistern) == :water and @walker.gauge < Level.high.closes_at { @scramble() }
-
-  match @walker.underfoot(@cistern) {
-    :stairs => @ending = :rescued
-    :floor(_) if @floor().has_way_out(@walker.pose) => {}
-    else => @ending = :cut_off
-  }
-}
-
-fn Game.scramble(edit self) {
-  (facing, paces) = (@walker.pose.facing, @floor().escape_route(@scene()))
-  _ = @walker.walk(@cistern, paces, :scrambling)
-  @balk("The water came over my waders, and I had to get out! {speech.walked(facing, paces)}")
-  @owes_report = true
 }
 
 fn Game.report(edit self) {
