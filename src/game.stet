@@ -230,7 +230,14 @@ fn Game.direct(edit self, request: Request) {
     @say("You've changed sides on me. I won't take it for granted next time.")
   }
 
-  around = Scene.new(@cistern, @walker, CommonGround { ..@ground, topic })
+  // What she has seen only bears on a direction that goes by a landmark.
+  ground = CommonGround { ..@ground, topic }
+  around = if direction.landmarks().is_empty() {
+    Scene.with_eyes_shut(@walker.pose, ground)
+  } else {
+    Scene.new(@cistern, @walker, ground)
+  }
+
   readings = interpret.readings(around, direction, stated)
   if choice.assumption(readings, @habit) is some(assumed) {
     @say("I take it that's {question.spell_out(assumed)}.")

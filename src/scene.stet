@@ -40,6 +40,11 @@ pub fn Scene.new(cistern: Cistern, walker: Walker, ground: CommonGround) -> Scen
   Scene { pose: walker.pose, way_back, ground, known }
 }
 
+// It has only how she stands and what they've agreed, which is far quicker to gather.
+pub fn Scene.with_eyes_shut(pose: Pose, ground: CommonGround) -> Scene {
+  Scene { pose, way_back: [], ground, known: Map() }
+}
+
 // What she can see at a spot now, if her lamp reaches it.
 pub fn Scene.lit(self, spot: Spot) -> Tile? {
   if sight.is_lit(@pose.offset_of(spot)) { @known.get(spot) } else { none }
