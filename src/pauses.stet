@@ -7,6 +7,8 @@ import ./words { Word }
 // The positions of the commas that part a way from its distance, as in "go ahead, 3 paces" and "go
 // 3 paces, to your left".
 pub fn within_walks(line: [Word], is_asked: Bool) -> Set<Int> {
+  if not line.any(word => word is :comma(_)) { return Set() }
+
   var positions = Set<Int>(), reader = Reader.new(line, is_asked)
   while reader.next() is some(clause) {
     next = sequel(line, clause.end) else continue

@@ -12,6 +12,7 @@ pub fn restore_ways(take tokens: List<Token>) -> List<Token> {
 
   heard = words.of(tokens)
   var restored = List<Token>(), skipped: Bearing? = none, awaits_turn = false
+  restored.reserve(2 * tokens.size)
   for index, token in take tokens {
     skipped = token.follows_way else skipped
     if token.word == :reaching and skipped is some(way) {
