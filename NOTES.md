@@ -108,15 +108,13 @@
   name, so she still asks then.
 
 ### The water and the end
-- The water rises only as she walks, waits or has a question settled, by the amounts in `help`.
-  Either landmark of a "between" earns the lower rate, by having a name or being in sight. Sunken
-  aisles close at 25 cm, low ones at 50, and the rest at 100.
+- The water rises by the amounts in `help`. Either landmark of a "between" earns the lower rate, by
+  having a name or being in sight.
 - A scramble costs nothing, and she says how she went. A spot is a dead end if her lamp shows all
   round the floor that it leads to, with no stairs there. What she only remembers doesn't count.
   Among the spots that are left, or if all are dead ends, she prefers straight on, then left, right
   and back.
-- Reaching the stairs wins, whether or not anything has been named. The game is lost as soon as no
-  way to them is left. The end of the input hangs up. Every ending shows her track, and exits with 0.
+- The end of the input hangs up. Every ending shows her track, and exits with 0.
 
 ### Where is
 - "Where is X" takes any landmark that "go to X" does, and her answer replaces her report and the

@@ -194,3 +194,24 @@ test "she says why she refuses a direction, and it costs nothing" with scenarios
     ending: "You hung up, with the gauge at 28 cm.",
   )
 }
+
+const readme: [u8] = embed "../README.md"
+
+test "the game in README.md runs as shown" with scenarios {
+  var typed = "", shown = List<Text>(), is_in_example = false
+  for row in readme.utf8_lossy().lines() {
+    match row {
+      "```text" => is_in_example = true
+      "```" => is_in_example = false
+      _ if not is_in_example or row.is_empty() => {}
+      _ if row.strip_prefix("> ") is some(line) => typed.add("{line}\n")
+      else => shown.push(row)
+    }
+  }
+
+  scenarios.run(main, autostart: false, () => {
+    printed = run_command("--cistern 7", input: typed).stdout
+    expect printed.lines().filter(row => not row.is_empty()).join("\n") == shown.join("\n")
+    expect printed.contains("You got her out")
+  })
+}
