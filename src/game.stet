@@ -98,7 +98,12 @@ pub fn Game.respond(edit self, line: Str) -> List<Line> {
 
 fn Game.tile(self, spot: Spot) -> Tile { @cistern.tile(spot, @walker.gauge) }
 
-fn Game.floor(self) -> Floor { Floor { cistern: @cistern, gauge: @walker.gauge } }
+fn Game.floor(self) -> Floor {
+  // So what's proved of a route in courses.stet holds of this cistern, as the water now stands.
+  claim identical(result.cistern, @cistern) and result.gauge == @walker.gauge
+
+  Floor { cistern: @cistern, gauge: @walker.gauge }
+}
 
 fn Game.say(edit self, take text: Text) { @reply.push(:said(text)) }
 

@@ -13,6 +13,8 @@ fn Game.turn(edit self, heading: Heading) {
 }
 
 fn Game.march(edit self, heading: Heading, distance: Distance) {
+  claim before Floor.straight_route(_, from, _, _) { from == (old @walker).pose.spot }
+
   paces = @floor().straight_route(@walker.pose.spot, heading, distance)
   if not paces.is_empty() { @walk(paces, :groping) }
 }
