@@ -7,7 +7,6 @@ import ./helpers/drawn_directions { briefed_call, draw_thing, draw_viewer, phras
 import ./helpers/fixtures { cistern_7_after, game_at, ladder, pose, red_ring, tell }
 import ./helpers/refusals { nothing_fits }
 import ./models/directions { best_senses }
-import ./models/tracker
 
 fn by_a_ring_and_a_ladder() -> Game {
   var call = game_at(pose(6, 10, :north), [(5, 9, red_ring), (7, 7, ladder)])

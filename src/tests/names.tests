@@ -9,7 +9,6 @@ import ./helpers/fixtures { cistern_7, cistern_7_after, game_at, ladder, pose, r
 import ./helpers/parsing { direction }
 import ./helpers/refusals { bad_name, cannot_name, nothing_fits }
 import ./models/directions { best_senses, refusal }
-import ./models/tracker
 
 fn between_twins() -> Game {
   game_at(pose(6, 10, :north), [(5, 9, red_ring), (9, 11, red_ring)])

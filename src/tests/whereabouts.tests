@@ -10,7 +10,6 @@ import ./helpers/parsing { order }
 import ./helpers/refusals { no_compass, nothing_fits }
 import ./models/desk { is_in_lamplight, rotated }
 import ./models/directions { Direction, best_senses }
-import ./models/tracker
 
 const red_cross = "There's a red cross, 1 pace ahead and 3 to my left."
 const blue_cross = "There's a blue cross, 1 pace ahead and 1 to my left."
